@@ -1,0 +1,42 @@
+// What the two layers have in common: four levels of tables, three page sizes and three
+// permissions.
+
+pub const table_bytes: u64 = 4096
+pub const entries_per_table = 512
+
+pub const guest_physical_end: u64 = 1 << 48  // Four levels of host tables reach this far.
+pub const host_physical_end: u64 = 1 << 52
+
+// A walk starts at level 4, and ends at level 1 unless it meets a large page first.
+pub type Level = Int where 1 <= it <= 4
+
+pub const top_level = 4
+
+pub table PageSize | label: Str | level: Level | bytes: u64 {
+  small            | "4K"       | 1            | 1 << 12
+  large            | "2M"       | 2            | 1 << 21
+  huge             | "1G"       | 3            | 1 << 30
+}
+
+pub table Kind | letter: Str | bit: u8 {
+  read         | "r"         | 1
+  write        | "w"         | 2
+  execute      | "x"         | 4
+}
+
+// The bits of the kinds of access that are allowed.
+pub type Permissions = u8 where it <= 7
+
+pub fn allows(permissions: Permissions, kind: Kind) -> Bool { permissions & kind.bit != 0 }
+
+pub data Access { kind: Kind, address: u64 }
+
+pub table Reason | message: Str {
+  unmapped       | "not mapped"
+  denied         | "not allowed"
+}
+
+pub type Outcome =
+  | reached(host_physical: u64)
+  | guest_fault(Reason)
+  | host_fault(Reason, guest_physical: u64)
