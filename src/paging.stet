@@ -7,6 +7,9 @@ pub const entries_per_table = 512
 pub const guest_physical_end: u64 = 1 << 48  // Four levels of host tables reach this far.
 pub const host_physical_end: u64 = 1 << 52
 
+// A guest-virtual address has 48 bits, and the 16 above them have to repeat the highest.
+pub fn is_canonical(address: u64) -> Bool { address < 1 << 47 or address >= 0xffff_8000_0000_0000 }
+
 // A walk starts at level 4, and ends at level 1 unless it meets a large page first.
 pub type Level = Int where 1 <= it <= 4
 
@@ -22,6 +25,13 @@ pub table Kind | letter: Str | bit: u8 {
   read         | "r"         | 1
   write        | "w"         | 2
   execute      | "x"         | 4
+}
+
+pub table Kind.of_letter(letter: u8) -> Kind? {
+  'r'  => :read
+  'w'  => :write
+  'x'  => :execute
+  else => none
 }
 
 // The bits of the kinds of access that are allowed.

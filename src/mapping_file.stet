@@ -1,0 +1,132 @@
+// Reads both sets of mappings from lines such as these, in any order:
+//
+//   guest 0x400000 0x200000 64K 4K r-x   # from, to, length, page size, permissions
+//   host  0x0 0x100000000 1G 2M rwx
+//   tables 0x100000                      # where the guest's tables start, in guest-physical memory
+import ./mappings { Layer, Mapping }
+import ./paging { Kind, PageSize, Permissions, guest_physical_end, host_physical_end, table_bytes }
+import ./syntax { BadLine, address_text }
+
+pub data MappingFile { guest: Layer, host: Layer, tables_start: u64? }
+
+table Problem     | message: Str {
+  unknown_line    | "expected guest, host or tables"
+  mapping_shape   | "a mapping needs FROM TO LENGTH PAGE PERMISSIONS"
+  tables_shape    | "tables needs one guest-physical address, a multiple of 4K"
+  second_tables   | "there's already a tables line"
+  bad_address     | "an address is a hexadecimal number of at most 64 bits"
+  bad_length      | "a length is above 0, and looks like 8192, 0x2000, 8K, 2M, 1G or 1T"
+  bad_page        | "a page size is 4K, 2M or 1G"
+  bad_permissions | "permissions look like rwx, r-x, rw or -"
+  misaligned      | "both addresses and the length must be multiples of the page size"
+  not_canonical   | "guest-virtual addresses lie below 2^47, or from 0xffff800000000000 up"
+  past_guest_end  | "guest-physical addresses lie below 2^48"
+  past_host_end   | "host-physical addresses lie below 2^52"
+}
+
+type Side = guest | host
+data Numbered { line_number: Int, mapping: Mapping }
+
+pub fn parse(contents: [u8]) -> MappingFile fails BadLine {
+  var guest = List<Numbered>(), host = List<Numbered>(), line_number = 0
+  var tables_start: u64? = none
+  for line in contents.split('\n') {
+    line_number += 1
+    words = syntax.without_comment(line).words().list()
+    [keyword, ..] = words else continue
+    {
+      if keyword == "guest" {
+        guest.push(Numbered { line_number, mapping: parse_mapping(:guest, words[1..]) })
+      } else if keyword == "host" {
+        host.push(Numbered { line_number, mapping: parse_mapping(:host, words[1..]) })
+      } else if keyword == "tables" {
+        if tables_start is not none { fail Problem.second_tables }
+        tables_start = parse_tables_start(words[1..])
+      } else {
+        fail Problem.unknown_line
+      }
+    } catch problem {
+      fail BadLine { number: line_number, problem: problem.message }
+    }
+  }
+
+  MappingFile { guest: to_layer(guest), host: to_layer(host), tables_start }
+}
+
+fn parse_mapping(side: Side, words: [[u8]]) -> Mapping fails Problem {
+  [from_word, to_word, length_word, page_word, permissions_word] = words else fail :mapping_shape
+  first = syntax.parse_address(from_word) else fail :bad_address
+  target = syntax.parse_address(to_word) else fail :bad_address
+  length = parse_length(length_word) else fail :bad_length
+  page = PageSize.all.first_where(size => page_word == size.label) else fail :bad_page
+  permissions = parse_permissions(permissions_word) else fail :bad_permissions
+  if (first | target | length) % page.bytes != 0 { fail :misaligned }
+
+  match side {
+    :guest => {
+      last = first.checked_add(length - 1) else fail :not_canonical
+      if not paging.is_canonical(first) or first >> 47 != last >> 47 { fail :not_canonical }
+      if not fits(target, length, guest_physical_end) { fail :past_guest_end }
+    }
+    :host => {
+      if not fits(first, length, guest_physical_end) { fail :past_guest_end }
+      if not fits(target, length, host_physical_end) { fail :past_host_end }
+    }
+  }
+
+  Mapping { first, last: first + (length - 1), target, page, permissions }
+}
+
+fn fits(start: u64, length: u64, end: u64) -> Bool { start < end and length <= end - start }
+
+fn parse_tables_start(words: [[u8]]) -> u64 fails Problem {
+  [word] = words else fail :tables_shape
+  address = syntax.parse_address(word) else fail :bad_address
+  if address % table_bytes != 0 { fail :tables_shape }
+  if address >= guest_physical_end { fail :past_guest_end }
+  address
+}
+
+fn parse_length(word: [u8]) -> u64? {
+  length = if word.starts_with("0x") {
+    try syntax.parse_address(word)
+  } else if "KMGT".find(try word.last()) is some(unit) {
+    count = try word[..word.size - 1].to_u64()
+    try count.checked_mul(u64(1024).pow(unit + 1))
+  } else {
+    try word.to_u64()
+  }
+
+  if length > 0 { length } else { none }
+}
+
+// Each letter may appear once, and a dash stands for nothing.
+fn parse_permissions(word: [u8]) -> Permissions? {
+  var permissions: u8 = 0
+  for letter in word {
+    if letter == '-' { continue }
+    kind = try Kind.of_letter(letter)
+    if permissions & kind.bit != 0 { return none }
+    permissions |= kind.bit
+  }
+
+  permissions
+}
+
+fn to_layer(take numbered: List<Numbered>) -> Layer fails BadLine {
+  numbered.sort_by(item => item.mapping.first)
+  var layer = Layer.new()
+  for at, item in numbered {
+    if not layer.ends_below(item.mapping.first) {
+      other = numbered[at - 1].line_number
+      fail BadLine {
+        number: max(item.line_number, other),
+        problem: "{address_text(item.mapping.first)} is also mapped by line {min(item.line_number, other)}",
+      }
+    }
+
+    layer.push(item.mapping)
+  }
+
+  layer
+}
