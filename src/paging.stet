@@ -50,3 +50,17 @@ pub type Outcome =
   | reached(host_physical: u64)
   | guest_fault(Reason)
   | host_fault(Reason, guest_physical: u64)
+
+// How many of an address's low bits lie within one entry of this level.
+pub fn offset_bits(level: Level) -> Int {
+  claim result == [12, 21, 30, 39][level - 1]
+
+  3 + 9 * level
+}
+
+// The part of an address that tells one entry of this level from all the others.
+pub fn prefix(address: u64, level: Level) -> u64 { address >> offset_bits(level) }
+
+pub fn entry_index(address: u64, level: Level) -> Int {
+  Int(prefix(address, level) % entries_per_table)
+}
