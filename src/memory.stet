@@ -1,0 +1,91 @@
+// Simulated host-physical memory. Only the frames that hold tables have any contents.
+import ./entry { Entry }
+import ./mappings { Layer }
+import ./paging { allows, entries_per_table, host_physical_end, table_bytes }
+import ./syntax { address_text }
+import ./tables
+
+// The host's tables lie just above all that a mapping can reach, with the root first.
+pub const host_root = host_physical_end
+
+pub type BuildError =
+  | too_many_tables(needed: Int)
+  | start_unreadable(start: u64)
+  | no_room(needed: Int, found: Int)
+
+BuildError is Shown {
+  fn text(self) -> Text {
+    match self {
+      :too_many_tables(needed) => "one layer needs {needed} tables, which is over --max-tables"
+      :start_unreadable(start) =>
+        "the host doesn't let the guest read its tables at {address_text(start)}"
+      :no_room(needed, found) =>
+        "the guest's tables need {needed} pages that the host maps as readable, but have {found}"
+    }
+  }
+}
+
+pub type HostTables { entries: List<Entry> }
+
+pub fn HostTables.build(host: Layer, max_tables: Int) -> HostTables fails BuildError {
+  homes = List.filled_by(count_tables(host, max_tables), n => host_root + u64(n) * table_bytes)
+  HostTables { entries: tables.build(host, homes) }
+}
+
+pub fn HostTables.count(self) -> Int { @entries.size / entries_per_table }
+
+// The guest's tables refer to each other by guest-physical address, but are stored in whichever
+// frames the host maps those to. That doesn't depend on the size of the host's pages.
+pub type GuestTables { pub readonly root: u64, entries: List<Entry>, table_in_frame: Map<u64, Int> }
+
+// The tables take the lowest pages that the host maps as readable, from `start` up.
+pub fn GuestTables.build(guest: Layer, host: Layer, start: u64?, max_tables: Int) -> GuestTables
+    fails BuildError {
+  needed = count_tables(guest, max_tables)
+  if start is some(address) and not is_readable(host, address) { fail :start_unreadable(address) }
+
+  var homes = List<u64>(), table_in_frame = Map<u64, Int>()
+  for mapping in host.mappings {
+    if not allows(mapping.permissions, :read) { continue }
+    var page = max(mapping.first, start else 0)
+    while page <= mapping.last and homes.size < needed {
+      // The host may map two pages to one frame, which can only hold one table.
+      frame = mapping.apply(page) / table_bytes
+      if not table_in_frame.has(frame) {
+        table_in_frame[frame] = homes.size
+        homes.push(page)
+      }
+
+      page += table_bytes
+    }
+  }
+
+  if homes.size < needed { fail :no_room(needed, homes.size) }
+  GuestTables { root: homes[0], entries: tables.build(guest, homes), table_in_frame }
+}
+
+pub fn GuestTables.count(self) -> Int { @entries.size / entries_per_table }
+
+fn count_tables(layer: Layer, max_tables: Int) -> Int fails BuildError {
+  needed = tables.count(layer)
+  if needed > max_tables { fail :too_many_tables(needed) }
+  needed
+}
+
+fn is_readable(host: Layer, address: u64) -> Bool {
+  host.find(address) is some(mapping) and allows(mapping.permissions, :read)
+}
+
+// Any tables that were built for the same mappings go together, whatever their page sizes.
+pub data Memory { guest: read GuestTables, host: read HostTables }
+
+// Reads one entry of the table at a host-physical address.
+pub inline fn Memory.read(self, table_address: u64, index: Int) -> Entry {
+  if table_address >= host_root {
+    return @host.entries[Int((table_address - host_root) / 8) + index]
+  }
+
+  number = @guest.table_in_frame.get(table_address / table_bytes)
+    else panic("a walk only reads frames that hold tables")
+  @guest.entries[number * entries_per_table + index]
+}
