@@ -1,0 +1,98 @@
+// A slow model of the whole machine. It builds no tables and calls none of the program's code: it
+// works out what each entry would hold by searching the mappings.
+import ./paging { Access, Outcome }
+import ./worlds { Line, World }
+
+// `reads` has the guest's levels 4 to 1, then the host's for guest tables, then the host's for
+// data.
+pub type Model { world: World, homes: Map<(Int, u64), u64>, pub reads: List<Int> }
+
+// How many bytes one entry of this level stands for.
+fn span(level: Int) -> u64 { 4096 * u64(512).pow(level - 1) }
+
+fn line_at(lines: [Line], address: u64) -> Line? {
+  lines.first_where(line => address >= line.from and address - line.from < line.length)
+}
+
+fn follow(line: Line, address: u64) -> u64 { address - line.from + line.to }
+
+// A walk goes on below an entry only if there's a smaller page somewhere within that entry.
+fn has_table_below(lines: [Line], address: u64, level: Int) -> Bool {
+  size = span(level)
+  lines.any(line => {
+    line.level < level
+      and line.from / size <= address / size <= (line.from + (line.length - 1)) / size
+  })
+}
+
+pub fn Model.new(world: World) -> Model {
+  Model { world, homes: table_homes(world), reads: List.filled(12, 0) }
+}
+
+// The guest-physical address of each guest table, by the level and number of the entry above it.
+fn table_homes(world: World) -> Map<(Int, u64), u64> {
+  var tables = Set.of([(5, u64(0))])
+  for line in world.guest {
+    for region in Int(line.from / span(2))..=Int((line.from + (line.length - 1)) / span(2)) {
+      for level in reverse line.level + 1..5 {
+        tables.add((level, u64(region) * span(2) / span(level)))
+      }
+    }
+  }
+
+  waiting = tables.keys()
+  var homes = Map<(Int, u64), u64>(), frames = Set<u64>()
+  for line in world.host.filter(each_line => each_line.permissions.contains("r")) {
+    for offset in 0..Int(line.length) by 4096 {
+      if homes.size == waiting.size { return homes }
+      if frames.has(line.to + u64(offset)) { continue }
+      frames.add(line.to + u64(offset))
+      homes[waiting[homes.size]] = line.from + u64(offset)
+    }
+  }
+
+  homes
+}
+
+pub fn outcome(world: World, access: Access) -> Outcome {
+  letter = match access.kind {
+    :read => "r"
+    :write => "w"
+    :execute => "x"
+  }
+
+  guest = line_at(world.guest, access.address) else return :guest_fault(:unmapped)
+  if not guest.permissions.contains(letter) { return :guest_fault(:denied) }
+  middle = follow(guest, access.address)
+  host = line_at(world.host, middle) else return :host_fault(:unmapped, middle)
+  if not host.permissions.contains(letter) { return :host_fault(:denied, middle) }
+  :reached(follow(host, middle))
+}
+
+// Adds the reads that one access makes.
+pub fn Model.access(edit self, access: Access) {
+  address = access.address
+  if 0x8000_0000_0000 <= address < 0xffff_8000_0000_0000 { return }
+
+  @find_table(5, 0)
+  for level in reverse 1..5 {
+    @reads[4 - level] += 1
+    if not has_table_below(@world.guest, address, level) { break }
+    @find_table(level, address / span(level))
+  }
+
+  if outcome(@world, access) is :guest_fault(_) { return }
+  guest = line_at(@world.guest, address) else panic("the guest allowed it")
+  @host_walk(follow(guest, address), 8)
+}
+
+fn Model.find_table(edit self, level: Int, number: u64) {
+  @host_walk(@homes.get((level, number)) else panic("every table has a home"), 4)
+}
+
+fn Model.host_walk(edit self, address: u64, first_count: Int) {
+  for level in reverse 1..5 {
+    @reads[first_count + 4 - level] += 1
+    if not has_table_below(@world.host, address, level) { break }
+  }
+}

@@ -1,0 +1,88 @@
+// Makes up mappings and traces for the tests. Addresses are crowded around the edges of mappings
+// and of tables, so that walks share tables, and every kind of fault comes up.
+import random { Rng }
+import ./paging { Access, Kind }
+
+// One line of a mapping file. `level` is 1 for 4K pages, 2 for 2M and 3 for 1G.
+pub data Line { from: u64, to: u64, length: u64, level: Int, permissions: Text }
+
+// Each layer's lines are in order.
+pub data World { guest: List<Line>, host: List<Line>, accesses: List<Access> }
+
+const page_bytes: [u64; 4] = [0, 1 << 12, 1 << 21, 1 << 30]
+const gaps: [u64; 8] = [0, 0, 0, 0x1000, 0x1f_e000, 1 << 21, 1 << 30, 1 << 39]
+
+pub fn World.new(seed: u32, access_count: Size = 150) -> World {
+  var rng = random.new(seed)
+  var host = make_lines(edit rng, 0, [0, 0x1000, 1 << 30, 1 << 51])
+  host.push(Line { from: 1 << 47, to: 1 << 40, length: 1 << 26, level: 2, permissions: "r" })
+
+  targets = host.flat_map(line => [line.from, line.from + line.length - 1])
+  guest = make_lines(edit rng, 0, targets) + make_lines(edit rng, 0xffff_8000_0000_0000, targets)
+
+  var accesses = List<Access>()
+  for _ in 0..access_count {
+    address = if rng.chance(0.3) and accesses.size > 0 {
+      pick(edit rng, accesses.last_items(4)).address ^ u64(rng.below(0x2000))
+    } else {
+      address_near(edit rng, pick(edit rng, guest))
+    }
+
+    accesses.push(Access { kind: pick(edit rng, Kind.all), address })
+  }
+
+  World { guest, host, accesses }
+}
+
+fn pick<T: Copy>(edit rng: Rng, items: [T]) -> T { items[rng.below(items.size)] }
+
+fn make_lines(edit rng: Rng, start: u64, targets: [u64]) -> List<Line> {
+  var lines = List<Line>(), next = start
+  for _ in 0..1 + rng.below(5) {
+    level = pick(edit rng, [1, 1, 1, 1, 2, 2, 2, 3])
+    page = page_bytes[level]
+    from = (next + pick(edit rng, gaps)).round_up(page)
+    pages: u64 = if level == 1 {
+      pick(edit rng, [u64(1), 3, 511, 1030])
+    } else {
+      u64(1 + rng.below(2))
+    }
+
+    // Some lines carry on where the last one led, so that the two can share a larger page.
+    to = if lines.last() is some(last) and rng.chance(0.3) {
+      last.to + last.length
+    } else {
+      pick(edit rng, targets)
+    }
+
+    permissions = pick(edit rng, ["rwx", "rwx", "rwx", "rwx", "rw", "rx", "r", "wx", "-"])
+    lines.push(Line { from, to: to.round_down(page), length: pages * page, level, permissions })
+    next = from + pages * page
+  }
+
+  lines
+}
+
+fn address_near(edit rng: Rng, line: Line) -> u64 {
+  match rng.below(8) {
+    0 => line.from -% 1
+    1 => line.from + line.length - u64(rng.below(2))
+    2 => line.from ^ (u64(1) << (12 + rng.below(52)))
+    3 | 4 => line.from + u64(rng.below(Int(line.length)))
+    else => line.from + u64(rng.below(0x3000))
+  }
+}
+
+pub fn World.mapping_text(self) -> Text {
+  var text = ""
+  for (side, lines) in [("guest", @guest), ("host", @host)] {
+    for line in reverse lines {
+      page = ["4K", "2M", "1G"][line.level - 1]
+      text.add(
+        "{side} {line.from.hex(1)} {line.to.hex(1)} {line.length} {page} {line.permissions}\n"
+      )
+    }
+  }
+
+  text
+}
