@@ -1,11 +1,38 @@
 // A slow model of the whole machine. It builds no tables and calls none of the program's code: it
 // works out what each entry would hold by searching the mappings.
 import ./paging { Access, Outcome }
+import ./shortcuts { Shortcuts }
 import ./worlds { Line, World }
 
 // `reads` has the guest's levels 4 to 1, then the host's for guest tables, then the host's for
 // data.
-pub type Model { world: World, homes: Map<(Int, u64), u64>, pub reads: List<Int> }
+pub type Model {
+  world: World,
+  homes: Map<(Int, u64), u64>,
+  tlb: Seen,
+  guest_walk: Seen,
+  nested_tlb: Seen,
+  host_walk: Seen,
+  pub reads: List<Int>,
+}
+
+// Which entry was last seen in each slot of each level. What it held doesn't affect the reads.
+type Seen { slots: Int, latest: Map<(Int, u64), u64> = Map() }
+
+fn Seen.note(edit self, address: u64, level: Int) {
+  number = address / span(level)
+  if @slots > 0 { @latest[(level, number % u64(@slots))] = number }
+}
+
+fn Seen.has(self, address: u64, level: Int) -> Bool {
+  number = address / span(level)
+  @slots > 0 and @latest.get((level, number % u64(@slots))) == number
+}
+
+// The level at which a walk starts, given the upper entries that have been seen.
+fn Seen.first_level(self, address: u64) -> Int {
+  [1, 2, 3].first_where(level => @has(address, level + 1)) else 4
+}
 
 // How many bytes one entry of this level stands for.
 fn span(level: Int) -> u64 { 4096 * u64(512).pow(level - 1) }
@@ -25,8 +52,16 @@ fn has_table_below(lines: [Line], address: u64, level: Int) -> Bool {
   })
 }
 
-pub fn Model.new(world: World) -> Model {
-  Model { world, homes: table_homes(world), reads: List.filled(12, 0) }
+pub fn Model.new(world: World, shortcuts: Shortcuts) -> Model {
+  Model {
+    world,
+    homes: table_homes(world),
+    tlb: Seen { slots: shortcuts.tlb },
+    guest_walk: Seen { slots: shortcuts.guest_walk },
+    nested_tlb: Seen { slots: shortcuts.nested_tlb },
+    host_walk: Seen { slots: shortcuts.host_walk },
+    reads: List.filled(12, 0),
+  }
 }
 
 // The guest-physical address of each guest table, by the level and number of the entry above it.
@@ -69,16 +104,31 @@ pub fn outcome(world: World, access: Access) -> Outcome {
   :reached(follow(host, middle))
 }
 
+// The levels of the guest's page and the host's, for an address that both map.
+pub fn page_levels(world: World, address: u64) -> (Int, Int) {
+  guest = line_at(world.guest, address) else panic("the guest maps it")
+  host = line_at(world.host, follow(guest, address)) else panic("the host maps it")
+  (guest.level, host.level)
+}
+
 // Adds the reads that one access makes.
 pub fn Model.access(edit self, access: Access) {
   address = access.address
   if 0x8000_0000_0000 <= address < 0xffff_8000_0000_0000 { return }
 
-  @find_table(5, 0)
-  for level in reverse 1..5 {
+  if outcome(@world, access) is :reached(_) {
+    (guest_level, host_level) = page_levels(@world, address)
+    if @tlb.has(address, min(guest_level, host_level)) { return }
+    @tlb.note(address, min(guest_level, host_level))
+  }
+
+  first_level = @guest_walk.first_level(address)
+  if first_level == 4 { @find_table(5, 0) }
+  for level in reverse 1..first_level + 1 {
     @reads[4 - level] += 1
     if not has_table_below(@world.guest, address, level) { break }
     @find_table(level, address / span(level))
+    @guest_walk.note(address, level)
   }
 
   if outcome(@world, access) is :guest_fault(_) { return }
@@ -91,8 +141,14 @@ fn Model.find_table(edit self, level: Int, number: u64) {
 }
 
 fn Model.host_walk(edit self, address: u64, first_count: Int) {
-  for level in reverse 1..5 {
+  if line_at(@world.host, address) is some(line) {
+    if @nested_tlb.has(address, line.level) { return }
+    @nested_tlb.note(address, line.level)
+  }
+
+  for level in reverse 1..@host_walk.first_level(address) + 1 {
     @reads[first_count + 4 - level] += 1
     if not has_table_below(@world.host, address, level) { break }
+    @host_walk.note(address, level)
   }
 }

@@ -1,15 +1,33 @@
 // The two-dimensional walk. Each of the guest's tables is found by a walk of the host's, and so is
-// the data, which makes 24 reads if both layers have 4K pages.
+// the data, which makes 24 reads if both layers have 4K pages and no shortcut helps.
 import ./entry { Entry }
 import ./memory { Memory, host_root }
 import ./paging { Access, Level, Outcome, PageSize, Permissions, allows, entry_index, top_level }
 import ./reads { Purpose, Reads }
+import ./shortcuts { Shortcuts }
+import ./store { Store }
 
-pub type Walker { pub readonly reads: Reads }
+// Nothing flushes the stores, so a Walker has to be given the same Memory each time.
+pub type Walker {
+  pub readonly reads: Reads,
+  tlb: Store<Page>,
+  guest_walk: Store<u64>,  // Both walk caches hold the host-physical addresses of tables.
+  nested_tlb: Store<Page>,
+  host_walk: Store<u64>,
+}
 
-pub fn Walker.new() -> Walker { Walker { reads: Reads.new() } }
+pub fn Walker.new(shortcuts: Shortcuts) -> Walker {
+  filler = Page { start: 0, size: :small, permissions: 0 }
+  Walker {
+    reads: Reads.new(),
+    tlb: Store(shortcuts.tlb, filler),
+    guest_walk: Store(shortcuts.guest_walk, u64(0)),
+    nested_tlb: Store(shortcuts.nested_tlb, filler),
+    host_walk: Store(shortcuts.host_walk, u64(0)),
+  }
+}
 
-// Where one layer's walk ended.
+// Where a walk ended.
 data Page { start: u64, size: PageSize, permissions: Permissions }
 
 fn Page.apply(self, address: u64) -> u64 { @start | (address & (@size.bytes - 1)) }
@@ -19,7 +37,22 @@ fn page_of(entry: Entry, level: Level) -> Page? {
   Page { start: entry.address(), size: PageSize.all[level - 1], permissions: entry.permissions() }
 }
 
+// What the two pages have in common around one access, which is all that the TLB may remember.
+fn overlap(guest: Page, host: Page, host_physical: u64) -> Page {
+  size = if guest.size.level < host.size.level { guest.size } else { host.size }
+  Page {
+    start: host_physical & ~(size.bytes - 1),
+    size,
+    permissions: guest.permissions & host.permissions,
+  }
+}
+
 pub fn Walker.translate(edit self, memory: Memory, access: Access) -> Outcome {
+  // The TLB can't tell which layer forbids an access, so it leaves that to the walk.
+  if find_page(@tlb, access.address) is some(page) and allows(page.permissions, access.kind) {
+    return :reached(page.apply(access.address))
+  }
+
   guest = @walk_guest(memory, access.address) else return :guest_fault(:unmapped)
   if not allows(guest.permissions, access.kind) { return :guest_fault(:denied) }
   guest_physical = guest.apply(access.address)
@@ -27,18 +60,24 @@ pub fn Walker.translate(edit self, memory: Memory, access: Access) -> Outcome {
   host = @walk_host(memory, guest_physical, :find_data)
     else return :host_fault(:unmapped, guest_physical)
   if not allows(host.permissions, access.kind) { return :host_fault(:denied, guest_physical) }
-  :reached(host.apply(guest_physical))
+  host_physical = host.apply(guest_physical)
+
+  page = overlap(guest, host, host_physical)
+  @tlb.put(access.address, page.size.level, page)
+  :reached(host_physical)
 }
 
 fn Walker.walk_guest(edit self, memory: Memory, address: u64) -> Page? {
   if not paging.is_canonical(address) { return none }
 
-  var table = @find_guest_table(memory, memory.guest.root), level: Level = top_level
+  var next = find_table(@guest_walk, address)
+    else Table { address: @find_guest_table(memory, memory.guest.root), level: top_level }
   loop {
-    entry = @read(memory, table, address, level, :guest_entry)
-    if not entry.is_table() { return page_of(entry, level) }
-    table = @find_guest_table(memory, entry.address())
-    level -= 1
+    entry = @read(memory, next, address, :guest_entry)
+    if not entry.is_table() { return page_of(entry, next.level) }
+    below = @find_guest_table(memory, entry.address())
+    @guest_walk.put(address, next.level, below)
+    next = Table { address: below, level: next.level - 1 }
   }
 }
 
@@ -50,24 +89,47 @@ fn Walker.find_guest_table(edit self, memory: Memory, guest_physical: u64) -> u6
 }
 
 fn Walker.walk_host(edit self, memory: Memory, address: u64, purpose: Purpose) -> Page? {
-  var table = host_root, level: Level = top_level
+  if find_page(@nested_tlb, address) is some(page) { return page }
+
+  var next = find_table(@host_walk, address) else Table { address: host_root, level: top_level }
   loop {
-    entry = @read(memory, table, address, level, purpose)
-    if not entry.is_table() { return page_of(entry, level) }
-    table = entry.address()
-    level -= 1
+    entry = @read(memory, next, address, purpose)
+    if not entry.is_table() {
+      page = try page_of(entry, next.level)
+      @nested_tlb.put(address, next.level, page)
+      return page
+    }
+
+    @host_walk.put(address, next.level, entry.address())
+    next = Table { address: entry.address(), level: next.level - 1 }
   }
+}
+
+// A table at a host-physical address.
+data Table { address: u64, level: Level }
+
+// A page's size isn't known until it's found, so a TLB is asked about each size.
+inline fn find_page(tlb: Store<Page>, address: u64) -> Page? {
+  tlb.get(address, 1) else tlb.get(address, 2) else tlb.get(address, 3)
+}
+
+// Returns the lowest table on an address's path that a walk cache knows.
+inline fn find_table(walk_cache: Store<u64>, address: u64) -> Table? {
+  for level in 1..top_level {
+    if walk_cache.get(address, level + 1) is some(table) { return Table { address: table, level } }
+  }
+
+  none
 }
 
 // Every read of memory goes through here, so that none is left uncounted.
 inline fn Walker.read(
   edit self,
   memory: Memory,
-  table: u64,
+  table: Table,
   address: u64,
-  level: Level,
   purpose: Purpose,
 ) -> Entry {
-  @reads.count(purpose, level)
-  memory.read(table, entry_index(address, level))
+  @reads.count(purpose, table.level)
+  memory.read(table.address, entry_index(address, table.level))
 }
