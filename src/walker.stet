@@ -10,7 +10,7 @@ import ./store { Store }
 // Nothing flushes the stores, so a Walker has to be given the same Memory each time.
 pub type Walker {
   pub readonly reads: Reads,
-  tlb: Store<Page>,
+  tlb: Store<Translation>,
   guest_walk: Store<u64>,  // Both walk caches hold the host-physical addresses of tables.
   nested_tlb: Store<Page>,
   host_walk: Store<u64>,
@@ -20,12 +20,22 @@ pub fn Walker.new(shortcuts: Shortcuts) -> Walker {
   filler = Page { start: 0, size: :small, permissions: 0 }
   Walker {
     reads: Reads.new(),
-    tlb: Store(shortcuts.tlb, filler),
+    tlb: Store(shortcuts.tlb, Translation {
+      page: filler,
+      sizes: Sizes { guest: :small, host: :small },
+    }),
     guest_walk: Store(shortcuts.guest_walk, u64(0)),
     nested_tlb: Store(shortcuts.nested_tlb, filler),
     host_walk: Store(shortcuts.host_walk, u64(0)),
   }
 }
+
+pub data Sizes { guest: PageSize, host: PageSize }
+
+// An access that faults has no sizes.
+pub data Walk { outcome: Outcome, sizes: Sizes? = none }
+
+data Translation { page: Page, sizes: Sizes }
 
 // Where a walk ended.
 data Page { start: u64, size: PageSize, permissions: Permissions }
@@ -47,24 +57,27 @@ fn overlap(guest: Page, host: Page, host_physical: u64) -> Page {
   }
 }
 
-pub fn Walker.translate(edit self, memory: Memory, access: Access) -> Outcome {
+pub fn Walker.translate(edit self, memory: Memory, access: Access) -> Walk {
   // The TLB can't tell which layer forbids an access, so it leaves that to the walk.
-  if find_page(@tlb, access.address) is some(page) and allows(page.permissions, access.kind) {
-    return :reached(page.apply(access.address))
+  if find_page(@tlb, access.address) is some(hit) and allows(hit.page.permissions, access.kind) {
+    return Walk { outcome: :reached(hit.page.apply(access.address)), sizes: hit.sizes }
   }
 
-  guest = @walk_guest(memory, access.address) else return :guest_fault(:unmapped)
-  if not allows(guest.permissions, access.kind) { return :guest_fault(:denied) }
+  guest = @walk_guest(memory, access.address) else return Walk { outcome: :guest_fault(:unmapped) }
+  if not allows(guest.permissions, access.kind) { return Walk { outcome: :guest_fault(:denied) } }
   guest_physical = guest.apply(access.address)
 
   host = @walk_host(memory, guest_physical, :find_data)
-    else return :host_fault(:unmapped, guest_physical)
-  if not allows(host.permissions, access.kind) { return :host_fault(:denied, guest_physical) }
-  host_physical = host.apply(guest_physical)
+    else return Walk { outcome: :host_fault(:unmapped, guest_physical) }
+  if not allows(host.permissions, access.kind) {
+    return Walk { outcome: :host_fault(:denied, guest_physical) }
+  }
 
+  host_physical = host.apply(guest_physical)
   page = overlap(guest, host, host_physical)
-  @tlb.put(access.address, page.size.level, page)
-  :reached(host_physical)
+  sizes = Sizes { guest: guest.size, host: host.size }
+  @tlb.put(access.address, page.size.level, Translation { page, sizes })
+  Walk { outcome: :reached(host_physical), sizes }
 }
 
 fn Walker.walk_guest(edit self, memory: Memory, address: u64) -> Page? {
@@ -109,7 +122,7 @@ fn Walker.walk_host(edit self, memory: Memory, address: u64, purpose: Purpose) -
 data Table { address: u64, level: Level }
 
 // A page's size isn't known until it's found, so a TLB is asked about each size.
-inline fn find_page(tlb: Store<Page>, address: u64) -> Page? {
+inline fn find_page<T: Plain + Equal>(tlb: Store<T>, address: u64) -> T? {
   tlb.get(address, 1) else tlb.get(address, 2) else tlb.get(address, 3)
 }
 

@@ -1,6 +1,8 @@
 // Makes up mappings and traces for the tests. Addresses are crowded around the edges of mappings
 // and of tables, so that walks share tables, and every kind of fault comes up.
 import random { Rng }
+import ./mapping_file
+import ./memory { GuestTables, HostTables, Memory }
 import ./paging { Access, Kind }
 
 // One line of a mapping file. `level` is 1 for 4K pages, 2 for 2M and 3 for 1G.
@@ -85,4 +87,11 @@ pub fn World.mapping_text(self) -> Text {
   }
 
   text
+}
+
+pub fn with_memory(mapping_text: Str, body: fn(Memory)) {
+  file = mapping_file.parse(mapping_text)
+  guest = GuestTables.build(file.guest, file.host, file.tables_start, 9999)
+  host = HostTables.build(file.host, 9999)
+  body(Memory { guest, host })
 }
