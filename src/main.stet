@@ -5,20 +5,36 @@
 import cli
 import io
 import system
+import ./experiment { Experiment }
 import ./mapping_file { MappingFile }
 import ./mappings
+import ./memory { BuildError, GuestTables, HostTables, Memory }
 import ./paging { Access }
 import ./report
+import ./shortcuts { Shortcuts }
+import ./store { SlotCount }
 import ./syntax { BadLine }
 import ./trace
 
-// Translates a trace of accesses through a guest's mappings and then its host's.
+// Walks a guest's and its host's page tables for each access in a trace, and counts the memory
+// reads. A store has N slots for each level, where N is a power of two, or 0 to turn it off.
 data Options {
-  mappings: cli.File,      // lines such as: guest 0x400000 0x200000 64K 4K r-x
-  trace: cli.FileOrDash?,  // lines such as: r 0x400123 (standard input if it's left out)
+  mappings: cli.File,                // lines such as: guest 0x400000 0x200000 64K 4K r-x
+  trace: cli.FileOrDash?,            // lines such as: r 0x400123 (standard input if it's left out)
+  tlb: SlotCount = 64,               // slots for whole translations
+  guest_walk: SlotCount = 16,        // slots for the upper levels of guest walks
+  nested_tlb: SlotCount = 16,        // slots for host translations
+  host_walk: SlotCount = 16,         // slots for the upper levels of host walks
+  max_tables: TableLimit = 262_144,  // the most tables to build for one layer, at 4 KB each
 }
 
 Options is cli.Cli { mappings as "MAPPINGS", trace as "TRACE" }
+
+type TableLimit = Int where it >= 1, "must be at least 1"
+
+fn Options.shortcuts(self) -> Shortcuts {
+  Shortcuts { tlb: @tlb, guest_walk: @guest_walk, nested_tlb: @nested_tlb, host_walk: @host_walk }
+}
 
 data BadInput { message: Text }
 
@@ -42,20 +58,26 @@ fn each_access<E>(file: cli.FileOrDash?, visit: fn(Access) fails E) {
   })
 }
 
-fn run(options: Options) {
-  file = read_mappings(options.mappings)
-  io.with_stdout(print => {
-    each_access(options.trace, access => {
-      print(report.access_line(access, mappings.translate(file.guest, file.host, access)))
-    })
-  })
+fn list_accesses(options: Options, file: MappingFile) {
+  guest = GuestTables.build(file.guest, file.host, file.tables_start, options.max_tables)
+  host = HostTables.build(file.host, options.max_tables)
+  var experiment = Experiment(options.shortcuts())
+  io.with_stdout(print => each_access(options.trace, access => {
+    outcome = mappings.translate(file.guest, file.host, access)
+    reads = experiment.run(Memory { guest, host }, access, outcome)
+    print(report.access_line(access, outcome, reads))
+  }))
 }
+
+fn run(options: Options) { list_accesses(options, read_mappings(options.mappings)) }
 
 fn main() -> u8 {
   options = cli.read<Options>("nestwalk") catch e { return cli.report(e) }
   run(options) catch failure {
     return match failure {
       BadInput(bad) => io.report(1, "nestwalk: {system.unquoted_line(bad.message)}")
+      BuildError(error) =>
+        io.report(1, "nestwalk: {system.unquoted_line("{options.mappings.text()}: {error}")}")
       io.Error(error) => io.report(2, "nestwalk: {error}")
     }
   }

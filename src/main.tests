@@ -21,20 +21,25 @@ const sample_trace = """
   """
 
 fn with_tool(scene: fn()) {
-  files = [("map", sample_mappings), ("trace", sample_trace), ("bad", "\nguest 0 0 4K 3K r")]
+  files = [
+    ("map", sample_mappings),
+    ("trace", sample_trace),
+    ("bad", "\nguest 0 0 4K 3K r"),
+    ("cramped", "guest 0 0 4K 4K r\nhost 0 0 4K 4K r"),
+  ]
   scenarios.run(main, autostart: false, files: files.map(x => (x.0, x.1.bytes)), scene)
 }
 
-test "each access is listed with its result" with scenarios {
+test "each access is listed with its result and its reads" with scenarios {
   expected = """
-    x 0x400123 -> 0x40100123
-    x 0x400456 -> 0x40100456
-    x 0x401000 -> 0x40101000
-    r 0x6abcde -> 0x800abcde
-    w 0x400000 -> guest fault: not allowed
-    w 0x600000 -> host fault: not allowed at 0x200000
-    r 0x0 -> guest fault: not mapped
-    r 0x800010 -> host fault: not mapped at 0x900010
+    x 0x400123 -> 0x40100123 (12 reads)
+    x 0x400456 -> 0x40100456 (0 reads)
+    x 0x401000 -> 0x40101000 (2 reads)
+    r 0x6abcde -> 0x800abcde (2 reads)
+    w 0x400000 -> guest fault: not allowed (1 read)
+    w 0x600000 -> host fault: not allowed at 0x200000 (1 read)
+    r 0x0 -> guest fault: not mapped (1 read)
+    r 0x800010 -> host fault: not mapped at 0x900010 (4 reads)
 
     """
   with_tool(() => {
@@ -55,5 +60,32 @@ test "a mistake is reported with its place and its exit code" with scenarios {
     expect run_command("map x")
       == CommandResult { exit_code: 2, stderr: "nestwalk: \"x\": no such file or folder\n" }
     expect run_command("").exit_code == 2
+  })
+}
+
+test "each option sizes its own store" with scenarios {
+  (option, reads) =
+    each(("", 24), ("tlb", 0), ("guest-walk", 5), ("nested-tlb", 4), ("host-walk", 9))
+  flags = ["tlb", "guest-walk", "nested-tlb", "host-walk"].map(
+    name => "--{name} {if name == option { 512 } else { 0 }}"
+  )
+  with_tool(() => {
+    result = run_command("map {flags.join(" ")}", input: "r 401000\nr 401000")
+    expect result.stdout.ends_with("({reads} reads)\n")
+    expect run_command("map trace --tlb {each(3, -1, 131_072)}").exit_code == 2
+  })
+}
+
+test "tables that can't be built are refused before any access" with scenarios {
+  with_tool(() => {
+    expect run_command("map trace --max-tables 4") == CommandResult {
+      exit_code: 1,
+      stderr: "nestwalk: map: one layer needs 5 tables, which is over --max-tables\n",
+    }
+
+    expect run_command("cramped trace") == CommandResult {
+      exit_code: 1,
+      stderr: "nestwalk: cramped: the guest's tables need 4 pages that the host maps as readable, but have 1\n",
+    }
   })
 }

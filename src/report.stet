@@ -2,8 +2,9 @@
 import ./paging { Access, Outcome }
 import ./syntax { address_text }
 
-pub fn access_line(access: Access, outcome: Outcome) -> Text {
-  "{access.kind.letter} {address_text(access.address)} -> {outcome_text(outcome)}\n"
+pub fn access_line(access: Access, outcome: Outcome, reads: Int) -> Text {
+  cost = reads.with_noun("read", "reads")
+  "{access.kind.letter} {address_text(access.address)} -> {outcome_text(outcome)} ({cost})\n"
 }
 
 fn outcome_text(outcome: Outcome) -> Text {
