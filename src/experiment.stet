@@ -43,6 +43,8 @@ pub fn Experiment.new(shortcuts: Shortcuts) -> Experiment {
   }
 }
 
+pub fn Experiment.access_count(self) -> Int { @accesses_by_group.sum() }
+
 // Walks the tables for one access, and returns how many reads that took. `expected` is what the
 // mappings say, so a bug in the tables or a shortcut stops the program before anything is reported.
 pub fn Experiment.run(edit self, memory: Memory, access: Access, expected: Outcome) -> Int {

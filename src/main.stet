@@ -6,6 +6,7 @@ import cli
 import io
 import system
 import ./experiment { Experiment }
+import ./explorer { Explorer }
 import ./mapping_file { MappingFile }
 import ./mappings
 import ./memory { BuildError, GuestTables, HostTables, Memory }
@@ -21,6 +22,7 @@ import ./trace
 data Options {
   mappings: cli.File,                // lines such as: guest 0x400000 0x200000 64K 4K r-x
   trace: cli.FileOrDash?,            // lines such as: r 0x400123 (standard input if it's left out)
+  each: Bool,                        // list each access's result and reads, instead of the report
   tlb: SlotCount = 64,               // slots for whole translations
   guest_walk: SlotCount = 16,        // slots for the upper levels of guest walks
   nested_tlb: SlotCount = 16,        // slots for host translations
@@ -69,7 +71,16 @@ fn list_accesses(options: Options, file: MappingFile) {
   }))
 }
 
-fn run(options: Options) { list_accesses(options, read_mappings(options.mappings)) }
+fn explore(options: Options, take file: MappingFile) {
+  var explorer = Explorer(file, options.shortcuts(), options.max_tables)
+  each_access(options.trace, access => explorer.add(access))
+  io.write_stdout(report.summary(explorer.finish(), options.shortcuts()))
+}
+
+fn run(options: Options) {
+  file = read_mappings(options.mappings)
+  if options.each { list_accesses(options, file) } else { explore(options, file) }
+}
 
 fn main() -> u8 {
   options = cli.read<Options>("nestwalk") catch e { return cli.report(e) }

@@ -43,8 +43,8 @@ test "each access is listed with its result and its reads" with scenarios {
 
     """
   with_tool(() => {
-    expect run_command("map trace") == CommandResult { stdout: expected }
-    expect run_command(each("map", "map -"), input: sample_trace).stdout == expected
+    expect run_command("map trace --each") == CommandResult { stdout: expected }
+    expect run_command(each("map --each", "map - --each"), input: sample_trace).stdout == expected
   })
 }
 
@@ -70,7 +70,7 @@ test "each option sizes its own store" with scenarios {
     name => "--{name} {if name == option { 512 } else { 0 }}"
   )
   with_tool(() => {
-    result = run_command("map {flags.join(" ")}", input: "r 401000\nr 401000")
+    result = run_command("map --each {flags.join(" ")}", input: "r 401000\nr 401000")
     expect result.stdout.ends_with("({reads} reads)\n")
     expect run_command("map trace --tlb {each(3, -1, 131_072)}").exit_code == 2
   })
@@ -87,5 +87,39 @@ test "tables that can't be built are refused before any access" with scenarios {
       exit_code: 1,
       stderr: "nestwalk: cramped: the guest's tables need 4 pages that the host maps as readable, but have 1\n",
     }
+  })
+}
+
+test "the report lists reads by level and by page size" with scenarios {
+  expected = """
+    Accesses: 8 (4 translated, 2 refused by the guest, 2 by the host)
+
+    Reads by level                    no shortcuts  per access  with shortcuts  per access
+      L4 guest                                   8       1.000               1       0.125
+      L3 guest                                   8       1.000               1       0.125
+      L2 guest                                   8       1.000               5       0.625
+      L1 guest                                   5       0.625               4       0.500
+      L4 host, finding a guest table            29       3.625               1       0.125
+      L3 host, finding a guest table            29       3.625               1       0.125
+      L2 host, finding a guest table            29       3.625               1       0.125
+      L1 host, finding a guest table            29       3.625               5       0.625
+      L4 host, finding the data                  6       0.750               0       0.000
+      L3 host, finding the data                  6       0.750               0       0.000
+      L2 host, finding the data                  6       0.750               2       0.250
+      L1 host, finding the data                  3       0.375               2       0.250
+      total                                    166      20.750              23       2.875
+
+    Reads by page size   accesses  no shortcuts  per access  with shortcuts  per access
+      guest 4K, host 4K         3            72      24.000              14       4.667
+      guest 2M, host 2M         1            18      18.000               2       2.000
+      guest faults              2            35      17.500               2       1.000
+      host faults               2            41      20.500               5       2.500
+      total                     8           166      20.750              23       2.875
+
+    """
+  with_tool(() => {
+    expect run_command("map trace") == CommandResult { stdout: expected }
+    expect run_command("map", input: "# nothing\n")
+      == CommandResult { stdout: "The trace has no accesses.\n" }
   })
 }

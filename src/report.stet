@@ -1,9 +1,15 @@
 // The text that the command prints.
-import ./paging { Access, Outcome }
+import unicode { Align }
+import ./experiment { Experiment, Group, all_groups }
+import ./explorer { Findings, Setup }
+import ./paging { Access, Outcome, top_level }
+import ./ratios
+import ./reads { Purpose, Reads }
+import ./shortcuts { Shortcuts }
 import ./syntax { address_text }
 
-pub fn access_line(access: Access, outcome: Outcome, reads: Int) -> Text {
-  cost = reads.with_noun("read", "reads")
+pub fn access_line(access: Access, outcome: Outcome, read_count: Int) -> Text {
+  cost = read_count.with_noun("read", "reads")
   "{access.kind.letter} {address_text(access.address)} -> {outcome_text(outcome)} ({cost})\n"
 }
 
@@ -13,4 +19,89 @@ fn outcome_text(outcome: Outcome) -> Text {
     :guest_fault(reason) => "guest fault: {reason.message}"
     :host_fault(reason, address) => "host fault: {reason.message} at {address_text(address)}"
   }
+}
+
+pub fn summary(findings: Findings, shortcuts: Shortcuts) -> Text {
+  plain = findings.of(Setup { shortcuts: Shortcuts {} })
+  helped = findings.of(Setup { shortcuts })
+  if plain.access_count() == 0 { return "The trace has no accesses.\n" }
+
+  [outcomes(plain), by_level(plain, helped), by_page_size(plain, helped)].join("\n")
+}
+
+fn outcomes(run: Experiment) -> Text {
+  guest = run.accesses_by_group[Group.guest_faults.position()]
+  host = run.accesses_by_group[Group.host_faults.position()]
+  "Accesses: {run.access_count().with_commas()} ({(run.access_count() - guest - host).with_commas()} translated, "
+    + "{guest.with_commas()} refused by the guest, {host.with_commas()} by the host)\n"
+}
+
+const cost_headings: List<Text> = ["no shortcuts", "per access", "with shortcuts", "per access"]
+
+fn by_level(plain: Experiment, helped: Experiment) -> Text {
+  accesses = plain.access_count()
+  without = plain.walker.reads
+  using = helped.walker.reads
+  shares_without = ratios.shares(without.by_level, accesses)
+  shares_using = ratios.shares(using.by_level, accesses)
+
+  var rows = List<List<Text>>()
+  for purpose in Purpose.all {
+    for level in reverse 1..top_level + 1 {
+      at = reads.position(purpose, level)
+      rows.push([
+        "L{level} {purpose.label}",
+        without.by_level[at].with_commas(),
+        ratios.text(shares_without[at]),
+        using.by_level[at].with_commas(),
+        ratios.text(shares_using[at]),
+      ])
+    }
+  }
+
+  rows.push(["total"] + cost_cells(without.total, using.total, accesses))
+  format_table("Reads by level", cost_headings, rows)
+}
+
+fn by_page_size(plain: Experiment, helped: Experiment) -> Text {
+  var rows = List<List<Text>>()
+  for group in all_groups() {
+    at = group.position()
+    accesses = plain.accesses_by_group[at]
+    if accesses == 0 { continue }
+    costs = cost_cells(plain.reads_by_group[at], helped.reads_by_group[at], accesses)
+    rows.push([group_label(group), accesses.with_commas()] + costs)
+  }
+
+  total = cost_cells(plain.walker.reads.total, helped.walker.reads.total, plain.access_count())
+  rows.push(["total", plain.access_count().with_commas()] + total)
+  format_table("Reads by page size", ["accesses"] + cost_headings, rows)
+}
+
+fn group_label(group: Group) -> Text {
+  match group {
+    :pages(guest, host) => "guest {guest.label}, host {host.label}"
+    :guest_faults => "guest faults"
+    :host_faults => "host faults"
+  }
+}
+
+fn cost_cells(without: Int, using: Int, accesses: Int) -> List<Text> {
+  [
+    without.with_commas(),
+    per_access(without, accesses),
+    using.with_commas(),
+    per_access(using, accesses),
+  ]
+}
+
+fn per_access(read_count: Int, accesses: Int) -> Text {
+  ratios.text(ratios.per_access(read_count, accesses))
+}
+
+// The title heads the first column, which names each row. The other columns hold numbers.
+fn format_table(title: Str, headings: [Text], rows: [List<Text>]) -> Text {
+  var lines: List<List<Text>> = [[title] + headings]
+  for row in rows { lines.push(["  {row[0]}"] + row[1..]) }
+  unicode.format_table(lines, [Align.left] + List.filled(headings.size, Align.right))
 }

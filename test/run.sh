@@ -3,7 +3,7 @@
 set -eu
 
 printf 'guest 1000 5000 4K 4K r\nhost 0 40000000 2M 2M rw\n' > map
-printf 'r 1abc\nw 1abc\n' | "$PROGRAM" map > out
+printf 'r 1abc\nw 1abc\n' | "$PROGRAM" map --each > out
 diff - out <<END
 r 0x1abc -> 0x40005abc (7 reads)
 w 0x1abc -> guest fault: not allowed (1 read)

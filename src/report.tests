@@ -1,0 +1,33 @@
+import ./explorer { Explorer }
+import ./mapping_file
+import ./worlds { World }
+
+// The rows of one of the report's tables, each as the numbers that it ends with. A number that has
+// a decimal point is read as thousandths.
+fn numbers_in(text: Str, title: Str, columns: Int) -> List<List<Int>> {
+  section = text.split_text("\n\n").first_where(part => part.starts_with(title))
+    else panic("the report has that table")
+  section.lines()[1..].map(line => {
+    line.words().list().last_items(columns).map(word => {
+      word.replace(",", "").replace(".", "").to_int() else panic("it's a number")
+    })
+  })
+}
+
+fn adds_up(rows: [List<Int>], column: Int) -> Bool {
+  rows[..rows.size - 1].sum(row => row[column]) == rows[rows.size - 1][column]
+}
+
+test "the columns add up to their totals as they're printed" (seed: u32, size: u8) {
+  world = World.new(seed, Int(size) + 1)
+  shortcuts = Shortcuts { tlb: 4, guest_walk: 2, nested_tlb: 2, host_walk: 1 }
+  var explorer = Explorer(mapping_file.parse(world.mapping_text()), shortcuts, 200)
+  for access in world.accesses { explorer.add(access) }
+  text = summary(explorer.finish(), shortcuts)
+
+  levels = numbers_in(text, "Reads by level", 4)
+  sizes = numbers_in(text, "Reads by page size", 5)
+  expect [0, 1, 2, 3].all(column => adds_up(levels, column))
+  expect [0, 1, 3].all(column => adds_up(sizes, column))
+  expect sizes.last() == [world.accesses.size] + levels[12]
+}
