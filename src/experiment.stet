@@ -44,6 +44,7 @@ pub fn Experiment.new(shortcuts: Shortcuts) -> Experiment {
 }
 
 pub fn Experiment.access_count(self) -> Int { @accesses_by_group.sum() }
+pub fn Experiment.read_count(self) -> Int { @walker.reads.total }
 
 // Walks the tables for one access, and returns how many reads that took. `expected` is what the
 // mappings say, so a bug in the tables or a shortcut stops the program before anything is reported.

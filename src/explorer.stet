@@ -25,10 +25,8 @@ pub type Explorer {
 pub fn Explorer.new(take file: MappingFile, shortcuts: Shortcuts, max_tables: Int) -> Explorer {
   guest = GuestTables.build(file.guest, file.host, file.tables_start, max_tables)
   host = HostTables.build(file.host, max_tables)
-  trials = [Shortcuts {}, shortcuts].map(used => Trial {
-    setup: Setup { shortcuts: used },
-    experiment: Experiment(used),
-  })
+  trials = shortcuts.mixes()
+    .map(used => Trial { setup: Setup { shortcuts: used }, experiment: Experiment(used) })
 
   Explorer { file, guest, host, trials }
 }

@@ -26,3 +26,12 @@ test "no access is lost or repeated at the edge of a batch" {
     expect found.walker.reads.by_level[..] == model_reads(world, shortcuts)
   }
 }
+
+test "every mix of shortcuts costs what the model says" (seed: u32) {
+  world = World.new(seed, 60)
+  findings = explore(world)
+  for shortcuts in small_stores.mixes() {
+    expect findings.of(Setup { shortcuts }).walker.reads.by_level[..]
+      == model_reads(world, shortcuts)
+  }
+}

@@ -90,7 +90,7 @@ test "tables that can't be built are refused before any access" with scenarios {
   })
 }
 
-test "the report lists reads by level and by page size" with scenarios {
+test "the whole report" with scenarios {
   expected = """
     Accesses: 8 (4 translated, 2 refused by the guest, 2 by the host)
 
@@ -115,6 +115,18 @@ test "the report lists reads by level and by page size" with scenarios {
       guest faults              2            35      17.500               2       1.000
       host faults               2            41      20.500               5       2.500
       total                     8           166      20.750              23       2.875
+
+    Shortcuts, best first                                 reads  per access  removed
+      tlb 64, guest-walk 16, nested-tlb 16, host-walk 16     23       2.875    86.1%
+      guest-walk 16, nested-tlb 16, host-walk 16             24       3.000    85.5%
+      tlb 64, guest-walk 16, host-walk 16                    24       3.000    85.5%
+      tlb 64, nested-tlb 16, host-walk 16                    39       4.875    76.5%
+      tlb 64, guest-walk 16, nested-tlb 16                   45       5.625    72.9%
+      guest-walk 16                                          53       6.625    68.1%
+      host-walk 16                                           67       8.375    59.6%
+      nested-tlb 16                                          79       9.875    52.4%
+      tlb 64                                                142      17.750    14.5%
+      none                                                  166      20.750     0.0%
 
     """
   with_tool(() => {

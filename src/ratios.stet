@@ -32,5 +32,16 @@ pub fn text(thousandths: Int) -> Text {
   "{thousandths / 1000}.{(thousandths % 1000).zero_pad(3)}"
 }
 
+// How much of `before` is gone, which is negative if there's more now.
+pub fn removed_text(before: Int, after: Int) -> Text {
+  if before == 0 { return "-" }
+  tenths = (before - after).abs().mul_div(1000, before, :half_even)
+    else panic("a walk has at most 24 reads")
+  sign = if after > before { "-" } else { "" }
+  "{sign}{tenths / 10}.{tenths % 10}%"
+}
+
+expect removed_text(3, 1) == "66.7%" and removed_text(8, 24) == "-200.0%"
+expect removed_text(5, 5) == "0.0%" and removed_text(0, 0) == "-"
 expect shares([1, 0, 1, 1], 3) == [333, 0, 334, 333]
 expect text(per_access(2, 3)) == "0.667" and text(per_access(481, 20)) == "24.050"

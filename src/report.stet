@@ -26,7 +26,12 @@ pub fn summary(findings: Findings, shortcuts: Shortcuts) -> Text {
   helped = findings.of(Setup { shortcuts })
   if plain.access_count() == 0 { return "The trace has no accesses.\n" }
 
-  [outcomes(plain), by_level(plain, helped), by_page_size(plain, helped)].join("\n")
+  [
+    outcomes(plain),
+    by_level(plain, helped),
+    by_page_size(plain, helped),
+    shortcut_ranking(findings, shortcuts),
+  ].join("\n")
 }
 
 fn outcomes(run: Experiment) -> Text {
@@ -73,7 +78,7 @@ fn by_page_size(plain: Experiment, helped: Experiment) -> Text {
     rows.push([group_label(group), accesses.with_commas()] + costs)
   }
 
-  total = cost_cells(plain.walker.reads.total, helped.walker.reads.total, plain.access_count())
+  total = cost_cells(plain.read_count(), helped.read_count(), plain.access_count())
   rows.push(["total", plain.access_count().with_commas()] + total)
   format_table("Reads by page size", ["accesses"] + cost_headings, rows)
 }
@@ -84,6 +89,23 @@ fn group_label(group: Group) -> Text {
     :guest_faults => "guest faults"
     :host_faults => "host faults"
   }
+}
+
+// The sort is stable, so in a tie the mix with fewer shortcuts comes first.
+fn shortcut_ranking(findings: Findings, shortcuts: Shortcuts) -> Text {
+  plain = findings.of(Setup { shortcuts: Shortcuts {} })
+  costs = shortcuts.mixes().map(mix => (mix, findings.of(Setup { shortcuts: mix }).read_count()))
+  var rows = List<List<Text>>()
+  for (mix, cost) in costs.sorted_by(pair => pair.1) {
+    rows.push([
+      mix.label(),
+      cost.with_commas(),
+      per_access(cost, plain.access_count()),
+      ratios.removed_text(plain.read_count(), cost),
+    ])
+  }
+
+  format_table("Shortcuts, best first", ["reads", "per access", "removed"], rows)
 }
 
 fn cost_cells(without: Int, using: Int, accesses: Int) -> List<Text> {
