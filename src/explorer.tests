@@ -1,11 +1,12 @@
 import ./mapping_file
 import ./model { Model }
-import ./worlds { World }
+import ./resize
+import ./worlds { Line, World }
 
 const small_stores = Shortcuts { tlb: 8, guest_walk: 2, nested_tlb: 4, host_walk: 2 }
 
 fn explore(world: World) -> Findings {
-  var explorer = Explorer(mapping_file.parse(world.mapping_text()), small_stores, 9999)
+  var explorer = Explorer(mapping_file.parse(world.mapping_text()), small_stores, 16_384)
   for access in world.accesses { explorer.add(access) }
   explorer.finish()
 }
@@ -33,5 +34,34 @@ test "every mix of shortcuts costs what the model says" (seed: u32) {
   for shortcuts in small_stores.mixes() {
     expect findings.of(Setup { shortcuts }).walker.reads.by_level[..]
       == model_reads(world, shortcuts)
+  }
+}
+
+fn resized_lines(layer: mappings.Layer, largest: paging.PageSize) -> List<Line> {
+  resize.with_pages_up_to(layer, largest).mappings.map(mapping => Line {
+    from: mapping.first,
+    to: mapping.target,
+    length: mapping.last - mapping.first + 1,
+    level: mapping.page.level,
+    permissions: ["-", "r", "w", "rw", "x", "rx", "wx", "rwx"][mapping.permissions],
+  })
+}
+
+test "every pair of page sizes costs what the model says" (seed: u32) {
+  world = World.new(seed, 40)
+  file = mapping_file.parse(world.mapping_text())
+  findings = explore(world)
+  expect findings.layouts.resized().size == 9
+  for (sizes, layout) in findings.layouts.resized() {
+    resized = World {
+      guest: resized_lines(file.guest, sizes.guest),
+      host: resized_lines(file.host, sizes.host),
+      accesses: world.accesses,
+    }
+
+    for shortcuts in [Shortcuts {}, small_stores] {
+      found = findings.of(Setup { layout, shortcuts })
+      expect found.walker.reads.by_level[..] == model_reads(resized, shortcuts)
+    }
   }
 }

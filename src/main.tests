@@ -128,6 +128,18 @@ test "the whole report" with scenarios {
       tlb 64                                                142      17.750    14.5%
       none                                                  166      20.750     0.0%
 
+    Reads per access, best pages first  tables  no shortcuts  removed  with shortcuts  removed
+      guest up to 2M, host up to 2M          8        16.750    19.3%           2.000    30.4%
+      guest up to 2M, host up to 1G          8        16.750    19.3%           2.000    30.4%
+      guest up to 1G, host up to 2M          8        16.750    19.3%           2.000    30.4%
+      guest up to 1G, host up to 1G          8        16.750    19.3%           2.000    30.4%
+      guest up to 4K, host up to 2M          9        17.750    14.5%           2.125    26.1%
+      guest up to 4K, host up to 1G          9        17.750    14.5%           2.125    26.1%
+      as given                               9        20.750     0.0%           2.875     0.0%
+      guest up to 2M, host up to 4K         10        21.000    -1.2%           3.125    -8.7%
+      guest up to 1G, host up to 4K         10        21.000    -1.2%           3.125    -8.7%
+      guest up to 4K, host up to 4K         11        22.250    -7.2%           3.375   -17.4%
+
     """
   with_tool(() => {
     expect run_command("map trace") == CommandResult { stdout: expected }

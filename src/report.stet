@@ -2,6 +2,7 @@
 import unicode { Align }
 import ./experiment { Experiment, Group, all_groups }
 import ./explorer { Findings, Setup }
+import ./layouts { Layout, as_given }
 import ./paging { Access, Outcome, top_level }
 import ./ratios
 import ./reads { Purpose, Reads }
@@ -31,6 +32,7 @@ pub fn summary(findings: Findings, shortcuts: Shortcuts) -> Text {
     by_level(plain, helped),
     by_page_size(plain, helped),
     shortcut_ranking(findings, shortcuts),
+    page_size_ranking(findings, shortcuts),
   ].join("\n")
 }
 
@@ -106,6 +108,44 @@ fn shortcut_ranking(findings: Findings, shortcuts: Shortcuts) -> Text {
   }
 
   format_table("Shortcuts, best first", ["reads", "per access", "removed"], rows)
+}
+
+data LayoutCost { label: Text, tables: Int, without: Int, using: Int }
+
+fn layout_cost(findings: Findings, label: Str, layout: Layout, shortcuts: Shortcuts) -> LayoutCost {
+  memory = findings.layouts.memory(layout)
+  LayoutCost {
+    label,
+    tables: memory.guest.count() + memory.host.count(),
+    without: findings.of(Setup { layout, shortcuts: Shortcuts {} }).read_count(),
+    using: findings.of(Setup { layout, shortcuts }).read_count(),
+  }
+}
+
+// In a tie, the sizes that were given come first, and then the smaller ones.
+fn page_size_ranking(findings: Findings, shortcuts: Shortcuts) -> Text {
+  accesses = findings.of(Setup { shortcuts }).access_count()
+  given = layout_cost(findings, "as given", as_given, shortcuts)
+  costs = [given] + findings.layouts.resized().map(((sizes, layout)) => {
+    label = "guest up to {sizes.guest.label}, host up to {sizes.host.label}"
+    layout_cost(findings, label, layout, shortcuts)
+  })
+
+  var rows = List<List<Text>>()
+  for cost in costs.sorted_by(each_cost => (each_cost.without, each_cost.using)) {
+    rows.push([
+      cost.label,
+      cost.tables.with_commas(),
+      per_access(cost.without, accesses),
+      ratios.removed_text(given.without, cost.without),
+      per_access(cost.using, accesses),
+      ratios.removed_text(given.using, cost.using),
+    ])
+  }
+
+  headings: List<Text> = ["tables", "no shortcuts", "removed", "with shortcuts", "removed"]
+  format_table("Reads per access, best pages first", headings, rows)
+    + findings.layouts.left_out().map(note => "Not tried: {note}\n").join("")
 }
 
 fn cost_cells(without: Int, using: Int, accesses: Int) -> List<Text> {
