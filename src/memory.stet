@@ -1,5 +1,6 @@
 // Simulated host-physical memory. Only the frames that hold tables have any contents.
 import ./entry { Entry }
+import ./frames { Frames }
 import ./mappings { Layer }
 import ./paging { allows, entries_per_table, host_physical_end, table_bytes }
 import ./syntax { address_text }
@@ -34,9 +35,14 @@ pub fn HostTables.build(host: Layer, max_tables: Int) -> HostTables fails BuildE
 
 pub fn HostTables.count(self) -> Int { @entries.size / entries_per_table }
 
+// Reads one entry of the table at a host-physical address.
+pub inline fn HostTables.read(self, table_address: u64, index: Int) -> Entry {
+  @entries[Int((table_address - host_root) / 8) + index]
+}
+
 // The guest's tables refer to each other by guest-physical address, but are stored in whichever
 // frames the host maps those to. That doesn't depend on the size of the host's pages.
-pub type GuestTables { pub readonly root: u64, entries: List<Entry>, table_in_frame: Map<u64, Int> }
+pub type GuestTables { pub readonly root: u64, entries: List<Entry>, frames: Frames }
 
 // The tables take the lowest pages that the host maps as readable, from `start` up.
 pub fn GuestTables.build(guest: Layer, host: Layer, start: u64?, max_tables: Int) -> GuestTables
@@ -44,27 +50,29 @@ pub fn GuestTables.build(guest: Layer, host: Layer, start: u64?, max_tables: Int
   needed = count_tables(guest, max_tables)
   if start is some(address) and not is_readable(host, address) { fail :start_unreadable(address) }
 
-  var homes = List<u64>(), table_in_frame = Map<u64, Int>()
+  var homes = List<u64>(), frames = Frames(needed)
   for mapping in host.mappings {
     if not allows(mapping.permissions, :read) { continue }
     var page = max(mapping.first, start else 0)
     while page <= mapping.last and homes.size < needed {
       // The host may map two pages to one frame, which can only hold one table.
-      frame = mapping.apply(page) / table_bytes
-      if not table_in_frame.has(frame) {
-        table_in_frame[frame] = homes.size
-        homes.push(page)
-      }
-
+      if frames.add(mapping.apply(page) / table_bytes, homes.size) { homes.push(page) }
       page += table_bytes
     }
   }
 
   if homes.size < needed { fail :no_room(needed, homes.size) }
-  GuestTables { root: homes[0], entries: tables.build(guest, homes), table_in_frame }
+  GuestTables { root: homes[0], entries: tables.build(guest, homes), frames }
 }
 
 pub fn GuestTables.count(self) -> Int { @entries.size / entries_per_table }
+
+// Reads one entry of the table at a host-physical address.
+pub inline fn GuestTables.read(self, table_address: u64, index: Int) -> Entry {
+  number = @frames.table_in(table_address / table_bytes)
+    else panic("a walk only reads frames that hold tables")
+  @entries[number * entries_per_table + index]
+}
 
 fn count_tables(layer: Layer, max_tables: Int) -> Int fails BuildError {
   needed = tables.count(layer)
@@ -78,14 +86,3 @@ fn is_readable(host: Layer, address: u64) -> Bool {
 
 // Any tables that were built for the same mappings go together, whatever their page sizes.
 pub data Memory { guest: read GuestTables, host: read HostTables }
-
-// Reads one entry of the table at a host-physical address.
-pub inline fn Memory.read(self, table_address: u64, index: Int) -> Entry {
-  if table_address >= host_root {
-    return @host.entries[Int((table_address - host_root) / 8) + index]
-  }
-
-  number = @guest.table_in_frame.get(table_address / table_bytes)
-    else panic("a walk only reads frames that hold tables")
-  @guest.entries[number * entries_per_table + index]
-}

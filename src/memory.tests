@@ -14,25 +14,21 @@ test "tables skip holes, unreadable pages and frames that are taken" {
     host 5000 a2000 8K 4K r
     host 9000 10000 64K 4K r
     """)
-  host = HostTables.build(Layer.new(), 1)
-  memory = Memory { guest, host }
 
   expect guest.root == 0x2000 and guest.count() == 4
-  expect memory.read(0xa2000, 0) == Entry.to_table(0x6000)
-  expect memory.read(0xa3000, 0) == Entry.to_table(0x9000)
-  expect memory.read(0x10000, 0) == Entry.to_table(0xa000)
-  expect memory.read(0x11000, 5) == Entry.to_page(0x77000, 3)
+  expect guest.read(0xa2000, 0) == Entry.to_table(0x6000)
+  expect guest.read(0xa3000, 0) == Entry.to_table(0x9000)
+  expect guest.read(0x10000, 0) == Entry.to_table(0xa000)
+  expect guest.read(0x11000, 5) == Entry.to_page(0x77000, 3)
 }
 
 test "the host's tables are out of every mapping's reach" {
   line = "host 40000000 fffffc0000000 1G 1G r"
-  guest = guest_tables(line)
   host = HostTables.build(mapping_file.parse(line).host, 2)
-  memory = Memory { guest, host }
 
   expect host.count() == 2
-  expect memory.read(host_root, 0) == Entry.to_table(host_root + 0x1000)
-  expect memory.read(host_root + 0x1000, 1) == Entry.to_page(0xf_ffff_c000_0000, 1)
+  expect host.read(host_root, 0) == Entry.to_table(host_root + 0x1000)
+  expect host.read(host_root + 0x1000, 1) == Entry.to_page(0xf_ffff_c000_0000, 1)
 }
 
 test "tables that have nowhere to go are refused" {

@@ -42,7 +42,7 @@ data Page { start: u64, size: PageSize, permissions: Permissions }
 
 fn Page.apply(self, address: u64) -> u64 { @start | (address & (@size.bytes - 1)) }
 
-fn page_of(entry: Entry, level: Level) -> Page? {
+inline fn page_of(entry: Entry, level: Level) -> Page? {
   if not entry.is_page() { return none }
   Page { start: entry.address(), size: PageSize.all[level - 1], permissions: entry.permissions() }
 }
@@ -80,69 +80,93 @@ pub fn Walker.translate(edit self, memory: Memory, access: Access) -> Walk {
   Walk { outcome: :reached(host_physical), sizes }
 }
 
-fn Walker.walk_guest(edit self, memory: Memory, address: u64) -> Page? {
+// How far one layer's walk has got: the table to read next, at its host-physical address, or the
+// page that was found, if any.
+data Progress { table: u64, level: Int, page: Page? = none }
+
+const finished = 0
+
+// Both walks spell out their four levels, because a loop isn't unrolled. This way each level has
+// constant shifts, and branches of its own for the processor to predict.
+inline fn Walker.walk_guest(edit self, memory: Memory, address: u64) -> Page? {
   if not paging.is_canonical(address) { return none }
 
-  var next = find_table(@guest_walk, address)
-    else Table { address: @find_guest_table(memory, memory.guest.root), level: top_level }
-  loop {
-    entry = @read(memory, next, address, :guest_entry)
-    if not entry.is_table() { return page_of(entry, next.level) }
-    below = @find_guest_table(memory, entry.address())
-    @guest_walk.put(address, next.level, below)
-    next = Table { address: below, level: next.level - 1 }
+  var walk = resume(@guest_walk, address)
+    else Progress { table: @find_guest_table(memory, memory.guest.root), level: top_level }
+  @guest_step(memory, address, 4, edit walk)
+  @guest_step(memory, address, 3, edit walk)
+  @guest_step(memory, address, 2, edit walk)
+  @guest_step(memory, address, 1, edit walk)
+  walk.page
+}
+
+inline fn Walker.guest_step(
+  edit self,
+  memory: Memory,
+  address: u64,
+  level: Level,
+  edit walk: Progress,
+) {
+  if walk.level != level { return }
+
+  @reads.count(:guest_entry, level)
+  entry = memory.guest.read(walk.table, entry_index(address, level))
+  if level > 1 and entry.is_table() {
+    walk = Progress { table: @find_guest_table(memory, entry.address()), level: level - 1 }
+    @guest_walk.put(address, level, walk.table)
+  } else {
+    walk = Progress { table: 0, level: finished, page: page_of(entry, level) }
   }
 }
 
 // Returns the host-physical address of a guest table.
-fn Walker.find_guest_table(edit self, memory: Memory, guest_physical: u64) -> u64 {
+inline fn Walker.find_guest_table(edit self, memory: Memory, guest_physical: u64) -> u64 {
   page = @walk_host(memory, guest_physical, :find_table)
     else panic("the guest's tables are only put in pages that the host maps")
   page.apply(guest_physical)
 }
 
-fn Walker.walk_host(edit self, memory: Memory, address: u64, purpose: Purpose) -> Page? {
+inline fn Walker.walk_host(edit self, memory: Memory, address: u64, purpose: Purpose) -> Page? {
   if find_page(@nested_tlb, address) is some(page) { return page }
 
-  var next = find_table(@host_walk, address) else Table { address: host_root, level: top_level }
-  loop {
-    entry = @read(memory, next, address, purpose)
-    if not entry.is_table() {
-      page = try page_of(entry, next.level)
-      @nested_tlb.put(address, next.level, page)
-      return page
-    }
-
-    @host_walk.put(address, next.level, entry.address())
-    next = Table { address: entry.address(), level: next.level - 1 }
-  }
+  var walk = resume(@host_walk, address) else Progress { table: host_root, level: top_level }
+  @host_step(memory, address, purpose, 4, edit walk)
+  @host_step(memory, address, purpose, 3, edit walk)
+  @host_step(memory, address, purpose, 2, edit walk)
+  @host_step(memory, address, purpose, 1, edit walk)
+  walk.page
 }
 
-// A table at a host-physical address.
-data Table { address: u64, level: Level }
+inline fn Walker.host_step(
+  edit self,
+  memory: Memory,
+  address: u64,
+  purpose: Purpose,
+  level: Level,
+  edit walk: Progress,
+) {
+  if walk.level != level { return }
+
+  @reads.count(purpose, level)
+  entry = memory.host.read(walk.table, entry_index(address, level))
+  if level > 1 and entry.is_table() {
+    walk = Progress { table: entry.address(), level: level - 1 }
+    @host_walk.put(address, level, walk.table)
+  } else {
+    walk = Progress { table: 0, level: finished, page: page_of(entry, level) }
+    if walk.page is some(page) { @nested_tlb.put(address, level, page) }
+  }
+}
 
 // A page's size isn't known until it's found, so a TLB is asked about each size.
 inline fn find_page<T: Plain + Equal>(tlb: Store<T>, address: u64) -> T? {
   tlb.get(address, 1) else tlb.get(address, 2) else tlb.get(address, 3)
 }
 
-// Returns the lowest table on an address's path that a walk cache knows.
-inline fn find_table(walk_cache: Store<u64>, address: u64) -> Table? {
-  for level in 1..top_level {
-    if walk_cache.get(address, level + 1) is some(table) { return Table { address: table, level } }
-  }
-
+// Starts from the lowest table on an address's path that a walk cache knows.
+inline fn resume(walk_cache: Store<u64>, address: u64) -> Progress? {
+  if walk_cache.get(address, 2) is some(table) { return Progress { table, level: 1 } }
+  if walk_cache.get(address, 3) is some(table) { return Progress { table, level: 2 } }
+  if walk_cache.get(address, 4) is some(table) { return Progress { table, level: 3 } }
   none
-}
-
-// Every read of memory goes through here, so that none is left uncounted.
-inline fn Walker.read(
-  edit self,
-  memory: Memory,
-  table: Table,
-  address: u64,
-  purpose: Purpose,
-) -> Entry {
-  @reads.count(purpose, table.level)
-  memory.read(table.address, entry_index(address, table.level))
 }
