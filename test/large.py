@@ -1,0 +1,54 @@
+#!/usr/bin/env python3
+"""Runs the built program on three million accesses, with pages scattered by both layers."""
+import os
+import random
+import subprocess
+
+PAGES = 200_000
+BASE = 0x7F0000000000
+REPEATS = 15
+
+rng = random.Random(2)
+guest = rng.sample(range(PAGES), PAGES)
+host = rng.sample(range(1 << 30), PAGES)
+with open("map", "w") as file:
+    for page in range(PAGES):
+        guest_permissions = "r" if page % 7 == 0 else "rw"
+        host_permissions = "r" if page % 5 == 0 else "rw"
+        file.write(f"guest {BASE + (page << 12):x} {guest[page] << 12:x} 4K 4K {guest_permissions}\n")
+        file.write(f"host {page << 12:x} {host[page] << 12:x} 4K 4K {host_permissions}\n")
+
+accesses = [(rng.choice("rw"), rng.randrange(PAGES << 12)) for _ in range(200_000)]
+trace = "".join(f"{kind} {BASE + offset:x}\n" for kind, offset in accesses)
+
+
+def result(kind, offset):
+    page, within = divmod(offset, 4096)
+    if kind == "w" and page % 7 == 0:
+        return "guest fault: not allowed"
+    if kind == "w" and guest[page] % 5 == 0:
+        return f"host fault: not allowed at {guest[page] * 4096 + within:#x}"
+    return f"{host[guest[page]] * 4096 + within:#x}"
+
+
+def run(text, *options):
+    command = [os.environ["PROGRAM"], "map", *options]
+    done = subprocess.run(command, input=text, stdout=subprocess.PIPE, text=True, check=True)
+    return done.stdout.splitlines()
+
+
+results = [result(*access) for access in accesses]
+assert [line.split(" -> ")[1].split(" (")[0] for line in run(trace, "--each")] == results
+
+total = REPEATS * len(accesses)
+by_guest = REPEATS * sum(text.startswith("guest") for text in results)
+by_host = REPEATS * sum(text.startswith("host") for text in results)
+report = run(trace * REPEATS)
+assert report[0] == (
+    f"Accesses: {total:,} ({total - by_guest - by_host:,} translated, "
+    f"{by_guest:,} refused by the guest, {by_host:,} by the host)"
+), report[0]
+
+# With no shortcuts a walk takes 24 reads, or 20 if the guest refuses the access.
+totals = next(line.split() for line in report if line.startswith("  total"))
+assert totals[1] == f"{24 * total - 4 * by_guest:,}", totals
