@@ -18,3 +18,18 @@
 
 ## Other rules
 - If both layers would refuse an access, the fault is the guest's, since it translates first.
+- A fault is a result, so it doesn't change the exit code, and its reads count like any others.
+- A guest-virtual address that isn't canonical is a guest fault, and costs no reads.
+- Only table entries count as reads. The access itself doesn't, and no accessed or dirty bit is set.
+- Each permission stands alone, so a page may be writable or executable without being readable.
+- Mappings never change during a trace, and a write changes no memory. So the guest's tables may
+  share a page with data, and no store is ever flushed.
+- The guest's tables are laid out in the order that rising addresses first need them. They skip any
+  page whose host frame already holds one. A `tables` address that the host doesn't map as readable
+  is refused.
+- The host's tables lie from 2^52 up, where no mapping can reach them.
+- Stores start empty. A slot is picked by the low bits of the address's prefix at that level.
+- The TLB keeps only accesses that succeeded, at the smaller of the two page sizes. An access that
+  its entry doesn't allow is walked again. The other stores keep what a faulting walk found.
+- Rankings keep ties in a fixed order: fewer shortcuts first, and the given or smaller pages first.
+- With `--each`, a bad trace line ends the list early. Without it, no report is printed.

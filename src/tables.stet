@@ -22,7 +22,8 @@ pub fn count(layer: Layer) -> Int {
 }
 
 // Returns the entries of all the tables, one table after another, starting with the root. The nth
-// table will be at homes[n], so that's the address by which its parent refers to it.
+// table will be at homes[n], so that's the address by which its parent refers to it. Each
+// mapping has to consist of whole, aligned pages, as those from a mapping file or a resize do.
 pub fn build(layer: Layer, homes: [u64]) -> List<Entry> {
   require homes.size == count(layer)
 
