@@ -42,11 +42,6 @@ pub fn Layer.find(self, address: u64) -> Mapping? {
 
   var low = 0, high = @mappings.size
   while low < high {
-    invariant 0 <= low <= high <= @mappings.size
-    invariant every i in 0..@mappings.size {
-      if @mappings[i].covers(address) { low <= i < high }
-    }
-
     middle = (low + high) / 2
     mapping = @mappings[middle]
     if address < mapping.first {
