@@ -5,12 +5,14 @@
 import cli
 import io
 import system
+import ./batch { Batch }
 import ./experiment { Experiment }
 import ./explorer { Explorer }
 import ./mapping_file { MappingFile }
 import ./mappings
 import ./memory { BuildError, GuestTables, HostTables, Memory }
 import ./paging { Access }
+import ./pieces { Pieces }
 import ./report
 import ./shortcuts { Shortcuts }
 import ./store { SlotCount }
@@ -73,7 +75,19 @@ fn list_accesses(options: Options, file: MappingFile) {
 
 fn explore(options: Options, take file: MappingFile) {
   var explorer = Explorer(file, options.shortcuts(), options.max_tables)
-  each_access(options.trace, access => explorer.add(access))
+  var input = Pieces.open(options.trace?.path()), batch = Batch.new(), lines_before = 0
+  while input.next() is some(piece) {
+    batch.parse(piece.without_byte_order_mark()) catch bad {
+      fail bad_line_in(options.trace?.text() else "-", BadLine {
+        ..bad,
+        number: lines_before + bad.number,
+      })
+    }
+
+    lines_before += batch.line_count
+    for access in batch.accesses() { explorer.add(access) }
+  }
+
   io.write_stdout(report.summary(explorer.finish(), options.shortcuts()))
 }
 

@@ -1,5 +1,5 @@
 // These tests run the real main on a simulated machine.
-import server/scenarios { CommandResult, run_command }
+import server/scenarios { CommandResult, run_command, write_file }
 
 const sample_mappings = """
   guest 0x400000 0x100000 8K 4K r-x
@@ -145,5 +145,20 @@ test "the whole report" with scenarios {
     expect run_command("map trace") == CommandResult { stdout: expected }
     expect run_command("map", input: "# nothing\n")
       == CommandResult { stdout: "The trace has no accesses.\n" }
+  })
+}
+
+test "a long trace is read in pieces, with no line lost, split or misnumbered" with scenarios {
+  long = "\u{feff}" + "x 0x400123\n".repeat(13_000) + "#{"-".repeat(300_000)}\r\n\nw 400000"
+  with_tool(() => {
+    write_file("long", long)
+    write_file("wrong", "{long}\n\u{feff}r 0\nr\n")
+    counted = "Accesses: 13,001 (13,000 translated, 1 refused by the guest, 0 by the host)\n"
+    expect run_command("map long").stdout.starts_with(counted)
+    expect run_command("map", input: long).stdout.starts_with(counted)
+    expect run_command("map wrong") == CommandResult {
+      exit_code: 1,
+      stderr: "nestwalk: wrong:13004: expected r, w or x, and a hexadecimal address of at most 64 bits\n",
+    }
   })
 }
