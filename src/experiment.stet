@@ -1,26 +1,9 @@
 // One way of running a trace: a walker, with its reads sorted by the size of the pages they led to.
+import ./findings { Breakdown, Group, group_count }
 import ./memory { Memory }
-import ./paging { Access, Outcome, PageSize }
+import ./paging { Access, Outcome }
 import ./shortcuts { Shortcuts }
 import ./walker { Walk, Walker }
-
-// Each access belongs to exactly one group.
-pub type Group = pages(guest: PageSize, host: PageSize) | guest_faults | host_faults
-
-const group_count = 11
-
-pub fn Group.position(self) -> Int {
-  match self {
-    :pages(guest, host) => 3 * Int(guest) + Int(host)
-    :guest_faults => 9
-    :host_faults => 10
-  }
-}
-
-pub fn all_groups() -> List<Group> {
-  PageSize.all.flat_map(guest => PageSize.all.map(host => Group.pages(guest, host)))
-    + [:guest_faults, :host_faults]
-}
 
 fn group_of(walk: Walk) -> Group {
   if walk.sizes is some(sizes) { return :pages(sizes.guest, sizes.host) }
@@ -43,8 +26,8 @@ pub fn Experiment.new(shortcuts: Shortcuts) -> Experiment {
   }
 }
 
-pub fn Experiment.access_count(self) -> Int { @accesses_by_group.sum() }
 pub fn Experiment.read_count(self) -> Int { @walker.reads.total }
+pub fn Experiment.breakdown(self) -> Breakdown { Breakdown(@walker.reads, @reads_by_group) }
 
 // Walks the tables for one access, and returns how many reads that took. `expected` is what the
 // mappings say, so a bug in the tables or a shortcut stops the program before anything is reported.

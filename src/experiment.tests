@@ -3,10 +3,6 @@ import tasks
 import ./model { Model }
 import ./worlds { World, with_memory }
 
-test "each group has a position of its own" {
-  expect all_groups().map(group => group.position()) == List.filled_by(group_count, at => at)
-}
-
 test "accesses and reads go to the groups that the model says" (seed: u32) {
   world = World.new(seed)
   shortcuts = Shortcuts { tlb: 8, guest_walk: 2, nested_tlb: 4, host_walk: 2 }

@@ -1,6 +1,7 @@
 // Runs one trace through many experiments at once. It holds only a batch of accesses at a time, so
 // a trace can be of any length.
 import ./experiment { Experiment }
+import ./findings { Findings, LayoutCost }
 import ./layouts { Layout, Layouts, as_given }
 import ./mapping_file { MappingFile }
 import ./mappings
@@ -48,15 +49,41 @@ fn Explorer.run_batch(edit self) {
   @batch.clear()
 }
 
-pub type Findings { pub readonly layouts: Layouts, trials: List<Trial> }
+pub type Results { pub readonly layouts: Layouts, trials: List<Trial> }
 
-pub fn Explorer.finish(take self) -> Findings {
+pub fn Explorer.finish(take self) -> Results {
   @run_batch()
-  Findings { layouts: @layouts, trials: @trials }
+  Results { layouts: @layouts, trials: @trials }
 }
 
-pub fn Findings.of(self, setup: Setup) -> read Experiment {
+pub fn Results.of(self, setup: Setup) -> read Experiment {
   trial = @trials.first_where(each_trial => each_trial.setup == setup)
     else panic("only setups that were tried are asked for")
   trial.experiment
+}
+
+pub fn Results.findings(self, shortcuts: Shortcuts) -> Findings {
+  Findings {
+    accesses_by_group: @of(Setup { shortcuts }).accesses_by_group,
+    plain: @of(Setup { shortcuts: Shortcuts {} }).breakdown(),
+    helped: @of(Setup { shortcuts }).breakdown(),
+    mixes: shortcuts.mixes().map(mix => (mix, @of(Setup { shortcuts: mix }).read_count())),
+    given_tables: @table_count(as_given),
+    resized: @layouts.resized().map(
+      ((sizes, layout)) => (
+        sizes,
+        LayoutCost {
+          tables: @table_count(layout),
+          without: @of(Setup { layout, shortcuts: Shortcuts {} }).read_count(),
+          using: @of(Setup { layout, shortcuts }).read_count(),
+        },
+      )
+    ),
+    left_out: @layouts.left_out(),
+  }
+}
+
+fn Results.table_count(self, layout: Layout) -> Int {
+  memory = @layouts.memory(layout)
+  memory.guest.count() + memory.host.count()
 }

@@ -5,7 +5,7 @@ import ./worlds { Line, World }
 
 const small_stores = Shortcuts { tlb: 8, guest_walk: 2, nested_tlb: 4, host_walk: 2 }
 
-fn explore(world: World) -> Findings {
+fn explore(world: World) -> Results {
   var explorer = Explorer(mapping_file.parse(world.mapping_text()), small_stores, 16_384)
   for access in world.accesses { explorer.add(access) }
   explorer.finish()

@@ -1,10 +1,10 @@
 // Each layer's tables, built with the page sizes that were given and again with each other size.
+import ./findings { Sizes }
 import ./mapping_file { MappingFile }
 import ./mappings { Layer }
 import ./memory { BuildError, GuestTables, HostTables, Memory }
 import ./paging { PageSize }
 import ./resize
-import ./walker { Sizes }
 
 // Which version of each layer's tables to use. The first of each has the sizes that were given.
 pub data Layout { guest: Int, host: Int }

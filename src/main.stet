@@ -88,7 +88,7 @@ fn explore(options: Options, take file: MappingFile) {
     for access in batch.accesses() { explorer.add(access) }
   }
 
-  io.write_stdout(report.summary(explorer.finish(), options.shortcuts()))
+  io.write_stdout(report.summary(explorer.finish().findings(options.shortcuts())))
 }
 
 fn run(options: Options) {

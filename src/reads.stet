@@ -20,9 +20,9 @@ pub fn Reads.new() -> Reads {
 // The position in by_level, which lists each purpose's levels from the root down.
 pub fn position(purpose: Purpose, level: Level) -> Int { 4 * Int(purpose) + (4 - level) }
 
-pub inline fn Reads.count(edit self, purpose: Purpose, level: Level) {
-  claim @total == old @total + 1
+pub inline fn Reads.add(edit self, purpose: Purpose, level: Level, count: Int) {
+  claim @total == old @total + count
 
-  @by_level[position(purpose, level)] += 1
-  @total += 1
+  @by_level[position(purpose, level)] += count
+  @total += count
 }

@@ -1,12 +1,9 @@
 // The text that the command prints.
 import unicode { Align }
-import ./experiment { Experiment, Group, all_groups }
-import ./explorer { Findings, Setup }
-import ./layouts { Layout, as_given }
+import ./findings { Findings, Group, LayoutCost, all_groups }
 import ./paging { Access, Outcome, top_level }
 import ./ratios
 import ./reads { Purpose, Reads }
-import ./shortcuts { Shortcuts }
 import ./syntax { address_text }
 
 pub fn access_line(access: Access, outcome: Outcome, read_count: Int) -> Text {
@@ -22,33 +19,31 @@ fn outcome_text(outcome: Outcome) -> Text {
   }
 }
 
-pub fn summary(findings: Findings, shortcuts: Shortcuts) -> Text {
-  plain = findings.of(Setup { shortcuts: Shortcuts {} })
-  helped = findings.of(Setup { shortcuts })
-  if plain.access_count() == 0 { return "The trace has no accesses.\n" }
+pub fn summary(found: Findings) -> Text {
+  if found.access_count() == 0 { return "The trace has no accesses.\n" }
 
   [
-    outcomes(plain),
-    by_level(plain, helped),
-    by_page_size(plain, helped),
-    shortcut_ranking(findings, shortcuts),
-    page_size_ranking(findings, shortcuts),
+    outcomes(found),
+    by_level(found),
+    by_page_size(found),
+    shortcut_ranking(found),
+    page_size_ranking(found),
   ].join("\n")
 }
 
-fn outcomes(run: Experiment) -> Text {
-  guest = run.accesses_by_group[Group.guest_faults.position()]
-  host = run.accesses_by_group[Group.host_faults.position()]
-  "Accesses: {run.access_count().with_commas()} ({(run.access_count() - guest - host).with_commas()} translated, "
+fn outcomes(found: Findings) -> Text {
+  guest = found.accesses_by_group[Group.guest_faults.position()]
+  host = found.accesses_by_group[Group.host_faults.position()]
+  "Accesses: {found.access_count().with_commas()} ({(found.access_count() - guest - host).with_commas()} translated, "
     + "{guest.with_commas()} refused by the guest, {host.with_commas()} by the host)\n"
 }
 
 const cost_headings: List<Text> = ["no shortcuts", "per access", "with shortcuts", "per access"]
 
-fn by_level(plain: Experiment, helped: Experiment) -> Text {
-  accesses = plain.access_count()
-  without = plain.walker.reads
-  using = helped.walker.reads
+fn by_level(found: Findings) -> Text {
+  accesses = found.access_count()
+  without = found.plain.reads
+  using = found.helped.reads
   shares_without = ratios.shares(without.by_level, accesses)
   shares_using = ratios.shares(using.by_level, accesses)
 
@@ -70,18 +65,18 @@ fn by_level(plain: Experiment, helped: Experiment) -> Text {
   format_table("Reads by level", cost_headings, rows)
 }
 
-fn by_page_size(plain: Experiment, helped: Experiment) -> Text {
+fn by_page_size(found: Findings) -> Text {
   var rows = List<List<Text>>()
   for group in all_groups() {
     at = group.position()
-    accesses = plain.accesses_by_group[at]
+    accesses = found.accesses_by_group[at]
     if accesses == 0 { continue }
-    costs = cost_cells(plain.reads_by_group[at], helped.reads_by_group[at], accesses)
+    costs = cost_cells(found.plain.by_group[at], found.helped.by_group[at], accesses)
     rows.push([group_label(group), accesses.with_commas()] + costs)
   }
 
-  total = cost_cells(plain.read_count(), helped.read_count(), plain.access_count())
-  rows.push(["total", plain.access_count().with_commas()] + total)
+  total = cost_cells(found.plain.reads.total, found.helped.reads.total, found.access_count())
+  rows.push(["total", found.access_count().with_commas()] + total)
   format_table("Reads by page size", ["accesses"] + cost_headings, rows)
 }
 
@@ -94,47 +89,37 @@ fn group_label(group: Group) -> Text {
 }
 
 // The sort is stable, so in a tie the mix with fewer shortcuts comes first.
-fn shortcut_ranking(findings: Findings, shortcuts: Shortcuts) -> Text {
-  plain = findings.of(Setup { shortcuts: Shortcuts {} })
-  costs = shortcuts.mixes().map(mix => (mix, findings.of(Setup { shortcuts: mix }).read_count()))
+fn shortcut_ranking(found: Findings) -> Text {
   var rows = List<List<Text>>()
-  for (mix, cost) in costs.sorted_by(pair => pair.1) {
+  for (mix, cost) in found.mixes.sorted_by(pair => pair.1) {
     rows.push([
       mix.label(),
       cost.with_commas(),
-      per_access(cost, plain.access_count()),
-      ratios.removed_text(plain.read_count(), cost),
+      per_access(cost, found.access_count()),
+      ratios.removed_text(found.plain.reads.total, cost),
     ])
   }
 
   format_table("Shortcuts, best first", ["reads", "per access", "removed"], rows)
 }
 
-data LayoutCost { label: Text, tables: Int, without: Int, using: Int }
-
-fn layout_cost(findings: Findings, label: Str, layout: Layout, shortcuts: Shortcuts) -> LayoutCost {
-  memory = findings.layouts.memory(layout)
-  LayoutCost {
-    label,
-    tables: memory.guest.count() + memory.host.count(),
-    without: findings.of(Setup { layout, shortcuts: Shortcuts {} }).read_count(),
-    using: findings.of(Setup { layout, shortcuts }).read_count(),
-  }
-}
-
 // In a tie, the sizes that were given come first, and then the smaller ones.
-fn page_size_ranking(findings: Findings, shortcuts: Shortcuts) -> Text {
-  accesses = findings.of(Setup { shortcuts }).access_count()
-  given = layout_cost(findings, "as given", as_given, shortcuts)
-  costs = [given] + findings.layouts.resized().map(((sizes, layout)) => {
-    label = "guest up to {sizes.guest.label}, host up to {sizes.host.label}"
-    layout_cost(findings, label, layout, shortcuts)
+fn page_size_ranking(found: Findings) -> Text {
+  accesses = found.access_count()
+  given = LayoutCost {
+    tables: found.given_tables,
+    without: found.plain.reads.total,
+    using: found.helped.reads.total,
+  }
+
+  costs: List<(Text, LayoutCost)> = [("as given", given)] + found.resized.map(((sizes, cost)) => {
+    ("guest up to {sizes.guest.label}, host up to {sizes.host.label}", cost)
   })
 
   var rows = List<List<Text>>()
-  for cost in costs.sorted_by(each_cost => (each_cost.without, each_cost.using)) {
+  for (label, cost) in costs.sorted_by(pair => (pair.1.without, pair.1.using)) {
     rows.push([
-      cost.label,
+      label,
       cost.tables.with_commas(),
       per_access(cost.without, accesses),
       ratios.removed_text(given.without, cost.without),
@@ -145,7 +130,7 @@ fn page_size_ranking(findings: Findings, shortcuts: Shortcuts) -> Text {
 
   headings: List<Text> = ["tables", "no shortcuts", "removed", "with shortcuts", "removed"]
   format_table("Reads per access, best pages first", headings, rows)
-    + findings.layouts.left_out().map(note => "Not tried: {note}\n").join("")
+    + found.left_out.map(note => "Not tried: {note}\n").join("")
 }
 
 fn cost_cells(without: Int, using: Int, accesses: Int) -> List<Text> {

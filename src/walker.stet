@@ -1,6 +1,7 @@
 // The two-dimensional walk. Each of the guest's tables is found by a walk of the host's, and so is
 // the data, which makes 24 reads if both layers have 4K pages and no shortcut helps.
 import ./entry { Entry }
+import ./findings { Sizes }
 import ./memory { Memory, host_root }
 import ./paging { Access, Level, Outcome, PageSize, Permissions, allows, entry_index, top_level }
 import ./reads { Purpose, Reads }
@@ -29,8 +30,6 @@ pub fn Walker.new(shortcuts: Shortcuts) -> Walker {
     host_walk: Store(shortcuts.host_walk, u64(0)),
   }
 }
-
-pub data Sizes { guest: PageSize, host: PageSize }
 
 // An access that faults has no sizes.
 pub data Walk { outcome: Outcome, sizes: Sizes? = none }
@@ -109,7 +108,7 @@ inline fn Walker.guest_step(
 ) {
   if walk.level != level { return }
 
-  @reads.count(:guest_entry, level)
+  @reads.add(:guest_entry, level, 1)
   entry = memory.guest.read(walk.table, entry_index(address, level))
   if level > 1 and entry.is_table() {
     walk = Progress { table: @find_guest_table(memory, entry.address()), level: level - 1 }
@@ -147,7 +146,7 @@ inline fn Walker.host_step(
 ) {
   if walk.level != level { return }
 
-  @reads.count(purpose, level)
+  @reads.add(purpose, level, 1)
   entry = memory.host.read(walk.table, entry_index(address, level))
   if level > 1 and entry.is_table() {
     walk = Progress { table: entry.address(), level: level - 1 }

@@ -1,0 +1,53 @@
+// What a trace was found to cost, which is all that the report needs.
+import ./paging { PageSize }
+import ./reads { Reads }
+import ./shortcuts { Shortcuts }
+
+pub data Findings {
+  accesses_by_group: [Int; group_count],
+  plain: Breakdown,   // the pages as given, with no shortcuts
+  helped: Breakdown,  // the pages as given, with all of them
+  mixes: List<(Shortcuts, Int)>,
+  given_tables: Int,
+  resized: List<(Sizes, LayoutCost)>,  // from the smallest pages up
+  left_out: List<Text>,                // each size that couldn't be tried, with the reason
+}
+
+pub fn Findings.access_count(self) -> Int { @accesses_by_group.sum() }
+
+pub data Sizes { guest: PageSize, host: PageSize }
+
+// How many tables both layers have, and the reads with no shortcuts and with all of them.
+pub data LayoutCost { tables: Int, without: Int, using: Int }
+
+// Each access belongs to exactly one group.
+pub type Group = pages(guest: PageSize, host: PageSize) | guest_faults | host_faults
+
+pub const group_count = 11
+
+pub fn Group.position(self) -> Int {
+  match self {
+    :pages(guest, host) => 3 * Int(guest) + Int(host)
+    :guest_faults => 9
+    :host_faults => 10
+  }
+}
+
+pub fn all_groups() -> List<Group> {
+  PageSize.all.flat_map(guest => PageSize.all.map(host => Group.pages(guest, host)))
+    + [:guest_faults, :host_faults]
+}
+
+// The same reads, sorted in two ways.
+pub type Breakdown { pub readonly reads: Reads, pub readonly by_group: [Int; group_count] }
+  claim @by_group.sum() == @reads.total
+
+pub fn Breakdown.new(reads: Reads, by_group: [Int; group_count]) -> Breakdown {
+  proved require by_group.sum() == reads.total
+
+  Breakdown { reads, by_group }
+}
+
+test "each group has a position of its own" {
+  expect all_groups().map(group => group.position()) == List.filled_by(group_count, at => at)
+}
