@@ -1,0 +1,207 @@
+// One layer's tables, built from mappings in any order, with no list of them and no sort.
+//
+// An entry refers to a table by where it lies in the tree's own memory. The level-1 tables have a
+// list to themselves, so that a caller can keep a note for each upper entry.
+import arrays
+import ./entry { Entry }
+import ./mappings { Layer, Mapping }
+import ./paging { Level, PageSize, entries_per_table, entry_index, offset_bits, top_level }
+
+// The root is the first of the upper tables.
+pub type Tree { pub readonly upper: List<Entry>, pub readonly leaves: List<Entry>, max_tables: Int }
+
+pub fn Tree.new(max_tables: Int) -> Tree {
+  Tree { upper: List.filled(entries_per_table, Entry.absent()), leaves: [], max_tables }
+}
+
+// Returns none if it would have too many tables.
+pub fn Tree.of(layer: Layer, max_tables: Int) -> Tree? {
+  var tree = Tree(max_tables)
+  for mapping in layer.mappings {
+    if not tree.add(mapping) { return none }
+  }
+
+  tree
+}
+
+pub fn Tree.table_count(self) -> Int { (@upper.size + @leaves.size) / entries_per_table }
+
+// Returns false if an address is already mapped, or there would be too many tables. The tree is
+// then of no more use. The mapping has to consist of whole, aligned pages.
+pub inline fn Tree.add(edit self, mapping: Mapping) -> Bool {
+  level = mapping.page.level
+  var address = mapping.first, left = Int((mapping.last - mapping.first) >> offset_bits(level)) + 1
+  if left / entries_per_table > @max_tables { return false }
+
+  // Each pass fills the pages that share one table.
+  loop {
+    start = @make_path(address, level) else return false
+    count = min(left, entries_per_table - entry_index(address, level))
+    edit entries = if level == 1 {
+      @leaves[start..start + count]
+    } else {
+      @upper[start..start + count]
+    }
+
+    target = mapping.apply(address)
+    for n, edit entry in entries {
+      if entry != Entry.absent() { return false }
+      entry = Entry.to_page(target + (u64(n) << offset_bits(level)), mapping.permissions)
+    }
+
+    left -= count
+    if left == 0 { return true }
+    address += u64(count) << offset_bits(level)
+  }
+}
+
+// Adds any tables that are missing above an address's entry of this level, and returns its
+// position.
+inline fn Tree.make_path(edit self, address: u64, level: Level) -> Int? {
+  var at = entry_index(address, top_level)
+  for below in reverse level..top_level {
+    if not @upper[at].is_table() and not @add_table(at, below) { return none }
+    at = position_below(@upper[at], address, below)
+  }
+
+  at
+}
+
+fn Tree.add_table(edit self, parent: Int, level: Level) -> Bool {
+  if @upper[parent].is_page() or @table_count() >= @max_tables { return false }
+  edit entries = if level == 1 { @leaves } else { @upper }
+  start = entries.size
+  entries.grow_by(entries_per_table, Entry.absent())
+  @upper[parent] = Entry.to_table(8 * u64(start))
+  true
+}
+
+// Where an address's entry is, in the table of this level that `parent` leads to.
+pub inline fn position_below(parent: Entry, address: u64, level: Level) -> Int {
+  Int(parent.address() / 8) + entry_index(address, level)
+}
+
+// Returns the position of the last upper entry that a walk reads, and the entry that it ends at.
+pub fn Tree.walk(self, address: u64) -> (Int, Entry) {
+  var at = entry_index(address, top_level)
+  for level in reverse 2..top_level {
+    if @upper[at].is_table() { at = position_below(@upper[at], address, level) }
+  }
+
+  last = @upper[at]
+  (at, if last.is_table() { @leaves[position_below(last, address, 1)] } else { last })
+}
+
+// The page sizes that a layer is tried with: those given, or the largest that fit up to some size.
+pub table Sizing | largest: PageSize? {
+  given          | none
+  up_to_4k       | :small
+  up_to_2m       | :large
+  up_to_1g       | :huge
+}
+
+// The level at which a walk ends with the pages as given, and the level of the largest page that
+// could map the address, which is 0 if it isn't mapped.
+pub data Landing { given: Level, largest: Int } where 0 <= largest <= 3
+
+// A hole has something else beside it whatever the page size, so it's always found at one level.
+pub fn Landing.level(self, sizing: Sizing) -> Level {
+  if sizing.largest is some(size) and @largest > 0 { min(@largest, size.level) } else { @given }
+}
+
+// The addresses whose walks have the same last upper entry, of which `first` has the low 48 bits.
+// If that leads to a level-1 table, the landing is that of the pages in it.
+pub data Region { position: Int, first: u64, landing: Landing }
+
+// Visits the regions in order.
+pub fn Tree.each_region(self, visit: fn(Region)) {
+  for top in 0..entries_per_table {
+    first = u64(top) << offset_bits(4)
+    if not @upper[top].is_table() {
+      visit(Region { position: top, first, landing: Landing { given: 4, largest: 0 } })
+      continue
+    }
+
+    for n in 0..entries_per_table {
+      gigabyte = first + (u64(n) << offset_bits(3))
+      @visit_gigabyte(position_below(@upper[top], gigabyte, 3), gigabyte, visit)
+    }
+  }
+}
+
+fn Tree.visit_gigabyte(self, position: Int, first: u64, visit: fn(Region)) {
+  entry = @upper[position]
+  if not entry.is_table() {
+    largest = if entry.is_page() { 3 } else { 0 }
+    return visit(Region { position, first, landing: Landing { given: 3, largest } })
+  }
+
+  start = position_below(entry, 0, 2)
+  entries = @upper[start..start + entries_per_table]
+  pages = entries.map(each_entry => {
+    if not each_entry.is_table() { return each_entry }
+    leaf = position_below(each_entry, 0, 1)
+    as_one_page(@leaves[leaf..leaf + entries_per_table], 1)
+  })
+
+  whole_level = if as_one_page(pages, 2).is_page() { 3 } else { 2 }
+  for n, page in pages {
+    is_table = entries[n].is_table()
+    largest = if page.is_page() { whole_level } else { Int(is_table) }
+    visit(Region {
+      position: start + n,
+      first: first + (u64(n) << offset_bits(2)),
+      landing: Landing { given: if is_table { 1 } else { 2 }, largest },
+    })
+  }
+}
+
+// Returns the one page that could replace a table of this level, or else an absent entry.
+fn as_one_page(entries: [Entry], level: Level) -> Entry {
+  first = entries[0]
+  if not first.is_page() or paging.prefix(first.address(), level) % entries_per_table != 0 {
+    return Entry.absent()
+  }
+
+  for n, entry in entries {
+    address = first.address() + (u64(n) << offset_bits(level))
+    if entry != Entry.to_page(address, first.permissions()) { return Entry.absent() }
+  }
+
+  first
+}
+
+// Numbers the tables that a layer would have with one sizing, without building them. They come in
+// the order that rising addresses first need them.
+pub type Numbering {
+  pub readonly count: Int = 1,
+  pub readonly path: [Int; 4] = [0; 4],  // the newest table of each level, from level 1 up
+  prefixes: [u64; 3] = [u64.max_value(); 3],
+}
+
+pub fn Numbering.new() -> Numbering { Numbering {} }
+
+// Moves on to an address whose walk ends at this level.
+pub fn Numbering.enter(edit self, address: u64, last_level: Level) {
+  for level in reverse last_level..top_level {
+    prefix = paging.prefix(address, level + 1)
+    if @prefixes[level - 1] == prefix { continue }
+    (@prefixes[level - 1], @path[level - 1]) = (prefix, @count)
+    @count += 1
+  }
+}
+
+// How many tables each sizing needs, by its position.
+pub fn Tree.table_counts(self) -> [Int; 4] {
+  var numberings = [Numbering {}; 4]
+  @each_region(region => {
+    for sizing in Sizing.all {
+      level = region.landing.level(sizing)
+      edit numbering = numberings[Int(sizing)]
+      numbering.enter(region.first, level)
+      if region.landing.given == 3 and level == 1 { numbering.count += entries_per_table - 1 }
+    }
+  })
+
+  arrays.map(numberings, numbering => numbering.count)
+}
