@@ -1,7 +1,7 @@
 import ./mapping_file
 import ./model { Model }
 import ./resize
-import ./worlds { Line, World }
+import ./worlds { World }
 
 const small_stores = Shortcuts { tlb: 8, guest_walk: 2, nested_tlb: 4, host_walk: 2 }
 
@@ -37,16 +37,6 @@ test "every mix of shortcuts costs what the model says" (seed: u32) {
   }
 }
 
-fn resized_lines(layer: mappings.Layer, largest: paging.PageSize) -> List<Line> {
-  resize.with_pages_up_to(layer, largest).mappings.map(mapping => Line {
-    from: mapping.first,
-    to: mapping.target,
-    length: mapping.last - mapping.first + 1,
-    level: mapping.page.level,
-    permissions: ["-", "r", "w", "rw", "x", "rx", "wx", "rwx"][mapping.permissions],
-  })
-}
-
 test "every pair of page sizes costs what the model says" (seed: u32) {
   world = World.new(seed, 40)
   file = mapping_file.parse(world.mapping_text())
@@ -54,8 +44,8 @@ test "every pair of page sizes costs what the model says" (seed: u32) {
   expect findings.layouts.resized().size == 9
   for (sizes, layout) in findings.layouts.resized() {
     resized = World {
-      guest: resized_lines(file.guest, sizes.guest),
-      host: resized_lines(file.host, sizes.host),
+      guest: worlds.lines_of(resize.with_pages_up_to(file.guest, sizes.guest)),
+      host: worlds.lines_of(resize.with_pages_up_to(file.host, sizes.host)),
       accesses: world.accesses,
     }
 

@@ -89,6 +89,11 @@ fn table_homes(world: World) -> Map<(Int, u64), u64> {
   homes
 }
 
+// Where the guest's table of this level is for an address, if it has one.
+pub fn Model.home(self, address: u64, level: Int) -> u64? {
+  @homes.get(if level == 4 { (5, u64(0)) } else { (level + 1, address / span(level + 1)) })
+}
+
 pub fn outcome(world: World, access: Access) -> Outcome {
   letter = match access.kind {
     :read => "r"

@@ -100,9 +100,20 @@ pub table Sizing | largest: PageSize? {
   up_to_1g       | :huge
 }
 
+pub fn Sizing.up_to(size: PageSize) -> Sizing { Sizing.all[size.level] }
+
 // The level at which a walk ends with the pages as given, and the level of the largest page that
 // could map the address, which is 0 if it isn't mapped.
 pub data Landing { given: Level, largest: Int } where 0 <= largest <= 3
+
+// In four bits, of which the low two are 0 for a hole.
+pub fn Landing.code(self) -> u32 { u32(4 * (@given - 1) + @largest) }
+
+pub fn Landing.of_code(code: u32) -> Landing {
+  require code < 16
+
+  Landing { given: Int(code / 4) + 1, largest: Int(code % 4) }
+}
 
 // A hole has something else beside it whatever the page size, so it's always found at one level.
 pub fn Landing.level(self, sizing: Sizing) -> Level {

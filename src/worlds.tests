@@ -2,6 +2,7 @@
 // and of tables, so that walks share tables, and every kind of fault comes up.
 import random { Rng }
 import ./mapping_file
+import ./mappings { Layer }
 import ./memory { GuestTables, HostTables, Memory }
 import ./paging { Access, Kind }
 
@@ -73,6 +74,16 @@ fn address_near(edit rng: Rng, line: Line) -> u64 {
     3 | 4 => line.from + u64(rng.below(Int(line.length)))
     else => line.from + u64(rng.below(0x3000))
   }
+}
+
+pub fn lines_of(layer: Layer) -> List<Line> {
+  layer.mappings.map(mapping => Line {
+    from: mapping.first,
+    to: mapping.target,
+    length: mapping.last - mapping.first + 1,
+    level: mapping.page.level,
+    permissions: ["-", "r", "w", "rw", "x", "rx", "wx", "rwx"][mapping.permissions],
+  })
 }
 
 pub fn World.mapping_text(self) -> Text {
