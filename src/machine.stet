@@ -115,6 +115,10 @@ fn Machine.note_landings(edit self) {
   @landing_at = codes
 }
 
+pub fn Machine.can_try(self, guest: Sizing, host: Sizing) -> Bool {
+  @guest_counts[Int(guest)] is not none and @host_counts[Int(host)] is not none
+}
+
 // Whether each 2M of a 1G page has a route of its own, as it has its own table with 4K pages. The
 // entry then notes the first of the 512.
 pub fn Machine.splits_huge_pages(self) -> Bool { @guest_counts[Int(Sizing.up_to_4k)] is not none }

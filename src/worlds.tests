@@ -100,6 +100,10 @@ pub fn World.mapping_text(self) -> Text {
   text
 }
 
+pub fn World.trace_text(self) -> Text {
+  @accesses.map(access => "{access.kind.letter} {access.address.hex(1)}\n").join("")
+}
+
 pub fn with_memory(mapping_text: Str, body: fn(Memory)) {
   file = mapping_file.parse(mapping_text)
   guest = GuestTables.build(file.guest, file.host, file.tables_start, 9999)

@@ -1,0 +1,39 @@
+// The report's experiments run side by side, one in each lane of a vector.
+//
+// Sixteen lanes are enough. A lane's reads are also counted before the host's two stores are tried,
+// and before any store is, which gives the experiments that don't use those.
+import ./findings { Sizes }
+import ./paging { PageSize }
+import ./shortcuts { Shortcuts }
+import ./tree { Sizing }
+
+pub const lane_count = 16
+
+pub data Lane { guest: Sizing, host: Sizing, shortcuts: Shortcuts }
+
+// The lanes below this have the pages as given, and the first of them has every shortcut.
+pub const first_resized = 7
+pub const helped_lane = 0
+
+pub fn all_lanes(all: Shortcuts) -> List<Lane> {
+  mixes = [
+    all,
+    Shortcuts { ..all, tlb: 0 },
+    Shortcuts { ..all, guest_walk: 0 },
+    Shortcuts { ..all, nested_tlb: 0 },
+    Shortcuts { ..all, host_walk: 0 },
+    Shortcuts { nested_tlb: all.nested_tlb },
+    Shortcuts { host_walk: all.host_walk },
+  ]
+  mixes.map(shortcuts => Lane { guest: :given, host: :given, shortcuts })
+    + all_sizes().map(sizes => Lane {
+      guest: Sizing.up_to(sizes.guest),
+      host: Sizing.up_to(sizes.host),
+      shortcuts: all,
+    })
+}
+
+// The page sizes of the lanes from `first_resized` on.
+pub fn all_sizes() -> List<Sizes> {
+  PageSize.all.flat_map(guest => PageSize.all.map(host => Sizes { guest, host }))
+}

@@ -1,0 +1,38 @@
+// The reads of one two-dimensional walk, as a bit for each of the 24 that it might make. A walk
+// starts with all the reads that it needs, and each hit in a store clears those that it skips.
+//
+// There are four bits, from level 1 up, for each of these:
+//
+//   bits 0 to 3    the host's walk for the data
+//   bits 4 to 19   the host's walks for the guest's tables, from level 1 up
+//   bits 20 to 23  the guest's own walk
+//
+// Bits 24 to 26 aren't reads. One is set if the TLB may keep the result, at level 1, 2 or 3.
+import ./paging { Level }
+import ./reads { Purpose }
+
+pub type Marks = u32
+
+// One of the six walks above. That for the guest's table of some level has the level's number.
+pub type Part = Int where 0 <= it <= 5
+
+pub const data_part = 0
+pub const guest_part = 5
+pub const all_reads: Marks = (1 << 24) - 1
+
+pub inline fn read(part: Part, level: Level) -> Marks { u32(1) << (4 * part + level - 1) }
+
+// The reads of a walk that starts at the root and ends at this level.
+pub inline fn down_to(part: Part, level: Level) -> Marks {
+  (u32(16) << (4 * part)) - read(part, level)
+}
+
+pub inline fn kept_by_tlb(level: Level) -> Marks { u32(1) << (23 + level) }
+
+pub table purpose(part: Part) -> Purpose {
+  0     => :find_data
+  1..=4 => :find_table
+  else  => :guest_entry
+}
+
+expect down_to(guest_part, 1) == 0xf0_0000 and down_to(1, 3) == 0xc0 and read(data_part, 2) == 2
