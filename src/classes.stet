@@ -3,7 +3,7 @@
 // A class is a shape and an ending. The shape has the levels at which a route's walks end, in the
 // guest and in the host. The ending says what came of the access itself.
 import ./findings { Group }
-import ./lanes { Lane, lane_count }
+import ./lanes { Lane, Row, lane_count }
 import ./machine { Machine, Route }
 import ./marks { Marks, data_part, guest_part }
 import ./paging { PageSize, top_level }
@@ -16,7 +16,7 @@ pub const ending_count = 32
 
 pub type Classes {
   pub readonly first_of_route: List<u32> = [],  // Add an ending to this, to get a class.
-  pub readonly marks: List<[Marks; lane_count]> = [],
+  pub readonly marks: List<Row> = [],
   pub readonly groups: List<Group> = [],
 }
 
@@ -51,7 +51,10 @@ fn Classes.add_shape(edit self, machine: Machine, all_lanes: [Lane], route: Rout
     host: Landing? = if code == guest_fault { none } else { Landing.of_code(code) }
     group = group_of(route.landing, host, ending >= reached)
     var row = [Marks(0); lane_count]
-    for at, lane in all_lanes { row[at] = marks_of(machine, lane, route, host, group is :pages(_, _)) }
+    for at, lane in all_lanes {
+      row[at] = marks_of(machine, lane, route, host, group is :pages(_, _))
+    }
+
     @marks.push(row)
     @groups.push(group)
   }
@@ -79,6 +82,9 @@ fn marks_of(machine: Machine, lane: Lane, route: Route, host: Landing?, is_reach
 
   host_level = (host else return found).level(lane.host)
   found |= marks.down_to(data_part, host_level)
-  if is_reached and lane.shortcuts.tlb > 0 { found |= marks.kept_by_tlb(min(guest_level, host_level)) }
+  if is_reached and lane.shortcuts.tlb > 0 {
+    found |= marks.kept_by_tlb(min(guest_level, host_level))
+  }
+
   found
 }

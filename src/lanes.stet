@@ -3,11 +3,19 @@
 // Sixteen lanes are enough. A lane's reads are also counted before the host's two stores are tried,
 // and before any store is, which gives the experiments that don't use those.
 import ./findings { Sizes }
+import ./marks { Marks }
 import ./paging { PageSize }
 import ./shortcuts { Shortcuts }
 import ./tree { Sizing }
 
 pub const lane_count = 16
+
+// One access's marks in every lane.
+pub type Row = [Marks; lane_count]
+
+// With no more than this many accesses at a time, a lane's count of reads fits in 32 bits, and a
+// count of accesses in 16.
+pub const most_accesses = 65_535
 
 pub data Lane { guest: Sizing, host: Sizing, shortcuts: Shortcuts }
 
@@ -31,6 +39,16 @@ pub fn all_lanes(all: Shortcuts) -> List<Lane> {
       host: Sizing.up_to(sizes.host),
       shortcuts: all,
     })
+}
+
+// A row with all bits set in the lanes that pass a test.
+pub fn those_with(all: [Lane], is_chosen: fn(Lane) -> Bool) -> Row {
+  var row = [Marks(0); lane_count]
+  for k, lane in all {
+    if is_chosen(lane) { row[k] = Marks.max_value() }
+  }
+
+  row
 }
 
 // The page sizes of the lanes from `first_resized` on.

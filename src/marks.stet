@@ -27,6 +27,9 @@ pub inline fn down_to(part: Part, level: Level) -> Marks {
   (u32(16) << (4 * part)) - read(part, level)
 }
 
+// All of the host's reads for the guest's tables of this level and above.
+pub inline fn parts_from(level: Level) -> Marks { read(guest_part, 1) - read(level, 1) }
+
 pub inline fn kept_by_tlb(level: Level) -> Marks { u32(1) << (23 + level) }
 
 pub table purpose(part: Part) -> Purpose {

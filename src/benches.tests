@@ -1,0 +1,79 @@
+// Sets up a generated world's walks, for testing one store at a time against the model.
+import ./batch { Batch }
+import ./classes { Classes }
+import ./lanes { Lane, Row }
+import ./machine { Machine }
+import ./mapping_file
+import ./mappings { Layer }
+import ./marks
+import ./model { Model }
+import ./reads
+import ./resize
+import ./shortcuts { Shortcuts }
+import ./store { SlotCount }
+import ./tree { Sizing }
+import ./walks { Walks }
+import ./worlds { Line, World }
+
+// The small stores are always pushing entries out.
+pub table Slots | count: SlotCount {
+  off           | 0
+  one           | 1
+  two           | 2
+  usual         | 16
+  many          | 64
+}
+
+pub fn shortcuts_of(slots: [Slots; 4]) -> Shortcuts {
+  Shortcuts {
+    tlb: slots[0].count,
+    guest_walk: slots[1].count,
+    nested_tlb: slots[2].count,
+    host_walk: slots[3].count,
+  }
+}
+
+pub data Bench {
+  world: World,
+  machine: Machine,
+  lanes: List<Lane>,
+  classes: Classes,
+  batch: Batch,
+  walks: Walks,
+}
+
+pub fn Bench.new(seed: u32, shortcuts: Shortcuts) -> Bench {
+  world = World.new(seed)
+  machine = Machine.of(mapping_file.parse(world.mapping_text()), 16_384)
+  all_lanes = lanes.all_lanes(shortcuts)
+  classes = Classes(machine, all_lanes)
+  var batch = Batch.new(), walks = Walks.new()
+  batch.parse(world.trace_text())
+  walks.run(machine, classes, batch)
+  Bench { world, machine, lanes: all_lanes, classes, batch, walks }
+}
+
+fn sized(layer: Layer, sizing: Sizing) -> List<Line> {
+  worlds.lines_of(
+    if sizing.largest is some(size) { resize.with_pages_up_to(layer, size) } else { layer }
+  )
+}
+
+// Expects each access in a lane to be left with the reads that the model makes, at every level.
+pub fn Bench.expect_model_reads(self, rows: [Row], lane: Int, shortcuts: Shortcuts) {
+  file = mapping_file.parse(@world.mapping_text())
+  guest = sized(file.guest, @lanes[lane].guest)
+  var slow = Model(World { ..@world, guest, host: sized(file.host, @lanes[lane].host) }, shortcuts)
+  var counted = List.filled(12, 0)
+  for n, access in @world.accesses {
+    slow.access(access)
+    for part in 0..=marks.guest_part {
+      for level in 1..=4 {
+        is_read = rows[n][lane] & marks.read(part, level) != 0
+        counted[reads.position(marks.purpose(part), level)] += Int(is_read)
+      }
+    }
+
+    expect counted == slow.reads
+  }
+}
