@@ -1,6 +1,7 @@
 // Sets up a generated world's walks, for testing one store at a time against the model.
 import ./batch { Batch }
 import ./classes { Classes }
+import ./guest_stores { GuestWalkCache, Tlb }
 import ./lanes { Lane, Row }
 import ./machine { Machine }
 import ./mapping_file
@@ -43,7 +44,10 @@ pub data Bench {
 }
 
 pub fn Bench.new(seed: u32, shortcuts: Shortcuts) -> Bench {
-  world = World.new(seed)
+  Bench.of(if seed % 2 == 0 { World.new(seed) } else { World.small(seed) }, shortcuts)
+}
+
+pub fn Bench.of(take world: World, shortcuts: Shortcuts) -> Bench {
   machine = Machine.of(mapping_file.parse(world.mapping_text()), 16_384)
   all_lanes = lanes.all_lanes(shortcuts)
   classes = Classes(machine, all_lanes)
@@ -51,6 +55,16 @@ pub fn Bench.new(seed: u32, shortcuts: Shortcuts) -> Bench {
   batch.parse(world.trace_text())
   walks.run(machine, classes, batch)
   Bench { world, machine, lanes: all_lanes, classes, batch, walks }
+}
+
+pub fn Bench.rows_after_guest_stores(self) -> List<Row> {
+  shortcuts = @lanes[lanes.helped_lane].shortcuts
+  var rows = List.filled(@batch.size, [u32(0); lanes.lane_count])
+  var tlb = Tlb(shortcuts.tlb, @classes.marks)
+  var cache = GuestWalkCache(shortcuts.guest_walk, @lanes)
+  tlb.run(@batch.addresses(), @walks.classes(), @classes.marks, edit rows)
+  cache.run(@batch.addresses(), edit rows)
+  rows
 }
 
 fn sized(layer: Layer, sizing: Sizing) -> List<Line> {

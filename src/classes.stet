@@ -14,6 +14,10 @@ pub const reached: u32 = 16
 pub const guest_fault: u32 = 15  // This is no Landing's code.
 pub const ending_count = 32
 
+pub fn host_landing(ending: u32) -> Landing? {
+  if ending % reached == guest_fault { none } else { Landing.of_code(ending % reached) }
+}
+
 pub type Classes {
   pub readonly first_of_route: List<u32> = [],  // Add an ending to this, to get a class.
   pub readonly marks: List<Row> = [],
@@ -47,8 +51,7 @@ fn shape_of(machine: Machine, route: Route) -> [u32; 17] {
 
 fn Classes.add_shape(edit self, machine: Machine, all_lanes: [Lane], route: Route) {
   for ending in 0..ending_count {
-    code = u32(ending) % reached
-    host: Landing? = if code == guest_fault { none } else { Landing.of_code(code) }
+    host = host_landing(u32(ending))
     group = group_of(route.landing, host, ending >= reached)
     var row = [Marks(0); lane_count]
     for at, lane in all_lanes {

@@ -119,6 +119,11 @@ pub fn Machine.can_try(self, guest: Sizing, host: Sizing) -> Bool {
   @guest_counts[Int(guest)] is not none and @host_counts[Int(host)] is not none
 }
 
+// Whether the host maps a page whose number may not fit in a 32-bit tag.
+pub fn Machine.has_wide_pages(self) -> Bool {
+  @host.upper[paging.entry_index(1 << 43, 4)..entries_per_table].any(entry => entry.is_table())
+}
+
 // Whether each 2M of a 1G page has a route of its own, as it has its own table with 4K pages. The
 // entry then notes the first of the 512.
 pub fn Machine.splits_huge_pages(self) -> Bool { @guest_counts[Int(Sizing.up_to_4k)] is not none }

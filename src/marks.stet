@@ -30,6 +30,9 @@ pub inline fn down_to(part: Part, level: Level) -> Marks {
 // All of the host's reads for the guest's tables of this level and above.
 pub inline fn parts_from(level: Level) -> Marks { read(guest_part, 1) - read(level, 1) }
 
+// The host's read of this level, in each of its five walks.
+pub inline fn host_reads(level: Level) -> Marks { 0x1_1111 * read(data_part, level) }
+
 pub inline fn kept_by_tlb(level: Level) -> Marks { u32(1) << (23 + level) }
 
 pub table purpose(part: Part) -> Purpose {

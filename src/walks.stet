@@ -10,9 +10,15 @@ import ./machine { Machine, no_route }
 import ./paging { Level, entry_index, offset_bits }
 import ./tree { Tree, position_below }
 
+// A bit for each of the first 63 gigabytes of guest-physical memory, and one for all the rest.
+pub type Gigabytes = u64
+
+pub const beyond: Gigabytes = 1 << 63
+
 // What was found for each access. Only the first `size` items of each list count.
 pub type Walks {
   pub readonly size: Size = 0,
+  pub readonly gigabytes: Gigabytes = 0,  // where the host was asked for data
   routes: List<u32> = [],
   classes: List<u32> = [],
   pages: List<u64> = [],
@@ -50,6 +56,21 @@ pub fn Walks.run(edit self, machine: Machine, all_classes: Classes, batch: Batch
       edit @pages[start..end],
     )
   }
+
+  @gigabytes = gigabytes_of(@pages(), @classes())
+}
+
+simd fn gigabytes_of(pages: [u64], found_classes: [u32]) -> Gigabytes {
+  require pages.size == found_classes.size
+
+  simd512.enable()
+  var found: Gigabytes = 0
+  for n, page in pages {
+    is_asked = found_classes[n] % classes.ending_count != classes.guest_fault
+    found |= u64(is_asked) << Int(min(page >> 18, 63))
+  }
+
+  found
 }
 
 simd fn walk_block(

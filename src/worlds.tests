@@ -22,7 +22,29 @@ pub fn World.new(seed: u32, access_count: Size = 150) -> World {
 
   targets = host.flat_map(line => [line.from, line.from + line.length - 1])
   guest = make_lines(edit rng, 0, targets) + make_lines(edit rng, 0xffff_8000_0000_0000, targets)
+  World { guest, host, accesses: make_accesses(edit rng, guest, access_count) }
+}
 
+// A machine of a few gigabytes. Its guest's tables are strewn over host pages of mixed sizes, many
+// of which share a slot, and its data lies among them.
+pub fn World.small(seed: u32, access_count: Size = 150) -> World {
+  var rng = random.new(seed), host = List<Line>(), next: u64 = 0
+  for number in 0..8 {
+    level = pick(edit rng, if number < 6 { [1, 1, 1, 1, 2] } else { [1, 2, 2, 3, 3] })
+    from = (next + pick(edit rng, [u64(0), 0xf000, 1 << 21, 1 << 25])).round_up(page_bytes[level])
+    length = page_bytes[level] * (if level == 1 { pick(edit rng, [u64(1), 2, 3, 512]) } else { 1 })
+    permissions = pick(edit rng, ["rwx", "rwx", "rwx", "rx", "wx"])
+    host.push(Line { from, to: from + (1 << 32), length, level, permissions })
+    next = from + length
+  }
+
+  host.push(Line { from: 5 << 30, to: 0, length: 1 << 26, level: 2, permissions: "r" })
+  targets = host.flat_map(line => [line.from, line.from + line.length - 1])
+  guest = make_lines(edit rng, 0, targets) + make_lines(edit rng, 0xffff_8000_0000_0000, targets)
+  World { guest, host, accesses: make_accesses(edit rng, guest, access_count) }
+}
+
+fn make_accesses(edit rng: Rng, guest: [Line], access_count: Size) -> List<Access> {
   var accesses = List<Access>()
   for _ in 0..access_count {
     address = if rng.chance(0.3) and accesses.size > 0 {
@@ -34,7 +56,7 @@ pub fn World.new(seed: u32, access_count: Size = 150) -> World {
     accesses.push(Access { kind: pick(edit rng, Kind.all), address })
   }
 
-  World { guest, host, accesses }
+  accesses
 }
 
 fn pick<T: Copy>(edit rng: Rng, items: [T]) -> T { items[rng.below(items.size)] }
