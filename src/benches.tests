@@ -73,11 +73,15 @@ fn sized(layer: Layer, sizing: Sizing) -> List<Line> {
   )
 }
 
-// Expects each access in a lane to be left with the reads that the model makes, at every level.
-pub fn Bench.expect_model_reads(self, rows: [Row], lane: Int, shortcuts: Shortcuts) {
+pub fn Bench.model(self, lane: Int, shortcuts: Shortcuts) -> Model {
   file = mapping_file.parse(@world.mapping_text())
   guest = sized(file.guest, @lanes[lane].guest)
-  var slow = Model(World { ..@world, guest, host: sized(file.host, @lanes[lane].host) }, shortcuts)
+  Model(World { ..@world, guest, host: sized(file.host, @lanes[lane].host) }, shortcuts)
+}
+
+// Expects each access in a lane to be left with the reads that the model makes, at every level.
+pub fn Bench.expect_model_reads(self, rows: [Row], lane: Int, shortcuts: Shortcuts) {
+  var slow = @model(lane, shortcuts)
   var counted = List.filled(12, 0)
   for n, access in @world.accesses {
     slow.access(access)

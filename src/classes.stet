@@ -18,6 +18,9 @@ pub fn host_landing(ending: u32) -> Landing? {
   if ending % reached == guest_fault { none } else { Landing.of_code(ending % reached) }
 }
 
+// Whether the host was asked for data that it doesn't map.
+pub inline fn is_hole(class: u32) -> Bool { class % 4 == 0 }
+
 pub type Classes {
   pub readonly first_of_route: List<u32> = [],  // Add an ending to this, to get a class.
   pub readonly marks: List<Row> = [],
