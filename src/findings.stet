@@ -1,6 +1,6 @@
 // What a trace was found to cost, which is all that the report needs.
-import ./paging { PageSize }
-import ./reads { Reads }
+import ./paging { Level, PageSize }
+import ./reads { Purpose, Reads }
 import ./shortcuts { Shortcuts }
 
 pub data Findings {
@@ -46,6 +46,15 @@ pub fn Breakdown.new(reads: Reads, by_group: [Int; group_count]) -> Breakdown {
   proved require by_group.sum() == reads.total
 
   Breakdown { reads, by_group }
+}
+
+pub fn Breakdown.empty() -> Breakdown { Breakdown(Reads.new(), [0; group_count]) }
+
+pub fn Breakdown.add(edit self, group: Group, purpose: Purpose, level: Level, count: Int) {
+  claim @reads.total == old @reads.total + count
+
+  @reads.add(purpose, level, count)
+  @by_group[group.position()] += count
 }
 
 test "each group has a position of its own" {

@@ -115,8 +115,13 @@ fn Machine.note_landings(edit self) {
   @landing_at = codes
 }
 
+// How many tables both layers have with these sizings, or none if they can't be tried.
+pub fn Machine.table_count(self, guest: Sizing, host: Sizing) -> Int? {
+  (try @guest_counts[Int(guest)]) + (try @host_counts[Int(host)])
+}
+
 pub fn Machine.can_try(self, guest: Sizing, host: Sizing) -> Bool {
-  @guest_counts[Int(guest)] is not none and @host_counts[Int(host)] is not none
+  @table_count(guest, host) is not none
 }
 
 // Whether the host maps a page whose number may not fit in a 32-bit tag.

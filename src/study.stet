@@ -1,0 +1,132 @@
+// Runs one trace through all of the report's experiments, a batch at a time.
+//
+// Each access is walked once. Its marks then pass through a row of stages, which hold the stores.
+import ./batch { Batch }
+import ./classes { Classes }
+import ./findings { Breakdown, Findings, LayoutCost, Sizes, group_count }
+import ./given_stores { GivenWalkCache, NestedTlb }
+import ./guest_stores { GuestWalkCache, Tlb }
+import ./lanes { Lane, Row, first_resized, helped_lane, lane_count }
+import ./machine { Machine }
+import ./marks
+import ./paging { top_level }
+import ./resized_stores { ResizedStores }
+import ./shortcuts { Shortcuts }
+import ./syntax { BadLine }
+import ./tally { Tally }
+import ./walks { Walks }
+
+// All that stays the same through a trace.
+pub type Study { machine: Machine, shortcuts: Shortcuts, lanes: List<Lane>, classes: Classes }
+
+pub fn Study.new(take machine: Machine, shortcuts: Shortcuts) -> Study {
+  all_lanes = lanes.all_lanes(shortcuts)
+  Study { classes: Classes(machine, all_lanes), machine, shortcuts, lanes: all_lanes }
+}
+
+// Each stage has to see the batches in order, and each batch has to see the stages in order.
+pub type Stage =
+  | tlb(Tlb)
+  | guest_walk(GuestWalkCache)
+  | resized(ResizedStores)
+  | nested_tlb(NestedTlb)
+  | host_walk(GivenWalkCache)
+  | tally(Tally)
+
+pub fn Study.new_stages(self) -> List<Stage> {
+  [
+    :tlb(Tlb(@shortcuts.tlb, @classes.marks)),
+    :guest_walk(GuestWalkCache(@shortcuts.guest_walk, @lanes)),
+    :resized(ResizedStores(@shortcuts, @machine, @lanes)),
+    :nested_tlb(NestedTlb(@shortcuts.nested_tlb, @machine, @lanes)),
+    :host_walk(GivenWalkCache(@shortcuts.host_walk, @machine, @lanes)),
+    :tally(Tally(@classes.marks.size)),
+  ]
+}
+
+// One batch on its way through the stages. It can be used again for another.
+pub type Work {
+  pub readonly batch: Batch = Batch.new(),
+  walks: Walks = Walks.new(),
+  rows: List<Row> = [],
+  walking: List<u16> = [],
+}
+
+pub fn Work.new() -> Work { Work {} }
+
+// Reads and walks some lines of the trace, which have at most `lanes.most_accesses` accesses.
+pub fn Study.begin(self, text: [u8], edit work: Work) fails BadLine {
+  work.batch.parse(text)
+  work.walks.run(@machine, @classes, work.batch)
+  work.rows.grow_to(work.batch.size, [0; lane_count])
+}
+
+pub fn Study.run(self, edit stage: Stage, edit work: Work) {
+  edit rows = work.rows[..work.batch.size]
+  match edit stage {
+    :tlb(tlb) => tlb.run(work.batch.addresses(), work.walks.classes(), @classes.marks, edit rows)
+    :guest_walk(cache) => cache.run(work.batch.addresses(), edit rows)
+    :resized(stores) => {
+      resized_stores.find_walking(rows, edit work.walking)
+      stores.run(@machine, @lanes, work.walks, work.walking, rows)
+    }
+    :nested_tlb(tlb) => tlb.run(work.walks, edit rows)
+    :host_walk(cache) => cache.run(@machine, @lanes, work.walks, edit rows)
+    :tally(tally) => tally.add(work.walks.classes(), rows)
+  }
+}
+
+pub fn Study.findings(self, stages: [Stage]) -> Findings {
+  [_, :guest_walk(guest_walk), :resized(resized), _, _, :tally(tally)] =
+    stages else panic("the stages are this study's")
+
+  var accesses_by_group = [0; group_count], unhelped = [0; lane_count]
+  var plain = Breakdown.empty(), helped = Breakdown.empty()
+  for class, row in @classes.marks {
+    accesses = tally.accesses(class)
+    if accesses == 0 { continue }
+    group = @classes.groups[class]
+    accesses_by_group[group.position()] += accesses
+    for k in 0..lane_count {
+      unhelped[k] += accesses * (row[k] & marks.all_reads).count_ones()
+    }
+
+    for part in 0..=marks.guest_part {
+      for level in 1..=top_level {
+        one_read = marks.read(part, level)
+        if row[helped_lane] & one_read == 0 { continue }
+        plain.add(group, marks.purpose(part), level, accesses)
+        helped.add(group, marks.purpose(part), level, tally.helped(class, one_read))
+      }
+    }
+  }
+
+  var layouts = List<(Sizes, LayoutCost)>()
+  for at, sizes in lanes.all_sizes() {
+    k = first_resized + at
+    tables = @machine.table_count(@lanes[k].guest, @lanes[k].host) else continue
+    layouts.push((sizes, LayoutCost { tables, without: unhelped[k], using: resized.reads[k] }))
+  }
+
+  Findings {
+    accesses_by_group,
+    plain,
+    helped,
+    mixes: @shortcuts.mixes().map(mix => (mix, @reads_with(mix, guest_walk, tally))),
+    given_tables: @machine.guest.table_count() + @machine.host.table_count(),
+    resized: layouts,
+    left_out: @machine.left_out,
+  }
+}
+
+// A mix with neither of the host's stores is counted in a lane that has the same guest stores.
+fn Study.reads_with(self, mix: Shortcuts, guest_walk: GuestWalkCache, tally: Tally) -> Int {
+  for k, lane in @lanes[..first_resized] {
+    if lane.shortcuts == mix { return tally.reads[k] }
+    if (Shortcuts { ..lane.shortcuts, nested_tlb: 0, host_walk: 0 }) == mix {
+      return guest_walk.reads_left[k]
+    }
+  }
+
+  panic("every mix has a lane")
+}
