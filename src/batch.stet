@@ -4,7 +4,6 @@
 // vectors, and any other line is left to `trace.parse_line`.
 import masks
 import cpu/simd512
-import ./paging { Access, Kind }
 import ./syntax { BadLine }
 import ./trace
 
@@ -22,13 +21,6 @@ pub fn Batch.addresses(self) -> [u64] { @addresses[..@size] }
 
 // Each is the `bit` of a Kind.
 pub fn Batch.kinds(self) -> [u8] { @kinds[..@size] }
-
-pub fn Batch.accesses(self) -> List<Access> {
-  List.filled_by(@size, n => Access {
-    kind: Kind.all[@kinds[n].trailing_zeros()],
-    address: @addresses[n],
-  })
-}
 
 // Replaces the accesses with those in `text`. A bad line is numbered from the start of the text.
 pub fn Batch.parse(edit self, text: [u8]) fails BadLine {

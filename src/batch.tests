@@ -1,4 +1,5 @@
 import sim
+import ./paging { Access, Kind }
 
 fn any_address() -> Text {
   digits = List.filled_by(1 + Sim.below(16), _ => "0123456789abcdefABCDEF".bytes[Sim.below(22)])

@@ -1,6 +1,7 @@
 // Sets up a generated world's walks, for testing one store at a time against the model.
 import ./batch { Batch }
 import ./classes { Classes }
+import ./findings { Findings }
 import ./guest_stores { GuestWalkCache, Tlb }
 import ./lanes { Lane, Row }
 import ./machine { Machine }
@@ -12,6 +13,7 @@ import ./reads
 import ./resize
 import ./shortcuts { Shortcuts }
 import ./store { SlotCount }
+import ./study { Study, Work }
 import ./tree { Sizing }
 import ./walks { Walks }
 import ./worlds { Line, World }
@@ -94,4 +96,21 @@ pub fn Bench.expect_model_reads(self, rows: [Row], lane: Int, shortcuts: Shortcu
 
     expect counted == slow.reads
   }
+}
+
+// Cuts the trace into batches of this many accesses.
+pub fn findings_of(
+  world: World,
+  shortcuts: Shortcuts,
+  max_tables: Int,
+  batch_size: Int,
+) -> Findings {
+  study = Study(Machine.of(mapping_file.parse(world.mapping_text()), max_tables), shortcuts)
+  var stages = study.new_stages(), work = Work.new()
+  for accesses in world.accesses.chunks(batch_size) {
+    study.begin(World { ..world, accesses }.trace_text(), edit work)
+    for edit stage in stages { study.run(edit stage, edit work) }
+  }
+
+  study.findings(stages)
 }

@@ -1,4 +1,69 @@
-import ./mapping_file
+// Each layer's tables, built with the page sizes that were given and again with each other size.
+import ./findings { Sizes }
+import ./mapping_file { MappingFile }
+import ./mappings { Layer }
+import ./memory { BuildError, GuestTables, HostTables, Memory }
+import ./paging { PageSize }
+import ./resize
+
+// Which version of each layer's tables to use. The first of each has the sizes that were given.
+pub data Layout { guest: Int, host: Int }
+
+pub const as_given = Layout { guest: 0, host: 0 }
+
+// Sizes that come to the same tables share one version, so it's only stored and walked once.
+data Versions<T> { built: List<T>, position: Map<PageSize, Int>, left_out: List<Text> }
+
+pub type Layouts { guest: Versions<GuestTables>, host: Versions<HostTables> }
+
+// It's a failure if the tables can't be built as given. Other sizes that can't are just left out.
+pub fn Layouts.build(file: MappingFile, max_tables: Int) -> Layouts fails BuildError {
+  Layouts {
+    guest: versions("guest", file.guest, layer => {
+      GuestTables.build(layer, file.host, file.tables_start, max_tables)
+    }),
+    host: versions("host", file.host, layer => HostTables.build(layer, max_tables)),
+  }
+}
+
+fn versions<T: Equal + Owned>(
+  side: Str,
+  given: Layer,
+  build: fn(Layer) -> T fails BuildError,
+) -> Versions<T> {
+  var found = Versions<T> { built: [build(given)], position: Map(), left_out: [] }
+  for size in PageSize.all {
+    tables = build(resize.with_pages_up_to(given, size)) catch error {
+      found.left_out.push("{side} pages up to {size.label}: {error}")
+      continue
+    }
+
+    position = found.built.find(tables) else found.built.size
+    if position == found.built.size { found.built.push(tables) }
+    found.position[size] = position
+  }
+
+  found
+}
+
+// Each pair of largest page sizes whose tables could be built, from the smallest up.
+pub fn Layouts.resized(self) -> List<(Sizes, Layout)> {
+  var pairs = List<(Sizes, Layout)>()
+  for guest_size, guest in @guest.position {
+    for host_size, host in @host.position {
+      pairs.push((Sizes { guest: guest_size, host: host_size }, Layout { guest, host }))
+    }
+  }
+
+  pairs
+}
+
+// Each size that couldn't be tried, with the reason.
+pub fn Layouts.left_out(self) -> List<Text> { @guest.left_out + @host.left_out }
+
+pub fn Layouts.memory(self, layout: Layout) -> Memory {
+  Memory { guest: @guest.built[layout.guest], host: @host.built[layout.host] }
+}
 
 fn layouts_of(text: Str, max_tables: Int = 9999) -> Layouts {
   Layouts.build(mapping_file.parse(text), max_tables)

@@ -5,9 +5,8 @@
 import cli
 import io
 import system
-import ./batch { Batch }
 import ./experiment { Experiment }
-import ./explorer { Explorer }
+import ./machine { Machine }
 import ./mapping_file { MappingFile }
 import ./mappings
 import ./memory { BuildError, GuestTables, HostTables, Memory }
@@ -16,6 +15,7 @@ import ./pieces { Pieces }
 import ./report
 import ./shortcuts { Shortcuts }
 import ./store { SlotCount }
+import ./study { Study, Work }
 import ./syntax { BadLine }
 import ./trace
 
@@ -74,21 +74,22 @@ fn list_accesses(options: Options, file: MappingFile) {
 }
 
 fn explore(options: Options, take file: MappingFile) {
-  var explorer = Explorer(file, options.shortcuts(), options.max_tables)
-  var input = Pieces.open(options.trace?.path()), batch = Batch.new(), lines_before = 0
+  study = Study(Machine.of(file, options.max_tables), options.shortcuts())
+  var stages = study.new_stages(), work = Work.new()
+  var input = Pieces.open(options.trace?.path()), lines_before = 0
   while input.next() is some(piece) {
-    batch.parse(piece.without_byte_order_mark()) catch bad {
+    study.begin(piece.without_byte_order_mark(), edit work) catch bad {
       fail bad_line_in(options.trace?.text() else "-", BadLine {
         ..bad,
         number: lines_before + bad.number,
       })
     }
 
-    lines_before += batch.line_count
-    for access in batch.accesses() { explorer.add(access) }
+    lines_before += work.batch.line_count
+    for edit stage in stages { study.run(edit stage, edit work) }
   }
 
-  io.write_stdout(report.summary(explorer.finish().findings(options.shortcuts())))
+  io.write_stdout(report.summary(study.findings(stages)))
 }
 
 fn run(options: Options) {

@@ -1,6 +1,5 @@
-import ./explorer { Explorer }
-import ./mapping_file
 import ./shortcuts { Shortcuts }
+import ./benches
 import ./worlds { World }
 
 // The rows of one of the report's tables, each as the numbers that it ends with. A number that has
@@ -22,9 +21,7 @@ fn adds_up(rows: [List<Int>], column: Int) -> Bool {
 test "the columns add up to their totals as they're printed" (seed: u32, size: u8) {
   world = World.new(seed, Int(size) + 1)
   shortcuts = Shortcuts { tlb: 4, guest_walk: 2, nested_tlb: 2, host_walk: 1 }
-  var explorer = Explorer(mapping_file.parse(world.mapping_text()), shortcuts, 200)
-  for access in world.accesses { explorer.add(access) }
-  text = summary(explorer.finish().findings(shortcuts))
+  text = summary(benches.findings_of(world, shortcuts, 200, 100))
 
   levels = numbers_in(text, "Reads by level", 4)
   sizes = numbers_in(text, "Reads by page size", 5)

@@ -1,20 +1,8 @@
 import sim
-import ./benches { Slots, shortcuts_of }
+import ./benches { Slots, findings_of, shortcuts_of }
 import ./explorer { Explorer }
 import ./mapping_file
 import ./worlds { World }
-
-// Cuts the trace into batches of this many accesses.
-fn findings_of(world: World, shortcuts: Shortcuts, max_tables: Int, batch_size: Int) -> Findings {
-  study = Study(Machine.of(mapping_file.parse(world.mapping_text()), max_tables), shortcuts)
-  var stages = study.new_stages(), work = Work.new()
-  for accesses in world.accesses.chunks(batch_size) {
-    study.begin(World { ..world, accesses }.trace_text(), edit work)
-    for edit stage in stages { study.run(edit stage, edit work) }
-  }
-
-  study.findings(stages)
-}
 
 fn plain_findings(world: World, shortcuts: Shortcuts, max_tables: Int) -> Findings {
   var explorer = Explorer(mapping_file.parse(world.mapping_text()), shortcuts, max_tables)

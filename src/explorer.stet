@@ -1,89 +1,0 @@
-// Runs one trace through many experiments at once. It holds only a batch of accesses at a time, so
-// a trace can be of any length.
-import ./experiment { Experiment }
-import ./findings { Findings, LayoutCost }
-import ./layouts { Layout, Layouts, as_given }
-import ./mapping_file { MappingFile }
-import ./mappings
-import ./paging { Access, Outcome }
-import ./shortcuts { Shortcuts }
-
-// Large enough to be worth handing to other cores, and small enough to stay in their caches.
-const batch_size = 16_384
-
-pub data Setup { layout: Layout = as_given, shortcuts: Shortcuts }
-
-data Trial { setup: Setup, experiment: Experiment }
-
-pub type Explorer {
-  file: MappingFile,
-  layouts: Layouts,
-  trials: List<Trial>,
-  batch: List<(Access, Outcome)> = [],
-}
-
-// Tries each mix of shortcuts on the pages as given, and each page size with none and with all.
-pub fn Explorer.new(take file: MappingFile, shortcuts: Shortcuts, max_tables: Int) -> Explorer {
-  built = Layouts.build(file, max_tables)
-  var setups = shortcuts.mixes().map(mix => Setup { shortcuts: mix })
-  for (_, layout) in built.resized() {
-    setups.push_unique(Setup { layout, shortcuts: Shortcuts {} })
-    setups.push_unique(Setup { layout, shortcuts })
-  }
-
-  trials = setups.map(setup => Trial { setup, experiment: Experiment(setup.shortcuts) })
-  Explorer { file, layouts: built, trials }
-}
-
-pub fn Explorer.add(edit self, access: Access) {
-  @batch.push((access, mappings.translate(@file.guest, @file.host, access)))
-  if @batch.size == batch_size { @run_batch() }
-}
-
-fn Explorer.run_batch(edit self) {
-  @trials.parallel_each((_, edit trial) => {
-    memory = @layouts.memory(trial.setup.layout)
-    for (access, expected) in @batch { _ = trial.experiment.run(memory, access, expected) }
-  })
-
-  @batch.clear()
-}
-
-pub type Results { pub readonly layouts: Layouts, trials: List<Trial> }
-
-pub fn Explorer.finish(take self) -> Results {
-  @run_batch()
-  Results { layouts: @layouts, trials: @trials }
-}
-
-pub fn Results.of(self, setup: Setup) -> read Experiment {
-  trial = @trials.first_where(each_trial => each_trial.setup == setup)
-    else panic("only setups that were tried are asked for")
-  trial.experiment
-}
-
-pub fn Results.findings(self, shortcuts: Shortcuts) -> Findings {
-  Findings {
-    accesses_by_group: @of(Setup { shortcuts }).accesses_by_group,
-    plain: @of(Setup { shortcuts: Shortcuts {} }).breakdown(),
-    helped: @of(Setup { shortcuts }).breakdown(),
-    mixes: shortcuts.mixes().map(mix => (mix, @of(Setup { shortcuts: mix }).read_count())),
-    given_tables: @table_count(as_given),
-    resized: @layouts.resized().map(
-      ((sizes, layout)) => (
-        sizes,
-        LayoutCost {
-          tables: @table_count(layout),
-          without: @of(Setup { layout, shortcuts: Shortcuts {} }).read_count(),
-          using: @of(Setup { layout, shortcuts }).read_count(),
-        },
-      )
-    ),
-    left_out: @layouts.left_out(),
-  }
-}
-
-fn Results.table_count(self, layout: Layout) -> Int {
-  memory = @layouts.memory(layout)
-  memory.guest.count() + memory.host.count()
-}
