@@ -22,6 +22,14 @@ pub fn Batch.addresses(self) -> [u64] { @addresses[..@size] }
 // Each is the `bit` of a Kind.
 pub fn Batch.kinds(self) -> [u8] { @kinds[..@size] }
 
+// How many accesses vector code takes at once.
+pub const width = 8
+
+// The addresses and kinds, filled up to a multiple of `width` with accesses of no kind.
+pub fn Batch.padded(self) -> ([u64], [u8]) {
+  (@addresses[..@size.round_up(width)], @kinds[..@size.round_up(width)])
+}
+
 // Replaces the accesses with those in `text`. A bad line is numbered from the start of the text.
 pub fn Batch.parse(edit self, text: [u8]) fails BadLine {
   (@size, @line_count) = (0, 0)
@@ -44,6 +52,9 @@ pub fn Batch.parse(edit self, text: [u8]) fails BadLine {
       start = end + 1
     }
   }
+
+  @make_room(width)
+  @kinds[@size..@size + width].fill(0)
 }
 
 fn Batch.make_room(edit self, count: Size) {

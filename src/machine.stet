@@ -43,7 +43,7 @@ pub fn Machine.new(take guest: Tree, take host: Tree, start: u64?, max_tables: I
 
   needed = guest.table_counts()
   homes = find_homes(host, start else 0, needed.filter(count => count <= max_tables).max() else 0)
-  if homes.size < guest.table_count() { fail :no_room(guest.table_count(), homes.size) }
+  if homes.size < guest.table_count { fail :no_room(guest.table_count, homes.size) }
 
   var left_out = List<Text>()
   guest_counts = counts_that_fit("guest", needed, max_tables, homes.size, edit left_out)

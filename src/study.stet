@@ -113,7 +113,7 @@ pub fn Study.findings(self, stages: [Stage]) -> Findings {
     plain,
     helped,
     mixes: @shortcuts.mixes().map(mix => (mix, @reads_with(mix, guest_walk, tally))),
-    given_tables: @machine.guest.table_count() + @machine.host.table_count(),
+    given_tables: @machine.guest.table_count + @machine.host.table_count,
     resized: layouts,
     left_out: @machine.left_out,
   }

@@ -1,17 +1,25 @@
 // One layer's tables, built from mappings in any order, with no list of them and no sort.
 //
 // An entry refers to a table by where it lies in the tree's own memory. The level-1 tables have a
-// list to themselves, so that a caller can keep a note for each upper entry.
+// list to themselves, so that a caller can keep a note for each upper entry. One that a single
+// mapping fills is only kept as a run, in the entry above it.
 import arrays
 import ./entry { Entry }
 import ./mappings { Layer, Mapping }
-import ./paging { Level, PageSize, entries_per_table, entry_index, offset_bits, top_level }
+import ./paging {
+  Level, PageSize, entries_per_table, entry_index, offset_bits, table_bytes, top_level,
+}
 
 // The root is the first of the upper tables.
-pub type Tree { pub readonly upper: List<Entry>, pub readonly leaves: List<Entry>, max_tables: Int }
+pub type Tree {
+  pub readonly upper: List<Entry>,
+  pub readonly leaves: List<Entry> = [],
+  pub readonly table_count: Int = 1,
+  max_tables: Int,
+}
 
 pub fn Tree.new(max_tables: Int) -> Tree {
-  Tree { upper: List.filled(entries_per_table, Entry.absent()), leaves: [], max_tables }
+  Tree { upper: List.filled(entries_per_table, Entry.absent()), max_tables }
 }
 
 // Returns none if it would have too many tables.
@@ -24,35 +32,38 @@ pub fn Tree.of(layer: Layer, max_tables: Int) -> Tree? {
   tree
 }
 
-pub fn Tree.table_count(self) -> Int { (@upper.size + @leaves.size) / entries_per_table }
-
 // Returns false if an address is already mapped, or there would be too many tables. The tree is
 // then of no more use. The mapping has to consist of whole, aligned pages.
-pub inline fn Tree.add(edit self, mapping: Mapping) -> Bool {
+pub fn Tree.add(edit self, mapping: Mapping) -> Bool {
   level = mapping.page.level
   var address = mapping.first, left = Int((mapping.last - mapping.first) >> offset_bits(level)) + 1
   if left / entries_per_table > @max_tables { return false }
 
-  // Each pass fills the pages that share one table.
   loop {
-    start = @make_path(address, level) else return false
-    count = min(left, entries_per_table - entry_index(address, level))
-    edit entries = if level == 1 {
-      @leaves[start..start + count]
-    } else {
-      @upper[start..start + count]
-    }
-
+    is_run = level == 1 and left >= entries_per_table and entry_index(address, 1) == 0
     target = mapping.apply(address)
-    for n, edit entry in entries {
-      if entry != Entry.absent() { return false }
-      entry = Entry.to_page(target + (u64(n) << offset_bits(level)), mapping.permissions)
+    is_added = if is_run {
+      @count_table() and @put(address, 2, Entry.to_run(target, mapping.permissions))
+    } else {
+      @put(address, level, Entry.to_page(target, mapping.permissions))
     }
 
-    left -= count
-    if left == 0 { return true }
-    address += u64(count) << offset_bits(level)
+    pages = if is_run { entries_per_table } else { 1 }
+    left -= pages
+    if left == 0 or not is_added { return is_added }
+    address += u64(pages) << offset_bits(level)
   }
+}
+
+inline fn Tree.put(edit self, address: u64, level: Level, entry: Entry) -> Bool {
+  at = @make_path(address, level) else return false
+  edit place = if level == 1 { @leaves[at] } else { @upper[at] }
+  replace(edit place, entry) == Entry.absent()
+}
+
+fn Tree.count_table(edit self) -> Bool {
+  @table_count += 1
+  @table_count <= @max_tables
 }
 
 // Adds any tables that are missing above an address's entry of this level, and returns its
@@ -68,7 +79,7 @@ inline fn Tree.make_path(edit self, address: u64, level: Level) -> Int? {
 }
 
 fn Tree.add_table(edit self, parent: Int, level: Level) -> Bool {
-  if @upper[parent].is_page() or @table_count() >= @max_tables { return false }
+  if @upper[parent].is_page() or not @count_table() { return false }
   edit entries = if level == 1 { @leaves } else { @upper }
   start = entries.size
   entries.grow_by(entries_per_table, Entry.absent())
@@ -77,7 +88,7 @@ fn Tree.add_table(edit self, parent: Int, level: Level) -> Bool {
 }
 
 // Where an address's entry is, in the table of this level that `parent` leads to.
-pub inline fn position_below(parent: Entry, address: u64, level: Level) -> Int {
+inline fn position_below(parent: Entry, address: u64, level: Level) -> Int {
   Int(parent.address() / 8) + entry_index(address, level)
 }
 
@@ -89,6 +100,11 @@ pub fn Tree.walk(self, address: u64) -> (Int, Entry) {
   }
 
   last = @upper[at]
+  if last.is_run() {
+    target = last.address() + table_bytes * u64(entry_index(address, 1))
+    return (at, Entry.to_page(target, last.permissions()))
+  }
+
   (at, if last.is_table() { @leaves[position_below(last, address, 1)] } else { last })
 }
 
@@ -149,15 +165,10 @@ fn Tree.visit_gigabyte(self, position: Int, first: u64, visit: fn(Region)) {
 
   start = position_below(entry, 0, 2)
   entries = @upper[start..start + entries_per_table]
-  pages = entries.map(each_entry => {
-    if not each_entry.is_table() { return each_entry }
-    leaf = position_below(each_entry, 0, 1)
-    as_one_page(@leaves[leaf..leaf + entries_per_table], 1)
-  })
-
+  pages = entries.map(each_entry => @as_large_page(each_entry))
   whole_level = if as_one_page(pages, 2).is_page() { 3 } else { 2 }
   for n, page in pages {
-    is_table = entries[n].is_table()
+    is_table = entries[n].is_table() or entries[n].is_run()
     largest = if page.is_page() { whole_level } else { Int(is_table) }
     visit(Region {
       position: start + n,
@@ -167,12 +178,25 @@ fn Tree.visit_gigabyte(self, position: Int, first: u64, visit: fn(Region)) {
   }
 }
 
+// Returns the 2M page that a level-2 entry is or could be, or else an absent entry.
+fn Tree.as_large_page(self, entry: Entry) -> Entry {
+  if entry.is_table() {
+    start = position_below(entry, 0, 1)
+    return as_one_page(@leaves[start..start + entries_per_table], 1)
+  }
+
+  is_aligned = entry_index(entry.address(), 1) == 0
+  if entry.is_page() and is_aligned {
+    Entry.to_page(entry.address(), entry.permissions())
+  } else {
+    Entry.absent()
+  }
+}
+
 // Returns the one page that could replace a table of this level, or else an absent entry.
 fn as_one_page(entries: [Entry], level: Level) -> Entry {
   first = entries[0]
-  if not first.is_page() or paging.prefix(first.address(), level) % entries_per_table != 0 {
-    return Entry.absent()
-  }
+  if not first.is_page() or entry_index(first.address(), level) != 0 { return Entry.absent() }
 
   for n, entry in entries {
     address = first.address() + (u64(n) << offset_bits(level))

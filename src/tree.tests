@@ -17,7 +17,7 @@ test "a tree has the tables and pages that resizing its mappings gives" (seed: u
 
   var landings = Map<Int, Landing>()
   tree.each_region(region => { landings[region.position] = region.landing })
-  expect tree.table_count() == tables.count(layer)
+  expect tree.table_count == tables.count(layer)
   for sizing in Sizing.all {
     expected = sized(layer, sizing)
     expect tree.table_counts()[Int(sizing)] == tables.count(expected)
@@ -50,7 +50,7 @@ test "pages of two sizes can add up to a gigabyte" {
 }
 
 test "no address is mapped twice, whichever page is larger" {
-  lines = ["7ffff000 0 8K 4K -", "7fe00000 0 2M 2M -", "40000000 0 1G 1G -"]
+  lines = ["7ffff000 0 8K 4K -", "7fe00000 0 2M 4K -", "7fe00000 0 2M 2M -", "40000000 0 1G 1G -"]
   var tree = Tree(9)
   expect tree.add(mapping_of(each(lines)))
   expect not tree.add(mapping_of(each(lines)))
