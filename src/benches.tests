@@ -2,12 +2,12 @@
 import ./batch { Batch }
 import ./classes { Classes }
 import ./findings { Findings }
-import ./guest_stores { GuestWalkCache, Tlb }
-import ./lanes { Lane, Row }
+import ./guest_stores { GuestStores, Marked }
+import ./lanes { Lane }
 import ./machine { Machine }
 import ./mapping_file
 import ./mappings { Layer }
-import ./marks
+import ./marks { Marks }
 import ./model { Model }
 import ./reads
 import ./resize
@@ -59,14 +59,11 @@ pub fn Bench.of(take world: World, shortcuts: Shortcuts) -> Bench {
   Bench { world, machine, lanes: all_lanes, classes, batch, walks }
 }
 
-pub fn Bench.rows_after_guest_stores(self) -> List<Row> {
-  shortcuts = @lanes[lanes.helped_lane].shortcuts
-  var rows = List.filled(@batch.size, [u32(0); lanes.lane_count])
-  var tlb = Tlb(shortcuts.tlb, @classes.marks)
-  var cache = GuestWalkCache(shortcuts.guest_walk, @lanes)
-  tlb.run(@batch.addresses(), @walks.classes(), @classes.marks, edit rows)
-  cache.run(@batch.addresses(), edit rows)
-  rows
+pub fn Bench.after_guest_stores(self) -> Marked {
+  var stores = GuestStores(@lanes[lanes.helped_lane].shortcuts, @lanes, @classes)
+  var marked = Marked.new()
+  stores.run(@classes, @batch.addresses(), @walks.classes(), edit marked)
+  marked
 }
 
 fn sized(layer: Layer, sizing: Sizing) -> List<Line> {
@@ -82,14 +79,14 @@ pub fn Bench.model(self, lane: Int, shortcuts: Shortcuts) -> Model {
 }
 
 // Expects each access in a lane to be left with the reads that the model makes, at every level.
-pub fn Bench.expect_model_reads(self, rows: [Row], lane: Int, shortcuts: Shortcuts) {
+pub fn Bench.expect_model_reads(self, found: [Marks], lane: Int, shortcuts: Shortcuts) {
   var slow = @model(lane, shortcuts)
   var counted = List.filled(12, 0)
   for n, access in @world.accesses {
     slow.access(access)
     for part in 0..=marks.guest_part {
       for level in 1..=4 {
-        is_read = rows[n][lane] & marks.read(part, level) != 0
+        is_read = found[n] & marks.read(part, level) != 0
         counted[reads.position(marks.purpose(part), level)] += Int(is_read)
       }
     }

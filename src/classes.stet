@@ -3,10 +3,10 @@
 // A class is a shape and an ending. The shape has the levels at which a route's walks end, in the
 // guest and in the host. The ending says what came of the access itself.
 import ./findings { Group }
-import ./lanes { Lane, Row, lane_count }
+import ./lanes { Lane, LaneSet, Row, lane_count }
 import ./machine { Machine, Route }
 import ./marks { Marks, data_part, guest_part }
-import ./paging { PageSize, top_level }
+import ./paging { Level, PageSize, top_level }
 import ./tree { Landing, Sizing }
 
 // An ending is the code of the host's Landing for the data, plus this if the access succeeds.
@@ -21,9 +21,13 @@ pub fn host_landing(ending: u32) -> Landing? {
 // Whether the host was asked for data that it doesn't map.
 pub inline fn is_hole(class: u32) -> Bool { class % 4 == 0 }
 
+// The reads that each lane needs, and the lanes whose TLB keeps the result at each level from 1 up.
+// The padding keeps each row of marks in one cache line.
+pub data Start { marks: Row = [0; lane_count], tlb_lanes: [LaneSet; 32] = [0; 32] }
+
 pub type Classes {
   pub readonly first_of_route: List<u32> = [],  // Add an ending to this, to get a class.
-  pub readonly marks: List<Row> = [],
+  pub readonly starts: List<Start> = [],
   pub readonly groups: List<Group> = [],
 }
 
@@ -56,12 +60,15 @@ fn Classes.add_shape(edit self, machine: Machine, all_lanes: [Lane], route: Rout
   for ending in 0..ending_count {
     host = host_landing(u32(ending))
     group = group_of(route.landing, host, ending >= reached)
-    var row = [Marks(0); lane_count]
-    for at, lane in all_lanes {
-      row[at] = marks_of(machine, lane, route, host, group is :pages(_, _))
+    var start = Start {}
+    for k, lane in all_lanes {
+      start.marks[k] = marks_of(machine, lane, route, host)
+      if lane.shortcuts.tlb > 0 and start.marks[k] != 0 and group is :pages(_, _) {
+        start.tlb_lanes[tlb_level(lane, route, host) - 1] |= LaneSet(1) << k
+      }
     }
 
-    @marks.push(row)
+    @starts.push(start)
     @groups.push(group)
   }
 }
@@ -77,7 +84,7 @@ fn group_of(guest: Landing?, host: Landing?, is_reached: Bool) -> Group {
 }
 
 // A lane whose page sizes aren't tried makes no reads.
-fn marks_of(machine: Machine, lane: Lane, route: Route, host: Landing?, is_reached: Bool) -> Marks {
+fn marks_of(machine: Machine, lane: Lane, route: Route, host: Landing?) -> Marks {
   if not machine.can_try(lane.guest, lane.host) { return 0 }
   guest_level = (route.landing else return 0).level(lane.guest)
   var found = marks.down_to(guest_part, guest_level)
@@ -86,11 +93,11 @@ fn marks_of(machine: Machine, lane: Lane, route: Route, host: Landing?, is_reach
     found |= marks.down_to(level, home.landing.level(lane.host))
   }
 
-  host_level = (host else return found).level(lane.host)
-  found |= marks.down_to(data_part, host_level)
-  if is_reached and lane.shortcuts.tlb > 0 {
-    found |= marks.kept_by_tlb(min(guest_level, host_level))
-  }
+  found | marks.down_to(data_part, (host else return found).level(lane.host))
+}
 
-  found
+// That of the smaller of the two pages.
+fn tlb_level(lane: Lane, route: Route, host: Landing?) -> Level {
+  (some(in_guest), some(in_host)) = (route.landing, host) else panic("the access succeeded")
+  min(in_guest.level(lane.guest), in_host.level(lane.host))
 }

@@ -34,13 +34,15 @@ pub inline fn HostWalkCache.look(
   edit bank = if level == 2 { @level2 } else if level == 3 { @level3 } else { @level4 }
   entry = prefix_of(page, level)
   wanted = marks.read(part, level - 1)
-  bank.look(
+  had = bank.exchange(
     bank.slot(entry),
     u32.wrap(entry),
-    (k, found) => found & taking_part[k] & wanted != 0,
-    marks.down_to(part, level),
-    edit row,
+    k => row[k] & (taking_part[k] & wanted) != 0,
   )
+  for k in 0..n {
+    is_hit = (row[k] & (taking_part[k] & wanted) != 0) & (had[k] == u32.wrap(entry))
+    row[k] = if is_hit { row[k] & ~marks.down_to(part, level) } else { row[k] }
+  }
 }
 
 // Whether every walk in this gigabyte that ends at this level would hit, at level 3 or else at 4.

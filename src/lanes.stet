@@ -13,6 +13,16 @@ pub const lane_count = 16
 // One access's marks in every lane.
 pub type Row = [Marks; lane_count]
 
+// The lanes that have the pages as given fit in half a row.
+pub const half_width = 8
+
+pub type Half = [Marks; half_width]
+
+// A bit for each lane.
+pub type LaneSet = u16
+
+pub inline fn has_lane(set: LaneSet, lane: Int) -> Bool { (set >> lane) & 1 != 0 }
+
 // With no more than this many accesses at a time, a lane's count of reads fits in 32 bits, and a
 // count of accesses in 16.
 pub const most_accesses = 65_535
@@ -22,6 +32,7 @@ pub data Lane { guest: Sizing, host: Sizing, shortcuts: Shortcuts }
 // The lanes below this have the pages as given, and the first of them has every shortcut.
 pub const first_resized = 7
 pub const helped_lane = 0
+pub const resized_lanes: LaneSet = 0x1_0000 - (1 << first_resized)
 
 pub fn all_lanes(all: Shortcuts) -> List<Lane> {
   mixes = [

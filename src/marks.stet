@@ -6,8 +6,6 @@
 //   bits 0 to 3    the host's walk for the data
 //   bits 4 to 19   the host's walks for the guest's tables, from level 1 up
 //   bits 20 to 23  the guest's own walk
-//
-// Bits 24 to 26 aren't reads. One is set if the TLB may keep the result, at level 1, 2 or 3.
 import ./paging { Level }
 import ./reads { Purpose }
 
@@ -18,7 +16,6 @@ pub type Part = Int where 0 <= it <= 5
 
 pub const data_part = 0
 pub const guest_part = 5
-pub const all_reads: Marks = (1 << 24) - 1
 
 pub inline fn read(part: Part, level: Level) -> Marks { u32(1) << (4 * part + level - 1) }
 
@@ -33,7 +30,8 @@ pub inline fn parts_from(level: Level) -> Marks { read(guest_part, 1) - read(lev
 // The host's read of this level, in each of its five walks.
 pub inline fn host_reads(level: Level) -> Marks { 0x1_1111 * read(data_part, level) }
 
-pub inline fn kept_by_tlb(level: Level) -> Marks { u32(1) << (23 + level) }
+// Only the last read of each walk, which tells the size of its page.
+pub inline fn last_reads(found: Marks) -> Marks { found & ~((found <<% 1) & 0xee_eeee) }
 
 pub table purpose(part: Part) -> Purpose {
   0     => :find_data

@@ -2,23 +2,20 @@
 //
 // These lanes all have every shortcut, so most of their walks only ask the host for the data and
 // for one table. But a page's size differs from lane to lane, so each bank is asked in turn.
+import hint
 import masks
 import cpu/simd512
 import ./bank { Bank }
 import ./classes
-import ./host_cache { HostWalkCache, after_settled_hits, prefix_of }
-import ./lanes { Lane, Row, first_resized, lane_count }
+import ./guest_stores { Marked }
+import ./host_cache { HostWalkCache, prefix_of }
+import ./lanes { Lane, LaneSet, Row, first_resized, has_lane, lane_count, resized_lanes }
 import ./machine { Machine, Route }
 import ./marks { Marks, Part, data_part }
 import ./paging { Level, PageSize, top_level }
 import ./shortcuts { Shortcuts }
 import ./tree { Sizing }
 import ./walks { Walks }
-
-// A bit for each lane.
-type LaneSet = u16
-
-const resized_lanes: LaneSet = 0x1_0000 - (1 << first_resized)
 
 // A guest table's page, and the lanes in which it's there.
 data Stop { page: u64 = 0, lanes: LaneSet = 0 }
@@ -69,21 +66,6 @@ fn stops_of(machine: Machine, route: Route, lanes_by_size: [LaneSet]) -> Stops {
   stops
 }
 
-// Lists the accesses that miss the TLB in any of these lanes.
-pub simd fn find_walking(rows: [Row], edit walking: List<u16>) {
-  require rows.size <= lanes.most_accesses
-
-  simd512.enable()
-  walking.grow_to(rows.size, 0)
-  var count = 0
-  for n, row in rows {
-    walking[count] = u16(n)
-    count += Int(lanes_with(row, marks.all_reads) != 0)
-  }
-
-  walking.truncate(count)
-}
-
 inline fn lanes_with(row: Row, wanted: Marks) -> LaneSet {
   masks.bitmask_x16(k => row[k] & wanted != 0) & resized_lanes
 }
@@ -93,14 +75,9 @@ pub fn ResizedStores.run(
   machine: Machine,
   all_lanes: [Lane],
   walks: Walks,
-  walking: [u16],
-  rows: [Row],
+  marked: Marked,
 ) {
-  if @is_settled(machine, all_lanes, walks) {
-    @run_settled(walks, walking, rows)
-  } else {
-    @run_unsettled(walks, walking, rows)
-  }
+  @run_all(walks, marked, @is_settled(machine, all_lanes, walks))
 }
 
 // The nested TLB's 1G pages have to be settled too, in the same sense as the walk cache.
@@ -127,132 +104,178 @@ fn ResizedStores.is_settled(self, machine: Machine, all_lanes: [Lane], walks: Wa
   true
 }
 
-simd fn ResizedStores.run_settled(edit self, walks: Walks, walking: [u16], rows: [Row]) {
+simd fn ResizedStores.run_all(edit self, walks: Walks, marked: Marked, is_settled: Bool) {
+  require marked.walking_count <= lanes.most_accesses
+
   simd512.enable()
-  @run_all(walks, walking, rows, true)
-}
-
-simd fn ResizedStores.run_unsettled(edit self, walks: Walks, walking: [u16], rows: [Row]) {
-  simd512.enable()
-  @run_all(walks, walking, rows, false)
-}
-
-inline fn ResizedStores.run_all(
-  edit self,
-  walks: Walks,
-  walking: [u16],
-  rows: [Row],
-  is_settled: Bool,
-) {
-  require rows.size == walks.size, walking.size <= lanes.most_accesses
-
   (routes, found_classes, pages) = (walks.routes(), walks.classes(), walks.pages())
+  (walking, rows) = (marked.walking[..marked.walking_count], marked.resized[..])
   var reads = [u32(0); lane_count]
-  for number in walking {
+  for at, number in walking {
     n = Int(number)
-    var row = rows[n]
-    stops = @stops[Int(routes[n])]
-    if lanes_with(row, marks.parts_from(2)) != 0 {
-      if lanes_with(row, marks.parts_from(3)) != 0 {
-        for level in reverse 3..top_level + 1 {
-          @look_for_tables(stops[level - 1], level, is_settled, edit row)
-        }
-      }
-
-      @look_for_tables(stops[1], 2, is_settled, edit row)
+    row = rows[n]
+    if at + 6 < walking.size {
+      later = Int(walking[at + 6])
+      rows.prefetch(later)
+      @stops.prefetch(Int(routes[later]))
     }
 
-    // Most routes have one level-1 table, and it costs less to ask for no lanes than to branch.
-    first = stops[0][0]
-    @look_up(first.page, 1, first.lanes, true, is_settled, edit row)
-    if lanes_with(row, marks.down_to(1, 1)) & ~first.lanes != 0 {
-      @look_for_tables(stops[0][1..], 1, is_settled, edit row)
-    }
-
-    is_mapped = not classes.is_hole(found_classes[n])
-    @look_up(pages[n], data_part, resized_lanes, is_mapped, is_settled, edit row)
-    for k in 0..lane_count {
-      left = if is_settled { after_settled_hits(row[k], Marks.max_value()) } else { row[k] }
-      reads[k] +%= u32(left.count_ones())
+    route = Int(routes[n])
+    is_hole = classes.is_hole(found_classes[n])
+    if is_settled and not is_hole {
+      @count_settled(route, pages[n], row, edit reads)
+    } else {
+      hint.cold_path()
+      left = @marks_left(route, pages[n], is_hole, row)
+      for k in 0..lane_count { reads[k] +%= u32(left[k].count_ones()) }
     }
   }
 
   for k in first_resized..lane_count { @reads[k] += reads[k] }
 }
 
-inline fn ResizedStores.look_for_tables(
+// Once the stores are settled, each miss in the other banks costs the host's walk just one read.
+inline fn ResizedStores.count_settled(
   edit self,
-  stops: [Stop],
-  level: Level,
-  is_settled: Bool,
-  edit row: Row,
+  route: Int,
+  page: u64,
+  row: Row,
+  edit reads: [u32; lane_count],
 ) {
-  for stop in stops {
-    if stop.lanes == 0 { break }
-    @look_up(stop.page, level, stop.lanes, true, is_settled, edit row)
+  var last = [Marks(0); lane_count]
+  for k in 0..lane_count {
+    last[k] = marks.last_reads(row[k])
+    reads[k] +%= u32((row[k] & marks.down_to(marks.guest_part, 1)).count_ones())
+  }
+
+  if lanes_with(row, marks.parts_from(2)) != 0 {
+    if lanes_with(row, marks.parts_from(3)) != 0 {
+      @count_tables(route, 4, 0, last, edit reads)
+      @count_tables(route, 3, 0, last, edit reads)
+    }
+
+    @count_tables(route, 2, 0, last, edit reads)
+  }
+
+  // Most routes have one level-1 table, and it costs less to ask for no lanes than to branch.
+  first = @stops[route][0][0]
+  @count_misses(first, 1, last, edit reads)
+  if lanes_with(row, marks.down_to(1, 1)) & ~first.lanes != 0 {
+    @count_tables(route, 1, 1, last, edit reads)
+  }
+
+  @count_misses(Stop { page, lanes: LaneSet.max_value() }, data_part, last, edit reads)
+}
+
+inline fn ResizedStores.count_tables(
+  edit self,
+  route: Int,
+  level: Level,
+  first: Int,
+  last: Row,
+  edit reads: [u32; lane_count],
+) {
+  var at = first
+  while at < 3 and @stops[route][level - 1][at].lanes != 0 {
+    @count_misses(@stops[route][level - 1][at], level, last, edit reads)
+    at += 1
   }
 }
 
-// One host walk, in those of the chosen lanes that make it.
-inline fn ResizedStores.look_up(
+inline fn ResizedStores.count_misses(
+  edit self,
+  stop: Stop,
+  part: Part,
+  last: Row,
+  edit reads: [u32; lane_count],
+) {
+  var asking = [Marks(0); lane_count]
+  for k in 0..lane_count {
+    asking[k] = if has_lane(stop.lanes, k) { last[k] } else { 0 }
+  }
+
+  (small, large) = (marks.read(part, 1), marks.read(part, 2))
+  (tag, region) = (u32.wrap(stop.page), u32.wrap(prefix_of(stop.page, 2)))
+
+  had_small = @exchange_small(stop.page, k => asking[k] & small != 0)
+  had_large = @large.exchange(@large.slot(u64(region)), region, k => asking[k] & large != 0)
+  slot = @cache.level2.slot(u64(region))
+  had_table =
+    @cache.level2.exchange(slot, region, k => (asking[k] & small != 0) & (had_small[k] != tag))
+  for k in 0..lane_count {
+    misses_small = (asking[k] & small != 0) & (had_small[k] != tag)
+    reads[k] = if misses_small { reads[k] +% 1 } else { reads[k] }
+    reads[k] = if misses_small & (had_table[k] != region) { reads[k] +% 1 } else { reads[k] }
+    reads[k] = if (asking[k] & large != 0) & (had_large[k] != region) {
+      reads[k] +% 1
+    } else {
+      reads[k]
+    }
+  }
+}
+
+inline fn ResizedStores.exchange_small(
   edit self,
   page: u64,
-  part: Part,
-  chosen: LaneSet,
-  is_mapped: Bool,
-  is_settled: Bool,
-  edit row: Row,
-) {
-  // This has the walk's last read, which tells the size of the page.
-  var last = [Marks(0); lane_count]
-  for k in 0..lane_count {
-    walk = if (chosen >> k) & 1 != 0 { row[k] & marks.down_to(part, 1) } else { 0 }
-    last[k] = walk & ~(walk <<% 1)
+  is_asking: fn(Int) -> Bool,
+) -> [u32; lane_count] {
+  slot = @small.slot(page)
+  var had = @small.exchange(slot, u32.wrap(page), is_asking)
+  if @small.is_wide() {
+    @small.exchange_high(slot, u32(page >> 32), is_asking, edit had)
   }
 
-  whole_walk = marks.down_to(part, 1)
-  if is_mapped and (is_settled or @shortcuts.nested_tlb > 0) {
-    @small.look_wide(
-      @small.slot(page),
-      page,
-      (k, _) => last[k] == marks.read(part, 1),
-      whole_walk,
-      edit row,
-    )
-    large = prefix_of(page, 2)
-    @large.look(
-      @large.slot(large),
-      u32.wrap(large),
-      (k, _) => last[k] == marks.read(part, 2),
-      whole_walk,
-      edit row,
-    )
-    if is_settled {
-      for k in 0..lane_count {
-        row[k] = if last[k] == marks.read(part, 3) { row[k] & ~whole_walk } else { row[k] }
+  had
+}
+
+// Asks every bank, which is right whether or not the stores are settled.
+simd fn ResizedStores.marks_left(
+  edit self,
+  route: Int,
+  page: u64,
+  is_hole: Bool,
+  before: Row,
+) -> Row {
+  simd512.enable()
+  hint.no_inline()
+  var row = before
+  for level in reverse 1..top_level + 1 {
+    for at in 0..3 {
+      stop = @stops[route][level - 1][at]
+      if lanes_with(row, marks.down_to(level, 1)) & stop.lanes != 0 {
+        @look_up(stop, level, false, edit row)
       }
-    } else {
-      huge = prefix_of(page, 3)
-      @huge.look(
-        @huge.slot(huge),
-        u32.wrap(huge),
-        (k, _) => last[k] == marks.read(part, 3),
-        whole_walk,
-        edit row,
-      )
     }
   }
 
-  if is_settled {
-    @cache.look(page, part, 2, last, edit row)
-  } else if @shortcuts.host_walk > 0 {
-    var taking_part = [Marks(0); lane_count]
+  @look_up(Stop { page, lanes: resized_lanes }, data_part, is_hole, edit row)
+  row
+}
+
+// One host walk, in those of a stop's lanes that make it.
+inline fn ResizedStores.look_up(edit self, stop: Stop, part: Part, is_hole: Bool, edit row: Row) {
+  var chosen = [Marks(0); lane_count], last = [Marks(0); lane_count]
+  for k in 0..lane_count {
+    chosen[k] = if has_lane(stop.lanes, k) { Marks.max_value() } else { 0 }
+    last[k] = marks.last_reads(row[k]) & chosen[k] & marks.down_to(part, 1)
+  }
+
+  if @shortcuts.nested_tlb > 0 and not is_hole {
+    (large, huge) = (prefix_of(stop.page, 2), prefix_of(stop.page, 3))
+    had_small = @exchange_small(stop.page, k => last[k] == marks.read(part, 1))
+    had_large =
+      @large.exchange(@large.slot(large), u32.wrap(large), k => last[k] == marks.read(part, 2))
+    had_huge = @huge.exchange(@huge.slot(huge), u32.wrap(huge), k => last[k] == marks.read(part, 3))
     for k in 0..lane_count {
-      taking_part[k] = if last[k] != 0 { Marks.max_value() } else { 0 }
+      is_hit = ((last[k] == marks.read(part, 1)) & (had_small[k] == u32.wrap(stop.page)))
+        | ((last[k] == marks.read(part, 2)) & (had_large[k] == u32.wrap(large)))
+        | ((last[k] == marks.read(part, 3)) & (had_huge[k] == u32.wrap(huge)))
+      row[k] = if is_hit { row[k] & ~marks.down_to(part, 1) } else { row[k] }
     }
-
-    @cache.look(page, part, 2, taking_part, edit row)
-    @cache.look(page, part, 3, taking_part, edit row)
-    @cache.look(page, part, 4, taking_part, edit row)
   }
+
+  if @shortcuts.host_walk == 0 { return }
+  @cache.look(stop.page, part, 2, chosen, edit row)
+  @cache.look(stop.page, part, 3, chosen, edit row)
+  @cache.look(stop.page, part, 4, chosen, edit row)
 }

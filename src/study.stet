@@ -5,8 +5,8 @@ import ./batch { Batch }
 import ./classes { Classes }
 import ./findings { Breakdown, Findings, LayoutCost, Sizes, group_count }
 import ./given_stores { GivenWalkCache, NestedTlb }
-import ./guest_stores { GuestWalkCache, Tlb }
-import ./lanes { Lane, Row, first_resized, helped_lane, lane_count }
+import ./guest_stores { GuestStores, Marked }
+import ./lanes { Lane, first_resized, helped_lane, lane_count }
 import ./machine { Machine }
 import ./marks
 import ./paging { top_level }
@@ -26,8 +26,7 @@ pub fn Study.new(take machine: Machine, shortcuts: Shortcuts) -> Study {
 
 // Each stage has to see the batches in order, and each batch has to see the stages in order.
 pub type Stage =
-  | tlb(Tlb)
-  | guest_walk(GuestWalkCache)
+  | guest(GuestStores)
   | resized(ResizedStores)
   | nested_tlb(NestedTlb)
   | host_walk(GivenWalkCache)
@@ -35,12 +34,11 @@ pub type Stage =
 
 pub fn Study.new_stages(self) -> List<Stage> {
   [
-    :tlb(Tlb(@shortcuts.tlb, @classes.marks)),
-    :guest_walk(GuestWalkCache(@shortcuts.guest_walk, @lanes)),
+    :guest(GuestStores(@shortcuts, @lanes, @classes)),
     :resized(ResizedStores(@shortcuts, @machine, @lanes)),
     :nested_tlb(NestedTlb(@shortcuts.nested_tlb, @machine, @lanes)),
     :host_walk(GivenWalkCache(@shortcuts.host_walk, @machine, @lanes)),
-    :tally(Tally(@classes.marks.size)),
+    :tally(Tally(@classes.starts.size)),
   ]
 }
 
@@ -48,8 +46,7 @@ pub fn Study.new_stages(self) -> List<Stage> {
 pub type Work {
   pub readonly batch: Batch = Batch.new(),
   walks: Walks = Walks.new(),
-  rows: List<Row> = [],
-  walking: List<u16> = [],
+  marked: Marked = Marked.new(),
 }
 
 pub fn Work.new() -> Work { Work {} }
@@ -58,43 +55,37 @@ pub fn Work.new() -> Work { Work {} }
 pub fn Study.begin(self, text: [u8], edit work: Work) fails BadLine {
   work.batch.parse(text)
   work.walks.run(@machine, @classes, work.batch)
-  work.rows.grow_to(work.batch.size, [0; lane_count])
 }
 
 pub fn Study.run(self, edit stage: Stage, edit work: Work) {
-  edit rows = work.rows[..work.batch.size]
+  batch = work.batch
+  walks = work.walks
   match edit stage {
-    :tlb(tlb) => tlb.run(work.batch.addresses(), work.walks.classes(), @classes.marks, edit rows)
-    :guest_walk(cache) => cache.run(work.batch.addresses(), edit rows)
-    :resized(stores) => {
-      resized_stores.find_walking(rows, edit work.walking)
-      stores.run(@machine, @lanes, work.walks, work.walking, rows)
-    }
-    :nested_tlb(tlb) => tlb.run(work.walks, edit rows)
-    :host_walk(cache) => cache.run(@machine, @lanes, work.walks, edit rows)
-    :tally(tally) => tally.add(work.walks.classes(), rows)
+    :guest(stores) => stores.run(@classes, batch.addresses(), walks.classes(), edit work.marked)
+    :resized(stores) => stores.run(@machine, @lanes, walks, work.marked)
+    :nested_tlb(tlb) => tlb.run(walks, edit work.marked.given[..batch.size])
+    :host_walk(cache) => cache.run(@machine, @lanes, walks, edit work.marked.given[..batch.size])
+    :tally(tally) => tally.add(walks.classes(), work.marked.given[..batch.size])
   }
 }
 
 pub fn Study.findings(self, stages: [Stage]) -> Findings {
-  [_, :guest_walk(guest_walk), :resized(resized), _, _, :tally(tally)] =
+  [:guest(guest), :resized(resized), _, _, :tally(tally)] =
     stages else panic("the stages are this study's")
 
   var accesses_by_group = [0; group_count], unhelped = [0; lane_count]
   var plain = Breakdown.empty(), helped = Breakdown.empty()
-  for class, row in @classes.marks {
+  for class, start in @classes.starts {
     accesses = tally.accesses(class)
     if accesses == 0 { continue }
     group = @classes.groups[class]
     accesses_by_group[group.position()] += accesses
-    for k in 0..lane_count {
-      unhelped[k] += accesses * (row[k] & marks.all_reads).count_ones()
-    }
+    for k in 0..lane_count { unhelped[k] += accesses * start.marks[k].count_ones() }
 
     for part in 0..=marks.guest_part {
       for level in 1..=top_level {
         one_read = marks.read(part, level)
-        if row[helped_lane] & one_read == 0 { continue }
+        if start.marks[helped_lane] & one_read == 0 { continue }
         plain.add(group, marks.purpose(part), level, accesses)
         helped.add(group, marks.purpose(part), level, tally.helped(class, one_read))
       }
@@ -112,7 +103,7 @@ pub fn Study.findings(self, stages: [Stage]) -> Findings {
     accesses_by_group,
     plain,
     helped,
-    mixes: @shortcuts.mixes().map(mix => (mix, @reads_with(mix, guest_walk, tally))),
+    mixes: @shortcuts.mixes().map(mix => (mix, @reads_with(mix, guest, tally))),
     given_tables: @machine.guest.table_count + @machine.host.table_count,
     resized: layouts,
     left_out: @machine.left_out,
@@ -120,11 +111,11 @@ pub fn Study.findings(self, stages: [Stage]) -> Findings {
 }
 
 // A mix with neither of the host's stores is counted in a lane that has the same guest stores.
-fn Study.reads_with(self, mix: Shortcuts, guest_walk: GuestWalkCache, tally: Tally) -> Int {
+fn Study.reads_with(self, mix: Shortcuts, guest: GuestStores, tally: Tally) -> Int {
   for k, lane in @lanes[..first_resized] {
     if lane.shortcuts == mix { return tally.reads[k] }
     if (Shortcuts { ..lane.shortcuts, nested_tlb: 0, host_walk: 0 }) == mix {
-      return guest_walk.reads_left[k]
+      return guest.reads_left[k]
     }
   }
 

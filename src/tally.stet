@@ -1,6 +1,6 @@
 // Counts the accesses of each class, and the reads that are left in the given lanes.
 import cpu/simd512
-import ./lanes { Row, first_resized, helped_lane, most_accesses }
+import ./lanes { Half, half_width, helped_lane, most_accesses }
 import ./marks { Marks }
 
 // No read has this bit, so setting it for every access counts them.
@@ -10,7 +10,7 @@ const access_bit = 31
 const copies = 4
 
 pub type Tally {
-  pub readonly reads: [Int; 8] = [0; 8],  // by lane, up to `first_resized`
+  pub readonly reads: [Int; half_width] = [0; half_width],
   totals: List<[Int; 32]>,  // by class: how often the helped lane had each bit of its marks
   recent: List<[u16; 32]>,  // more of the same, by class and copy
   recent_accesses: Int = 0,
@@ -23,16 +23,16 @@ pub fn Tally.new(class_count: Size) -> Tally {
   }
 }
 
-pub simd fn Tally.add(edit self, classes: [u32], rows: [Row]) {
+pub simd fn Tally.add(edit self, classes: [u32], rows: [Half]) {
   require rows.size == classes.size <= most_accesses
 
   simd512.enable()
   if @recent_accesses + rows.size > most_accesses { @flush() }
   @recent_accesses += rows.size
 
-  var reads = [u32(0); 8]
+  var reads = [u32(0); half_width]
   for n, row in rows {
-    for k in 0..8 { reads[k] +%= u32(row[k].count_ones()) }
+    for k in 0..half_width { reads[k] +%= u32(row[k].count_ones()) }
     bits = row[helped_lane] | (1 << access_bit)
     edit place = @recent[copies * Int(classes[n]) + n % copies]
     var counts = place
@@ -43,7 +43,7 @@ pub simd fn Tally.add(edit self, classes: [u32], rows: [Row]) {
     place = counts
   }
 
-  for k in 0..first_resized { @reads[k] += reads[k] }
+  for k in 0..half_width { @reads[k] += reads[k] }
 }
 
 fn Tally.flush(edit self) {
@@ -71,10 +71,10 @@ test "no count is lost when the 16-bit ones fill up" {
   var tally = Tally(2)
   classes = List.filled_by(most_accesses, n => u32(n % copies == 0))
   for _ in 0..5 {
-    tally.add(classes, List.filled(most_accesses, [Marks(5); 16]))
+    tally.add(classes, List.filled(most_accesses, [Marks(5); half_width]))
   }
 
   expect tally.accesses(1) == 5 * 16_384 and tally.accesses(0) == 5 * (most_accesses - 16_384)
   expect tally.helped(1, 4) == 5 * 16_384 and tally.helped(1, 2) == 0
-  expect tally.reads[first_resized - 1] == 10 * most_accesses
+  expect tally.reads[half_width - 1] == 10 * most_accesses
 }

@@ -4,8 +4,8 @@ import ./shortcuts { Shortcuts }
 
 test "each access is marked with the reads that the model makes" (seed: u32, lane: u8) {
   bench = Bench(seed, Shortcuts {})
-  rows = bench.walks.classes().map(class => bench.classes.marks[class])
-  bench.expect_model_reads(rows, lane % 16, Shortcuts {})
+  found = bench.walks.classes().map(class => bench.classes.starts[class].marks[lane % 16])
+  bench.expect_model_reads(found, lane % 16, Shortcuts {})
 }
 
 test "each access gets the model's result" (seed: u32) {
