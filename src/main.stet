@@ -3,6 +3,7 @@
 // Exits with 1 for a mistake in an input, with 2 for a wrong option or a file that can't be read or
 // written, and otherwise with 0. A fault is a result like any other.
 import cli
+import cores
 import io
 import system
 import ./experiment { Experiment }
@@ -12,10 +13,11 @@ import ./mappings
 import ./memory { BuildError, GuestTables, HostTables, Memory }
 import ./paging { Access }
 import ./pieces { Pieces }
+import ./relay
 import ./report
 import ./shortcuts { Shortcuts }
 import ./store { SlotCount }
-import ./study { Study, Work }
+import ./study { Study }
 import ./syntax { BadLine }
 import ./trace
 
@@ -75,21 +77,11 @@ fn list_accesses(options: Options, file: MappingFile) {
 
 fn explore(options: Options, take file: MappingFile) {
   study = Study(Machine.of(file, options.max_tables), options.shortcuts())
-  var stages = study.new_stages(), work = Work.new()
-  var input = Pieces.open(options.trace?.path()), lines_before = 0
-  while input.next() is some(piece) {
-    study.begin(piece.without_byte_order_mark(), edit work) catch bad {
-      fail bad_line_in(options.trace?.text() else "-", BadLine {
-        ..bad,
-        number: lines_before + bad.number,
-      })
-    }
-
-    lines_before += work.batch.line_count
-    for edit stage in stages { study.run(edit stage, edit work) }
+  found = relay.run(study, Pieces.open(options.trace?.path()), cores.count()) catch BadLine(bad) {
+    fail bad_line_in(options.trace?.text() else "-", bad)
   }
 
-  io.write_stdout(report.summary(study.findings(stages)))
+  io.write_stdout(report.summary(found))
 }
 
 fn run(options: Options) {

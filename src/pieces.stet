@@ -7,7 +7,13 @@ const piece_bytes = 128 << 10
 // A regular file is read straight into each piece, as far as the size that it had at the start.
 type Source = file(io.File, size: Size) | stream(io.Reader)
 
-pub type Pieces { source: Source, bytes_read: Size = 0, unfinished_line: List<u8> = [] }
+pub type Pieces {
+  source: Source,
+  count: Int = 0,
+  bytes_read: Size = 0,
+  has_ended: Bool = false,
+  unfinished_line: List<u8> = [],
+}
 
 // Reads standard input if there's no path.
 pub fn Pieces.open(path: Path?) -> Pieces {
@@ -19,40 +25,54 @@ pub fn Pieces.open(path: Path?) -> Pieces {
   Pieces { source: :stream(reader) }
 }
 
-pub data Piece { text: List<u8>, is_first: Bool }
+// Its buffer is used again for the next piece that's read into it.
+pub type Piece { pub readonly number: Int = 0, buffer: List<u8> = [], size: Size = 0 }
+
+pub fn Piece.new() -> Piece { Piece {} }
+pub fn Piece.text(self) -> [u8] { @buffer[..@size] }
 
 pub fn Piece.without_byte_order_mark(self) -> [u8] {
-  if @is_first { @text.strip_prefix("\u{feff}") else @text } else { @text }
+  if @number == 0 { @text().strip_prefix("\u{feff}") else @text() } else { @text() }
 }
 
-pub fn Pieces.next(edit self) -> Piece? {
-  var text = replace(edit @unfinished_line, [])
-  is_first = @bytes_read == 0
-  loop {
-    searched = text.size
-    @read_more(edit text)
-    if text.size == searched {
-      return if text.is_empty() { none } else { Piece { text, is_first } }
-    }
+fn Piece.add(edit self, bytes: [u8]) {
+  @buffer.grow_to(@size + bytes.size, 0)
+  @buffer[@size..@size + bytes.size].copy_from(bytes)
+  @size += bytes.size
+}
 
-    if text[searched..].find_last('\n') is some(at) {
-      @unfinished_line = text.split_off(searched + at + 1)
-      return Piece { text, is_first }
+// Returns false at the end of the input.
+pub fn Pieces.next(edit self, edit piece: Piece) -> Bool {
+  (piece.number, piece.size) = (@count, 0)
+  @count += 1
+  piece.add(@unfinished_line)
+  @unfinished_line.clear()
+  while not @has_ended {
+    searched = piece.size
+    @read_more(edit piece)
+    @has_ended = piece.size == searched
+    if piece.text()[searched..].find_last('\n') is some(at) {
+      @unfinished_line.extend(piece.text()[searched + at + 1..])
+      piece.size = searched + at + 1
+      break
     }
   }
+
+  piece.size > 0
 }
 
-fn Pieces.read_more(edit self, edit text: List<u8>) {
-  before = text.size
+fn Pieces.read_more(edit self, edit piece: Piece) {
   match edit @source {
     :file(file, size) => {
-      text.grow_by(min(piece_bytes, size - @bytes_read), 0)
-      if file.read_at(@bytes_read, edit text[before..]) < text.size - before {
+      wanted = min(piece_bytes, size - @bytes_read)
+      piece.buffer.grow_to(piece.size + wanted, 0)
+      if file.read_at(@bytes_read, edit piece.buffer[piece.size..piece.size + wanted]) < wanted {
         fail file.error(:busy)  // It has been cut short meanwhile.
       }
-    }
-    :stream(reader) => if reader.next() is some(chunk) { text.append(chunk) }
-  }
 
-  @bytes_read += text.size - before
+      piece.size += wanted
+      @bytes_read += wanted
+    }
+    :stream(reader) => if reader.next() is some(chunk) { piece.add(chunk) }
+  }
 }
