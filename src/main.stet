@@ -7,6 +7,7 @@ import cores
 import io
 import system
 import ./experiment { Experiment }
+import ./loader
 import ./machine { Machine }
 import ./mapping_file { MappingFile }
 import ./mappings
@@ -64,7 +65,8 @@ fn each_access<E>(file: cli.FileOrDash?, visit: fn(Access) fails E) {
   })
 }
 
-fn list_accesses(options: Options, file: MappingFile) {
+fn list_accesses(options: Options) {
+  file = read_mappings(options.mappings)
   guest = GuestTables.build(file.guest, file.host, file.tables_start, options.max_tables)
   host = HostTables.build(file.host, options.max_tables)
   var experiment = Experiment(options.shortcuts())
@@ -75,8 +77,17 @@ fn list_accesses(options: Options, file: MappingFile) {
   }))
 }
 
-fn explore(options: Options, take file: MappingFile) {
-  study = Study(Machine.of(file, options.max_tables), options.shortcuts())
+fn load_machine(options: Options) -> Machine {
+  if Pieces.open_large_file(options.mappings.path()) is some(input)
+      and loader.load(input, options.max_tables) is some(loaded) {
+    return Machine(loaded.guest, loaded.host, loaded.tables_start, options.max_tables)
+  }
+
+  Machine.of(read_mappings(options.mappings), options.max_tables)
+}
+
+fn explore(options: Options) {
+  study = Study(load_machine(options), options.shortcuts())
   found = relay.run(study, Pieces.open(options.trace?.path()), cores.count()) catch BadLine(bad) {
     fail bad_line_in(options.trace?.text() else "-", bad)
   }
@@ -85,8 +96,7 @@ fn explore(options: Options, take file: MappingFile) {
 }
 
 fn run(options: Options) {
-  file = read_mappings(options.mappings)
-  if options.each { list_accesses(options, file) } else { explore(options, file) }
+  if options.each { list_accesses(options) } else { explore(options) }
 }
 
 fn main() -> u8 {

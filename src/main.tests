@@ -162,3 +162,20 @@ test "a long trace is read in pieces, with no line lost, split or misnumbered" w
     }
   })
 }
+
+test "a large mapping file gives the same report, and its mistakes are still placed"
+    with scenarios {
+  large = "{"# {"-".repeat(97)}\n".repeat(1400)}{sample_mappings}\n"
+  with_tool(() => {
+    write_file("large", large)
+    write_file("twice", "{large}guest 401000 0 4K 4K r\n")
+    expect run_command("large trace") == run_command("map trace")
+    expect run_command("twice trace") == CommandResult {
+      exit_code: 1,
+      stderr: "nestwalk: twice:1406: 0x401000 is also mapped by line 1401\n",
+    }
+
+    expect run_command("large trace --max-tables 4").stderr
+      == "nestwalk: large: one layer needs 5 tables, which is over --max-tables\n"
+  })
+}

@@ -9,7 +9,7 @@ import ./syntax { BadLine, address_text }
 
 pub data MappingFile { guest: Layer, host: Layer, tables_start: u64? }
 
-table Problem     | message: Str {
+pub table Problem | message: Str {
   unknown_line    | "expected guest, host or tables"
   mapping_shape   | "a mapping needs FROM TO LENGTH PAGE PERMISSIONS"
   tables_shape    | "tables needs one guest-physical address, a multiple of 4K"
@@ -24,7 +24,8 @@ table Problem     | message: Str {
   past_host_end   | "host-physical addresses lie below 2^52"
 }
 
-type Side = guest | host
+pub type Side = guest | host
+pub type Line = mapping(Side, Mapping) | tables(start: u64)
 data Numbered { line_number: Int, mapping: Mapping }
 
 pub fn parse(contents: [u8]) -> MappingFile fails BadLine {
@@ -32,35 +33,53 @@ pub fn parse(contents: [u8]) -> MappingFile fails BadLine {
   var tables_start: u64? = none
   for line in contents.split('\n') {
     line_number += 1
-    words = syntax.without_comment(line).words().list()
-    [keyword, ..] = words else continue
-    {
-      if keyword == "guest" {
-        guest.push(Numbered { line_number, mapping: parse_mapping(:guest, words[1..]) })
-      } else if keyword == "host" {
-        host.push(Numbered { line_number, mapping: parse_mapping(:host, words[1..]) })
-      } else if keyword == "tables" {
-        if tables_start is not none { fail Problem.second_tables }
-        tables_start = parse_tables_start(words[1..])
-      } else {
-        fail Problem.unknown_line
-      }
-    } catch problem {
+    found = parse_line(line, has_tables: tables_start is not none) catch problem {
       fail BadLine { number: line_number, problem: problem.message }
+    }
+
+    match (found else continue) {
+      :mapping(:guest, mapping) => guest.push(Numbered { line_number, mapping })
+      :mapping(:host, mapping) => host.push(Numbered { line_number, mapping })
+      :tables(start) => tables_start = start
     }
   }
 
   MappingFile { guest: to_layer(guest), host: to_layer(host), tables_start }
 }
 
+// Returns none for a line that's blank, or is only a comment.
+pub fn parse_line(line: [u8], has_tables: Bool = false) -> Line? fails Problem {
+  words = syntax.without_comment(line).words().list()
+  keyword = try words.first()
+  if keyword == "guest" { return :mapping(:guest, parse_mapping(:guest, words[1..])) }
+  if keyword == "host" { return :mapping(:host, parse_mapping(:host, words[1..])) }
+  if keyword != "tables" { fail :unknown_line }
+  if has_tables { fail :second_tables }
+  :tables(parse_tables_start(words[1..]))
+}
+
 fn parse_mapping(side: Side, words: [[u8]]) -> Mapping fails Problem {
-  [from_word, to_word, length_word, page_word, permissions_word] = words else fail :mapping_shape
+  [from_word, to_word, _, _, _] = words else fail :mapping_shape
   first = syntax.parse_address(from_word) else fail :bad_address
   target = syntax.parse_address(to_word) else fail :bad_address
+  checked_mapping(side, first, target, parse_shape(words[2..]))
+}
+
+// What a mapping's line says after its two addresses.
+pub data Shape { length: u64, page: PageSize, permissions: Permissions }
+
+pub fn parse_shape(words: [[u8]]) -> Shape fails Problem {
+  [length_word, page_word, permissions_word] = words else fail :mapping_shape
   length = parse_length(length_word) else fail :bad_length
   page = PageSize.all.first_where(size => page_word == size.label) else fail :bad_page
   permissions = parse_permissions(permissions_word) else fail :bad_permissions
-  if (first | target | length) % page.bytes != 0 { fail :misaligned }
+  Shape { length, page, permissions }
+}
+
+pub inline fn checked_mapping(side: Side, first: u64, target: u64, shape: Shape) -> Mapping
+    fails Problem {
+  Shape { length, page, permissions } = shape
+  if (first | target | length) & (page.bytes - 1) != 0 { fail :misaligned }
 
   match side {
     :guest => {

@@ -25,6 +25,12 @@ pub fn Pieces.open(path: Path?) -> Pieces {
   Pieces { source: :stream(reader) }
 }
 
+// Returns none unless it's a regular file of several pieces. Such a file can be read twice.
+pub fn Pieces.open_large_file(path: Path) -> Pieces? {
+  stat = (io.stat(path) catch _ { return none }) else return none
+  if stat.kind is :file and stat.size > piece_bytes { Pieces.open(path) } else { none }
+}
+
 // Its buffer is used again for the next piece that's read into it.
 pub type Piece { pub readonly number: Int = 0, buffer: List<u8> = [], size: Size = 0 }
 

@@ -25,16 +25,26 @@ pub fn Tree.new(max_tables: Int) -> Tree {
 // Returns none if it would have too many tables.
 pub fn Tree.of(layer: Layer, max_tables: Int) -> Tree? {
   var tree = Tree(max_tables)
-  for mapping in layer.mappings {
-    if not tree.add(mapping) { return none }
-  }
-
-  tree
+  if tree.add_all(layer.mappings) { tree } else { none }
 }
 
 // Returns false if an address is already mapped, or there would be too many tables. The tree is
-// then of no more use. The mapping has to consist of whole, aligned pages.
-pub fn Tree.add(edit self, mapping: Mapping) -> Bool {
+// then of no more use. Each mapping has to consist of whole, aligned pages.
+pub fn Tree.add_all(edit self, mappings: [Mapping]) -> Bool {
+  for mapping in mappings {
+    is_added = if mapping.last - mapping.first < table_bytes {
+      @put(mapping.first, 1, Entry.to_page(mapping.target, mapping.permissions))
+    } else {
+      @add(mapping)
+    }
+
+    if not is_added { return false }
+  }
+
+  true
+}
+
+fn Tree.add(edit self, mapping: Mapping) -> Bool {
   level = mapping.page.level
   var address = mapping.first, left = Int((mapping.last - mapping.first) >> offset_bits(level)) + 1
   if left / entries_per_table > @max_tables { return false }

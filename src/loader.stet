@@ -1,0 +1,138 @@
+// Builds both layers' tables straight from a large mapping file, on all cores, and keeps no list of
+// its lines. It only handles a file with no mistakes. Anything else is left to
+// `mapping_file.parse`, which can say what's wrong and where.
+import cores
+import masks
+import ./mapping_file { Shape, Side }
+import ./mappings { Mapping }
+import ./pieces { Piece, Pieces }
+import ./syntax
+import ./tree { Tree }
+
+pub data Loaded { guest: Tree, host: Tree, tables_start: u64? = none }
+
+data Doubt {}
+
+// What one piece of the file says.
+data Lines { guest: List<Mapping> = [], host: List<Mapping> = [], tables_starts: List<u64> = [] }
+
+// Returns none if the file has a mistake, or a layer needs too many tables.
+pub fn load(take input: Pieces, max_tables: Int) -> Loaded? {
+  start = Loaded { guest: Tree(max_tables), host: Tree(max_tables) }
+  cores.fold_stream(
+    input,
+    next_piece,
+    :any_order,
+    start,
+    piece => parse(piece.text()),
+    Loaded.add,
+  ).0 catch Doubt(_) {
+    return none
+  }
+}
+
+fn next_piece(edit input: Pieces) -> Piece? {
+  var piece = Piece.new()
+  if input.next(edit piece) { piece } else { none }
+}
+
+fn Loaded.add(edit self, take lines: Lines) fails Doubt {
+  if not @guest.add_all(lines.guest) or not @host.add_all(lines.host) { fail Doubt {} }
+  for start in lines.tables_starts {
+    if @tables_start is not none { fail Doubt {} }
+    @tables_start = start
+  }
+}
+
+// The usual line is read a word of bytes at a time, which may go this far past its start.
+const reach = 64
+
+// A file has few different endings, such as "4K 4K rw-", so each is only parsed once in a piece.
+data Ending { text: [u8], shape: Shape }
+
+const most_endings = 16
+
+simd fn parse(text: [u8]) -> Lines fails Doubt {
+  var lines = Lines {}, endings = List<Ending>(), at = 0
+  lines.guest.reserve(text.size / 40)
+  while at < text.size {
+    if at + reach <= text.size
+        and parse_usual(text[at..at + reach], edit endings, edit lines) is some(size) {
+      at += size + 1
+    } else {
+      end = at + text[at..].find_or_end('\n')
+      parse_any(text[at..end], edit lines)
+      at = end + 1
+    }
+  }
+
+  lines
+}
+
+fn parse_any(line: [u8], edit lines: Lines) fails Doubt {
+  found = mapping_file.parse_line(line) catch _ { fail Doubt {} }
+  match (found else return) {
+    :mapping(:guest, mapping) => lines.guest.push(mapping)
+    :mapping(:host, mapping) => lines.host.push(mapping)
+    :tables(start) => lines.tables_starts.push(start)
+  }
+}
+
+// Reads a mapping whose first three words each have one space after them, and returns its length.
+inline fn parse_usual(text: [u8], edit endings: List<Ending>, edit lines: Lines) -> Int? {
+  from text
+  require text.size == reach
+
+  end = masks.first_set_bit(masks.bitmask_x64(k => text[k] == '\n'))
+  side: Side = if text.starts_with("guest ") {
+    :guest
+  } else if text.starts_with("host ") {
+    :host
+  } else {
+    return none
+  }
+
+  var spaces = masks.bitmask_x64(k => text[k] == ' '), gaps = [0; 3]
+  for edit gap in gaps {
+    gap = masks.first_set_bit(spaces)
+    spaces = masks.clear_first_set_bit(spaces)
+  }
+
+  if gaps[2] >= end or end == reach { return none }
+  first = try address_in(text, gaps[0] + 1, gaps[1])
+  target = try address_in(text, gaps[1] + 1, gaps[2])
+  shape = try shape_of(text[gaps[2] + 1..end], edit endings)
+  mapping = mapping_file.checked_mapping(side, first, target, shape) catch _ { return none }
+  if side is :guest { lines.guest.push(mapping) } else { lines.host.push(mapping) }
+  end
+}
+
+inline fn address_in(text: [u8], start: Int, end: Int) -> u64? {
+  digits = if text.le16(start) == 0x7830 { end - start - 2 } else { end - start }
+  if not (1 <= digits <= 16) { return none }
+
+  // Loading from the first digit, and then shifting, stays within the text.
+  first = end - digits
+  if digits <= 8 {
+    (value, wrong) =
+      syntax.last_hex_digits((try text.be64(first)) >> (64 - 8 * digits), u64(digits))
+    return if wrong == 0 { value } else { none }
+  }
+
+  (high, wrong_high) =
+    syntax.last_hex_digits(text.load_be64(first) >> (128 - 8 * digits), u64(digits - 8))
+  (low, wrong_low) = syntax.last_hex_digits(text.load_be64(end - 8), 8)
+  if wrong_high | wrong_low == 0 { (high << 32) | low } else { none }
+}
+
+inline fn shape_of(text: [u8], edit endings: List<Ending>) -> Shape? {
+  from text
+
+  if endings.first_where(ending => ending.text == text) is some(known) { return known.shape }
+  shape = mapping_file.parse_shape(syntax.without_comment(text).words().list()) catch _ {
+    return none
+  }
+
+  if endings.size < most_endings { endings.push(Ending { text, shape }) }
+  shape
+}
