@@ -3,7 +3,9 @@
 // Nearly every line is a letter, one space and up to 16 digits. Those are decoded side by side in
 // vectors, and any other line is left to `trace.parse_line`.
 import masks
+import cpu/simd
 import cpu/simd512
+import ./paging { Kind }
 import ./syntax { BadLine }
 import ./trace
 
@@ -22,13 +24,16 @@ pub fn Batch.addresses(self) -> [u64] { @addresses[..@size] }
 // Each is the `bit` of a Kind.
 pub fn Batch.kinds(self) -> [u8] { @kinds[..@size] }
 
-// How many accesses vector code takes at once.
+// Vector code takes this many accesses at once, and some of it a block of them at a time.
 pub const width = 8
+pub const block_size = 64
 
-// The addresses and kinds, filled up to a multiple of `width` with accesses of no kind.
+// The addresses and kinds, filled up to whole blocks with accesses that need no reads.
 pub fn Batch.padded(self) -> ([u64], [u8]) {
-  (@addresses[..@size.round_up(width)], @kinds[..@size.round_up(width)])
+  (@addresses[..@size.round_up(block_size)], @kinds[..@size.round_up(block_size)])
 }
+
+const not_canonical: u64 = 1 << 63
 
 // Replaces the accesses with those in `text`. A bad line is numbered from the start of the text.
 pub fn Batch.parse(edit self, text: [u8]) fails BadLine {
@@ -36,9 +41,9 @@ pub fn Batch.parse(edit self, text: [u8]) fails BadLine {
   var start = 0
   while start < text.size {
     // The vector code reads a little on each side of a line, so it leaves out the first and last.
-    is_inside = start >= margin and start + block_bytes + margin <= text.size
+    is_inside = start >= margin and start + stretch_bytes + margin <= text.size
     used = if is_inside {
-      @add_block(text[start - margin..start + block_bytes + margin])
+      @add_stretch(text[start - margin..start + stretch_bytes + margin])
     } else {
       0
     }
@@ -53,8 +58,8 @@ pub fn Batch.parse(edit self, text: [u8]) fails BadLine {
     }
   }
 
-  @make_room(width)
-  @kinds[@size..@size + width].fill(0)
+  @make_room(block_size)
+  @addresses[@size..@size + block_size].fill(not_canonical)
 }
 
 fn Batch.make_room(edit self, count: Size) {
@@ -69,24 +74,21 @@ fn Batch.add_line(edit self, line: [u8]) fails BadLine {
   @size += 1
 }
 
-const block_bytes = 1024
+const stretch_bytes = 2048
 const margin = 16
-const most_lines = block_bytes + 8
+const most_lines = stretch_bytes + 2 * width
 
-// The lines of one block. Line n lies between the line feeds at ends[n] and ends[n + 1].
-type Lines {
-  ends: [u16; most_lines] = [0; most_lines],
-  heads: [u64; most_lines] = [0; most_lines],  // its first four bytes, and its length above them
-  highs: [u64; most_lines] = [0; most_lines],  // the eight bytes before its last eight
-  lows: [u64; most_lines] = [0; most_lines],   // its last eight bytes
-}
+// Line n of a stretch lies between the line feeds at ends[n] and ends[n + 1]. The items after those
+// mean nothing, but they lie within the stretch too.
+type Lines { ends: [u16; most_lines] = [margin; most_lines] }
 
-// Adds the lines that end within a block, which comes with its margins. Returns their total size.
-fn Batch.add_block(edit self, text: [u8]) -> Int fails BadLine {
+// Adds the lines that end within a stretch of text, which comes with its margins. Returns their
+// total size.
+fn Batch.add_stretch(edit self, text: [u8]) -> Int fails BadLine {
   count = @lines.split(text)
-  @make_room(count)
-  first = @size
-  if @lines.decode(edit @addresses[first..first + count], edit @kinds[first..first + count]) {
+  @make_room(count + width)
+  (first, end) = (@size, @size + count.round_up(width))
+  if @lines.decode(text, count, edit @addresses[first..end], edit @kinds[first..end]) {
     @size += count
     @line_count += count
   } else {
@@ -106,12 +108,12 @@ fn Batch.add_block(edit self, text: [u8]) -> Int fails BadLine {
 
 // Returns the number of lines.
 simd fn Lines.split(edit self, text: [u8]) -> Size {
-  require text.size == block_bytes + 2 * margin
+  require text.size == stretch_bytes + 2 * margin
 
   simd512.enable()
   @ends[0] = margin - 1
   var count: Size = 0
-  for at in margin..margin + block_bytes by 64 {
+  for at in margin..margin + stretch_bytes by 64 {
     var feeds = masks.bitmask_x64(k => text[at + k] == '\n')
     found = feeds.count_ones()
 
@@ -127,44 +129,68 @@ simd fn Lines.split(edit self, text: [u8]) -> Size {
     count += found
   }
 
-  var start = margin
-  for n in 0..count {
-    end = Int(@ends[n + 1])
-    @heads[n] = u64(text.load_le32(start)) | (u64.wrap(end - start) <<% 32)
-    @highs[n] = text.load_be64(end - 16)
-    @lows[n] = text.load_be64(end - 8)
-    start = end + 1
-  }
-
   count
 }
 
 // Gives a line that isn't of the usual form a kind of 0. Returns whether there was no such line.
-simd fn Lines.decode(self, edit addresses: [u64], edit kinds: [u8]) -> Bool {
-  require addresses.size == kinds.size <= most_lines
+simd fn Lines.decode(
+  self,
+  text: [u8],
+  count: Size,
+  edit addresses: [u64],
+  edit kinds: [u8],
+) -> Bool {
+  require text.size == stretch_bytes + 2 * margin, addresses.size == kinds.size < most_lines
 
   simd512.enable()
-  var unusual: u64 = 0
-  for n in 0..addresses.size {
-    head = @heads[n]
-    kind: u64 = if head & 0xffff == 0x2072 {
-      1
-    } else if head & 0xffff == 0x2077 {
-      2
-    } else if head & 0xffff == 0x2078 {
-      4
-    } else {
-      0
+  simd.enable_gathers()
+  for at in 0..addresses.size - (width - 1) by width {
+    var starts = [u64(0); width], ends = [u64(0); width]
+    for k in 0..width { starts[k] = u64(@ends[at + k]) +% 1 }
+    for k in 0..width { ends[k] = u64(@ends[at + k + 1]) }
+    var heads = [u64(0); width]
+    var counts = [u64(0); width]
+    var firsts = [u64(0); width]
+    var lasts = [0; width]
+    for k in 0..width { heads[k] = text.load_le64(Int(starts[k])) }
+    for k in 0..width {
+      has_prefix = heads[k] & 0xffff_0000 == (u64("0x".bytes.load_le16(0)) << 16)
+      firsts[k] = starts[k] +% (if has_prefix { u64(4) } else { 2 })
+      counts[k] = ends[k] -% firsts[k]
+      lasts[k] = Int(ends[k]) - 8
     }
 
-    digits = (head >> 32) -% (if (head >> 16) & 0xffff == 0x7830 { u64(4) } else { 2 })
-    (low, bad_low) = syntax.last_hex_digits(@lows[n], digits)
-    (high, bad_high) = syntax.last_hex_digits(@highs[n], if digits > 8 { digits -% 8 } else { 0 })
-    usual_kind = if (digits -% 1 < 16) & (bad_low | bad_high == 0) { kind } else { 0 }
-    addresses[n] = (high <<% 32) | low
-    kinds[n] = u8.wrap(usual_kind)
-    unusual |= u64(usual_kind == 0)
+    var highs = [u64(0); width]
+    var lows = [u64(0); width]
+    var found = [u64(0); width]
+    var found_kinds = [u64(0); width]
+    for k in 0..width { highs[k] = text.load_be64(Int(firsts[k])) }
+    for k in 0..width { lows[k] = text.load_be64(lasts[k]) }
+    for k in 0..width {
+      (address, is_valid) = syntax.hex_number(highs[k], lows[k], counts[k])
+      found[k] = address
+      found_kinds[k] = if is_valid { kind_bit(heads[k] & 0xffff) } else { 0 }
+    }
+
+    for k in 0..width { addresses[at + k] = found[k] }
+    for k in 0..width { kinds[at + k] = u8.wrap(found_kinds[k]) }
   }
 
-  unusual == 0
+  not kinds[..count].has(0)
+}
+
+// Takes a line's first two bytes, as a little-endian number.
+inline fn kind_bit(head: u64) -> u64 {
+  is_read = head == u64("r ".bytes.load_le16(0))
+  is_write = head == u64("w ".bytes.load_le16(0))
+  is_execute = head == u64("x ".bytes.load_le16(0))
+  if is_read {
+    Kind.read.bit
+  } else if is_write {
+    Kind.write.bit
+  } else if is_execute {
+    Kind.execute.bit
+  } else {
+    0
+  }
 }

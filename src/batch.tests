@@ -12,7 +12,7 @@ fn any_line() -> Text {
   sim.one_of([
     "",
     "\n".repeat(70),
-    "#{"r 1 ".repeat(Sim.below(400))}",
+    "#{"r 1 ".repeat(Sim.below(700))}",
     "{usual}\r",
     " {usual} # r 1",
     "w\t0x1",
@@ -46,7 +46,7 @@ test "a batch has what its lines have one at a time" (size: u8) {
 }
 
 test "a wrong byte anywhere in a line has the same effect as in the plain reader" {
-  around = "r 0x7f0000001000\n".repeat(70)
+  around = "r 0x7f0000001000\n".repeat(125)
   for line in ["r 0x1", "w 0", "x 0xffffffff80000000", "r 123456789abcdef0", "w 0x123456789"] {
     for at in 0..=line.size {
       for byte in "0fgxX/:@G` #\n".bytes + [0, 0x10, 0xb1, 0xe1] {
@@ -65,13 +65,14 @@ test "a wrong byte anywhere in a line has the same effect as in the plain reader
 }
 
 test "a line that stops short is refused" {
-  around = "r 1\n".repeat(300)
+  around = "r 1\n".repeat(600)
   expect_plain_result("{around}{each("r", "r ", "r 0x", "r\n 1", "r 0\nx1", "r \n0x1")}\n{around}")
 }
 
 test "the vector code takes the usual lines itself" {
   usual = "r 0\nw 0xAb\nx ffffffff80000000\nr 0xffffffff80000000\n"
-  var lines = Lines {}, addresses = [u64(0); 4], kinds = [u8(0); 4]
-  expect lines.split("{" ".repeat(margin)}{usual}".pad_end(block_bytes + 2 * margin)) == 4
-  expect lines.decode(edit addresses, edit kinds) and kinds == [1, 2, 4, 1]
+  text = "{" ".repeat(margin)}{usual}".pad_end(stretch_bytes + 2 * margin)
+  var lines = Lines {}, addresses = [u64(0); width], kinds = [u8(0); width]
+  expect lines.split(text) == 4
+  expect lines.decode(text, 4, edit addresses, edit kinds) and kinds[..4] == [1, 2, 4, 1]
 }

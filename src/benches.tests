@@ -62,7 +62,7 @@ pub fn Bench.of(take world: World, shortcuts: Shortcuts) -> Bench {
 pub fn Bench.after_guest_stores(self) -> Marked {
   var stores = GuestStores(@lanes[lanes.helped_lane].shortcuts, @lanes, @classes)
   var marked = Marked.new()
-  stores.run(@classes, @batch.addresses(), @walks.classes(), edit marked)
+  stores.run(@classes, @batch.padded().0, @walks.classes(), edit marked)
   marked
 }
 
@@ -106,7 +106,10 @@ pub fn findings_of(
   var stages = study.new_stages(), work = Work.new()
   for accesses in world.accesses.chunks(batch_size) {
     study.begin(World { ..world, accesses }.trace_text(), edit work)
-    for edit stage in stages { study.run(edit stage, edit work) }
+    for position, edit stage in stages {
+      study.prepare(position, edit work)
+      study.run(edit stage, edit work)
+    }
   }
 
   study.findings(stages)

@@ -18,9 +18,6 @@ pub fn host_landing(ending: u32) -> Landing? {
   if ending % reached == guest_fault { none } else { Landing.of_code(ending % reached) }
 }
 
-// Whether the host was asked for data that it doesn't map.
-pub inline fn is_hole(class: u32) -> Bool { class % 4 == 0 }
-
 // The reads that each lane needs, and the lanes whose TLB keeps the result at each level from 1 up.
 // The padding keeps each row of marks in one cache line.
 pub data Start { marks: Row = [0; lane_count], tlb_lanes: [LaneSet; 32] = [0; 32] }
@@ -76,7 +73,8 @@ fn Classes.add_shape(edit self, machine: Machine, all_lanes: [Lane], route: Rout
 // Some classes can't happen, such as a success in a hole, so their group doesn't matter.
 fn group_of(guest: Landing?, host: Landing?, is_reached: Bool) -> Group {
   in_host = host else return :guest_faults
-  if is_reached and guest is some(in_guest) and max(in_guest.given, in_host.given) < top_level {
+  in_guest = guest else return :guest_faults
+  if is_reached and in_guest.is_mapped() and in_host.is_mapped() {
     return :pages(PageSize.all[in_guest.given - 1], PageSize.all[in_host.given - 1])
   }
 

@@ -12,7 +12,6 @@ import ./machine { Home, Machine, Route }
 import ./marks { Marks, Part, data_part }
 import ./paging { Level, top_level }
 import ./store { SlotCount }
-import ./tree { Landing }
 import ./walks { Walks }
 
 fn given_lanes_with(all_lanes: [Lane], is_chosen: fn(Lane) -> Bool) -> Half {
@@ -20,18 +19,18 @@ fn given_lanes_with(all_lanes: [Lane], is_chosen: fn(Lane) -> Bool) -> Half {
   arrays.filled_by<half_width, Marks>(k => row[k])
 }
 
-// For each of a route's tables, from level 1 up.
-data TableLookups { slots: [u32; 4], tags: [u32; 4] }
+// A route has one for each of its tables, from level 1 up.
+data TableLookup { slot: u32, tag: u32 = no_tag }
 
 // How to find the slot for the data, by an access's ending.
-data DataLookup { shift: u32, first_slot: u32, slot_mask: u32, kept: Marks }
+data DataLookup { shift: u32, first_slot: u32, slot_mask: u32, skipped: Marks }
 
 // One bank has the slots for all three page sizes, and then a spare one for each part of a walk. A
 // lookup that can't change anything goes to its part's spare, so that it doesn't wait for another.
 pub type NestedTlb {
   bank: Bank<half_width>,
   enabled: Half,
-  for_tables: List<TableLookups>,
+  for_tables: List<[TableLookup; 4]>,
   high_tags: List<[u32; 4]>,  // for the same tables
   for_data: [DataLookup; ending_count],
 }
@@ -50,19 +49,19 @@ pub fn NestedTlb.new(slots: SlotCount, machine: Machine, all_lanes: [Lane]) -> N
 
 // A table in the same host page as the next one down is counted as a hit, which its spare slot
 // always gives. Any lane that looks for it goes on to look for that one, and the cost is the same.
-fn table_lookups(machine: Machine, route: Route, size: Int) -> (TableLookups, [u32; 4]) {
-  var lookups = TableLookups { tags: [no_tag; 4], slots: [0; 4] }, high_tags = [no_tag; 4]
+fn table_lookups(machine: Machine, route: Route, size: Int) -> ([TableLookup; 4], [u32; 4]) {
+  var lookups = [TableLookup { slot: 0 }; 4], high_tags = [no_tag; 4]
   var below: (Int, u64)? = none
   for level in 1..=top_level {
-    lookups.slots[level - 1] = u32(3 * size + level)
+    lookups[level - 1].slot = u32(3 * size + level)
     home = machine.home(route, :given, level) else continue
     host_level = home.landing.given
     tag = prefix_of(home.page, host_level)
     if below == (host_level, tag) { continue }
     below = (host_level, tag)
-    lookups.tags[level - 1] = u32.wrap(tag)
+    lookups[level - 1].tag = u32.wrap(tag)
     high_tags[level - 1] = u32(tag >> 32)
-    lookups.slots[level - 1] = u32((host_level - 1) * size + Int(tag % u64(size)))
+    lookups[level - 1].slot = u32((host_level - 1) * size + Int(tag % u64(size)))
   }
 
   (lookups, high_tags)
@@ -70,16 +69,17 @@ fn table_lookups(machine: Machine, route: Route, size: Int) -> (TableLookups, [u
 
 fn data_lookup(ending: u32, size: Int) -> DataLookup {
   landing = classes.host_landing(ending)
-  if landing is some(Landing { given, largest }) and largest > 0 and given < top_level {
+  if landing is some(found) and found.is_mapped() {
+    given = found.given
     return DataLookup {
       shift: u32(9 * (given - 1)),
       first_slot: u32((given - 1) * size),
       slot_mask: u32(size - 1),
-      kept: ~marks.down_to(data_part, 1),
+      skipped: marks.down_to(data_part, 1),
     }
   }
 
-  DataLookup { shift: 0, first_slot: u32(3 * size), slot_mask: 0, kept: Marks.max_value() }
+  DataLookup { shift: 0, first_slot: u32(3 * size), slot_mask: 0, skipped: 0 }
 }
 
 pub simd fn NestedTlb.run(edit self, walks: Walks, edit rows: [Half]) {
@@ -91,21 +91,21 @@ inline fn NestedTlb.run_all(edit self, walks: Walks, is_wide: Bool, edit rows: [
   require rows.size == walks.size
 
   (routes, found_classes, pages) = (walks.routes(), walks.classes(), walks.pages())
+  enabled = @enabled
   for n in 0..rows.size {
-    var row = rows[n], asking = [Marks(0); half_width]
-    for k in 0..half_width { asking[k] = row[k] & @enabled[k] }
+    var row = rows[n], skipped = [Marks(0); half_width]
     route = Int(routes[n])
-    if n + 12 < routes.size { @for_tables.prefetch(Int(routes[n + 12])) }
-    @look_for_table(route, 4, is_wide, asking, edit row)
-    @look_for_table(route, 3, is_wide, asking, edit row)
-    @look_for_table(route, 2, is_wide, asking, edit row)
-    @look_for_table(route, 1, is_wide, asking, edit row)
+    @look_for_table(route, 4, is_wide, row, edit skipped)
+    @look_for_table(route, 3, is_wide, row, edit skipped)
+    @look_for_table(route, 2, is_wide, row, edit skipped)
+    @look_for_table(route, 1, is_wide, row, edit skipped)
 
     lookup = @for_data[Int(found_classes[n] % ending_count)]
     tag = pages[n] >> Int(lookup.shift & 63)
     slot = Int(lookup.first_slot) + Int(u32.wrap(tag) & lookup.slot_mask)
     high: u32? = if is_wide { u32(tag >> 32) } else { none }
-    @look(slot, u32.wrap(tag), high, data_part, lookup.kept, asking, edit row)
+    @look(slot, u32.wrap(tag), high, data_part, lookup.skipped, row, edit skipped)
+    for k in 0..half_width { row[k] &= ~(skipped[k] & enabled[k]) }
     rows[n] = row
   }
 }
@@ -115,41 +115,41 @@ inline fn NestedTlb.look_for_table(
   route: Int,
   level: Level,
   is_wide: Bool,
-  asking: Half,
-  edit row: Half,
+  row: Half,
+  edit skipped: Half,
 ) {
-  slot = Int(@for_tables[route].slots[level - 1])
-  tag = @for_tables[route].tags[level - 1]
+  TableLookup { slot, tag } = @for_tables[route][level - 1]
   high: u32? = if is_wide { @high_tags[route][level - 1] } else { none }
-  @look(slot, tag, high, level, ~marks.down_to(level, 1), asking, edit row)
+  @look(Int(slot), tag, high, level, marks.down_to(level, 1), row, edit skipped)
 }
 
+// A lane that has no nested TLB asks too, but its hits are ignored. One that doesn't make this walk
+// has no reads to lose.
 inline fn NestedTlb.look(
   edit self,
   slot: Int,
   tag: u32,
   high_tag: u32?,
   part: Part,
-  kept: Marks,
-  asking: Half,
-  edit row: Half,
+  if_hit: Marks,
+  row: Half,
+  edit skipped: Half,
 ) {
   wanted = marks.read(part, top_level)
-  var had = @bank.exchange(slot, tag, k => asking[k] & wanted != 0)
+  var had = @bank.exchange(slot, tag, k => row[k] & wanted != 0)
   if high_tag is some(high) {
-    @bank.exchange_high(slot, high, k => asking[k] & wanted != 0, edit had)
+    @bank.exchange_high(slot, high, k => row[k] & wanted != 0, edit had)
   }
 
-  // A lane that doesn't make this walk has nothing to lose, so it needn't be left out.
   for k in 0..half_width {
-    row[k] = if had[k] == tag { row[k] & (kept | ~@enabled[k]) } else { row[k] }
+    skipped[k] |= if had[k] == tag { if_hit } else { 0 }
   }
 }
 
 // Tables that follow one another in a route, and share the host's level-1 table. Only the first
 // that a lane looks for can miss, so one lookup stands for them all, and a miss is counted for the
 // last.
-data Run { tag: u32, wanted: Marks = 0, kept: Marks = Marks.max_value(), missed: Marks = 0 }
+data Run { slot: u32 = 0, tag: u32, wanted: Marks = 0, missed: Marks = 0 }
 
 pub type GivenWalkCache {
   cache: HostWalkCache<half_width>,
@@ -167,16 +167,19 @@ pub fn GivenWalkCache.new(slots: SlotCount, machine: Machine, all_lanes: [Lane])
   GivenWalkCache {
     cache: HostWalkCache(slots),
     enabled: given_lanes_with(all_lanes, lane => lane.shortcuts.host_walk > 0),
-    runs: runs.map(filled_up),
+    runs: runs.map(of_route => filled_up(of_route, max(slots, 1))),
     most_runs: runs.map(of_route => of_route.size).max() else 0,
     table_pages: homes.map(of_route => arrays.map(of_route, home => home?.page else 0)),
   }
 }
 
 // The fillers go to other slots than the real runs, so as not to wait for them.
-fn filled_up(runs: [Run]) -> [Run; 4] {
+fn filled_up(runs: [Run], slots: Int) -> [Run; 4] {
   last_tag = runs.last()?.tag else 0
-  arrays.filled_by<4, Run>(at => runs.get(at) else Run { tag: last_tag + 4 + u32(at) })
+  arrays.filled_by<4, Run>(at => {
+    run = runs.get(at) else Run { tag: last_tag + 4 + u32(at) }
+    Run { ..run, slot: run.tag % u32(slots) }
+  })
 }
 
 fn runs_of(homes: [Home?; 4]) -> List<Run> {
@@ -189,7 +192,6 @@ fn runs_of(homes: [Home?; 4]) -> List<Run> {
     edit run = runs[runs.size - 1]
     run.wanted |= marks.read(level, 1)
     run.missed = marks.down_to(level, 2)
-    run.kept &= ~run.missed
   }
 
   runs
@@ -222,42 +224,47 @@ simd fn GivenWalkCache.run_level2(edit self, walks: Walks, settled: Half, edit r
 
   simd512.enable()
   (routes, pages) = (walks.routes(), walks.pages())
-  enabled = @enabled
+  var asking = [Marks(0); half_width], taking_part = [Marks(0); half_width]
+  for k in 0..half_width {
+    (asking[k], taking_part[k]) = (@enabled[k] & marks.host_reads(1), settled[k])
+  }
+
+  edit bank = @cache.level2
   for n in 0..rows.size {
-    var row = rows[n]
-    var asking = [Marks(0); half_width]
-    for k in 0..half_width { asking[k] = row[k] & enabled[k] }
-    runs = @runs[Int(routes[n])]
-    if n + 12 < routes.size { @runs.prefetch(Int(routes[n + 12])) }
-    if @most_runs > 0 { look_for_run(edit @cache.level2, runs[0], asking, edit row) }
-    if @most_runs > 1 { look_for_run(edit @cache.level2, runs[1], asking, edit row) }
-    if @most_runs > 2 {
-      look_for_run(edit @cache.level2, runs[2], asking, edit row)
-      look_for_run(edit @cache.level2, runs[3], asking, edit row)
+    var row = rows[n], missed = [Marks(0); half_width]
+    route = Int(routes[n])
+    if @most_runs > 0 { look_for_run(edit bank, @runs[route][0], row, edit missed) }
+    if @most_runs > 1 { look_for_run(edit bank, @runs[route][1], row, edit missed) }
+    if @runs[route][2].wanted != 0 {
+      look_for_run(edit bank, @runs[route][2], row, edit missed)
+      look_for_run(edit bank, @runs[route][3], row, edit missed)
     }
 
-    tag = u32.wrap(prefix_of(pages[n], 2))
-    look_for_run(
-      edit @cache.level2,
-      Run {
-        tag,
-        wanted: marks.read(data_part, 1),
-        kept: ~marks.down_to(data_part, 2),
-        missed: marks.down_to(data_part, 2),
-      },
-      asking,
-      edit row,
-    )
-    for k in 0..half_width { row[k] = after_settled_hits(row[k], settled[k]) }
+    tag = prefix_of(pages[n], 2)
+    of_data = Run {
+      slot: u32.wrap(bank.slot(tag)),
+      tag: u32.wrap(tag),
+      wanted: marks.read(data_part, 1),
+      missed: marks.down_to(data_part, 2),
+    }
+
+    look_for_run(edit bank, of_data, row, edit missed)
+
+    // Each walk that ends at level 1 loses its other three reads, and a miss gives them back.
+    for k in 0..half_width {
+      asked = row[k] & asking[k]
+      left = (row[k] & ~((asked <<% 4) -% (asked <<% 1))) | (missed[k] & @enabled[k])
+      row[k] = after_settled_hits(left, taking_part[k])
+    }
+
     rows[n] = row
   }
 }
 
-inline fn look_for_run(edit bank: Bank<half_width>, run: Run, asking: Half, edit row: Half) {
-  had = bank.exchange(bank.slot(u64(run.tag)), run.tag, k => asking[k] & run.wanted != 0)
+inline fn look_for_run(edit bank: Bank<half_width>, run: Run, row: Half, edit missed: Half) {
+  had = bank.exchange(Int(run.slot), run.tag, k => row[k] & run.wanted != 0)
   for k in 0..half_width {
-    left = (row[k] & run.kept) | (if had[k] == run.tag { 0 } else { run.missed })
-    row[k] = if asking[k] & run.wanted != 0 { left } else { row[k] }
+    missed[k] |= if (row[k] & run.wanted != 0) & (had[k] != run.tag) { run.missed } else { 0 }
   }
 }
 

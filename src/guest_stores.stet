@@ -1,11 +1,13 @@
 // The two stores that go by guest-virtual addresses: the TLB and the guest's walk cache.
+import arrays
 import masks
 import cpu/simd512
 import ./bank { Bank }
+import ./batch { block_size }
 import ./classes { Classes, Start }
-import ./lanes { Half, Lane, LaneSet, Row, half_width, has_lane, lane_count, resized_lanes }
-import ./marks { guest_part }
-import ./paging { Level, prefix, top_level }
+import ./lanes { Half, Lane, LaneSet, Row, first_resized, half_width, has_lane, lane_count }
+import ./marks { Marks, Part, data_part, guest_part }
+import ./paging { Level, top_level }
 import ./shortcuts { Shortcuts }
 
 // The bits above these only repeat the highest.
@@ -14,42 +16,45 @@ const address_bits: u64 = (1 << 48) - 1
 // A page's 36-bit number fits in a tag if its slot already tells this many of the bits.
 const implied_bits = 5
 
-// What's left of a batch's marks. Only the first items of each list count.
-pub type Marked {
-  pub given: List<Half> = [],            // for each access
-  pub readonly walking: List<u16> = [],  // the accesses that miss the TLB in any resized lane
-  pub readonly resized: List<Row> = [],  // for each of those
-  pub readonly walking_count: Size = 0,
-}
+// What's left of each access's marks. Only the first items of each list count.
+pub type Marked { pub given: List<Half> = [], pub readonly asking: List<Asking> = [] }
+
+// For a block of accesses, the lanes that still need the host to find the data, the guest's level-1
+// table, its level-2 table and its root. A lane needs the level-3 table just when it needs the
+// root, if there is one.
+pub type Asking = [[LaneSet; block_size]; 4]
 
 pub fn Marked.new() -> Marked { Marked {} }
 
+// One bank has the TLB's slots for levels 1 to 3, and then the walk cache's for levels 2 to 4.
 pub type GuestStores {
-  small: Bank<lane_count>,
-  large: Bank<lane_count>,
-  huge: Bank<lane_count>,
-  level2: Bank<lane_count>,
-  level3: Bank<lane_count>,
-  level4: Bank<lane_count>,
+  bank: Bank<lane_count>,
+  tlb_slots: u32,
+  cache_slots: u32,
   has_walk_cache: Row,
   has_large_pages: Bool,  // in both layers at once, in any lane
-  pub readonly reads_left: [Int; half_width] = [0; half_width],  // before the host's stores
+  counted: Row,
+  pub readonly reads: [Int; lane_count] = [0; lane_count],
 }
 
+// `reads` counts all that a given lane has left, but only the guest's own in a resized lane.
 pub fn GuestStores.new(
   shortcuts: Shortcuts,
   all_lanes: [Lane],
   all_classes: Classes,
 ) -> GuestStores {
+  (tlb_slots, cache_slots) = (max(shortcuts.tlb, 1), max(shortcuts.guest_walk, 1))
   GuestStores {
-    small: Bank(shortcuts.tlb, is_wide: shortcuts.tlb < 1 << implied_bits),
-    large: Bank(shortcuts.tlb),
-    huge: Bank(shortcuts.tlb),
-    level2: Bank(shortcuts.guest_walk),
-    level3: Bank(shortcuts.guest_walk),
-    level4: Bank(shortcuts.guest_walk),
+    bank: Bank(3 * (tlb_slots + cache_slots), is_wide: 0 < shortcuts.tlb < 1 << implied_bits),
+    tlb_slots: u32(tlb_slots),
+    cache_slots: u32(cache_slots),
     has_walk_cache: lanes.those_with(all_lanes, lane => lane.shortcuts.guest_walk > 0),
     has_large_pages: all_classes.starts.any(start => start.tlb_lanes[1] | start.tlb_lanes[2] != 0),
+    counted: arrays.filled_by<lane_count, Marks>(k => if k < first_resized {
+      Marks.max_value()
+    } else {
+      marks.down_to(guest_part, 1)
+    }),
   }
 }
 
@@ -61,16 +66,55 @@ pub fn GuestStores.run(
   edit marked: Marked,
 ) {
   marked.given.grow_to(addresses.size, [0; half_width])
-  marked.walking.grow_to(addresses.size, 0)
-  marked.resized.grow_to(addresses.size, [0; lane_count])
-  marked.walking_count = @run_all(
+  marked.asking.grow_to(addresses.size / block_size, [[0; block_size]; 4])
+  @run_all(
     all_classes.starts,
     addresses,
     found_classes,
     edit marked.given[..addresses.size],
-    edit marked.walking[..addresses.size],
-    edit marked.resized[..addresses.size],
+    edit marked.asking[..addresses.size / block_size],
   )
+}
+
+// Working these out for a block at a time takes few instructions. Tags and slots go by level, from
+// 1 up.
+data Block {
+  classes: [u32; block_size] = [0; block_size],
+  pages: [u32; block_size] = [0; block_size],  // the low bits, which a wide tag also needs
+  tags: [[u32; block_size]; 4] = [[0; block_size]; 4],
+  tlb_slots: [[u32; block_size]; 4] = [[0; block_size]; 4],
+  cache_slots: [[u32; block_size]; 4] = [[0; block_size]; 4],
+}
+
+inline fn GuestStores.fill(self, addresses: [u64], found_classes: [u32], edit block: Block) {
+  require addresses.size == block_size, found_classes.size == block_size
+
+  (tlb, cache) = (@tlb_slots, @cache_slots)
+  for at in 0..block_size by 16 {
+    var pages = [u32(0); 16], tags = [u32(0); 16]
+    for k in 0..16 { pages[k] = u32.wrap(addresses[at + k] >> 12) }
+    for k in 0..16 {
+      tags[k] = u32((addresses[at + k] & address_bits) >> (12 + implied_bits))
+    }
+
+    for k in 0..16 { block.classes[at + k] = found_classes[at + k] }
+    for k in 0..16 { block.pages[at + k] = pages[k] }
+    for k in 0..16 { block.tags[0][at + k] = tags[k] }
+    for k in 0..16 { block.tlb_slots[0][at + k] = pages[k] & (tlb -% 1) }
+    for above in 1..top_level {
+      var entries = [u32(0); 16]
+      for k in 0..16 { entries[k] = tags[k] >> (9 * above - implied_bits) }
+      for k in 0..16 { block.tags[above][at + k] = entries[k] }
+      for k in 0..16 {
+        block.tlb_slots[above][at + k] = u32(above) *% tlb +% (entries[k] & (tlb -% 1))
+      }
+
+      for k in 0..16 {
+        block.cache_slots[above][at + k] =
+          3 *% tlb +% u32(above - 1) *% cache +% (entries[k] & (cache -% 1))
+      }
+    }
+  }
 }
 
 simd fn GuestStores.run_all(
@@ -79,58 +123,79 @@ simd fn GuestStores.run_all(
   addresses: [u64],
   found_classes: [u32],
   edit given: [Half],
-  edit walking: [u16],
-  edit resized: [Row],
-) -> Size {
-  require addresses.size == found_classes.size == given.size == walking.size == resized.size
+  edit asking: [Asking],
+) {
+  require addresses.size == found_classes.size == given.size == asking.size * block_size
   require addresses.size <= lanes.most_accesses
 
   simd512.enable()
-  var reads = [u32(0); lane_count], count: Size = 0
-  enabled = @has_walk_cache
-  for n in 0..addresses.size {
-    given.prefetch(n + 16)
-    resized.prefetch(n + 8)
-    address = addresses[n] & address_bits
-    start = starts[Int(found_classes[n])]
-    var row = start.marks
-    look_for_small_page(edit @small, address, start.tlb_lanes[0], edit row)
-    if @has_large_pages {
-      look_for_page(edit @large, address, 2, start.tlb_lanes[1], edit row)
-      look_for_page(edit @huge, address, 3, start.tlb_lanes[2], edit row)
+  var reads = [u32(0); lane_count], block = Block {}
+  for number, edit asks in asking {
+    @fill(addresses.chunk(number, block_size), found_classes.chunk(number, block_size), edit block)
+    edit halves = given.chunk(number, block_size)
+    if @bank.is_wide() {
+      @run_block(starts, block, true, true, edit halves, edit asks, edit reads)
+    } else if @has_large_pages {
+      @run_block(starts, block, false, true, edit halves, edit asks, edit reads)
+    } else {
+      @run_block(starts, block, false, false, edit halves, edit asks, edit reads)
     }
-
-    look_for_table(edit @level2, address, 2, enabled, edit row)
-    look_for_table(edit @level3, address, 3, enabled, edit row)
-    look_for_table(edit @level4, address, 4, enabled, edit row)
-    for k in 0..lane_count { reads[k] +%= u32(row[k].count_ones()) }
-
-    resized[n] = row
-    for k in 0..half_width { given[n][k] = row[k] }
-    walking[n] = masks.bitmask_x16(k => row[k] != 0)
   }
 
-  for n in 0..walking.size {
-    is_walking = walking[n] & resized_lanes != 0
-    walking[count] = u16(n)
-    count += Int(is_walking)
-  }
-
-  for k in 0..half_width { @reads_left[k] += reads[k] }
-  count
+  for k in 0..lane_count { @reads[k] += reads[k] }
 }
 
-inline fn look_for_small_page(
+inline fn GuestStores.run_block(
+  edit self,
+  starts: [Start],
+  block: Block,
+  is_wide: Bool,
+  has_large_pages: Bool,
+  edit given: [Half],
+  edit asking: Asking,
+  edit reads: [u32; lane_count],
+) {
+  require given.size == block_size
+
+  (enabled, counted) = (@has_walk_cache, @counted)
+  for at in 0..block_size {
+    start = starts[Int(block.classes[at])]
+    var row = start.marks
+    look_for_page(edit @bank, block, at, 1, is_wide, start.tlb_lanes[0], edit row)
+    if has_large_pages {
+      look_for_page(edit @bank, block, at, 2, false, start.tlb_lanes[1], edit row)
+      look_for_page(edit @bank, block, at, 3, false, start.tlb_lanes[2], edit row)
+    }
+
+    look_for_table(edit @bank, block, at, 2, enabled, edit row)
+    look_for_table(edit @bank, block, at, 3, enabled, edit row)
+    look_for_table(edit @bank, block, at, 4, enabled, edit row)
+    for k in 0..lane_count { reads[k] +%= u32((row[k] & counted[k]).count_ones()) }
+    for k in 0..half_width { given[at][k] = row[k] }
+    asking[0][at] = lanes_walking(row, data_part)
+    asking[1][at] = lanes_walking(row, 1)
+    asking[2][at] = lanes_walking(row, 2)
+    asking[3][at] = lanes_walking(row, top_level)
+  }
+}
+
+inline fn lanes_walking(row: Row, part: Part) -> LaneSet {
+  masks.bitmask_x16(k => row[k] & marks.read(part, top_level) != 0)
+}
+
+inline fn look_for_page(
   edit bank: Bank<lane_count>,
-  address: u64,
+  block: Block,
+  at: Int,
+  level: Level,
+  is_wide: Bool,
   asking: LaneSet,
   edit row: Row,
 ) {
-  page = prefix(address, 1)
-  tag = u32(page >> implied_bits)
-  var had = bank.exchange(bank.slot(page), tag, k => has_lane(asking, k))
-  if bank.is_wide() {
-    bank.exchange_high(bank.slot(page), u32.wrap(page), k => has_lane(asking, k), edit had)
+  (slot, tag) = (Int(block.tlb_slots[level - 1][at]), block.tags[level - 1][at])
+  var had = bank.exchange(slot, tag, k => has_lane(asking, k))
+  if is_wide {
+    bank.exchange_high(slot, block.pages[at], k => has_lane(asking, k), edit had)
   }
 
   for k in 0..lane_count {
@@ -138,37 +203,25 @@ inline fn look_for_small_page(
   }
 }
 
-inline fn look_for_page(
-  edit bank: Bank<lane_count>,
-  address: u64,
-  level: Level,
-  asking: LaneSet,
-  edit row: Row,
-) {
-  page = prefix(address, level)
-  had = bank.exchange(bank.slot(page), u32(page), k => has_lane(asking, k))
-  for k in 0..lane_count {
-    row[k] = if has_lane(asking, k) & (had[k] == u32(page)) { 0 } else { row[k] }
-  }
-}
-
 // A lane asks about an entry if it still has to read the table below. A hit skips the entry and all
 // above it, and the host's walks for their tables and for the one below.
 inline fn look_for_table(
   edit bank: Bank<lane_count>,
-  address: u64,
+  block: Block,
+  at: Int,
   level: Level,
   enabled: Row,
   edit row: Row,
 ) {
   require level > 1
 
-  entry = prefix(address, level)
+  (slot, tag) = (Int(block.cache_slots[level - 1][at]), block.tags[level - 1][at])
   wanted = marks.read(level - 1, top_level)
   skipped = marks.down_to(guest_part, level) | marks.parts_from(level - 1)
-  had = bank.exchange(bank.slot(entry), u32(entry), k => row[k] & (enabled[k] & wanted) != 0)
+  had = bank.exchange(slot, tag, k => row[k] & (enabled[k] & wanted) != 0)
+
+  // A lane that doesn't ask has either lost these reads already, or never been given this tag.
   for k in 0..lane_count {
-    is_hit = (row[k] & (enabled[k] & wanted) != 0) & (had[k] == u32(entry))
-    row[k] = if is_hit { row[k] & ~skipped } else { row[k] }
+    row[k] = if had[k] == tag { row[k] & ~skipped } else { row[k] }
   }
 }

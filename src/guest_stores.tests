@@ -1,14 +1,18 @@
 import ./benches { Bench, Slots, shortcuts_of }
 
-test "every lane is left with the model's reads" (seed: u32, slots: [Slots; 4]) {
+test "each lane is left with the model's reads" (seed: u32, slots: [Slots; 4]) {
   bench = Bench(seed, shortcuts_of(slots))
   var stores = GuestStores(shortcuts_of(slots), bench.lanes, bench.classes), marked = Marked.new()
-  stores.run(bench.classes, bench.batch.addresses(), bench.walks.classes(), edit marked)
-  for at, lane in bench.lanes {
-    found = marked.resized.map(row => row[at])
+  stores.run(bench.classes, bench.batch.padded().0, bench.walks.classes(), edit marked)
+  for at in first_resized..lane_count {
+    var slow = bench.model(at, shortcuts_of(slots))
+    for access in bench.world.accesses { slow.access(access) }
+    expect stores.reads[at] == slow.reads[..4].sum()
+  }
+
+  for at, lane in bench.lanes[..first_resized] {
+    found = marked.given.map(row => row[at])
     bench.expect_model_reads(found, at, Shortcuts { ..lane.shortcuts, nested_tlb: 0, host_walk: 0 })
-    if at >= half_width { continue }
-    expect marked.given.map(row => row[at]) == found
-    expect stores.reads_left[at] == found.sum(left => left.count_ones())
+    expect stores.reads[at] == found.sum(left => left.count_ones())
   }
 }

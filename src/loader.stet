@@ -108,21 +108,12 @@ inline fn parse_usual(text: [u8], edit endings: List<Ending>, edit lines: Lines)
 }
 
 inline fn address_in(text: [u8], start: Int, end: Int) -> u64? {
-  digits = if text.le16(start) == 0x7830 { end - start - 2 } else { end - start }
-  if not (1 <= digits <= 16) { return none }
+  first = if text.le16(start) == "0x".bytes.le16(0) { start + 2 } else { start }
 
-  // Loading from the first digit, and then shifting, stays within the text.
-  first = end - digits
-  if digits <= 8 {
-    (value, wrong) =
-      syntax.last_hex_digits((try text.be64(first)) >> (64 - 8 * digits), u64(digits))
-    return if wrong == 0 { value } else { none }
-  }
-
-  (high, wrong_high) =
-    syntax.last_hex_digits(text.load_be64(first) >> (128 - 8 * digits), u64(digits - 8))
-  (low, wrong_low) = syntax.last_hex_digits(text.load_be64(end - 8), 8)
-  if wrong_high | wrong_low == 0 { (high << 32) | low } else { none }
+  // A number of up to eight digits needs no second word, which would start before the text.
+  (address, is_valid) =
+    syntax.hex_number(try text.be64(first), text.load_be64(max(end - 8, 0)), u64.wrap(end - first))
+  if is_valid { address } else { none }
 }
 
 inline fn shape_of(text: [u8], edit endings: List<Ending>) -> Shape? {

@@ -84,7 +84,7 @@ fn counts_that_fit(
 fn find_homes(host: Tree, start: u64, needed: Int) -> List<Home> {
   var homes = List<Home>(), frames = Set<u64>()
   host.each_region(region => {
-    if region.landing.largest == 0 { return }
+    if not region.landing.is_mapped() { return }
     end = region.first + (u64(1) << offset_bits(max(region.landing.given, 2)))
     page_bytes = u64(1) << offset_bits(region.landing.given)
     var address = max(region.first, start)

@@ -30,9 +30,6 @@ pub inline fn parts_from(level: Level) -> Marks { read(guest_part, 1) - read(lev
 // The host's read of this level, in each of its five walks.
 pub inline fn host_reads(level: Level) -> Marks { 0x1_1111 * read(data_part, level) }
 
-// Only the last read of each walk, which tells the size of its page.
-pub inline fn last_reads(found: Marks) -> Marks { found & ~((found <<% 1) & 0xee_eeee) }
-
 pub table purpose(part: Part) -> Purpose {
   0     => :find_data
   1..=4 => :find_table

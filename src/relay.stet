@@ -75,6 +75,7 @@ fn run_pieces(study: Study, stage_count: Int) {
     }
 
     for at in 0..stage_count {
+      study.prepare(at, edit work)
       if not wait_until(() => Relay.has_turn(at, piece.number)) { return }
       if at == 0 { _ = Relay.count_lines(work.batch.line_count) }
       var stage = Relay.take_stage(at)

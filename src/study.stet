@@ -1,7 +1,7 @@
 // Runs one trace through all of the report's experiments, a batch at a time.
 //
 // Each access is walked once. Its marks then pass through a row of stages, which hold the stores.
-import ./batch { Batch }
+import ./batch { Batch, block_size }
 import ./classes { Classes }
 import ./findings { Breakdown, Findings, LayoutCost, Sizes, group_count }
 import ./given_stores { GivenWalkCache, NestedTlb }
@@ -10,6 +10,7 @@ import ./lanes { Lane, first_resized, helped_lane, lane_count }
 import ./machine { Machine }
 import ./marks
 import ./paging { top_level }
+import ./requests { Requests, Stops }
 import ./resized_stores { ResizedStores }
 import ./shortcuts { Shortcuts }
 import ./syntax { BadLine }
@@ -17,11 +18,23 @@ import ./tally { Tally }
 import ./walks { Walks }
 
 // All that stays the same through a trace.
-pub type Study { machine: Machine, shortcuts: Shortcuts, lanes: List<Lane>, classes: Classes }
+pub type Study {
+  machine: Machine,
+  shortcuts: Shortcuts,
+  lanes: List<Lane>,
+  classes: Classes,
+  stops: Stops,
+}
 
 pub fn Study.new(take machine: Machine, shortcuts: Shortcuts) -> Study {
   all_lanes = lanes.all_lanes(shortcuts)
-  Study { classes: Classes(machine, all_lanes), machine, shortcuts, lanes: all_lanes }
+  Study {
+    classes: Classes(machine, all_lanes),
+    stops: Stops(machine, all_lanes),
+    machine,
+    shortcuts,
+    lanes: all_lanes,
+  }
 }
 
 // Each stage has to see the batches in order, and each batch has to see the stages in order.
@@ -47,6 +60,7 @@ pub type Work {
   pub readonly batch: Batch = Batch.new(),
   walks: Walks = Walks.new(),
   marked: Marked = Marked.new(),
+  requests: Requests = Requests.new(),
 }
 
 pub fn Work.new() -> Work { Work {} }
@@ -57,15 +71,24 @@ pub fn Study.begin(self, text: [u8], edit work: Work) fails BadLine {
   work.walks.run(@machine, @classes, work.batch)
 }
 
+const resized_position = 1
+
+// Does what the stage at this position needs, but which can be done before its turn.
+pub fn Study.prepare(self, position: Int, edit work: Work) {
+  if position == resized_position {
+    work.requests.list(@stops, work.walks, work.marked.asking[..work.walks.size / block_size])
+  }
+}
+
 pub fn Study.run(self, edit stage: Stage, edit work: Work) {
   batch = work.batch
   walks = work.walks
   match edit stage {
-    :guest(stores) => stores.run(@classes, batch.addresses(), walks.classes(), edit work.marked)
-    :resized(stores) => stores.run(@machine, @lanes, walks, work.marked)
-    :nested_tlb(tlb) => tlb.run(walks, edit work.marked.given[..batch.size])
-    :host_walk(cache) => cache.run(@machine, @lanes, walks, edit work.marked.given[..batch.size])
-    :tally(tally) => tally.add(walks.classes(), work.marked.given[..batch.size])
+    :guest(stores) => stores.run(@classes, batch.padded().0, walks.classes(), edit work.marked)
+    :resized(stores) => stores.run(@machine, @lanes, walks.gigabytes, work.requests.items())
+    :nested_tlb(tlb) => tlb.run(walks, edit work.marked.given[..walks.size])
+    :host_walk(cache) => cache.run(@machine, @lanes, walks, edit work.marked.given[..walks.size])
+    :tally(tally) => tally.add(walks.classes()[..batch.size], work.marked.given[..batch.size])
   }
 }
 
@@ -96,7 +119,9 @@ pub fn Study.findings(self, stages: [Stage]) -> Findings {
   for at, sizes in lanes.all_sizes() {
     k = first_resized + at
     tables = @machine.table_count(@lanes[k].guest, @lanes[k].host) else continue
-    layouts.push((sizes, LayoutCost { tables, without: unhelped[k], using: resized.reads[k] }))
+    layouts.push(
+      (sizes, LayoutCost { tables, without: unhelped[k], using: guest.reads[k] + resized.reads[k] })
+    )
   }
 
   Findings {
@@ -115,7 +140,7 @@ fn Study.reads_with(self, mix: Shortcuts, guest: GuestStores, tally: Tally) -> I
   for k, lane in @lanes[..first_resized] {
     if lane.shortcuts == mix { return tally.reads[k] }
     if (Shortcuts { ..lane.shortcuts, nested_tlb: 0, host_walk: 0 }) == mix {
-      return guest.reads_left[k]
+      return guest.reads[k]
     }
   }
 

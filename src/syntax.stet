@@ -21,12 +21,23 @@ pub fn parse_address(word: [u8]) -> u64? {
 
 const each_byte: u64 = 0x0101_0101_0101_0101
 
-// Reads the last `count` of eight bytes, or all if it's larger, which were loaded as a big-endian
-// word. Returns their value, and a word that's 0 only if they're all hexadecimal digits.
-pub inline fn last_hex_digits(word: u64, count: u64) -> (u64, u64) {
-  kept = if count < 8 { ~(u64.max_value() <<% Int((count <<% 3) & 63)) } else { u64.max_value() }
+// Reads a number of `count` digits, from the eight bytes that start with its first and the eight
+// that end with its last, as big-endian words. It's only valid if they're 1 to 16 hexadecimal
+// digits.
+pub inline fn hex_number(first: u64, last: u64, count: u64) -> (u64, Bool) {
+  // A short number is all in the first word.
+  is_long = count > 8
+  spare_bits = Int((0 -% (count <<% 3)) & 63)
+  (leading, wrong_leading) = hex_digits(first >> spare_bits, u64.max_value() >> spare_bits)
+  (trailing, wrong_trailing) = hex_digits(last, if is_long { u64.max_value() } else { 0 })
+  number = if is_long { (leading <<% 32) | trailing } else { leading }
+  (number, (count -% 1 < 16) & (wrong_leading | wrong_trailing == 0))
+}
+
+// Returns the value of the bytes that are `kept`, and a word that's 0 only if they're all digits.
+inline fn hex_digits(word: u64, kept: u64) -> (u64, u64) {
   letters = (word >> 6) & each_byte
-  values = ((word & (0x0f * each_byte)) +% (letters <<% 3) +% letters) & (0x0f * each_byte) & kept
+  values = (word +% (letters <<% 3) +% letters) & (0x0f * each_byte) & kept
 
   // A byte is a digit if it's how its own value is spelled, in small letters.
   tens = ((values +% 6 * each_byte) >> 4) & each_byte
@@ -49,14 +60,15 @@ test "what isn't a 64-bit hexadecimal number is refused" {
   expect parse_address(each("", "0x", "12g", "-1", "+1", "1_0", "10000000000000000")) is none
 }
 
-test "eight digits at once read as they do one at a time" {
-  for at in 0..8 {
-    for byte in 0..256 {
-      var bytes = copy "9aF07c1E".bytes
-      bytes[at] = u8(byte)
-      for count in 1..=8 {
-        (value, wrong) = last_hex_digits(bytes.load_be64(0), u64(count))
-        expect bytes[8 - count..].parse_digits_u64(16) == (if wrong == 0 { value } else { none })
+test "digits that are read at once give what they do one at a time" {
+  for count in 0..=17 {
+    for at in 7..=8 + count {
+      for byte in 0..256 {
+        var bytes = copy "        9aF07c1E5bD2e8A4f         ".bytes
+        bytes[at] = u8(byte)
+        (number, is_valid) = hex_number(bytes.load_be64(8), bytes.load_be64(count), u64(count))
+        expected = if count <= 16 { bytes[8..8 + count].parse_digits_u64(16) } else { none }
+        expect expected == (if is_valid { number } else { none })
       }
     }
   }

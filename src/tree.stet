@@ -132,8 +132,12 @@ pub fn Sizing.up_to(size: PageSize) -> Sizing { Sizing.all[size.level] }
 // could map the address, which is 0 if it isn't mapped.
 pub data Landing { given: Level, largest: Int } where 0 <= largest <= 3
 
+pub fn Landing.is_mapped(self) -> Bool { @largest > 0 and @given < top_level }
+
 // In four bits, of which the low two are 0 for a hole.
 pub fn Landing.code(self) -> u32 { u32(4 * (@given - 1) + @largest) }
+
+pub inline fn Landing.is_hole(code: u32) -> Bool { code % 4 == 0 }
 
 pub fn Landing.of_code(code: u32) -> Landing {
   require code < 16

@@ -14,7 +14,8 @@ pub type Gigabytes = u64
 
 pub const beyond: Gigabytes = 1 << 63
 
-// What was found for each access. Only the first `size` items of each list count.
+// What was found for each of a padded batch's accesses. Only the first `size` items of each list
+// count.
 pub type Walks {
   pub readonly size: Size = 0,
   pub readonly gigabytes: Gigabytes = 0,  // where the host was asked for data
@@ -39,7 +40,7 @@ const ring_size = 128
 
 pub fn Walks.run(edit self, machine: Machine, all_classes: Classes, batch: Batch) {
   (addresses, kinds) = batch.padded()
-  @size = batch.size
+  @size = addresses.size
   @routes.grow_to(addresses.size, 0)
   @classes.grow_to(addresses.size, 0)
   @pages.grow_to(addresses.size, 0)
@@ -201,6 +202,6 @@ inline fn move_down(words: Words, addresses: Words, bits: Int, edit positions: W
 
 inline fn read_entries(entries: [Entry], positions: Words) -> Words {
   var words = [u64(0); width]
-  for k in 0..width { words[k] = entries[Int(positions[k])].word }
+  for k in 0..width { words[k] = entries[Int.wrap(positions[k])].word }
   words
 }
