@@ -1,7 +1,8 @@
 // Runs a study on several cores.
 //
-// One core takes a piece of the trace all the way through, so its lists stay in that core's cache.
-// It's the stages that move: each is handed from one piece to the next, like a baton.
+// Each stage is handed from one piece of the trace to the next, like a baton. A core usually takes
+// one piece all the way through, so that its lists stay in that core's cache. But a core that would
+// have to wait takes up any piece that can move, so a slow core doesn't set everyone's pace.
 import cores
 import tasks
 import ./findings { Findings }
@@ -12,96 +13,152 @@ import ./syntax { BadLine }
 // Any more would only wait for the slowest stage.
 const most_cores = 6
 
-// A stage is usually free within microseconds, which is less than it takes to sleep and be woken.
-const tries_before_sleeping = 2000
+// How many more pieces may be under way than there are cores.
+const extra_jobs = 2
 
-const handed_on = tasks.Notify.new()
+// There's usually a task within microseconds, which is less than it takes to sleep and be woken.
+const tries_before_sleeping = 4000
+
+const agenda_changed = tasks.Notify.new()
 
 // A stage, or none while it's in use, and the number of the piece whose turn it is.
 data Baton { stage: Stage?, turn: Int = 0 }
 
-type Batons { input: Pieces?, batons: List<Baton>, lines_counted: Int = 0 }
+data Job {
+  core: Int,  // the last to work on it
+  work: Work = Work.new(),
+  piece: Int = 0,
+  position: Int = 0,  // of its next stage
+  bad_line: BadLine? = none,
+}
 
-locked port Relay = Batons {
-  has_input,
-  take_input,
+type Task = read(Job, Pieces) | advance(Job, Stage) | wait | stop
+
+type Agenda {
+  input: Pieces?,  // none while it's being read, and once it has ended
+  batons: List<Baton>,
+  job_count: Int,
+  spare: List<Job>,
+  parked: List<Job> = [],  // between two stages, in the order of their pieces
+  has_ended: Bool = false,
+  lines_counted: Int = 0,
+}
+
+locked port Relay = Agenda {
+  has_task,
+  take_task,
   return_input,
-  has_turn,
-  take_stage,
   return_stage,
+  park,
   count_lines,
+  take_stage,
 }
 
-fn Batons.has_input(self) -> Bool { @input is not none }
-fn Batons.take_input(edit self) -> Pieces? { @input.take() }
+fn Agenda.has_turn(self, job: Job) -> Bool { @batons[job.position].turn == job.piece }
+fn Agenda.can_read(self) -> Bool { @input is not none and not @spare.is_empty() }
+fn Agenda.is_done(self) -> Bool { @has_ended and @spare.size == @job_count }
 
-fn Batons.return_input(edit self, take input: Pieces) {
-  @input = input
-  handed_on.wake_all()
+fn Agenda.has_task(self) -> Bool {
+  @can_read() or @is_done() or @parked.any(job => @has_turn(job))
 }
 
-fn Batons.has_turn(self, at: Int, piece: Int) -> Bool { @batons[at].turn == piece }
+fn Agenda.take_task(edit self, core: Int) -> Task {
+  own = @parked.find_where(job => job.core == core and @has_turn(job))
+  if (own else @parked.find_where(job => @has_turn(job))) is some(at) {
+    job = @parked.remove(at)
+    stage = @take_stage(job.position)
+    return :advance(Job { ..job, core }, stage)
+  }
 
-fn Batons.take_stage(edit self, at: Int) -> Stage {
-  @batons[at].stage.take() else panic("only the piece whose turn it is takes a stage")
+  if not @can_read() {
+    return if @is_done() { :stop } else { :wait }
+  }
+
+  job = @spare.remove(@spare.find_last_where(each_job => each_job.core == core) else 0)
+  :read(Job { ..job, core }, @input.take() else panic("nobody is reading"))
 }
 
-fn Batons.return_stage(edit self, at: Int, take stage: Stage) {
-  @batons[at] = Baton { stage, turn: @batons[at].turn + 1 }
-  handed_on.wake_all()
+fn Agenda.take_stage(edit self, position: Int) -> Stage {
+  @batons[position].stage.take() else panic("only the piece whose turn it is takes a stage")
 }
 
-// Returns how many lines came before these. A piece calls it when it has the first stage's turn.
-fn Batons.count_lines(edit self, count: Int) -> Int {
+fn Agenda.return_input(edit self, take input: Pieces, has_more: Bool) {
+  if has_more { @input = input } else { @has_ended = true }
+  agenda_changed.wake_all()
+}
+
+fn Agenda.return_stage(edit self, position: Int, take stage: Stage) {
+  @batons[position] = Baton { stage, turn: @batons[position].turn + 1 }
+  agenda_changed.wake_all()
+}
+
+fn Agenda.park(edit self, take job: Job) {
+  if job.position == @batons.size {
+    @spare.push(job)
+  } else {
+    @parked.insert(@parked.partition_point(other => other.piece < job.piece), job)
+  }
+
+  agenda_changed.wake_all()
+}
+
+// Returns how many lines came before these.
+fn Agenda.count_lines(edit self, count: Int) -> Int {
   replace(edit @lines_counted, @lines_counted + count)
 }
 
 pub fn run(study: Study, take input: Pieces, core_count: Int) -> Findings {
   batons = study.new_stages().map(stage => Baton { stage })
   stage_count = batons.size
-  with Relay = Batons { input, batons } {
-    cores.each(min(core_count, most_cores), _ => run_pieces(study, stage_count))
-    study.findings(List.filled_by(stage_count, at => Relay.take_stage(at)))
+  used = min(core_count, most_cores)
+  spare = List.filled_by(used + extra_jobs, core => Job { core })
+  with Relay = Agenda { input, batons, job_count: spare.size, spare } {
+    cores.each(used, core => run_tasks(study, core))
+    study.findings(List.filled_by(stage_count, position => Relay.take_stage(position)))
   }
 }
 
 // A core that fails keeps what it holds. That cancels the others' waits, and they just stop.
-fn run_pieces(study: Study, stage_count: Int) {
-  var piece = Piece.new(), work = Work.new()
-  while read_piece(edit piece) {
-    study.begin(piece.without_byte_order_mark(), edit work) catch bad {
-      if not wait_until(() => Relay.has_turn(0, piece.number)) { return }
-      fail BadLine { ..bad, number: Relay.count_lines(0) + bad.number }
-    }
-
-    for at in 0..stage_count {
-      study.prepare(at, edit work)
-      if not wait_until(() => Relay.has_turn(at, piece.number)) { return }
-      if at == 0 { _ = Relay.count_lines(work.batch.line_count) }
-      var stage = Relay.take_stage(at)
-      study.run(edit stage, edit work)
-      Relay.return_stage(at, stage)
+fn run_tasks(study: Study, core: Int) {
+  var piece = Piece.new()
+  loop {
+    match Relay.take_task(core) {
+      :read(job, input) => read(study, job, input, edit piece)
+      :advance(job, stage) => advance(study, job, stage)
+      :wait => if not wait_for_task() { return }
+      :stop => return
     }
   }
 }
 
-// Returns false if there are no more.
-fn read_piece(edit piece: Piece) -> Bool {
-  while wait_until(() => Relay.has_input()) {
-    var input = Relay.take_input() else continue
-    has_piece = input.next(edit piece)
-    Relay.return_input(input)
-    return has_piece
+// The end of the input makes an empty piece, which goes through the stages like any other.
+fn read(study: Study, take job: Job, take input: Pieces, edit piece: Piece) {
+  has_more = input.next(edit piece)
+  Relay.return_input(input, has_more)
+  (job.piece, job.position) = (piece.number, 0)
+  study.begin(piece.without_byte_order_mark(), edit job.work) catch bad { job.bad_line = bad }
+  Relay.park(job)
+}
+
+fn advance(study: Study, take job: Job, take stage: Stage) {
+  // Only now have all the earlier lines been read, and found to be good.
+  if job.position == 0 {
+    lines_before = Relay.count_lines(job.work.batch.line_count)
+    if job.bad_line is some(bad) { fail BadLine { ..bad, number: lines_before + bad.number } }
   }
 
-  false
+  study.run(edit stage, edit job.work)
+  Relay.return_stage(job.position, stage)
+  job.position += 1
+  study.prepare(job.position, edit job.work)
+  Relay.park(job)
 }
 
 // Returns false if it was canceled.
-inline fn wait_until(is_ready: nonblocking fn() -> Bool) -> Bool {
+fn wait_for_task() -> Bool {
   for _ in 0..tries_before_sleeping {
-    if is_ready() { return true }
+    if Relay.has_task() { return true }
   }
 
-  handed_on.wait_until(forever, is_ready)
+  agenda_changed.wait_until(forever, () => Relay.has_task())
 }
