@@ -1,7 +1,9 @@
 // Cuts an input into pieces that each hold only whole lines, so that any core can read any piece.
 import io
 
-// Large enough to be worth handing to another core, and small enough to stay in its cache.
+// Large enough to be worth handing to another core, and small enough to stay in its cache. A
+// stream's chunks are smaller still, so a piece never has `lanes.most_accesses` lines of four bytes
+// or more.
 const piece_bytes = 128 << 10
 
 // A regular file is read straight into each piece, as far as the size that it had at the start.

@@ -37,8 +37,19 @@ def run(text, *options):
     return done.stdout.splitlines()
 
 
+def run_on_file(text):
+    with open("trace", "w") as file:
+        file.write(text)
+    return run("", "trace")
+
+
+def totals(report):
+    return next(line.split() for line in report if line.startswith("  total"))
+
+
 results = [result(*access) for access in accesses]
-assert [line.split(" -> ")[1].split(" (")[0] for line in run(trace, "--each")] == results
+listed = run(trace, "--each")
+assert [line.split(" -> ")[1].split(" (")[0] for line in listed] == results
 
 total = REPEATS * len(accesses)
 by_guest = REPEATS * sum(text.startswith("guest") for text in results)
@@ -50,5 +61,15 @@ assert report[0] == (
 ), report[0]
 
 # With no shortcuts a walk takes 24 reads, or 20 if the guest refuses the access.
-totals = next(line.split() for line in report if line.startswith("  total"))
-assert totals[1] == f"{24 * total - 4 * by_guest:,}", totals
+assert totals(report)[1] == f"{24 * total - 4 * by_guest:,}", totals(report)
+
+# A file is cut into other pieces than a pipe is.
+assert run_on_file(trace * REPEATS) == report
+
+# The report counts the same reads as `--each`, which makes every walk in full.
+reads = sum(int(line.split(" (")[1].split()[0]) for line in listed)
+assert totals(run_on_file(trace))[3] == f"{reads:,}", reads
+
+# The shortest lines put the most accesses in a piece. Address 0 faults at the guest's root.
+densest = "r 0\n" * 1_000_000
+assert totals(run(densest))[1] == "5,000,000" and run_on_file(densest) == run(densest)
