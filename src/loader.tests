@@ -20,7 +20,9 @@ fn contents(tree: Tree) -> List<(u64, Landing, u64)> {
 }
 
 test "however the pieces arrive, the tables are those of the plain reader" (seed: u32) {
-  text = "{World.new(seed, 0).mapping_text()}tables 0x3000\n"
+  // The comments spread the lines over several pieces.
+  lines = World.new(seed, 0).mapping_text().replace("\n", "\n{"#".repeat(2000)}\n")
+  text = "{lines}tables 0x3000\n"
   file = mapping_file.parse(text)
   simulate(only: [], () => {
     found = loaded(text) else panic("the file has no mistake")

@@ -2,7 +2,8 @@ import sim
 import ./benches { Slots, findings_of, shortcuts_of }
 import ./explorer { Explorer }
 import ./mapping_file
-import ./worlds { World }
+import ./paging { Access }
+import ./worlds { Line, World }
 
 fn plain_findings(world: World, shortcuts: Shortcuts, max_tables: Int) -> Findings {
   var explorer = Explorer(mapping_file.parse(world.mapping_text()), shortcuts, max_tables)
@@ -25,4 +26,21 @@ test "every set of shortcuts has a lane for each of its mixes" {
     shortcuts_of([each(:off, :two), each(:off, :two), each(:off, :two), each(:off, :usual)])
   world = World.small(3, 100)
   expect findings_of(world, shortcuts, 100, 25) == plain_findings(world, shortcuts, 100)
+}
+
+test "guest-physical pages that differ only above their lowest 32 bits aren't mixed up" {
+  page = Line { from: 0, to: 0, length: 4096, level: 1, permissions: "r" }
+  (near, far) = (u64(0x4001_0000), u64(0x1000_4001_0000))
+  world = World {
+    guest: [Line { ..page, to: near }, Line { ..page, from: 4096, to: far }],
+    host: [
+      Line { ..page, length: 1 << 16 },
+      Line { ..page, from: near },
+      Line { ..page, from: far },
+    ],
+    accesses: [u64(0), 4096, 0, 0, 4096].map(address => Access { kind: :read, address }),
+  }
+
+  shortcuts = Shortcuts { nested_tlb: 1024, host_walk: 16 }
+  expect findings_of(world, shortcuts, 100, 5) == plain_findings(world, shortcuts, 100)
 }
