@@ -14,15 +14,11 @@ pub type Batch {
   pub readonly size: Size = 0,
   pub readonly line_count: Size = 0,
   addresses: List<u64> = [],
-  kinds: List<u8> = [],
+  kinds: List<u8> = [],  // each is the `bit` of a Kind
   lines: Lines = Lines {},
 }
 
 pub fn Batch.new() -> Batch { Batch {} }
-pub fn Batch.addresses(self) -> [u64] { @addresses[..@size] }
-
-// Each is the `bit` of a Kind.
-pub fn Batch.kinds(self) -> [u8] { @kinds[..@size] }
 
 // Vector code takes this many accesses at once, and some of it a block of them at a time.
 pub const width = 8

@@ -36,8 +36,8 @@ fn expect_plain_result(text: [u8]) {
   }
 
   batch.parse(text)
-  expect batch.addresses() == expected.map(access => access.address)
-  expect batch.kinds() == expected.map(access => access.kind.bit)
+  expect batch.addresses[..batch.size] == expected.map(access => access.address)
+  expect batch.kinds[..batch.size] == expected.map(access => access.kind.bit)
   expect batch.line_count == number - Int(text.is_empty() or text.ends_with("\n"))
 }
 

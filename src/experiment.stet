@@ -1,5 +1,5 @@
 // One way of running a trace: a walker, with its reads sorted by the size of the pages they led to.
-import ./findings { Breakdown, Group, group_count }
+import ./findings { Group, group_count }
 import ./memory { Memory }
 import ./paging { Access, Outcome }
 import ./shortcuts { Shortcuts }
@@ -25,9 +25,6 @@ pub fn Experiment.new(shortcuts: Shortcuts) -> Experiment {
     reads_by_group: [0; group_count],
   }
 }
-
-pub fn Experiment.read_count(self) -> Int { @walker.reads.total }
-pub fn Experiment.breakdown(self) -> Breakdown { Breakdown(@walker.reads, @reads_by_group) }
 
 // Walks the tables for one access, and returns how many reads that took. `expected` is what the
 // mappings say, so a bug in the tables or a shortcut stops the program before anything is reported.

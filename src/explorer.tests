@@ -1,6 +1,6 @@
 // The plain way to make the report: a walker and a full set of tables for each experiment.
 import ./experiment { Experiment }
-import ./findings { Findings, LayoutCost }
+import ./findings { Breakdown, Findings, LayoutCost }
 import ./layouts { Layout, Layouts, as_given }
 import ./mapping_file { MappingFile }
 import ./mappings
@@ -67,22 +67,26 @@ pub fn Results.of(self, setup: Setup) -> read Experiment {
 pub fn Results.findings(self, shortcuts: Shortcuts) -> Findings {
   Findings {
     accesses_by_group: @of(Setup { shortcuts }).accesses_by_group,
-    plain: @of(Setup { shortcuts: Shortcuts {} }).breakdown(),
-    helped: @of(Setup { shortcuts }).breakdown(),
-    mixes: shortcuts.mixes().map(mix => (mix, @of(Setup { shortcuts: mix }).read_count())),
+    plain: breakdown_of(@of(Setup { shortcuts: Shortcuts {} })),
+    helped: breakdown_of(@of(Setup { shortcuts })),
+    mixes: shortcuts.mixes().map(mix => (mix, @of(Setup { shortcuts: mix }).walker.reads.total)),
     given_tables: @table_count(as_given),
     resized: @layouts.resized().map(
       ((sizes, layout)) => (
         sizes,
         LayoutCost {
           tables: @table_count(layout),
-          without: @of(Setup { layout, shortcuts: Shortcuts {} }).read_count(),
-          using: @of(Setup { layout, shortcuts }).read_count(),
+          without: @of(Setup { layout, shortcuts: Shortcuts {} }).walker.reads.total,
+          using: @of(Setup { layout, shortcuts }).walker.reads.total,
         },
       )
     ),
     left_out: @layouts.left_out(),
   }
+}
+
+fn breakdown_of(experiment: Experiment) -> Breakdown {
+  Breakdown(experiment.walker.reads, experiment.reads_by_group)
 }
 
 fn Results.table_count(self, layout: Layout) -> Int {

@@ -80,7 +80,7 @@ pub fn GuestStores.run(
 // 1 up.
 data Block {
   classes: [u32; block_size] = [0; block_size],
-  pages: [u32; block_size] = [0; block_size],  // the low bits, which a wide tag also needs
+  pages: [u32; block_size] = [0; block_size],  // their low 32 bits, a wide tag's other half
   tags: [[u32; block_size]; 4] = [[0; block_size]; 4],
   tlb_slots: [[u32; block_size]; 4] = [[0; block_size]; 4],
   cache_slots: [[u32; block_size]; 4] = [[0; block_size]; 4],

@@ -32,7 +32,7 @@ data Options {
   guest_walk: SlotCount = 16,        // slots for the upper levels of guest walks
   nested_tlb: SlotCount = 16,        // slots for host translations
   host_walk: SlotCount = 16,         // slots for the upper levels of host walks
-  max_tables: TableLimit = 262_144,  // the most tables to build for one layer, at 4 KB each
+  max_tables: TableLimit = 262_144,  // the most tables that one layer may need
 }
 
 Options is cli.Cli { mappings as "MAPPINGS", trace as "TRACE" }

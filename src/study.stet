@@ -71,6 +71,7 @@ pub fn Study.begin(self, text: [u8], edit work: Work) fails BadLine {
   work.walks.run(@machine, @classes, work.batch)
 }
 
+// Where `new_stages` puts the resized stores.
 const resized_position = 1
 
 // Does what the stage at this position needs, but which can be done before its turn.
