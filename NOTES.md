@@ -14,7 +14,7 @@
 3. An access succeeds only if both layers allow it.
 4. A fault names the layer responsible.
 5. The reads listed by level add up to the total, and so do those listed by page size.
-6. The reads that are counted are the ones that the walk made, and a shortcut never adds any.
+6. The reads that are counted are the ones that a full walk makes, and a shortcut never adds any.
 
 ## Other rules
 - If both layers would refuse an access, the fault is the guest's, since it translates first.

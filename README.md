@@ -71,10 +71,23 @@ or 0 to turn it off. The report tries none, each alone, all but each, and all.
 For page sizes, it maps the same addresses to the same places with pages of up to 4K, 2M and 1G in
 each layer. Where alignment or permissions rule out a large page, smaller ones are used. A size is
 listed as not tried if the host has no room for the guest's tables, or if a layer would need more
-than `--max-tables` tables (262144 by default, which take 1 GB).
+than `--max-tables` tables (262144 by default).
 
-A trace of any length is read in constant memory. On four cores, the example's 28 combinations take
-about 6 seconds for ten million accesses.
+## Speed
+
+A trace of any length is read in constant memory. On four cores with AVX-512, the whole report for a
+file of 20 million accesses takes about 0.4 seconds, and about 0.6 without AVX-512. It needs 10 MB
+for the database example, and 23 MB for the million mappings of `examples/make_scattered.py`.
+
+`--each` makes every walk in full, one read after another. The report counts the same reads, but
+shares the work among its 28 combinations:
+- Mappings never change, so the host's walks for the guest's tables are made once for each region of
+  guest addresses (`machine.stet`). Tables for other page sizes are numbered, but not built.
+- Each access is walked through the tables once (`walks.stet`). That gives a mark for each read that
+  each combination would make (`classes.stet`).
+- The combinations lie side by side in the lanes of a vector. Each store is tried in all lanes at
+  once, and a hit clears the marks of the reads that it skips (`study.stet`).
+- Pieces of the trace pass through those stages in order, on several cores (`relay.stet`).
 
 ## What's proved, checked and tested
 
@@ -85,13 +98,18 @@ Proved:
 - The counts of reads by level add up to the total, and so do the counts by page size. The rounded
   reads per access by level add up to the rounded total, and each is within 0.001 of exact.
 - A table entry gives back the address and permissions that were put in it.
-- A store starts empty, and a value that's put in for one entry is never given out for another.
+- With `--each`, a store starts empty, and a value that's put in for one entry is never given out
+  for another.
 
-Checked on every access: each walk, with every mix of shortcuts and page sizes, has to give the
-result of that proved translation. If one didn't, the program would stop instead of reporting it.
+Checked on every access, with `--each`: the walk, with the chosen shortcuts, has to give the result
+of that proved translation. If it didn't, the program would stop instead of listing it.
 
 Only tested:
+- The report's own tables, walks and stores, and that its cores don't change its counts. On
+  generated mappings and traces, it has to find just what the checked walker does in each of its
+  combinations.
 - How many reads a walk takes, and under which level and page size they're counted. These are
   compared with a slow model that builds no tables, on generated mappings and traces.
 - That a shortcut never adds a read, and that resizing uses the largest pages that fit.
-- Reading the two inputs, and printing the report, including that the printed columns add up.
+- Reading the two inputs, and printing the report, including that the printed columns add up. The
+  quick readers for large inputs are compared with the plain ones.
