@@ -2,13 +2,12 @@
 //
 // Some of those lanes look up all four of the guest's tables for every access. So each route has
 // its slots and tags worked out ahead of time, and there's no branch on what an access needs.
-import arrays
 import cpu/simd512
 import ./bank { Bank, no_tag }
 import ./classes { ending_count }
 import ./host_cache { HostWalkCache, after_settled_hits, prefix_of }
 import ./lanes { Half, Lane, first_resized, half_width }
-import ./machine { Home, Machine, Route }
+import ./machine { Machine, Route }
 import ./marks { Marks, Part, data_part }
 import ./paging { Level, top_level }
 import ./store { SlotCount }
@@ -16,7 +15,9 @@ import ./walks { Walks }
 
 fn given_lanes_with(all_lanes: [Lane], is_chosen: fn(Lane) -> Bool) -> Half {
   row = lanes.those_with(all_lanes[..first_resized], is_chosen)
-  arrays.filled_by<half_width, Marks>(k => row[k])
+  var half = [Marks(0); half_width]
+  half.copy_from(row[..half_width])
+  half
 }
 
 // A route has one for each of its tables, from level 1 up.
@@ -38,12 +39,14 @@ pub type NestedTlb {
 pub fn NestedTlb.new(slots: SlotCount, machine: Machine, all_lanes: [Lane]) -> NestedTlb {
   size = max(slots, 1)
   lookups = machine.routes.map(route => table_lookups(machine, route, size))
+  var for_data = [data_lookup(0, size); ending_count]
+  for ending in 1..ending_count { for_data[ending] = data_lookup(u32(ending), size) }
   NestedTlb {
     bank: Bank(3 * size + 5, machine.has_wide_pages()),
     enabled: given_lanes_with(all_lanes, lane => lane.shortcuts.nested_tlb > 0),
     for_tables: lookups.map(pair => pair.0),
     high_tags: lookups.map(pair => pair.1),
-    for_data: arrays.filled_by<ending_count, DataLookup>(ending => data_lookup(u32(ending), size)),
+    for_data,
   }
 }
 
@@ -160,32 +163,38 @@ pub type GivenWalkCache {
 }
 
 pub fn GivenWalkCache.new(slots: SlotCount, machine: Machine, all_lanes: [Lane]) -> GivenWalkCache {
-  homes = machine.routes.map(
-    route => arrays.filled_by<4, Home?>(at => machine.home(route, :given, at + 1))
-  )
-  runs = homes.map(runs_of)
+  runs = machine.routes.map(route => runs_of(machine, route))
   GivenWalkCache {
     cache: HostWalkCache(slots),
     enabled: given_lanes_with(all_lanes, lane => lane.shortcuts.host_walk > 0),
     runs: runs.map(of_route => filled_up(of_route, max(slots, 1))),
     most_runs: runs.map(of_route => of_route.size).max() else 0,
-    table_pages: homes.map(of_route => arrays.map(of_route, home => home?.page else 0)),
+    table_pages: machine.routes.map(route => table_pages_of(machine, route)),
   }
+}
+
+fn table_pages_of(machine: Machine, route: Route) -> [u64; 4] {
+  var pages = [u64(0); 4]
+  for at, edit page in pages { page = machine.home(route, :given, at + 1)?.page else 0 }
+  pages
 }
 
 // The fillers go to other slots than the real runs, so as not to wait for them.
 fn filled_up(runs: [Run], slots: Int) -> [Run; 4] {
   last_tag = runs.last()?.tag else 0
-  arrays.filled_by<4, Run>(at => {
+  var all = [Run { tag: 0 }; 4]
+  for at, edit run in all {
     run = runs.get(at) else Run { tag: last_tag + 4 + u32(at) }
-    Run { ..run, slot: run.tag % u32(slots) }
-  })
+    run.slot = run.tag % u32(slots)
+  }
+
+  all
 }
 
-fn runs_of(homes: [Home?; 4]) -> List<Run> {
+fn runs_of(machine: Machine, route: Route) -> List<Run> {
   var runs = List<Run>()
   for level in reverse 1..top_level + 1 {
-    home = homes[level - 1] else continue
+    home = machine.home(route, :given, level) else continue
     if home.landing.given > 1 { continue }
     tag = u32(prefix_of(home.page, 2))
     if runs.last()?.tag != tag { runs.push(Run { tag }) }

@@ -1,5 +1,4 @@
 // The two stores that go by guest-virtual addresses: the TLB and the guest's walk cache.
-import arrays
 import masks
 import cpu/simd512
 import ./bank { Bank }
@@ -44,17 +43,15 @@ pub fn GuestStores.new(
   all_classes: Classes,
 ) -> GuestStores {
   (tlb_slots, cache_slots) = (max(shortcuts.tlb, 1), max(shortcuts.guest_walk, 1))
+  var counted = [marks.down_to(guest_part, 1); lane_count]
+  counted[..first_resized].fill(Marks.max_value())
   GuestStores {
     bank: Bank(3 * (tlb_slots + cache_slots), is_wide: 0 < shortcuts.tlb < 1 << implied_bits),
     tlb_slots: u32(tlb_slots),
     cache_slots: u32(cache_slots),
     has_walk_cache: lanes.those_with(all_lanes, lane => lane.shortcuts.guest_walk > 0),
     has_large_pages: all_classes.starts.any(start => start.tlb_lanes[1] | start.tlb_lanes[2] != 0),
-    counted: arrays.filled_by<lane_count, Marks>(k => if k < first_resized {
-      Marks.max_value()
-    } else {
-      marks.down_to(guest_part, 1)
-    }),
+    counted,
   }
 }
 

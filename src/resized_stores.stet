@@ -1,8 +1,6 @@
 // The nested TLB and the host's walk cache, for the lanes that have other page sizes.
 //
 // A page's size differs from lane to lane, so each request goes to the bank of every size.
-import arrays
-import hint
 import cpu/simd512
 import ./bank { Bank }
 import ./host_cache { HostWalkCache, prefix_of }
@@ -36,10 +34,14 @@ pub fn ResizedStores.new(
     huge: Bank(shortcuts.nested_tlb),
     cache: HostWalkCache(shortcuts.host_walk),
     shortcuts,
-    last_reads: List.filled_by(16, code => arrays.filled_by<lane_count, Marks>(k => {
-      marks.read(data_part, Landing.of_code(u32(code)).level(all_lanes[k].host))
-    })),
+    last_reads: List.filled_by(16, code => last_reads_at(Landing.of_code(u32(code)), all_lanes)),
   }
+}
+
+fn last_reads_at(landing: Landing, all_lanes: [Lane]) -> Row {
+  var row = [Marks(0); lane_count]
+  for k, lane in all_lanes { row[k] = marks.read(data_part, landing.level(lane.host)) }
+  row
 }
 
 pub fn ResizedStores.run(
@@ -114,7 +116,6 @@ simd fn ResizedStores.count_misses(
   edit total: [u32; lane_count],
 ) -> Size {
   simd512.enable()
-  hint.no_inline()
   (small, large) = (marks.read(data_part, 1), marks.read(data_part, 2))
   var reads = total, done: Size = 0
   while done < all.size and not Landing.is_hole(landing_of(all[done])) {

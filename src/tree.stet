@@ -3,7 +3,6 @@
 // An entry refers to a table by where it lies in the tree's own memory. The level-1 tables have a
 // list to themselves, so that a caller can keep a note for each upper entry. One that a single
 // mapping fills is only kept as a run, in the entry above it.
-import arrays
 import ./entry { Entry }
 import ./mappings { Layer, Mapping }
 import ./paging {
@@ -252,5 +251,7 @@ pub fn Tree.table_counts(self) -> [Int; 4] {
     }
   })
 
-  arrays.map(numberings, numbering => numbering.count)
+  var counts = [0; 4]
+  for at, numbering in numberings { counts[at] = numbering.count }
+  counts
 }
