@@ -6,8 +6,14 @@
 import ./mappings { Layer, Mapping }
 import ./paging { Kind, PageSize, Permissions, guest_physical_end, host_physical_end, table_bytes }
 import ./syntax { BadLine, address_text }
+import ./targets { all_suit, offset, suits_guest, suits_host }
 
-pub data MappingFile { guest: Layer, host: Layer, tables_start: u64? }
+pub type MappingFile {
+  pub readonly guest: Layer,
+  pub readonly host: Layer,
+  pub readonly tables_start: u64?,
+}
+  claim all_suit(@guest.mappings, @host.mappings)
 
 pub table Problem | message: Str {
   unknown_line    | "expected guest, host or tables"
@@ -28,10 +34,17 @@ pub type Side = guest | host
 pub type Line = mapping(Side, Mapping) | tables(start: u64)
 data Numbered { line_number: Int, mapping: Mapping }
 
+pub spec fn suits(side: Side, mapping: Mapping) -> Bool {
+  if side is :guest { suits_guest(mapping) } else { suits_host(mapping) }
+}
+
 pub fn parse(contents: [u8]) -> MappingFile fails BadLine {
   var guest = List<Numbered>(), host = List<Numbered>(), line_number = 0
   var tables_start: u64? = none
   for line in contents.split('\n') {
+    invariant every item in guest { suits(:guest, item.mapping) }
+    invariant every item in host { suits(:host, item.mapping) }
+
     line_number += 1
     found = parse_line(line, has_tables: tables_start is not none) catch problem {
       fail BadLine { number: line_number, problem: problem.message }
@@ -49,6 +62,8 @@ pub fn parse(contents: [u8]) -> MappingFile fails BadLine {
 
 // Returns none for a line that's blank, or is only a comment.
 pub fn parse_line(line: [u8], has_tables: Bool = false) -> Line? fails Problem {
+  claim if succeeds and result is some(:mapping(side, mapping)) { suits(side, mapping) }
+
   words = syntax.without_comment(line).words().list()
   keyword = try words.first()
   if keyword == "guest" { return :mapping(:guest, parse_mapping(:guest, words[1..])) }
@@ -59,6 +74,8 @@ pub fn parse_line(line: [u8], has_tables: Bool = false) -> Line? fails Problem {
 }
 
 fn parse_mapping(side: Side, words: [[u8]]) -> Mapping fails Problem {
+  claim if succeeds { suits(side, result) }
+
   [from_word, to_word, _, _, _] = words else fail :mapping_shape
   first = syntax.parse_address(from_word) else fail :bad_address
   target = syntax.parse_address(to_word) else fail :bad_address
@@ -66,7 +83,7 @@ fn parse_mapping(side: Side, words: [[u8]]) -> Mapping fails Problem {
 }
 
 // What a mapping's line says after its two addresses.
-pub data Shape { length: u64, page: PageSize, permissions: Permissions }
+pub data Shape { length: u64, page: PageSize, permissions: Permissions } where length > 0
 
 pub fn parse_shape(words: [[u8]]) -> Shape fails Problem {
   [length_word, page_word, permissions_word] = words else fail :mapping_shape
@@ -78,8 +95,11 @@ pub fn parse_shape(words: [[u8]]) -> Shape fails Problem {
 
 pub inline fn checked_mapping(side: Side, first: u64, target: u64, shape: Shape) -> Mapping
     fails Problem {
+  claim if succeeds { suits(side, result) }
+
   Shape { length, page, permissions } = shape
   if (first | target | length) & (page.bytes - 1) != 0 { fail :misaligned }
+  proof all_aligned(first, target, length, page)
 
   match side {
     :guest => {
@@ -93,7 +113,17 @@ pub inline fn checked_mapping(side: Side, first: u64, target: u64, shape: Shape)
     }
   }
 
-  Mapping { first, last: first + (length - 1), target, page, permissions }
+  mapping = Mapping { first, last: first + (length - 1), target, page, permissions }
+  prove offset(mapping.last, page.level) == page.bytes - 1 by { cases page }
+  prove targets.is_whole(mapping)
+  mapping
+}
+
+proof fn all_aligned(first: u64, target: u64, length: u64, page: PageSize) {
+  require (first | target | length) & (page.bytes - 1) == 0
+  claim offset(first, page.level) == 0 by { cases page }
+  claim offset(target, page.level) == 0 by { cases page }
+  claim offset(length, page.level) == 0 by { cases page }
 }
 
 fn fits(start: u64, length: u64, end: u64) -> Bool { start < end and length <= end - start }
@@ -133,6 +163,12 @@ fn parse_permissions(word: [u8]) -> Permissions? {
 }
 
 fn to_layer(take numbered: List<Numbered>) -> Layer fails BadLine {
+  claim if succeeds {
+    every mapping in result.mappings {
+      any item in numbered { item.mapping == mapping }
+    }
+  }
+
   numbered.sort_by(item => item.mapping.first)
   var layer = Layer.new()
   for at, item in numbered {
