@@ -7,23 +7,33 @@ import ./mapping_file { Shape, Side }
 import ./mappings { Mapping }
 import ./pieces { Piece, Pieces }
 import ./syntax
+import ./targets { all_suit }
 import ./tree { Tree }
 
-pub data Loaded { guest: Tree, host: Tree, tables_start: u64? = none }
+pub type Loaded {
+  pub readonly guest: Tree,
+  pub readonly host: Tree,
+  pub readonly tables_start: u64? = none,
+}
+  claim @guest.is_right() and @host.is_right() and all_suit(@guest.mappings, @host.mappings)
+
+fn Loaded.new(max_tables: Int) -> Loaded {
+  Loaded { guest: Tree(max_tables), host: Tree(max_tables) }
+}
 
 data Doubt {}
 
 // What one piece of the file says.
-data Lines { guest: List<Mapping> = [], host: List<Mapping> = [], tables_starts: List<u64> = [] }
+type Lines { guest: List<Mapping> = [], host: List<Mapping> = [], tables_starts: List<u64> = [] }
+  claim all_suit(@guest, @host)
 
 // Returns none if the file has a mistake, or a layer needs too many tables.
 pub fn load(take input: Pieces, max_tables: Int) -> Loaded? {
-  start = Loaded { guest: Tree(max_tables), host: Tree(max_tables) }
   cores.fold_stream(
     input,
     next_piece,
     :any_order,
-    start,
+    Loaded(max_tables),
     piece => parse(piece.text()),
     Loaded.add,
   ).0 catch Doubt(_) {
@@ -37,7 +47,16 @@ fn next_piece(edit input: Pieces) -> Piece? {
 }
 
 fn Loaded.add(edit self, take lines: Lines) fails Doubt {
-  if not @guest.add_all(lines.guest) or not @host.add_all(lines.host) { fail Doubt {} }
+  claim if succeeds {
+    @guest.mappings == old @guest.mappings + lines.guest
+      and @host.mappings == old @host.mappings + lines.host
+  }
+
+  if not @guest.add_all(lines.guest) or not @host.add_all(lines.host) {
+    self = Loaded(0)  // A tree that has refused a mapping may have part of it.
+    fail Doubt {}
+  }
+
   for start in lines.tables_starts {
     if @tables_start is not none { fail Doubt {} }
     @tables_start = start

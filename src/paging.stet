@@ -1,5 +1,6 @@
 // What the two layers have in common: four levels of tables, three page sizes and three
 // permissions.
+import ./targets
 
 pub const table_bytes: u64 = 4096
 pub const entries_per_table = 512
@@ -62,5 +63,7 @@ pub fn offset_bits(level: Level) -> Int {
 pub fn prefix(address: u64, level: Level) -> u64 { address >> offset_bits(level) }
 
 pub fn entry_index(address: u64, level: Level) -> Int {
+  claim result == targets.entry_number(address, level) % 512 by { cases level }
+
   Int(prefix(address, level) % entries_per_table)
 }

@@ -27,6 +27,16 @@ pub spec fn offset(address: u64, level: Int) -> u64 {
   }
 }
 
+// The size of this many entries' addresses.
+pub spec fn bytes_in(entries: Int, level: Int) -> Int {
+  match level {
+    1 => entries * (1 << 12)
+    2 => entries * (1 << 21)
+    3 => entries * (1 << 30)
+    else => entries * (1 << 39)
+  }
+}
+
 // It consists of whole, aligned pages, which don't run past the end of the tables.
 pub spec fn is_whole(mapping: Mapping) -> Bool {
   level = mapping.page.level
@@ -62,6 +72,27 @@ pub spec fn target_in(mapping: Mapping, address: u64) -> Target? {
     level: mapping.page.level,
     permissions: mapping.permissions,
   }
+}
+
+// The mapping has all the addresses of the entry of this level that starts at `address`.
+pub spec fn is_piece_of(mapping: Mapping, address: u64, level: Int) -> Bool {
+  is_whole(mapping)
+    and 1 <= level <= 3
+    and offset(address, level) == 0
+    and mapping.first <= address
+    and address + bytes_in(1, level) <= mapping.last + 1
+}
+
+pub proof fn within_piece(mapping: Mapping, address: u64, level: Int, other: u64) {
+  spec distance = low_bits(other) - low_bits(mapping.first) - (address - mapping.first)
+  spec is_within = entry_number(other, level) == entry_number(address, level)
+
+  require is_piece_of(mapping, address, level)
+
+  claim is_within == (0 <= distance < bytes_in(1, level)) by { cases level }
+  claim if is_within { distance == offset(other, level) } by { cases level }
+
+  prove low_bits(address) - low_bits(mapping.first) == address - mapping.first
 }
 
 // The mappings may be in any order.

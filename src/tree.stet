@@ -3,74 +3,174 @@
 // An entry refers to a table by where it lies in the tree's own memory. The level-1 tables have a
 // list to themselves, so that a caller can keep a note for each upper entry. One that a single
 // mapping fills is only kept as a run, in the entry above it.
+part proofs/tree
+
 import ./entry { Entry }
 import ./mappings { Layer, Mapping }
 import ./paging {
   Level, PageSize, entries_per_table, entry_index, offset_bits, table_bytes, top_level,
 }
+import ./targets {
+  Target, bytes_in, entry_number, is_whole, low_bits, offset, target_in, target_of,
+}
 
-// The root is the first of the upper tables.
+// The root is the first of the upper tables. Proofs also note the number of the entry that leads to
+// each table, which shows that no two entries share one.
 pub type Tree {
   pub readonly upper: List<Entry>,
   pub readonly leaves: List<Entry> = [],
   pub readonly table_count: Int = 1,
+  pub readonly mappings: ProofOnly<List<Mapping>> = proof_only([]),  // in the order they came
   max_tables: Int,
+  levels: List<Level> = [top_level],  // of the upper tables
+  numbers: ProofOnly<List<Int>> = proof_only([0]),
+  leaf_numbers: ProofOnly<List<Int>> = proof_only([]),
+}
+  claim @upper.size == 512 * @levels.size and @leaves.size == 512 * @leaf_numbers.size
+  claim @numbers.size == @levels.size > 0 and @levels[0] == top_level and @numbers[0] == 0
+  claim every at in 0..@upper.size {
+    is_in_place(@upper[at], at, @levels, @numbers, @leaf_numbers)
+  }
+  claim every entry in @leaves { is_last_entry(entry, 1) }
+
+// Where the tables lead an address.
+pub spec fn Tree.target(self, address: u64) -> Target? {
+  opaque
+  at = @stop(address)
+  if @upper[at].is_table() {
+    target_by(@leaves[below(@upper[at], address, 1)], 1, address)
+  } else {
+    target_by(@upper[at], @level_at(at), address)
+  }
 }
 
+// The tables lead every address just where these mappings do, with the same permissions and page
+// size, and map no other. Nor do the mappings disagree among themselves.
+pub spec fn Tree.holds(self, mappings: [Mapping]) -> Bool {
+  opaque
+  every address: u64 {
+    @target(address) == target_of(mappings, address) and every mapping in mappings {
+      target_in(mapping, address) is none or target_in(mapping, address) == @target(address)
+    }
+  }
+}
+
+pub spec fn Tree.is_right(self) -> Bool { @holds(@mappings) }
+
 pub fn Tree.new(max_tables: Int) -> Tree {
+  claim result.is_right() and result.mappings == []
+
   Tree { upper: List.filled(entries_per_table, Entry.absent()), max_tables }
 }
 
 // Returns none if it would have too many tables.
 pub fn Tree.of(layer: Layer, max_tables: Int) -> Tree? {
+  proved require every mapping in layer.mappings { is_whole(mapping) }
+  claim if result is some(tree) { tree.is_right() and tree.mappings == layer.mappings }
+
   var tree = Tree(max_tables)
   if tree.add_all(layer.mappings) { tree } else { none }
 }
 
 // Returns false if an address is already mapped, or there would be too many tables. The tree is
-// then of no more use. Each mapping has to consist of whole, aligned pages.
+// then of no more use.
 pub fn Tree.add_all(edit self, mappings: [Mapping]) -> Bool {
-  for mapping in mappings {
+  proved require @is_right(), every mapping in mappings { is_whole(mapping) }
+  claim if result { @is_right() and @mappings == old @mappings + mappings }
+
+  spec earlier = @mappings
+  for n, mapping in mappings {
+    invariant @holds(earlier + mappings[..n])
+
+    spec before = self
     is_added = if mapping.last - mapping.first < table_bytes {
-      @put(mapping.first, 1, Entry.to_page(mapping.target, mapping.permissions))
+      @add_small_page(mapping)
     } else {
       @add(mapping)
     }
 
     if not is_added { return false }
+    proof holds_one_more(before, self, earlier + mappings[..n], mapping)
+    prove earlier + mappings[..n] + [mapping] == earlier + mappings[..n + 1]
   }
 
+  spec filled = self
+  @mappings = proof_only(earlier + mappings)
+  prove has_same_targets(filled, self)
   true
 }
 
+inline fn Tree.add_small_page(edit self, mapping: Mapping) -> Bool {
+  proved require is_whole(mapping), mapping.last - mapping.first < table_bytes
+  claim if result { has_added(old self, self, mapping, table_bytes) }
+
+  spec before = self
+  entry = Entry.to_page(mapping.target, mapping.permissions)
+  is_added = @put(mapping.first, 1, entry)
+  proof if is_added {
+    next_page_is_added(before, before, self, mapping, mapping.first, 1, entry)
+  }
+
+  is_added
+}
+
 fn Tree.add(edit self, mapping: Mapping) -> Bool {
+  proved require is_whole(mapping)
+  claim if result {
+    has_added(old self, self, mapping, mapping.last - mapping.first + 1)
+  }
+
   level = mapping.page.level
   var address = mapping.first, left = Int((mapping.last - mapping.first) >> offset_bits(level)) + 1
   if left / entries_per_table > @max_tables { return false }
 
   loop {
+    invariant mapping.first <= address <= mapping.last and offset(address, level) == 0
+    invariant left > 0 and address + bytes_in(left, level) == mapping.last + 1
+    invariant has_added(old self, self, mapping, address - mapping.first)
+
     is_run = level == 1 and left >= entries_per_table and entry_index(address, 1) == 0
+    if is_run and not @count_table() { return false }
     target = mapping.apply(address)
-    is_added = if is_run {
-      @count_table() and @put(address, 2, Entry.to_run(target, mapping.permissions))
+    prove offset(target, level) == 0 by { cases level }
+    (entry_level, entry) = if is_run {
+      (Level(2), Entry.to_run(target, mapping.permissions))
     } else {
-      @put(address, level, Entry.to_page(target, mapping.permissions))
+      (level, Entry.to_page(target, mapping.permissions))
     }
 
-    pages = if is_run { entries_per_table } else { 1 }
-    left -= pages
-    if left == 0 or not is_added { return is_added }
-    address += u64(pages) << offset_bits(level)
+    spec before = self
+    if not @put(address, entry_level, entry) { return false }
+    proof next_page_is_added(old self, before, self, mapping, address, entry_level, entry)
+
+    left -= if is_run { entries_per_table } else { 1 }
+    if left == 0 { return true }
+    address += u64(1) << offset_bits(entry_level)
   }
 }
 
 inline fn Tree.put(edit self, address: u64, level: Level, entry: Entry) -> Bool {
+  proved require entry.is_page() and is_last_entry(entry, level)
+  claim if result { has_put(old self, self, address, level, entry) }
+
   at = @make_path(address, level) else return false
-  edit place = if level == 1 { @leaves[at] } else { @upper[at] }
-  replace(edit place, entry) == Entry.absent()
+  spec before = self
+  if level == 1 {
+    if @leaves[at] != Entry.absent() { return false }
+    @leaves[at] = entry
+    prove has_put(before, self, address, 1, entry) by { leaf_is_put(before, self, address, entry) }
+  } else {
+    if @upper[at] != Entry.absent() { return false }
+    @upper[at] = entry
+    proof large_page_is_put(before, self, address, level, entry)
+  }
+
+  true
 }
 
 fn Tree.count_table(edit self) -> Bool {
+  claim has_same_targets(old self, self)
+
   @table_count += 1
   @table_count <= @max_tables
 }
@@ -78,31 +178,60 @@ fn Tree.count_table(edit self) -> Bool {
 // Adds any tables that are missing above an address's entry of this level, and returns its
 // position.
 inline fn Tree.make_path(edit self, address: u64, level: Level) -> Int? {
+  claim has_same_targets(old self, self)
+  claim if result is some(found) { @leads_to(address, level, found) }
+
   var at = entry_index(address, top_level)
-  for below in reverse level..top_level {
-    if not @upper[at].is_table() and not @add_table(at, below) { return none }
-    at = position_below(@upper[at], address, below)
+  for lower in reverse level..top_level {
+    invariant has_same_targets(old self, self) and @leads_to(address, lower, at)
+
+    if not @upper[at].is_table() and not @add_table(at, lower, proof_only(address)) { return none }
+    proof one_level_down(self, address, lower, at)
+    at = position_below(@upper[at], address, lower)
   }
 
   at
 }
 
-fn Tree.add_table(edit self, parent: Int, level: Level) -> Bool {
+fn Tree.add_table(edit self, parent: Int, level: Level, address: ProofOnly<u64>) -> Bool {
+  proved require level < top_level and @leads_to(address, level + 1, parent)
+  proved require not @upper[parent].is_table()
+  claim has_same_targets(old self, self)
+  claim if result {
+    @leads_to(address, level + 1, parent) and @upper[parent].is_table()
+  }
+
   if @upper[parent].is_page() or not @count_table() { return false }
-  edit entries = if level == 1 { @leaves } else { @upper }
-  start = entries.size
-  entries.grow_by(entries_per_table, Entry.absent())
-  @upper[parent] = Entry.to_table(8 * u64(start))
+  spec before = self
+  spec number = @number_at(parent)
+  if level == 1 {
+    link = Entry.to_table(8 * u64(@leaves.size))
+    @leaves.grow_by(entries_per_table, Entry.absent())
+    @leaf_numbers = proof_only(@leaf_numbers + [number])
+    @upper[parent] = link
+  } else {
+    link = Entry.to_table(8 * u64(@upper.size))
+    @upper.grow_by(entries_per_table, Entry.absent())
+    @levels.push(level)
+    @numbers = proof_only(@numbers + [number])
+    @upper[parent] = link
+  }
+
+  proof empty_table_changes_nothing(before, self, parent)
   true
 }
 
 // Where an address's entry is, in the table of this level that `parent` leads to.
 inline fn position_below(parent: Entry, address: u64, level: Level) -> Int {
+  claim result == below(parent, address, level)
+
   Int(parent.address() / 8) + entry_index(address, level)
 }
 
 // Returns the position of the last upper entry that a walk reads, and the entry that it ends at.
 pub fn Tree.walk(self, address: u64) -> (Int, Entry) {
+  claim result.0 == @stop(address)
+
   var at = entry_index(address, top_level)
   for level in reverse 2..top_level {
     if @upper[at].is_table() { at = position_below(@upper[at], address, level) }
