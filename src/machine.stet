@@ -7,7 +7,8 @@ import ./mapping_file { MappingFile }
 import ./memory { BuildError, GuestTables }
 import ./paging { Level, PageSize, allows, entries_per_table, offset_bits, table_bytes }
 import ./tables
-import ./tree { Landing, Numbering, Sizing, Tree }
+import ./targets { all_suit, entry_number, low_bits }
+import ./tree { Landing, Numbering, Region, Sizing, Tree, regions_end }
 
 // A guest table's guest-physical page, and how the host maps that.
 pub data Home { page: u64, landing: Landing }
@@ -28,15 +29,59 @@ pub type Machine {
   pub readonly guest_counts: TableCounts,
   pub readonly host_counts: TableCounts,
   pub readonly left_out: List<Text>,
-  pub readonly homes: List<Home> = [],  // by a table's number, whatever the sizing
-  pub readonly routes: List<Route> = [],
-  pub readonly route_at: List<u32> = [],    // for each of the guest's upper entries
-  pub readonly landing_at: List<u32> = [],  // a Landing's code, for each of the host's
+  pub readonly homes: List<Home>,  // by a table's number, whatever the sizing
+  pub readonly routes: List<Route>,
+  pub readonly route_at: List<u32>,    // for each of the guest's upper entries
+  pub readonly landing_at: List<u32>,  // a Landing's code, for each of the host's
+}
+  claim @guest.is_right() and @host.is_right() and all_suit(@guest.mappings, @host.mappings)
+  claim @host.has_landings(@landing_at)
+  claim @route_at.size == @guest.upper.size
+    and @routes.first() is some(first)
+    and first.landing is none
+  claim every address: u64 {
+    has_route(@guest, @routes, @route_at, splits_huge_pages(@guest_counts), address)
+  }
+
+spec fn route_number(guest: Tree, route_at: [u32], is_split: Bool, address: u64) -> Int {
+  at = guest.stop(address)
+  is_huge = guest.level_at(at) == 3 and guest.upper[at].is_page()
+  (route_at.get(at) else 0) + if is_split and is_huge { entry_number(address, 2) % 512 } else { 0 }
+}
+
+// The address's route has its Landing.
+spec fn has_route(
+  guest: Tree,
+  routes: [Route],
+  route_at: [u32],
+  is_split: Bool,
+  address: u64,
+) -> Bool {
+  routes.get(route_number(guest, route_at, is_split, address)) is some(route)
+    and route.landing is some(landing)
+    and guest.lands(address, landing)
+}
+
+pub spec fn Machine.route_for(self, address: u64) -> Int {
+  claim 0 <= result < @routes.size
+  claim if paging.is_canonical(address) {
+    @routes[result].landing is some(landing) and @guest.lands(address, landing)
+  } else {
+    @routes[result].landing is none
+  }
+
+  if not paging.is_canonical(address) { return no_route }
+  route_number(@guest, @route_at, @splits_huge_pages(), address)
 }
 
 // It's a failure if the guest's tables have no room as given. Other sizings are just left out.
 pub fn Machine.new(take guest: Tree, take host: Tree, start: u64?, max_tables: Int) -> Machine
     fails BuildError {
+  proved require guest.is_right() and host.is_right() and all_suit(guest.mappings, host.mappings)
+  claim if succeeds {
+    result.guest.mappings == guest.mappings and result.host.mappings == host.mappings
+  }
+
   if start is some(address) and not allows(host.walk(address).1.permissions(), :read) {
     fail :start_unreadable(address)
   }
@@ -48,10 +93,9 @@ pub fn Machine.new(take guest: Tree, take host: Tree, start: u64?, max_tables: I
   var left_out = List<Text>()
   guest_counts = counts_that_fit("guest", needed, max_tables, homes.size, edit left_out)
   host_counts = counts_that_fit("host", host.table_counts(), max_tables, max_tables, edit left_out)
-  var machine = Machine { guest, host, guest_counts, host_counts, left_out, homes }
-  machine.note_landings()
-  machine.note_routes()
-  machine
+  (routes, route_at) = find_routes(guest, guest_counts)
+  landing_at = host.landings()
+  Machine { guest, host, guest_counts, host_counts, left_out, homes, routes, route_at, landing_at }
 }
 
 fn counts_that_fit(
@@ -82,13 +126,14 @@ fn counts_that_fit(
 
 // The lowest pages that the host maps as readable, from `start` up. There may be too few.
 fn find_homes(host: Tree, start: u64, needed: Int) -> List<Home> {
+  proved require host.is_right()
+
   var homes = List<Home>(), frames = Set<u64>()
   host.each_region(region => {
     if not region.landing.is_mapped() { return }
-    end = region.first + (u64(1) << offset_bits(max(region.landing.given, 2)))
     page_bytes = u64(1) << offset_bits(region.landing.given)
     var address = max(region.first, start)
-    while address < end and homes.size < needed {
+    while address < region.end and homes.size < needed {
       entry = host.walk(address).1
       if not allows(entry.permissions(), :read) {
         address = address.round_down(page_bytes) + page_bytes
@@ -109,12 +154,6 @@ fn find_homes(host: Tree, start: u64, needed: Int) -> List<Home> {
   homes
 }
 
-fn Machine.note_landings(edit self) {
-  var codes = List.filled(@host.upper.size, u32(0))
-  @host.each_region(region => { codes[region.position] = region.landing.code() })
-  @landing_at = codes
-}
-
 // How many tables both layers have with these sizings, or none if they can't be tried.
 pub fn Machine.table_count(self, guest: Sizing, host: Sizing) -> Int? {
   (try @guest_counts[Int(guest)]) + (try @host_counts[Int(host)])
@@ -131,28 +170,87 @@ pub fn Machine.has_wide_pages(self) -> Bool {
 
 // Whether each 2M of a 1G page has a route of its own, as it has its own table with 4K pages. The
 // entry then notes the first of the 512.
-pub fn Machine.splits_huge_pages(self) -> Bool { @guest_counts[Int(Sizing.up_to_4k)] is not none }
+fn splits_huge_pages(counts: TableCounts) -> Bool { counts[Int(Sizing.up_to_4k)] is not none }
 
-fn Machine.note_routes(edit self) {
+pub fn Machine.splits_huge_pages(self) -> Bool { splits_huge_pages(@guest_counts) }
+
+// Returns the routes, and the number of one for each upper entry.
+fn find_routes(guest: Tree, counts: TableCounts) -> (List<Route>, List<u32>) {
+  proved require guest.is_right()
+  claim result.1.size == guest.upper.size
+    and result.0.first() is some(first)
+    and first.landing is none
+  claim every address: u64 {
+    has_route(guest, result.0, result.1, splits_huge_pages(counts), address)
+  }
+
   var routes: List<Route> = [Route { landing: none, tables: [[0; 4]; 4] }]
-  var route_at = List.filled(@guest.upper.size, u32(0)), numberings = [Numbering.new(); 4]
-  @guest.each_region(region => {
-    is_split = region.landing == Landing { given: 3, largest: 3 } and @splits_huge_pages()
-    for n in 0..(if is_split { entries_per_table } else { 1 }) {
-      var route = Route { landing: region.landing, tables: [[0; 4]; 4] }
-      for sizing in Sizing.all {
-        if @guest_counts[Int(sizing)] is none { continue }
-        edit numbering = numberings[Int(sizing)]
-        numbering.enter(region.first + (u64(n) << offset_bits(2)), region.landing.level(sizing))
-        route.tables[Int(sizing)] = numbering.path
+  var route_at = List.filled(guest.upper.size, u32(0)), numberings = [Numbering.new(); 4]
+  var next: u64 = 0
+  landings = guest.landings()
+  while next < regions_end {
+    invariant route_at.size == guest.upper.size and routes.size > 0 and routes[0].landing is none
+    invariant every address: u64 {
+      if low_bits(address) < next {
+        has_route(guest, routes, route_at, splits_huge_pages(counts), address)
       }
-
-      if routes.last() != route { routes.push(route) }
-      if n == 0 { route_at[region.position] = u32(routes.size - 1) }
     }
-  })
 
-  (@routes, @route_at) = (routes, route_at)
+    region = guest.region(landings, next)
+    is_split = region.landing == Landing { given: 3, largest: 3 } and splits_huge_pages(counts)
+    count = if is_split { entries_per_table } else { 1 }
+    spec (old_routes, old_route_at) = (routes, route_at)
+    route_at[region.position] = add_routes(region, count, counts, edit numberings, edit routes)
+    prove every address: u64 {
+      if low_bits(address) < region.end {
+        has_route(guest, routes, route_at, splits_huge_pages(counts), address)
+      }
+    } by {
+      if guest.stop(address) == region.position {
+        prove guest.lands(address, region.landing)
+        prove 0
+          <= route_number(guest, route_at, splits_huge_pages(counts), address)
+            - route_at[region.position]
+          < count
+      } else {
+        prove has_route(guest, old_routes, old_route_at, splits_huge_pages(counts), address)
+      }
+    }
+
+    next = region.end
+  }
+
+  (routes, route_at)
+}
+
+// Returns the number of the region's first route, which it may share with the region before.
+fn add_routes(
+  region: Region,
+  count: Int,
+  counts: TableCounts,
+  edit numberings: [Numbering; 4],
+  edit routes: List<Route>,
+) -> u32 {
+  require count > 0
+  claim (old routes).is_prefix_of(routes) and result + count == routes.size
+  claim every at in result..routes.size { routes[at].landing == region.landing }
+
+  for n in 0..count {
+    invariant (old routes).is_prefix_of(routes) and n <= routes.size
+    invariant every at in routes.size - n..routes.size { routes[at].landing == region.landing }
+
+    var route = Route { landing: region.landing, tables: [[0; 4]; 4] }
+    for sizing in Sizing.all {
+      if counts[Int(sizing)] is none { continue }
+      edit numbering = numberings[Int(sizing)]
+      numbering.enter(region.first + (u64(n) << offset_bits(2)), region.landing.level(sizing))
+      route.tables[Int(sizing)] = numbering.path
+    }
+
+    if n > 0 or routes.last() != route { routes.push(route) }
+  }
+
+  u32(routes.size - count)
 }
 
 // The home of the table that a route reads at this level, if it reads one.
@@ -163,6 +261,10 @@ pub fn Machine.home(self, route: Route, sizing: Sizing, level: Level) -> Home? {
 
 // The error is that of the first thing that's wrong, in the order that --each would find them.
 pub fn Machine.of(file: MappingFile, max_tables: Int) -> Machine fails BuildError {
+  claim if succeeds {
+    result.guest.mappings == file.guest.mappings and result.host.mappings == file.host.mappings
+  }
+
   guest_count = tables.count(file.guest)
   host_count = tables.count(file.host)
   if max(guest_count, host_count) > max_tables {

@@ -3,12 +3,12 @@
 // An entry refers to a table by where it lies in the tree's own memory. The level-1 tables have a
 // list to themselves, so that a caller can keep a note for each upper entry. One that a single
 // mapping fills is only kept as a run, in the entry above it.
-part proofs/tree
+part proofs/tree, proofs/landings
 
 import ./entry { Entry }
 import ./mappings { Layer, Mapping }
 import ./paging {
-  Level, PageSize, entries_per_table, entry_index, offset_bits, table_bytes, top_level,
+  Level, PageSize, entries_per_table, entry_index, offset_bits, prefix, table_bytes, top_level,
 }
 import ./targets {
   Target, bytes_in, entry_number, is_whole, low_bits, offset, target_in, target_of,
@@ -263,7 +263,11 @@ pub data Landing { given: Level, largest: Int } where 0 <= largest <= 3
 pub fn Landing.is_mapped(self) -> Bool { @largest > 0 and @given < top_level }
 
 // In four bits, of which the low two are 0 for a hole.
-pub fn Landing.code(self) -> u32 { u32(4 * (@given - 1) + @largest) }
+pub fn Landing.code(self) -> u32 {
+  claim result < 16 and Landing.of_code(result) == self
+
+  u32(4 * (@given - 1) + @largest)
+}
 
 pub inline fn Landing.is_hole(code: u32) -> Bool { code % 4 == 0 }
 
@@ -278,53 +282,121 @@ pub fn Landing.level(self, sizing: Sizing) -> Level {
   if sizing.largest is some(size) and @largest > 0 { min(@largest, size.level) } else { @given }
 }
 
-// The addresses whose walks have the same last upper entry, of which `first` has the low 48 bits.
-// If that leads to a level-1 table, the landing is that of the pages in it.
-pub data Region { position: Int, first: u64, landing: Landing }
-
-// Visits the regions in order.
-pub fn Tree.each_region(self, visit: fn(Region)) {
-  for top in 0..entries_per_table {
-    first = u64(top) << offset_bits(4)
-    if not @upper[top].is_table() {
-      visit(Region { position: top, first, landing: Landing { given: 4, largest: 0 } })
-      continue
-    }
-
-    for n in 0..entries_per_table {
-      gigabyte = first + (u64(n) << offset_bits(3))
-      @visit_gigabyte(position_below(@upper[top], gigabyte, 3), gigabyte, visit)
+// The mappings allow one aligned page of this level around an address: it would lead each address
+// in it to the target that it has now, with the same permissions.
+pub spec fn could_be_page(mappings: [Mapping], address: u64, level: Int) -> Bool {
+  opaque
+  own = target_of(mappings, address) else return false
+  offset(own.address, level) == offset(address, level) and every other: u64 {
+    if entry_number(other, level) == entry_number(address, level) {
+      target_of(mappings, other) is some(target)
+        and target.permissions == own.permissions
+        and target.address - offset(other, level) == own.address - offset(address, level)
     }
   }
 }
 
-fn Tree.visit_gigabyte(self, position: Int, first: u64, visit: fn(Region)) {
-  entry = @upper[position]
-  if not entry.is_table() {
-    largest = if entry.is_page() { 3 } else { 0 }
-    return visit(Region { position, first, landing: Landing { given: 3, largest } })
+// The Landing is right for the address.
+pub spec fn Tree.lands(self, address: u64, landing: Landing) -> Bool {
+  at = @stop(address)
+  entry = @upper[at]
+  landing.given == (if entry.is_table() or entry.is_run() { 1 } else { @level_at(at) })
+    and (landing.largest == 0) == (entry.word == 0)
+    and if @target(address) is some(target) {
+      target.level == landing.given <= landing.largest
+        and could_be_page(@mappings, address, landing.largest)
+    } else {
+      landing.largest <= 1
+    }
+}
+
+// Whichever page size is tried, every address keeps its target and its permissions.
+pub proof fn sizing_keeps_targets(tree: Tree, address: u64, landing: Landing, sizing: Sizing) {
+  require tree.is_right() and tree.lands(address, landing)
+  claim if target_of(tree.mappings, address) is not none {
+    could_be_page(tree.mappings, address, landing.level(sizing))
   }
 
-  start = position_below(entry, 0, 2)
-  entries = @upper[start..start + entries_per_table]
-  pages = entries.map(each_entry => @as_large_page(each_entry))
-  whole_level = if as_one_page(pages, 2).is_page() { 3 } else { 2 }
-  for n, page in pages {
-    is_table = entries[n].is_table() or entries[n].is_run()
-    largest = if page.is_page() { whole_level } else { Int(is_table) }
-    visit(Region {
-      position: start + n,
-      first: first + (u64(n) << offset_bits(2)),
-      landing: Landing { given: if is_table { 1 } else { 2 }, largest },
-    })
+  target_is_held(tree, address)
+  if target_of(tree.mappings, address) is not none {
+    page_can_be_split(tree.mappings, address, landing.largest, landing.level(sizing))
   }
+}
+
+pub spec fn Tree.has_landings(self, codes: [u32]) -> Bool {
+  opaque
+  codes.size == @upper.size and every at, code in codes { @is_code_of(at, code) }
+}
+
+// Returns a Landing's code for each upper entry.
+pub fn Tree.landings(self) -> List<u32> {
+  proved require @is_right()
+  claim @has_landings(result)
+
+  var codes = List<u32>()
+  codes.reserve(@upper.size)
+  for table, level in @levels {
+    invariant codes.size == 512 * table and every at, code in codes { @is_code_of(at, code) }
+
+    start = table * entries_per_table
+    codes.append(if level == 2 { @level2_codes(start) } else { @upper_codes(start, level) })
+  }
+
+  codes
+}
+
+fn Tree.upper_codes(self, start: Int, level: Level) -> List<u32> {
+  proved require @is_right() and @is_table_at(start, level) and level > 2
+  claim result.size == 512 and every n, code in result { @is_code_of(start + n, code) }
+
+  var codes = List<u32>()
+  for at in start..start + entries_per_table {
+    invariant codes.size == at - start and every n, code in codes { @is_code_of(start + n, code) }
+
+    landing = Landing { given: level, largest: if @upper[at].is_page() { 3 } else { 0 } }
+    proof upper_entry_lands(self, at, landing)
+    codes.push(landing.code())
+  }
+
+  codes
+}
+
+fn Tree.level2_codes(self, start: Int) -> List<u32> {
+  proved require @is_right() and @is_table_at(start, 2)
+  claim result.size == 512 and every n, code in result { @is_code_of(start + n, code) }
+
+  var pages = List<Entry>(), codes = List<u32>()
+  for at in start..start + entries_per_table {
+    invariant pages.size == at - start and every n, page in pages { @acts_as(start + n, page) }
+
+    pages.push(@as_large_page(at))
+  }
+
+  whole = as_one_page(pages, 2)
+  for n, page in pages {
+    invariant codes.size == n and every m, code in codes { @is_code_of(start + m, code) }
+
+    is_table = @upper[start + n].is_table() or @upper[start + n].is_run()
+    largest = if whole.is_page() { 3 } else if page.is_page() { 2 } else { Int(is_table) }
+    landing = Landing { given: if is_table { 1 } else { 2 }, largest }
+    proof level2_entry_lands(self, start, n, pages, whole, landing)
+    codes.push(landing.code())
+  }
+
+  codes
 }
 
 // Returns the 2M page that a level-2 entry is or could be, or else an absent entry.
-fn Tree.as_large_page(self, entry: Entry) -> Entry {
+fn Tree.as_large_page(self, at: Int) -> Entry {
+  proved require 0 <= at < @upper.size and @level_at(at) == 2
+  claim @acts_as(at, result)
+
+  entry = @upper[at]
   if entry.is_table() {
     start = position_below(entry, 0, 1)
-    return as_one_page(@leaves[start..start + entries_per_table], 1)
+    page = as_one_page(@leaves[start..start + entries_per_table], 1)
+    proof leaves_act_as_page(self, at, page)
+    return page
   }
 
   is_aligned = entry_index(entry.address(), 1) == 0
@@ -337,15 +409,69 @@ fn Tree.as_large_page(self, entry: Entry) -> Entry {
 
 // Returns the one page that could replace a table of this level, or else an absent entry.
 fn as_one_page(entries: [Entry], level: Level) -> Entry {
+  proved require level <= 2 and entries.size == 512
+  claim if result.is_page() { are_parts_of(entries, level, result) }
+
   first = entries[0]
   if not first.is_page() or entry_index(first.address(), level) != 0 { return Entry.absent() }
 
   for n, entry in entries {
+    invariant every m in 0..n { is_part_of(entries[m], m, level, first) }
+
     address = first.address() + (u64(n) << offset_bits(level))
+    prove address == first.address() + bytes_in(n, level) by { cases level }
     if entry != Entry.to_page(address, first.permissions()) { return Entry.absent() }
   }
 
   first
+}
+
+// The addresses whose walks have the same last upper entry, of which `first` has the low 48 bits.
+// If that leads to a level-1 table, the landing is that of the pages in it.
+pub data Region { position: Int, first: u64, end: u64, landing: Landing }
+
+// The last region ends here.
+pub const regions_end: u64 = 1 << 48
+
+// Returns the region that an address is in.
+pub fn Tree.region(self, landings: [u32], address: u64) -> Region {
+  proved require @has_landings(landings) and address < regions_end
+  claim result.position == @stop(address) and result.first <= address < result.end <= regions_end
+  claim every other: u64 {
+    if result.first <= low_bits(other) < result.end { @stop(other) == result.position }
+  }
+
+  claim every other: u64 {
+    if @stop(other) == result.position { @lands(other, result.landing) }
+  }
+
+  position = @walk(address).0
+  proof has_code(self, landings, position)
+  level = @levels[position / entries_per_table]
+  first = prefix(address, level) << offset_bits(level)
+  end = first + (u64(1) << offset_bits(level))
+  prove first == bytes_in(entry_number(address, level), level) by { cases level }
+  prove end == first + bytes_in(1, level) by { cases level }
+  prove every other: u64 {
+    if first <= low_bits(other) < end { @stop(other) == position }
+  } by {
+    same_stop(self, address, other)
+  }
+
+  Region { position, first, end, landing: Landing.of_code(landings[position]) }
+}
+
+// Visits the regions in order.
+pub fn Tree.each_region(self, visit: fn(Region)) {
+  proved require @is_right()
+
+  landings = @landings()
+  var next: u64 = 0
+  while next < regions_end {
+    region = @region(landings, next)
+    visit(region)
+    next = region.end
+  }
 }
 
 // Numbers the tables that a layer would have with one sizing, without building them. They come in
@@ -361,15 +487,17 @@ pub fn Numbering.new() -> Numbering { Numbering {} }
 // Moves on to an address whose walk ends at this level.
 pub fn Numbering.enter(edit self, address: u64, last_level: Level) {
   for level in reverse last_level..top_level {
-    prefix = paging.prefix(address, level + 1)
-    if @prefixes[level - 1] == prefix { continue }
-    (@prefixes[level - 1], @path[level - 1]) = (prefix, @count)
+    above = prefix(address, level + 1)
+    if @prefixes[level - 1] == above { continue }
+    (@prefixes[level - 1], @path[level - 1]) = (above, @count)
     @count += 1
   }
 }
 
 // How many tables each sizing needs, by its position.
 pub fn Tree.table_counts(self) -> [Int; 4] {
+  proved require @is_right()
+
   var numberings = [Numbering {}; 4]
   @each_region(region => {
     for sizing in Sizing.all {
