@@ -35,7 +35,7 @@ pub type Machine {
   pub readonly landing_at: List<u32>,  // a Landing's code, for each of the host's
 }
   claim @guest.is_right() and @host.is_right() and all_suit(@guest.mappings, @host.mappings)
-  claim @host.has_landings(@landing_at)
+  claim @host.has_landings(@landing_at) and @routes.size <= u32.max_value()
   claim @route_at.size == @guest.upper.size
     and @routes.first() is some(first)
     and first.landing is none
@@ -43,7 +43,7 @@ pub type Machine {
     has_route(@guest, @routes, @route_at, splits_huge_pages(@guest_counts), address)
   }
 
-spec fn route_number(guest: Tree, route_at: [u32], is_split: Bool, address: u64) -> Int {
+pub spec fn route_number(guest: Tree, route_at: [u32], is_split: Bool, address: u64) -> Int {
   at = guest.stop(address)
   is_huge = guest.level_at(at) == 3 and guest.upper[at].is_page()
   (route_at.get(at) else 0) + if is_split and is_huge { entry_number(address, 2) % 512 } else { 0 }
@@ -177,6 +177,7 @@ pub fn Machine.splits_huge_pages(self) -> Bool { splits_huge_pages(@guest_counts
 // Returns the routes, and the number of one for each upper entry.
 fn find_routes(guest: Tree, counts: TableCounts) -> (List<Route>, List<u32>) {
   proved require guest.is_right()
+  claim result.0.size <= u32.max_value()
   claim result.1.size == guest.upper.size
     and result.0.first() is some(first)
     and first.landing is none
@@ -189,7 +190,9 @@ fn find_routes(guest: Tree, counts: TableCounts) -> (List<Route>, List<u32>) {
   var next: u64 = 0
   landings = guest.landings()
   while next < regions_end {
-    invariant route_at.size == guest.upper.size and routes.size > 0 and routes[0].landing is none
+    invariant route_at.size == guest.upper.size
+      and 0 < routes.size <= u32.max_value()
+      and routes[0].landing is none
     invariant every address: u64 {
       if low_bits(address) < next {
         has_route(guest, routes, route_at, splits_huge_pages(counts), address)
@@ -232,7 +235,7 @@ fn add_routes(
   edit routes: List<Route>,
 ) -> u32 {
   require count > 0
-  claim (old routes).is_prefix_of(routes) and result + count == routes.size
+  claim (old routes).is_prefix_of(routes) and result + count == routes.size <= u32.max_value()
   claim every at in result..routes.size { routes[at].landing == region.landing }
 
   for n in 0..count {
@@ -250,7 +253,7 @@ fn add_routes(
     if n > 0 or routes.last() != route { routes.push(route) }
   }
 
-  u32(routes.size - count)
+  u32(routes.size) - u32(count)
 }
 
 // The home of the table that a route reads at this level, if it reads one.
