@@ -1,7 +1,9 @@
 // What a trace was found to cost, which is all that the report needs.
-import ./paging { Level, PageSize }
+import ./mappings { Mapping }
+import ./paging { Access, Level, PageSize }
 import ./reads { Purpose, Reads }
 import ./shortcuts { Shortcuts }
+import ./targets { guest_target, outcome_of, target_of }
 
 pub data Findings {
   accesses_by_group: [Int; group_count],
@@ -24,6 +26,19 @@ pub data LayoutCost { tables: Int, without: Int, using: Int }
 pub type Group = pages(guest: PageSize, host: PageSize) | guest_faults | host_faults
 
 pub const group_count = 11
+
+// The group that the mappings put an access in. A success goes by the size of each layer's page.
+pub spec fn is_group_of(group: Group, guest: [Mapping], host: [Mapping], access: Access) -> Bool {
+  match outcome_of(guest, host, access) {
+    :guest_fault(_) => group is :guest_faults
+    :host_fault(_, _) => group is :host_faults
+    :reached(_) => group is :pages(guest_page, host_page)
+      and guest_target(guest, access.address) is some(in_guest)
+      and in_guest.level == guest_page.level
+      and target_of(host, in_guest.address) is some(in_host)
+      and in_host.level == host_page.level
+  }
+}
 
 pub fn Group.position(self) -> Int {
   match self {

@@ -160,7 +160,7 @@ pub fn Machine.table_count(self, guest: Sizing, host: Sizing) -> Int? {
 }
 
 pub fn Machine.can_try(self, guest: Sizing, host: Sizing) -> Bool {
-  @table_count(guest, host) is not none
+  @guest_counts[Int(guest)] is not none and @host_counts[Int(host)] is not none
 }
 
 // Whether the host maps a page whose number may not fit in a 32-bit tag.
@@ -256,8 +256,16 @@ fn add_routes(
   u32(routes.size) - u32(count)
 }
 
+// The same as `home`, for claims, which need a value for any route.
+pub spec fn Machine.home_for(self, route: Route, sizing: Sizing, level: Level) -> Home? {
+  if @guest_counts[Int(sizing)] is none or level < (try route.landing).level(sizing) { return none }
+  @homes.get(route.tables[Int(sizing)][level - 1])
+}
+
 // The home of the table that a route reads at this level, if it reads one.
 pub fn Machine.home(self, route: Route, sizing: Sizing, level: Level) -> Home? {
+  claim result == @home_for(route, sizing, level)
+
   if @guest_counts[Int(sizing)] is none or level < (try route.landing).level(sizing) { return none }
   @homes[route.tables[Int(sizing)][level - 1]]
 }

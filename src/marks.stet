@@ -24,6 +24,33 @@ pub inline fn down_to(part: Part, level: Level) -> Marks {
   (u32(16) << (4 * part)) - read(part, level)
 }
 
+// One walk's four bits.
+pub spec fn of_part(found: Marks, part: Part) -> u32 { (found >> (4 * part)) & 15 }
+
+// Those of a walk that starts at the root and ends at this level, if it's made at all.
+pub spec fn ending_at(level: Level?) -> u32 {
+  last = level else return 0
+  match last {
+    1 => 0b1111
+    2 => 0b1110
+    3 => 0b1100
+    else => 0b1000
+  }
+}
+
+pub fn with_walk(found: Marks, part: Part, level: Level) -> Marks {
+  claim if found < 1 << 24 { result < 1 << 24 } by bits
+  claim if of_part(found, part) == 0 { of_part(result, part) == ending_at(level) } by {
+    cases part, level
+  }
+
+  claim every other in 0..=guest_part {
+    other == part or of_part(result, other) == of_part(found, other)
+  } by bits
+
+  found | down_to(part, level)
+}
+
 // All of the host's reads for the guest's tables of this level and above.
 pub inline fn parts_from(level: Level) -> Marks { read(guest_part, 1) - read(level, 1) }
 

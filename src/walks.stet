@@ -8,6 +8,8 @@ import cpu/simd512
 import ./batch { Batch, width }
 import ./classes { Classes }
 import ./entry { Entry }
+import ./findings { is_group_of }
+import ./lanes { Lane }
 import ./machine { Machine, no_route }
 import ./paging { Access, Kind, Level, allows, entries_per_table, offset_bits, table_bytes }
 import ./targets { Target, entry_number, guest_target, offset, target_of }
@@ -50,6 +52,32 @@ pub spec fn Walks.are_of(self, machine: Machine, all_classes: Classes, batch: Ba
     @routes[n] == machine.route_for(addresses[n])
       and @classes[n] == class_for(machine, all_classes.first_of_route, addresses[n], kinds[n])
       and @pages[n] == data_address(machine, addresses[n], kinds[n]) / 4096
+  }
+}
+
+// An access's class has the group that the mappings put it in. So the report counts it as a
+// success, or as either layer's fault, just when `mappings.translate` gives that.
+pub proof fn class_has_the_right_group(
+  machine: Machine,
+  all_lanes: [Lane],
+  all_classes: Classes,
+  access: Access,
+) {
+  spec class = class_for(machine, all_classes.first_of_route, access.address, access.kind.bit)
+
+  require all_classes.are_for(machine, all_lanes)
+
+  claim all_classes.groups.get(Int(class)) is some(group)
+    and is_group_of(group, machine.guest.mappings, machine.host.mappings, access)
+
+  ending = ending_for(machine, access.address, access.kind.bit)
+  ending_is_in_range(machine, access.address, access.kind.bit)
+  classes.has_class(all_classes, machine, all_lanes, machine.route_for(access.address), ending)
+  guest_walk_is_right(machine, access)
+  target_is_held(machine.guest, access.address)
+  if guest_target(machine.guest.mappings, access.address) is some(in_guest)
+      and allows(in_guest.permissions, access.kind) {
+    host_walk_is_right(machine, access, in_guest.address)
   }
 }
 

@@ -146,7 +146,7 @@ proof fn permissions_allow(word: u64, kind: Kind) {
 }
 
 // The guest's walk lets an access through just when its mappings do, and to the same page.
-pub proof fn guest_walk_is_right(machine: Machine, access: Access) {
+proof fn guest_walk_is_right(machine: Machine, access: Access) {
   spec page = data_address(machine, access.address, access.kind.bit)
   spec allowed = guest_word(machine.guest, access.address) & u64(access.kind.bit)
   claim if guest_target(machine.guest.mappings, access.address) is some(target)
@@ -160,7 +160,7 @@ pub proof fn guest_walk_is_right(machine: Machine, access: Access) {
   permissions_allow(guest_word(machine.guest, access.address), access.kind)
 }
 
-pub proof fn ending_is_in_range(machine: Machine, address: u64, kind_bit: u8) {
+proof fn ending_is_in_range(machine: Machine, address: u64, kind_bit: u8) {
   claim ending_for(machine, address, kind_bit) < classes.ending_count
 
   at = machine.host.stop(data_address(machine, address, kind_bit))
@@ -168,7 +168,7 @@ pub proof fn ending_is_in_range(machine: Machine, address: u64, kind_bit: u8) {
 }
 
 // The ending of an access that the guest lets through says what the host's mappings make of it.
-pub proof fn host_walk_is_right(machine: Machine, access: Access, physical: u64) {
+proof fn host_walk_is_right(machine: Machine, access: Access, physical: u64) {
   spec ending = ending_for(machine, access.address, access.kind.bit)
   spec in_host = target_of(machine.host.mappings, physical)
 
