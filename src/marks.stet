@@ -57,6 +57,39 @@ pub inline fn parts_from(level: Level) -> Marks { read(guest_part, 1) - read(lev
 // The host's read of this level, in each of its five walks.
 pub inline fn host_reads(level: Level) -> Marks { 0x1_1111 * read(data_part, level) }
 
+pub spec fn has_mark(found: Marks, bit: Int) -> Bool { 0 <= bit < 32 and (found >> bit) & 1 != 0 }
+
+// How many marks there are below this bit.
+pub spec fn count_below(found: Marks, bit: Int) -> Int {
+  claim 0 <= result <= max(bit, 0)
+
+  if bit <= 0 { 0 } else { count_below(found, bit - 1) + Int(has_mark(found, bit - 1)) }
+}
+
+pub spec fn read_count(found: Marks) -> Int {
+  opaque
+
+  claim 0 <= result <= 32
+
+  count_below(found, 32)
+}
+
+// Adds the reads to a 32-bit count. Callers prove that it can't wrap, so vector code needs no test.
+pub inline fn add_reads(count: u32, found: Marks) -> u32 {
+  proved require count + 32 <= u32.max_value()
+  claim result == count + read_count(found)
+
+  proof counts_ones(found)
+  count +% u32(found.count_ones())
+}
+
+pub proof fn counts_ones(found: Marks) {
+  claim found.count_ones() == read_count(found) by {
+    unfold read_count(found)
+    unfold count_below(found, 32) 33
+  }
+}
+
 pub table purpose(part: Part) -> Purpose {
   0     => :find_data
   1..=4 => :find_table

@@ -111,7 +111,7 @@ pub fn Study.findings(self, stages: [Stage]) -> Findings {
         one_read = marks.read(part, level)
         if start.marks[helped_lane] & one_read == 0 { continue }
         plain.add(group, marks.purpose(part), level, accesses)
-        helped.add(group, marks.purpose(part), level, tally.helped(class, one_read))
+        helped.add(group, marks.purpose(part), level, tally.count(class, one_read.trailing_zeros()))
       }
     }
   }
