@@ -66,6 +66,7 @@ pub fn Results.of(self, setup: Setup) -> read Experiment {
 
 pub fn Results.findings(self, shortcuts: Shortcuts) -> Findings {
   Findings {
+    shortcuts,
     accesses_by_group: @of(Setup { shortcuts }).accesses_by_group,
     plain: breakdown_of(@of(Setup { shortcuts: Shortcuts {} })),
     helped: breakdown_of(@of(Setup { shortcuts })),

@@ -6,6 +6,7 @@ import ./shortcuts { Shortcuts }
 import ./targets { guest_target, outcome_of, target_of }
 
 pub data Findings {
+  shortcuts: Shortcuts,
   accesses_by_group: [Int; group_count],
   plain: Breakdown,   // the pages as given, with no shortcuts
   helped: Breakdown,  // the pages as given, with all of them
@@ -16,6 +17,18 @@ pub data Findings {
 }
 
 pub fn Findings.access_count(self) -> Int { @accesses_by_group.sum() }
+
+// The ranking of shortcuts repeats the totals of the tables by level and by page size. And in those
+// tables, no count is higher with shortcuts than without.
+pub spec fn Findings.is_consistent(self) -> Bool {
+  @helped.is_within(@plain) and every (mix, reads) in @mixes {
+    if mix == Shortcuts {} {
+      reads == @plain.reads.total
+    } else {
+      mix != @shortcuts or reads == @helped.reads.total
+    }
+  }
+}
 
 pub data Sizes { guest: PageSize, host: PageSize }
 
@@ -56,6 +69,12 @@ pub fn all_groups() -> List<Group> {
 // The same reads, sorted in two ways.
 pub type Breakdown { pub readonly reads: Reads, pub readonly by_group: [Int; group_count] }
   claim @by_group.sum() == @reads.total
+
+pub spec fn Breakdown.is_within(self, other: Breakdown) -> Bool {
+  @reads.total <= other.reads.total
+    and (every at, count in @reads.by_level { 0 <= count <= other.reads.by_level[at] })
+    and every at, count in @by_group { 0 <= count <= other.by_group[at] }
+}
 
 pub fn Breakdown.new(reads: Reads, by_group: [Int; group_count]) -> Breakdown {
   proved require by_group.sum() == reads.total

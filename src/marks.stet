@@ -11,6 +11,8 @@ import ./reads { Purpose }
 
 pub type Marks = u32
 
+pub const mark_count = 24
+
 // One of the six walks above. That for the guest's table of some level has the level's number.
 pub type Part = Int where 0 <= it <= 5
 
@@ -62,6 +64,7 @@ pub spec fn has_mark(found: Marks, bit: Int) -> Bool { 0 <= bit < 32 and (found 
 // How many marks there are below this bit.
 pub spec fn count_below(found: Marks, bit: Int) -> Int {
   claim 0 <= result <= max(bit, 0)
+  claim if found == 0 { result == 0 }
 
   if bit <= 0 { 0 } else { count_below(found, bit - 1) + Int(has_mark(found, bit - 1)) }
 }
@@ -70,6 +73,7 @@ pub spec fn read_count(found: Marks) -> Int {
   opaque
 
   claim 0 <= result <= 32
+  claim if found == 0 { result == 0 }
 
   count_below(found, 32)
 }
@@ -94,6 +98,13 @@ pub table purpose(part: Part) -> Purpose {
   0     => :find_data
   1..=4 => :find_table
   else  => :guest_entry
+}
+
+// Which read a bit stands for.
+pub fn read_at(bit: Int) -> (Purpose, Level) {
+  require 0 <= bit < mark_count
+
+  (purpose(bit / 4), bit % 4 + 1)
 }
 
 expect down_to(guest_part, 1) == 0xf0_0000 and down_to(1, 3) == 0xc0 and read(data_part, 2) == 2

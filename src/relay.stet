@@ -108,6 +108,8 @@ fn Agenda.count_lines(edit self, count: Int) -> Int {
 }
 
 pub fn run(study: Study, take input: Pieces, core_count: Int) -> Findings {
+  claim if succeeds { result.is_consistent() }
+
   batons = study.new_stages().map(stage => Baton { stage })
   stage_count = batons.size
   used = min(core_count, most_cores)

@@ -20,6 +20,8 @@ fn outcome_text(outcome: Outcome) -> Text {
 }
 
 pub fn summary(found: Findings) -> Text {
+  proved require found.is_consistent()
+
   if found.access_count() == 0 { return "The trace has no accesses.\n" }
 
   [

@@ -1,5 +1,5 @@
 import ./shortcuts { Shortcuts }
-import ./benches
+import ./benches { Slots, shortcuts_of }
 import ./worlds { World }
 
 // The rows of one of the report's tables, each as the numbers that it ends with. A number that has
@@ -28,4 +28,23 @@ test "the columns add up to their totals as they're printed" (seed: u32, size: u
   expect [0, 1, 2, 3].all(column => adds_up(levels, column))
   expect [0, 1, 3].all(column => adds_up(sizes, column))
   expect sizes.last() == [world.accesses.size] + levels[12]
+}
+
+test "the rankings repeat the totals, and no row has more reads with shortcuts" (
+  seed: u32,
+  slots: [Slots; 4],
+) {
+  shortcuts = shortcuts_of(slots)
+  text = summary(benches.findings_of(World.new(seed, 60), shortcuts, 200, 25))
+  levels = numbers_in(text, "Reads by level", 4)
+  [without, _, using, _] = levels[12] else panic("a row has four numbers")
+  expect ranked_reads(text, Shortcuts {}) == without and ranked_reads(text, shortcuts) == using
+  expect shortcuts.mixes().all(mix => ranked_reads(text, mix) <= without)
+  for row in levels + numbers_in(text, "Reads by page size", 4) { expect row[2] <= row[0] }
+}
+
+fn ranked_reads(text: Str, mix: Shortcuts) -> Int {
+  row = text.lines().first_where(line => line.starts_with("  {mix.label()}  "))
+    else panic("every mix is ranked")
+  row.words().list().last_items(3)[0].replace(",", "").to_int() else panic("it's a number")
 }

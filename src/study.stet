@@ -2,14 +2,13 @@
 //
 // Each access is walked once. Its marks then pass through a row of stages, which hold the stores.
 import ./batch { Batch, block_size }
+import ./breakdowns { Breakdowns }
 import ./classes { Classes }
-import ./findings { Breakdown, Findings, LayoutCost, Sizes, group_count }
+import ./findings { Findings, LayoutCost, Sizes }
 import ./given_stores { GivenWalkCache, NestedTlb }
 import ./guest_stores { GuestStores, Marked }
-import ./lanes { Lane, first_resized, helped_lane, lane_count }
+import ./lanes { Lane, first_resized }
 import ./machine { Machine }
-import ./marks
-import ./paging { top_level }
 import ./requests { Requests, Stops }
 import ./resized_stores { ResizedStores }
 import ./shortcuts { Shortcuts }
@@ -94,42 +93,40 @@ pub fn Study.run(self, edit stage: Stage, edit work: Work) {
 }
 
 pub fn Study.findings(self, stages: [Stage]) -> Findings {
+  claim result.is_consistent() and result.shortcuts == @shortcuts
+
   [:guest(guest), :resized(resized), _, _, :tally(tally)] =
     stages else panic("the stages are this study's")
 
-  var accesses_by_group = [0; group_count], unhelped = [0; lane_count]
-  var plain = Breakdown.empty(), helped = Breakdown.empty()
-  for class, start in @classes.starts {
-    accesses = tally.accesses(class)
-    if accesses == 0 { continue }
-    group = @classes.groups[class]
-    accesses_by_group[group.position()] += accesses
-    for k in 0..lane_count { unhelped[k] += accesses * start.marks[k].count_ones() }
-
-    for part in 0..=marks.guest_part {
-      for level in 1..=top_level {
-        one_read = marks.read(part, level)
-        if start.marks[helped_lane] & one_read == 0 { continue }
-        plain.add(group, marks.purpose(part), level, accesses)
-        helped.add(group, marks.purpose(part), level, tally.count(class, one_read.trailing_zeros()))
-      }
+  Breakdowns { plain, helped } = Breakdowns(@classes, tally)
+  var mixes = List<(Shortcuts, Int)>()
+  for mix in @shortcuts.mixes() {
+    // Two of the mixes have tables of their own, whose totals they share.
+    reads = if mix == Shortcuts {} {
+      plain.reads.total
+    } else if mix == @shortcuts {
+      helped.reads.total
+    } else {
+      @reads_with(mix, guest, tally)
     }
+
+    mixes.push((mix, reads))
   }
 
   var layouts = List<(Sizes, LayoutCost)>()
   for at, sizes in lanes.all_sizes() {
     k = first_resized + at
     tables = @machine.table_count(@lanes[k].guest, @lanes[k].host) else continue
-    layouts.push(
-      (sizes, LayoutCost { tables, without: unhelped[k], using: guest.reads[k] + resized.reads[k] })
-    )
+    without = breakdowns.unhelped_reads(@classes.starts, tally, k)
+    layouts.push((sizes, LayoutCost { tables, without, using: guest.reads[k] + resized.reads[k] }))
   }
 
   Findings {
-    accesses_by_group,
+    shortcuts: @shortcuts,
+    accesses_by_group: breakdowns.accesses_by_group(@classes, tally),
     plain,
     helped,
-    mixes: @shortcuts.mixes().map(mix => (mix, @reads_with(mix, guest, tally))),
+    mixes,
     given_tables: @machine.guest.table_count + @machine.host.table_count,
     resized: layouts,
     left_out: @machine.left_out,

@@ -25,7 +25,7 @@ pub type Tally {
   claim every access in @seen { access.class < @totals.size }
   claim every k in 0..half_width { @reads[k] == reads_left(@seen, k) }
 
-pub spec fn Tally.class_count(self) -> Int { @totals.size }
+pub fn Tally.class_count(self) -> Int { @totals.size }
 
 pub spec fn reads_left(seen: [Seen], lane: Int) -> Int {
   seen.sum(access => read_count(access.row.get(lane) else 0))
