@@ -1,5 +1,5 @@
 // Turns the tally's counts for each class into the report's counts by group and by level.
-import ./classes { Classes, Start }
+import ./classes { Classes, Start, full_walk }
 import ./findings { Breakdown, Group, group_count }
 import ./lanes { helped_lane, lane_count }
 import ./marks { Marks, count_below, has_mark, mark_count, read_count }
@@ -44,11 +44,6 @@ proof fn one_more_class(seen: [Seen], groups: [Group], class: Int) {
       == count_in_group(seen, groups[..class], at)
         + if groups[class].position() == at { of_class } else { 0 }
   }
-}
-
-// The marks of an access's walk in one lane, before any store is tried.
-pub spec fn full_walk(starts: [Start], class: u32, lane: Int) -> Marks {
-  starts.get(Int(class))?.marks.get(lane) else 0
 }
 
 pub spec fn full_reads(seen: [Seen], starts: [Start], lane: Int) -> Int {

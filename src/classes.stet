@@ -22,6 +22,11 @@ pub fn host_landing(ending: u32) -> Landing? {
 // The padding keeps each row of marks in one cache line.
 pub data Start { marks: Row = [0; lane_count], tlb_lanes: [LaneSet; 32] = [0; 32] }
 
+// The marks of an access's walk in one lane, before any store is tried.
+pub spec fn full_walk(starts: [Start], class: u32, lane: Int) -> Marks {
+  starts.get(Int(class))?.marks.get(lane) else 0
+}
+
 pub type Classes {
   pub readonly first_of_route: List<u32> = [],  // Add an ending to this, to get a class.
   pub readonly starts: List<Start> = [],

@@ -139,11 +139,7 @@ inline fn NestedTlb.look(
   edit skipped: Half,
 ) {
   wanted = marks.read(part, top_level)
-  var had = @bank.exchange(slot, tag, k => row[k] & wanted != 0)
-  if high_tag is some(high) {
-    @bank.exchange_high(slot, high, k => row[k] & wanted != 0, edit had)
-  }
-
+  had = @bank.exchange_wide(slot, tag, high_tag, k => row[k] & wanted != 0)
   for k in 0..half_width {
     skipped[k] |= if had[k] == tag { if_hit } else { 0 }
   }

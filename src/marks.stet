@@ -78,6 +78,19 @@ pub spec fn read_count(found: Marks) -> Int {
   count_below(found, 32)
 }
 
+// It has no read that `full` doesn't have.
+pub spec fn is_within(found: Marks, full: Marks) -> Bool { found & ~full == 0 }
+
+pub proof fn fewer_reads(found: Marks, full: Marks) {
+  require is_within(found, full)
+  claim read_count(found) <= read_count(full)
+
+  unfold read_count(found)
+  unfold read_count(full)
+  prove every bit in 0..32 { not has_mark(found, bit) or has_mark(full, bit) } by bits
+  prove every bit in 0..=32 { count_below(found, bit) <= count_below(full, bit) }
+}
+
 // Adds the reads to a 32-bit count. Callers prove that it can't wrap, so vector code needs no test.
 pub inline fn add_reads(count: u32, found: Marks) -> u32 {
   proved require count + 32 <= u32.max_value()

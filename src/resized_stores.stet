@@ -179,11 +179,8 @@ inline fn look_for_page(
 ) {
   entry = prefix_of(page, level)
   (slot, tag, wanted) = (bank.slot(entry), u32.wrap(entry), marks.read(data_part, level))
-  var had = bank.exchange(slot, tag, k => last[k] == wanted)
-  if level == 1 and bank.is_wide() {
-    bank.exchange_high(slot, u32(entry >> 32), k => last[k] == wanted, edit had)
-  }
-
+  high: u32? = if level == 1 and bank.is_wide() { u32(entry >> 32) } else { none }
+  had = bank.exchange_wide(slot, tag, high, k => last[k] == wanted)
   for k in 0..lane_count {
     row[k] = if (last[k] == wanted) & (had[k] == tag) { 0 } else { row[k] }
   }
