@@ -120,6 +120,54 @@ pub proof fn has_class(classes: Classes, machine: Machine, all_lanes: [Lane], n:
   unfold is_shape_of(classes.shapes[n], machine, machine.routes[n])
 }
 
+// The same as `is_full_walk`, in the machine's own words.
+pub spec fn is_walk_of(
+  found: Marks,
+  machine: Machine,
+  lane: Lane,
+  route: Route,
+  ending: u32,
+) -> Bool {
+  landing = route.landing else return found == 0
+  if not machine.can_try(lane.guest, lane.host) { return found == 0 }
+  found < 1 << 24
+    and marks.of_part(found, guest_part) == marks.ending_at(landing.level(lane.guest))
+    and marks.of_part(found, data_part) == marks.ending_at(host_landing(ending)?.level(lane.host))
+    and every level in 1..=top_level {
+      marks.of_part(found, level)
+        == marks.ending_at(machine.home_for(route, lane.guest, level)?.landing.level(lane.host))
+    }
+}
+
+pub proof fn has_marks(
+  classes: Classes,
+  machine: Machine,
+  all_lanes: [Lane],
+  n: Int,
+  ending: u32,
+  k: Int,
+) {
+  require classes.are_for(machine, all_lanes), 0 <= n < machine.routes.size, ending < ending_count
+  require 0 <= k < all_lanes.size
+  claim classes.first_of_route.get(n) is some(first)
+    and is_walk_of(
+      full_walk(classes.starts, first +% ending, k),
+      machine,
+      all_lanes[k],
+      machine.routes[n],
+      ending,
+    )
+
+  unfold classes.are_for(machine, all_lanes)
+  shape = classes.shapes[n]
+  start = classes.starts[classes.first_of_route[n] + ending]
+  unfold is_shape_of(shape, machine, machine.routes[n])
+  prove is_start_of(start, machine, all_lanes, shape, ending)
+  unfold is_start_of(start, machine, all_lanes, shape, ending)
+  unfold is_full_walk(start.marks[k], machine, all_lanes[k], shape, host_landing(ending))
+  if shape.landing is none { marks.parts_tell_all(start.marks[k], 0) }
+}
+
 pub fn Classes.new(machine: Machine, all_lanes: [Lane]) -> Classes {
   claim result.are_for(machine, all_lanes)
 

@@ -2,7 +2,7 @@
 //
 // A machine of a few gigabytes has so few entries of levels 3 and 4 that they soon all stay in the
 // cache. It's then *settled*: asking about them would always hit, and would change nothing.
-import ./bank { Bank }
+import ./bank { Bank, Key, no_tag }
 import ./lanes { Lane }
 import ./machine { Machine }
 import ./marks { Marks, Part }
@@ -13,7 +13,25 @@ import ./walks { Gigabytes }
 
 pub type HostWalkCache<n> { pub level2: Bank<n>, level3: Bank<n>, level4: Bank<n> }
 
+pub spec fn HostWalkCache.bank(self, level: Level) -> Bank<n> {
+  if level == 2 { @level2 } else if level == 3 { @level3 } else { @level4 }
+}
+
+pub spec fn HostWalkCache.key(self, page: u64, level: Level) -> Key {
+  Key { slot: @bank(level).slot(prefix_of(page, level)), tag: u32.wrap(prefix_of(page, level)) }
+}
+
+// A tag is its entry's whole prefix, so no two entries share a key, and none matches an empty slot.
+pub proof fn tables_have_their_own_keys(page: u64, level: Level) {
+  require level > 1, page < 1 << 36
+  claim u32.wrap(prefix_of(page, level)) == prefix_of(page, level) < no_tag by { cases level }
+}
+
 pub fn HostWalkCache.new<n>(slots: SlotCount) -> HostWalkCache<n> {
+  claim every level in 2..=4 {
+    result.bank(level).is_empty() and result.bank(level).size() == max(slots, 1)
+  }
+
   HostWalkCache { level2: Bank(slots), level3: Bank(slots), level4: Bank(slots) }
 }
 
@@ -30,6 +48,14 @@ pub inline fn HostWalkCache.look(
   edit row: [Marks; n],
 ) {
   require level > 1
+  claim (old self).bank(level).explains(old row, row, @key(page, level))
+  claim every other in 2..=4 {
+    if other == level {
+      @bank(level).only_gained((old self).bank(level), @key(page, level))
+    } else {
+      @bank(other) == (old self).bank(other)
+    }
+  }
 
   edit bank = if level == 2 { @level2 } else if level == 3 { @level3 } else { @level4 }
   entry = prefix_of(page, level)

@@ -7,7 +7,7 @@ import ./mapping_file { MappingFile }
 import ./memory { BuildError, GuestTables }
 import ./paging { Level, PageSize, allows, entries_per_table, offset_bits, table_bytes }
 import ./tables
-import ./targets { all_suit, entry_number, low_bits }
+import ./targets { all_suit, entry_number, low_bits, target_of }
 import ./tree { Landing, Numbering, Region, Sizing, Tree, regions_end }
 
 // A guest table's guest-physical page, and how the host maps that.
@@ -165,7 +165,20 @@ pub fn Machine.can_try(self, guest: Sizing, host: Sizing) -> Bool {
 
 // Whether the host maps a page whose number may not fit in a 32-bit tag.
 pub fn Machine.has_wide_pages(self) -> Bool {
-  @host.upper[paging.entry_index(1 << 43, 4)..entries_per_table].any(entry => entry.is_table())
+  claim every address: u64 {
+    result or target_of(@host.mappings, address) is none or low_bits(address) < 1 << 43
+  }
+
+  is_wide =
+    @host.upper[paging.entry_index(1 << 43, 4)..entries_per_table].any(entry => entry.is_table())
+  prove every address: u64 {
+    is_wide or target_of(@host.mappings, address) is none or low_bits(address) < 1 << 43
+  } by {
+    tree.target_is_held(@host, address)
+    unfold @host.target(address)
+  }
+
+  is_wide
 }
 
 // Whether each 2M of a 1G page has a route of its own, as it has its own table with 4K pages. The

@@ -29,6 +29,13 @@ pub inline fn down_to(part: Part, level: Level) -> Marks {
 // One walk's four bits.
 pub spec fn of_part(found: Marks, part: Part) -> u32 { (found >> (4 * part)) & 15 }
 
+pub proof fn parts_tell_all(found: Marks, other: Marks) {
+  claim if max(found, other) < 1 << 24
+      and every part in 0..=5 { of_part(found, part) == of_part(other, part) } {
+    found == other
+  } by bits
+}
+
 // Those of a walk that starts at the root and ends at this level, if it's made at all.
 pub spec fn ending_at(level: Level?) -> u32 {
   last = level else return 0
