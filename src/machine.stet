@@ -11,7 +11,7 @@ import ./targets { all_suit, entry_number, low_bits, target_of }
 import ./tree { Landing, Numbering, Region, Sizing, Tree, regions_end }
 
 // A guest table's guest-physical page, and how the host maps that.
-pub data Home { page: u64, landing: Landing }
+pub data Home { page: u64, landing: Landing } where page < 1 << 36
 
 // `tables` has the numbers of a route's tables for each sizing, from level 1 up. Those below the
 // level where that sizing's walk ends mean nothing.

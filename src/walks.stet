@@ -30,6 +30,7 @@ pub type Walks {
   pages: List<u64> = [],
 }
   claim @size <= @routes.size and @size <= @classes.size and @size <= @pages.size
+  claim every page in @pages[..@size] { page < 1 << 36 }
 
 pub fn Walks.new() -> Walks { Walks {} }
 pub fn Walks.routes(self) -> [u32] { @routes[..@size] }
@@ -98,6 +99,10 @@ pub fn Walks.run(edit self, machine: Machine, all_classes: Classes, batch: Batch
     edit @classes[..addresses.size],
     edit @pages[..addresses.size],
   )
+
+  prove every n in 0..@size { @pages[n] < 1 << 36 } by {
+    data_is_guest_physical(machine, addresses[n], kinds[n])
+  }
 }
 
 simd fn walk_all(

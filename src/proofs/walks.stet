@@ -137,6 +137,12 @@ proof fn same_page(tree: Tree, address: u64, other: u64) {
   prove offset_at(tree, tree.stop(address), address) == offset_at(tree, tree.stop(address), other)
 }
 
+proof fn data_is_guest_physical(machine: Machine, address: u64, kind_bit: u8) {
+  claim data_address(machine, address, kind_bit) < paging.guest_physical_end
+
+  last_word_is_right(machine.guest, address)
+}
+
 proof fn permissions_allow(word: u64, kind: Kind) {
   claim (word & u64(kind.bit) != 0) == allows((Entry { word }).permissions(), kind) by {
     cases kind
