@@ -5,7 +5,7 @@
 import masks
 import cpu/simd
 import cpu/simd512
-import ./paging { Kind }
+import ./paging { Access, Kind }
 import ./syntax { BadLine }
 import ./trace
 
@@ -29,10 +29,24 @@ pub fn Batch.padded(self) -> ([u64], [u8]) {
   (@addresses[..@size.round_up(block_size)], @kinds[..@size.round_up(block_size)])
 }
 
+pub spec fn Batch.is_padded(self) -> Bool {
+  @size + block_size <= min(@addresses.size, @kinds.size)
+    and every n in @size..@size + block_size { not paging.is_canonical(@addresses[n]) }
+}
+
+// These are its accesses.
+pub spec fn Batch.has(self, accesses: [Access]) -> Bool {
+  @size == accesses.size and every n, access in accesses {
+    @addresses.get(n) == access.address and @kinds.get(n) == access.kind.bit
+  }
+}
+
 const not_canonical: u64 = 1 << 63
 
 // Replaces the accesses with those in `text`. A bad line is numbered from the start of the text.
 pub fn Batch.parse(edit self, text: [u8]) fails BadLine {
+  claim if succeeds { @is_padded() }
+
   (@size, @line_count) = (0, 0)
   var start = 0
   while start < text.size {

@@ -105,11 +105,7 @@ pub fn findings_of(
   study = Study(Machine.of(mapping_file.parse(world.mapping_text()), max_tables), shortcuts)
   var stages = study.new_stages(), work = Work.new()
   for accesses in world.accesses.chunks(batch_size) {
-    study.begin(World { ..world, accesses }.trace_text(), edit work)
-    for position, edit stage in stages {
-      study.prepare(position, edit work)
-      study.run(edit stage, edit work)
-    }
+    study.run_piece(World { ..world, accesses }.trace_text(), edit stages, edit work)
   }
 
   study.findings(stages)

@@ -30,6 +30,20 @@ pub spec fn Findings.is_consistent(self) -> Bool {
   }
 }
 
+// In both rankings, no row has more reads with shortcuts than without.
+pub spec fn Findings.shortcuts_add_no_reads(self) -> Bool {
+  (every (_, reads) in @mixes { reads <= @plain.reads.total })
+    and every (_, cost) in @resized { cost.using <= cost.without }
+}
+
+// Each of these accesses is counted once, in the group that the mappings put it in.
+pub spec fn Findings.counts(self, guest: [Mapping], host: [Mapping], accesses: [Access]) -> Bool {
+  @accesses_by_group.sum() == accesses.size and every group: Group {
+    @accesses_by_group[group.position()]
+      == accesses.count(access => is_group_of(group, guest, host, access))
+  }
+}
+
 pub data Sizes { guest: PageSize, host: PageSize }
 
 // How many tables both layers have, and the reads with no shortcuts and with all of them.

@@ -34,7 +34,14 @@ pub const first_resized = 7
 pub const helped_lane = 0
 pub const resized_lanes: LaneSet = 0x1_0000 - (1 << first_resized)
 
+pub spec fn are_lanes(all: [Lane]) -> Bool {
+  all.size == lane_count
+    and every k in 0..first_resized { all[k].guest is :given and all[k].host is :given }
+}
+
 pub fn all_lanes(all: Shortcuts) -> List<Lane> {
+  claim are_lanes(result)
+
   mixes = [
     all,
     Shortcuts { ..all, tlb: 0 },
@@ -64,5 +71,7 @@ pub fn those_with(all: [Lane], is_chosen: fn(Lane) -> Bool) -> Row {
 
 // The page sizes of the lanes from `first_resized` on.
 pub fn all_sizes() -> List<Sizes> {
+  claim result.size == lane_count - first_resized
+
   PageSize.all.flat_map(guest => PageSize.all.map(host => Sizes { guest, host }))
 }

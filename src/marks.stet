@@ -85,6 +85,27 @@ pub spec fn read_count(found: Marks) -> Int {
   count_below(found, 32)
 }
 
+// How many reads one of the six walks makes.
+pub spec fn reads_in(found: Marks, part: Part) -> Int { of_part(found, part).count_ones() }
+
+pub proof fn parts_add_up(found: Marks) {
+  require found < 1 << mark_count
+  claim read_count(found) == count_below(found, mark_count)
+  claim read_count(found & 0xf0_0000) == reads_in(found, guest_part)
+  claim read_count(found)
+    == reads_in(found, 0)
+      + reads_in(found, 1)
+      + reads_in(found, 2)
+      + reads_in(found, 3)
+      + reads_in(found, 4)
+      + reads_in(found, 5)
+
+  counts_ones(found)
+  counts_ones(found & 0xf0_0000)
+  unfold read_count(found)
+  unfold count_below(found, 32) 9
+}
+
 // It has no read that `full` doesn't have.
 pub spec fn is_within(found: Marks, full: Marks) -> Bool { found & ~full == 0 }
 

@@ -1,31 +1,44 @@
 // Runs one trace through all of the report's experiments, a batch at a time.
 //
 // Each access is walked once. Its marks then pass through a row of stages, which hold the stores.
+part proofs/study
+
 import ./batch { Batch, block_size }
-import ./breakdowns { Breakdowns }
-import ./classes { Classes }
-import ./findings { Findings, LayoutCost, Sizes }
+import ./breakdowns { Breakdowns, count_in_group, full_reads, total_made }
+import ./classes { Classes, Start, full_walk }
+import ./findings { Findings, Group, LayoutCost, Sizes, is_group_of }
 import ./given_stores { GivenWalkCache, NestedTlb }
-import ./guest_stores { GuestStores, Marked }
-import ./lanes { Lane, first_resized }
+import ./guest_stores {
+  Asking, GuestStores, Marked, are_left_of, counted_in, is_left_of, most_counted,
+}
+import ./lanes { Half, Lane, first_resized, helped_lane, lane_count }
 import ./machine { Machine }
-import ./requests { Requests, Stops }
+import ./marks { Marks, is_within, read_count }
+import ./paging { Access }
+import ./requests { Requests, Stops, most_cost, most_total }
 import ./resized_stores { ResizedStores }
 import ./shortcuts { Shortcuts }
 import ./syntax { BadLine }
-import ./tally { Tally }
-import ./walks { Walks }
+import ./tally { Seen, Tally, reads_left }
+import ./tree { Landing, Sizing }
+import ./walks { Walks, class_has_the_right_group, class_has_the_right_marks }
 
 // All that stays the same through a trace.
 pub type Study {
-  machine: Machine,
+  pub readonly machine: Machine,
   shortcuts: Shortcuts,
   lanes: List<Lane>,
   classes: Classes,
   stops: Stops,
 }
+  claim lanes.are_lanes(@lanes)
+    and @classes.are_for(@machine, @lanes)
+    and @stops.are_for(@machine, @lanes)
 
 pub fn Study.new(take machine: Machine, shortcuts: Shortcuts) -> Study {
+  claim result.machine.guest.mappings == machine.guest.mappings
+  claim result.machine.host.mappings == machine.host.mappings
+
   all_lanes = lanes.all_lanes(shortcuts)
   Study {
     classes: Classes(machine, all_lanes),
@@ -45,6 +58,8 @@ pub type Stage =
   | tally(Tally)
 
 pub fn Study.new_stages(self) -> List<Stage> {
+  claim @are_in_step(result) and @has_seen(result, [])
+
   [
     :guest(GuestStores(@shortcuts, @lanes, @classes)),
     :resized(ResizedStores(@shortcuts, @machine, @lanes)),
@@ -66,6 +81,8 @@ pub fn Work.new() -> Work { Work {} }
 
 // Reads and walks some lines of the trace, which have at most `lanes.most_accesses` accesses.
 pub fn Study.begin(self, text: [u8], edit work: Work) fails BadLine {
+  claim if succeeds { @are_walks_of(work.walks, work.batch) }
+
   work.batch.parse(text)
   work.walks.run(@machine, @classes, work.batch)
 }
@@ -92,13 +109,51 @@ pub fn Study.run(self, edit stage: Stage, edit work: Work) {
   }
 }
 
+// Takes some lines through every stage on one core. The proofs about a whole trace are about this,
+// and the relay's tests expect its findings, whichever cores make the same calls.
+pub fn Study.run_piece(self, text: [u8], edit stages: [Stage], edit work: Work) fails BadLine {
+  proved require @are_in_step(stages)
+  claim @are_in_step(stages)
+  claim every earlier: List<Access> {
+    every added: List<Access> {
+      if succeeds and @has_seen(old stages, earlier) and work.batch.has(added) {
+        @has_seen(stages, earlier + added)
+      }
+    }
+  }
+
+  @begin(text, edit work)
+  spec (batch, walks) = (work.batch, work.walks)
+  @take_turn(0, edit stages[0], edit work)
+  spec marked = work.marked
+  @take_turn(1, edit stages[1], edit work)
+  @take_turn(2, edit stages[2], edit work)
+  spec middle = work.marked.given[..walks.size]
+  @take_turn(3, edit stages[3], edit work)
+  spec rows = work.marked.given[..walks.size]
+  @take_turn(4, edit stages[4], edit work)
+  proof piece_keeps_step(self, batch, walks, marked, middle, rows, old stages, stages)
+}
+
+inline fn Study.take_turn(self, position: Int, edit stage: Stage, edit work: Work) {
+  @prepare(position, edit work)
+  @run(edit stage, edit work)
+}
+
 pub fn Study.findings(self, stages: [Stage]) -> Findings {
   claim result.is_consistent() and result.shortcuts == @shortcuts
+  claim if @are_in_step(stages) { result.shortcuts_add_no_reads() }
+  claim every accesses: List<Access> {
+    if @has_seen(stages, accesses) {
+      result.counts(@machine.guest.mappings, @machine.host.mappings, accesses)
+    }
+  }
 
   [:guest(guest), :resized(resized), _, _, :tally(tally)] =
     stages else panic("the stages are this study's")
 
   Breakdowns { plain, helped } = Breakdowns(@classes, tally)
+  proof if @are_in_step(stages) { given_lanes_add_up(@classes.starts, tally.seen) }
   var mixes = List<(Shortcuts, Int)>()
   for mix in @shortcuts.mixes() {
     // Two of the mixes have tables of their own, whose totals they share.
@@ -121,9 +176,22 @@ pub fn Study.findings(self, stages: [Stage]) -> Findings {
     layouts.push((sizes, LayoutCost { tables, without, using: guest.reads[k] + resized.reads[k] }))
   }
 
+  accesses_by_group = breakdowns.accesses_by_group(@classes, tally)
+  prove every accesses: List<Access> {
+    if @has_seen(stages, accesses) {
+      every group: Group {
+        accesses_by_group[group.position()] == accesses.count(
+          access => is_group_of(group, @machine.guest.mappings, @machine.host.mappings, access)
+        )
+      }
+    }
+  } by {
+    groups_are_counted(self, tally.seen, accesses)
+  }
+
   Findings {
     shortcuts: @shortcuts,
-    accesses_by_group: breakdowns.accesses_by_group(@classes, tally),
+    accesses_by_group,
     plain,
     helped,
     mixes,
@@ -135,6 +203,8 @@ pub fn Study.findings(self, stages: [Stage]) -> Findings {
 
 // A mix with neither of the host's stores is counted in a lane that has the same guest stores.
 fn Study.reads_with(self, mix: Shortcuts, guest: GuestStores, tally: Tally) -> Int {
+  claim any k in 0..first_resized { result == tally.reads[k] or result == guest.reads[k] }
+
   for k, lane in @lanes[..first_resized] {
     if lane.shortcuts == mix { return tally.reads[k] }
     if (Shortcuts { ..lane.shortcuts, nested_tlb: 0, host_walk: 0 }) == mix {

@@ -6,7 +6,7 @@ part proofs/walks
 import cpu/simd
 import cpu/simd512
 import ./batch { Batch, width }
-import ./classes { Classes }
+import ./classes { Classes, full_walk }
 import ./entry { Entry }
 import ./findings { is_group_of }
 import ./lanes { Lane }
@@ -80,6 +80,35 @@ pub proof fn class_has_the_right_group(
       and allows(in_guest.permissions, access.kind) {
     host_walk_is_right(machine, access, in_guest.address)
   }
+}
+
+// In every lane, an access's class starts with the reads of its own route's full walk.
+pub proof fn class_has_the_right_marks(
+  machine: Machine,
+  all_lanes: [Lane],
+  all_classes: Classes,
+  address: u64,
+  kind_bit: u8,
+  k: Int,
+) {
+  spec class = class_for(machine, all_classes.first_of_route, address, kind_bit)
+  spec route = machine.routes[machine.route_for(address)]
+
+  require all_classes.are_for(machine, all_lanes), 0 <= k < all_lanes.size
+
+  claim classes.is_walk_of(
+    full_walk(all_classes.starts, class, k),
+    machine,
+    all_lanes[k],
+    route,
+    class % 32,
+  )
+
+  ending = ending_for(machine, address, kind_bit)
+  ending_is_in_range(machine, address, kind_bit)
+  classes.has_class(all_classes, machine, all_lanes, machine.route_for(address), ending)
+  classes.has_marks(all_classes, machine, all_lanes, machine.route_for(address), ending, k)
+  prove class % 32 == ending
 }
 
 pub fn Walks.run(edit self, machine: Machine, all_classes: Classes, batch: Batch) {

@@ -1,0 +1,472 @@
+// Why the stages together count each access once, and add no read to it.
+part of study
+
+// They're this study's stages, and each has seen the same accesses. None has counted more reads
+// than those accesses' full walks make.
+pub spec fn Study.are_in_step(self, stages: [Stage]) -> Bool {
+  [:guest(guest), :resized(resized), :nested_tlb(_), :host_walk(cache), :tally(tally)] =
+    stages else return false
+  resized.lanes == @lanes
+    and cache.is_for(@machine)
+    and (every access in tally.seen { is_fair(@classes.starts, access) })
+    and every k in 0..lane_count {
+      guest.reads[k] + (if k < first_resized { 0 } else { resized.reads[k] })
+        <= full_reads(tally.seen, @classes.starts, k)
+    }
+}
+
+// The tally has had just these accesses, in order, each with a class of its own group.
+pub spec fn Study.has_seen(self, stages: [Stage], accesses: [Access]) -> Bool {
+  [_, _, _, _, :tally(tally)] = stages else return false
+  @are_seen_as(tally.seen, accesses)
+}
+
+spec fn Study.are_seen_as(self, seen: [Seen], accesses: [Access]) -> Bool {
+  seen.size == accesses.size and every n, access in accesses { @is_class_of(seen[n].class, access) }
+}
+
+spec fn Study.is_class_of(self, class: u32, access: Access) -> Bool {
+  opaque
+  @classes.groups.get(Int(class)) is some(group)
+    and is_group_of(group, @machine.guest.mappings, @machine.host.mappings, access)
+}
+
+// The given lanes have the same full walk, and each is left with no other reads.
+spec fn is_fair(starts: [Start], access: Seen) -> Bool {
+  opaque
+  full = full_walk(starts, access.class, helped_lane)
+  full < 1 << marks.mark_count and every k in 0..first_resized {
+    full_walk(starts, access.class, k) == full and is_within(access.row[k], full)
+  }
+}
+
+spec fn Study.are_walks_of(self, walks: Walks, batch: Batch) -> Bool {
+  batch.is_padded() and walks.are_of(@machine, @classes, batch)
+}
+
+// The class starts with the full walks of this route.
+spec fn Study.is_on_route(self, class: u32, route: u32) -> Bool {
+  route < @machine.routes.size and every k in 0..lane_count {
+    classes.is_walk_of(
+      full_walk(@classes.starts, class, k),
+      @machine,
+      @lanes[k],
+      @machine.routes[route],
+      class % 32,
+    )
+  }
+}
+
+proof fn is_on_its_route(study: Study, walks: Walks, batch: Batch, n: Int) {
+  spec class = walks.classes()[n]
+
+  require study.are_walks_of(walks, batch), 0 <= n < walks.size
+
+  claim study.is_on_route(class, walks.routes()[n])
+  claim if n >= batch.size { study.machine.routes[walks.routes()[n]].landing is none }
+
+  (addresses, kinds) = batch.padded()
+  prove every k in 0..lane_count {
+    classes.is_walk_of(
+      full_walk(study.classes.starts, class, k),
+      study.machine,
+      study.lanes[k],
+      study.machine.routes[walks.routes()[n]],
+      class % 32,
+    )
+  } by {
+    class_has_the_right_marks(study.machine, study.lanes, study.classes, addresses[n], kinds[n], k)
+  }
+}
+
+proof fn row_is_fair(
+  study: Study,
+  cache: GivenWalkCache,
+  route: u32,
+  class: u32,
+  first: Half,
+  middle: Half,
+  row: Half,
+) {
+  spec starts = study.classes.starts
+
+  require study.is_on_route(class, route), cache.is_for(study.machine)
+  require every k in 0..first_resized {
+    is_within(first[k], full_walk(starts, class, k))
+      and is_within(middle[k], first[k])
+      and is_within(row[k], middle[k] | cache.may_give_back(route, middle[k]))
+  }
+
+  claim is_fair(starts, Seen { class, row })
+
+  unfold is_fair(starts, Seen { class, row })
+  full = full_walk(starts, class, helped_lane)
+  prove every k in 0..first_resized { full_walk(starts, class, k) == full } by {
+    given_walks_are_alike(study, route, class, k)
+  }
+
+  prove every k in 0..first_resized { is_within(row[k], full) } by {
+    within_within(middle[k], first[k], full)
+    given_stores.gives_back_within(
+      cache,
+      study.machine,
+      study.lanes[k],
+      route,
+      class % 32,
+      full,
+      middle[k],
+    )
+    within_within(row[k], middle[k] | cache.may_give_back(route, middle[k]), full)
+  }
+}
+
+proof fn given_walks_are_alike(study: Study, route: u32, class: u32, k: Int) {
+  spec found = full_walk(study.classes.starts, class, k)
+  spec full = full_walk(study.classes.starts, class, helped_lane)
+
+  require study.is_on_route(class, route), 0 <= k < first_resized
+
+  claim found == full
+
+  prove classes.is_walk_of(
+    found,
+    study.machine,
+    study.lanes[k],
+    study.machine.routes[route],
+    class % 32,
+  )
+  prove classes.is_walk_of(
+    full,
+    study.machine,
+    study.lanes[0],
+    study.machine.routes[route],
+    class % 32,
+  )
+  marks.parts_tell_all(found, full)
+}
+
+proof fn within_within(a: Marks, b: Marks, c: Marks) {
+  claim if is_within(a, b) and is_within(b, c) { is_within(a, c) } by bits
+}
+
+// One lane's guest reads and its requests to the host share out its full walk.
+proof fn access_is_shared_out(
+  study: Study,
+  route: u32,
+  class: u32,
+  given: Half,
+  asking: Asking,
+  at: Int,
+  k: Int,
+) {
+  spec full = full_walk(study.classes.starts, class, k)
+  spec lane = study.lanes[k]
+
+  require study.is_on_route(class, route), first_resized <= k < lane_count
+  require is_left_of(study.classes.starts, class, given, asking, at)
+
+  claim read_count(full & counted_in(k))
+      + most_cost(study.stops, route, class, asking, at, k, lane.host)
+    <= read_count(full)
+
+  unfold is_left_of(study.classes.starts, class, given, asking, at)
+  unfold most_cost(study.stops, route, class, asking, at, k, lane.host)
+  prove classes.is_walk_of(full, study.machine, lane, study.machine.routes[route], class % 32)
+  marks.parts_add_up(full)
+  requests.stops_cost_no_more(study.stops, study.machine, study.lanes, route, k)
+  if full != 0 {
+    prove every level in 1..=4 {
+      study.stops.cost(route, level, k, lane.host) <= marks.reads_in(full, level)
+    } by {
+      walk_has_its_cost(
+        full,
+        level,
+        study.machine.home_for(study.machine.routes[route], lane.guest, level)?.landing,
+        lane.host,
+      )
+    }
+
+    walk_has_its_cost(full, marks.data_part, classes.host_landing(class % 32), lane.host)
+  }
+}
+
+proof fn walk_has_its_cost(full: Marks, part: marks.Part, landing: Landing?, host: Sizing) {
+  require marks.of_part(full, part) == marks.ending_at(landing?.level(host))
+  claim marks.reads_in(full, part) == requests.walk_cost(landing, host)
+}
+
+spec fn walk_reads(starts: [Start], found_classes: [u32], k: Int) -> Int {
+  found_classes.sum(class => read_count(full_walk(starts, class, k)))
+}
+
+proof fn batch_is_shared_out(
+  study: Study,
+  walks: Walks,
+  batch: Batch,
+  marked: Marked,
+  count: Int,
+  k: Int,
+) {
+  spec starts = study.classes.starts
+  spec asking = marked.asking[..walks.size / block_size]
+
+  require study.are_walks_of(walks, batch),
+    are_left_of(starts, walks.classes(), marked.given, marked.asking)
+  require 0 <= count <= walks.size, 0 <= k < lane_count
+  decreases count
+
+  claim most_counted(starts, walks.classes()[..count], k)
+      + (if k < first_resized {
+        0
+      } else {
+        most_total(study.stops, walks, asking, count, k, study.lanes[k].host)
+      })
+    <= walk_reads(starts, walks.classes()[..min(count, batch.size)], k)
+
+  if count == 0 { return }
+  n = count - 1
+  class = walks.classes()[n]
+  batch_is_shared_out(study, walks, batch, marked, n, k)
+  is_on_its_route(study, walks, batch, n)
+  prove n < batch.size or full_walk(starts, class, k) == 0
+  prove most_counted(starts, walks.classes()[..count], k)
+    == most_counted(starts, walks.classes()[..n], k)
+      + read_count(full_walk(starts, class, k) & counted_in(k))
+  prove walk_reads(starts, walks.classes()[..min(count, batch.size)], k)
+    == walk_reads(starts, walks.classes()[..min(n, batch.size)], k)
+      + read_count(full_walk(starts, class, k))
+  if k >= first_resized {
+    access_is_shared_out(
+      study,
+      walks.routes()[n],
+      class,
+      marked.given[n],
+      asking[n / block_size],
+      n % block_size,
+      k,
+    )
+  }
+}
+
+// The tally has added these accesses to those that it had.
+spec fn has_added(before: [Seen], after: [Seen], found_classes: [u32], rows: [Half]) -> Bool {
+  before.is_prefix_of(after)
+    and after.size == before.size + rows.size
+    and found_classes.size == rows.size
+    and every n, row in rows {
+      after[before.size + n] == Seen { class: found_classes[n], row }
+    }
+}
+
+proof fn full_reads_grow(
+  starts: [Start],
+  before: [Seen],
+  after: [Seen],
+  found_classes: [u32],
+  rows: [Half],
+  k: Int,
+) {
+  require has_added(before, after, found_classes, rows)
+  decreases rows.size
+  claim full_reads(after, starts, k)
+    == full_reads(before, starts, k) + walk_reads(starts, found_classes, k)
+
+  if rows.size == 0 {
+    prove after == before
+    return
+  }
+
+  n = rows.size - 1
+  full_reads_grow(starts, before, after[..after.size - 1], found_classes[..n], rows[..n], k)
+  prove after[before.size + n].class == found_classes[n]
+}
+
+// Each stage has done what it claims. `marked`, `middle` and `rows` are the marks after the guest's
+// stores, the nested TLB and the host's walk cache.
+spec fn Study.has_run(
+  self,
+  batch: Batch,
+  walks: Walks,
+  marked: Marked,
+  middle: [Half],
+  rows: [Half],
+  before: [Stage],
+  after: [Stage],
+) -> Bool {
+  [:guest(guest0), :resized(resized0), _, _, :tally(tally0)] = before else return false
+  [:guest(guest), :resized(resized), :nested_tlb(_), :host_walk(cache), :tally(tally)] =
+    after else return false
+  @are_walks_of(walks, batch)
+    and are_left_of(@classes.starts, walks.classes(), marked.given, marked.asking)
+    and (every k in 0..lane_count {
+      guest.reads[k] <= guest0.reads[k] + most_counted(@classes.starts, walks.classes(), k)
+    })
+    and resized.lanes == @lanes
+    and (every k in first_resized..lane_count {
+      resized.reads[k]
+        <= resized0.reads[k] + most_total(
+          @stops,
+          walks,
+          marked.asking[..walks.size / block_size],
+          walks.size,
+          k,
+          @lanes[k].host,
+        )
+    })
+    and given_stores.are_within(middle, marked.given[..walks.size])
+    and cache.is_for(@machine)
+    and cache.has_left(walks.routes(), middle, rows)
+    and has_added(tally0.seen, tally.seen, walks.classes()[..batch.size], rows[..batch.size])
+}
+
+proof fn piece_keeps_step(
+  study: Study,
+  batch: Batch,
+  walks: Walks,
+  marked: Marked,
+  middle: [Half],
+  rows: [Half],
+  before: [Stage],
+  after: [Stage],
+) {
+  require study.are_in_step(before),
+    study.has_run(batch, walks, marked, middle, rows, before, after)
+  claim study.are_in_step(after)
+  claim every earlier: List<Access> {
+    every added: List<Access> {
+      if study.has_seen(before, earlier) and batch.has(added) {
+        study.has_seen(after, earlier + added)
+      }
+    }
+  }
+
+  [:guest(guest), :resized(resized), _, :host_walk(cache), :tally(tally)] = after else return
+  [_, _, _, _, :tally(tally0)] = before else return
+  starts = study.classes.starts
+  prove every n in 0..batch.size { is_fair(starts, tally.seen[tally0.seen.size + n]) } by {
+    is_on_its_route(study, walks, batch, n)
+    prove is_left_of(
+      starts,
+      walks.classes()[n],
+      marked.given[n],
+      marked.asking[n / block_size],
+      n % block_size,
+    )
+    unfold is_left_of(
+      starts,
+      walks.classes()[n],
+      marked.given[n],
+      marked.asking[n / block_size],
+      n % block_size,
+    )
+    row_is_fair(
+      study,
+      cache,
+      walks.routes()[n],
+      walks.classes()[n],
+      marked.given[n],
+      middle[n],
+      rows[n],
+    )
+  }
+
+  prove every n in 0..tally.seen.size { is_fair(starts, tally.seen[n]) } by {
+    if n >= tally0.seen.size {
+      prove is_fair(starts, tally.seen[tally0.seen.size + (n - tally0.seen.size)])
+    }
+  }
+
+  prove every k in 0..lane_count {
+    guest.reads[k] + (if k < first_resized { 0 } else { resized.reads[k] })
+      <= full_reads(tally.seen, starts, k)
+  } by {
+    batch_is_shared_out(study, walks, batch, marked, walks.size, k)
+    full_reads_grow(
+      starts,
+      tally0.seen,
+      tally.seen,
+      walks.classes()[..batch.size],
+      rows[..batch.size],
+      k,
+    )
+  }
+
+  prove every earlier: List<Access> {
+    every added: List<Access> {
+      if study.are_seen_as(tally0.seen, earlier) and batch.has(added) {
+        study.are_seen_as(tally.seen, earlier + added)
+      }
+    }
+  } by {
+    batch_is_seen(study, batch, walks, rows[..batch.size], tally0.seen, tally.seen, earlier, added)
+  }
+}
+
+proof fn batch_is_seen(
+  study: Study,
+  batch: Batch,
+  walks: Walks,
+  rows: [Half],
+  before: [Seen],
+  after: [Seen],
+  earlier: [Access],
+  added: [Access],
+) {
+  require study.are_walks_of(walks, batch),
+    has_added(before, after, walks.classes()[..batch.size], rows)
+  claim if study.are_seen_as(before, earlier) and batch.has(added) {
+    study.are_seen_as(after, earlier + added)
+  }
+
+  if not study.are_seen_as(before, earlier) or not batch.has(added) { return }
+  prove every n in before.size..after.size {
+    study.is_class_of(after[n].class, added[n - before.size])
+  } by {
+    m = n - before.size
+    prove after[before.size + m].class == walks.classes()[m]
+    class_has_the_right_group(study.machine, study.lanes, study.classes, added[m])
+    unfold study.is_class_of(after[n].class, added[m])
+  }
+}
+
+// The tables by level have the totals that the lanes' own counters do.
+proof fn given_lanes_add_up(starts: [Start], seen: [Seen]) {
+  require every access in seen { is_fair(starts, access) }
+  claim total_made(seen, starts, true) == reads_left(seen, helped_lane)
+  claim every k in 0..first_resized {
+    reads_left(seen, k) <= full_reads(seen, starts, k) == total_made(seen, starts, false)
+  }
+
+  last = seen.last() else return
+  given_lanes_add_up(starts, seen[..seen.size - 1])
+  unfold is_fair(starts, last)
+  full = full_walk(starts, last.class, helped_lane)
+  prove full & last.row[helped_lane] == last.row[helped_lane] <= full
+  marks.parts_add_up(full)
+  marks.parts_add_up(last.row[helped_lane])
+  prove every k in 0..first_resized { read_count(last.row[k]) <= read_count(full) } by {
+    marks.fewer_reads(last.row[k], full)
+  }
+}
+
+proof fn groups_are_counted(study: Study, seen: [Seen], accesses: [Access]) {
+  spec guest = study.machine.guest.mappings
+  spec host = study.machine.host.mappings
+
+  require study.are_seen_as(seen, accesses)
+
+  claim every group: Group {
+    count_in_group(seen, study.classes.groups, group.position())
+      == accesses.count(access => is_group_of(group, guest, host, access))
+  }
+
+  last = seen.last() else return
+  n = seen.size - 1
+  groups_are_counted(study, seen[..n], accesses[..n])
+  prove study.is_class_of(last.class, accesses[n])
+  unfold study.is_class_of(last.class, accesses[n])
+  prove every group: Group {
+    (study.classes.groups[last.class].position() == group.position())
+      == is_group_of(group, guest, host, accesses[n])
+  }
+}
