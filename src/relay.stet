@@ -17,7 +17,7 @@ const most_cores = 6
 const extra_jobs = 2
 
 // There's usually a task within microseconds, which is less than it takes to sleep and be woken.
-const tries_before_sleeping = 4000
+const usual_tries = 4000
 
 const agenda_changed = tasks.Notify.new()
 
@@ -42,7 +42,13 @@ type Agenda {
   parked: List<Job> = [],  // between two stages, in the order of their pieces
   has_ended: Bool = false,
   lines_counted: Int = 0,
+  accesses_read: Int = 0,
 }
+  // A stage moves on to the next piece only when it's returned.
+  claim every method except [return_stage] {
+    @batons.size == old @batons.size
+      and every at, baton in @batons { baton.turn == (old @batons)[at].turn }
+  }
 
 locked port Relay = Agenda {
   has_task,
@@ -51,6 +57,7 @@ locked port Relay = Agenda {
   return_stage,
   park,
   count_lines,
+  accesses_read,
   take_stage,
 }
 
@@ -63,6 +70,11 @@ fn Agenda.has_task(self) -> Bool {
 }
 
 fn Agenda.take_task(edit self, core: Int) -> Task {
+  // A stage only goes to the piece whose turn it is, and then no other core can have it.
+  claim if result is :advance(job, _) {
+    @batons.get(job.position) is some(baton) and baton.turn == job.piece and baton.stage is none
+  }
+
   own = @parked.find_where(job => job.core == core and @has_turn(job))
   if (own else @parked.find_where(job => @has_turn(job))) is some(at) {
     job = @parked.remove(at)
@@ -88,11 +100,15 @@ fn Agenda.return_input(edit self, take input: Pieces, has_more: Bool) {
 }
 
 fn Agenda.return_stage(edit self, position: Int, take stage: Stage) {
+  claim @batons.size == old @batons.size
+    and every at, baton in @batons { baton.turn == (old @batons)[at].turn + Int(at == position) }
+
   @batons[position] = Baton { stage, turn: @batons[position].turn + 1 }
   agenda_changed.wake_all()
 }
 
 fn Agenda.park(edit self, take job: Job) {
+  if job.position == 0 { @accesses_read += job.work.batch.size }
   if job.position == @batons.size {
     @spare.push(job)
   } else {
@@ -102,12 +118,19 @@ fn Agenda.park(edit self, take job: Job) {
   agenda_changed.wake_all()
 }
 
+fn Agenda.accesses_read(self) -> Int { @accesses_read }
+
 // Returns how many lines came before these.
 fn Agenda.count_lines(edit self, count: Int) -> Int {
   replace(edit @lines_counted, @lines_counted + count)
 }
 
-pub fn run(study: Study, take input: Pieces, core_count: Int) -> Findings {
+pub fn run(
+  study: Study,
+  take input: Pieces,
+  core_count: Int,
+  tries_before_sleeping: Int = usual_tries,
+) -> Findings {
   claim if succeeds { result.is_consistent() }
 
   batons = study.new_stages().map(stage => Baton { stage })
@@ -115,19 +138,21 @@ pub fn run(study: Study, take input: Pieces, core_count: Int) -> Findings {
   used = min(core_count, most_cores)
   spare = List.filled_by(used + extra_jobs, core => Job { core })
   with Relay = Agenda { input, batons, job_count: spare.size, spare } {
-    cores.each(used, core => run_tasks(study, core))
-    study.findings(List.filled_by(stage_count, position => Relay.take_stage(position)))
+    cores.each(used, core => run_tasks(study, core, tries_before_sleeping))
+    found = study.findings(List.filled_by(stage_count, position => Relay.take_stage(position)))
+    if found.access_count() != Relay.accesses_read() { panic("each access is counted once") }
+    found
   }
 }
 
 // A core that fails keeps what it holds. That cancels the others' waits, and they just stop.
-fn run_tasks(study: Study, core: Int) {
+fn run_tasks(study: Study, core: Int, tries_before_sleeping: Int) {
   var piece = Piece.new()
   loop {
     match Relay.take_task(core) {
       :read(job, input) => read(study, job, input, edit piece)
       :advance(job, stage) => advance(study, job, stage)
-      :wait => if not wait_for_task() { return }
+      :wait => if not wait_for_task(tries_before_sleeping) { return }
       :stop => return
     }
   }
@@ -143,6 +168,17 @@ fn read(study: Study, take job: Job, take input: Pieces, edit piece: Piece) {
 }
 
 fn advance(study: Study, take job: Job, take stage: Stage) {
+  // The piece passes through the stage once, before the stage is handed on.
+  claim Study.run.calls.size <= 1
+  claim before Relay.return_stage(position, _) { position == job.position and Study.run called }
+  claim before Relay.park(parked) {
+    parked.position == job.position + 1 and parked.piece == job.piece
+  }
+
+  claim if succeeds {
+    Relay.return_stage.calls.size == 1 and Relay.park.calls.size == 1
+  }
+
   // Only now have all the earlier lines been read, and found to be good.
   if job.position == 0 {
     lines_before = Relay.count_lines(job.work.batch.line_count)
@@ -157,7 +193,7 @@ fn advance(study: Study, take job: Job, take stage: Stage) {
 }
 
 // Returns false if it was canceled.
-fn wait_for_task() -> Bool {
+fn wait_for_task(tries_before_sleeping: Int) -> Bool {
   for _ in 0..tries_before_sleeping {
     if Relay.has_task() { return true }
   }
