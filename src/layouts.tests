@@ -19,16 +19,27 @@ pub type Layouts { guest: Versions<GuestTables>, host: Versions<HostTables> }
 // It's a failure if the tables can't be built as given. Other sizes that can't are just left out.
 pub fn Layouts.build(file: MappingFile, max_tables: Int) -> Layouts fails BuildError {
   Layouts {
-    guest: versions("guest", file.guest, layer => {
-      GuestTables.build(layer, file.host, file.tables_start, max_tables)
-    }),
-    host: versions("host", file.host, layer => HostTables.build(layer, max_tables)),
+    guest: versions<GuestTables>(
+      "guest",
+      file.guest,
+      (a, b) => a.tables.entries == b.tables.entries,
+      layer => {
+        GuestTables.build(layer, file.host, file.tables_start, max_tables)
+      },
+    ),
+    host: versions<HostTables>(
+      "host",
+      file.host,
+      (a, b) => a.tables.entries == b.tables.entries,
+      layer => HostTables.build(layer, max_tables),
+    ),
   }
 }
 
-fn versions<T: Equal + Owned>(
+fn versions<T: Owned>(
   side: Str,
   given: Layer,
+  is_same: fn(T, T) -> Bool,
   build: fn(Layer) -> T fails BuildError,
 ) -> Versions<T> {
   var found = Versions<T> { built: [build(given)], position: Map(), left_out: [] }
@@ -38,7 +49,7 @@ fn versions<T: Equal + Owned>(
       continue
     }
 
-    position = found.built.find(tables) else found.built.size
+    position = found.built.find_where(known => is_same(known, tables)) else found.built.size
     if position == found.built.size { found.built.push(tables) }
     found.position[size] = position
   }

@@ -6,7 +6,7 @@
 import ./mappings { Layer, Mapping }
 import ./paging { Kind, PageSize, Permissions, guest_physical_end, host_physical_end, table_bytes }
 import ./syntax { BadLine, address_text }
-import ./targets { all_suit, offset, suits_guest, suits_host }
+import ./targets { all_suit, are_in_order, offset, suits_guest, suits_host }
 
 pub type MappingFile {
   pub readonly guest: Layer,
@@ -14,6 +14,7 @@ pub type MappingFile {
   pub readonly tables_start: u64?,
 }
   claim all_suit(@guest.mappings, @host.mappings)
+  claim are_in_order(@guest.mappings) and are_in_order(@host.mappings)
 
 pub table Problem | message: Str {
   unknown_line    | "expected guest, host or tables"
@@ -57,7 +58,9 @@ pub fn parse(contents: [u8]) -> MappingFile fails BadLine {
     }
   }
 
-  MappingFile { guest: to_layer(guest), host: to_layer(host), tables_start }
+  (guest_layer, host_layer) = (to_layer(guest), to_layer(host))
+  proof targets.layers_are_in_order(guest_layer, host_layer)
+  MappingFile { guest: guest_layer, host: host_layer, tables_start }
 }
 
 // Returns none for a line that's blank, or is only a comment.

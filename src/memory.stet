@@ -4,7 +4,8 @@ import ./frames { Frames }
 import ./mappings { Layer }
 import ./paging { allows, entries_per_table, host_physical_end, table_bytes }
 import ./syntax { address_text }
-import ./tables
+import ./tables { Tables }
+import ./targets { are_in_order }
 
 // The host's tables lie just above all that a mapping can reach, with the root first.
 pub const host_root = host_physical_end
@@ -26,27 +27,31 @@ BuildError is Shown {
   }
 }
 
-pub type HostTables { entries: List<Entry> }
+pub type HostTables { pub readonly tables: Tables }
 
 pub fn HostTables.build(host: Layer, max_tables: Int) -> HostTables fails BuildError {
+  proved require are_in_order(host.mappings)
+
   homes = List.filled_by(count_tables(host, max_tables), n => host_root + u64(n) * table_bytes)
-  HostTables { entries: tables.build(host, homes) }
+  HostTables { tables: tables.build(host, homes) }
 }
 
-pub fn HostTables.count(self) -> Int { @entries.size / entries_per_table }
+pub fn HostTables.count(self) -> Int { @tables.entries.size / entries_per_table }
 
 // Reads one entry of the table at a host-physical address.
 pub inline fn HostTables.read(self, table_address: u64, index: Int) -> Entry {
-  @entries[Int((table_address - host_root) / 8) + index]
+  @tables.entries[Int((table_address - host_root) / 8) + index]
 }
 
 // The guest's tables refer to each other by guest-physical address, but are stored in whichever
 // frames the host maps those to. That doesn't depend on the size of the host's pages.
-pub type GuestTables { pub readonly root: u64, entries: List<Entry>, frames: Frames }
+pub type GuestTables { pub readonly root: u64, pub readonly tables: Tables, frames: Frames }
 
 // The tables take the lowest pages that the host maps as readable, from `start` up.
 pub fn GuestTables.build(guest: Layer, host: Layer, start: u64?, max_tables: Int) -> GuestTables
     fails BuildError {
+  proved require are_in_order(guest.mappings) and are_in_order(host.mappings)
+
   needed = count_tables(guest, max_tables)
   if start is some(address) and not is_readable(host, address) { fail :start_unreadable(address) }
 
@@ -62,16 +67,16 @@ pub fn GuestTables.build(guest: Layer, host: Layer, start: u64?, max_tables: Int
   }
 
   if homes.size < needed { fail :no_room(needed, homes.size) }
-  GuestTables { root: homes[0], entries: tables.build(guest, homes), frames }
+  GuestTables { root: homes[0], tables: tables.build(guest, homes), frames }
 }
 
-pub fn GuestTables.count(self) -> Int { @entries.size / entries_per_table }
+pub fn GuestTables.count(self) -> Int { @tables.entries.size / entries_per_table }
 
 // Reads one entry of the table at a host-physical address.
 pub inline fn GuestTables.read(self, table_address: u64, index: Int) -> Entry {
   number = @frames.table_in(table_address / table_bytes)
     else panic("a walk only reads frames that hold tables")
-  @entries[number * entries_per_table + index]
+  @tables.entries[number * entries_per_table + index]
 }
 
 fn count_tables(layer: Layer, max_tables: Int) -> Int fails BuildError {

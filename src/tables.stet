@@ -1,7 +1,10 @@
 // Turns one layer's mappings into a tree of tables.
+part proofs/tables
+
 import ./entry { Entry }
-import ./mappings { Layer }
-import ./paging { entries_per_table, entry_index, prefix, top_level }
+import ./mappings { Layer, Mapping }
+import ./paging { Level, entries_per_table, offset_bits, prefix, top_level }
+import ./targets { are_in_order, bytes_in, entry_number, low_bits, offset, target_of }
 
 // How many tables `build` makes. It takes no longer for a large mapping than for a small one.
 pub fn count(layer: Layer) -> Int {
@@ -21,34 +24,153 @@ pub fn count(layer: Layer) -> Int {
   total
 }
 
-// Returns the entries of all the tables, one table after another, starting with the root. The nth
-// table will be at homes[n], so that's the address by which its parent refers to it. Each
-// mapping has to consist of whole, aligned pages, as those from a mapping file or a resize do.
-pub fn build(layer: Layer, homes: [u64]) -> List<Entry> {
-  require homes.size == count(layer)
+// The entries of all the tables, one table after another, starting with the root. Proofs also keep
+// the mappings, each table's address, and what each entry is for.
+pub type Tables {
+  pub readonly entries: List<Entry>,
+  pub readonly mappings: ProofOnly<List<Mapping>>,
+  pub readonly homes: ProofOnly<List<u64>>,
+  notes: ProofOnly<Notes>,
+}
+  claim are_right(@entries, 0, @notes, @mappings, @homes)
+    and @notes.places.first() == Place { level: top_level, number: 0 }
+  claim @notes.places.size <= @homes.size
 
-  var entries = List.filled(homes.size * entries_per_table, Entry.absent())
-  var made = 1
-
-  // The pages come in order, so a table that's already there is always the newest of its level.
-  var newest = [0; top_level + 1]
-  for mapping in layer.mappings {
-    page = mapping.page
-    for number in 0..=Int((mapping.last - mapping.first) / page.bytes) {
-      address = mapping.first + u64(number) * page.bytes
-      for level in reverse page.level + 1..top_level + 1 {
-        at = newest[level] * entries_per_table + entry_index(address, level)
-        if not entries[at].is_table() {
-          entries[at] = Entry.to_table(homes[made])
-          newest[level - 1] = made
-          made += 1
+// An entry that ends a walk does so for all of its addresses, just as the mappings say.
+pub spec fn ends_right(entry: Entry, level: Int, number: Int, mappings: [Mapping]) -> Bool {
+  opaque
+  (not entry.is_page() or (level < top_level and offset(entry.address(), level) == 0))
+    and every address: u64 {
+      if entry_number(address, level) == number {
+        if target_of(mappings, address) is some(target) {
+          entry.is_page()
+            and entry.permissions() == target.permissions
+            and entry.address() + offset(address, level) == target.address
+        } else {
+          not entry.is_page()
         }
       }
-
-      at = newest[page.level] * entries_per_table + entry_index(address, page.level)
-      entries[at] = Entry.to_page(mapping.apply(address), mapping.permissions)
     }
+}
+
+// The nth table will be at homes[n], so that's the address by which its parent refers to it.
+pub fn build(layer: Layer, homes: [u64]) -> Tables {
+  require homes.size == count(layer)
+  proved require are_in_order(layer.mappings)
+  claim result.mappings == layer.mappings and result.homes == homes
+
+  var builder = Builder {}
+  builder.entries.reserve(homes.size * entries_per_table)
+  _ = builder.add_table(layer.mappings, homes, top_level, 0)
+  Tables {
+    entries: builder.entries,
+    mappings: proof_only(layer.mappings),
+    homes: proof_only(homes),
+    notes: builder.notes,
+  }
+}
+
+// The mappings before `next` lie below the entry that's being made.
+type Builder {
+  entries: List<Entry> = [],
+  next: Size = 0,
+  notes: ProofOnly<Notes> = proof_only(Notes {}),
+}
+
+// Adds the table for the addresses from `first` up, and then those below it in order. Returns its
+// own address.
+fn Builder.add_table(
+  edit self,
+  mappings: [Mapping],
+  homes: [u64],
+  level: Level,
+  first: u64,
+) -> u64 {
+  spec start = old @entries.size
+  spec number = entry_number(first, level + 1)
+  proved require are_in_order(mappings) and has_passed(mappings, @next, first)
+  proved require first == bytes_in(512 * number, level) < 1 << 48 and @notes.are_for(@entries)
+  decreases level
+  claim has_passed(mappings, @next, first + bytes_in(512, level))
+  claim @extends(old self) and are_right(@entries, start, @notes, mappings, homes)
+  claim @notes.places.size <= homes.size and homes.get(start / 512) == result
+  claim @notes.places.get(start / 512) == Place { level, number }
+
+  table = @entries.size / entries_per_table
+  home = homes[table]
+  @entries.grow_by(entries_per_table, Entry.absent())
+  @notes = proof_only(@notes.with_table(Place { level, number }))
+  for index in 0..entries_per_table {
+    invariant has_passed(mappings, @next, first + bytes_in(index, level))
+    invariant @extends(old self) and @notes.places.get(table) == Place { level, number }
+    invariant @notes.places.size <= homes.size
+    invariant every at in start..@entries.size {
+      start + index <= at < start + 512 or is_right(@entries[at], at, @notes, mappings, homes)
+    }
+
+    address = first + (u64(index) << offset_bits(level))
+    prove address == bytes_in(512 * number + index, level) < 1 << 48 by { cases level }
+    spec before = self
+    entry = @make_entry(mappings, homes, level, address)
+    spec made = self
+    @entries[table * entries_per_table + index] = entry
+    @notes = proof_only(@notes.with_child(start + index, before.notes.places.size))
+    proof entry_is_added(before, made, self, start, index, mappings, homes)
   }
 
-  entries
+  home
 }
+
+// Returns the entry for the addresses from `first` up, having added any tables below it.
+inline fn Builder.make_entry(
+  edit self,
+  mappings: [Mapping],
+  homes: [u64],
+  level: Level,
+  first: u64,
+) -> Entry {
+  spec number = entry_number(first, level)
+  proved require are_in_order(mappings) and has_passed(mappings, @next, first)
+  proved require first == bytes_in(number, level)
+    and @notes.are_for(@entries)
+    and @notes.places.size <= homes.size
+  decreases level
+  claim has_passed(mappings, @next, first + bytes_in(1, level)) and @notes.places.size <= homes.size
+  claim @extends(old self) and are_right(@entries, old @entries.size, @notes, mappings, homes)
+  claim is_right_for(
+    result,
+    Place { level, number },
+    old @notes.places.size,
+    @notes.places,
+    mappings,
+    homes,
+  )
+
+  while @next < mappings.size and mappings[@next].last % table_reach < first {
+    invariant has_passed(mappings, @next, first)
+      and @entries == old @entries
+      and @notes == old @notes
+
+    @next += 1
+  }
+
+  end = first + (u64(1) << offset_bits(level))
+  prove end == first + bytes_in(1, level) by { cases level }
+  if @next == mappings.size or mappings[@next].first % table_reach >= end {
+    proof hole_is_right(mappings, @next, level, first)
+    return Entry.absent()
+  }
+
+  mapping = mappings[@next]
+  if mapping.page.level < level {
+    prove first == bytes_in(512 * number, level - 1) by { cases level }
+    return Entry.to_table(@add_table(mappings, homes, level - 1, first))
+  }
+
+  page = Entry.to_page(mapping.target + (first - mapping.first % table_reach), mapping.permissions)
+  proof page_is_right(mappings, @next, level, first, page)
+  page
+}
+
+// Tables only look at an address's bits below this.
+const table_reach: u64 = 1 << 48

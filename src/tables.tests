@@ -27,5 +27,5 @@ test "the tables for three sizes of page, worked by hand" {
   expected[3 * 512 + 3] = Entry.to_page(0x7000, 1)
   expected[3 * 512 + 4] = Entry.to_page(0x8000, 1)
   expected[4 * 512 + 511] = Entry.to_page(0x4000_0000, 4)
-  expect build(layer, [0xa000, 0xb000, 0xc000, 0xd000, 0xe000]) == expected
+  expect build(layer, [0xa000, 0xb000, 0xc000, 0xd000, 0xe000]).entries == expected
 }

@@ -109,6 +109,27 @@ pub spec fn target_of(mappings: [Mapping], address: u64) -> Target? {
   target_in(last, address) else target_of(mappings[..mappings.size - 1], address)
 }
 
+// They're whole, and still in order when only their low bits count.
+pub spec fn are_in_order(mappings: [Mapping]) -> Bool {
+  (every mapping in mappings { is_whole(mapping) }) and every j in 0..mappings.size {
+    every i in 0..j { low_bits(mappings[i].last) < low_bits(mappings[j].first) }
+  }
+}
+
+pub proof fn layers_are_in_order(guest: Layer, host: Layer) {
+  require all_suit(guest.mappings, host.mappings)
+  claim are_in_order(guest.mappings) and are_in_order(host.mappings)
+}
+
+pub proof fn only_one_mapping(mappings: [Mapping], at: Int, address: u64) {
+  require are_in_order(mappings),
+    0 <= at < mappings.size,
+    target_in(mappings[at], address) is not none
+  claim target_of(mappings, address) == target_in(mappings[at], address)
+
+  prove every other, mapping in mappings { other == at or target_in(mapping, address) is none }
+}
+
 pub spec fn guest_target(guest: [Mapping], address: u64) -> Target? {
   if is_canonical(address) { target_of(guest, address) } else { none }
 }

@@ -1,0 +1,161 @@
+// Why the tables hold just what the mappings say.
+part of tables
+
+// A table's level, and the number of the entry that leads to it. Or the same for an entry itself.
+spec data Place { level: Int, number: Int }
+
+// Each table's place, and for each entry that leads to a table, which one that is.
+spec data Notes { places: List<Place> = [], children: List<Int> = [] }
+
+spec fn Notes.are_for(self, entries: [Entry]) -> Bool {
+  entries.size == @children.size == 512 * @places.size
+}
+
+spec fn Notes.with_table(self, place: Place) -> Notes {
+  Notes { places: @places + [place], children: @children + range_list(0, 512) }
+}
+
+spec fn Notes.with_child(self, at: Int, table: Int) -> Notes {
+  if not 0 <= at < @children.size { return self }
+  Notes { ..self, children: @children.with_item_at(at, table) }
+}
+
+spec fn is_right_for(
+  entry: Entry,
+  place: Place,
+  child: Int,
+  places: [Place],
+  mappings: [Mapping],
+  homes: [u64],
+) -> Bool {
+  if not entry.is_table() {
+    return ends_right(entry, place.level, place.number, mappings)
+  }
+
+  place.level > 1
+    and homes.get(child) == entry.address()
+    and places.get(child) == Place { level: place.level - 1, number: place.number }
+}
+
+spec fn is_right(entry: Entry, at: Int, notes: Notes, mappings: [Mapping], homes: [u64]) -> Bool {
+  (some(table), some(child)) =
+    (notes.places.get(at / 512), notes.children.get(at)) else return false
+  place = Place { level: table.level, number: 512 * table.number + at % 512 }
+  is_right_for(entry, place, child, notes.places, mappings, homes)
+}
+
+spec fn are_right(
+  entries: [Entry],
+  start: Int,
+  notes: Notes,
+  mappings: [Mapping],
+  homes: [u64],
+) -> Bool {
+  notes.are_for(entries) and every at in max(start, 0)..entries.size {
+    is_right(entries[at], at, notes, mappings, homes)
+  }
+}
+
+spec fn Builder.extends(self, before: Builder) -> Bool {
+  @notes.are_for(@entries)
+    and before.entries.is_prefix_of(@entries)
+    and before.notes.places.is_prefix_of(@notes.places)
+    and before.notes.children.is_prefix_of(@notes.children)
+}
+
+// The first few mappings end below this address.
+spec fn has_passed(mappings: [Mapping], count: Int, address: Int) -> Bool {
+  count <= mappings.size and every at in 0..count { low_bits(mappings[at].last) < address }
+}
+
+proof fn entry_is_added(
+  before: Builder,
+  made: Builder,
+  after: Builder,
+  start: Int,
+  index: Int,
+  mappings: [Mapping],
+  homes: [u64],
+) {
+  spec own = start + index
+
+  require before.notes.are_for(before.entries), made.extends(before), 0 <= index < 512
+  require 0 <= start, start + 512 <= before.entries.size
+  require every at in start..before.entries.size {
+    own <= at < start + 512 or is_right(before.entries[at], at, before.notes, mappings, homes)
+  }
+
+  require are_right(made.entries, before.entries.size, made.notes, mappings, homes)
+  require after.notes.places == made.notes.places, after.notes.are_for(after.entries)
+  require every at in 0..made.entries.size {
+    at == own
+      or (after.entries[at] == made.entries[at]
+        and after.notes.children[at] == made.notes.children[at])
+  }
+
+  require is_right(after.entries[own], own, after.notes, mappings, homes)
+
+  claim every at in start..after.entries.size {
+    own + 1 <= at < start + 512 or is_right(after.entries[at], at, after.notes, mappings, homes)
+  } by {
+    cases at == own, at < before.entries.size
+  }
+}
+
+proof fn hole_is_right(mappings: [Mapping], next: Int, level: Level, first: u64) {
+  spec number = entry_number(first, level)
+
+  require are_in_order(mappings),
+    has_passed(mappings, next, first),
+    first == bytes_in(number, level),
+    next >= 0
+  require next == mappings.size or low_bits(mappings[next].first) >= first + bytes_in(1, level)
+
+  claim ends_right(Entry.absent(), level, number, mappings)
+
+  unfold ends_right(Entry.absent(), level, number, mappings)
+  prove every address: u64 {
+    entry_number(address, level) != number or target_of(mappings, address) is none
+  } by {
+    prove entry_number(address, level) != number
+        or first <= low_bits(address) < first + bytes_in(1, level) by {
+      cases level
+    }
+
+    prove every at, mapping in mappings {
+      entry_number(address, level) != number or targets.target_in(mapping, address) is none
+    } by {
+      cases at < next, at == next
+    }
+  }
+}
+
+proof fn page_is_right(mappings: [Mapping], next: Int, level: Level, first: u64, page: Entry) {
+  spec number = entry_number(first, level)
+  spec mapping = mappings[next]
+
+  require are_in_order(mappings), 0 <= next < mappings.size, first == bytes_in(number, level)
+  require level <= mapping.page.level, low_bits(mapping.first) <= first <= low_bits(mapping.last)
+  require page.is_page(), page.permissions() == mapping.permissions
+  require page.address() == mapping.target + (first - low_bits(mapping.first))
+
+  claim ends_right(page, level, number, mappings)
+
+  unfold ends_right(page, level, number, mappings)
+  prove targets.is_whole(mapping)
+  prove offset(page.address(), level) == 0 by { cases level, mapping.page }
+  prove first + bytes_in(1, level) <= low_bits(mapping.last) + 1 by { cases level, mapping.page }
+  prove every address: u64 {
+    if entry_number(address, level) == number {
+      target_of(mappings, address) is some(target)
+        and page.permissions() == target.permissions
+        and page.address() + offset(address, level) == target.address
+    }
+  } by {
+    prove low_bits(address) == first + offset(address, level) < first + bytes_in(1, level) by {
+      cases level
+    }
+
+    targets.only_one_mapping(mappings, next, address)
+  }
+}
