@@ -1,11 +1,11 @@
 // Simulated host-physical memory. Only the frames that hold tables have any contents.
 import ./entry { Entry }
 import ./frames { Frames }
-import ./mappings { Layer }
-import ./paging { allows, entries_per_table, host_physical_end, table_bytes }
+import ./mappings { Layer, Mapping }
+import ./paging { Level, allows, entries_per_table, host_physical_end, table_bytes }
 import ./syntax { address_text }
 import ./tables { Tables }
-import ./targets { are_in_order }
+import ./targets { are_in_order, entry_number, target_of }
 
 // The host's tables lie just above all that a mapping can reach, with the root first.
 pub const host_root = host_physical_end
@@ -28,9 +28,15 @@ BuildError is Shown {
 }
 
 pub type HostTables { pub readonly tables: Tables }
+  claim every n, home in @tables.homes { home == host_root + table_bytes * n }
+
+spec fn is_entry_of(index: Int, address: u64, level: Level) -> Bool {
+  index == entry_number(address, level) % 512
+}
 
 pub fn HostTables.build(host: Layer, max_tables: Int) -> HostTables fails BuildError {
   proved require are_in_order(host.mappings)
+  claim if succeeds { result.tables.mappings == host.mappings }
 
   homes = List.filled_by(count_tables(host, max_tables), n => host_root + u64(n) * table_bytes)
   HostTables { tables: tables.build(host, homes) }
@@ -40,26 +46,65 @@ pub fn HostTables.count(self) -> Int { @tables.entries.size / entries_per_table 
 
 // Reads one entry of the table at a host-physical address.
 pub inline fn HostTables.read(self, table_address: u64, index: Int) -> Entry {
+  claim every address: u64 {
+    every level: Level {
+      if @tables.home_for(address, level) == table_address and is_entry_of(index, address, level) {
+        result == @tables.entry_for(address, level)
+      }
+    }
+  }
+
   @tables.entries[Int((table_address - host_root) / 8) + index]
 }
 
 // The guest's tables refer to each other by guest-physical address, but are stored in whichever
 // frames the host maps those to. That doesn't depend on the size of the host's pages.
-pub type GuestTables { pub readonly root: u64, pub readonly tables: Tables, frames: Frames }
+pub type GuestTables {
+  pub readonly root: u64,
+  pub readonly tables: Tables,
+  frames: Frames,
+  pub readonly host: ProofOnly<List<Mapping>>,
+}
+  claim @tables.homes.first() == @root and are_stored(@tables.homes, @frames, @host)
+
+// Each table is in a page that the host lets the guest read, and has that page's frame to itself.
+spec fn are_stored(homes: [u64], frames: Frames, host: [Mapping]) -> Bool {
+  every n, home in homes {
+    target_of(host, home) is some(target)
+      and allows(target.permissions, :read)
+      and frames.has(target.address / table_bytes, n)
+  }
+}
+
+// The host-physical address of the guest's table of this level on an address's walk.
+pub spec fn GuestTables.place_for(self, address: u64, level: Level) -> u64? {
+  claim (result is none) == (@tables.table_for(address, level) is none)
+
+  target_of(@host, try @tables.home_for(address, level))?.address
+}
 
 // The tables take the lowest pages that the host maps as readable, from `start` up.
 pub fn GuestTables.build(guest: Layer, host: Layer, start: u64?, max_tables: Int) -> GuestTables
     fails BuildError {
   proved require are_in_order(guest.mappings) and are_in_order(host.mappings)
+  claim if succeeds {
+    result.tables.mappings == guest.mappings and result.host == host.mappings
+  }
 
   needed = count_tables(guest, max_tables)
   if start is some(address) and not is_readable(host, address) { fail :start_unreadable(address) }
 
   var homes = List<u64>(), frames = Frames(needed)
-  for mapping in host.mappings {
+  for at, mapping in host.mappings {
+    invariant are_stored(homes, frames, host.mappings)
+
     if not allows(mapping.permissions, :read) { continue }
     var page = max(mapping.first, start else 0)
     while page <= mapping.last and homes.size < needed {
+      invariant mapping.first <= page and are_stored(homes, frames, host.mappings)
+
+      proof targets.leads_by_its_own_mapping(host.mappings, at, page)
+
       // The host may map two pages to one frame, which can only hold one table.
       if frames.add(mapping.apply(page) / table_bytes, homes.size) { homes.push(page) }
       page += table_bytes
@@ -67,13 +112,26 @@ pub fn GuestTables.build(guest: Layer, host: Layer, start: u64?, max_tables: Int
   }
 
   if homes.size < needed { fail :no_room(needed, homes.size) }
-  GuestTables { root: homes[0], tables: tables.build(guest, homes), frames }
+  GuestTables {
+    root: homes[0],
+    tables: tables.build(guest, homes),
+    frames,
+    host: proof_only(host.mappings),
+  }
 }
 
 pub fn GuestTables.count(self) -> Int { @tables.entries.size / entries_per_table }
 
 // Reads one entry of the table at a host-physical address.
 pub inline fn GuestTables.read(self, table_address: u64, index: Int) -> Entry {
+  claim every address: u64 {
+    every level: Level {
+      if @place_for(address, level) == table_address and is_entry_of(index, address, level) {
+        result == @tables.entry_for(address, level)
+      }
+    }
+  }
+
   number = @frames.table_in(table_address / table_bytes)
     else panic("a walk only reads frames that hold tables")
   @tables.entries[number * entries_per_table + index]

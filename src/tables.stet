@@ -36,6 +36,67 @@ pub type Tables {
     and @notes.places.first() == Place { level: top_level, number: 0 }
   claim @notes.places.size <= @homes.size
 
+// The number of the table of this level that a walk with no shortcuts reads, if it gets so far.
+pub spec fn Tables.table_for(self, address: u64, level: Level) -> Int? {
+  opaque
+
+  claim if result is some(table) { 0 <= table < @homes.size and 512 * table < @entries.size }
+  claim if level == top_level { result == 0 }
+
+  @table_under(entry_number(address, level + 1), level)
+}
+
+pub spec fn Tables.home_for(self, address: u64, level: Level) -> u64? {
+  @homes[try @table_for(address, level)]
+}
+
+pub spec fn Tables.entry_for(self, address: u64, level: Level) -> Entry {
+  table = @table_for(address, level) else return Entry.absent()
+  @entries[512 * table + entry_number(address, level) % 512]
+}
+
+// Each entry that a walk reads either leads to its next table, or ends it just as the mappings say.
+pub proof fn walk_goes_on(tables: Tables, address: u64, level: Level) {
+  spec entry = tables.entry_for(address, level)
+
+  require tables.table_for(address, level) is not none
+
+  claim if entry.is_table() {
+    level > 1 and tables.home_for(address, level - 1) == entry.address()
+  } else {
+    ends_right(entry, level, entry_number(address, level), tables.mappings)
+      and (level == 1 or tables.table_for(address, level - 1) is none)
+  }
+
+  unfold tables.table_for(address, level)
+  if level > 1 { unfold tables.table_for(address, level - 1) }
+  prove entry_number(address, level + 1) == entry_number(address, level) / 512 by { cases level }
+  table = tables.table_for(address, level) else return
+  at = 512 * table + entry_number(address, level) % 512
+  prove is_right(entry, at, tables.notes, tables.mappings, tables.homes)
+}
+
+// A walk only reads a table if it has read the one above.
+pub proof fn walk_starts_at_the_root(tables: Tables, address: u64) {
+  claim every level in 1..top_level {
+    tables.table_for(address, level) is none or tables.table_for(address, level + 1) is not none
+  } by {
+    unfold tables.table_for(address, level)
+    unfold tables.table_for(address, level + 1)
+    prove entry_number(address, level + 2) == entry_number(address, level + 1) / 512 by {
+      cases level
+    }
+  }
+}
+
+pub proof fn neighbors_share_tables(tables: Tables, address: u64, other: u64, level: Level) {
+  require entry_number(address, level + 1) == entry_number(other, level + 1)
+  claim tables.table_for(address, level) == tables.table_for(other, level)
+
+  unfold tables.table_for(address, level)
+  unfold tables.table_for(other, level)
+}
+
 // An entry that ends a walk does so for all of its addresses, just as the mappings say.
 pub spec fn ends_right(entry: Entry, level: Int, number: Int, mappings: [Mapping]) -> Bool {
   opaque

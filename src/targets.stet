@@ -130,6 +130,17 @@ pub proof fn only_one_mapping(mappings: [Mapping], at: Int, address: u64) {
   prove every other, mapping in mappings { other == at or target_in(mapping, address) is none }
 }
 
+pub proof fn leads_by_its_own_mapping(mappings: [Mapping], at: Int, address: u64) {
+  require are_in_order(mappings), 0 <= at < mappings.size, mappings[at].covers(address)
+  claim target_of(mappings, address) is some(target)
+    and target.address == mappings[at].apply(address)
+    and target.permissions == mappings[at].permissions
+
+  prove low_bits(address) - low_bits(mappings[at].first) == address - mappings[at].first
+
+  only_one_mapping(mappings, at, address)
+}
+
 pub spec fn guest_target(guest: [Mapping], address: u64) -> Target? {
   if is_canonical(address) { target_of(guest, address) } else { none }
 }

@@ -56,6 +56,21 @@ spec fn are_right(
   }
 }
 
+// The table of this level that the entry with this number leads to.
+spec fn Tables.table_under(self, number: Int, level: Level) -> Int? {
+  decreases top_level - level
+  claim if result is some(table) { @notes.places.get(table) == Place { level, number } }
+
+  if level == top_level {
+    return if number == 0 { 0 } else { none }
+  }
+
+  if number < 0 { return none }
+  parent = try @table_under(number / 512, level + 1)
+  at = 512 * parent + number % 512
+  if @entries[at].is_table() { @notes.children[at] } else { none }
+}
+
 spec fn Builder.extends(self, before: Builder) -> Bool {
   @notes.are_for(@entries)
     and before.entries.is_prefix_of(@entries)
