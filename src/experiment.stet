@@ -3,6 +3,7 @@ import ./findings { Group, group_count }
 import ./memory { Memory }
 import ./paging { Access, Outcome }
 import ./shortcuts { Shortcuts }
+import ./targets { outcome_of }
 import ./walker { Walk, Walker }
 
 fn group_of(walk: Walk) -> Group {
@@ -19,6 +20,10 @@ pub type Experiment {
   claim @reads_by_group.sum() == @walker.reads.total
 
 pub fn Experiment.new(shortcuts: Shortcuts) -> Experiment {
+  claim every memory: Memory {
+    memory.guest.host != memory.host.tables.mappings or result.walker.is_true_to(memory)
+  }
+
   Experiment {
     walker: Walker(shortcuts),
     accesses_by_group: [0; group_count],
@@ -27,8 +32,13 @@ pub fn Experiment.new(shortcuts: Shortcuts) -> Experiment {
 }
 
 // Walks the tables for one access, and returns how many reads that took. `expected` is what the
-// mappings say, so a bug in the tables or a shortcut stops the program before anything is reported.
+// mappings say. The walk is proved to agree, and the tests that count on this walker check that
+// too.
 pub fn Experiment.run(edit self, memory: Memory, access: Access, expected: Outcome) -> Int {
+  proved require @walker.is_true_to(memory)
+  proved require expected
+    == outcome_of(memory.guest.tables.mappings, memory.host.tables.mappings, access)
+  claim @walker.is_true_to(memory)
   claim @accesses_by_group.sum() == old @accesses_by_group.sum() + 1
   claim @walker.reads.total == old @walker.reads.total + result
 

@@ -6,12 +6,11 @@ import cli
 import cores
 import io
 import system
-import ./experiment { Experiment }
+import ./listing { Listing }
 import ./loader
 import ./machine { Machine }
 import ./mapping_file { MappingFile }
-import ./mappings
-import ./memory { BuildError, GuestTables, HostTables, Memory }
+import ./memory { BuildError }
 import ./paging { Access }
 import ./pieces { Pieces }
 import ./relay
@@ -66,13 +65,9 @@ fn each_access<E>(file: cli.FileOrDash?, visit: fn(Access) fails E) {
 }
 
 fn list_accesses(options: Options) {
-  file = read_mappings(options.mappings)
-  guest = GuestTables.build(file.guest, file.host, file.tables_start, options.max_tables)
-  host = HostTables.build(file.host, options.max_tables)
-  var experiment = Experiment(options.shortcuts())
+  var listing = Listing(read_mappings(options.mappings), options.shortcuts(), options.max_tables)
   io.with_stdout(print => each_access(options.trace, access => {
-    outcome = mappings.translate(file.guest, file.host, access)
-    reads = experiment.run(Memory { guest, host }, access, outcome)
+    (outcome, reads) = listing.walk(access)
     print(report.access_line(access, outcome, reads))
   }))
 }

@@ -20,8 +20,19 @@ pub fn Reads.new() -> Reads {
 // The position in by_level, which lists each purpose's levels from the root down.
 pub fn position(purpose: Purpose, level: Level) -> Int { 4 * Int(purpose) + (4 - level) }
 
+pub spec fn Reads.of(self, purpose: Purpose, level: Level) -> Int {
+  @by_level[position(purpose, level)]
+}
+
 pub inline fn Reads.add(edit self, purpose: Purpose, level: Level, count: Int) {
   claim @total == old @total + count
+  claim every other: Purpose {
+    every other_level: Level {
+      @of(other, other_level)
+        == (old self).of(other, other_level)
+          + if other == purpose and other_level == level { count } else { 0 }
+    }
+  }
 
   @by_level[position(purpose, level)] += count
   @total += count

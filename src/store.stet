@@ -22,11 +22,15 @@ pub fn Store.new<T: Plain + Equal>(bank_size: SlotCount, filler: T) -> Store<T> 
     every level in 1..=top_level { result.get(address, level) is none }
   }
 
+  claim result.is_off() == (bank_size == 0)
+
   Store {
     bank_size,
     slots: List.filled(top_level * bank_size, Slot { tag: no_tag, value: filler }),
   }
 }
+
+pub spec fn Store.is_off(self) -> Bool { @bank_size == 0 }
 
 pub inline fn Store.get(self, address: u64, level: Level) -> T? {
   if @bank_size == 0 { return none }
@@ -35,7 +39,11 @@ pub inline fn Store.get(self, address: u64, level: Level) -> T? {
 }
 
 pub inline fn Store.put(edit self, address: u64, level: Level, value: T) {
-  claim if @bank_size > 0 { @get(address, level) == value }
+  claim every other: u64 {
+    if @bank_size > 0 and prefix(other, level) == prefix(address, level) {
+      @get(other, level) == value
+    }
+  }
 
   // The value is never given out for another entry. Any other is kept as it was, or is forgotten.
   claim every other: u64 {
@@ -46,6 +54,8 @@ pub inline fn Store.put(edit self, address: u64, level: Level, value: T) {
       }
     }
   }
+
+  claim @is_off() == (old self).is_off()
 
   if @bank_size == 0 { return }
   @slots[@position(address, level)] = Slot { tag: prefix(address, level), value }
