@@ -21,7 +21,11 @@ pub type Half = [Marks; half_width]
 // A bit for each lane.
 pub type LaneSet = u16
 
-pub inline fn has_lane(set: LaneSet, lane: Int) -> Bool { (set >> lane) & 1 != 0 }
+pub inline fn has_lane(set: LaneSet, lane: Int) -> Bool {
+  require 0 <= lane < lane_count
+
+  (set >> lane) & 1 != 0
+}
 
 // With no more than this many accesses at a time, a lane's count of reads fits in 32 bits, and a
 // count of accesses in 16.

@@ -35,6 +35,7 @@ pub type Machine {
   pub readonly landing_at: List<u32>,  // a Landing's code, for each of the host's
 }
   claim @guest.is_right() and @host.is_right() and all_suit(@guest.mappings, @host.mappings)
+  claim every home in @homes { is_home(@host, home) }
   claim @host.has_landings(@landing_at) and @routes.size <= u32.max_value()
   claim @route_at.size == @guest.upper.size
     and @routes.first() is some(first)
@@ -42,6 +43,14 @@ pub type Machine {
   claim every address: u64 {
     has_route(@guest, @routes, @route_at, splits_huge_pages(@guest_counts), address)
   }
+
+// The host lets the guest read the page, so a walk never faults on its way to a guest table.
+spec fn is_home(host: Tree, home: Home) -> Bool {
+  address = home.page * table_bytes
+  host.lands(address, home.landing)
+    and target_of(host.mappings, address) is some(target)
+    and allows(target.permissions, :read)
+}
 
 pub spec fn route_number(guest: Tree, route_at: [u32], is_split: Bool, address: u64) -> Int {
   at = guest.stop(address)
@@ -127,29 +136,32 @@ fn counts_that_fit(
 // The lowest pages that the host maps as readable, from `start` up. There may be too few.
 fn find_homes(host: Tree, start: u64, needed: Int) -> List<Home> {
   proved require host.is_right()
+  claim every home in result { is_home(host, home) }
 
-  var homes = List<Home>(), frames = Set<u64>()
-  host.each_region(region => {
-    if not region.landing.is_mapped() { return }
-    page_bytes = u64(1) << offset_bits(region.landing.given)
-    var address = max(region.first, start)
-    while address < region.end and homes.size < needed {
-      entry = host.walk(address).1
-      if not allows(entry.permissions(), :read) {
-        address = address.round_down(page_bytes) + page_bytes
-        continue
-      }
+  var homes = List<Home>(), frames = Set<u64>(), address = start.round_up(table_bytes)
+  landings = host.landings()
+  while address < regions_end and homes.size < needed {
+    invariant address % table_bytes == 0 and every home in homes { is_home(host, home) }
 
-      // The host may map two pages to one frame, which can only hold one table.
-      frame = entry.address() + address % page_bytes
-      if not frames.has(frame) {
-        frames.add(frame)
-        homes.push(Home { page: address / table_bytes, landing: region.landing })
-      }
-
-      address += table_bytes
+    landing = host.region(landings, address).landing
+    page_bytes = u64(1) << offset_bits(landing.given)
+    entry = host.walk(address).1
+    if not allows(entry.permissions(), :read) {
+      address = address.round_down(page_bytes) + page_bytes
+      prove address % table_bytes == 0 by { cases landing.given }
+      continue
     }
-  })
+
+    // The host may map two pages to one frame, which can only hold one table.
+    frame = entry.address() + address % page_bytes
+    if not frames.has(frame) {
+      frames.add(frame)
+      proof tree.target_is_held(host, address)
+      homes.push(Home { page: address / table_bytes, landing })
+    }
+
+    address += table_bytes
+  }
 
   homes
 }

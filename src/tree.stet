@@ -231,6 +231,9 @@ inline fn position_below(parent: Entry, address: u64, level: Level) -> Int {
 // Returns the position of the last upper entry that a walk reads, and the entry that it ends at.
 pub fn Tree.walk(self, address: u64) -> (Int, Entry) {
   claim result.0 == @stop(address)
+  claim result.1.permissions() == (@target(address)?.permissions else 0) by {
+    unfold @target(address)
+  }
 
   var at = entry_index(address, top_level)
   for level in reverse 2..top_level {
