@@ -44,3 +44,24 @@ test "guest-physical pages that differ only above their lowest 32 bits aren't mi
   shortcuts = Shortcuts { nested_tlb: 1024, host_walk: 16 }
   expect findings_of(world, shortcuts, 100, 5) == plain_findings(world, shortcuts, 100)
 }
+
+test "1G host pages that share a slot keep missing, though the walk cache has settled" {
+  page = Line { from: 0, to: 1 << 30, length: 4096, level: 1, permissions: "r" }
+  world = World {
+    guest: [page, Line { ..page, from: 4096, to: 2 << 30 }],
+    host: [Line { ..page, to: 0, length: 3 << 30, level: 3 }],
+    accesses: List.filled_by(8, n => Access { kind: :read, address: u64(n % 2) * 4096 }),
+  }
+
+  shortcuts = Shortcuts { nested_tlb: each(1, 2, 4), host_walk: 16 }
+  expect findings_of(world, shortcuts, 100, 2) == plain_findings(world, shortcuts, 100)
+}
+
+test "the TLB keeps 1G pages when no smaller size can be tried" {
+  page = Line { from: 0, to: 0, length: 1 << 30, level: 3, permissions: "r" }
+  accesses = [u64(0), 1 << 29].map(address => Access { kind: :read, address })
+  world = World { guest: [page], host: [page], accesses }
+  found = findings_of(world, Shortcuts { tlb: 64 }, 2, 2)
+  expect (found.plain.reads.total, found.helped.reads.total) == (16, 8)
+  expect found == plain_findings(world, Shortcuts { tlb: 64 }, 2)
+}
