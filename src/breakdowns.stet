@@ -57,8 +57,6 @@ pub fn unhelped_reads(starts: [Start], tally: Tally, lane: Int) -> Int {
 
   var total = 0
   for class, start in starts {
-    invariant total == full_reads(tally.seen, starts[..class], lane)
-
     total += tally.accesses(class) * start.marks[lane].count_ones()
     proof marks.counts_ones(start.marks[lane])
     proof one_more_start(tally.seen, starts, class, lane)
@@ -100,13 +98,10 @@ pub fn Breakdowns.new(all_classes: Classes, tally: Tally) -> Breakdowns {
   starts = all_classes.starts
   var found = Breakdowns { plain: Breakdown.empty(), helped: Breakdown.empty() }
   for class, start in starts {
-    invariant found.helped.is_within(found.plain)
     invariant found.plain.reads.total == total_made(tally.seen, starts[..class], false)
     invariant found.helped.reads.total == total_made(tally.seen, starts[..class], true)
 
     found.add_class(tally, class, all_classes.groups[class], start.marks[helped_lane])
-    proof class_is_added(tally.seen, starts, class, false)
-    proof class_is_added(tally.seen, starts, class, true)
   }
 
   found
@@ -130,12 +125,9 @@ fn Breakdowns.add_class(edit self, tally: Tally, class: Int, group: Group, full:
     == old @helped.reads.total + class_made(tally.seen, class, full, true, mark_count)
 
   accesses = tally.accesses(class)
-  proof if accesses == 0 { none_is_made(tally.seen, class, full) }
   if accesses == 0 { return }
   for bit in 0..mark_count {
     invariant @helped.is_within(@plain)
-    invariant @plain.reads.total
-      == old @plain.reads.total + class_made(tally.seen, class, full, false, bit)
     invariant @helped.reads.total
       == old @helped.reads.total + class_made(tally.seen, class, full, true, bit)
 
@@ -145,12 +137,6 @@ fn Breakdowns.add_class(edit self, tally: Tally, class: Int, group: Group, full:
     @plain.add(group, purpose, level, accesses)
     @helped.add(group, purpose, level, tally.count(class, bit))
   }
-}
-
-proof fn none_is_made(seen: [Seen], class: Int, full: Marks) {
-  require seen.count(access => access.class == class) == 0
-  claim class_made(seen, class, full, false, mark_count) == 0
-  claim class_made(seen, class, full, true, mark_count) == 0
 }
 
 proof fn bit_is_added(seen: [Seen], class: Int, full: Marks, bit: Int) {
@@ -169,11 +155,4 @@ proof fn bit_is_added(seen: [Seen], class: Int, full: Marks, bit: Int) {
   bit_is_added(seen[..seen.size - 1], class, full, bit)
   row = last.row[helped_lane]
   prove has_mark(full & row, bit) == (has_mark(full, bit) and has_mark(row, bit)) by bits
-}
-
-proof fn class_is_added(seen: [Seen], starts: [Start], class: Int, is_helped: Bool) {
-  require 0 <= class < starts.size
-  claim total_made(seen, starts[..class + 1], is_helped)
-    == total_made(seen, starts[..class], is_helped)
-      + class_made(seen, class, starts[class].marks[helped_lane], is_helped, mark_count)
 }

@@ -115,9 +115,6 @@ pub proof fn has_class(classes: Classes, machine: Machine, all_lanes: [Lane], n:
     and first + ending < classes.groups.size == classes.starts.size
     and classes.groups.size <= u32.max_value()
     and classes.groups[first + ending] == group_of(machine.routes[n].landing, ending)
-
-  unfold classes.are_for(machine, all_lanes)
-  unfold is_shape_of(classes.shapes[n], machine, machine.routes[n])
 }
 
 // The same as `is_full_walk`, in the machine's own words.
@@ -158,14 +155,11 @@ pub proof fn has_marks(
       ending,
     )
 
-  unfold classes.are_for(machine, all_lanes)
   shape = classes.shapes[n]
   start = classes.starts[classes.first_of_route[n] + ending]
   unfold is_shape_of(shape, machine, machine.routes[n])
   prove is_start_of(start, machine, all_lanes, shape, ending)
   unfold is_start_of(start, machine, all_lanes, shape, ending)
-  unfold is_full_walk(start.marks[k], machine, all_lanes[k], shape, host_landing(ending))
-  if shape.landing is none { marks.parts_tell_all(start.marks[k], 0) }
 }
 
 pub fn Classes.new(machine: Machine, all_lanes: [Lane]) -> Classes {
@@ -178,11 +172,6 @@ pub fn Classes.new(machine: Machine, all_lanes: [Lane]) -> Classes {
       and classes.first_of_route.size == classes.shapes.size == n
     invariant every known, first in firsts {
       has_shape(classes.starts, classes.groups, first, machine, all_lanes, known)
-    }
-
-    invariant every m, first in classes.first_of_route {
-      is_shape_of(classes.shapes[m], machine, machine.routes[m])
-        and firsts.get(classes.shapes[m]) == first
     }
 
     shape = shape_of(machine, route)
@@ -220,12 +209,7 @@ fn Classes.add_shape(edit self, machine: Machine, all_lanes: [Lane], shape: Shap
 
   spec first = @groups.size
   for ending in 0..ending_count {
-    invariant (old @starts).is_prefix_of(@starts) and (old @groups).is_prefix_of(@groups)
     invariant @starts.size == @groups.size == first + ending
-    invariant every done in 0..ending {
-      @groups[first + done] == group_of(shape.landing, u32(done))
-        and is_start_of(@starts[first + done], machine, all_lanes, shape, u32(done))
-    }
 
     @starts.push(start_of(machine, all_lanes, shape, u32(ending)))
     @groups.push(group_of(shape.landing, u32(ending)))
@@ -241,10 +225,6 @@ fn start_of(machine: Machine, all_lanes: [Lane], shape: Shape, ending: u32) -> S
   is_success = group_of(shape.landing, ending) is :pages(_, _)
   var start = Start {}
   for k, lane in all_lanes {
-    invariant k <= lane_count and every j in 0..k {
-      is_full_walk(start.marks[j], machine, all_lanes[j], shape, host)
-    }
-
     start.marks[k] = marks_of(machine, lane, shape, host)
     if lane.shortcuts.tlb > 0 and start.marks[k] != 0 and is_success {
       start.tlb_lanes[tlb_level(lane, shape, host) - 1] |= LaneSet(1) << k

@@ -67,8 +67,6 @@ inline fn Frames.position(self, frame: u64) -> Int {
 
   var at = first_try(frame, @shift)
   while @slots[at].frame != frame and @slots[at].frame != no_frame {
-    invariant is_reached(@slots, @shift, frame, at)
-
     proof wraps_round(at, @slots.size)
     at = (at + 1) & (@slots.size - 1)
   }

@@ -82,10 +82,6 @@ fn table_lookups(machine: Machine, route: Route, size: Int) -> ([TableLookup; 4]
   var lookups = [TableLookup { slot: 0 }; 4], high_tags = [no_tag; 4]
   var below: (Int, u64)? = none
   for level in 1..top_level + 1 {
-    invariant every done in 1..level {
-      is_table_lookup(lookups[done - 1], high_tags[done - 1], machine, route, size, done)
-    }
-
     invariant below is none or any done in 1..level { host_page_of(machine, route, done) == below }
 
     lookups[level - 1].slot = u32(3 * size + level)
@@ -134,8 +130,6 @@ inline fn NestedTlb.run_all(edit self, walks: Walks, is_wide: Bool, edit rows: [
   (routes, found_classes, pages) = (walks.routes(), walks.classes(), walks.pages())
   enabled = @enabled
   for n in 0..rows.size {
-    invariant is_wide == @bank.is_wide() and are_within(rows, old rows)
-
     var row = rows[n], skipped = [Marks(0); half_width]
     route = Int(routes[n])
     @look_for_table(route, 4, is_wide, row, edit skipped)
@@ -294,8 +288,6 @@ fn runs_of(machine: Machine, route: Route) -> List<Run> {
 
   var runs = List<Run>()
   for level in reverse 1..top_level + 1 {
-    invariant every run in runs { is_run_of(run, machine, route) }
-
     home = machine.home(route, :given, level) else continue
     if home.landing.given > 1 { continue }
     tag = u32(prefix_of(home.page, 2))
@@ -346,14 +338,6 @@ simd fn GivenWalkCache.run_level2(edit self, walks: Walks, settled: Half, edit r
   }
 
   for n in 0..rows.size {
-    invariant @cache.level2.size() == old @cache.level2.size() and rows.size == (old rows).size
-    invariant every m in n..rows.size { rows[m] == (old rows)[m] }
-    invariant every m in 0..n {
-      every k in 0..half_width {
-        is_within(rows[m][k], (old rows)[m][k] | @may_give_back(routes[m], (old rows)[m][k]))
-      }
-    }
-
     var row = rows[n]
     missed = look_for_runs(edit @cache.level2, @runs[Int(routes[n])], @most_runs, pages[n], row)
     for k in 0..half_width {
@@ -436,7 +420,6 @@ inline fn look_for_run(
   prove every k in 0..half_width { is_within(missed[k], if_all_miss(all, row[k])) } by {
     all_misses_within(all, row[k], if_all_miss(all, row[k]))
     prove is_within(if_missed(run, row[k]), if_all_miss(all, row[k]))
-    prove missed[k] == (old missed)[k] or missed[k] == (old missed)[k] | if_missed(run, row[k])
     union_is_within((old missed)[k], if_missed(run, row[k]), if_all_miss(all, row[k]))
   }
 }
@@ -449,11 +432,8 @@ simd fn GivenWalkCache.run_upper_levels(edit self, walks: Walks, edit rows: [Hal
   (routes, pages) = (walks.routes(), walks.pages())
   enabled = @enabled
   for n in 0..rows.size {
-    invariant are_within(rows, old rows) and @cache.level2 == old @cache.level2
-
     var row = rows[n]
     for part in reverse 0..top_level + 1 {
-      invariant @cache.level2 == old @cache.level2
       invariant every k in 0..half_width { is_within(row[k], (old rows)[n][k]) }
 
       page = if part == data_part { pages[n] } else { @table_pages[Int(routes[n])][part - 1] }

@@ -243,18 +243,12 @@ simd fn GuestStores.run_all(
   for number in 0..asking.size {
     spec done = block_size * number
 
-    invariant @reads == old @reads
-    invariant every n in 0..done {
-      is_left_of(starts, found_classes[n], given[n], asking[n / block_size], n % block_size)
-    }
-
     invariant every k in 0..lane_count {
       reads[k] <= 32 * done and reads[k] <= most_counted(starts, found_classes[..done], k)
     }
 
     (first, end) = (block_size * number, block_size * (number + 1))
     @fill(addresses[first..end], found_classes[first..end], edit block)
-    prove block.classes == found_classes[first..end]
     spec own = addresses[first..end]
     edit halves = given[first..end]
     edit wanted = asking[number]
@@ -264,11 +258,6 @@ simd fn GuestStores.run_all(
       @run_block(starts, block, proof_only(own), false, true, edit halves, edit wanted, edit reads)
     } else {
       @run_block(starts, block, proof_only(own), false, false, edit halves, edit wanted, edit reads)
-    }
-
-    prove every k in 0..lane_count {
-      most_counted(starts, found_classes[..end], k)
-        == most_counted(starts, found_classes[..first], k) + most_counted(starts, block.classes, k)
     }
   }
 
@@ -319,7 +308,6 @@ inline fn GuestStores.run_block(
     look_for_table(edit @bank, block, at, keys, 2, enabled, edit row)
     look_for_table(edit @bank, block, at, keys, 3, enabled, edit row)
     look_for_table(edit @bank, block, at, keys, 4, enabled, edit row)
-    prove every k in 0..lane_count { is_within(row[k], full_walk(starts, block.classes[at], k)) }
     prove every k in 0..lane_count {
       read_count(row[k] & counted[k])
         <= read_count(full_walk(starts, block.classes[at], k) & counted_in(k))
@@ -328,17 +316,13 @@ inline fn GuestStores.run_block(
     }
 
     add_counted(edit reads, row, counted)
-    spec earlier = asking
     for k in 0..half_width { given[at][k] = row[k] }
     asking[0][at] = lanes_walking(row, data_part)
     asking[1][at] = lanes_walking(row, 1)
     asking[2][at] = lanes_walking(row, 2)
     asking[3][at] = lanes_walking(row, top_level)
     proof row_is_left(starts, block.classes[at], row, given[at], asking, at)
-    prove every n in 0..at { is_left_of(starts, block.classes[n], given[n], asking, n) } by {
-      unfold is_left_of(starts, block.classes[n], given[n], asking, n)
-      unfold is_left_of(starts, block.classes[n], given[n], earlier, n)
-    }
+    prove every n in 0..at { is_left_of(starts, block.classes[n], given[n], asking, n) }
   }
 }
 
@@ -372,7 +356,6 @@ inline fn look_for_page(
 
   (slot, tag) = (Int(block.tlb_slots[level - 1][at]), block.tags[level - 1][at])
   high: u32? = if is_wide { block.pages[at] } else { none }
-  prove keys.of_page(level) == Key { slot, tag, high }
   had = bank.exchange_wide(slot, tag, high, k => has_lane(asking, k))
   for k in 0..lane_count {
     row[k] = if has_lane(asking, k) & (had[k] == tag) { 0 } else { row[k] }
@@ -396,7 +379,6 @@ inline fn look_for_table(
   claim (old bank).explains(old row, row, keys.of_table(level))
 
   (slot, tag) = (Int(block.cache_slots[level - 1][at]), block.tags[level - 1][at])
-  prove keys.of_table(level) == Key { slot, tag }
   wanted = marks.read(level - 1, top_level)
   skipped = marks.down_to(guest_part, level) | marks.parts_from(level - 1)
   had = bank.exchange(slot, tag, k => row[k] & (enabled[k] & wanted) != 0)

@@ -24,7 +24,7 @@ pub spec fn HostWalkCache.key(self, page: u64, level: Level) -> Key {
 // A tag is its entry's whole prefix, so no two entries share a key, and none matches an empty slot.
 pub proof fn tables_have_their_own_keys(page: u64, level: Level) {
   require level > 1, page < 1 << 36
-  claim u32.wrap(prefix_of(page, level)) == prefix_of(page, level) < no_tag by { cases level }
+  claim u32.wrap(prefix_of(page, level)) == prefix_of(page, level) < no_tag
 }
 
 pub fn HostWalkCache.new<n>(slots: SlotCount) -> HostWalkCache<n> {

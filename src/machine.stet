@@ -148,7 +148,6 @@ fn find_homes(host: Tree, start: u64, needed: Int) -> List<Home> {
     entry = host.walk(address).1
     if not allows(entry.permissions(), :read) {
       address = address.round_down(page_bytes) + page_bytes
-      prove address % table_bytes == 0 by { cases landing.given }
       continue
     }
 
@@ -218,6 +217,8 @@ fn find_routes(guest: Tree, counts: TableCounts) -> (List<Route>, List<u32>) {
     invariant route_at.size == guest.upper.size
       and 0 < routes.size <= u32.max_value()
       and routes[0].landing is none
+
+    // The regions come in order of address, so all below this one have their routes.
     invariant every address: u64 {
       if low_bits(address) < next {
         has_route(guest, routes, route_at, splits_huge_pages(counts), address)
@@ -227,7 +228,6 @@ fn find_routes(guest: Tree, counts: TableCounts) -> (List<Route>, List<u32>) {
     region = guest.region(landings, next)
     is_split = region.landing == Landing { given: 3, largest: 3 } and splits_huge_pages(counts)
     count = if is_split { entries_per_table } else { 1 }
-    spec (old_routes, old_route_at) = (routes, route_at)
     route_at[region.position] = add_routes(region, count, counts, edit numberings, edit routes)
     prove every address: u64 {
       if low_bits(address) < region.end {
@@ -240,8 +240,6 @@ fn find_routes(guest: Tree, counts: TableCounts) -> (List<Route>, List<u32>) {
           <= route_number(guest, route_at, splits_huge_pages(counts), address)
             - route_at[region.position]
           < count
-      } else {
-        prove has_route(guest, old_routes, old_route_at, splits_huge_pages(counts), address)
       }
     }
 

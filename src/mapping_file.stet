@@ -58,9 +58,7 @@ pub fn parse(contents: [u8]) -> MappingFile fails BadLine {
     }
   }
 
-  (guest_layer, host_layer) = (to_layer(guest), to_layer(host))
-  proof targets.layers_are_in_order(guest_layer, host_layer)
-  MappingFile { guest: guest_layer, host: host_layer, tables_start }
+  MappingFile { guest: to_layer(guest), host: to_layer(host), tables_start }
 }
 
 // Returns none for a line that's blank, or is only a comment.
@@ -116,17 +114,14 @@ pub inline fn checked_mapping(side: Side, first: u64, target: u64, shape: Shape)
     }
   }
 
-  mapping = Mapping { first, last: first + (length - 1), target, page, permissions }
-  prove offset(mapping.last, page.level) == page.bytes - 1 by { cases page }
-  prove targets.is_whole(mapping)
-  mapping
+  Mapping { first, last: first + (length - 1), target, page, permissions }
 }
 
 proof fn all_aligned(first: u64, target: u64, length: u64, page: PageSize) {
   require (first | target | length) & (page.bytes - 1) == 0
-  claim offset(first, page.level) == 0 by { cases page }
-  claim offset(target, page.level) == 0 by { cases page }
-  claim offset(length, page.level) == 0 by { cases page }
+  claim offset(first, page.level) == 0
+  claim offset(target, page.level) == 0
+  claim offset(length, page.level) == 0
 }
 
 fn fits(start: u64, length: u64, end: u64) -> Bool { start < end and length <= end - start }

@@ -49,9 +49,7 @@ pub spec fn ending_at(level: Level?) -> u32 {
 
 pub fn with_walk(found: Marks, part: Part, level: Level) -> Marks {
   claim if found < 1 << 24 { result < 1 << 24 } by bits
-  claim if of_part(found, part) == 0 { of_part(result, part) == ending_at(level) } by {
-    cases part, level
-  }
+  claim if of_part(found, part) == 0 { of_part(result, part) == ending_at(level) }
 
   claim every other in 0..=guest_part {
     other == part or of_part(result, other) == of_part(found, other)
@@ -100,10 +98,7 @@ pub proof fn parts_add_up(found: Marks) {
       + reads_in(found, 4)
       + reads_in(found, 5)
 
-  counts_ones(found)
   counts_ones(found & 0xf0_0000)
-  unfold read_count(found)
-  unfold count_below(found, 32) 9
 }
 
 // It has no read that `full` doesn't have.
@@ -112,11 +107,6 @@ pub spec fn is_within(found: Marks, full: Marks) -> Bool { found & ~full == 0 }
 pub proof fn fewer_reads(found: Marks, full: Marks) {
   require is_within(found, full)
   claim read_count(found) <= read_count(full)
-
-  unfold read_count(found)
-  unfold read_count(full)
-  prove every bit in 0..32 { not has_mark(found, bit) or has_mark(full, bit) } by bits
-  prove every bit in 0..=32 { count_below(found, bit) <= count_below(full, bit) }
 }
 
 // Adds the reads to a 32-bit count. Callers prove that it can't wrap, so vector code needs no test.
@@ -124,16 +114,10 @@ pub inline fn add_reads(count: u32, found: Marks) -> u32 {
   proved require count + 32 <= u32.max_value()
   claim result == count + read_count(found)
 
-  proof counts_ones(found)
   count +% u32(found.count_ones())
 }
 
-pub proof fn counts_ones(found: Marks) {
-  claim found.count_ones() == read_count(found) by {
-    unfold read_count(found)
-    unfold count_below(found, 32) 33
-  }
-}
+pub proof fn counts_ones(found: Marks) { claim found.count_ones() == read_count(found) }
 
 pub table purpose(part: Part) -> Purpose {
   0     => :find_data

@@ -101,8 +101,6 @@ pub fn GuestTables.build(guest: Layer, host: Layer, start: u64?, max_tables: Int
     if not allows(mapping.permissions, :read) { continue }
     var page = max(mapping.first, start else 0)
     while page <= mapping.last and homes.size < needed {
-      invariant mapping.first <= page and are_stored(homes, frames, host.mappings)
-
       proof targets.leads_by_its_own_mapping(host.mappings, at, page)
 
       // The host may map two pages to one frame, which can only hold one table.

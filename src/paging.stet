@@ -63,7 +63,7 @@ pub fn offset_bits(level: Level) -> Int {
 pub fn prefix(address: u64, level: Level) -> u64 { address >> offset_bits(level) }
 
 pub fn entry_index(address: u64, level: Level) -> Int {
-  claim result == targets.entry_number(address, level) % 512 by { cases level }
+  claim result == targets.entry_number(address, level) % 512
 
   Int(prefix(address, level) % entries_per_table)
 }

@@ -112,19 +112,12 @@ fn stops_of(
 
   var stops = [[Request(0); 3]; 4]
   for level in 1..top_level + 1 {
-    invariant every done in 1..level {
-      are_stops_of(stops[done - 1], machine, all_lanes, route, done, 3)
-    }
-
     var found = [Request(0); 3]
-    proof no_stops_yet(machine, all_lanes, route, level)
     for n, size in PageSize.all {
       invariant are_stops_of(found, machine, all_lanes, route, level, n)
 
-      spec before = found
       home = machine.home(route, Sizing.up_to(size), level)
       if home is some(known) { add_stop(edit found, known, lanes_by_size[n]) }
-      proof one_more_size(before, found, machine, all_lanes, route, level, size, lanes_by_size[n])
     }
 
     stops[level - 1] = found
@@ -229,9 +222,6 @@ pub simd fn Requests.list(edit self, stops: Stops, walks: Walks, all_asking: [As
   var for_table = [Request(0); block_size], for_data = [Request(0); block_size]
   @count = 0
   for number, asking in all_asking {
-    invariant @count <= @buffer.size
-      and are_within(@buffer[..@count], stops, walks, all_asking, block_size * number)
-
     routes = walks.routes().chunk(number, block_size)
     find_first_stops(stops, routes, edit for_table)
 
@@ -254,6 +244,8 @@ pub simd fn Requests.list(edit self, stops: Stops, walks: Walks, all_asking: [As
     spec var done = 0
     while wanted != 0 {
       invariant 0 <= done <= block_size and has_none_below(wanted, done) and added <= room.size
+
+      // The requests so far cost no more than the full walks of the accesses that have been passed.
       invariant are_within(
         earlier + room[..added],
         stops,
@@ -263,7 +255,6 @@ pub simd fn Requests.list(edit self, stops: Stops, walks: Walks, all_asking: [As
       )
 
       at = masks.first_set_bit(wanted)
-      proof takes_lowest_bit(wanted, done)
       wanted = masks.clear_first_set_bit(wanted)
       spec before = room[..added]
       if (unusual >> at) & 1 == 0 {
@@ -323,8 +314,6 @@ inline fn find_first_stops(stops: Stops, routes: [u32], edit for_table: [Request
   claim every at, route in routes { stops.first_level1.get(Int(route)) == for_table[at] }
 
   for at in 0..block_size by width {
-    invariant every n in 0..at { stops.first_level1.get(Int(routes[n])) == for_table[n] }
-
     var some_routes = [u32(0); width], found = [Request(0); width]
     for k in 0..width { some_routes[k] = routes[at + k] }
     for k in 0..width { found[k] = stops.first_level1[Int(some_routes[k])] }
@@ -406,9 +395,6 @@ inline fn add(found: Request, edit room: [Request], edit added: Size) {
     }
   }
 
-  spec before = room[..added]
   room[added] = found
   added += Int(found >= 1 << lanes_shift)
-  prove room[..added] == if found >= 1 << lanes_shift { before + [found] } else { before }
-  proof if found < 1 << lanes_shift { no_lanes_cost_nothing(found) }
 }

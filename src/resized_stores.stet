@@ -46,11 +46,9 @@ pub proof fn pages_have_their_own_keys(
   level: Level,
 ) {
   require max(page, other) < if level > 1 or bank.is_wide() { 1 << 36 } else { 1 << 31 }
-  claim page_key(bank, page, level).is_real() by { cases level }
+  claim page_key(bank, page, level).is_real()
   claim if page_key(bank, page, level).is_like(page_key(bank, other, level)) {
     prefix_of(page, level) == prefix_of(other, level)
-  } by {
-    cases level
   }
 }
 
@@ -134,7 +132,6 @@ simd fn ResizedStores.run_all(edit self, all: [Request], is_settled: Bool) {
   simd512.enable()
   var reads = [u32(0); lane_count], done = 0
   while done < all.size {
-    invariant 0 <= done <= all.size and @lanes == old @lanes and @reads == old @reads
     invariant every k, lane in @lanes {
       reads[k] <= min(4 * done, total_cost(all[..done], k, lane.host))
     }
@@ -173,10 +170,7 @@ spec fn last_of(reads: Int) -> Marks {
 }
 
 inline fn ResizedStores.last_reads_of(self, request: Request) -> Row {
-  claim every k, lane in @lanes { result[k] == last_of(cost(request, k, lane.host)) } by {
-    unfold cost(request, k, lane.host)
-    cases Landing.of_code(landing_of(request)).level(lane.host)
-  }
+  claim every k, lane in @lanes { result[k] == last_of(cost(request, k, lane.host)) }
 
   var last = @last_reads[..16][Int(landing_of(request))]
   for k in 0..lane_count {
@@ -202,7 +196,6 @@ simd fn ResizedStores.count_misses(
   simd512.enable()
   var reads = total, done: Size = 0
   while done < all.size and not Landing.is_hole(landing_of(all[done])) {
-    invariant done <= all.size and @lanes == old @lanes and @reads == old @reads
     invariant every k, lane in @lanes {
       0 <= reads[k] - total[k] <= min(4 * done, total_cost(all[..done], k, lane.host))
     }
@@ -278,7 +271,6 @@ inline fn ResizedStores.reads_left(edit self, request: Request) -> Row {
     @cache.look(page, data_part, 4, everyone, edit row)
   }
 
-  prove every k in 0..lane_count { is_within(row[k], full[k]) }
   prove every k, lane in @lanes { read_count(row[k]) <= cost(request, k, lane.host) } by {
     marks.fewer_reads(row[k], full[k])
     walk_has_its_cost(cost(request, k, lane.host))
@@ -292,9 +284,7 @@ proof fn walk_has_its_cost(reads: Int) {
 
   require 0 <= reads <= 4
 
-  claim read_count(full) == reads by { cases reads }
-
-  marks.counts_ones(full)
+  claim read_count(full) == reads
 }
 
 inline fn look_for_page(

@@ -156,6 +156,9 @@ pub fn Study.findings(self, stages: [Stage]) -> Findings {
   proof if @are_in_step(stages) { given_lanes_add_up(@classes.starts, tally.seen) }
   var mixes = List<(Shortcuts, Int)>()
   for mix in @shortcuts.mixes() {
+    // No lane has counted more than its full walks make, whichever lane a row is taken from.
+    invariant not @are_in_step(stages) or every (_, reads) in mixes { reads <= plain.reads.total }
+
     // Two of the mixes have tables of their own, whose totals they share.
     reads = if mix == Shortcuts {} {
       plain.reads.total
@@ -170,6 +173,9 @@ pub fn Study.findings(self, stages: [Stage]) -> Findings {
 
   var layouts = List<(Sizes, LayoutCost)>()
   for at, sizes in lanes.all_sizes() {
+    // The same holds for each choice of page sizes.
+    invariant not @are_in_step(stages) or every (_, cost) in layouts { cost.using <= cost.without }
+
     k = first_resized + at
     tables = @machine.table_count(@lanes[k].guest, @lanes[k].host) else continue
     without = breakdowns.unhelped_reads(@classes.starts, tally, k)

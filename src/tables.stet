@@ -67,34 +67,18 @@ pub proof fn walk_goes_on(tables: Tables, address: u64, level: Level) {
     ends_right(entry, level, entry_number(address, level), tables.mappings)
       and (level == 1 or tables.table_for(address, level - 1) is none)
   }
-
-  unfold tables.table_for(address, level)
-  if level > 1 { unfold tables.table_for(address, level - 1) }
-  prove entry_number(address, level + 1) == entry_number(address, level) / 512 by { cases level }
-  table = tables.table_for(address, level) else return
-  at = 512 * table + entry_number(address, level) % 512
-  prove is_right(entry, at, tables.notes, tables.mappings, tables.homes)
 }
 
 // A walk only reads a table if it has read the one above.
 pub proof fn walk_starts_at_the_root(tables: Tables, address: u64) {
   claim every level in 1..top_level {
     tables.table_for(address, level) is none or tables.table_for(address, level + 1) is not none
-  } by {
-    unfold tables.table_for(address, level)
-    unfold tables.table_for(address, level + 1)
-    prove entry_number(address, level + 2) == entry_number(address, level + 1) / 512 by {
-      cases level
-    }
   }
 }
 
 pub proof fn neighbors_share_tables(tables: Tables, address: u64, other: u64, level: Level) {
   require entry_number(address, level + 1) == entry_number(other, level + 1)
   claim tables.table_for(address, level) == tables.table_for(other, level)
-
-  unfold tables.table_for(address, level)
-  unfold tables.table_for(other, level)
 }
 
 // An entry that ends a walk does so for all of its addresses, just as the mappings say.
@@ -162,21 +146,18 @@ fn Builder.add_table(
   @entries.grow_by(entries_per_table, Entry.absent())
   @notes = proof_only(@notes.with_table(Place { level, number }))
   for index in 0..entries_per_table {
-    invariant has_passed(mappings, @next, first + bytes_in(index, level))
     invariant @extends(old self) and @notes.places.get(table) == Place { level, number }
-    invariant @notes.places.size <= homes.size
+
+    // Of this table and the ones below it, only the entries that are still to be made can be wrong.
     invariant every at in start..@entries.size {
       start + index <= at < start + 512 or is_right(@entries[at], at, @notes, mappings, homes)
     }
 
     address = first + (u64(index) << offset_bits(level))
-    prove address == bytes_in(512 * number + index, level) < 1 << 48 by { cases level }
     spec before = self
     entry = @make_entry(mappings, homes, level, address)
-    spec made = self
     @entries[table * entries_per_table + index] = entry
     @notes = proof_only(@notes.with_child(start + index, before.notes.places.size))
-    proof entry_is_added(before, made, self, start, index, mappings, homes)
   }
 
   home
@@ -207,24 +188,13 @@ inline fn Builder.make_entry(
     homes,
   )
 
-  while @next < mappings.size and mappings[@next].last % table_reach < first {
-    invariant has_passed(mappings, @next, first)
-      and @entries == old @entries
-      and @notes == old @notes
-
-    @next += 1
-  }
+  while @next < mappings.size and mappings[@next].last % table_reach < first { @next += 1 }
 
   end = first + (u64(1) << offset_bits(level))
-  prove end == first + bytes_in(1, level) by { cases level }
-  if @next == mappings.size or mappings[@next].first % table_reach >= end {
-    proof hole_is_right(mappings, @next, level, first)
-    return Entry.absent()
-  }
+  if @next == mappings.size or mappings[@next].first % table_reach >= end { return Entry.absent() }
 
   mapping = mappings[@next]
   if mapping.page.level < level {
-    prove first == bytes_in(512 * number, level - 1) by { cases level }
     return Entry.to_table(@add_table(mappings, homes, level - 1, first))
   }
 

@@ -87,27 +87,14 @@ pub simd fn Tally.add(edit self, classes: [u32], rows: [Half]) {
   var reads = [u32(0); half_width]
   for n, row in rows {
     invariant earlier.is_prefix_of(@seen) and @seen.size == earlier.size + n
-    invariant every m in 0..n {
-      @seen[earlier.size + m] == Seen { class: classes[m], row: rows[m] }
-    }
 
-    invariant every access in @seen { access.class < @totals.size }
     invariant all_at_most(@recent, @recent_accesses + n) and are_counts_of(@totals, @recent, @seen)
     invariant every k in 0..half_width {
       reads[k] <= 32 * n and @reads[k] + reads[k] == reads_left(@seen, k)
     }
 
     add_row(edit reads, row)
-    spec before = @recent
     add_marks(edit @recent[copies * Int(classes[n]) + n % copies], row[helped_lane])
-    proof one_more_is_counted(
-      @totals,
-      before,
-      @recent,
-      @seen,
-      Seen { class: classes[n], row },
-      n % copies,
-    )
     @seen = proof_only(@seen + [Seen { class: classes[n], row }])
   }
 
@@ -133,9 +120,6 @@ inline fn add_marks(edit place: [u16; 32], found: Marks) {
   claim has_added(old place, place, found)
 
   bits = found | (1 << access_bit)
-  prove every bit in 0..32 {
-    ((bits >> bit) & 1 != 0) == (bit == access_bit or has_mark(found, bit))
-  } by bits
 
   var counts = place
   for k in 0..32 {
@@ -145,47 +129,14 @@ inline fn add_marks(edit place: [u16; 32], found: Marks) {
   place = counts
 }
 
-proof fn one_more_is_counted(
-  totals: [[Int; 32]],
-  before: [[u16; 32]],
-  after: [[u16; 32]],
-  seen: [Seen],
-  access: Seen,
-  copy_number: Int,
-) {
-  spec at = copies * access.class + copy_number
-
-  require are_counts_of(totals, before, seen) and access.class < totals.size
-  require 0 <= copy_number < copies and after.size == before.size
-  require has_added(before[at], after[at], access.row[helped_lane])
-  require every other in 0..before.size { other == at or after[other] == before[other] }
-
-  claim are_counts_of(totals, after, seen + [access])
-
-  prove every class in 0..totals.size {
-    every bit in 0..32 {
-      count_in(totals, after, class, bit)
-        == count_in(totals, before, class, bit) + Int(is_counted(access, class, bit))
-    }
-  }
-}
-
 fn Tally.flush(edit self) {
   claim @recent_accesses == 0 and @seen == old @seen and @totals.size == old @totals.size
 
   for at in 0..@recent.size {
-    invariant @totals.size == old @totals.size and @recent.size == old @recent.size
-    invariant all_at_most(@recent, most_accesses) and are_counts_of(@totals, @recent, @seen)
     invariant every done in 0..at { @recent[done][access_bit] == 0 }
 
     if @recent[at][access_bit] == 0 { continue }
-    spec (totals, recent) = (@totals, @recent)
     move_counts(edit @recent[at], edit @totals[at / copies])
-    prove every class in 0..totals.size {
-      every bit in 0..32 {
-        count_in(@totals, @recent, class, bit) == count_in(totals, recent, class, bit)
-      }
-    }
   }
 
   @recent_accesses = 0

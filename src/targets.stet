@@ -83,18 +83,6 @@ pub spec fn is_piece_of(mapping: Mapping, address: u64, level: Int) -> Bool {
     and address + bytes_in(1, level) <= mapping.last + 1
 }
 
-pub proof fn within_piece(mapping: Mapping, address: u64, level: Int, other: u64) {
-  spec distance = low_bits(other) - low_bits(mapping.first) - (address - mapping.first)
-  spec is_within = entry_number(other, level) == entry_number(address, level)
-
-  require is_piece_of(mapping, address, level)
-
-  claim is_within == (0 <= distance < bytes_in(1, level)) by { cases level }
-  claim if is_within { distance == offset(other, level) } by { cases level }
-
-  prove low_bits(address) - low_bits(mapping.first) == address - mapping.first
-}
-
 // The mappings may be in any order.
 pub spec fn target_of(mappings: [Mapping], address: u64) -> Target? {
   claim if result is not none {
@@ -116,20 +104,6 @@ pub spec fn are_in_order(mappings: [Mapping]) -> Bool {
   }
 }
 
-pub proof fn layers_are_in_order(guest: Layer, host: Layer) {
-  require all_suit(guest.mappings, host.mappings)
-  claim are_in_order(guest.mappings) and are_in_order(host.mappings)
-}
-
-pub proof fn only_one_mapping(mappings: [Mapping], at: Int, address: u64) {
-  require are_in_order(mappings),
-    0 <= at < mappings.size,
-    target_in(mappings[at], address) is not none
-  claim target_of(mappings, address) == target_in(mappings[at], address)
-
-  prove every other, mapping in mappings { other == at or target_in(mapping, address) is none }
-}
-
 pub proof fn leads_by_its_own_mapping(mappings: [Mapping], at: Int, address: u64) {
   require are_in_order(mappings), 0 <= at < mappings.size, mappings[at].covers(address)
   claim target_of(mappings, address) is some(target)
@@ -137,8 +111,6 @@ pub proof fn leads_by_its_own_mapping(mappings: [Mapping], at: Int, address: u64
     and target.permissions == mappings[at].permissions
 
   prove low_bits(address) - low_bits(mappings[at].first) == address - mappings[at].first
-
-  only_one_mapping(mappings, at, address)
 }
 
 pub spec fn guest_target(guest: [Mapping], address: u64) -> Target? {
@@ -178,10 +150,6 @@ proof fn guest_agrees(guest: Layer, address: u64) {
   claim is_found(guest, address, guest_target(guest.mappings, address))
   claim if guest_target(guest.mappings, address) is some(found) {
     found.address < guest_physical_end
-  }
-
-  prove every mapping in guest.mappings {
-    mapping.covers(address) == (is_canonical(address) and target_in(mapping, address) is not none)
   }
 }
 

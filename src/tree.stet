@@ -82,7 +82,6 @@ pub fn Tree.add_all(edit self, mappings: [Mapping]) -> Bool {
   for n, mapping in mappings {
     invariant @holds(earlier + mappings[..n])
 
-    spec before = self
     is_added = if mapping.last - mapping.first < table_bytes {
       @add_small_page(mapping)
     } else {
@@ -90,13 +89,9 @@ pub fn Tree.add_all(edit self, mappings: [Mapping]) -> Bool {
     }
 
     if not is_added { return false }
-    proof holds_one_more(before, self, earlier + mappings[..n], mapping)
-    prove earlier + mappings[..n] + [mapping] == earlier + mappings[..n + 1]
   }
 
-  spec filled = self
   @mappings = proof_only(earlier + mappings)
-  prove has_same_targets(filled, self)
   true
 }
 
@@ -104,14 +99,7 @@ inline fn Tree.add_small_page(edit self, mapping: Mapping) -> Bool {
   proved require is_whole(mapping), mapping.last - mapping.first < table_bytes
   claim if result { has_added(old self, self, mapping, table_bytes) }
 
-  spec before = self
-  entry = Entry.to_page(mapping.target, mapping.permissions)
-  is_added = @put(mapping.first, 1, entry)
-  proof if is_added {
-    next_page_is_added(before, before, self, mapping, mapping.first, 1, entry)
-  }
-
-  is_added
+  @put(mapping.first, 1, Entry.to_page(mapping.target, mapping.permissions))
 }
 
 fn Tree.add(edit self, mapping: Mapping) -> Bool {
@@ -125,14 +113,15 @@ fn Tree.add(edit self, mapping: Mapping) -> Bool {
   if left / entries_per_table > @max_tables { return false }
 
   loop {
-    invariant mapping.first <= address <= mapping.last and offset(address, level) == 0
     invariant left > 0 and address + bytes_in(left, level) == mapping.last + 1
+
+    // The mapping's addresses below `address` are in the tree, and no others have changed.
     invariant has_added(old self, self, mapping, address - mapping.first)
 
     is_run = level == 1 and left >= entries_per_table and entry_index(address, 1) == 0
     if is_run and not @count_table() { return false }
     target = mapping.apply(address)
-    prove offset(target, level) == 0 by { cases level }
+    prove offset(target, level) == 0
     (entry_level, entry) = if is_run {
       (Level(2), Entry.to_run(target, mapping.permissions))
     } else {
@@ -183,8 +172,6 @@ inline fn Tree.make_path(edit self, address: u64, level: Level) -> Int? {
 
   var at = entry_index(address, top_level)
   for lower in reverse level..top_level {
-    invariant has_same_targets(old self, self) and @leads_to(address, lower, at)
-
     if not @upper[at].is_table() and not @add_table(at, lower, proof_only(address)) { return none }
     proof one_level_down(self, address, lower, at)
     at = position_below(@upper[at], address, lower)
@@ -231,9 +218,7 @@ inline fn position_below(parent: Entry, address: u64, level: Level) -> Int {
 // Returns the position of the last upper entry that a walk reads, and the entry that it ends at.
 pub fn Tree.walk(self, address: u64) -> (Int, Entry) {
   claim result.0 == @stop(address)
-  claim result.1.permissions() == (@target(address)?.permissions else 0) by {
-    unfold @target(address)
-  }
+  claim result.1.permissions() == (@target(address)?.permissions else 0)
 
   var at = entry_index(address, top_level)
   for level in reverse 2..top_level {
@@ -320,7 +305,6 @@ pub proof fn sizing_keeps_targets(tree: Tree, address: u64, landing: Landing, si
     could_be_page(tree.mappings, address, landing.level(sizing))
   }
 
-  target_is_held(tree, address)
   if target_of(tree.mappings, address) is not none {
     page_can_be_split(tree.mappings, address, landing.largest, landing.level(sizing))
   }
@@ -354,8 +338,6 @@ fn Tree.upper_codes(self, start: Int, level: Level) -> List<u32> {
 
   var codes = List<u32>()
   for at in start..start + entries_per_table {
-    invariant codes.size == at - start and every n, code in codes { @is_code_of(start + n, code) }
-
     landing = Landing { given: level, largest: if @upper[at].is_page() { 3 } else { 0 } }
     proof upper_entry_lands(self, at, landing)
     codes.push(landing.code())
@@ -369,16 +351,10 @@ fn Tree.level2_codes(self, start: Int) -> List<u32> {
   claim result.size == 512 and every n, code in result { @is_code_of(start + n, code) }
 
   var pages = List<Entry>(), codes = List<u32>()
-  for at in start..start + entries_per_table {
-    invariant pages.size == at - start and every n, page in pages { @acts_as(start + n, page) }
-
-    pages.push(@as_large_page(at))
-  }
+  for at in start..start + entries_per_table { pages.push(@as_large_page(at)) }
 
   whole = as_one_page(pages, 2)
   for n, page in pages {
-    invariant codes.size == n and every m, code in codes { @is_code_of(start + m, code) }
-
     is_table = @upper[start + n].is_table() or @upper[start + n].is_run()
     largest = if whole.is_page() { 3 } else if page.is_page() { 2 } else { Int(is_table) }
     landing = Landing { given: if is_table { 1 } else { 2 }, largest }
@@ -397,9 +373,7 @@ fn Tree.as_large_page(self, at: Int) -> Entry {
   entry = @upper[at]
   if entry.is_table() {
     start = position_below(entry, 0, 1)
-    page = as_one_page(@leaves[start..start + entries_per_table], 1)
-    proof leaves_act_as_page(self, at, page)
-    return page
+    return as_one_page(@leaves[start..start + entries_per_table], 1)
   }
 
   is_aligned = entry_index(entry.address(), 1) == 0
@@ -419,10 +393,7 @@ fn as_one_page(entries: [Entry], level: Level) -> Entry {
   if not first.is_page() or entry_index(first.address(), level) != 0 { return Entry.absent() }
 
   for n, entry in entries {
-    invariant every m in 0..n { is_part_of(entries[m], m, level, first) }
-
     address = first.address() + (u64(n) << offset_bits(level))
-    prove address == first.address() + bytes_in(n, level) by { cases level }
     if entry != Entry.to_page(address, first.permissions()) { return Entry.absent() }
   }
 
@@ -449,12 +420,9 @@ pub fn Tree.region(self, landings: [u32], address: u64) -> Region {
   }
 
   position = @walk(address).0
-  proof has_code(self, landings, position)
   level = @levels[position / entries_per_table]
   first = prefix(address, level) << offset_bits(level)
   end = first + (u64(1) << offset_bits(level))
-  prove first == bytes_in(entry_number(address, level), level) by { cases level }
-  prove end == first + bytes_in(1, level) by { cases level }
   prove every other: u64 {
     if first <= low_bits(other) < end { @stop(other) == position }
   } by {

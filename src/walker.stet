@@ -116,9 +116,7 @@ data Translation { page: Page, sizes: Sizes }
 data Page { start: u64, size: PageSize, permissions: Permissions }
 
 fn Page.apply(self, address: u64) -> u64 {
-  claim if offset(@start, @size.level) == 0 { result == @start + offset(address, @size.level) } by {
-    cases @size
-  }
+  claim if offset(@start, @size.level) == 0 { result == @start + offset(address, @size.level) }
 
   @start | (address & (@size.bytes - 1))
 }
@@ -131,9 +129,7 @@ inline fn page_of(entry: Entry, level: Level) -> Page? {
 // What the two pages have in common around one access, which is all that the TLB may remember.
 fn overlap(guest: Page, host: Page, host_physical: u64) -> Page {
   claim result.size.level == min(guest.size.level, host.size.level)
-  claim result.start == host_physical - offset(host_physical, result.size.level) by {
-    cases result.size
-  }
+  claim result.start == host_physical - offset(host_physical, result.size.level)
 
   claim result.permissions == guest.permissions & host.permissions
 
@@ -282,10 +278,8 @@ inline fn Walker.guest_step(
     walk = Progress { table: @find_guest_table(memory, entry.address()), level: level - 1 }
     proof neighbors_are_alike(memory.guest.tables, address, level)
     @guest_walk.put(address, level, walk.table)
-    prove has_true_guest_tables(@guest_walk, memory)
   } else {
     walk = Progress { table: 0, level: finished, page: page_of(entry, level) }
-    proof last_entry_is_right(walk.page, entry, level, memory.guest.tables.mappings, address)
     proof no_reads_below(memory, address, level - 1)
   }
 }
@@ -354,7 +348,6 @@ inline fn Walker.host_step(
   if level > 1 and entry.is_table() {
     walk = Progress { table: entry.address(), level: level - 1 }
     @host_walk.put(address, level, walk.table)
-    prove has_true_host_tables(@host_walk, memory)
   } else {
     walk = Progress { table: 0, level: finished, page: page_of(entry, level) }
     proof last_entry_is_right(walk.page, entry, level, memory.host.tables.mappings, address)

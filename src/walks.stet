@@ -106,9 +106,7 @@ pub proof fn class_has_the_right_marks(
 
   ending = ending_for(machine, address, kind_bit)
   ending_is_in_range(machine, address, kind_bit)
-  classes.has_class(all_classes, machine, all_lanes, machine.route_for(address), ending)
   classes.has_marks(all_classes, machine, all_lanes, machine.route_for(address), ending, k)
-  prove class % 32 == ending
 }
 
 pub fn Walks.run(edit self, machine: Machine, all_classes: Classes, batch: Batch) {
@@ -170,6 +168,7 @@ simd fn walk_all(
       )
     }
 
+    // The walks that have left the ring are finished.
     invariant every m in 0..min(at - lead, addresses.size) {
       found_classes[m] == class_for(machine, first_classes, addresses[m], kinds[m])
         and pages[m] == data_address(machine, addresses[m], kinds[m]) / 4096
@@ -223,7 +222,6 @@ inline fn start_walks(
 
   var virtual = [u64(0); width], words = [u64(0); width]
   for k in 0..width { virtual[k] = addresses[k] }
-  prove every k in 0..width { virtual[k] == addresses[k] }
   found = walk_upper(machine.guest, machine.route_at, virtual)
   for k in 0..width {
     invariant every j in 0..k { routes[j] == machine.route_for(addresses[j]) }
@@ -239,7 +237,6 @@ inline fn start_walks(
     routes[k] = u32.wrap(if is_canonical { route } else { no_route })
     words[k] = if is_canonical { found.words[k] } else { 0 }
     prove routes[k] == machine.route_for(addresses[k])
-    prove is_started(machine.guest, addresses[k], words[k], found.leaf_positions[k])
   }
 
   (words, found.leaf_positions)
@@ -337,9 +334,6 @@ inline fn walk_upper(tree: Tree, notes: [u32], addresses: Words) -> Reached {
   }
 
   step(upper, addresses, 2, edit positions, edit words, edit offsets)
-  prove every k, address in addresses {
-    stands_at(tree, tree.stop(address), address, positions[k], words[k], offsets[k])
-  }
 
   var found_notes = [u32(0); width], leaf_positions = [u64(0); width]
   for k in 0..width { found_notes[k] = notes[Int(positions[k])] }
@@ -396,7 +390,7 @@ inline fn step(
 // Where an address's 4K starts, within a page of this level.
 inline fn small_page_offset(address: u64, level: Level) -> u64 {
   proved require level is 2 | 3
-  claim result == offset(address, level) - offset(address, 1) by { cases level }
+  claim result == offset(address, level) - offset(address, 1)
 
   address & ((u64(1) << offset_bits(level)) -% table_bytes)
 }
@@ -411,7 +405,6 @@ inline fn move_down(words: Words, addresses: Words, level: Level, edit positions
   for k in 0..width {
     entry = Entry { word: words[k] }
     position = (entry.address() / 8) +% ((addresses[k] >> offset_bits(level)) % entries_per_table)
-    prove position == below(entry, addresses[k], level) by { cases level }
     positions[k] = if entry.is_table() { position } else { positions[k] }
   }
 }

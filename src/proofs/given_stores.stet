@@ -31,11 +31,9 @@ pub proof fn pages_have_their_own_keys(
   require is_size(slots), level < top_level, other_level < top_level
   require max(prefix, other) < if is_wide { 1 << 36 } else { 1 << 31 }
 
-  claim key.is_real() and key.slot < 3 * slots by { cases level }
+  claim key.is_real() and key.slot < 3 * slots
   claim if key.is_like(page_key(slots, is_wide, other_level, other)) {
     level == other_level and prefix == other
-  } by {
-    cases level, other_level
   }
 }
 
@@ -156,7 +154,6 @@ proof fn all_misses_within(runs: [Run; 4], found: Marks, limit: Marks) {
     == (is_within(if_missed(data_run(0, 0), found), limit)
       and every run in runs { is_within(if_missed(run, found), limit) })
 
-  unfold if_all_miss(runs, found)
   union_of_five(
     if_missed(runs[0], found),
     if_missed(runs[1], found),
@@ -201,8 +198,6 @@ pub proof fn gives_back_within(
       full == 0
         or not is_table_under(machine, machine.routes[route], level, run.tag)
         or is_within(marks.down_to(level, 2), full)
-    } by {
-      cases level
     }
   }
 

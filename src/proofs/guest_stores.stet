@@ -81,18 +81,11 @@ pub proof fn tables_have_their_own_keys(
 
   tag_is_number(address, level)
   table_slot_is_in_its_level(stores.keys(address), level)
-  if other_level < top_level { page_slot_is_in_its_level(stores.keys(other), other_level) }
-  if other_level > 1 {
-    tag_is_number(other, other_level)
-    table_slot_is_in_its_level(stores.keys(other), other_level)
-  }
-
-  cases level, other_level
 }
 
 proof fn tag_is_number(address: u64, level: Level) {
   require level > 1
-  claim tag_above(tag_of(address), level) == entry_number(address, level) by { cases level }
+  claim tag_above(tag_of(address), level) == entry_number(address, level)
 }
 
 proof fn slot_tells_low_bits(slots: u32, page: u32, other: u32) {
@@ -104,7 +97,7 @@ proof fn slot_tells_low_bits(slots: u32, page: u32, other: u32) {
 
 proof fn page_slot_is_in_its_level(keys: Keys, level: Level) {
   require is_size(keys.tlb), level < top_level
-  claim (level - 1) * keys.tlb <= keys.of_page(level).slot < level * keys.tlb by { cases level }
+  claim (level - 1) * keys.tlb <= keys.of_page(level).slot < level * keys.tlb
 }
 
 proof fn table_slot_is_in_its_level(keys: Keys, level: Level) {
@@ -112,7 +105,7 @@ proof fn table_slot_is_in_its_level(keys: Keys, level: Level) {
 
   require is_size(keys.tlb), is_size(keys.cache), level > 1
 
-  claim (level - 2) * keys.cache <= slot < (level - 1) * keys.cache by { cases level }
+  claim (level - 2) * keys.cache <= slot < (level - 1) * keys.cache
 }
 
 spec fn Block.has_level(self, at: Int, level: Level, tag: u32, tlb: u32, cache: u32) -> Bool {
@@ -144,6 +137,4 @@ proof fn row_is_left(starts: [Start], class: u32, row: Row, given: Half, asking:
   require are_walking(asking[0][at], row, data_part), are_walking(asking[1][at], row, 1)
   require are_walking(asking[2][at], row, 2), are_walking(asking[3][at], row, top_level)
   claim is_left_of(starts, class, given, asking, at)
-
-  unfold is_left_of(starts, class, given, asking, at)
 }

@@ -4,8 +4,6 @@ part of tree
 pub proof fn target_is_held(tree: Tree, address: u64) {
   require tree.is_right()
   claim tree.target(address) == target_of(tree.mappings, address)
-
-  unfold tree.holds(tree.mappings)
 }
 
 spec fn Tree.is_table_at(self, start: Int, level: Int) -> Bool {
@@ -25,9 +23,6 @@ pub proof fn has_code(tree: Tree, codes: [u32], at: Int) {
   claim every address: u64 {
     if tree.stop(address) == at { tree.lands(address, Landing.of_code(codes[at])) }
   }
-
-  unfold tree.has_landings(codes)
-  unfold tree.is_code_of(at, codes[at])
 }
 
 // The tables lead an address where this page of this level would.
@@ -57,25 +52,6 @@ spec fn are_parts_of(entries: [Entry], level: Int, whole: Entry) -> Bool {
     and every n, entry in entries { is_part_of(entry, n, level, whole) }
 }
 
-proof fn leaves_act_as_page(tree: Tree, at: Int, page: Entry) {
-  spec start = below(tree.upper[at], 0, 1)
-
-  require 0 <= at < tree.upper.size and tree.level_at(at) == 2 and tree.upper[at].is_table()
-  require not page.is_page() or are_parts_of(tree.leaves[start..start + 512], 1, page)
-
-  claim tree.acts_as(at, page)
-
-  if page.is_page() {
-    prove every address: u64 {
-      if tree.stop(address) == at { tree.leads_like(address, page, 2) }
-    } by {
-      unfold tree.target(address)
-      n = entry_number(address, 1) % 512
-      prove is_part_of(tree.leaves[start..start + 512][n], n, 1, page)
-    }
-  }
-}
-
 // If the tables act like one aligned page, then so do the mappings.
 proof fn is_like_page(tree: Tree, address: u64, page: Entry, level: Int) {
   require tree.is_right() and 1 <= level <= 3 and offset(page.address(), level) == 0
@@ -86,32 +62,11 @@ proof fn is_like_page(tree: Tree, address: u64, page: Entry, level: Int) {
   }
 
   claim could_be_page(tree.mappings, address, level)
-
-  unfold tree.holds(tree.mappings)
-  unfold could_be_page(tree.mappings, address, level)
-  prove tree.leads_like(address, page, level)
-  prove offset(page.address() +% offset(address, level), level) == offset(address, level) by {
-    cases level
-  }
 }
 
 proof fn page_can_be_split(mappings: [Mapping], address: u64, level: Int, smaller: Int) {
   require 1 <= smaller <= level <= 3, could_be_page(mappings, address, level)
   claim could_be_page(mappings, address, smaller)
-
-  unfold could_be_page(mappings, address, level)
-  unfold could_be_page(mappings, address, smaller)
-  prove every other: u64 {
-    if entry_number(other, smaller) == entry_number(address, smaller) {
-      entry_number(other, level) == entry_number(address, level)
-        and offset(other, level) - offset(other, smaller)
-          == offset(address, level) - offset(address, smaller)
-    }
-  } by {
-    cases level, smaller
-  }
-
-  cases level, smaller
 }
 
 proof fn upper_entry_lands(tree: Tree, at: Int, landing: Landing) {
@@ -119,11 +74,9 @@ proof fn upper_entry_lands(tree: Tree, at: Int, landing: Landing) {
   require landing.largest == if tree.upper[at].is_page() { 3 } else { 0 }
   claim tree.is_code_of(at, landing.code())
 
-  unfold tree.is_code_of(at, landing.code())
   prove every address: u64 {
     if tree.stop(address) == at { tree.lands(address, landing) }
   } by {
-    unfold tree.target(address)
     if tree.upper[at].is_page() {
       prove every other: u64 {
         if entry_number(other, 3) == entry_number(address, 3) {
@@ -131,7 +84,6 @@ proof fn upper_entry_lands(tree: Tree, at: Int, landing: Landing) {
         }
       } by {
         same_stop(tree, address, other)
-        unfold tree.target(other)
       }
 
       is_like_page(tree, address, tree.upper[at], 3)
@@ -144,9 +96,6 @@ proof fn is_in_small_page(tree: Tree, address: u64) {
   require tree.level_at(tree.stop(address)) == 2
   claim could_be_page(tree.mappings, address, 1)
 
-  unfold tree.holds(tree.mappings)
-  unfold could_be_page(tree.mappings, address, 1)
-  unfold tree.target(address)
   prove every other: u64 {
     if entry_number(other, 1) == entry_number(address, 1) {
       tree.target(other) is some(target)
@@ -154,9 +103,6 @@ proof fn is_in_small_page(tree: Tree, address: u64) {
         and target.permissions == own.permissions
         and target.address - offset(other, 1) == own.address - offset(address, 1)
     }
-  } by {
-    same_stop(tree, address, other)
-    unfold tree.target(other)
   }
 }
 
@@ -167,11 +113,7 @@ proof fn is_in_large_page(tree: Tree, address: u64, page: Entry) {
 
   prove every other: u64 {
     if entry_number(other, 2) == entry_number(address, 2) { tree.leads_like(other, page, 2) }
-  } by {
-    same_stop(tree, address, other)
   }
-
-  is_like_page(tree, address, page, 2)
 }
 
 proof fn is_in_huge_page(tree: Tree, address: u64, start: Int, pages: [Entry], whole: Entry) {
@@ -185,13 +127,9 @@ proof fn is_in_huge_page(tree: Tree, address: u64, start: Int, pages: [Entry], w
     if entry_number(other, 3) == entry_number(address, 3) { tree.leads_like(other, whole, 3) }
   } by {
     n = entry_number(other, 2) % 512
-    prove tree.at_level3(other) == tree.at_level3(address)
     prove tree.stop(other) == start + n
     prove is_part_of(pages[n], n, 2, whole) and tree.acts_as(start + n, pages[n])
-    prove tree.leads_like(other, pages[n], 2)
   }
-
-  is_like_page(tree, address, whole, 3)
 }
 
 proof fn level2_entry_lands(
@@ -213,13 +151,11 @@ proof fn level2_entry_lands(
 
   claim tree.is_code_of(start + n, landing.code())
 
-  unfold tree.is_code_of(start + n, landing.code())
   prove tree.acts_as(start + n, pages[n]) and tree.level_at(start + n) == 2
   prove if whole.is_page() { is_part_of(pages[n], n, 2, whole) }
   prove every address: u64 {
     if tree.stop(address) == start + n { tree.lands(address, landing) }
   } by {
-    unfold tree.target(address)
     if whole.is_page() {
       is_in_huge_page(tree, address, start, pages, whole)
     } else if pages[n].is_page() {

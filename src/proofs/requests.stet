@@ -1,15 +1,6 @@
 // Why the requests cost no lane more than its full walks do.
 part of requests
 
-proof fn no_lanes_cost_nothing(found: Request) {
-  require found < 1 << lanes_shift
-  claim every lane in 0..lane_count {
-    every host: Sizing { cost(found, lane, host) == 0 }
-  }
-
-  prove lanes_of(found) == 0
-}
-
 proof fn fewer_lanes(found: Request, asking: LaneSet, lane: Int, host: Sizing) {
   about cost(only_for(found, asking), lane, host)
 
@@ -17,11 +8,6 @@ proof fn fewer_lanes(found: Request, asking: LaneSet, lane: Int, host: Sizing) {
 
   claim cost(only_for(found, asking), lane, host)
     == if has_lane(asking, lane) { cost(found, lane, host) } else { 0 }
-
-  unfold cost(only_for(found, asking), lane, host)
-  unfold cost(found, lane, host)
-  prove has_lane(lanes_of(found) & asking, lane)
-    == (has_lane(lanes_of(found), lane) and has_lane(asking, lane)) by bits
 }
 
 spec fn cost_of_three(stops: [Request; 3], lane: Int, host: Sizing) -> Int {
@@ -55,13 +41,6 @@ spec fn are_stops_of(
   }
 }
 
-proof fn no_stops_yet(machine: Machine, all_lanes: [Lane], route: Route, level: Level) {
-  require all_lanes.size == lane_count
-  claim are_stops_of([0; 3], machine, all_lanes, route, level, 0)
-
-  no_lanes_cost_nothing(0)
-}
-
 spec fn has_added_stop(
   before: [Request; 3],
   after: [Request; 3],
@@ -89,35 +68,7 @@ proof fn shared_stop_costs_no_more(known: Request, added: Request) {
             0
           }
     }
-  } by {
-    unfold cost(known | added, k, host)
-    unfold cost(known, k, host)
-    prove has_lane(lanes_of(known | added), k)
-      == (has_lane(lanes_of(known), k) or has_lane(lanes_of(added), k)) by bits
-    prove known == 0 or landing_of(known) == landing_of(added)
-    prove landing_of(known | added) == landing_of(known) | landing_of(added) by bits
   }
-}
-
-proof fn one_more_size(
-  before: [Request; 3],
-  after: [Request; 3],
-  machine: Machine,
-  all_lanes: [Lane],
-  route: Route,
-  level: Level,
-  size: PageSize,
-  asking: LaneSet,
-) {
-  require are_stops_of(before, machine, all_lanes, route, level, Int(size)),
-    are_lanes_with(asking, all_lanes, size)
-  require if machine.home_for(route, Sizing.up_to(size), level) is some(home) {
-    has_added_stop(before, after, home, asking)
-  } else {
-    after == before
-  }
-
-  claim are_stops_of(after, machine, all_lanes, route, level, Int(size) + 1) by { cases size }
 }
 
 pub proof fn stops_cost_no_more(
@@ -131,15 +82,6 @@ pub proof fn stops_cost_no_more(
   claim every level in 1..=top_level {
     home = machine.home_for(machine.routes[route], all_lanes[k].guest, level)
     stops.cost(route, level, k, all_lanes[k].host) <= walk_cost(home?.landing, all_lanes[k].host)
-  } by {
-    prove are_stops_of(
-      stops.by_route[route][level - 1],
-      machine,
-      all_lanes,
-      machine.routes[route],
-      level,
-      3,
-    )
   }
 }
 
@@ -178,20 +120,10 @@ proof fn access_costs_no_more(
 
   claim cost_of_tables(stops.by_route[route], asking, at, lane, host) <= for_tables
   claim cost(only_for(stops.first_level1[route], asking[1][at]), lane, host) <= for_tables
-
-  unfold most_cost(stops, route, class, asking, at, lane, host)
-  unfold cost(data_request(page, class, asking[0][at]), lane, host)
-  prove not has_lane(asking[0][at] & resized_lanes, lane) or has_lane(asking[0][at], lane) by bits
 }
 
 spec fn has_none_below(bits: u64, done: Int) -> Bool {
   every at in 0..min(done, 64) { (bits >> at) & 1 == 0 }
-}
-
-proof fn takes_lowest_bit(bits: u64, done: Int) {
-  require bits != 0, 0 <= done <= 64, has_none_below(bits, done)
-  claim done <= masks.first_set_bit(bits) < 64
-  claim has_none_below(masks.clear_first_set_bit(bits), masks.first_set_bit(bits) + 1)
 }
 
 proof fn more_accesses_may_cost_more(
@@ -249,5 +181,4 @@ proof fn one_more_access(
   claim are_within(earlier + after, stops, walks, all_asking, n + 1)
 
   more_accesses_may_cost_more(stops, walks, all_asking, block_size * number + done, n)
-  prove n / block_size == number and n % block_size == at
 }

@@ -99,7 +99,6 @@ proof fn row_is_fair(
 
   claim is_fair(starts, Seen { class, row })
 
-  unfold is_fair(starts, Seen { class, row })
   full = full_walk(starts, class, helped_lane)
   prove every k in 0..first_resized { full_walk(starts, class, k) == full } by {
     given_walks_are_alike(study, route, class, k)
@@ -116,7 +115,6 @@ proof fn row_is_fair(
       full,
       middle[k],
     )
-    within_within(row[k], middle[k] | cache.may_give_back(route, middle[k]), full)
   }
 }
 
@@ -128,20 +126,6 @@ proof fn given_walks_are_alike(study: Study, route: u32, class: u32, k: Int) {
 
   claim found == full
 
-  prove classes.is_walk_of(
-    found,
-    study.machine,
-    study.lanes[k],
-    study.machine.routes[route],
-    class % 32,
-  )
-  prove classes.is_walk_of(
-    full,
-    study.machine,
-    study.lanes[0],
-    study.machine.routes[route],
-    class % 32,
-  )
   marks.parts_tell_all(found, full)
 }
 
@@ -170,8 +154,6 @@ proof fn access_is_shared_out(
     <= read_count(full)
 
   unfold is_left_of(study.classes.starts, class, given, asking, at)
-  unfold most_cost(study.stops, route, class, asking, at, k, lane.host)
-  prove classes.is_walk_of(full, study.machine, lane, study.machine.routes[route], class % 32)
   marks.parts_add_up(full)
   requests.stops_cost_no_more(study.stops, study.machine, study.lanes, route, k)
   if full != 0 {
@@ -228,7 +210,6 @@ proof fn batch_is_shared_out(
   class = walks.classes()[n]
   batch_is_shared_out(study, walks, batch, marked, n, k)
   is_on_its_route(study, walks, batch, n)
-  prove n < batch.size or full_walk(starts, class, k) == 0
   prove most_counted(starts, walks.classes()[..count], k)
     == most_counted(starts, walks.classes()[..n], k)
       + read_count(full_walk(starts, class, k) & counted_in(k))
@@ -271,14 +252,10 @@ proof fn full_reads_grow(
   claim full_reads(after, starts, k)
     == full_reads(before, starts, k) + walk_reads(starts, found_classes, k)
 
-  if rows.size == 0 {
-    prove after == before
-    return
-  }
+  if rows.size == 0 { return }
 
   n = rows.size - 1
   full_reads_grow(starts, before, after[..after.size - 1], found_classes[..n], rows[..n], k)
-  prove after[before.size + n].class == found_classes[n]
 }
 
 // Each stage has done what it claims. `marked`, `middle` and `rows` are the marks after the guest's
@@ -345,20 +322,6 @@ proof fn piece_keeps_step(
   starts = study.classes.starts
   prove every n in 0..batch.size { is_fair(starts, tally.seen[tally0.seen.size + n]) } by {
     is_on_its_route(study, walks, batch, n)
-    prove is_left_of(
-      starts,
-      walks.classes()[n],
-      marked.given[n],
-      marked.asking[n / block_size],
-      n % block_size,
-    )
-    unfold is_left_of(
-      starts,
-      walks.classes()[n],
-      marked.given[n],
-      marked.asking[n / block_size],
-      n % block_size,
-    )
     row_is_fair(
       study,
       cache,
@@ -368,12 +331,6 @@ proof fn piece_keeps_step(
       middle[n],
       rows[n],
     )
-  }
-
-  prove every n in 0..tally.seen.size { is_fair(starts, tally.seen[n]) } by {
-    if n >= tally0.seen.size {
-      prove is_fair(starts, tally.seen[tally0.seen.size + (n - tally0.seen.size)])
-    }
   }
 
   prove every k in 0..lane_count {
@@ -423,9 +380,7 @@ proof fn batch_is_seen(
     study.is_class_of(after[n].class, added[n - before.size])
   } by {
     m = n - before.size
-    prove after[before.size + m].class == walks.classes()[m]
     class_has_the_right_group(study.machine, study.lanes, study.classes, added[m])
-    unfold study.is_class_of(after[n].class, added[m])
   }
 }
 
@@ -464,9 +419,4 @@ proof fn groups_are_counted(study: Study, seen: [Seen], accesses: [Access]) {
   n = seen.size - 1
   groups_are_counted(study, seen[..n], accesses[..n])
   prove study.is_class_of(last.class, accesses[n])
-  unfold study.is_class_of(last.class, accesses[n])
-  prove every group: Group {
-    (study.classes.groups[last.class].position() == group.position())
-      == is_group_of(group, guest, host, accesses[n])
-  }
 }

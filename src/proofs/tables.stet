@@ -83,68 +83,6 @@ spec fn has_passed(mappings: [Mapping], count: Int, address: Int) -> Bool {
   count <= mappings.size and every at in 0..count { low_bits(mappings[at].last) < address }
 }
 
-proof fn entry_is_added(
-  before: Builder,
-  made: Builder,
-  after: Builder,
-  start: Int,
-  index: Int,
-  mappings: [Mapping],
-  homes: [u64],
-) {
-  spec own = start + index
-
-  require before.notes.are_for(before.entries), made.extends(before), 0 <= index < 512
-  require 0 <= start, start + 512 <= before.entries.size
-  require every at in start..before.entries.size {
-    own <= at < start + 512 or is_right(before.entries[at], at, before.notes, mappings, homes)
-  }
-
-  require are_right(made.entries, before.entries.size, made.notes, mappings, homes)
-  require after.notes.places == made.notes.places, after.notes.are_for(after.entries)
-  require every at in 0..made.entries.size {
-    at == own
-      or (after.entries[at] == made.entries[at]
-        and after.notes.children[at] == made.notes.children[at])
-  }
-
-  require is_right(after.entries[own], own, after.notes, mappings, homes)
-
-  claim every at in start..after.entries.size {
-    own + 1 <= at < start + 512 or is_right(after.entries[at], at, after.notes, mappings, homes)
-  } by {
-    cases at == own, at < before.entries.size
-  }
-}
-
-proof fn hole_is_right(mappings: [Mapping], next: Int, level: Level, first: u64) {
-  spec number = entry_number(first, level)
-
-  require are_in_order(mappings),
-    has_passed(mappings, next, first),
-    first == bytes_in(number, level),
-    next >= 0
-  require next == mappings.size or low_bits(mappings[next].first) >= first + bytes_in(1, level)
-
-  claim ends_right(Entry.absent(), level, number, mappings)
-
-  unfold ends_right(Entry.absent(), level, number, mappings)
-  prove every address: u64 {
-    entry_number(address, level) != number or target_of(mappings, address) is none
-  } by {
-    prove entry_number(address, level) != number
-        or first <= low_bits(address) < first + bytes_in(1, level) by {
-      cases level
-    }
-
-    prove every at, mapping in mappings {
-      entry_number(address, level) != number or targets.target_in(mapping, address) is none
-    } by {
-      cases at < next, at == next
-    }
-  }
-}
-
 proof fn page_is_right(mappings: [Mapping], next: Int, level: Level, first: u64, page: Entry) {
   spec number = entry_number(first, level)
   spec mapping = mappings[next]
@@ -156,10 +94,7 @@ proof fn page_is_right(mappings: [Mapping], next: Int, level: Level, first: u64,
 
   claim ends_right(page, level, number, mappings)
 
-  unfold ends_right(page, level, number, mappings)
-  prove targets.is_whole(mapping)
-  prove offset(page.address(), level) == 0 by { cases level, mapping.page }
-  prove first + bytes_in(1, level) <= low_bits(mapping.last) + 1 by { cases level, mapping.page }
+  prove first + bytes_in(1, level) <= low_bits(mapping.last) + 1
   prove every address: u64 {
     if entry_number(address, level) == number {
       target_of(mappings, address) is some(target)
@@ -167,10 +102,6 @@ proof fn page_is_right(mappings: [Mapping], next: Int, level: Level, first: u64,
         and page.address() + offset(address, level) == target.address
     }
   } by {
-    prove low_bits(address) == first + offset(address, level) < first + bytes_in(1, level) by {
-      cases level
-    }
-
-    targets.only_one_mapping(mappings, next, address)
+    prove low_bits(address) == first + offset(address, level) < first + bytes_in(1, level)
   }
 }

@@ -97,7 +97,7 @@ spec fn Tree.leads_to(self, address: u64, level: Int, at: Int) -> Bool {
 
 proof fn one_level_down(tree: Tree, address: u64, level: Level, at: Int) {
   require level < top_level and tree.leads_to(address, level + 1, at) and tree.upper[at].is_table()
-  claim tree.leads_to(address, level, below(tree.upper[at], address, level)) by { cases level }
+  claim tree.leads_to(address, level, below(tree.upper[at], address, level))
 }
 
 spec fn has_same_targets(before: Tree, after: Tree) -> Bool {
@@ -136,14 +136,6 @@ proof fn empty_table_changes_nothing(before: Tree, after: Tree, parent: Int) {
   require after.upper[parent].word / 4096 * 512
     == if before.level_at(parent) == 2 { before.leaves.size } else { before.upper.size }
   claim has_same_targets(before, after)
-
-  prove every address: u64 { after.target(address) == before.target(address) } by {
-    unfold after.target(address)
-    unfold before.target(address)
-    cases before.at_level4(address) == parent,
-      before.at_level3(address) == parent,
-      before.stop(address) == parent
-  }
 }
 
 proof fn leaf_is_put(before: Tree, after: Tree, address: u64, entry: Entry) {
@@ -162,9 +154,6 @@ proof fn leaf_is_put(before: Tree, after: Tree, address: u64, entry: Entry) {
       after.target(other) == before.target(other)
     }
   } by {
-    unfold after.target(other)
-    unfold before.target(other)
-    prove after.stop(other) == before.stop(other)
     same_leaf(before, address, other)
   }
 }
@@ -174,19 +163,12 @@ proof fn same_leaf(tree: Tree, address: u64, other: u64) {
   require tree.upper[tree.stop(address)].is_table()
   claim tree.leads_to(other, 1, below(tree.upper[tree.stop(address)], address, 1))
     == (entry_number(other, 1) == entry_number(address, 1))
-
-  if entry_number(other, 1) == entry_number(address, 1) { same_stop(tree, address, other) }
 }
 
 pub proof fn same_stop(tree: Tree, address: u64, other: u64) {
   spec level = tree.level_at(tree.stop(address))
   claim (tree.stop(other) == tree.stop(address))
     == (entry_number(other, level) == entry_number(address, level))
-
-  if entry_number(other, level) == entry_number(address, level) {
-    prove entry_number(other, 4) == entry_number(address, 4)
-    prove tree.at_level3(other) == tree.at_level3(address)
-  }
 }
 
 proof fn large_page_is_put(before: Tree, after: Tree, address: u64, level: Level, entry: Entry) {
@@ -205,10 +187,7 @@ proof fn large_page_is_put(before: Tree, after: Tree, address: u64, level: Level
       after.target(other) == before.target(other)
     }
   } by {
-    unfold after.target(other)
-    unfold before.target(other)
     prove after.at_level3(other) == before.at_level3(other)
-    prove after.stop(other) == before.stop(other)
     same_stop(before, address, other)
   }
 }
@@ -229,28 +208,4 @@ proof fn next_page_is_added(
   require has_added(start, before, mapping, address - mapping.first)
   require has_put(before, after, address, level, entry)
   claim has_added(start, after, mapping, address - mapping.first + bytes_in(1, level))
-
-  prove every other: u64 {
-    if 0
-        <= low_bits(other) - low_bits(mapping.first)
-        < address - mapping.first + bytes_in(1, level) {
-      start.target(other) is none and after.target(other) == target_in(mapping, other)
-    } else {
-      after.target(other) == start.target(other)
-    }
-  } by {
-    targets.within_piece(mapping, address, level, other)
-  }
-}
-
-proof fn holds_one_more(before: Tree, after: Tree, earlier: [Mapping], mapping: Mapping) {
-  require before.holds(earlier), has_added(before, after, mapping, mapping.last - mapping.first + 1)
-  claim after.holds(earlier + [mapping])
-
-  unfold before.holds(earlier)
-  unfold after.holds(earlier + [mapping])
-  prove every address: u64 {
-    target_of(earlier + [mapping], address)
-      == (target_in(mapping, address) else target_of(earlier, address))
-  }
 }

@@ -44,11 +44,6 @@ proof fn last_entry_is_right(
   }
 
   claim is_page_for(page, mappings, address)
-
-  unfold ends_right(entry, level, entry_number(address, level), mappings)
-  if page is some(found) {
-    unfold is_true_page(found, mappings, entry_number(address, level))
-  }
 }
 
 // The TLB's page leads an address where both layers do, and allows what both allow.
@@ -118,28 +113,23 @@ proof fn hit_is_right(memory: Memory, page: Page, access: Access) {
   require is_true_translation(page, memory, access.address), allows(page.permissions, access.kind)
   claim outcome_of(memory.guest.tables.mappings, memory.host.tables.mappings, access)
     == :reached(page.apply(access.address))
-
-  unfold is_true_translation(page, memory, access.address)
-  cases access.kind
 }
 
 // Addresses in the same page of some level are as far apart in any larger page.
 proof fn same_smaller_page(address: u64, other: u64, level: Int, larger: Int) {
   require 1 <= level <= larger <= 3,
     address - offset(address, level) == other - offset(other, level)
-  claim entry_number(address, larger) == entry_number(other, larger) by { cases level, larger }
-  claim offset(other, larger) - offset(address, larger) == other - address by {
-    cases level, larger
-  }
+  claim entry_number(address, larger) == entry_number(other, larger)
+  claim offset(other, larger) - offset(address, larger) == other - address
 
-  claim paging.is_canonical(address) == paging.is_canonical(other) by { cases level }
+  claim paging.is_canonical(address) == paging.is_canonical(other)
 }
 
 proof fn offset_is_kept(start: u64, address: u64, result_address: u64, level: Int, larger: Int) {
   require 1 <= level <= larger <= 3,
     offset(start, larger) == 0,
     result_address == start + offset(address, larger)
-  claim offset(result_address, level) == offset(address, level) by { cases level, larger }
+  claim offset(result_address, level) == offset(address, level)
 }
 
 proof fn overlap_is_true(memory: Memory, address: u64, guest: Page, host: Page, page: Page) {
@@ -155,17 +145,11 @@ proof fn overlap_is_true(memory: Memory, address: u64, guest: Page, host: Page, 
       is_true_translation(page, memory, other)
     }
   } by {
-    prove address - offset(address, level) == other - offset(other, level) by { cases level }
     same_smaller_page(address, other, level, guest.size.level)
-    prove is_page_for(guest, memory.guest.tables.mappings, other)
     moved = guest.apply(other)
-    offset_is_kept(guest.start, address, physical, level, guest.size.level)
     offset_is_kept(guest.start, other, moved, level, guest.size.level)
     same_smaller_page(physical, moved, level, host.size.level)
-    prove is_page_for(host, memory.host.tables.mappings, moved)
     offset_is_kept(host.start, physical, host.apply(physical), level, host.size.level)
-    prove offset(page.start, level) == 0 by { cases level }
-    unfold is_true_translation(page, memory, other)
   }
 }
 
@@ -236,7 +220,6 @@ proof fn no_reads_below(memory: Memory, address: u64, first_level: Int) {
     }
   }
 
-  tables.walk_starts_at_the_root(memory.guest.tables, address)
   if first_level > 0 { no_reads_below(memory, address, first_level - 1) }
 }
 
@@ -247,8 +230,5 @@ proof fn resuming_saves_reads(memory: Memory, address: u64, walk: Progress) {
       guest_reads_left(walk, memory, address, purpose, level)
         <= reads_from(memory, address, top_level, purpose, level)
     }
-  } by {
-    unfold reads_from(memory, address, top_level, purpose, level) 5
-    cases walk.level
   }
 }

@@ -114,11 +114,10 @@ proof fn last_word_is_right(tree: Tree, address: u64) {
 
   target_is_held(tree, address)
   unfold last_word(tree, address)
-  unfold tree.target(address)
   at = tree.stop(address)
   if tree.upper[at].is_page() {
     within = offset_at(tree, at, address)
-    prove within % 4096 == 0 and within < 1 << 30 by { cases tree.level_at(at) == 2 }
+    prove within % 4096 == 0 and within < 1 << 30
     prove upper_word(tree, address) == tree.upper[at].word + within
     prove upper_word(tree, address) % 4096 == tree.upper[at].word % 4096
   }
@@ -131,7 +130,6 @@ proof fn same_page(tree: Tree, address: u64, other: u64) {
     and last_word(tree, address) == last_word(tree, other)
 
   unfold last_word(tree, address)
-  unfold last_word(tree, other)
   prove entry_number(address, 1) == entry_number(other, 1)
   same_stop(tree, address, other)
   prove offset_at(tree, tree.stop(address), address) == offset_at(tree, tree.stop(address), other)
@@ -144,11 +142,9 @@ proof fn data_is_guest_physical(machine: Machine, address: u64, kind_bit: u8) {
 }
 
 proof fn permissions_allow(word: u64, kind: Kind) {
-  claim (word & u64(kind.bit) != 0) == allows((Entry { word }).permissions(), kind) by {
-    cases kind
-  }
+  claim (word & u64(kind.bit) != 0) == allows((Entry { word }).permissions(), kind)
 
-  claim word & u64(kind.bit) == 0 or word & u64(kind.bit) == kind.bit by { cases kind }
+  claim word & u64(kind.bit) == 0 or word & u64(kind.bit) == kind.bit
 }
 
 // The guest's walk lets an access through just when its mappings do, and to the same page.
@@ -163,7 +159,6 @@ proof fn guest_walk_is_right(machine: Machine, access: Access) {
   }
 
   last_word_is_right(machine.guest, access.address)
-  permissions_allow(guest_word(machine.guest, access.address), access.kind)
 }
 
 proof fn ending_is_in_range(machine: Machine, address: u64, kind_bit: u8) {
