@@ -91,25 +91,71 @@ shares the work among its 28 combinations:
 
 ## What's proved, checked and tested
 
-Proved:
+### Proved
+
+These hold for any mappings, any trace and any sizes of stores.
+
+The translation (`mappings.stet`, `targets.stet`):
 - Translating straight from the mappings succeeds exactly when both layers allow the access, and
   gives the guest translation followed by the host's. A fault names a layer that refuses the access,
   with the right reason, and names the host only if the guest allowed it.
-- The counts of reads by level add up to the total, and so do the counts by page size. The rounded
-  reads per access by level add up to the rounded total, and each is within 0.001 of exact.
-- A table entry gives back the address and permissions that were put in it.
-- With `--each`, a store starts empty, and a value that's put in for one entry is never given out
-  for another.
+- The mappings that are accepted consist of whole, aligned pages, and none maps an address twice.
+- The tables lead each address to just the place and permissions that the mappings give it, and lead
+  nowhere if it isn't mapped. That goes for the report's (`tree.stet`) and for those of `--each`
+  (`tables.stet`). The guest's tables only go in pages that the host lets it read.
 
-Checked on every access, with `--each`: the walk, with the chosen shortcuts, has to give the result
-of that proved translation. If it didn't, the program would stop instead of listing it.
+With `--each` (`walker.stet`):
+- Each walk gives the result of that translation, whatever the shortcuts, and whatever accesses came
+  before it.
+- With no shortcuts, it counts just the reads of a full walk through those tables. No shortcut adds
+  to the count at any level.
 
-Only tested:
-- The report's own tables, walks and stores, and that its cores don't change its counts. On
-  generated mappings and traces, it has to find just what the checked walker does in each of its
-  combinations.
-- How many reads a walk takes, and under which level and page size they're counted. These are
-  compared with a slow model that builds no tables, on generated mappings and traces.
-- That a shortcut never adds a read, and that resizing uses the largest pages that fit.
-- Reading the two inputs, and printing the report, including that the printed columns add up. The
-  quick readers for large inputs are compared with the plain ones.
+In the report (`study.stet`):
+- Each access is counted once, as just what the mappings make it: a success with its two page
+  sizes, a guest fault or a host fault. The stores keep only tags, so they can't change that.
+- Each page size that's tried keeps every mapped address's target and permissions.
+- No row of a table or a ranking has more reads with shortcuts than without. The narrow counters
+  that the vectors use never wrap.
+- The reads by level add up to the total, and so do those by page size. The shortcut ranking's rows
+  for none and for all are those same totals. If every store is off, it's only tested that the totals
+  with and without shortcuts are equal.
+- The rounded reads per access by level add up to the rounded total, and each is within 0.001 of
+  exact.
+- A store starts empty, and a lookup in it only skips reads if it finds its own key there. No two
+  of a store's pages or table entries share a key.
+- On several cores, a stage only goes to the piece of the trace whose turn it is, and the piece
+  passes through it once before it's handed on (`relay.stet`).
+
+### Where the proofs stop
+
+- They start from the mappings and accesses that were read, and end at the numbers that are to be
+  printed.
+- They're about calls that return. It isn't proved that the program never stops with an internal
+  error, nor that it accepts every valid mapping file.
+- What's said of the report's whole trace is proved for the stages run in order on one core
+  (`Study.run_piece`). That several cores make the same calls is only tested.
+- They bound the reads that are left after shortcuts, and don't say how many that is. A store that
+  never hit would pass them.
+- The claims on the report's stores are about one lookup at a time. That each lookup is given the
+  right page, and a store wide enough for it, is only tested.
+
+### Checked at run time
+
+If one of these failed, the program would stop instead of printing a wrong answer.
+- With `--each`, every walk's result is still compared with the translation.
+- The report has to have counted as many accesses as its cores read.
+- A batch has at most 65,535 accesses, which the proofs about its counters rely on.
+
+### Only tested
+
+- How many reads the report counts, with and without shortcuts, and under which level and page size.
+  That includes its quick way past stores that have settled. On generated mappings and traces, it
+  has to find just what the walker of `--each` does in each of its combinations. The walker is
+  compared with a slow model that builds no tables. `test/machines.py` compares the built program's
+  report with its `--each` on 24 made-up machines.
+- How many tables there are, which page each of the guest's goes in, and that resizing uses the
+  largest pages that fit.
+- That the cores don't change the counts. Races are run in many orders, on fixed and generated
+  traces.
+- Reading the two inputs, cutting the trace into pieces, and printing, including that the printed
+  columns add up. The quick readers for large inputs are compared with the plain ones.
