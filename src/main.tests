@@ -179,3 +179,10 @@ test "a large mapping file gives the same report, and its mistakes are still pla
       == "nestwalk: large: one layer needs 5 tables, which is over --max-tables\n"
   })
 }
+
+test "a mapping file may start with a byte-order mark" with scenarios {
+  with_tool(() => {
+    write_file("marked", "\u{feff}# Saved by an editor that marks UTF-8.\n{sample_mappings}")
+    expect run_command("marked trace") == run_command("map trace")
+  })
+}
