@@ -186,3 +186,30 @@ test "a mapping file may start with a byte-order mark" with scenarios {
     expect run_command("marked trace") == run_command("map trace")
   })
 }
+
+// Ways of saving a file that leave it looking the same.
+data Saving { has_mark: Bool, line_end: Text, blank: Text, ends_last_line: Bool, is_large: Bool }
+
+fn Saving.of(self, text: Str) -> Text {
+  padding = if @is_large { "#{"-".repeat(140_000)}\n" } else { "" }
+  lines = "{padding}{text}{if @ends_last_line { "\n" } else { "" }}"
+  "{if @has_mark { "\u{feff}" } else { "" }}{lines.replace("\n", @line_end).replace(" ", @blank)}"
+}
+
+test "how the inputs were saved changes nothing that's printed" with scenarios {
+  saving = Saving {
+    has_mark: each(false, true),
+    line_end: each("\n", "\r\n"),
+    blank: each(" ", "\t"),
+    ends_last_line: each(false, true),
+    is_large: each(false, true),
+  }
+
+  with_tool(() => {
+    write_file("saved.map", saving.of(sample_mappings))
+    write_file("saved.trace", saving.of(sample_trace))
+    for option in ["", " --each"] {
+      expect run_command("saved.map saved.trace{option}") == run_command("map trace{option}")
+    }
+  })
+}
