@@ -39,7 +39,8 @@ written, and otherwise with 0.
 ## Input
 
 The command is `tmp/main [options] MAPPINGS [TRACE]`, and reads standard input if there's no TRACE.
-Addresses are hexadecimal, with or without `0x`, and `#` starts a comment.
+Addresses are hexadecimal, with or without `0x`, and `#` starts a comment. Either file may have
+CR LF line ends, and may start with a UTF-8 byte-order mark.
 
     #     from     to          length page permissions
     guest 0x400000 0x200000    64K    4K   r-x   # guest-virtual to guest-physical

@@ -34,7 +34,7 @@ pub fn load(take input: Pieces, max_tables: Int) -> Loaded? {
     next_piece,
     :any_order,
     Loaded(max_tables),
-    piece => parse(piece.text()),
+    piece => parse(piece.without_byte_order_mark()),
     Loaded.add,
   ).0 catch Doubt(_) {
     return none

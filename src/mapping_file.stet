@@ -42,7 +42,7 @@ pub spec fn suits(side: Side, mapping: Mapping) -> Bool {
 pub fn parse(contents: [u8]) -> MappingFile fails BadLine {
   var guest = List<Numbered>(), host = List<Numbered>(), line_number = 0
   var tables_start: u64? = none
-  for line in contents.split('\n') {
+  for line in syntax.without_byte_order_mark(contents).split('\n') {
     invariant every item in guest { suits(:guest, item.mapping) }
     invariant every item in host { suits(:host, item.mapping) }
 

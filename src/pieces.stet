@@ -1,5 +1,6 @@
 // Cuts an input into pieces that each hold only whole lines, so that any core can read any piece.
 import io
+import ./syntax
 
 // Large enough to be worth handing to another core, and small enough to stay in its cache. A
 // stream's chunks are smaller still, so a piece never has `lanes.most_accesses` lines of four bytes
@@ -37,10 +38,10 @@ pub fn Pieces.open_large_file(path: Path) -> Pieces? {
 pub type Piece { pub readonly number: Int = 0, buffer: List<u8> = [], size: Size = 0 }
 
 pub fn Piece.new() -> Piece { Piece {} }
-pub fn Piece.text(self) -> [u8] { @buffer[..@size] }
+fn Piece.text(self) -> [u8] { @buffer[..@size] }
 
 pub fn Piece.without_byte_order_mark(self) -> [u8] {
-  if @number == 0 { @text().strip_prefix("\u{feff}") else @text() } else { @text() }
+  if @number == 0 { syntax.without_byte_order_mark(@text()) } else { @text() }
 }
 
 fn Piece.add(edit self, bytes: [u8]) {

@@ -2,6 +2,9 @@
 
 pub data BadLine { number: Int, problem: Text }
 
+// Some editors put one at the start of a file.
+pub fn without_byte_order_mark(text: [u8]) -> [u8] { text.strip_prefix("\u{feff}") else text }
+
 pub fn without_comment(line: [u8]) -> [u8] { line[..line.find_or_end('#')] }
 
 // An address is hexadecimal, with or without 0x.
