@@ -1,6 +1,5 @@
 // Simulated host-physical memory. Only the frames that hold tables have any contents.
 import ./entry { Entry }
-import ./frames { Frames }
 import ./mappings { Layer, Mapping }
 import ./paging { Level, allows, entries_per_table, host_physical_end, table_bytes }
 import ./syntax { address_text }
@@ -62,17 +61,17 @@ pub inline fn HostTables.read(self, table_address: u64, index: Int) -> Entry {
 pub type GuestTables {
   pub readonly root: u64,
   pub readonly tables: Tables,
-  frames: Frames,
+  frames: Map<u64, Int>,  // the number of the table that each holds
   pub readonly host: ProofOnly<List<Mapping>>,
 }
   claim @tables.homes.first() == @root and are_stored(@tables.homes, @frames, @host)
 
 // Each table is in a page that the host lets the guest read, and has that page's frame to itself.
-spec fn are_stored(homes: [u64], frames: Frames, host: [Mapping]) -> Bool {
+spec fn are_stored(homes: [u64], frames: Map<u64, Int>, host: [Mapping]) -> Bool {
   every n, home in homes {
     target_of(host, home) is some(target)
       and allows(target.permissions, :read)
-      and frames.has(target.address / table_bytes, n)
+      and frames.get(target.address / table_bytes) == n
   }
 }
 
@@ -94,7 +93,7 @@ pub fn GuestTables.build(guest: Layer, host: Layer, start: u64?, max_tables: Int
   needed = count_tables(guest, max_tables)
   if start is some(address) and not is_readable(host, address) { fail :start_unreadable(address) }
 
-  var homes = List<u64>(), frames = Frames(needed)
+  var homes = List<u64>(), frames = Map<u64, Int>()
   for at, mapping in host.mappings {
     invariant are_stored(homes, frames, host.mappings)
 
@@ -104,7 +103,12 @@ pub fn GuestTables.build(guest: Layer, host: Layer, start: u64?, max_tables: Int
       proof targets.leads_by_its_own_mapping(host.mappings, at, page)
 
       // The host may map two pages to one frame, which can only hold one table.
-      if frames.add(mapping.apply(page) / table_bytes, homes.size) { homes.push(page) }
+      frame = mapping.apply(page) / table_bytes
+      if not frames.has(frame) {
+        frames[frame] = homes.size
+        homes.push(page)
+      }
+
       page += table_bytes
     }
   }
@@ -130,8 +134,8 @@ pub inline fn GuestTables.read(self, table_address: u64, index: Int) -> Entry {
     }
   }
 
-  number = @frames.table_in(table_address / table_bytes)
-    else panic("a walk only reads frames that hold tables")
+  number =
+    @frames.get(table_address / table_bytes) else panic("a walk only reads frames that hold tables")
   @tables.entries[number * entries_per_table + index]
 }
 
