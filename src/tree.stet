@@ -45,12 +45,13 @@ pub spec fn Tree.target(self, address: u64) -> Target? {
 }
 
 // The tables lead every address just where these mappings do, with the same permissions and page
-// size, and map no other. Nor do the mappings disagree among themselves.
+// size, and map no other. Nor does any address have two mappings, even two that agree.
 pub spec fn Tree.holds(self, mappings: [Mapping]) -> Bool {
   opaque
   every address: u64 {
-    @target(address) == target_of(mappings, address) and every mapping in mappings {
-      target_in(mapping, address) is none or target_in(mapping, address) == @target(address)
+    @target(address) == target_of(mappings, address) and every j in 0..mappings.size {
+      target_in(mappings[j], address) is none
+        or every i in 0..j { target_in(mappings[i], address) is none }
     }
   }
 }
