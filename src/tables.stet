@@ -55,14 +55,17 @@ pub spec fn Tables.entry_for(self, address: u64, level: Level) -> Entry {
   @entries[512 * table + entry_number(address, level) % 512]
 }
 
-// Each entry that a walk reads either leads to its next table, or ends it just as the mappings say.
+// Each entry that a walk reads either has smaller pages below it and leads to its next table, or
+// ends it just as the mappings say. So the mappings alone decide how long a walk is.
 pub proof fn walk_goes_on(tables: Tables, address: u64, level: Level) {
   spec entry = tables.entry_for(address, level)
 
   require tables.table_for(address, level) is not none
 
   claim if entry.is_table() {
-    level > 1 and tables.home_for(address, level - 1) == entry.address()
+    level > 1
+      and tables.home_for(address, level - 1) == entry.address()
+      and has_smaller_page(tables.mappings, level, entry_number(address, level))
   } else {
     ends_right(entry, level, entry_number(address, level), tables.mappings)
       and (level == 1 or tables.table_for(address, level - 1) is none)
@@ -81,6 +84,13 @@ pub proof fn neighbors_share_tables(tables: Tables, address: u64, other: u64, le
   claim tables.table_for(address, level) == tables.table_for(other, level)
 }
 
+// Some of an entry's addresses are mapped with pages that are too small for its level.
+spec fn has_smaller_page(mappings: [Mapping], level: Int, number: Int) -> Bool {
+  any mapping in mappings {
+    touches(mapping, level, number) and mapping.page.level < level
+  }
+}
+
 // An entry that ends a walk does so for all of its addresses, just as the mappings say.
 pub spec fn ends_right(entry: Entry, level: Int, number: Int, mappings: [Mapping]) -> Bool {
   opaque
@@ -89,6 +99,7 @@ pub spec fn ends_right(entry: Entry, level: Int, number: Int, mappings: [Mapping
       if entry_number(address, level) == number {
         if target_of(mappings, address) is some(target) {
           entry.is_page()
+            and level == target.level
             and entry.permissions() == target.permissions
             and entry.address() + offset(address, level) == target.address
         } else {
@@ -135,6 +146,7 @@ fn Builder.add_table(
   spec number = entry_number(first, level + 1)
   proved require are_in_order(mappings) and has_passed(mappings, @next, first)
   proved require first == bytes_in(512 * number, level) < 1 << 48 and @notes.are_for(@entries)
+  proved require fit_below(mappings, level + 1, number)
   decreases level
   claim has_passed(mappings, @next, first + bytes_in(512, level))
   claim @extends(old self) and are_right(@entries, start, @notes, mappings, homes)
@@ -176,6 +188,7 @@ inline fn Builder.make_entry(
   proved require first == bytes_in(number, level)
     and @notes.are_for(@entries)
     and @notes.places.size <= homes.size
+  proved require fit_below(mappings, level + 1, number / 512)
   decreases level
   claim has_passed(mappings, @next, first + bytes_in(1, level)) and @notes.places.size <= homes.size
   claim @extends(old self) and are_right(@entries, old @entries.size, @notes, mappings, homes)
@@ -195,6 +208,7 @@ inline fn Builder.make_entry(
 
   mapping = mappings[@next]
   if mapping.page.level < level {
+    proof neighbors_fit_too(mappings, @next, level, number)
     return Entry.to_table(@add_table(mappings, homes, level - 1, first))
   }
 

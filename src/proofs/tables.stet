@@ -33,6 +33,7 @@ spec fn is_right_for(
   }
 
   place.level > 1
+    and has_smaller_page(mappings, place.level, place.number)
     and homes.get(child) == entry.address()
     and places.get(child) == Place { level: place.level - 1, number: place.number }
 }
@@ -83,12 +84,31 @@ spec fn has_passed(mappings: [Mapping], count: Int, address: Int) -> Bool {
   count <= mappings.size and every at in 0..count { low_bits(mappings[at].last) < address }
 }
 
+// The mapping has some of the addresses of the entry with this level and number.
+spec fn touches(mapping: Mapping, level: Int, number: Int) -> Bool {
+  entry_number(mapping.first, level) <= number <= entry_number(mapping.last, level)
+}
+
+// All of an entry's pages are too small for its level.
+spec fn fit_below(mappings: [Mapping], level: Int, number: Int) -> Bool {
+  every mapping in mappings {
+    not touches(mapping, level, number) or mapping.page.level < level
+  }
+}
+
+// A page that's large enough for an entry would fill it, and leave no room for a smaller one.
+proof fn neighbors_fit_too(mappings: [Mapping], next: Int, level: Level, number: Int) {
+  require are_in_order(mappings), 0 <= next < mappings.size
+  require touches(mappings[next], level, number), mappings[next].page.level < level
+  claim fit_below(mappings, level, number)
+}
+
 proof fn page_is_right(mappings: [Mapping], next: Int, level: Level, first: u64, page: Entry) {
   spec number = entry_number(first, level)
   spec mapping = mappings[next]
 
   require are_in_order(mappings), 0 <= next < mappings.size, first == bytes_in(number, level)
-  require level <= mapping.page.level, low_bits(mapping.first) <= first <= low_bits(mapping.last)
+  require level == mapping.page.level, low_bits(mapping.first) <= first <= low_bits(mapping.last)
   require page.is_page(), page.permissions() == mapping.permissions
   require page.address() == mapping.target + (first - low_bits(mapping.first))
 
@@ -98,6 +118,7 @@ proof fn page_is_right(mappings: [Mapping], next: Int, level: Level, first: u64,
   prove every address: u64 {
     if entry_number(address, level) == number {
       target_of(mappings, address) is some(target)
+        and level == target.level
         and page.permissions() == target.permissions
         and page.address() + offset(address, level) == target.address
     }
