@@ -1,3 +1,4 @@
+import ./lanes
 import ./shortcuts { Shortcuts }
 import ./benches { Slots, shortcuts_of }
 import ./worlds { World }
@@ -47,4 +48,17 @@ fn ranked_reads(text: Str, mix: Shortcuts) -> Int {
   row = text.lines().first_where(line => line.starts_with("  {mix.label()}  "))
     else panic("every mix is ranked")
   row.words().list().last_items(3)[0].replace(",", "").to_int() else panic("it's a number")
+}
+
+test "page sizes are ranked by their reads without shortcuts, and then by those with them" {
+  sizes = lanes.all_sizes()
+  found = benches.findings_of(World.small(1, 1), Shortcuts {}, 200, 1)
+  costs = [(92, 1), (91, 3), (91, 2), (90, 4)]
+  resized = List.filled_by(costs.size, at => {
+    (sizes[at], LayoutCost { tables: 1, without: costs[at].0, using: costs[at].1 })
+  })
+
+  rows = page_size_ranking(Findings { ..found, resized, left_out: [] }).lines()[2..]
+  expect rows.map(row => row.words().list().last_items(2)[0])
+    == ["4.000", "2.000", "3.000", "1.000"]
 }

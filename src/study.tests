@@ -65,3 +65,16 @@ test "the TLB keeps 1G pages when no smaller size can be tried" {
   expect (found.plain.reads.total, found.helped.reads.total) == (16, 8)
   expect found == plain_findings(world, Shortcuts { tlb: 64 }, 2)
 }
+
+test "guest tables beyond the gigabytes that can settle keep pushing the data's entry out" {
+  page = Line { from: 0, to: 0, length: 4096, level: 1, permissions: "w" }
+  room = Line { ..page, from: each(u64(62), 63, 64) << 30, length: 1 << 16, permissions: "r" }
+  world = World {
+    guest: [page],
+    host: [page, room],
+    accesses: List.filled(6, Access { kind: :write, address: 0 }),
+  }
+
+  shortcuts = Shortcuts { nested_tlb: each(0, 1), host_walk: 1 }
+  expect findings_of(world, shortcuts, 100, 2) == plain_findings(world, shortcuts, 100)
+}
