@@ -7,6 +7,11 @@
   that leave no room for them are refused before any access is tried.
 - **Which machine?** The spec names none. Both layers have x86-64's shape: four levels of 512
   entries, with pages of 4K, 2M and 1G.
+- **Should the rounded reads per access by level add up, or each be the nearest?** They add up, so a
+  row can seem to gain 0.001 from the shortcuts: one read in three accesses may show as 0.333 without
+  them and 0.334 with. Rounding each by itself would end that, but the column could miss its total.
+- **Should a line's length have a limit?** It has none, so a file with no line ends is read into
+  memory whole before it's refused.
 
 ## Rules that must always hold
 1. Every result is the guest translation followed by the host translation.
@@ -31,5 +36,8 @@
 - Stores start empty. A slot is picked by the low bits of the address's prefix at that level.
 - The TLB keeps only accesses that succeeded, at the smaller of the two page sizes. An access that
   its entry doesn't allow is walked again. The other stores keep what a faulting walk found.
+- Page sizes are ranked by their reads without shortcuts, and then by those with them.
 - Rankings keep ties in a fixed order: fewer shortcuts first, and the given or smaller pages first.
+- A trace file is read as far as the size that it had when it was opened. If it's cut short
+  meanwhile, it counts as a file that can't be read.
 - With `--each`, a bad trace line ends the list early. Without it, no report is printed.

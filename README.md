@@ -34,7 +34,8 @@ rankings. Here are some of their rows:
     w 0x7f007fe00000 -> host fault: not allowed at 0xbfe00000 (12 reads)
 
 It exits with 1 for a mistake in an input, with 2 for a wrong option or a file that can't be read or
-written, and otherwise with 0.
+written, and otherwise with 0. If the output of `--each` is closed early, as by `| head`, it ends
+quietly with 141.
 
 ## Input
 
@@ -76,9 +77,11 @@ than `--max-tables` tables (262144 by default).
 
 ## Speed
 
-A trace of any length is read in constant memory. On four cores with AVX-512, the whole report for a
-file of 20 million accesses takes about 0.4 seconds, and about 0.6 without AVX-512. It needs 10 MB
-for the database example, and 23 MB for the million mappings of `examples/make_scattered.py`.
+Memory doesn't grow with the number of accesses, though each line is held whole. On four cores with
+AVX-512, the whole report for a file of 20 million accesses takes about 0.4 seconds, and about 0.6
+without AVX-512. It needs 10 MB for the database example, and 23 MB for the million mappings of
+`examples/make_scattered.py`. Layers that come near the default `--max-tables` can take 2.5 GB, and
+ten seconds to set up.
 
 `--each` makes every walk in full, one read after another. The report counts the same reads, but
 shares the work among its 28 combinations:
@@ -108,22 +111,22 @@ The translation (`mappings.stet`, `targets.stet`):
 With `--each` (`walker.stet`):
 - Each walk gives the result of that translation, whatever the shortcuts, and whatever accesses came
   before it.
-- With no shortcuts, it counts just the reads of a full walk through those tables. No shortcut adds
-  to the count at any level.
+- With no shortcuts, it counts just the reads of a full walk through those tables, which goes below
+  an entry only where there are smaller pages. No shortcut adds to the count at any level.
 
 In the report (`study.stet`):
 - Each access is counted once, as just what the mappings make it: a success with its two page
   sizes, a guest fault or a host fault. The stores keep only tags, so they can't change that.
 - Each page size that's tried keeps every mapped address's target and permissions.
-- No row of a table or a ranking has more reads with shortcuts than without. The narrow counters
+- No row of a table or a ranking counts more reads with shortcuts than without. The narrow counters
   that the vectors use never wrap.
 - The reads by level add up to the total, and so do those by page size. The shortcut ranking's rows
   for none and for all are those same totals. If every store is off, it's only tested that the totals
   with and without shortcuts are equal.
 - The rounded reads per access by level add up to the rounded total, and each is within 0.001 of
-  exact.
-- A store starts empty, and a lookup in it only skips reads if it finds its own key there. No two
-  of a store's pages or table entries share a key.
+  exact. So two equal counts may be shown 0.001 apart, even with and without shortcuts.
+- A store starts empty, and a lookup in it only hits if it finds its own key there. No two of a
+  store's pages or table entries share a key.
 - On several cores, a stage only goes to the piece of the trace whose turn it is, and the piece
   passes through it once before it's handed on (`relay.stet`).
 
@@ -135,10 +138,11 @@ In the report (`study.stet`):
   error, nor that it accepts every valid mapping file.
 - What's said of the report's whole trace is proved for the stages run in order on one core
   (`Study.run_piece`). That several cores make the same calls is only tested.
-- They bound the reads that are left after shortcuts, and don't say how many that is. A store that
-  never hit would pass them.
-- The claims on the report's stores are about one lookup at a time. That each lookup is given the
-  right page, and a store wide enough for it, is only tested.
+- They only bound the reads that are left after shortcuts from above. A store that never hit would
+  pass them, and so would a report that dropped reads which no hit had saved.
+- The claims on the report's stores are about one lookup at a time. That each lookup is made, with
+  the right page and a store wide enough for it, and that its hit or miss is then counted, is only
+  tested.
 
 ### Checked at run time
 
@@ -159,4 +163,5 @@ If one of these failed, the program would stop instead of printing a wrong answe
 - That the cores don't change the counts. Races are run in many orders, on fixed and generated
   traces.
 - Reading the two inputs, cutting the trace into pieces, and printing, including that the printed
-  columns add up. The quick readers for large inputs are compared with the plain ones.
+  columns add up and the rankings are in order. The quick readers for large inputs are compared
+  with the plain ones.

@@ -1,7 +1,8 @@
 // nestwalk MAPPINGS [TRACE]
 //
 // Exits with 1 for a mistake in an input, with 2 for a wrong option or a file that can't be read or
-// written, and otherwise with 0. A fault is a result like any other.
+// written, with 141 if the output of --each is closed early, and otherwise with 0. A fault is a
+// result like any other.
 import cli
 import cores
 import io

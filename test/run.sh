@@ -8,3 +8,9 @@ diff - out <<END
 r 0x1abc -> 0x40005abc (7 reads)
 w 0x1abc -> guest fault: not allowed (1 read)
 END
+
+# A list whose reader has had enough ends quietly.
+yes 'r 1abc' | head -n 100000 > long
+{ "$PROGRAM" map long --each 2> errors || echo $? > code; } | head -n 1 > /dev/null
+test "$(cat code)" = 141
+test ! -s errors
