@@ -157,9 +157,7 @@ pub proof fn has_marks(
 
   shape = classes.shapes[n]
   start = classes.starts[classes.first_of_route[n] + ending]
-  unfold is_shape_of(shape, machine, machine.routes[n])
   prove is_start_of(start, machine, all_lanes, shape, ending)
-  unfold is_start_of(start, machine, all_lanes, shape, ending)
 }
 
 pub fn Classes.new(machine: Machine, all_lanes: [Lane]) -> Classes {

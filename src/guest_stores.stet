@@ -290,7 +290,6 @@ inline fn GuestStores.run_block(
 
   (enabled, counted) = (@has_walk_cache, @counted)
   for at in 0..block_size {
-    invariant is_wide == @bank.is_wide()
     invariant every n in 0..at { is_left_of(starts, block.classes[n], given[n], asking, n) }
     invariant every k in 0..lane_count {
       reads[k] - (old reads)[k] <= min(32 * at, most_counted(starts, block.classes[..at], k))
@@ -311,8 +310,6 @@ inline fn GuestStores.run_block(
     prove every k in 0..lane_count {
       read_count(row[k] & counted[k])
         <= read_count(full_walk(starts, block.classes[at], k) & counted_in(k))
-    } by {
-      marks.fewer_reads(row[k] & counted[k], full_walk(starts, block.classes[at], k) & counted[k])
     }
 
     add_counted(edit reads, row, counted)

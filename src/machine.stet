@@ -185,7 +185,6 @@ pub fn Machine.has_wide_pages(self) -> Bool {
   prove every address: u64 {
     is_wide or target_of(@host.mappings, address) is none or low_bits(address) < 1 << 43
   } by {
-    tree.target_is_held(@host, address)
     unfold @host.target(address)
   }
 
@@ -214,10 +213,6 @@ fn find_routes(guest: Tree, counts: TableCounts) -> (List<Route>, List<u32>) {
   var next: u64 = 0
   landings = guest.landings()
   while next < regions_end {
-    invariant route_at.size == guest.upper.size
-      and 0 < routes.size <= u32.max_value()
-      and routes[0].landing is none
-
     // The regions come in order of address, so all below this one have their routes.
     invariant every address: u64 {
       if low_bits(address) < next {

@@ -243,8 +243,6 @@ pub simd fn Requests.list(edit self, stops: Stops, walks: Walks, all_asking: [As
       unusual | masks.bitmask_x64(at => (for_table[at] | for_data[at]) >= 1 << lanes_shift)
     spec var done = 0
     while wanted != 0 {
-      invariant 0 <= done <= block_size and has_none_below(wanted, done) and added <= room.size
-
       // The requests so far cost no more than the full walks of the accesses that have been passed.
       invariant are_within(
         earlier + room[..added],

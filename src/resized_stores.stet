@@ -136,11 +136,7 @@ simd fn ResizedStores.run_all(edit self, all: [Request], is_settled: Bool) {
       reads[k] <= min(4 * done, total_cost(all[..done], k, lane.host))
     }
 
-    if is_settled {
-      spec before = done
-      done += @count_misses(all[done..], edit reads)
-      prove all[..done] == all[..before] + all[before..][..done - before]
-    }
+    if is_settled { done += @count_misses(all[done..], edit reads) }
 
     if done == all.size { break }
     left = @reads_left(all[done])

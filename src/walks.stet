@@ -225,9 +225,6 @@ inline fn start_walks(
   found = walk_upper(machine.guest, machine.route_at, virtual)
   for k in 0..width {
     invariant every j in 0..k { routes[j] == machine.route_for(addresses[j]) }
-    invariant every j in 0..k {
-      is_started(machine.guest, addresses[j], words[j], found.leaf_positions[j])
-    }
 
     is_canonical = (virtual[k] +% (1 << 47)) >> 48 == 0
     route = u64(found.notes[k]) +% ((found.offsets[k] >> offset_bits(2)) & split_bits)
@@ -236,7 +233,6 @@ inline fn start_walks(
     proof leaf_is_last(machine.guest, addresses[k], found.leaf_positions[k])
     routes[k] = u32.wrap(if is_canonical { route } else { no_route })
     words[k] = if is_canonical { found.words[k] } else { 0 }
-    prove routes[k] == machine.route_for(addresses[k])
   }
 
   (words, found.leaf_positions)
@@ -329,9 +325,6 @@ inline fn walk_upper(tree: Tree, notes: [u32], addresses: Words) -> Reached {
   }
 
   step(upper, addresses, 3, edit positions, edit words, edit offsets)
-  prove every k, address in addresses {
-    stands_at(tree, tree.at_level3(address), address, positions[k], words[k], offsets[k])
-  }
 
   step(upper, addresses, 2, edit positions, edit words, edit offsets)
 

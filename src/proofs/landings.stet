@@ -151,8 +151,6 @@ proof fn level2_entry_lands(
 
   claim tree.is_code_of(start + n, landing.code())
 
-  prove tree.acts_as(start + n, pages[n]) and tree.level_at(start + n) == 2
-  prove if whole.is_page() { is_part_of(pages[n], n, 2, whole) }
   prove every address: u64 {
     if tree.stop(address) == start + n { tree.lands(address, landing) }
   } by {

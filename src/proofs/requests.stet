@@ -122,10 +122,6 @@ proof fn access_costs_no_more(
   claim cost(only_for(stops.first_level1[route], asking[1][at]), lane, host) <= for_tables
 }
 
-spec fn has_none_below(bits: u64, done: Int) -> Bool {
-  every at in 0..min(done, 64) { (bits >> at) & 1 == 0 }
-}
-
 proof fn more_accesses_may_cost_more(
   stops: Stops,
   walks: Walks,

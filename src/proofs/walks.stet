@@ -113,7 +113,6 @@ proof fn last_word_is_right(tree: Tree, address: u64) {
   claim says(last_word(tree, address), target_of(tree.mappings, address), address)
 
   target_is_held(tree, address)
-  unfold last_word(tree, address)
   at = tree.stop(address)
   if tree.upper[at].is_page() {
     within = offset_at(tree, at, address)
