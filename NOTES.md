@@ -1,17 +1,11 @@
 # Notes
 
 ## Open questions about the spec
-- **What if the host doesn't map the guest's own tables?** Hardware would raise a host fault in the
-  middle of the walk, but that result wouldn't be "the guest translation followed by the host
-  translation". So the tables are only put in pages that the host lets the guest read, and mappings
-  that leave no room for them are refused before any access is tried.
-- **Which machine?** The spec names none. Both layers have x86-64's shape: four levels of 512
-  entries, with pages of 4K, 2M and 1G.
-- **Should the rounded reads per access by level add up, or each be the nearest?** They add up, so a
-  row can seem to gain 0.001 from the shortcuts: one read in three accesses may show as 0.333 without
-  them and 0.334 with. Rounding each by itself would end that, but the column could miss its total.
-- **Should a line's length have a limit?** It has none, so a file with no line ends is read into
-  memory whole before it's refused.
+- **Does `--max-tables` count toward "valid without their moves"?** It does, so mappings that only
+  fit under it once they're moved are refused.
+- **What if the mappings' last line has no line end?** A plan is printed just as the ticket shows
+  it, so `>>` would join its first line to that one. If that line ends in a comment, the first move
+  is then lost without a word. Starting the plan with a blank line would prevent it.
 
 ## Rules that must always hold
 1. Every result is the guest translation followed by the host translation.
@@ -20,8 +14,17 @@
 4. A fault names the layer responsible.
 5. The reads listed by level add up to the total, and so do those listed by page size.
 6. The reads that are counted are the ones that a full walk makes, and a shortcut never adds any.
+7. A move never changes whether an access succeeds, which layer refuses it and why, or which
+   guest-virtual addresses share memory.
+8. A plan's rows add up to its total, which is the report's total with shortcuts.
+9. With a plan appended to the mappings, the report's total with shortcuts is exactly what the plan
+   promised.
 
 ## Other rules
+- Both layers have x86-64's shape: four levels of 512 entries, with pages of 4K, 2M and 1G.
+- Mappings that leave the guest's tables no readable room are refused before any access is tried, so
+  a walk never faults on its way to a guest table.
+- A line's length has no limit.
 - If both layers would refuse an access, the fault is the guest's, since it translates first.
 - A fault is a result, so it doesn't change the exit code, and its reads count like any others.
 - A guest-virtual address that isn't canonical is a guest fault, and costs no reads.
@@ -41,3 +44,12 @@
 - A trace file is read as far as the size that it had when it was opened. If it's cut short
   meanwhile, it counts as a file that can't be read.
 - With `--each`, a bad trace line ends the list early. Without it, no report is printed.
+- An address that isn't canonical is in a region that's `not mapped`, for a move and in a plan.
+- Only guest-virtual addresses make a region `shared`. A host mapping that no guest line leads to
+  doesn't, and nor does a guest table that lies in the region's memory.
+- Of several moves that can't be made, the one on the earliest line is reported.
+- In a plan, a region that the mappings already move is `already large`.
+- A plan is printed even if its moves add reads. If they'd have no room, or would take the host over
+  `--max-tables`, the command exits with 1 and doesn't try fewer.
+- A plan for a trace with no accesses has just its total and `# nothing to move`.
+- `--plan` reads its trace twice, both times as far as the size that it had when it was opened.
