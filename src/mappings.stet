@@ -1,6 +1,7 @@
 // The two sets of mappings, and what they say about an access. No tables are involved here, so this
 // is the standard that every walk is held to.
 import ./paging { Access, Kind, Outcome, PageSize, Permissions, allows, host_physical_end }
+import ./spans { Span }
 
 // The addresses from first to last, which lead to those from target on. It keeps its last address
 // and not its end, because a guest may map the very top of its 64 bits.
@@ -13,6 +14,17 @@ pub fn Mapping.apply(self, address: u64) -> u64 {
   require @covers(address)
 
   @target + (address - @first)
+}
+
+pub fn Mapping.sources(self) -> Span { Span { first: @first, last: @last } }
+pub fn Mapping.targets(self) -> Span { Span { first: @target, last: @apply(@last) } }
+
+// The part of it that maps these addresses.
+pub fn Mapping.within(self, span: Span) -> Mapping {
+  require @sources().meets(span)
+
+  Span { first, last } = @sources().overlap(span)
+  Mapping { ..self, first, last, target: @apply(first) }
 }
 
 // One layer's mappings. They're in order, and no address has two.
@@ -54,6 +66,12 @@ pub fn Layer.find(self, address: u64) -> Mapping? {
   }
 
   none
+}
+
+// The mappings that have any of these addresses.
+pub fn Layer.meeting(self, span: Span) -> [Mapping] {
+  rest = @mappings[@mappings.partition_point(mapping => mapping.last < span.first)..]
+  rest[..rest.partition_point(mapping => mapping.first <= span.last)]
 }
 
 // The guest translation followed by the host translation.

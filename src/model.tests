@@ -157,3 +157,54 @@ fn Model.host_walk(edit self, address: u64, first_count: Int) {
     @host_walk.note(address, level)
   }
 }
+
+// Guest-virtual addresses from `from` up, which one line of each layer leads to those from `to` up.
+data Link { from: u64, to: u64, length: u64, guest: Line, host: Line }
+
+fn links(world: World) -> List<Link> {
+  var found = List<Link>()
+  for guest in world.guest {
+    for host in world.host {
+      (start, end) =
+        (max(guest.to, host.from), min(guest.to + guest.length, host.from + host.length))
+      if start >= end { continue }
+      from = guest.from + (start - guest.to)
+      found.push(Link { from, to: follow(host, start), length: end - start, guest, host })
+    }
+  }
+
+  found
+}
+
+// How many of these guest-virtual addresses are in the region that starts at `first`.
+fn bytes_in_region(from: u64, length: u64, first: u64) -> u64 {
+  (low, high) = (max(from, first), min(from + (length - 1), first + (span(2) - 1)))
+  if low <= high { high - low + 1 } else { 0 }
+}
+
+// Whether an address of the region leads through `link` to where `other` also leads.
+fn shares(link: Link, other: Link, first: u64) -> Bool {
+  (start, end) = (max(link.to, other.to), min(link.to + link.length, other.to + other.length))
+  link != other
+    and start < end
+    and bytes_in_region(link.from + (start - link.to), end - start, first) > 0
+}
+
+// Why the region that starts at `first` can't be moved, if it can't.
+pub fn obstacle(world: World, first: u64) -> Text? {
+  all = links(world)
+  own = all.filter(link => bytes_in_region(link.from, link.length, first) > 0)
+  if own.sum(link => bytes_in_region(link.from, link.length, first)) < span(2) {
+    return "not mapped"
+  }
+
+  if own.any(link => link.guest.permissions != own[0].guest.permissions)
+      or own.any(link => link.host.permissions != own[0].host.permissions) {
+    return "mixed permissions"
+  }
+
+  if own.all(link => link.guest.level > 1 and link.host.level > 1) { return "already large" }
+  if own.any(link => link.guest.level == 3) { return "in a 1G page" }
+  if own.any(link => all.any(other => shares(link, other, first))) { return "shared" }
+  none
+}

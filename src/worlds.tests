@@ -44,6 +44,49 @@ pub fn World.small(seed: u32, access_count: Size = 150) -> World {
   World { guest, host, accesses: make_accesses(edit rng, guest, access_count) }
 }
 
+const region: u64 = 1 << 21
+
+// A few neighboring regions at each end of the guest's addresses, of which many can be moved. Most
+// lines lead to memory of their own, and the rest overlap another's, if only by a page.
+pub fn World.of_regions(seed: u32, access_count: Size = 60) -> World {
+  var rng = random.new(seed)
+  var host = tile(edit rng, 0, 20, 1 << 32), guest = tile(edit rng, 0, 8, 0)
+  guest += tile(edit rng, 0 -% 3 * region, 3, 14 * region)
+  if rng.chance(0.5) {
+    huge = Line { from: 1 << 30, to: 1 << 30, length: 1 << 30, level: 3, permissions: "rw" }
+    guest.insert(guest.partition_point(line => line.from < huge.from), huge)
+    host += tile(edit rng, 1 << 30, 3, 1 << 33)
+  }
+
+  host.push(Line { from: 5 << 30, to: 0, length: region, level: 2, permissions: "r" })
+  World { guest, host, accesses: make_accesses(edit rng, guest, access_count) }
+}
+
+// Maps some regions from `start` up, with a few holes, to addresses from `target` up.
+fn tile(edit rng: Rng, start: u64, count: u64, target: u64) -> List<Line> {
+  var lines = List<Line>(), done: u64 = 0, free = target
+  while done < count * region {
+    level = if done % region == 0 and rng.chance(0.35) { 2 } else { 1 }
+    lengths = [0x1000, region / 2, region - done % region, region, 2 * region]
+    length = min(pick(edit rng, lengths).round_up(page_bytes[level]), count * region - done)
+    to = if free > target and rng.chance(0.08) {
+      (free - 0x1000).round_down(page_bytes[level])
+    } else {
+      free.round_up(page_bytes[level])
+    }
+
+    permissions = if rng.chance(0.9) { "rw" } else { pick(edit rng, ["rwx", "r", "-"]) }
+    if lines.is_empty() or rng.chance(0.95) {
+      lines.push(Line { from: start + done, to, length, level, permissions })
+    }
+
+    done += length
+    free = (to + length).round_up(if rng.chance(0.7) { region } else { 0x1000 })
+  }
+
+  lines
+}
+
 fn make_accesses(edit rng: Rng, guest: [Line], access_count: Size) -> List<Access> {
   var accesses = List<Access>()
   for _ in 0..access_count {
@@ -91,10 +134,10 @@ fn make_lines(edit rng: Rng, start: u64, targets: [u64]) -> List<Line> {
 fn address_near(edit rng: Rng, line: Line) -> u64 {
   match rng.below(8) {
     0 => line.from -% 1
-    1 => line.from + line.length - u64(rng.below(2))
+    1 => line.from +% line.length -% u64(rng.below(2))
     2 => line.from ^ (u64(1) << (12 + rng.below(52)))
     3 | 4 => line.from + u64(rng.below(Int(line.length)))
-    else => line.from + u64(rng.below(0x3000))
+    else => line.from +% u64(rng.below(0x3000))
   }
 }
 
@@ -120,6 +163,11 @@ pub fn World.mapping_text(self) -> Text {
   }
 
   text
+}
+
+// The first address of each region that the accesses touch.
+pub fn World.regions(self) -> List<u64> {
+  Set.of(@accesses.map(access => access.address.round_down(region))).keys()
 }
 
 pub fn World.trace_text(self) -> Text {

@@ -1,0 +1,80 @@
+// Decides whether a region, which is an aligned 2M of guest-virtual addresses, can be moved into
+// one large page of each layer.
+import ./mappings { Layer }
+import ./paging { Permissions }
+import ./sharing
+import ./spans { Span, Spans }
+
+pub const region_bytes: u64 = 1 << 21
+
+// The first address of a region.
+pub type RegionStart = u64 where it % region_bytes == 0
+
+pub fn start_of(address: u64) -> RegionStart { address - address % region_bytes }
+
+// The first of these that applies is the one that's given.
+pub table Obstacle  | label: Str {
+  not_mapped        | "not mapped"
+  mixed_permissions | "mixed permissions"
+  already_large     | "already large"
+  in_huge_page      | "in a 1G page"
+  shared_memory     | "shared"
+}
+
+// A region that can be moved, and the permissions that each layer gives all of it.
+pub data Movable { start: RegionStart, guest: Permissions, host: Permissions }
+
+// The addresses that a layer maps, and the same again for each value of the permissions.
+type Outline { mapped: Spans, with_permissions: List<Spans> }
+
+fn Outline.of(layer: Layer) -> Outline {
+  var mapped = Spans.new(), with_permissions = List.filled(8, Spans.new())
+  for mapping in layer.mappings {
+    mapped.add(mapping.sources())
+    with_permissions[mapping.permissions].add(mapping.sources())
+  }
+
+  Outline { mapped, with_permissions }
+}
+
+// With this, judging a region takes a few searches for each guest line in it, however many host
+// lines those lead to.
+pub type Survey {
+  guest: read Layer,
+  host: read Layer,
+  guest_outline: Outline,
+  host_outline: Outline,
+  shared_memory: Spans,
+}
+
+pub fn Survey.new(guest: Layer, host: Layer) -> Survey {
+  Survey {
+    guest,
+    host,
+    guest_outline: Outline.of(guest),
+    host_outline: Outline.of(host),
+    shared_memory: sharing.find(guest, host),
+  }
+}
+
+pub fn Survey.judge(self, start: RegionStart) -> Movable fails Obstacle {
+  region = Span { first: start, last: start + (region_bytes - 1) }
+  if not @guest_outline.mapped.has_all(region) { fail :not_mapped }
+  targets = @guest.meeting(region).map(mapping => mapping.within(region).targets())
+  if not targets.all(span => @host_outline.mapped.has_all(span)) { fail :not_mapped }
+
+  in_guest = @guest.find(start) else panic("the guest maps the region")
+  in_host = @host.find(in_guest.apply(start)) else panic("the host maps the region")
+  if not @guest_outline.with_permissions[in_guest.permissions].has_all(region)
+      or not targets.all(
+        span => @host_outline.with_permissions[in_host.permissions].has_all(span)
+      ) {
+    fail :mixed_permissions
+  }
+
+  // A large guest page has the whole region, and leads it to an aligned 2M of the host's.
+  if in_guest.page is not :small and in_host.page is not :small { fail :already_large }
+  if in_guest.page is :huge { fail :in_huge_page }
+  if targets.any(span => @shared_memory.has_any(span)) { fail :shared_memory }
+  Movable { start, guest: in_guest.permissions, host: in_host.permissions }
+}
