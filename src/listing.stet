@@ -14,6 +14,8 @@ pub type Listing { file: MappingFile, guest: GuestTables, host: HostTables, expe
 
 pub fn Listing.new(take file: MappingFile, shortcuts: Shortcuts, max_tables: Int) -> Listing
     fails BuildError {
+  require file.moves.is_empty()
+
   guest = GuestTables.build(file.guest, file.host, file.tables_start, max_tables)
   host = HostTables.build(file.host, max_tables)
   experiment = Experiment(shortcuts)

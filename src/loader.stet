@@ -1,5 +1,5 @@
 // Builds both layers' tables straight from a large mapping file, on all cores, and keeps no list of
-// its lines. It only handles a file with no mistakes. Anything else is left to
+// its lines. It only handles a file with no mistakes and no moves. Anything else is left to
 // `mapping_file.parse`, which can say what's wrong and where.
 import cores
 import masks
@@ -27,7 +27,7 @@ data Doubt {}
 type Lines { guest: List<Mapping> = [], host: List<Mapping> = [], tables_starts: List<u64> = [] }
   claim all_suit(@guest, @host)
 
-// Returns none if the file has a mistake, or a layer needs too many tables.
+// Returns none if the file has a mistake or a move, or a layer needs too many tables.
 pub fn load(take input: Pieces, max_tables: Int) -> Loaded? {
   cores.fold_stream(
     input,
@@ -94,6 +94,7 @@ fn parse_any(line: [u8], edit lines: Lines) fails Doubt {
     :mapping(:guest, mapping) => lines.guest.push(mapping)
     :mapping(:host, mapping) => lines.host.push(mapping)
     :tables(start) => lines.tables_starts.push(start)
+    :move(_) => fail Doubt {}
   }
 }
 

@@ -39,6 +39,10 @@ test "what's said twice, or needs too many tables, is left to the plain reader" 
   expect loaded("guest 0 0 4K 4K r", 3) is none and loaded("guest 0 0 4K 4K r", 4) is not none
 }
 
+test "a move is left to the plain reader" {
+  expect loaded("guest 0 0 2M 4K r\nhost 0 0 4M 4K r\nmove 0") is none
+}
+
 test "a byte-order mark is only skipped at the start of the file" {
   expect loaded("\u{feff}tables 1000")?.tables_start == 0x1000
   expect loaded("\n\u{feff}tables 1000") is none

@@ -290,6 +290,7 @@ pub fn Machine.home(self, route: Route, sizing: Sizing, level: Level) -> Home? {
 
 // The error is that of the first thing that's wrong, in the order that --each would find them.
 pub fn Machine.of(file: MappingFile, max_tables: Int) -> Machine fails BuildError {
+  require file.moves.is_empty()
   claim if succeeds {
     result.guest.mappings == file.guest.mappings and result.host.mappings == file.host.mappings
   }

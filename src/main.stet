@@ -12,6 +12,7 @@ import ./loader
 import ./machine { Machine }
 import ./mapping_file { MappingFile }
 import ./memory { BuildError }
+import ./moves
 import ./paging { Access }
 import ./pieces { Pieces }
 import ./relay
@@ -49,8 +50,13 @@ fn bad_line_in(name: Str, bad: BadLine) -> BadInput {
   BadInput { message: "{name}:{bad.number}: {bad.problem}" }
 }
 
-fn read_mappings(file: cli.File) -> MappingFile {
-  mapping_file.parse(io.read(file.path())) catch BadLine(bad) { fail bad_line_in(file.text(), bad) }
+fn read_mappings(options: Options) -> MappingFile {
+  moves.make(
+    mapping_file.parse(io.read(options.mappings.path())),
+    options.max_tables,
+  ) catch BadLine(bad) {
+    fail bad_line_in(options.mappings.text(), bad)
+  }
 }
 
 fn each_access<E>(file: cli.FileOrDash?, visit: fn(Access) fails E) {
@@ -66,7 +72,7 @@ fn each_access<E>(file: cli.FileOrDash?, visit: fn(Access) fails E) {
 }
 
 fn list_accesses(options: Options) {
-  var listing = Listing(read_mappings(options.mappings), options.shortcuts(), options.max_tables)
+  var listing = Listing(read_mappings(options), options.shortcuts(), options.max_tables)
   io.with_stdout(print => each_access(options.trace, access => {
     (outcome, reads) = listing.walk(access)
     print(report.access_line(access, outcome, reads))
@@ -79,7 +85,7 @@ fn load_machine(options: Options) -> Machine {
     return Machine(loaded.guest, loaded.host, loaded.tables_start, options.max_tables)
   }
 
-  Machine.of(read_mappings(options.mappings), options.max_tables)
+  Machine.of(read_mappings(options), options.max_tables)
 }
 
 fn explore(options: Options) {

@@ -213,3 +213,136 @@ test "how the inputs were saved changes nothing that's printed" with scenarios {
     }
   })
 }
+
+// The first region is in two pieces, and the second is a 2M page that the host maps with small
+// ones.
+const movable_mappings = """
+  guest 0x400000 0x500000 1M 4K rw-
+  guest 0x500000 0x301000 1M 4K rw-
+  guest 0x600000 0x800000 2M 2M rwx
+  guest 0x800000 0x1400000 4K 4K rw-  # past what the host maps
+  host 0x0 0x40000000 8M 4K rwx
+  host 0x800000 0x50001000 2M 4K r-x
+
+  """
+
+const movable_trace = "r 400010\nw 5ff008\nx 500000\nr 600123\nw 600123\nr 800000\n"
+
+// It has a region that can't be moved for each of the reasons.
+const varied_mappings = """
+  guest 0x200000 0x200000 6M 4K rw-   # three movable regions
+  guest 0x800000 0x800000 1M 4K rw-   # half a region
+  guest 0xa00000 0xa00000 1M 4K rw-
+  guest 0xb00000 0xb00000 1M 4K r--
+  guest 0xc00000 0x1000000 2M 2M rw-
+  guest 0xe00000 0xc00000 2M 4K rw-   # its last page is also the host's page at 0x2000000
+  guest 0x1000000 0x2000000 4K 4K ---
+  guest 0x40000000 0x40000000 1G 1G rw-
+  host 0x0 0x100000000 16M 4K rwx
+  host 0x1000000 0x101000000 2M 2M rwx
+  host 0x2000000 0x100dff000 4K 4K r--
+  host 0x40000000 0x200001000 1G 4K rwx
+
+  """
+
+test "moved regions take fresh pages, lowest first, wherever their lines are" with scenarios {
+  expected = """
+    r 0x400010 -> 0x50400010 (10 reads)
+    w 0x5ff008 -> 0x505ff008 (0 reads)
+    x 0x500000 -> guest fault: not allowed (1 read)
+    r 0x600123 -> 0x50600123 (2 reads)
+    w 0x600123 -> host fault: not allowed at 0x1800123 (1 read)
+    r 0x800000 -> host fault: not mapped at 0x1400000 (4 reads)
+
+    """
+  with_tool(() => {
+    write_file("vm.map", "move 0x600000\n{movable_mappings}move 400000\n")
+    expect run_command("--each vm.map", input: movable_trace) == CommandResult { stdout: expected }
+  })
+}
+
+test "the report is that of the moved mappings, in a small file or a large one" with scenarios {
+  expected = """
+    Accesses: 6 (3 translated, 1 refused by the guest, 2 by the host)
+
+    Reads by level                    no shortcuts  per access  with shortcuts  per access
+      L4 guest                                   6       1.000               5       0.833
+      L3 guest                                   6       1.000               5       0.834
+      L2 guest                                   6       1.000               5       0.833
+      L1 guest                                   1       0.167               1       0.167
+      L4 host, finding a guest table            19       3.166              16       2.666
+      L3 host, finding a guest table            19       3.167              16       2.667
+      L2 host, finding a guest table            19       3.167              16       2.667
+      L1 host, finding a guest table            19       3.166              16       2.666
+      L4 host, finding the data                  5       0.834               4       0.667
+      L3 host, finding the data                  5       0.833               4       0.667
+      L2 host, finding the data                  5       0.833               4       0.666
+      L1 host, finding the data                  2       0.334               2       0.334
+      total                                    112      18.667              94      15.667
+
+    Reads by page size   accesses  no shortcuts  per access  with shortcuts  per access
+      guest 2M, host 4K         1            19      19.000              19      19.000
+      guest 2M, host 2M         2            36      18.000              18       9.000
+      guest faults              1            15      15.000              15      15.000
+      host faults               2            42      21.000              42      21.000
+      total                     6           112      18.667              94      15.667
+
+    Shortcuts, best first  reads  per access  removed
+      tlb 4                   94      15.667    16.1%
+      none                   112      18.667     0.0%
+
+    Reads per access, best pages first  tables  no shortcuts  removed  with shortcuts  removed
+      guest up to 2M, host up to 2M          8        15.500    17.0%          13.000    17.0%
+      guest up to 2M, host up to 1G          8        15.500    17.0%          13.000    17.0%
+      guest up to 1G, host up to 2M          8        15.500    17.0%          13.000    17.0%
+      guest up to 1G, host up to 1G          8        15.500    17.0%          13.000    17.0%
+      as given                              12        18.667     0.0%          15.667     0.0%
+      guest up to 4K, host up to 2M         10        18.833    -0.9%          18.833   -20.2%
+      guest up to 4K, host up to 1G         10        18.833    -0.9%          18.833   -20.2%
+      guest up to 2M, host up to 4K         13        19.000    -1.8%          19.000   -21.3%
+      guest up to 1G, host up to 4K         13        19.000    -1.8%          19.000   -21.3%
+      guest up to 4K, host up to 4K         15        23.167   -24.1%          23.167   -47.9%
+
+    """
+  padding = each("", "#{"-".repeat(140_000)}\n")
+  with_tool(() => {
+    write_file("vm.map", "{padding}{movable_mappings}move 0x400000\n")
+    options = "--tlb 4 --guest-walk 0 --nested-tlb 0 --host-walk 0"
+    expect run_command("{options} vm.map", input: movable_trace)
+      == CommandResult { stdout: expected }
+  })
+}
+
+test "a move that can't be made is a mistake, with its line and its reason" with scenarios {
+  (address, reason) = each(
+    ("0x800000", "not mapped"),
+    ("0xa00000", "mixed permissions"),
+    ("0xc00000", "already large"),
+    ("0x40000000", "in a 1G page"),
+    ("0xe00000", "shared"),
+  )
+  with_tool(() => {
+    write_file("vm.map", "{varied_mappings}move {address}\n")
+    expect run_command(each("vm.map", "vm.map --each"), input: "r 200000\n") == CommandResult {
+      exit_code: 1,
+      stderr: "nestwalk: vm.map:13: {address} can't be moved: {reason}\n",
+    }
+  })
+}
+
+const nearly_full_mappings = """
+  guest 0x200000 0x200000 4M 4K rw-
+  host 0x0 0x0 8M 4K rwx
+  host 0xffffffc00000 0x1000000 2M 2M rwx
+
+  """
+
+test "moves that would pass an address limit are refused" with scenarios {
+  with_tool(() => {
+    write_file("vm.map", "{nearly_full_mappings}move 0x200000\nmove 0x400000\n")
+    expect run_command("--each vm.map", input: "r 200000\n") == CommandResult {
+      exit_code: 1,
+      stderr: "nestwalk: vm.map: no room for 2 fresh 2M pages above the guest-physical memory that's named\n",
+    }
+  })
+}

@@ -3,8 +3,10 @@
 //   guest 0x400000 0x200000 64K 4K r-x   # from, to, length, page size, permissions
 //   host  0x0 0x100000000 1G 2M rwx
 //   tables 0x100000                      # where the guest's tables start, in guest-physical memory
+//   move 0x600000                        # a region that's to have a fresh 2M page in each layer
 import ./mappings { Layer, Mapping }
 import ./paging { Kind, PageSize, Permissions, guest_physical_end, host_physical_end, table_bytes }
+import ./regions { RegionStart }
 import ./syntax { BadLine, address_text }
 import ./targets { all_suit, are_in_order, offset, suits_guest, suits_host }
 
@@ -12,15 +14,25 @@ pub type MappingFile {
   pub readonly guest: Layer,
   pub readonly host: Layer,
   pub readonly tables_start: u64?,
+  pub readonly moves: Map<RegionStart, Int>,  // those still to be made, each with its line's number
 }
   claim all_suit(@guest.mappings, @host.mappings)
   claim are_in_order(@guest.mappings) and are_in_order(@host.mappings)
 
+// The same file, given its layers once the moves have been made.
+pub fn MappingFile.after_moves(self, take guest: Layer, take host: Layer) -> MappingFile {
+  proved require all_suit(guest.mappings, host.mappings)
+
+  MappingFile { guest, host, tables_start: @tables_start, moves: Map() }
+}
+
 pub table Problem | message: Str {
-  unknown_line    | "expected guest, host or tables"
+  unknown_line    | "expected guest, host, tables or move"
   mapping_shape   | "a mapping needs FROM TO LENGTH PAGE PERMISSIONS"
   tables_shape    | "tables needs one guest-physical address, a multiple of 4K"
   second_tables   | "there's already a tables line"
+  move_shape      | "move needs one guest-virtual address"
+  unaligned_move  | "unaligned address: a region starts at a multiple of 2M"
   bad_address     | "an address is a hexadecimal number of at most 64 bits"
   bad_length      | "a length is above 0, and looks like 8192, 0x2000, 8K, 2M, 1G or 1T"
   bad_page        | "a page size is 4K, 2M or 1G"
@@ -32,7 +44,7 @@ pub table Problem | message: Str {
 }
 
 pub type Side = guest | host
-pub type Line = mapping(Side, Mapping) | tables(start: u64)
+pub type Line = mapping(Side, Mapping) | tables(start: u64) | move(RegionStart)
 data Numbered { line_number: Int, mapping: Mapping }
 
 pub spec fn suits(side: Side, mapping: Mapping) -> Bool {
@@ -41,7 +53,7 @@ pub spec fn suits(side: Side, mapping: Mapping) -> Bool {
 
 pub fn parse(contents: [u8]) -> MappingFile fails BadLine {
   var guest = List<Numbered>(), host = List<Numbered>(), line_number = 0
-  var tables_start: u64? = none
+  var tables_start: u64? = none, moves = Map<RegionStart, Int>()
   for line in syntax.without_byte_order_mark(contents).split('\n') {
     invariant every item in guest { suits(:guest, item.mapping) }
     invariant every item in host { suits(:host, item.mapping) }
@@ -55,10 +67,20 @@ pub fn parse(contents: [u8]) -> MappingFile fails BadLine {
       :mapping(:guest, mapping) => guest.push(Numbered { line_number, mapping })
       :mapping(:host, mapping) => host.push(Numbered { line_number, mapping })
       :tables(start) => tables_start = start
+      :move(start) => {
+        if moves.get(start) is some(other) {
+          fail BadLine {
+            number: line_number,
+            problem: "repeated address: {address_text(start)} is also moved by line {other}",
+          }
+        }
+
+        moves[start] = line_number
+      }
     }
   }
 
-  MappingFile { guest: to_layer(guest), host: to_layer(host), tables_start }
+  MappingFile { guest: to_layer(guest), host: to_layer(host), tables_start, moves }
 }
 
 // Returns none for a line that's blank, or is only a comment.
@@ -69,6 +91,7 @@ pub fn parse_line(line: [u8], has_tables: Bool = false) -> Line? fails Problem {
   keyword = try words.first()
   if keyword == "guest" { return :mapping(:guest, parse_mapping(:guest, words[1..])) }
   if keyword == "host" { return :mapping(:host, parse_mapping(:host, words[1..])) }
+  if keyword == "move" { return :move(parse_move(words[1..])) }
   if keyword != "tables" { fail :unknown_line }
   if has_tables { fail :second_tables }
   :tables(parse_tables_start(words[1..]))
@@ -132,6 +155,12 @@ fn parse_tables_start(words: [[u8]]) -> u64 fails Problem {
   if address % table_bytes != 0 { fail :tables_shape }
   if address >= guest_physical_end { fail :past_guest_end }
   address
+}
+
+fn parse_move(words: [[u8]]) -> RegionStart fails Problem {
+  [word] = words else fail :move_shape
+  address = syntax.parse_address(word) else fail :bad_address
+  RegionStart.of(address) else fail :unaligned_move
 }
 
 fn parse_length(word: [u8]) -> u64? {

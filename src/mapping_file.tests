@@ -9,12 +9,15 @@ test "every part of the format" {
 
     guest ffffffffffe00000 0x200000 2M 2M xr  # the top of the address space
     host\t0x0 0x100000000 1T 1G rw-\r
+    move 0x600000  # 3 accesses, 22 reads
     tables 0x3000
+    move 200000
     guest 0x1000 0x5000 0x2000 4K -
     guest 0x3000 0x5000 4096 4K rwx
     """)
 
   expect file.tables_start == 0x3000
+  expect file.moves.keys() == [0x60_0000, 0x20_0000] and file.moves.values() == [5, 7]
   expect file.guest.mappings == [
     Mapping { first: 0x1000, last: 0x2fff, target: 0x5000, page: :small, permissions: 0 },
     Mapping { first: 0x3000, last: 0x3fff, target: 0x5000, page: :small, permissions: 7 },
@@ -38,6 +41,10 @@ test "each mistake is named, with its line" {
     ("tables", :tables_shape),
     ("tables 0x10", :tables_shape),
     ("tables 0x1000000000000", :past_guest_end),
+    ("move", :move_shape),
+    ("move 0 200000", :move_shape),
+    ("move 2M", :bad_address),
+    ("move 0x100000", :unaligned_move),
     ("guest 0 z 4K 4K r", :bad_address),
     ("guest 0 0 0 4K r", :bad_length),
     ("guest 0 0 K 4K r", :bad_length),
@@ -65,6 +72,8 @@ test "the last page of each address space is allowed" {
 
 test "nothing may be said twice" {
   expect problem_in("tables 0\ntables 0") == "2: there's already a tables line"
+  expect problem_in("move 0x200000\nmove 0\nmove 200000")
+    == "3: repeated address: 0x200000 is also moved by line 1"
   expect problem_in("host 1ff000 0 4K 4K r\nguest 0 0 2M 2M r\nhost 0 0 2M 2M r")
     == "3: 0x1ff000 is also mapped by line 1"
 }

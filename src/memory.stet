@@ -1,7 +1,9 @@
 // Simulated host-physical memory. Only the frames that hold tables have any contents.
 import ./entry { Entry }
 import ./mappings { Layer, Mapping }
-import ./paging { Level, allows, entries_per_table, host_physical_end, table_bytes }
+import ./paging {
+  Level, allows, entries_per_table, guest_physical_end, host_physical_end, table_bytes,
+}
 import ./syntax { address_text }
 import ./tables { Tables }
 import ./targets { are_in_order, entry_number, target_of }
@@ -13,6 +15,12 @@ pub type BuildError =
   | too_many_tables(needed: Int)
   | start_unreadable(start: u64)
   | no_room(needed: Int, found: Int)
+  | no_room_to_move(count: Int, Space)
+
+pub table Space  | label: Str       | end: u64 {
+  guest_physical | "guest-physical" | guest_physical_end
+  host_physical  | "host-physical"  | host_physical_end
+}
 
 BuildError is Shown {
   fn text(self) -> Text {
@@ -22,6 +30,8 @@ BuildError is Shown {
         "the host doesn't let the guest read its tables at {address_text(start)}"
       :no_room(needed, found) =>
         "the guest's tables need {needed} pages that the host maps as readable, but have {found}"
+      :no_room_to_move(count, space) =>
+        "no room for {count.with_noun("fresh 2M page")} above the {space.label} memory that's named"
     }
   }
 }
@@ -82,7 +92,6 @@ pub spec fn GuestTables.place_for(self, address: u64, level: Level) -> u64? {
   target_of(@host, try @tables.home_for(address, level))?.address
 }
 
-// The tables take the lowest pages that the host maps as readable, from `start` up.
 pub fn GuestTables.build(guest: Layer, host: Layer, start: u64?, max_tables: Int) -> GuestTables
     fails BuildError {
   proved require are_in_order(guest.mappings) and are_in_order(host.mappings)
@@ -90,7 +99,29 @@ pub fn GuestTables.build(guest: Layer, host: Layer, start: u64?, max_tables: Int
     result.tables.mappings == guest.mappings and result.host == host.mappings
   }
 
-  needed = count_tables(guest, max_tables)
+  (homes, frames) = find_homes(host, start, count_tables(guest, max_tables))
+  GuestTables {
+    root: homes[0],
+    tables: tables.build(guest, homes),
+    frames,
+    host: proof_only(host.mappings),
+  }
+}
+
+// Fails just as building the guest's tables and then the host's would.
+pub fn check_room(guest: Layer, host: Layer, start: u64?, max_tables: Int) fails BuildError {
+  proved require are_in_order(host.mappings)
+
+  _ = find_homes(host, start, count_tables(guest, max_tables))
+  _ = count_tables(host, max_tables)
+}
+
+// The guest's tables take the lowest pages that the host maps as readable, from `start` up.
+fn find_homes(host: Layer, start: u64?, needed: Int) -> (List<u64>, Map<u64, Int>)
+    fails BuildError {
+  proved require are_in_order(host.mappings)
+  claim if succeeds { are_stored(result.0, result.1, host.mappings) }
+
   if start is some(address) and not is_readable(host, address) { fail :start_unreadable(address) }
 
   var homes = List<u64>(), frames = Map<u64, Int>()
@@ -114,12 +145,7 @@ pub fn GuestTables.build(guest: Layer, host: Layer, start: u64?, max_tables: Int
   }
 
   if homes.size < needed { fail :no_room(needed, homes.size) }
-  GuestTables {
-    root: homes[0],
-    tables: tables.build(guest, homes),
-    frames,
-    host: proof_only(host.mappings),
-  }
+  (homes, frames)
 }
 
 pub fn GuestTables.count(self) -> Int { @tables.entries.size / entries_per_table }

@@ -190,6 +190,17 @@ fn shares(link: Link, other: Link, first: u64) -> Bool {
     and bytes_in_region(link.from + (start - link.to), end - start, first) > 0
 }
 
+// Every guest-virtual address that leads where this one does, whatever the permissions.
+pub fn sharers(world: World, address: u64) -> List<u64> {
+  guest = line_at(world.guest, address) else return []
+  host = line_at(world.host, follow(guest, address)) else return []
+  target = follow(host, follow(guest, address))
+  links(world)
+    .filter(link => link.to <= target < link.to + link.length)
+    .map(link => link.from + (target - link.to))
+    .sorted()
+}
+
 // Why the region that starts at `first` can't be moved, if it can't.
 pub fn obstacle(world: World, first: u64) -> Text? {
   all = links(world)
@@ -207,4 +218,42 @@ pub fn obstacle(world: World, first: u64) -> Text? {
   if own.any(link => link.guest.level == 3) { return "in a 1G page" }
   if own.any(link => all.any(other => shares(link, other, first))) { return "shared" }
   none
+}
+
+// The world as it would be written with these regions moved.
+pub fn with_moves(world: World, starts: [u64]) -> World {
+  size = span(2)
+  guest_end = (
+    world.guest.map(line => line.to + line.length) + world.host.map(line => line.from + line.length)
+  ).max() else 0
+  host_end = world.host.map(line => line.to + line.length).max() else 0
+  var moved = copy world
+  for n, from in starts.sorted() {
+    guest = line_at(world.guest, from) else panic("it can be moved")
+    host = line_at(world.host, follow(guest, from)) else panic("it can be moved")
+    (middle, to) =
+      (guest_end.round_up(size) + u64(n) * size, host_end.round_up(size) + u64(n) * size)
+    moved.guest = moved.guest.flat_map(line => outside_region(line, from))
+    moved.guest.push(Line { ..guest, from, to: middle, length: size, level: 2 })
+    moved.host.push(Line { ..host, from: middle, to, length: size, level: 2 })
+  }
+
+  moved.guest.sort_by(line => line.from)
+  moved
+}
+
+fn outside_region(line: Line, first: u64) -> List<Line> {
+  inside = bytes_in_region(line.from, line.length, first)
+  if inside == 0 { return [line] }
+  before = max(first, line.from) - line.from
+  skipped = before + inside
+  [
+    Line { ..line, length: before },
+    Line {
+      ..line,
+      from: line.from +% skipped,
+      to: line.to + skipped,
+      length: line.length - skipped,
+    },
+  ].filter(part => part.length > 0)
 }

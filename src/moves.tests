@@ -1,0 +1,67 @@
+import random
+import ./mapping_file
+import ./model
+import ./paging { Outcome }
+import ./worlds { World }
+
+fn moved(text: Str, max_tables: Int = 9999) -> MappingFile {
+  make(mapping_file.parse(text), max_tables)
+}
+
+// Most of the regions that can be moved, in any order, and the world with those moved.
+fn make_some(world: World, seed: u32) -> (List<u64>, World) {
+  var rng = random.new(seed)
+  starts = world.regions().filter(start => model.obstacle(world, start) is none and rng.chance(0.8))
+  file = moved(starts.map(start => "move {start.hex(1)}\n").join("") + world.mapping_text())
+  (starts, World { ..world, guest: worlds.lines_of(file.guest), host: worlds.lines_of(file.host) })
+}
+
+test "moves leave the mappings as the model writes them" (seed: u32) {
+  world = World.of_regions(seed)
+  (starts, after) = make_some(world, seed)
+  expect after == model.with_moves(world, starts)
+}
+
+fn without_address(outcome: Outcome) -> Outcome {
+  match outcome {
+    :reached(_) => :reached(0)
+    :guest_fault(_) => outcome
+    :host_fault(reason, _) => :host_fault(reason, 0)
+  }
+}
+
+test "no move changes what's allowed, or which addresses share memory" (seed: u32) {
+  world = World.of_regions(seed)
+  after = make_some(world, seed).1
+  for access in world.accesses {
+    expect without_address(model.outcome(after, access))
+      == without_address(model.outcome(world, access))
+    expect model.sharers(after, access.address) == model.sharers(world, access.address)
+  }
+}
+
+const plain = "guest 0 0 4M 4K r\nhost 0 0 8M 4K r\n"
+
+test "the earliest line whose move can't be made is named" {
+  expect moved("move 0\nmove 800000000000\n{plain}move 400000") fails BadLine {
+    number: 2,
+    problem: "0x800000000000 can't be moved: not mapped",
+  }
+}
+
+test "fresh pages may end at either limit, but not pass it" {
+  (line, space) = each(
+    ("guest 400000 ffffffdff000 4K 4K r", Space.guest_physical),
+    ("host ffffffc00000 0 4K 4K r", :guest_physical),
+    ("host 800000 fffffffdff000 4K 4K r", :host_physical),
+  )
+  page = try moved("{plain}{line}\nmove 0").host.mappings.last()
+  expect (if space is :guest_physical { page.last } else { page.targets().last }) == space.end - 1
+  expect moved("{plain}{line}\nmove 0\nmove 200000") fails BuildError.no_room_to_move(2, space)
+}
+
+test "mappings that are only valid with their moves are refused" {
+  expect moved("{plain}tables 800000\nmove 0") fails BuildError.start_unreadable(0x80_0000)
+  expect moved("{plain}tables 7fc000\nmove 0") fails BuildError.no_room(5, 4)
+  expect moved("guest 0 0 8M 4K r\nhost 0 0 8M 2M r\nmove 0", 6) fails BuildError.too_many_tables(7)
+}
