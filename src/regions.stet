@@ -57,6 +57,8 @@ pub fn Survey.new(guest: Layer, host: Layer) -> Survey {
   }
 }
 
+pub fn Survey.line_count(self) -> Int { @guest.mappings.size + @host.mappings.size }
+
 pub fn Survey.judge(self, start: RegionStart) -> Movable fails Obstacle {
   region = Span { first: start, last: start + (region_bytes - 1) }
   if not @guest_outline.mapped.has_all(region) { fail :not_mapped }

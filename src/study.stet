@@ -79,6 +79,13 @@ pub type Work {
 
 pub fn Work.new() -> Work { Work {} }
 
+// The reads that one access made with all the shortcuts, once it has been through every stage.
+pub fn Work.helped_reads(self, n: Int) -> Int {
+  require 0 <= n < @batch.size
+
+  @marked.given[n][helped_lane].count_ones()
+}
+
 // Reads and walks some lines of the trace, which have at most `lanes.most_accesses` accesses.
 pub fn Study.begin(self, text: [u8], edit work: Work) fails BadLine {
   claim if succeeds { @are_walks_of(work.walks, work.batch) }
