@@ -7,6 +7,8 @@ import cli
 import cores
 import io
 import system
+import ./findings { Findings }
+import ./ledger { Ledger }
 import ./listing { Listing }
 import ./loader
 import ./machine { Machine }
@@ -15,6 +17,8 @@ import ./memory { BuildError }
 import ./moves
 import ./paging { Access }
 import ./pieces { Pieces }
+import ./plan
+import ./regions { Survey }
 import ./relay
 import ./report
 import ./shortcuts { Shortcuts }
@@ -29,32 +33,35 @@ data Options {
   mappings: cli.File,                // lines such as: guest 0x400000 0x200000 64K 4K r-x
   trace: cli.FileOrDash?,            // lines such as: r 0x400123 (standard input if it's left out)
   each: Bool,                        // list each access's result and reads, instead of the report
+  plan: AtLeastOne?,                 // choose N regions to move to 2M pages, instead of the report
   tlb: SlotCount = 64,               // slots for whole translations
   guest_walk: SlotCount = 16,        // slots for the upper levels of guest walks
   nested_tlb: SlotCount = 16,        // slots for host translations
   host_walk: SlotCount = 16,         // slots for the upper levels of host walks
-  max_tables: TableLimit = 262_144,  // the most tables that one layer may need
-}
+  max_tables: AtLeastOne = 262_144,  // the most tables that one layer may need
+} where plan is none or not each, "--plan can't be used with --each"
 
 Options is cli.Cli { mappings as "MAPPINGS", trace as "TRACE" }
 
-type TableLimit = Int where it >= 1, "must be at least 1"
+type AtLeastOne = Int where it >= 1, "must be at least 1"
 
 fn Options.shortcuts(self) -> Shortcuts {
   Shortcuts { tlb: @tlb, guest_walk: @guest_walk, nested_tlb: @nested_tlb, host_walk: @host_walk }
 }
 
 data BadInput { message: Text }
+data TraceIsNoFile {}
 
 fn bad_line_in(name: Str, bad: BadLine) -> BadInput {
   BadInput { message: "{name}:{bad.number}: {bad.problem}" }
 }
 
 fn read_mappings(options: Options) -> MappingFile {
-  moves.make(
-    mapping_file.parse(io.read(options.mappings.path())),
-    options.max_tables,
-  ) catch BadLine(bad) {
+  mappings_in(io.read(options.mappings.path()), options)
+}
+
+fn mappings_in(contents: [u8], options: Options) -> MappingFile {
+  moves.make(mapping_file.parse(contents), options.max_tables) catch BadLine(bad) {
     fail bad_line_in(options.mappings.text(), bad)
   }
 }
@@ -88,16 +95,42 @@ fn load_machine(options: Options) -> Machine {
   Machine.of(read_mappings(options), options.max_tables)
 }
 
-fn explore(options: Options) {
-  study = Study(load_machine(options), options.shortcuts())
-  found = relay.run(study, Pieces.open(options.trace?.path()), cores.count()) catch BadLine(bad) {
+fn run_trace(take machine: Machine, take input: Pieces, options: Options) -> Findings {
+  relay.run(Study(machine, options.shortcuts()), input, cores.count()) catch BadLine(bad) {
     fail bad_line_in(options.trace?.text() else "-", bad)
   }
+}
 
+fn explore(options: Options) {
+  found = run_trace(load_machine(options), Pieces.open(options.trace?.path()), options)
   io.write_stdout(report.summary(found))
 }
 
+// Reads the trace once to choose the moves, and again to try them.
+fn print_plan(options: Options, most_moves: AtLeastOne) {
+  path = options.trace?.path() else fail TraceIsNoFile {}
+  var input = Pieces.open_to_reread(path) else fail TraceIsNoFile {}
+  contents = io.read(options.mappings.path())
+  chosen = plan.choose(count_regions(contents, edit input, options), most_moves)
+  if chosen.moves.is_empty() { return io.write_stdout(report.plan_text(chosen, none)) }
+
+  // The moves are appended just as the user will do it, since they can shift the earlier ones.
+  appended = concat([contents, "\n", report.move_lines(chosen)])
+  machine = Machine.of(mappings_in(appended, options), options.max_tables)
+  after = run_trace(machine, input.rewound(), options)
+  io.write_stdout(report.plan_text(chosen, after.helped.reads.total))
+}
+
+fn count_regions(mappings: [u8], edit input: Pieces, options: Options) -> Ledger {
+  file = mappings_in(mappings, options)
+  study = Study(Machine.of(file, options.max_tables), options.shortcuts())
+  Ledger.of(study, Survey(file.guest, file.host), edit input) catch BadLine(bad) {
+    fail bad_line_in(options.trace?.text() else "-", bad)
+  }
+}
+
 fn run(options: Options) {
+  if options.plan is some(most_moves) { return print_plan(options, most_moves) }
   if options.each { list_accesses(options) } else { explore(options) }
 }
 
@@ -108,6 +141,7 @@ fn main() -> u8 {
       BadInput(bad) => io.report(1, "nestwalk: {system.unquoted_line(bad.message)}")
       BuildError(error) =>
         io.report(1, "nestwalk: {system.unquoted_line("{options.mappings.text()}: {error}")}")
+      TraceIsNoFile(_) => io.report(2, "nestwalk: --plan needs TRACE to be an ordinary file")
       io.Error(error) => io.report(2, "nestwalk: {error}")
     }
   }

@@ -346,3 +346,92 @@ test "moves that would pass an address limit are refused" with scenarios {
     }
   })
 }
+
+const no_shortcuts = "--tlb 0 --guest-walk 0 --nested-tlb 0 --host-walk 0"
+
+fn run_plan(options: Str, mappings: Str, accesses: Str) -> CommandResult {
+  write_file("vm.map", mappings)
+  write_file("vm.trace", accesses)
+  run_command("{options} vm.map vm.trace")
+}
+
+test "a plan chooses the region with the most reads after shortcuts" with scenarios {
+  accesses = "r 600000\n".repeat(6)
+    + List.filled_by(10, n => "r {(0x40_0000 + n * 0x3_1000).hex(1)}\n").join("")
+    + "r 800000\n"
+  expected = """
+    move 0x400000  # 10 accesses, 24 reads
+    # not chosen: 6 accesses, 11 reads
+    # not mapped: 1 access, 4 reads
+    # total: 17 accesses, 39 reads
+    # after the moves: 17 reads, 56.4% removed
+
+    """
+  with_tool(() => {
+    expect run_plan("--plan 1", movable_mappings, accesses) == CommandResult { stdout: expected }
+  })
+}
+
+test "a plan gives a tie to the lower address, and lists each reason in order" with scenarios {
+  accesses = """
+    r 600000
+    r 400000
+    r 200000
+    x 200000
+    r 800000
+    r 800000000000
+    r a00000
+    r c00000
+    r e00000
+    r 40000000
+
+    """
+  expected = """
+    move 0x200000  # 2 accesses, 44 reads
+    move 0x400000  # 1 access, 24 reads
+    # not chosen: 1 access, 24 reads
+    # not mapped: 2 accesses, 24 reads
+    # mixed permissions: 1 access, 24 reads
+    # already large: 1 access, 18 reads
+    # in a 1G page: 1 access, 14 reads
+    # shared: 1 access, 24 reads
+    # total: 10 accesses, 196 reads
+    # after the moves: 179 reads, 8.7% removed
+
+    """
+  with_tool(() => {
+    expect run_plan("--plan 2 {no_shortcuts}", varied_mappings, accesses)
+      == CommandResult { stdout: expected }
+  })
+}
+
+test "a plan starts from the moves already made, and may have none to add" with scenarios {
+  mappings = "{movable_mappings}move 0x400000  # from an earlier plan\n"
+  expected = """
+    # not mapped: 1 access, 4 reads
+    # already large: 2 accesses, 10 reads
+    # total: 3 accesses, 14 reads
+    # nothing to move
+
+    """
+  with_tool(() => {
+    expect run_plan("--plan 8", mappings, "r 400000\nw 5fffff\nr 800000\n")
+      == CommandResult { stdout: expected }
+    expect run_plan("--plan 8", mappings, "")
+      == CommandResult { stdout: "# total: 0 accesses, 0 reads\n# nothing to move\n" }
+  })
+}
+
+test "a plan needs a count, an ordinary file and no --each" with scenarios {
+  no_file = "nestwalk: --plan needs TRACE to be an ordinary file\n"
+  with_tool(() => {
+    for operand in ["", " -", " ."] {
+      expect run_command("--plan 1 map{operand}", input: "r 400000\n")
+        == CommandResult { exit_code: 2, stderr: no_file }
+    }
+
+    for arguments in ["1 --each map trace", "0 map trace", "-1 map trace", "1 map missing"] {
+      expect run_command("--plan {arguments}") is CommandResult { exit_code: 2, stdout: "", .. }
+    }
+  })
+}

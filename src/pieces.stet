@@ -34,6 +34,22 @@ pub fn Pieces.open_large_file(path: Path) -> Pieces? {
   if stat.kind is :file and stat.size > piece_bytes { Pieces.open(path) } else { none }
 }
 
+// Returns none unless it's a regular file, of any size. It looks first, as opening a pipe would
+// wait.
+pub fn Pieces.open_to_reread(path: Path) -> Pieces? {
+  if io.stat(path) is some(stat) and stat.kind is not :file { return none }
+  file = io.open(path)
+  size = file.size()
+  Pieces { source: :file(file, size) }
+}
+
+// Starts again, and will stop at the same size, even if the file has since grown or been replaced.
+pub fn Pieces.rewound(take self) -> Pieces {
+  require @source is :file(_, _)
+
+  Pieces { source: @source }
+}
+
 // Its buffer is used again for the next piece that's read into it.
 pub type Piece { pub readonly number: Int = 0, buffer: List<u8> = [], size: Size = 0 }
 
