@@ -1,5 +1,8 @@
 // These tests run the real main on a simulated machine.
 import server/scenarios { CommandResult, run_command, write_file }
+import ./benches { Slots }
+import ./model { Model }
+import ./worlds { World }
 
 const sample_mappings = """
   guest 0x400000 0x100000 8K 4K r-x
@@ -432,6 +435,90 @@ test "a plan needs a count, an ordinary file and no --each" with scenarios {
 
     for arguments in ["1 --each map trace", "0 map trace", "-1 map trace", "1 map missing"] {
       expect run_command("--plan {arguments}") is CommandResult { exit_code: 2, stdout: "", .. }
+    }
+  })
+}
+
+test "a plan that adds reads says so" with scenarios {
+  with_tool(() => {
+    options = "--plan 1 --guest-walk 1 --nested-tlb 1"
+    result =
+      run_plan(options, "guest 0 0 4M 4K r\nhost 0 0 8M 2M r  # no line end", "r 0\nr 200000")
+    expect result.stdout.ends_with("10 reads\n# after the moves: 11 reads, -10.0% removed\n")
+  })
+}
+
+test "no plan is printed if its moves can't all be made" with scenarios {
+  with_tool(() => {
+    expect run_plan("--plan 1", nearly_full_mappings, "r 200000\nr 400000").exit_code == 0
+    full = run_plan("--plan 2", nearly_full_mappings, "r 200000\nr 400000")
+    expect full is CommandResult { exit_code: 1, stdout: "", .. }
+      and full.stderr.contains("no room")
+
+    // The fresh page is the host's first beyond 512G, so it takes two more tables.
+    mappings = "guest 0 0 2M 4K r\nhost 0 0 4M 2M r\nhost 7fffe00000 400000 2M 2M r\n"
+    expect run_plan("--plan 1 --max-tables 5", mappings, "r 0") == CommandResult {
+      exit_code: 1,
+      stderr: "nestwalk: vm.map: one layer needs 6 tables, which is over --max-tables\n",
+    }
+  })
+}
+
+test "a plan reads a long trace in pieces, both times, and places its mistakes" with scenarios {
+  long = "\u{feff}" + "r 0x600000\n".repeat(13_000) + "r 400000"
+  expected = """
+    move 0x600000  # 13,000 accesses, 11 reads
+    move 0x400000  # 1 access, 5 reads
+    # total: 13,001 accesses, 16 reads
+    # after the moves: 12 reads, 25.0% removed
+
+    """
+  with_tool(() => {
+    expect run_plan("--plan 9", movable_mappings, long) == CommandResult { stdout: expected }
+    expect run_plan("--plan 9", movable_mappings, "{long}\nr\n") == CommandResult {
+      exit_code: 1,
+      stderr: "nestwalk: vm.trace:13002: expected r, w or x, and a hexadecimal address of at most 64 bits\n",
+    }
+  })
+}
+
+// The number before " read" in each line of a plan that has one.
+fn reads_in(plan_text: Str) -> List<Int> {
+  plan_text.lines().filter_map(line => {
+    (before, after) = line.cut_text(" read")
+    _ = try after
+    (try before.words().last()).replace(",", "").to_int()
+  })
+}
+
+fn model_total(world: World, shortcuts: Shortcuts) -> Int {
+  var slow = Model(world, shortcuts)
+  for access in world.accesses { slow.access(access) }
+  slow.reads.sum()
+}
+
+test "plan after plan adds up to the report's total, and keeps its promise" (
+  seed: u32,
+  slots: [Slots; 4],
+) with scenarios {
+  (world, shortcuts) = (World.of_regions(seed), benches.shortcuts_of(slots))
+  options = "--max-tables 100 --tlb {shortcuts.tlb} --guest-walk {shortcuts.guest_walk} "
+    + "--nested-tlb {shortcuts.nested_tlb} --host-walk {shortcuts.host_walk}"
+  with_tool(() => {
+    var mappings = world.mapping_text(), total = model_total(world, shortcuts)
+    for count in [1, 2] {
+      printed = run_plan("--plan {count} {options}", mappings, world.trace_text()).stdout
+      var rows = reads_in(printed)
+      promised = if printed.starts_with("move") { rows.pop() } else { some(total) }
+      expect rows.pop() == total and rows.sum() == total
+
+      mappings += printed
+      moved =
+        model.with_moves(world, mapping_file.parse(mappings).moves.keys().map(start => u64(start)))
+      total = model_total(moved, shortcuts)
+      reported = run_plan(options, mappings, world.trace_text()).stdout
+      total_row = reported.lines().first_where(line => line.starts_with("  total"))
+      expect promised == total and total_row?.words().get(3) == total.with_commas()
     }
   })
 }
