@@ -70,8 +70,42 @@ pub fn Layer.find(self, address: u64) -> Mapping? {
 
 // The mappings that have any of these addresses.
 pub fn Layer.meeting(self, span: Span) -> [Mapping] {
+  claim every mapping in result { mapping.sources().meets(span) and @mappings.has(mapping) }
+  claim every mapping in @mappings {
+    if mapping.sources().meets(span) { result.has(mapping) }
+  }
+
   rest = @mappings[@mappings.partition_point(mapping => mapping.last < span.first)..]
   rest[..rest.partition_point(mapping => mapping.first <= span.last)]
+}
+
+// Where a layer leads an address, and what it allows there.
+pub spec data Lead { address: u64, permissions: Permissions }
+
+pub spec fn Layer.lead(self, address: u64) -> Lead? {
+  opaque
+
+  claim result is none or any mapping in @mappings { mapping.covers(address) }
+  claim every mapping in @mappings {
+    if mapping.covers(address) {
+      result is some(lead)
+        and lead.address == moved(mapping, address)
+        and lead.permissions == mapping.permissions
+    }
+  }
+
+  mapping = try @find(address)
+  Lead { address: mapping.apply(address), permissions: mapping.permissions }
+}
+
+// Two guest-virtual addresses lead to the same host-physical one, whatever their permissions.
+pub spec fn share_memory(guest: Layer, host: Layer, address: u64, other: u64) -> Bool {
+  address != other
+    and guest.lead(address) is some(middle)
+    and guest.lead(other) is some(other_middle)
+    and host.lead(middle.address) is some(end)
+    and host.lead(other_middle.address) is some(other_end)
+    and end.address == other_end.address
 }
 
 // The guest translation followed by the host translation.

@@ -1,13 +1,56 @@
 // Makes a mapping file's moves, which leaves the mappings as if they'd been written that way.
-import ./mapping_file { MappingFile }
-import ./mappings { Layer, Mapping }
+part proofs/moves
+
+import ./mapping_file { MappingFile, Side, suits }
+import ./mappings { Layer, Mapping, share_memory, translate }
 import ./memory { BuildError, Space }
-import ./paging { Permissions }
+import ./paging { Access, Outcome, Permissions }
 import ./regions { Movable, RegionStart, Survey, region_bytes }
 import ./spans { Span }
 import ./syntax { BadLine, address_text }
 
+spec fn are_alike(outcome: Outcome, other: Outcome) -> Bool {
+  match outcome {
+    :reached(_) => other is :reached(_)
+    :guest_fault(_) => other == outcome
+    :host_fault(reason, _) => other is :host_fault(other_reason, _) and other_reason == reason
+  }
+}
+
+spec fn is_large(guest: Layer, host: Layer, start: u64) -> Bool {
+  any upper in guest.mappings {
+    upper.first == start
+      and upper.page is :large
+      and any lower in host.mappings { lower.first == upper.target and lower.page is :large }
+  }
+}
+
 pub fn make(take file: MappingFile, max_tables: Int) -> MappingFile fails BadLine | BuildError {
+  // An access succeeds just if it did before, and otherwise the same layer refuses it, for the same
+  // reason.
+  claim if succeeds {
+    every access: Access {
+      are_alike(
+        translate(result.guest, result.host, access),
+        translate(file.guest, file.host, access),
+      )
+    }
+  }
+
+  claim if succeeds {
+    every address: u64 {
+      every other: u64 {
+        share_memory(result.guest, result.host, address, other)
+          == share_memory(file.guest, file.host, address, other)
+      }
+    }
+  }
+
+  // Each region that was named is now one 2M guest page, over one 2M host page.
+  claim if succeeds {
+    every start, _ in file.moves { is_large(result.guest, result.host, start) }
+  }
+
   if file.moves.is_empty() { return file }
 
   chosen = judge_moves(file)
@@ -22,18 +65,38 @@ pub fn make(take file: MappingFile, max_tables: Int) -> MappingFile fails BadLin
   )
   host_physical = fresh_start(:host_physical, end_of(file.host, Mapping.targets), chosen.size)
 
-  var pages = List<Mapping>(), host = copy file.host
+  (guest_pages, host_pages) = fresh_pages(chosen, guest_physical, host_physical)
+  proof pages_are_fresh(file, chosen, guest_physical, host_physical, guest_pages, host_pages)
+  (guest, host) = (with_pages(file.guest, guest_pages), with_pages(file.host, host_pages))
+  proof nothing_else_changes(file, guest_pages, host_pages, guest, host)
+  file.after_moves(guest, host)
+}
+
+// The regions take consecutive pages of each layer, from these two addresses up.
+fn fresh_pages(chosen: [Movable], guest_physical: u64, host_physical: u64) -> (Layer, Layer) {
+  claim are_pages_for(chosen, guest_physical, host_physical, result.0, result.1)
+
+  var guest = Layer.new(), host = Layer.new()
   for n, region in chosen {
+    invariant are_pages_for(chosen[..n], guest_physical, host_physical, guest, host)
+
     offset = u64(n) * region_bytes
-    pages.push(large_page(region.start, guest_physical + offset, region.guest))
+    guest.push(large_page(region.start, guest_physical + offset, region.guest))
     host.push(large_page(guest_physical + offset, host_physical + offset, region.host))
   }
 
-  file.after_moves(with_pages(file.guest, pages), host)
+  (guest, host)
 }
 
 // Returns the regions, lowest first.
 fn judge_moves(file: MappingFile) -> List<Movable> fails BadLine {
+  claim if succeeds {
+    (every region in result { region.is_true_of(file.guest, file.host) })
+      and every start, _ in file.moves {
+        any region in result { region.start == start }
+      }
+  }
+
   survey = Survey(file.guest, file.host)
   var chosen = List<Movable>()
   for start, number in file.moves {
@@ -48,13 +111,17 @@ fn judge_moves(file: MappingFile) -> List<Movable> fails BadLine {
 }
 
 // Where the physical memory ends that one side of a layer's lines names.
-fn end_of(layer: Layer, side: fn(Mapping) -> Span) -> u64 {
+inline fn end_of(layer: Layer, side: fn(Mapping) -> Span) -> u64 {
   var end: u64 = 0
   for mapping in layer.mappings { end = max(end, side(mapping).last + 1) }
   end
 }
 
 fn fresh_start(space: Space, used_end: u64, count: Size) -> u64 fails BuildError {
+  claim if succeeds {
+    result >= used_end and result % region_bytes == 0 and result + count * region_bytes <= space.end
+  }
+
   start = used_end.round_up(region_bytes)
   if u64(count) > (space.end - start) / region_bytes { fail :no_room_to_move(count, space) }
   start
@@ -64,10 +131,27 @@ fn large_page(first: u64, target: u64, permissions: Permissions) -> Mapping {
   Mapping { first, last: first + (region_bytes - 1), target, page: :large, permissions }
 }
 
-// The pages, which are in order, take the place of what the layer had at their addresses.
-fn with_pages(layer: Layer, pages: [Mapping]) -> Layer {
+// The pages take the place of what the layer had at their addresses.
+fn with_pages(layer: Layer, pages: Layer) -> Layer {
+  claim is_overlay(result, layer, pages)
+
   var changed = Layer.new(), next: u64 = 0
-  for page in pages {
+  for at, page in pages.mappings {
+    invariant next == if at == 0 { 0 } else { pages.mappings[at - 1].last + 1 }
+    invariant changed.ends_below(next)
+    invariant every address: u64 {
+      if address < next {
+        changed.lead(address) == (pages.lead(address) else layer.lead(address))
+      }
+    }
+
+    invariant every done in 0..at { changed.mappings.has(pages.mappings[done]) }
+    invariant every side: Side {
+      if can_overlay(side, layer, pages) {
+        every mapping in changed.mappings { suits(side, mapping) }
+      }
+    }
+
     if next < page.first {
       copy_part(layer, Span { first: next, last: page.first - 1 }, edit changed)
     }
@@ -81,5 +165,19 @@ fn with_pages(layer: Layer, pages: [Mapping]) -> Layer {
 }
 
 fn copy_part(layer: Layer, span: Span, edit into: Layer) {
+  proved require into.ends_below(span.first)
+  claim (old into.mappings).is_prefix_of(into.mappings)
+  claim every mapping in into.mappings { mapping.last <= span.last }
+  claim every address: u64 {
+    into.lead(address)
+      == if span.has(address) { layer.lead(address) } else { (old into).lead(address) }
+  }
+
+  claim every side: Side {
+    if can_cut(side, layer, span) and every mapping in old into.mappings { suits(side, mapping) } {
+      every mapping in into.mappings { suits(side, mapping) }
+    }
+  }
+
   for mapping in layer.meeting(span) { into.push(mapping.within(span)) }
 }

@@ -1,6 +1,6 @@
 // Decides whether a region, which is an aligned 2M of guest-virtual addresses, can be moved into
 // one large page of each layer.
-import ./mappings { Layer }
+import ./mappings { Layer, share_memory }
 import ./paging { Permissions }
 import ./sharing
 import ./spans { Span, Spans }
@@ -24,10 +24,38 @@ pub table Obstacle  | label: Str {
 // A region that can be moved, and the permissions that each layer gives all of it.
 pub data Movable { start: RegionStart, guest: Permissions, host: Permissions }
 
+pub spec fn Movable.has(self, address: u64) -> Bool { @start <= address < @start + region_bytes }
+
+// Both layers map all of it with its permissions, no 1G page has it, and it shares no memory.
+pub spec fn Movable.is_true_of(self, guest: Layer, host: Layer) -> Bool {
+  opaque
+  (every address: u64 {
+    if @has(address) {
+      guest.lead(address) is some(middle)
+        and middle.permissions == @guest
+        and host.lead(middle.address) is some(end)
+        and end.permissions == @host
+        and every other: u64 { not share_memory(guest, host, address, other) }
+    }
+  }) and every mapping in guest.mappings { mapping.page is not :huge or not mapping.covers(@start) }
+}
+
 // The addresses that a layer maps, and the same again for each value of the permissions.
 type Outline { mapped: Spans, with_permissions: List<Spans> }
 
+spec fn Outline.is_of(self, layer: Layer) -> Bool {
+  @with_permissions.size == 8 and every permissions, spans in @with_permissions {
+    every address: u64 {
+      if spans.has(address) {
+        layer.lead(address) is some(lead) and lead.permissions == permissions
+      }
+    }
+  }
+}
+
 fn Outline.of(layer: Layer) -> Outline {
+  claim result.is_of(layer)
+
   var mapped = Spans.new(), with_permissions = List.filled(8, Spans.new())
   for mapping in layer.mappings {
     mapped.add(mapping.sources())
@@ -40,12 +68,14 @@ fn Outline.of(layer: Layer) -> Outline {
 // With this, judging a region takes a few searches for each guest line in it, however many host
 // lines those lead to.
 pub type Survey {
-  guest: read Layer,
-  host: read Layer,
+  pub readonly guest: read Layer,
+  pub readonly host: read Layer,
   guest_outline: Outline,
   host_outline: Outline,
   shared_memory: Spans,
 }
+  claim @guest_outline.is_of(@guest) and @host_outline.is_of(@host)
+  claim sharing.are_all_in(@shared_memory, @guest, @host)
 
 pub fn Survey.new(guest: Layer, host: Layer) -> Survey {
   Survey {
@@ -60,6 +90,8 @@ pub fn Survey.new(guest: Layer, host: Layer) -> Survey {
 pub fn Survey.line_count(self) -> Int { @guest.mappings.size + @host.mappings.size }
 
 pub fn Survey.judge(self, start: RegionStart) -> Movable fails Obstacle {
+  claim if succeeds { result.start == start and result.is_true_of(@guest, @host) }
+
   region = Span { first: start, last: start + (region_bytes - 1) }
   if not @guest_outline.mapped.has_all(region) { fail :not_mapped }
   targets = @guest.meeting(region).map(mapping => mapping.within(region).targets())
