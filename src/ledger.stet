@@ -21,10 +21,15 @@ pub type Ledger {
   pub readonly total: Cost = Cost {},
   recent_obstacles: Map<RegionStart, Obstacle> = Map(),
 }
+  claim @total.accesses
+    == @movable.values().sum(cost => cost.accesses) + @refused.sum(cost => cost.accesses)
+  claim @total.reads == @movable.values().sum(cost => cost.reads) + @refused.sum(cost => cost.reads)
 
 pub fn Ledger.new() -> Ledger { Ledger {} }
 
 pub fn Ledger.add(edit self, survey: Survey, address: u64, reads: Int) {
+  claim @total.accesses == old @total.accesses + 1 and @total.reads == old @total.reads + reads
+
   start = regions.start_of(address)
   if edit @movable.get(start) is some(cost) {
     cost.add(reads)

@@ -29,6 +29,8 @@ pub fn move_lines(chosen: Plan) -> Text {
 
 // There are no `reads_after` if nothing was chosen.
 pub fn plan_text(chosen: Plan, reads_after: Int?) -> Text {
+  proved require chosen.adds_up()
+
   var text = move_lines(chosen)
   if chosen.not_chosen.accesses > 0 { text.add("# not chosen: {cost_text(chosen.not_chosen)}\n") }
   for obstacle in Obstacle.all {
