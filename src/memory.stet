@@ -126,8 +126,6 @@ fn find_homes(host: Layer, start: u64?, needed: Int) -> (List<u64>, Map<u64, Int
 
   var homes = List<u64>(), frames = Map<u64, Int>()
   for at, mapping in host.mappings {
-    invariant are_stored(homes, frames, host.mappings)
-
     if not allows(mapping.permissions, :read) { continue }
     var page = max(mapping.first, start else 0)
     while page <= mapping.last and homes.size < needed {

@@ -78,8 +78,6 @@ fn fresh_pages(chosen: [Movable], guest_physical: u64, host_physical: u64) -> (L
 
   var guest = Layer.new(), host = Layer.new()
   for n, region in chosen {
-    invariant are_pages_for(chosen[..n], guest_physical, host_physical, guest, host)
-
     offset = u64(n) * region_bytes
     guest.push(large_page(region.start, guest_physical + offset, region.guest))
     host.push(large_page(guest_physical + offset, host_physical + offset, region.host))

@@ -31,6 +31,7 @@ pub fn find(guest: Layer, host: Layer) -> Spans {
       }
     }
   } by {
+    // The two meet either in guest-physical memory, or through two parts of the host's lines.
     if guest.lead(address) is some(middle) and guest.lead(other) is some(other_middle) {
       prove by_guest.once.has(middle.address) and by_guest.once.has(other_middle.address)
       if middle.address == other_middle.address {

@@ -89,10 +89,6 @@ pub fn Coverage.of(take spans: List<Span>) -> Coverage {
   spans.sort_by(span => span.first)
   var once = Spans.new(), twice = Spans.new()
   for at, span in spans {
-    invariant every later in at..spans.size {
-      every item in once.items { item.first <= spans[later].first }
-    }
-
     invariant every address: u64 {
       once.has(address) == (times_covered(spans[..at], address) >= 1)
         and twice.has(address) == (times_covered(spans[..at], address) >= 2)
