@@ -76,7 +76,7 @@ pub fn Layer.meeting(self, span: Span) -> [Mapping] {
   }
 
   rest = @mappings[@mappings.partition_point(mapping => mapping.last < span.first)..]
-  rest[..rest.partition_point(mapping => mapping.first <= span.last)]
+  rest[..rest.find_where(mapping => mapping.first > span.last) else rest.size]
 }
 
 // Where a layer leads an address, and what it allows there.

@@ -94,10 +94,11 @@ pub fn Survey.judge(self, start: RegionStart) -> Movable fails Obstacle {
 
   region = Span { first: start, last: start + (region_bytes - 1) }
   if not @guest_outline.mapped.has_all(region) { fail :not_mapped }
-  targets = @guest.meeting(region).map(mapping => mapping.within(region).targets())
+  lines = @guest.meeting(region)
+  targets = lines.map(mapping => mapping.within(region).targets())
   if not targets.all(span => @host_outline.mapped.has_all(span)) { fail :not_mapped }
 
-  in_guest = @guest.find(start) else panic("the guest maps the region")
+  in_guest = lines[0]
   in_host = @host.find(in_guest.apply(start)) else panic("the host maps the region")
   if not @guest_outline.with_permissions[in_guest.permissions].has_all(region)
       or not targets.all(
