@@ -33,6 +33,24 @@ rankings. Here are some of their rows:
     w 0x400000 -> guest fault: not allowed (1 read)
     w 0x7f007fe00000 -> host fault: not allowed at 0xbfe00000 (12 reads)
 
+`--plan N` says where to spend N large pages instead. Of the regions that the trace touches and that
+can be moved (see below), it chooses the N with the most reads, with the shortcuts as the options
+set them. Ties go to the lower address.
+
+    $ python3 examples/make_trace.py 1000000 > trace
+    $ tmp/main --plan 3 examples/database.map trace
+    move 0x400000  # 267,377 accesses, 379,976 reads
+    move 0x600000  # 32,564 accesses, 117,141 reads
+    move 0xffffffff80200000  # 6,351 accesses, 18,783 reads
+    # not chosen: 543,589 accesses, 1,629,448 reads
+    # not mapped: 150,119 accesses, 106,770 reads
+    # total: 1,000,000 accesses, 2,252,118 reads
+    # after the moves: 1,647,025 reads, 26.9% removed
+
+Append those lines to the mappings, starting on a new line, and the report's total with shortcuts is
+just the reads after the moves. A plan starts from any moves that the mappings have. It reads the
+trace twice, so TRACE has to be an ordinary file, and it can't be used with `--each`.
+
 It exits with 1 for a mistake in an input, with 2 for a wrong option or a file that can't be read or
 written, and otherwise with 0. If the output of `--each` is closed early, as by `| head`, it ends
 quietly with 141.
@@ -47,16 +65,39 @@ CR LF line ends, and may start with a UTF-8 byte-order mark.
     guest 0x400000 0x200000    64K    4K   r-x   # guest-virtual to guest-physical
     host  0x0      0x100000000 1G     2M   rwx   # guest-physical to host-physical
     tables 0x100000                              # optional
+    move  0x600000                               # any number of these
 
-- A page is `4K`, `2M` or `1G`, and both addresses and the length are multiples of it. A length looks
-  like `8192`, `0x2000`, `8K`, `2M`, `1G` or `1T`. One layer's lines may come in any order, but can't
-  map an address twice.
+- A page is `4K`, `2M` or `1G`, and both addresses and the length are multiples of it. A length
+  looks like `8192`, `0x2000`, `8K`, `2M`, `1G` or `1T`. One layer's lines may come in any order,
+  but can't map an address twice.
 - Guest-virtual addresses are canonical 48-bit ones, in either half. Guest-physical addresses have
   48 bits, and host-physical ones 52.
 - The guest's tables go in the lowest guest-physical pages that the host maps as readable, from the
   `tables` address up. The host has to map enough of those.
 
 A trace has one access on each line: `r`, `w` or `x`, and a guest-virtual address.
+
+### Moves
+
+A region is an aligned 2M of guest-virtual addresses. `move ADDRESS` moves the one that starts there
+into fresh memory before the trace runs. It becomes one 2M guest page over one new 2M host page,
+each with the permissions that its layer gave before. The host's old mappings stay.
+
+Moved regions, lowest first, take consecutive 2M pages of guest-physical and of host-physical
+memory. In each, those start at the first multiple of 2M at or past the end of all that the `guest`
+and `host` lines name. If they'd pass either address limit, there's `no room`, which is a mistake.
+The mappings also have to be valid without their moves.
+
+It's a mistake to give an unaligned or repeated address, or a region that can't be moved. The reason
+is the first of these that applies:
+
+| Reason | What it means |
+|-|-|
+| `not mapped` | Either layer leaves some of the region unmapped. |
+| `mixed permissions` | Its permissions differ within either layer. |
+| `already large` | Both layers map it with pages of 2M or 1G. |
+| `in a 1G page` | Its guest page is 1G. |
+| `shared` | Two guest-virtual addresses, one or both in it, lead to the same host-physical address. |
 
 ## What it tries
 
@@ -82,6 +123,11 @@ AVX-512, the whole report for a file of 20 million accesses takes about 0.4 seco
 without AVX-512. It needs 10 MB for the database example, and 23 MB for the million mappings of
 `examples/make_scattered.py`. Layers that come near the default `--max-tables` can take 2.5 GB, and
 ten seconds to set up.
+
+A plan for a million scattered pages and 20 million accesses takes about 3 seconds and 120 MB, or
+some 15 seconds if the accesses are spread over hundreds of gigabytes. Its first pass is on one
+core. A report on a million mappings with moves takes half a second longer than without, and that
+same memory.
 
 `--each` makes every walk in full, one read after another. The report counts the same reads, but
 shares the work among its 28 combinations:
@@ -121,14 +167,24 @@ In the report (`study.stet`):
 - No row of a table or a ranking counts more reads with shortcuts than without. The narrow counters
   that the vectors use never wrap.
 - The reads by level add up to the total, and so do those by page size. The shortcut ranking's rows
-  for none and for all are those same totals. If every store is off, it's only tested that the totals
-  with and without shortcuts are equal.
+  for none and for all are those same totals. If every store is off, it's only tested that the
+  totals with and without shortcuts are equal.
 - The rounded reads per access by level add up to the rounded total, and each is within 0.001 of
   exact. So two equal counts may be shown 0.001 apart, even with and without shortcuts.
 - A store starts empty, and a lookup in it only hits if it finds its own key there. No two of a
   store's pages or table entries share a key.
 - On several cores, a stage only goes to the piece of the trace whose turn it is, and the piece
   passes through it once before it's handed on (`relay.stet`).
+
+Moves and plans (`moves.stet`, `regions.stet`, `sharing.stet`, `plan.stet`):
+- A move never changes whether an access succeeds, which layer refuses it and why, or which
+  guest-virtual addresses share memory. Each moved region ends up as a 2M guest page over a 2M host
+  page, within the address limits.
+- A region is only found movable if both layers map all of it, each with one set of permissions, no
+  1G guest page has it, and it shares no memory.
+- A plan's rows add up to its total, in accesses and in reads.
+- Of the regions that were counted as movable, a plan lists the N with the most reads, or all if
+  there are fewer. They come costliest first, and a tie goes to the lower address.
 
 ### Where the proofs stop
 
@@ -143,12 +199,15 @@ In the report (`study.stet`):
 - The claims on the report's stores are about one lookup at a time. That each lookup is made, with
   the right page and a store wide enough for it, and that its hit or miss is then counted, is only
   tested.
+- Code that refused every move would pass them, and so would a plan that counted an access under the
+  wrong row.
 
 ### Checked at run time
 
 If one of these failed, the program would stop instead of printing a wrong answer.
 - With `--each`, every walk's result is still compared with the translation.
 - The report has to have counted as many accesses as its cores read.
+- A plan's total has to be the total with shortcuts that the report's stages found in the same pass.
 - A batch has at most 65,535 accesses, which the proofs about its counters rely on.
 
 ### Only tested
@@ -162,6 +221,12 @@ If one of these failed, the program would stop instead of printing a wrong answe
   largest pages that fit.
 - That the cores don't change the counts. Races are run in many orders, on fixed and generated
   traces.
+- That every region which can be moved is accepted, which reason the others get, just where the
+  fresh pages lie, and which row of a plan each access and its reads go in. These are compared with
+  the slow model.
+- That a plan keeps its promise. The figure comes from appending its moves to the mappings and
+  running the report. Tests append whole plans, one after another, and `test/plans.py` does so with
+  a million mappings and 20 million accesses.
 - Reading the two inputs, cutting the trace into pieces, and printing, including that the printed
   columns add up and the rankings are in order. The quick readers for large inputs are compared
   with the plain ones.
