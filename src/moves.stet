@@ -110,6 +110,8 @@ fn judge_moves(file: MappingFile) -> List<Movable> fails BadLine {
 
 // Where the physical memory ends that one side of a layer's lines names.
 inline fn end_of(layer: Layer, side: fn(Mapping) -> Span) -> u64 {
+  claim every mapping in layer.mappings { side(mapping).last < result }
+
   var end: u64 = 0
   for mapping in layer.mappings { end = max(end, side(mapping).last + 1) }
   end
@@ -178,4 +180,15 @@ fn copy_part(layer: Layer, span: Span, edit into: Layer) {
   }
 
   for mapping in layer.meeting(span) { into.push(mapping.within(span)) }
+
+  // An address of the span is now mapped by a part of its old mapping, and by nothing else.
+  prove every address: u64 {
+    if span.has(address) and layer.lead(address) is not none {
+      into.lead(address) == layer.lead(address)
+    }
+  }
+
+  prove every address: u64 {
+    if span.has(address) and into.lead(address) is not none { layer.lead(address) is not none }
+  }
 }
