@@ -1,11 +1,11 @@
 # Notes
 
 ## Open questions about the spec
-- **Does `--max-tables` count toward "valid without their moves"?** It does, so mappings that only
-  fit under it once they're moved are refused.
-- **What if the mappings' last line has no line end?** A plan is printed just as the ticket shows
-  it, so `>>` would join its first line to that one. If that line ends in a comment, the first move
-  is then lost without a word. Starting the plan with a blank line would prevent it.
+- **Should a move with `to` be allowed to break rule 7?** Its ticket takes any aligned TARGET below
+  2^48, but doesn't lift that rule. So the rule is kept, and a TARGET is a mistake just where it
+  would change an access's fate or make addresses share memory.
+- **Do fresh pages start past every TARGET?** They do, as if its `guest` line had been written. It
+  only matters for a region with no guest permissions, since the host has to map any other's TARGET.
 
 ## Rules that must always hold
 1. Every result is the guest translation followed by the host translation.
@@ -14,11 +14,12 @@
 4. A fault names the layer responsible.
 5. The reads listed by level add up to the total, and so do those listed by page size.
 6. The reads that are counted are the ones that a full walk makes, and a shortcut never adds any.
-7. A move never changes whether an access succeeds, which layer refuses it and why, or which
-   guest-virtual addresses share memory.
+7. A move, in either form, never changes whether an access succeeds, which layer refuses it and why,
+   or which guest-virtual addresses share memory.
 8. A plan's rows add up to its total, which is the report's total with shortcuts.
-9. With a plan appended to the mappings, the report's total with shortcuts is exactly what the plan
-   promised.
+9. With a plan's bytes appended to the mappings just as printed, the report's total with shortcuts is
+   exactly what the plan promised.
+10. A move with `to` adds no host mapping, and changes none.
 
 ## Other rules
 - Both layers have x86-64's shape: four levels of 512 entries, with pages of 4K, 2M and 1G.
@@ -47,9 +48,15 @@
 - An address that isn't canonical is in a region that's `not mapped`, for a move and in a plan.
 - Only guest-virtual addresses make a region `shared`. A host mapping that no guest line leads to
   doesn't, and nor does a guest table that lies in the region's memory.
-- Of several moves that can't be made, the one on the earliest line is reported.
-- In a plan, a region that the mappings already move is `already large`.
+- Of several moves that can't be made, the one on the earliest line is reported. But whether a TARGET
+  is shared depends on all the moves, so that's only judged once nothing else is wrong with them.
+- A TARGET may hold the guest's tables.
+- `--max-tables` counts toward "valid without their moves".
+- In a plan, a region that the mappings already move, in either form, is `already large`.
+- If the mappings don't end in a line feed, a plan starts with one empty line, even if it has nothing
+  to move.
 - A plan is printed even if its moves add reads. If they'd have no room, or would take the host over
   `--max-tables`, the command exits with 1 and doesn't try fewer.
 - A plan for a trace with no accesses has just its total and `# nothing to move`.
 - `--plan` reads its trace twice, both times as far as the size that it had when it was opened.
+  A trace that's overwritten meanwhile needn't be noticed.
