@@ -47,9 +47,12 @@ set them. Ties go to the lower address.
     # total: 1,000,000 accesses, 2,252,118 reads
     # after the moves: 1,647,025 reads, 26.9% removed
 
-Append those lines to the mappings, starting on a new line, and the report's total with shortcuts is
-just the reads after the moves. A plan starts from any moves that the mappings have. It reads the
-trace twice, so TRACE has to be an ordinary file, and it can't be used with `--each`.
+Append those lines to the mappings just as they're printed, and the report's total with shortcuts is
+just the reads after the moves. If the mappings don't end in a line feed, the plan starts with an
+empty line. A plan starts from any moves that the mappings have, and can't be used with `--each`.
+
+A plan reads the trace twice, so TRACE has to be an ordinary file. If that's overwritten meanwhile,
+the command may not notice, and the plan's figures may then come from different traces.
 
 It exits with 1 for a mistake in an input, with 2 for a wrong option or a file that can't be read or
 written, and otherwise with 0. If the output of `--each` is closed early, as by `| head`, it ends

@@ -112,13 +112,18 @@ fn print_plan(options: Options, most_moves: AtLeastOne) {
   var input = Pieces.open_to_reread(path) else fail TraceIsNoFile {}
   contents = io.read(options.mappings.path())
   chosen = plan.choose(count_regions(contents, edit input, options), most_moves)
-  if chosen.moves.is_empty() { return io.write_stdout(report.plan_text(chosen, none)) }
+
+  // Without this, appending the plan would join its first line to the mappings' last.
+  line_end = if contents.ends_with("\n") { "" } else { "\n" }
+  if chosen.moves.is_empty() {
+    return io.write_stdout(line_end + report.plan_text(chosen, none))
+  }
 
   // The moves are appended just as the user will do it, since they can shift the earlier ones.
-  appended = concat([contents, "\n", report.move_lines(chosen)])
+  appended = concat([contents, line_end, report.move_lines(chosen)])
   machine = Machine.of(mappings_in(appended, options), options.max_tables)
   after = run_trace(machine, input.rewound(), options)
-  io.write_stdout(report.plan_text(chosen, after.helped.reads.total))
+  io.write_stdout(line_end + report.plan_text(chosen, after.helped.reads.total))
 }
 
 fn count_regions(mappings: [u8], edit input: Pieces, options: Options) -> Ledger {

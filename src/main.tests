@@ -358,6 +358,13 @@ fn run_plan(options: Str, mappings: Str, accesses: Str) -> CommandResult {
   run_command("{options} vm.map vm.trace")
 }
 
+// The report's total with shortcuts, as it's printed.
+fn reported_total(options: Str, mappings: Str, accesses: Str) -> Text? {
+  reported = run_plan(options, mappings, accesses).stdout
+  total_row = try reported.lines().first_where(line => line.starts_with("  total"))
+  total_row.words().get(3)
+}
+
 test "a plan chooses the region with the most reads after shortcuts" with scenarios {
   accesses = "r 600000\n".repeat(6)
     + List.filled_by(10, n => "r {(0x40_0000 + n * 0x3_1000).hex(1)}\n").join("")
@@ -422,6 +429,47 @@ test "a plan starts from the moves already made, and may have none to add" with 
       == CommandResult { stdout: expected }
     expect run_plan("--plan 8", mappings, "")
       == CommandResult { stdout: "# total: 0 accesses, 0 reads\n# nothing to move\n" }
+  })
+}
+
+// Three regions can be moved, and the guest uses nothing of the host's from 0xc00000 up.
+const rented_mappings = """
+  guest 0x400000 0x500000 1M 4K rw-
+  guest 0x500000 0x301000 1M 4K rw-
+  guest 0x600000 0x601000 4M 4K r-x
+  guest 0xa00000 0x100000 4K 4K rw-
+  host 0x0 0x40000000 16M 4K rwx
+  host 0x1000000 0x50000000 4M 2M rwx
+
+  """
+
+const rented_trace =
+  "r 400010\nw 5ff008\nx 500000\nx 600123\nr 7ff000\nw 600123\nr 800040\nr a00000\n"
+
+test "a plan starts with an empty line just if the mappings don't end in a line feed"
+    with scenarios {
+  (ending, start) = each(
+    ("  # large pages", "\n"),
+    ("", "\n"),
+    ("\r", "\n"),
+    ("\n ", "\n"),
+    ("\n", ""),
+    ("\r\n", ""),
+  )
+  mappings = rented_mappings.trim_end() + ending
+  expected = """
+    {start}move 0x400000  # 3 accesses, 16 reads
+    # not chosen: 4 accesses, 13 reads
+    # not mapped: 1 access, 4 reads
+    # total: 8 accesses, 33 reads
+    # after the moves: 28 reads, 15.2% removed
+
+    """
+  with_tool(() => {
+    expect run_plan("--plan 1", mappings, rented_trace) == CommandResult { stdout: expected }
+    expect reported_total("", mappings + expected, rented_trace) == "28"
+    expect run_plan("--plan 1", mappings, "")
+      == CommandResult { stdout: "{start}# total: 0 accesses, 0 reads\n# nothing to move\n" }
   })
 }
 
@@ -516,9 +564,8 @@ test "plan after plan adds up to the report's total, and keeps its promise" (
       moved =
         model.with_moves(world, mapping_file.parse(mappings).moves.keys().map(start => u64(start)))
       total = model_total(moved, shortcuts)
-      reported = run_plan(options, mappings, world.trace_text()).stdout
-      total_row = reported.lines().first_where(line => line.starts_with("  total"))
-      expect promised == total and total_row?.words().get(3) == total.with_commas()
+      expect promised == total
+      expect reported_total(options, mappings, world.trace_text()) == total.with_commas()
     }
   })
 }
