@@ -94,7 +94,7 @@ fn parse_any(line: [u8], edit lines: Lines) fails Doubt {
     :mapping(:guest, mapping) => lines.guest.push(mapping)
     :mapping(:host, mapping) => lines.host.push(mapping)
     :tables(start) => lines.tables_starts.push(start)
-    :move(_) => fail Doubt {}
+    :move(_, _) => fail Doubt {}
   }
 }
 

@@ -325,7 +325,7 @@ test "a move that can't be made is a mistake, with its line and its reason" with
     ("0xe00000", "shared"),
   )
   with_tool(() => {
-    write_file("vm.map", "{varied_mappings}move {address}\n")
+    write_file("vm.map", "{varied_mappings}move {address}{each("", " to 0")}\n")
     expect run_command(each("vm.map", "vm.map --each"), input: "r 200000\n") == CommandResult {
       exit_code: 1,
       stderr: "nestwalk: vm.map:13: {address} can't be moved: {reason}\n",
@@ -347,6 +347,119 @@ test "moves that would pass an address limit are refused" with scenarios {
       exit_code: 1,
       stderr: "nestwalk: vm.map: no room for 2 fresh 2M pages above the guest-physical memory that's named\n",
     }
+  })
+}
+
+// Three regions can be moved, and the guest uses nothing of the host's from 0xc00000 up.
+const rented_mappings = """
+  guest 0x400000 0x500000 1M 4K rw-
+  guest 0x500000 0x301000 1M 4K rw-
+  guest 0x600000 0x601000 4M 4K r-x
+  guest 0xa00000 0x100000 4K 4K rw-
+  host 0x0 0x40000000 16M 4K rwx
+  host 0x1000000 0x50000000 4M 2M rwx
+
+  """
+
+const rented_trace =
+  "r 400010\nw 5ff008\nx 500000\nx 600123\nr 7ff000\nw 600123\nr 800040\nr a00000\n"
+
+test "a move with a target changes the guest alone" with scenarios {
+  expected = """
+    r 0x400010 -> 0x40c00010 (11 reads)
+    w 0x400018 -> 0x40c00018 (0 reads)
+    w 0x5ff008 -> 0x40dff008 (2 reads)
+    x 0x500000 -> guest fault: not allowed (1 read)
+    x 0x600123 -> 0x40601123 (5 reads)
+
+    """
+  with_tool(() => {
+    write_file("vm.map", "{rented_mappings}move 0x400000 to 0xc00000\n")
+    expect run_command("--each vm.map", input: "r 400010\nw 400018\nw 5ff008\nx 500000\nx 600123\n")
+      == CommandResult { stdout: expected }
+  })
+}
+
+test "both forms of move may be mixed, in a small file or a large one" with scenarios {
+  listed = """
+    r 0x400010 -> 0x40c00010 (11 reads)
+    w 0x5ff008 -> 0x40dff008 (2 reads)
+    x 0x500000 -> guest fault: not allowed (1 read)
+    x 0x600123 -> 0x50200123 (2 reads)
+    r 0x7ff000 -> 0x503ff000 (0 reads)
+    w 0x600123 -> guest fault: not allowed (1 read)
+    r 0x800040 -> 0x50400040 (2 reads)
+    r 0xa00000 -> 0x40100000 (4 reads)
+
+    """
+  reported = """
+    Accesses: 8 (6 translated, 2 refused by the guest, 0 by the host)
+
+    Reads by level                    no shortcuts  per access  with shortcuts  per access
+      L4 guest                                   8       1.000               7       0.875
+      L3 guest                                   8       1.000               7       0.875
+      L2 guest                                   8       1.000               7       0.875
+      L1 guest                                   1       0.125               1       0.125
+      L4 host, finding a guest table            25       3.125              22       2.750
+      L3 host, finding a guest table            25       3.125              22       2.750
+      L2 host, finding a guest table            25       3.125              22       2.750
+      L1 host, finding a guest table            25       3.125              22       2.750
+      L4 host, finding the data                  6       0.750               5       0.625
+      L3 host, finding the data                  6       0.750               5       0.625
+      L2 host, finding the data                  6       0.750               5       0.625
+      L1 host, finding the data                  3       0.375               3       0.375
+      total                                    146      18.250             128      16.000
+
+    Reads by page size   accesses  no shortcuts  per access  with shortcuts  per access
+      guest 4K, host 4K         1            24      24.000              24      24.000
+      guest 2M, host 4K         2            38      19.000              38      19.000
+      guest 2M, host 2M         3            54      18.000              36      12.000
+      guest faults              2            30      15.000              30      15.000
+      total                     8           146      18.250             128      16.000
+
+    Shortcuts, best first  reads  per access  removed
+      tlb 4                  128      16.000    12.3%
+      none                   146      18.250     0.0%
+
+    Reads per access, best pages first  tables  no shortcuts  removed  with shortcuts  removed
+      guest up to 2M, host up to 2M          7        14.750    19.2%          11.000    31.2%
+      guest up to 2M, host up to 1G          7        14.750    19.2%          11.000    31.2%
+      guest up to 1G, host up to 2M          7        14.750    19.2%          11.000    31.2%
+      guest up to 1G, host up to 1G          7        14.750    19.2%          11.000    31.2%
+      as given                              15        18.250     0.0%          16.000     0.0%
+      guest up to 4K, host up to 2M         10        18.250     0.0%          18.250   -14.1%
+      guest up to 4K, host up to 1G         10        18.250     0.0%          18.250   -14.1%
+      guest up to 2M, host up to 4K         18        18.625    -2.1%          18.625   -16.4%
+      guest up to 1G, host up to 4K         18        18.625    -2.1%          18.625   -16.4%
+      guest up to 4K, host up to 4K         21        23.000   -26.0%          23.000   -43.8%
+
+    """
+  padding = each("", "#{"-".repeat(140_000)}\n")
+  first_moves = "move 800000\nmove 600000 to 1200000  # the host has a 2M page there\n"
+  with_tool(() => {
+    write_file("vm.map", "{padding}{first_moves}{rented_mappings}move 0x400000 to 0xc00000\n")
+    expect run_command("--each vm.map", input: rented_trace) == CommandResult { stdout: listed }
+    options = "--tlb 4 --guest-walk 0 --nested-tlb 0 --host-walk 0"
+    expect run_command("{options} vm.map", input: rented_trace)
+      == CommandResult { stdout: reported }
+  })
+}
+
+test "a move to a target that can't be made is a mistake, with its line and its reason"
+    with scenarios {
+  (lines, problem) = each(
+    ("move 0x400000 to 0xc01000", "7: unaligned target: a 2M page starts at a multiple of 2M"),
+    (
+      "move 0x400000 to 0xc00000\nmove 0x400000",
+      "8: repeated address: 0x400000 is also moved by line 7",
+    ),
+    ("move 0xa00000 to 0xc00000", "7: 0xa00000 can't be moved: not mapped"),
+    ("move 0x400000 to 0x800000", "7: 0x400000 can't be moved to 0x800000: shared"),
+  )
+  with_tool(() => {
+    write_file("vm.map", "{rented_mappings}{lines}\n")
+    expect run_command("vm.map", input: "r 400000\n")
+      == CommandResult { exit_code: 1, stderr: "nestwalk: vm.map:{problem}\n" }
   })
 }
 
@@ -431,20 +544,6 @@ test "a plan starts from the moves already made, and may have none to add" with 
       == CommandResult { stdout: "# total: 0 accesses, 0 reads\n# nothing to move\n" }
   })
 }
-
-// Three regions can be moved, and the guest uses nothing of the host's from 0xc00000 up.
-const rented_mappings = """
-  guest 0x400000 0x500000 1M 4K rw-
-  guest 0x500000 0x301000 1M 4K rw-
-  guest 0x600000 0x601000 4M 4K r-x
-  guest 0xa00000 0x100000 4K 4K rw-
-  host 0x0 0x40000000 16M 4K rwx
-  host 0x1000000 0x50000000 4M 2M rwx
-
-  """
-
-const rented_trace =
-  "r 400010\nw 5ff008\nx 500000\nx 600123\nr 7ff000\nw 600123\nr 800040\nr a00000\n"
 
 test "a plan starts with an empty line just if the mappings don't end in a line feed"
     with scenarios {

@@ -4,17 +4,21 @@
 //   host  0x0 0x100000000 1G 2M rwx
 //   tables 0x100000                      # where the guest's tables start, in guest-physical memory
 //   move 0x600000                        # a region that's to have a fresh 2M page in each layer
+//   move 0x800000 to 0xc00000            # one that's only to have a 2M guest page, which leads there
 import ./mappings { Layer, Mapping }
 import ./paging { Kind, PageSize, Permissions, guest_physical_end, host_physical_end, table_bytes }
-import ./regions { RegionStart }
+import ./regions { RegionStart, Target, region_bytes }
 import ./syntax { BadLine, address_text }
 import ./targets { all_suit, are_in_order, offset, suits_guest, suits_host }
+
+// A move with no target takes fresh pages.
+pub data Move { line_number: Int, target: Target? }
 
 pub type MappingFile {
   pub readonly guest: Layer,
   pub readonly host: Layer,
   pub readonly tables_start: u64?,
-  pub readonly moves: Map<RegionStart, Int>,  // those still to be made, each with its line's number
+  pub readonly moves: Map<RegionStart, Move>,  // those still to be made
 }
   claim all_suit(@guest.mappings, @host.mappings)
   claim are_in_order(@guest.mappings) and are_in_order(@host.mappings)
@@ -26,25 +30,27 @@ pub fn MappingFile.after_moves(self, take guest: Layer, take host: Layer) -> Map
   MappingFile { guest, host, tables_start: @tables_start, moves: Map() }
 }
 
-pub table Problem | message: Str {
-  unknown_line    | "expected guest, host, tables or move"
-  mapping_shape   | "a mapping needs FROM TO LENGTH PAGE PERMISSIONS"
-  tables_shape    | "tables needs one guest-physical address, a multiple of 4K"
-  second_tables   | "there's already a tables line"
-  move_shape      | "move needs one guest-virtual address"
-  unaligned_move  | "unaligned address: a region starts at a multiple of 2M"
-  bad_address     | "an address is a hexadecimal number of at most 64 bits"
-  bad_length      | "a length is above 0, and looks like 8192, 0x2000, 8K, 2M, 1G or 1T"
-  bad_page        | "a page size is 4K, 2M or 1G"
-  bad_permissions | "permissions look like rwx, r-x, rw or -"
-  misaligned      | "both addresses and the length must be multiples of the page size"
-  not_canonical   | "guest-virtual addresses lie below 2^47, or from 0xffff800000000000 up"
-  past_guest_end  | "guest-physical addresses lie below 2^48"
-  past_host_end   | "host-physical addresses lie below 2^52"
+pub table Problem  | message: Str {
+  unknown_line     | "expected guest, host, tables or move"
+  mapping_shape    | "a mapping needs FROM TO LENGTH PAGE PERMISSIONS"
+  tables_shape     | "tables needs one guest-physical address, a multiple of 4K"
+  second_tables    | "there's already a tables line"
+  move_shape       | "move needs one guest-virtual address"
+  unaligned_move   | "unaligned address: a region starts at a multiple of 2M"
+  target_shape     | "to needs one guest-physical address"
+  unaligned_target | "unaligned target: a 2M page starts at a multiple of 2M"
+  bad_address      | "an address is a hexadecimal number of at most 64 bits"
+  bad_length       | "a length is above 0, and looks like 8192, 0x2000, 8K, 2M, 1G or 1T"
+  bad_page         | "a page size is 4K, 2M or 1G"
+  bad_permissions  | "permissions look like rwx, r-x, rw or -"
+  misaligned       | "both addresses and the length must be multiples of the page size"
+  not_canonical    | "guest-virtual addresses lie below 2^47, or from 0xffff800000000000 up"
+  past_guest_end   | "guest-physical addresses lie below 2^48"
+  past_host_end    | "host-physical addresses lie below 2^52"
 }
 
 pub type Side = guest | host
-pub type Line = mapping(Side, Mapping) | tables(start: u64) | move(RegionStart)
+pub type Line = mapping(Side, Mapping) | tables(start: u64) | move(RegionStart, Target?)
 data Numbered { line_number: Int, mapping: Mapping }
 
 pub spec fn suits(side: Side, mapping: Mapping) -> Bool {
@@ -53,7 +59,7 @@ pub spec fn suits(side: Side, mapping: Mapping) -> Bool {
 
 pub fn parse(contents: [u8]) -> MappingFile fails BadLine {
   var guest = List<Numbered>(), host = List<Numbered>(), line_number = 0
-  var tables_start: u64? = none, moves = Map<RegionStart, Int>()
+  var tables_start: u64? = none, moves = Map<RegionStart, Move>()
   for line in syntax.without_byte_order_mark(contents).split('\n') {
     invariant every item in guest { suits(:guest, item.mapping) }
     invariant every item in host { suits(:host, item.mapping) }
@@ -67,15 +73,15 @@ pub fn parse(contents: [u8]) -> MappingFile fails BadLine {
       :mapping(:guest, mapping) => guest.push(Numbered { line_number, mapping })
       :mapping(:host, mapping) => host.push(Numbered { line_number, mapping })
       :tables(start) => tables_start = start
-      :move(start) => {
+      :move(start, target) => {
         if moves.get(start) is some(other) {
           fail BadLine {
             number: line_number,
-            problem: "repeated address: {address_text(start)} is also moved by line {other}",
+            problem: "repeated address: {address_text(start)} is also moved by line {other.line_number}",
           }
         }
 
-        moves[start] = line_number
+        moves[start] = Move { line_number, target }
       }
     }
   }
@@ -91,7 +97,7 @@ pub fn parse_line(line: [u8], has_tables: Bool = false) -> Line? fails Problem {
   keyword = try words.first()
   if keyword == "guest" { return :mapping(:guest, parse_mapping(:guest, words[1..])) }
   if keyword == "host" { return :mapping(:host, parse_mapping(:host, words[1..])) }
-  if keyword == "move" { return :move(parse_move(words[1..])) }
+  if keyword == "move" { return parse_move(words[1..]) }
   if keyword != "tables" { fail :unknown_line }
   if has_tables { fail :second_tables }
   :tables(parse_tables_start(words[1..]))
@@ -157,10 +163,24 @@ fn parse_tables_start(words: [[u8]]) -> u64 fails Problem {
   address
 }
 
-fn parse_move(words: [[u8]]) -> RegionStart fails Problem {
-  [word] = words else fail :move_shape
+fn parse_move(words: [[u8]]) -> Line fails Problem {
+  match words {
+    [start] => :move(parse_region(start), none)
+    [start, "to", target] => :move(parse_region(start), parse_target(target))
+    [_, "to", ..] => fail :target_shape
+    else => fail :move_shape
+  }
+}
+
+fn parse_region(word: [u8]) -> RegionStart fails Problem {
   address = syntax.parse_address(word) else fail :bad_address
   RegionStart.of(address) else fail :unaligned_move
+}
+
+fn parse_target(word: [u8]) -> Target fails Problem {
+  address = syntax.parse_address(word) else fail :bad_address
+  if address % region_bytes != 0 { fail :unaligned_target }
+  Target.of(address) else fail :past_guest_end
 }
 
 fn parse_length(word: [u8]) -> u64? {

@@ -46,6 +46,13 @@ pub fn Layer.push(edit self, mapping: Mapping) {
   @mappings.push(mapping)
 }
 
+pub fn Layer.followed_by(self, higher: Layer) -> Layer {
+  require higher.mappings.is_empty() or @ends_below(higher.mappings[0].first)
+  claim result.mappings == @mappings + higher.mappings
+
+  Layer { mappings: @mappings + higher.mappings }
+}
+
 pub fn Layer.find(self, address: u64) -> Mapping? {
   claim if result is some(found) { found.covers(address) and @mappings.has(found) }
   claim every mapping in @mappings {

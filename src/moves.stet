@@ -5,9 +5,13 @@ import ./mapping_file { MappingFile, Side, suits }
 import ./mappings { Layer, Mapping, share_memory, translate }
 import ./memory { BuildError, Space }
 import ./paging { Access, Outcome, Permissions }
-import ./regions { Movable, RegionStart, Survey, region_bytes }
+import ./regions { Clash, Movable, RegionStart, Survey, Target, region_bytes, span_from }
+import ./sharing
 import ./spans { Span }
 import ./syntax { BadLine, address_text }
+
+// A move whose region can be moved.
+data Judged { region: Movable, target: Target? }
 
 spec fn are_alike(outcome: Outcome, other: Outcome) -> Bool {
   match outcome {
@@ -46,9 +50,11 @@ pub fn make(take file: MappingFile, max_tables: Int) -> MappingFile fails BadLin
     }
   }
 
-  // Each region that was named is now one 2M guest page, over one 2M host page.
+  // Each region of a plain move is now one 2M guest page, over one 2M host page.
   claim if succeeds {
-    every start, _ in file.moves { is_large(result.guest, result.host, start) }
+    every start, move in file.moves {
+      if move.target is none { is_large(result.guest, result.host, start) }
+    }
   }
 
   if file.moves.is_empty() { return file }
@@ -58,54 +64,110 @@ pub fn make(take file: MappingFile, max_tables: Int) -> MappingFile fails BadLin
   // Moves could otherwise make room for tables that have none, or be where the tables start.
   memory.check_room(file.guest, file.host, file.tables_start, max_tables)
 
-  guest_physical = fresh_start(
-    :guest_physical,
-    max(end_of(file.guest, Mapping.targets), end_of(file.host, Mapping.sources)),
-    chosen.size,
-  )
-  host_physical = fresh_start(:host_physical, end_of(file.host, Mapping.targets), chosen.size)
+  fresh_count = chosen.count(move => move.target is none)
+  guest_physical = fresh_start(:guest_physical, end_of_guest_physical(file, chosen), fresh_count)
+  host_physical = fresh_start(:host_physical, end_of(file.host, Mapping.targets), fresh_count)
 
-  (guest_pages, host_pages) = fresh_pages(chosen, guest_physical, host_physical)
-  proof pages_are_fresh(file, chosen, guest_physical, host_physical, guest_pages, host_pages)
-  (guest, host) = (with_pages(file.guest, guest_pages), with_pages(file.host, host_pages))
+  (guest_pages, host_pages) = new_pages(chosen, guest_physical, host_physical)
+  proof pages_are_fresh(
+    file,
+    chosen.map(move => move.region),
+    guest_physical,
+    host_physical,
+    guest_pages,
+    host_pages,
+  )
+  (guest, host) = (with_pages(file.guest, guest_pages), file.host.followed_by(host_pages))
+  check_targets_unshared(file, guest, host)
   proof nothing_else_changes(file, guest_pages, host_pages, guest, host)
   file.after_moves(guest, host)
 }
 
-// The regions take consecutive pages of each layer, from these two addresses up.
-fn fresh_pages(chosen: [Movable], guest_physical: u64, host_physical: u64) -> (Layer, Layer) {
-  claim are_pages_for(chosen, guest_physical, host_physical, result.0, result.1)
+// The regions with no target take consecutive pages of each layer, from these two addresses up.
+fn new_pages(chosen: [Judged], guest_physical: u64, host_physical: u64) -> (Layer, Layer) {
+  claim are_pages_for(
+    chosen.map(move => move.region),
+    guest_physical,
+    host_physical,
+    result.0,
+    result.1,
+  )
 
   var guest = Layer.new(), host = Layer.new()
-  for n, region in chosen {
-    offset = u64(n) * region_bytes
-    guest.push(large_page(region.start, guest_physical + offset, region.guest))
-    host.push(large_page(guest_physical + offset, host_physical + offset, region.host))
+  for move in chosen {
+    Judged { region, target } = move
+    offset = u64(host.mappings.size) * region_bytes
+    guest.push(large_page(region.start, target else (guest_physical + offset), region.guest))
+    if target is none {
+      host.push(large_page(guest_physical + offset, host_physical + offset, region.host))
+    }
   }
 
   (guest, host)
 }
 
-// Returns the regions, lowest first.
-fn judge_moves(file: MappingFile) -> List<Movable> fails BadLine {
+// Judges them on the mappings without their moves, and returns them with the lowest region first.
+fn judge_moves(file: MappingFile) -> List<Judged> fails BadLine {
   claim if succeeds {
-    (every region in result { region.is_true_of(file.guest, file.host) })
+    (every move in result { move.region.is_true_of(file.guest, file.host) })
       and every start, _ in file.moves {
-        any region in result { region.start == start }
+        any move in result { move.region.start == start }
       }
   }
 
   survey = Survey(file.guest, file.host)
-  var chosen = List<Movable>()
-  for start, number in file.moves {
+  var chosen = List<Judged>()
+  for start, move in file.moves {
     region = survey.judge(start) catch obstacle {
-      fail BadLine { number, problem: "{address_text(start)} can't be moved: {obstacle.label}" }
+      fail BadLine {
+        number: move.line_number,
+        problem: "{address_text(start)} can't be moved: {obstacle.label}",
+      }
     }
 
-    chosen.push(region)
+    if move.target is some(target) {
+      survey.judge_target(region, target) catch clash {
+        fail bad_target(move.line_number, start, target, clash)
+      }
+    }
+
+    chosen.push(Judged { region, target: move.target })
   }
 
-  chosen.sorted_by(region => region.start)
+  chosen.sorted_by(move => move.region.start)
+}
+
+// This takes the layers with all the moves made, since a region may go where another has left.
+fn check_targets_unshared(file: MappingFile, guest: Layer, host: Layer) fails BadLine {
+  if file.moves.all((_, move) => move.target is none) { return }
+
+  shared_memory = sharing.find(guest, host)
+  for start, move in file.moves {
+    target = move.target else continue
+    page = span_from(target)
+
+    // Where the host maps nothing, there's no memory to share.
+    if host.meeting(page).any(mapping => shared_memory.has_any(page.overlap(mapping.sources()))) {
+      fail bad_target(move.line_number, start, target, :shared_memory)
+    }
+  }
+}
+
+fn bad_target(number: Int, start: RegionStart, target: Target, clash: Clash) -> BadLine {
+  BadLine {
+    number,
+    problem: "{address_text(start)} can't be moved to {address_text(target)}: {clash.label}",
+  }
+}
+
+// A target counts like the guest line that it stands for, so no fresh page can land on one.
+fn end_of_guest_physical(file: MappingFile, chosen: [Judged]) -> u64 {
+  var end = max(end_of(file.guest, Mapping.targets), end_of(file.host, Mapping.sources))
+  for move in chosen {
+    if move.target is some(target) { end = max(end, target + region_bytes) }
+  }
+
+  end
 }
 
 // Where the physical memory ends that one side of a layer's lines names.

@@ -63,5 +63,70 @@ test "fresh pages may end at either limit, but not pass it" {
 test "mappings that are only valid with their moves are refused" {
   expect moved("{plain}tables 800000\nmove 0") fails BuildError.start_unreadable(0x80_0000)
   expect moved("{plain}tables 7fc000\nmove 0") fails BuildError.no_room(5, 4)
-  expect moved("guest 0 0 8M 4K r\nhost 0 0 8M 2M r\nmove 0", 6) fails BuildError.too_many_tables(7)
+  expect moved(
+    "guest 0 0 8M 4K r\nhost 0 0 8M 2M r\nmove 0{each("", " to 0")}",
+    6,
+  ) fails BuildError.too_many_tables(7)
+}
+
+// Two regions over the host's first 4M. The host also has 2M that the guest doesn't use.
+const rented = "guest 0 0 4M 4K rw\nhost 0 0 6M 4K rx\n"
+
+fn problem_in(lines: Str) -> Text? {
+  _ = moved("{lines}\n{rented}") catch BadLine(bad) { return "{bad.number}: {bad.problem}" }
+  none
+}
+
+test "a target is refused if one page of it would change an access's fate, or be shared" {
+  (lines, reason) = each(
+    ("", "not mapped by the host"),
+    ("host 7ff000 7ff000 4K 4K x", "different host permissions"),
+    ("host 7ff000 7ff000 4K 4K rwx", "different host permissions"),
+    ("host 7ff000 600000 4K 4K rx", "shared"),
+    ("host 7ff000 3ff000 4K 4K rx", "shared"),
+    ("host 7ff000 7ff000 4K 4K rx\nguest 400000 7ff000 4K 4K -", "shared"),
+    ("host 7ff000 7ff000 4K 4K rx\nmove 200000 to 600000", "shared"),
+    ("host 7ff000 400000 4K 4K rx\nmove 200000 to 400000", "shared"),
+  )
+  expect problem_in("host 600000 600000 2044K 4K rx\nmove 0 to 600000\n{lines}")
+    == "2: 0x0 can't be moved to 0x600000: {reason}"
+}
+
+test "a region may stay where it is, or go where another has left" {
+  lines = each(
+    "move 0 to 0",
+    "move 0 to 200000\nmove 200000 to 0",
+    "move 0 to 200000\nmove 200000 to 400000",
+    "move 0 to 200000\nmove 200000",
+    "move 0 to 600000\nhost 600000 0 2M 2M rx",
+  )
+  expect problem_in(lines) is none
+}
+
+test "a target may differ in what the guest refuses anyway" {
+  expect problem_in("move 0 to 600000\nhost 600000 600000 1M 4K r\nhost 700000 700000 1M 4K rx")
+    is none
+
+  closed = "guest 400000 400000 2M 4K -"
+  expect problem_in("move 400000 to 600000\n{closed}\nguest 600000 600000 4K 4K r") is none
+  expect problem_in("move 400000 to 0\n{closed}") == "1: 0x400000 can't be moved to 0x0: shared"
+}
+
+test "a target is never a fresh page" {
+  expect problem_in("move 200000\nmove 0 to 600000")
+    == "2: 0x0 can't be moved to 0x600000: not mapped by the host"
+
+  file = moved("{rented}guest 400000 400000 2M 4K -\nmove 400000 to 600000\nmove 0")
+  expect file.guest.mappings.map(mapping => mapping.target) == [0x80_0000, 0x20_0000, 0x60_0000]
+}
+
+test "a move with a target needs no room for a fresh page" {
+  full = "{rented}host ffffffe00000 fffffffe00000 2M 2M r\n"
+  expect moved("{full}move 0 to ffffffe00000").host.mappings == moved(full).host.mappings
+}
+
+test "a target's sharing is judged last, and otherwise the earliest line is named" {
+  expect problem_in("move 200000 to 800000\nmove 0 to 800000\nmove 800000")
+    == "1: 0x200000 can't be moved to 0x800000: not mapped by the host"
+  expect problem_in("move 0 to 200000\nmove 800000") == "2: 0x800000 can't be moved: not mapped"
 }

@@ -1,7 +1,7 @@
 // Decides whether a region, which is an aligned 2M of guest-virtual addresses, can be moved into
-// one large page of each layer.
+// one large page.
 import ./mappings { Layer, share_memory }
-import ./paging { Permissions }
+import ./paging { Permissions, guest_physical_end }
 import ./sharing
 import ./spans { Span, Spans }
 
@@ -11,6 +11,14 @@ pub const region_bytes: u64 = 1 << 21
 pub type RegionStart = u64 where it % region_bytes == 0
 
 pub fn start_of(address: u64) -> RegionStart { address - address % region_bytes }
+
+// The guest-physical address of the 2M page that a move with `to` names.
+pub type Target = u64 where it % region_bytes == 0 and it < guest_physical_end
+
+// The addresses of a region, or of a target.
+pub fn span_from(start: RegionStart) -> Span {
+  Span { first: start, last: start + (region_bytes - 1) }
+}
 
 // The first of these that applies is the one that's given.
 pub table Obstacle  | label: Str {
@@ -92,7 +100,7 @@ pub fn Survey.line_count(self) -> Int { @guest.mappings.size + @host.mappings.si
 pub fn Survey.judge(self, start: RegionStart) -> Movable fails Obstacle {
   claim if succeeds { result.start == start and result.is_true_of(@guest, @host) }
 
-  region = Span { first: start, last: start + (region_bytes - 1) }
+  region = span_from(start)
   if not @guest_outline.mapped.has_all(region) { fail :not_mapped }
   lines = @guest.meeting(region)
   targets = lines.map(mapping => mapping.within(region).targets())
@@ -112,4 +120,24 @@ pub fn Survey.judge(self, start: RegionStart) -> Movable fails Obstacle {
   if in_guest.page is :huge { fail :in_huge_page }
   if targets.any(span => @shared_memory.has_any(span)) { fail :shared_memory }
   Movable { start, guest: in_guest.permissions, host: in_host.permissions }
+}
+
+// How a target would change the fate of an access, or which addresses share memory.
+pub table Clash     | label: Str {
+  not_mapped        | "not mapped by the host"
+  other_permissions | "different host permissions"
+  shared_memory     | "shared"
+}
+
+// The host has to treat each access at the target as it did before. It never sees those that the
+// guest refuses, so its mappings there don't matter for them.
+pub fn Survey.judge_target(self, region: Movable, target: Target) fails Clash {
+  if region.guest == 0 { return }
+
+  page = span_from(target)
+  if not @host_outline.mapped.has_all(page) { fail :not_mapped }
+  allowed = region.guest & region.host
+  if @host.meeting(page).any(mapping => region.guest & mapping.permissions != allowed) {
+    fail :other_permissions
+  }
 }
