@@ -11,7 +11,7 @@ fn ledger_of(mapping_text: Str, trace_text: Str, shortcuts: Shortcuts) -> Ledger
   study = Study(Machine.of(file, 100), shortcuts)
   with Stdin = FakeStdin.new(trace_text) {
     var input = Pieces.open(none)
-    Ledger.of(study, Survey(file.guest, file.host), edit input)
+    Ledger.of(study, Survey(file), edit input)
   }
 }
 

@@ -129,7 +129,7 @@ fn print_plan(options: Options, most_moves: AtLeastOne) {
 fn count_regions(mappings: [u8], edit input: Pieces, options: Options) -> Ledger {
   file = mappings_in(mappings, options)
   study = Study(Machine.of(file, options.max_tables), options.shortcuts())
-  Ledger.of(study, Survey(file.guest, file.host), edit input) catch BadLine(bad) {
+  Ledger.of(study, Survey(file), edit input) catch BadLine(bad) {
     fail bad_line_in(options.trace?.text() else "-", bad)
   }
 }

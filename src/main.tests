@@ -545,6 +545,36 @@ test "a plan starts from the moves already made, and may have none to add" with 
   })
 }
 
+test "a plan counts a region that was moved to a target as already large" with scenarios {
+  mappings = "{rented_mappings}move 0x400000 to 0xc00000\n"
+  expected = """
+    move 0x600000  # 3 accesses, 9 reads
+    # not chosen: 1 access, 4 reads
+    # not mapped: 1 access, 4 reads
+    # already large: 3 accesses, 14 reads
+    # total: 8 accesses, 31 reads
+    # after the moves: 26 reads, 16.1% removed
+
+    """
+  with_tool(() => {
+    expect run_plan("--plan 1", mappings, rented_trace) == CommandResult { stdout: expected }
+    expect reported_total("", mappings + expected, rented_trace) == "26"
+
+    // Written out, the first would have mixed permissions and the second wouldn't be mapped.
+    odd_targets = """
+      guest 0 0 2M 4K r
+      guest 200000 200000 2M 4K -
+      host 0 0 5M 4K r
+      host 500000 500000 1M 4K rw
+      move 0 to 400000
+      move 200000 to 600000
+
+      """
+    expect run_plan("--plan 1", odd_targets, "r 0\nr 200000").stdout
+      .starts_with("# already large: 2 accesses,")
+  })
+}
+
 test "a plan starts with an empty line just if the mappings don't end in a line feed"
     with scenarios {
   (ending, start) = each(

@@ -19,6 +19,7 @@ pub type MappingFile {
   pub readonly host: Layer,
   pub readonly tables_start: u64?,
   pub readonly moves: Map<RegionStart, Move>,  // those still to be made
+  pub readonly moved: Set<RegionStart>,        // those that have been
 }
   claim all_suit(@guest.mappings, @host.mappings)
   claim are_in_order(@guest.mappings) and are_in_order(@host.mappings)
@@ -27,7 +28,13 @@ pub type MappingFile {
 pub fn MappingFile.after_moves(self, take guest: Layer, take host: Layer) -> MappingFile {
   proved require all_suit(guest.mappings, host.mappings)
 
-  MappingFile { guest, host, tables_start: @tables_start, moves: Map() }
+  MappingFile {
+    guest,
+    host,
+    tables_start: @tables_start,
+    moves: Map(),
+    moved: Set.of(@moves.keys()),
+  }
 }
 
 pub table Problem  | message: Str {
@@ -86,7 +93,7 @@ pub fn parse(contents: [u8]) -> MappingFile fails BadLine {
     }
   }
 
-  MappingFile { guest: to_layer(guest), host: to_layer(host), tables_start, moves }
+  MappingFile { guest: to_layer(guest), host: to_layer(host), tables_start, moves, moved: Set() }
 }
 
 // Returns none for a line that's blank, or is only a comment.

@@ -115,7 +115,7 @@ fn judge_moves(file: MappingFile) -> List<Judged> fails BadLine {
       }
   }
 
-  survey = Survey(file.guest, file.host)
+  survey = Survey(file)
   var chosen = List<Judged>()
   for start, move in file.moves {
     region = survey.judge(start) catch obstacle {

@@ -1,5 +1,6 @@
 // Decides whether a region, which is an aligned 2M of guest-virtual addresses, can be moved into
 // one large page.
+import ./mapping_file { MappingFile }
 import ./mappings { Layer, share_memory }
 import ./paging { Permissions, guest_physical_end }
 import ./sharing
@@ -78,6 +79,7 @@ fn Outline.of(layer: Layer) -> Outline {
 pub type Survey {
   pub readonly guest: read Layer,
   pub readonly host: read Layer,
+  moved: read Set<RegionStart>,
   guest_outline: Outline,
   host_outline: Outline,
   shared_memory: Spans,
@@ -85,13 +87,14 @@ pub type Survey {
   claim @guest_outline.is_of(@guest) and @host_outline.is_of(@host)
   claim sharing.are_all_in(@shared_memory, @guest, @host)
 
-pub fn Survey.new(guest: Layer, host: Layer) -> Survey {
+pub fn Survey.new(file: MappingFile) -> Survey {
   Survey {
-    guest,
-    host,
-    guest_outline: Outline.of(guest),
-    host_outline: Outline.of(host),
-    shared_memory: sharing.find(guest, host),
+    guest: file.guest,
+    host: file.host,
+    moved: file.moved,
+    guest_outline: Outline.of(file.guest),
+    host_outline: Outline.of(file.host),
+    shared_memory: sharing.find(file.guest, file.host),
   }
 }
 
@@ -99,6 +102,9 @@ pub fn Survey.line_count(self) -> Int { @guest.mappings.size + @host.mappings.si
 
 pub fn Survey.judge(self, start: RegionStart) -> Movable fails Obstacle {
   claim if succeeds { result.start == start and result.is_true_of(@guest, @host) }
+
+  // A region can't be moved twice, even if its target left it over small host pages, or none.
+  if @moved.has(start) { fail :already_large }
 
   region = span_from(start)
   if not @guest_outline.mapped.has_all(region) { fail :not_mapped }

@@ -4,7 +4,7 @@ import ./worlds { World }
 
 fn obstacles(mapping_text: Str, starts: [u64]) -> List<Text?> {
   file = mapping_file.parse(mapping_text)
-  survey = Survey(file.guest, file.host)
+  survey = Survey(file)
   starts.map(start => {
     _ = survey.judge(start) catch obstacle { return "{obstacle.label}" }
     none
