@@ -674,24 +674,58 @@ fn model_total(world: World, shortcuts: Shortcuts) -> Int {
   slow.reads.sum()
 }
 
+// The first target that the program accepts for a region that can be moved, if there is one.
+fn first_target(world: World) -> Map<u64, u64> {
+  start =
+    world.regions().first_where(first => model.obstacle(world, first) is none) else return Map()
+  for number in 0..20 {
+    targets = Map.of_pairs([(start, u64(number) << 21)])
+    _ = moves.make(
+      mapping_file.parse(target_lines(targets) + world.mapping_text()),
+      100,
+    ) catch BadLine(_) {
+      continue
+    }
+
+    return targets
+  }
+
+  Map()
+}
+
+fn target_lines(targets: Map<u64, u64>) -> Text {
+  targets.map((start, target) => "move {start.hex(1)} to {target.hex(1)}\n").join("")
+}
+
 test "plan after plan adds up to the report's total, and keeps its promise" (
   seed: u32,
   slots: [Slots; 4],
+  has_target: Bool,
+  ends_in_comment: Bool,
 ) with scenarios {
-  (world, shortcuts) = (World.of_regions(seed), benches.shortcuts_of(slots))
+  (given, shortcuts) = (World.of_regions(seed), benches.shortcuts_of(slots))
+  targets = if has_target { first_target(given) } else { Map<u64, u64>() }
+  world = model.with_targets(given, targets)
   options = "--max-tables 100 --tlb {shortcuts.tlb} --guest-walk {shortcuts.guest_walk} "
     + "--nested-tlb {shortcuts.nested_tlb} --host-walk {shortcuts.host_walk}"
   with_tool(() => {
-    var mappings = world.mapping_text(), total = model_total(world, shortcuts)
+    var mappings = target_lines(targets) + given.mapping_text()
+    var total = model_total(world, shortcuts)
+    if ends_in_comment { mappings += "# with no line end" }
     for count in [1, 2] {
       printed = run_plan("--plan {count} {options}", mappings, world.trace_text()).stdout
       var rows = reads_in(printed)
-      promised = if printed.starts_with("move") { rows.pop() } else { some(total) }
+      promised = if printed.trim_prefix("\n").starts_with("move") {
+        rows.pop()
+      } else {
+        some(total)
+      }
+
       expect rows.pop() == total and rows.sum() == total
 
       mappings += printed
-      moved =
-        model.with_moves(world, mapping_file.parse(mappings).moves.keys().map(start => u64(start)))
+      starts = mapping_file.parse(mappings).moves.keys().map(start => u64(start))
+      moved = model.with_moves(world, starts.filter(start => not targets.has(start)))
       total = model_total(moved, shortcuts)
       expect promised == total
       expect reported_total(options, mappings, world.trace_text()) == total.with_commas()

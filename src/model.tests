@@ -242,6 +242,19 @@ pub fn with_moves(world: World, starts: [u64]) -> World {
   moved
 }
 
+// The world as it would be written with each of these regions as a 2M guest page at its target.
+pub fn with_targets(world: World, targets: Map<u64, u64>) -> World {
+  var moved = copy world
+  for from, to in targets {
+    guest = line_at(world.guest, from) else panic("it can be moved")
+    moved.guest = moved.guest.flat_map(line => outside_region(line, from))
+    moved.guest.push(Line { ..guest, from, to, length: span(2), level: 2 })
+  }
+
+  moved.guest.sort_by(line => line.from)
+  moved
+}
+
 fn outside_region(line: Line, first: u64) -> List<Line> {
   inside = bytes_in_region(line.from, line.length, first)
   if inside == 0 { return [line] }

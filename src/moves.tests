@@ -1,7 +1,7 @@
 import random
 import ./mapping_file
 import ./model
-import ./paging { Outcome }
+import ./paging { Access, Kind, Outcome }
 import ./worlds { World }
 
 fn moved(text: Str, max_tables: Int = 9999) -> MappingFile {
@@ -38,6 +38,53 @@ test "no move changes what's allowed, or which addresses share memory" (seed: u3
       == without_address(model.outcome(world, access))
     expect model.sharers(after, access.address) == model.sharers(world, access.address)
   }
+}
+
+// Each page of the region has the same fate in both worlds, and still shares no memory.
+fn is_unchanged(before: World, after: World, start: u64) -> Bool {
+  List.filled_by(512, n => start + u64(n) * 4096).all(address => {
+    model.sharers(after, address).all(sharer => sharer == address) and Kind.all.all(kind => {
+      access = Access { kind, address }
+      without_address(model.outcome(after, access))
+        == without_address(model.outcome(before, access))
+    })
+  })
+}
+
+// Makes some moves of both forms, and returns the reason if they're refused.
+fn try_targets(seed: u32) -> Text? {
+  world = World.of_regions(seed)
+  var rng = random.new(seed), lines = "", targets = Map<u64, u64>(), others = List<u64>()
+  for start in world.regions().filter(first => model.obstacle(world, first) is none) {
+    if targets.is_empty() or rng.chance(0.1) {
+      target = u64(rng.below(22)) << 21
+      targets[start] = target
+      lines.add("move {start.hex(1)} to {target.hex(1)}\n")
+    } else if rng.chance(0.7) {
+      others.push(start)
+      lines.add("move {start.hex(1)}\n")
+    }
+  }
+
+  written = model.with_moves(model.with_targets(world, targets), others)
+  is_harmless = targets.all((start, _) => is_unchanged(world, written, start))
+  file = moved(lines + world.mapping_text()) catch BadLine(bad) {
+    expect not is_harmless
+    return bad.problem.cut_text(": ").1
+  }
+
+  expect is_harmless
+  expect worlds.lines_of(file.guest) == written.guest and worlds.lines_of(file.host) == written.host
+  none
+}
+
+test "targets are refused just if they'd do harm, and else work as if written out" (seed: u32) {
+  _ = try_targets(seed)
+}
+
+test "the generated targets meet each clash, and none" {
+  expect Set.of(List.filled_by(60, seed => try_targets(u32(seed)) else "none")).size
+    == Clash.all.size + 1
 }
 
 const plain = "guest 0 0 4M 4K r\nhost 0 0 8M 4K r\n"

@@ -64,6 +64,15 @@ write("trace", (f"r {BASE + n * REGION:x}\n" for n in range(2048)))
 rows = check_plan(1_000_000)
 assert len(rows) == 2048 - 64 + 1 and rows["already large"] == 64
 
+# A thousand moves in the guest alone, to memory that it didn't use. The last line has no end.
+moves = [f"move {BASE + n * REGION:x} to {(2048 + n) * REGION:x}\n" for n in range(1000)]
+write("map", moves + lines + ["host 0 100000000 8G 4K rwx  # half of it was spare"])
+listed = [int(line.split()[3], 16) for line in run("--each").splitlines()]
+targets = [(2048 + n) * REGION if n < 1000 else frames[n * 512] * PAGE for n in range(2048)]
+assert listed == [0x100000000 + target for target in targets]
+rows = check_plan(64)
+assert len(rows) == 64 + 2 and rows["already large"] == 1000
+
 # Each of 100,000 guest lines leads through every one of 262,144 host lines.
 lines = [f"guest {n << 30:x} 0 1G 1G rw\n" for n in range(100_000)]
 write("map", lines + [f"host {n * PAGE:x} {2 * n * PAGE:x} 4K 4K rw\n" for n in range(1 << 18)])
