@@ -5,7 +5,9 @@ import ./mapping_file { MappingFile, Side, suits }
 import ./mappings { Layer, Mapping, share_memory, translate }
 import ./memory { BuildError, Space }
 import ./paging { Access, Outcome, Permissions }
-import ./regions { Clash, Movable, RegionStart, Survey, Target, region_bytes, span_from }
+import ./regions {
+  Clash, Movable, RegionStart, Survey, Target, region_bytes, span_from, treats_alike,
+}
 import ./sharing
 import ./spans { Span }
 import ./syntax { BadLine, address_text }
@@ -27,6 +29,15 @@ spec fn is_large(guest: Layer, host: Layer, start: u64) -> Bool {
       and upper.page is :large
       and any lower in host.mappings { lower.first == upper.target and lower.page is :large }
   }
+}
+
+spec fn is_at_target(guest: Layer, before: Layer, start: u64, target: u64) -> Bool {
+  before.lead(start) is some(lead)
+    and any page in guest.mappings { is_large_page(page, start, target, lead.permissions) }
+}
+
+spec fn plain_count(file: MappingFile) -> Int {
+  file.moves.values().count(move => move.target is none)
 }
 
 pub fn make(take file: MappingFile, max_tables: Int) -> MappingFile fails BadLine | BuildError {
@@ -57,6 +68,19 @@ pub fn make(take file: MappingFile, max_tables: Int) -> MappingFile fails BadLin
     }
   }
 
+  // Each of the others is one 2M guest page that leads to its target, with the permissions it had.
+  claim if succeeds {
+    every start, move in file.moves {
+      if move.target is some(target) { is_at_target(result.guest, file.guest, start, target) }
+    }
+  }
+
+  // The host's mappings all stay as they were, and it only gains one for each plain move.
+  claim if succeeds {
+    file.host.mappings.is_prefix_of(result.host.mappings)
+      and result.host.mappings.size == file.host.mappings.size + plain_count(file)
+  }
+
   if file.moves.is_empty() { return file }
 
   chosen = judge_moves(file)
@@ -69,32 +93,22 @@ pub fn make(take file: MappingFile, max_tables: Int) -> MappingFile fails BadLin
   host_physical = fresh_start(:host_physical, end_of(file.host, Mapping.targets), fresh_count)
 
   (guest_pages, host_pages) = new_pages(chosen, guest_physical, host_physical)
-  proof pages_are_fresh(
-    file,
-    chosen.map(move => move.region),
-    guest_physical,
-    host_physical,
-    guest_pages,
-    host_pages,
-  )
+  proof pages_are_harmless(file, chosen, guest_physical, host_physical, guest_pages, host_pages)
   (guest, host) = (with_pages(file.guest, guest_pages), file.host.followed_by(host_pages))
   check_targets_unshared(file, guest, host)
+  proof appending_overlays(host, file.host, host_pages)
   proof nothing_else_changes(file, guest_pages, host_pages, guest, host)
   file.after_moves(guest, host)
 }
 
 // The regions with no target take consecutive pages of each layer, from these two addresses up.
 fn new_pages(chosen: [Judged], guest_physical: u64, host_physical: u64) -> (Layer, Layer) {
-  claim are_pages_for(
-    chosen.map(move => move.region),
-    guest_physical,
-    host_physical,
-    result.0,
-    result.1,
-  )
+  claim are_pages_for(chosen, guest_physical, host_physical, result.0, result.1)
 
   var guest = Layer.new(), host = Layer.new()
-  for move in chosen {
+  for n, move in chosen {
+    invariant are_pages_for(chosen[..n], guest_physical, host_physical, guest, host)
+
     Judged { region, target } = move
     offset = u64(host.mappings.size) * region_bytes
     guest.push(large_page(region.start, target else (guest_physical + offset), region.guest))
@@ -109,10 +123,17 @@ fn new_pages(chosen: [Judged], guest_physical: u64, host_physical: u64) -> (Laye
 // Judges them on the mappings without their moves, and returns them with the lowest region first.
 fn judge_moves(file: MappingFile) -> List<Judged> fails BadLine {
   claim if succeeds {
-    (every move in result { move.region.is_true_of(file.guest, file.host) })
-      and every start, _ in file.moves {
-        any move in result { move.region.start == start }
-      }
+    every move in result { move.is_true_of(file) }
+  }
+
+  claim if succeeds {
+    every start, asked in file.moves {
+      any move in result { move.region.start == start and move.target == asked.target }
+    }
+  }
+
+  claim if succeeds {
+    result.count(move => move.target is none) == plain_count(file)
   }
 
   survey = Survey(file)
@@ -139,6 +160,8 @@ fn judge_moves(file: MappingFile) -> List<Judged> fails BadLine {
 
 // This takes the layers with all the moves made, since a region may go where another has left.
 fn check_targets_unshared(file: MappingFile, guest: Layer, host: Layer) fails BadLine {
+  claim if succeeds { are_targets_unshared(file, guest, host) }
+
   if file.moves.all((_, move) => move.target is none) { return }
 
   shared_memory = sharing.find(guest, host)
@@ -162,6 +185,8 @@ fn bad_target(number: Int, start: RegionStart, target: Target, clash: Clash) -> 
 
 // A target counts like the guest line that it stands for, so no fresh page can land on one.
 fn end_of_guest_physical(file: MappingFile, chosen: [Judged]) -> u64 {
+  claim is_past_guest_physical(result, file, chosen)
+
   var end = max(end_of(file.guest, Mapping.targets), end_of(file.host, Mapping.sources))
   for move in chosen {
     if move.target is some(target) { end = max(end, target + region_bytes) }

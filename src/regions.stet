@@ -2,7 +2,7 @@
 // one large page.
 import ./mapping_file { MappingFile }
 import ./mappings { Layer, share_memory }
-import ./paging { Permissions, guest_physical_end }
+import ./paging { Kind, Permissions, allows, guest_physical_end }
 import ./sharing
 import ./spans { Span, Spans }
 
@@ -49,17 +49,41 @@ pub spec fn Movable.is_true_of(self, guest: Layer, host: Layer) -> Bool {
   }) and every mapping in guest.mappings { mapping.page is not :huge or not mapping.covers(@start) }
 }
 
+// Of the accesses that the guest allows, the host treats each at this address as `before` did.
+pub spec fn treats_alike(
+  host: Layer,
+  address: u64,
+  guest: Permissions,
+  before: Permissions,
+) -> Bool {
+  every kind: Kind {
+    if allows(guest, kind) {
+      host.lead(address) is some(end) and allows(end.permissions, kind) == allows(before, kind)
+    }
+  }
+}
+
+pub spec fn Movable.keeps_fates_at(self, target: u64, host: Layer) -> Bool {
+  every address: u64 {
+    if target <= address < target + region_bytes { treats_alike(host, address, @guest, @host) }
+  }
+}
+
 // The addresses that a layer maps, and the same again for each value of the permissions.
 type Outline { mapped: Spans, with_permissions: List<Spans> }
 
 spec fn Outline.is_of(self, layer: Layer) -> Bool {
-  @with_permissions.size == 8 and every permissions, spans in @with_permissions {
-    every address: u64 {
-      if spans.has(address) {
-        layer.lead(address) is some(lead) and lead.permissions == permissions
+  (every address: u64 {
+    if @mapped.has(address) { layer.lead(address) is not none }
+  })
+    and @with_permissions.size == 8
+    and every permissions, spans in @with_permissions {
+      every address: u64 {
+        if spans.has(address) {
+          layer.lead(address) is some(lead) and lead.permissions == permissions
+        }
       }
     }
-  }
 }
 
 fn Outline.of(layer: Layer) -> Outline {
@@ -138,6 +162,8 @@ pub table Clash     | label: Str {
 // The host has to treat each access at the target as it did before. It never sees those that the
 // guest refuses, so its mappings there don't matter for them.
 pub fn Survey.judge_target(self, region: Movable, target: Target) fails Clash {
+  claim if succeeds { region.keeps_fates_at(target, @host) }
+
   if region.guest == 0 { return }
 
   page = span_from(target)

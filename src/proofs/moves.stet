@@ -9,28 +9,73 @@ spec fn is_large_page(mapping: Mapping, first: Int, target: Int, permissions: Pe
     and mapping.permissions == permissions
 }
 
+spec fn is_in_a_target(file: MappingFile, address: u64) -> Bool {
+  any _, move in file.moves {
+    move.target is some(target) and target <= address < target + region_bytes
+  }
+}
+
+spec fn Judged.is_true_of(self, file: MappingFile) -> Bool {
+  @region.is_true_of(file.guest, file.host)
+    and if @target is some(target) {
+      @region.keeps_fates_at(target, file.host)
+        and file.moves.get(@region.start) is some(asked)
+        and asked.target == target
+    }
+}
+
+spec fn is_past_guest_physical(end: u64, file: MappingFile, chosen: [Judged]) -> Bool {
+  (every mapping in file.guest.mappings { mapping.targets().last < end })
+    and (every mapping in file.host.mappings { mapping.last < end })
+    and every move in chosen {
+      if move.target is some(target) { target + region_bytes <= end }
+    }
+}
+
+spec fn are_targets_unshared(file: MappingFile, guest: Layer, host: Layer) -> Bool {
+  every address: u64 {
+    every other: u64 {
+      if guest.lead(address) is some(middle) and is_in_a_target(file, middle.address) {
+        not share_memory(guest, host, address, other)
+      }
+    }
+  }
+}
+
+// Each move has a guest page. That leads to its target, or else to a host page of its own.
 spec fn are_pages_for(
-  chosen: [Movable],
+  chosen: [Judged],
   guest_physical: u64,
   host_physical: u64,
   guest: Layer,
   host: Layer,
 ) -> Bool {
   guest.mappings.size == chosen.size
-    and host.mappings.size == chosen.size
-    and every n, region in chosen {
+    and host.mappings.size == chosen.count(move => move.target is none)
+    and (every n, page in host.mappings {
       is_large_page(
-        guest.mappings[n],
-        region.start,
+        page,
         guest_physical + n * region_bytes,
-        region.guest,
+        host_physical + n * region_bytes,
+        page.permissions,
       )
-        and is_large_page(
-          host.mappings[n],
-          guest_physical + n * region_bytes,
-          host_physical + n * region_bytes,
-          region.host,
-        )
+    })
+    and (every n, move in chosen { is_page_for(move, guest.mappings[n], host) })
+    and every n, move in chosen {
+      every lower in 0..n {
+        if move.target is none and chosen[lower].target is none {
+          guest.mappings[lower].target + region_bytes <= guest.mappings[n].target
+        }
+      }
+    }
+}
+
+spec fn is_page_for(move: Judged, page: Mapping, host: Layer) -> Bool {
+  is_large_page(page, move.region.start, move.target else page.target, move.region.guest)
+    and if move.target is none {
+      any below in host.mappings {
+        below.first == page.target and below.permissions == move.region.host
+      }
     }
 }
 
@@ -66,52 +111,64 @@ spec fn is_overlay(changed: Layer, layer: Layer, pages: Layer) -> Bool {
     }
 }
 
-// An address of a moved region keeps both layers' permissions, and shares no memory either before
-// or after.
-spec fn are_fresh(file: MappingFile, guest_pages: Layer, host_pages: Layer) -> Bool {
-  (every address: u64 {
-    if file.guest.lead(address) is some(middle) { host_pages.lead(middle.address) is none }
-  })
-    and every address: u64 {
-      if guest_pages.lead(address) is some(middle) {
-        host_pages.lead(middle.address) is some(end)
-          and file.guest.lead(address) is some(old_middle)
-          and file.host.lead(old_middle.address) is some(old_end)
-          and middle.permissions == old_middle.permissions
-          and end.permissions == old_end.permissions
-          and every other: u64 {
-            not share_memory(file.guest, file.host, address, other)
-              and not share_memory(guest_pages, host_pages, address, other)
-              and file.host.lead(other)?.address != end.address
-          }
-      }
-    }
+proof fn appending_overlays(changed: Layer, layer: Layer, pages: Layer) {
+  require changed.mappings == layer.mappings + pages.mappings
+  claim is_overlay(changed, layer, pages)
 }
 
-proof fn pages_are_fresh(
+// An address of a moved region keeps the guest's permissions, and shared no memory before. It now
+// has a fresh page to itself, with the host's old permissions, or is at a target that the host
+// treats alike.
+spec fn is_harmless(
   file: MappingFile,
-  chosen: [Movable],
+  guest_pages: Layer,
+  host_pages: Layer,
+  address: u64,
+) -> Bool {
+  if guest_pages.lead(address) is some(middle) {
+    file.guest.lead(address) is some(old_middle)
+      and file.host.lead(old_middle.address) is some(old_end)
+      and middle.permissions == old_middle.permissions
+      and (every other: u64 { not share_memory(file.guest, file.host, address, other) })
+      and if host_pages.lead(middle.address) is some(end) {
+        end.permissions == old_end.permissions and every other: u64 {
+          not share_memory(guest_pages, host_pages, address, other)
+            and file.host.lead(other)?.address != end.address
+        }
+      } else {
+        is_in_a_target(file, middle.address)
+          and treats_alike(file.host, middle.address, middle.permissions, old_end.permissions)
+      }
+  }
+}
+
+spec fn are_harmless(file: MappingFile, guest_pages: Layer, host_pages: Layer) -> Bool {
+  (every address: u64 {
+    if file.guest.lead(address) is some(middle) { host_pages.lead(middle.address) is none }
+  }) and every address: u64 { is_harmless(file, guest_pages, host_pages, address) }
+}
+
+proof fn pages_are_harmless(
+  file: MappingFile,
+  chosen: [Judged],
   guest_physical: u64,
   host_physical: u64,
   guest_pages: Layer,
   host_pages: Layer,
 ) {
-  require every region in chosen { region.is_true_of(file.guest, file.host) }
+  require every move in chosen { move.is_true_of(file) }
   require are_pages_for(chosen, guest_physical, host_physical, guest_pages, host_pages)
   require guest_physical % region_bytes == 0
-    and guest_physical + chosen.size * region_bytes <= Space.guest_physical.end
+    and guest_physical + host_pages.mappings.size * region_bytes <= Space.guest_physical.end
   require host_physical % region_bytes == 0
-  require every mapping in file.guest.mappings { mapping.targets().last < guest_physical }
-  require every mapping in file.host.mappings {
-    mapping.last < guest_physical and mapping.targets().last < host_physical
-  }
-
-  claim are_fresh(file, guest_pages, host_pages)
+  require is_past_guest_physical(guest_physical, file, chosen)
+  require every mapping in file.host.mappings { mapping.targets().last < host_physical }
+  claim are_harmless(file, guest_pages, host_pages)
   claim can_overlay(:guest, file.guest, guest_pages) and can_overlay(:host, file.host, host_pages)
 
   // The guest mapped each region before, so its addresses are canonical.
-  prove every region in chosen { paging.is_canonical(region.start) } by {
-    prove region.has(region.start) and file.guest.lead(region.start) is not none
+  prove every move in chosen { paging.is_canonical(move.region.start) } by {
+    prove move.region.has(move.region.start) and file.guest.lead(move.region.start) is not none
   }
 }
 
@@ -122,7 +179,7 @@ proof fn nothing_else_changes(
   guest: Layer,
   host: Layer,
 ) {
-  require are_fresh(file, guest_pages, host_pages)
+  require are_harmless(file, guest_pages, host_pages) and are_targets_unshared(file, guest, host)
   require is_overlay(guest, file.guest, guest_pages) and is_overlay(host, file.host, host_pages)
   claim every access: Access {
     are_alike(translate(guest, host, access), translate(file.guest, file.host, access))
