@@ -51,12 +51,7 @@
 - Of several moves that can't be made, the one on the earliest line is reported. But whether a TARGET
   is shared depends on all the moves, so that's only judged once nothing else is wrong with them.
 - A TARGET may hold the guest's tables.
-- `--max-tables` counts toward "valid without their moves".
-- In a plan, a region that the mappings already move, in either form, is `already large`.
-- If the mappings don't end in a line feed, a plan starts with one empty line, even if it has nothing
-  to move.
 - A plan is printed even if its moves add reads. If they'd have no room, or would take the host over
   `--max-tables`, the command exits with 1 and doesn't try fewer.
-- A plan for a trace with no accesses has just its total and `# nothing to move`.
+- A plan for a trace with no accesses has no rows but its total and `# nothing to move`.
 - `--plan` reads its trace twice, both times as far as the size that it had when it was opened.
-  A trace that's overwritten meanwhile needn't be noticed.

@@ -49,7 +49,8 @@ set them. Ties go to the lower address.
 
 Append those lines to the mappings just as they're printed, and the report's total with shortcuts is
 just the reads after the moves. If the mappings don't end in a line feed, the plan starts with an
-empty line. A plan starts from any moves that the mappings have, and can't be used with `--each`.
+empty line. A plan starts from any moves that the mappings have, and counts their regions as
+`already large`. It suggests only plain moves, and can't be used with `--each`.
 
 A plan reads the trace twice, so TRACE has to be an ordinary file. If that's overwritten meanwhile,
 the command may not notice, and the plan's figures may then come from different traces.
@@ -69,6 +70,7 @@ CR LF line ends, and may start with a UTF-8 byte-order mark.
     host  0x0      0x100000000 1G     2M   rwx   # guest-physical to host-physical
     tables 0x100000                              # optional
     move  0x600000                               # any number of these
+    move  0x800000 to 0xc00000                   # and of these
 
 - A page is `4K`, `2M` or `1G`, and both addresses and the length are multiples of it. A length
   looks like `8192`, `0x2000`, `8K`, `2M`, `1G` or `1T`. One layer's lines may come in any order,
@@ -82,17 +84,22 @@ A trace has one access on each line: `r`, `w` or `x`, and a guest-virtual addres
 
 ### Moves
 
-A region is an aligned 2M of guest-virtual addresses. `move ADDRESS` moves the one that starts there
-into fresh memory before the trace runs. It becomes one 2M guest page over one new 2M host page,
-each with the permissions that its layer gave before. The host's old mappings stay.
+A region is an aligned 2M of guest-virtual addresses. A `move` line moves the one that starts at
+ADDRESS, before the trace runs. Its two forms may be mixed, in any order.
+- A plain `move ADDRESS` takes fresh memory. The region becomes one 2M guest page over one new 2M
+  host page, each with the permissions that its layer gave before. The host's old mappings stay.
+- `move ADDRESS to TARGET` changes only the guest. The region becomes one 2M guest page that leads
+  to TARGET, with the guest permissions that it had. TARGET is a guest-physical address below 2^48,
+  and a multiple of 2M.
 
-Moved regions, lowest first, take consecutive 2M pages of guest-physical and of host-physical
+Plain moves, lowest region first, take consecutive 2M pages of guest-physical and of host-physical
 memory. In each, those start at the first multiple of 2M at or past the end of all that the `guest`
-and `host` lines name. If they'd pass either address limit, there's `no room`, which is a mistake.
-The mappings also have to be valid without their moves.
+and `host` lines and the TARGETs name. If they'd pass either address limit, there's `no room`, which
+is a mistake. The mappings also have to be valid without their moves, which includes `--max-tables`.
 
-It's a mistake to give an unaligned or repeated address, or a region that can't be moved. The reason
-is the first of these that applies:
+In either form, it's a mistake to give an unaligned address, to repeat a region, or to name one that
+can't be moved. That's judged on the mappings without their moves, and the reason is the first of
+these that applies:
 
 | Reason | What it means |
 |-|-|
@@ -101,6 +108,17 @@ is the first of these that applies:
 | `already large` | Both layers map it with pages of 2M or 1G. |
 | `in a 1G page` | Its guest page is 1G. |
 | `shared` | Two guest-virtual addresses, one or both in it, lead to the same host-physical address. |
+
+No move may change an access's fate, or which addresses share memory. So a TARGET is a mistake for
+the first of these reasons that applies:
+
+| Reason | What it means |
+|-|-|
+| `not mapped by the host` | The host leaves some of its 2M unmapped, and the guest allows some kind of access to the region. |
+| `different host permissions` | Of the accesses that the guest allows, the host would refuse one that it allowed before, or allow one that it refused. |
+| `shared` | Once all the moves are made, an address of the region would share memory with another. |
+
+A region may go to its own memory, or to memory that another moved region has left.
 
 ## What it tries
 
@@ -129,8 +147,8 @@ ten seconds to set up.
 
 A plan for a million scattered pages and 20 million accesses takes about 3 seconds and 120 MB, or
 some 15 seconds if the accesses are spread over hundreds of gigabytes. Its first pass is on one
-core. A report on a million mappings with moves takes half a second longer than without, and that
-same memory.
+core. A report on a million mappings with a thousand moves, of either form, takes half a second
+longer than without, and that same memory.
 
 `--each` makes every walk in full, one read after another. The report counts the same reads, but
 shares the work among its 28 combinations:
@@ -180,9 +198,12 @@ In the report (`study.stet`):
   passes through it once before it's handed on (`relay.stet`).
 
 Moves and plans (`moves.stet`, `regions.stet`, `sharing.stet`, `plan.stet`):
-- A move never changes whether an access succeeds, which layer refuses it and why, or which
-  guest-virtual addresses share memory. Each moved region ends up as a 2M guest page over a 2M host
-  page, within the address limits.
+- A move of either form never changes whether an access succeeds, which layer refuses it and why, or
+  which guest-virtual addresses share memory.
+- A plain move's region ends up as a 2M guest page over a 2M host page, within the address limits.
+  One with `to` ends up as a 2M guest page that leads to TARGET, with the permissions that it had.
+- The host's mappings all stay as they were. It gains one for each plain move, and none for a move
+  with `to`.
 - A region is only found movable if both layers map all of it, each with one set of permissions, no
   1G guest page has it, and it shares no memory.
 - A plan's rows add up to its total, in accesses and in reads.
@@ -227,9 +248,12 @@ If one of these failed, the program would stop instead of printing a wrong answe
 - That every region which can be moved is accepted, which reason the others get, just where the
   fresh pages lie, and which row of a plan each access and its reads go in. These are compared with
   the slow model.
+- That a TARGET is only refused if it would change a fate or be shared, which is compared with the
+  slow model page by page. Which reason it gets is tested on examples.
 - That a plan keeps its promise. The figure comes from appending its moves to the mappings and
-  running the report. Tests append whole plans, one after another, and `test/plans.py` does so with
-  a million mappings and 20 million accesses.
+  running the report. Tests append whole plans as printed, one after another, also to mappings that
+  have moves with `to` or no last line feed. `test/plans.py` does so with a million mappings, and
+  with up to 20 million accesses.
 - Reading the two inputs, cutting the trace into pieces, and printing, including that the printed
   columns add up and the rankings are in order. The quick readers for large inputs are compared
   with the plain ones.
