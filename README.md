@@ -162,40 +162,45 @@ shares the work among its 28 combinations:
 
 ## What's proved, checked and tested
 
+In short, it's proved that each access gets the right result, that no move changes which accesses
+succeed, and that the counts add up. The exact numbers of reads in the report, and the total that a
+plan promises, are only tested.
+
 ### Proved
 
-These hold for any mappings, any trace and any sizes of stores.
+These hold for any mappings, any trace and any sizes of stores, within the limits that the next
+section gives.
 
 The translation (`mappings.stet`, `targets.stet`):
-- Translating straight from the mappings succeeds exactly when both layers allow the access, and
-  gives the guest translation followed by the host's. A fault names a layer that refuses the access,
-  with the right reason, and names the host only if the guest allowed it.
+- An access succeeds exactly when both layers allow it, and its result is the guest translation
+  followed by the host's.
+- A fault names a layer that refuses the access, with the right reason. It names the host only if
+  the guest allowed the access.
 - The mappings that are accepted consist of whole, aligned pages, and none maps an address twice.
 - The tables lead each address to just the place and permissions that the mappings give it, and lead
   nowhere if it isn't mapped. That goes for the report's (`tree.stet`) and for those of `--each`
-  (`tables.stet`). The guest's tables only go in pages that the host lets it read.
+  (`tables.stet`).
+- The guest's tables only go in pages that the host lets it read.
 
 With `--each` (`walker.stet`):
-- Each walk gives the result of that translation, whatever the shortcuts, and whatever accesses came
-  before it.
-- With no shortcuts, it counts just the reads of a full walk through those tables, which goes below
-  an entry only where there are smaller pages. No shortcut adds to the count at any level.
+- Each walk gives that result, whatever the shortcuts, and whatever accesses came before it.
+- With no shortcuts, it counts exactly the reads of a full walk, down to the page size that the
+  mappings give. No shortcut adds to the count at any level.
 
 In the report (`study.stet`):
-- Each access is counted once, as just what the mappings make it: a success with its two page
-  sizes, a guest fault or a host fault. The stores keep only tags, so they can't change that.
+- Each access is counted once, and as the right one of these: a success with its two page sizes, a
+  guest fault or a host fault.
 - Each page size that's tried keeps every mapped address's target and permissions.
-- No row of a table or a ranking counts more reads with shortcuts than without. The narrow counters
-  that the vectors use never wrap.
+- No row of a table or a ranking counts more reads with shortcuts than without.
+- No count wraps around, however long the trace is.
 - The reads by level add up to the total, and so do those by page size. The shortcut ranking's rows
   for none and for all are those same totals. If every store is off, it's only tested that the
   totals with and without shortcuts are equal.
 - The rounded reads per access by level add up to the rounded total, and each is within 0.001 of
   exact. So two equal counts may be shown 0.001 apart, even with and without shortcuts.
-- A store starts empty, and a lookup in it only hits if it finds its own key there. No two of a
-  store's pages or table entries share a key.
-- On several cores, a stage only goes to the piece of the trace whose turn it is, and the piece
-  passes through it once before it's handed on (`relay.stet`).
+- A store starts empty, and a lookup never mistakes one page or table entry for another.
+- On several cores, each stage of the work takes the pieces of the trace one at a time, in turn
+  (`relay.stet`).
 
 Moves and plans (`moves.stet`, `regions.stet`, `sharing.stet`, `plan.stet`):
 - A move of either form never changes whether an access succeeds, which layer refuses it and why, or
@@ -204,11 +209,12 @@ Moves and plans (`moves.stet`, `regions.stet`, `sharing.stet`, `plan.stet`):
   One with `to` ends up as a 2M guest page that leads to TARGET, with the permissions that it had.
 - The host's mappings all stay as they were. It gains one for each plain move, and none for a move
   with `to`.
-- A region is only found movable if both layers map all of it, each with one set of permissions, no
-  1G guest page has it, and it shares no memory.
+- A region never counts as movable if it's `not mapped`, has `mixed permissions`, is `in a 1G page`
+  or is `shared`. The fifth reason, `already large`, is only tested.
 - A plan's rows add up to its total, in accesses and in reads.
-- Of the regions that were counted as movable, a plan lists the N with the most reads, or all if
-  there are fewer. They come costliest first, and a tie goes to the lower address.
+- A plan lists the N movable regions with the most reads, or all if there are fewer. They come
+  costliest first, and a tie goes to the lower address. Finding those regions in the trace, and
+  counting their reads, is only tested.
 
 ### Where the proofs stop
 
@@ -216,40 +222,38 @@ Moves and plans (`moves.stet`, `regions.stet`, `sharing.stet`, `plan.stet`):
   printed.
 - They're about calls that return. It isn't proved that the program never stops with an internal
   error, nor that it accepts every valid mapping file.
-- What's said of the report's whole trace is proved for the stages run in order on one core
-  (`Study.run_piece`). That several cores make the same calls is only tested.
-- They only bound the reads that are left after shortcuts from above. A store that never hit would
-  pass them, and so would a report that dropped reads which no hit had saved.
-- The claims on the report's stores are about one lookup at a time. That each lookup is made, with
-  the right page and a store wide enough for it, and that its hit or miss is then counted, is only
-  tested.
-- Code that refused every move would pass them, and so would a plan that counted an access under the
-  wrong row.
+- The report's rules for a whole trace are proved for one core (`Study.run_piece`). That several
+  cores give the same report is only tested.
+- They don't say how many reads a shortcut saves, only that it adds none. Code that counted too few
+  reads with shortcuts would pass them, and so would a store that never hit.
+- They cover the report's stores one lookup at a time. It's only tested that the right lookups are
+  made, that a store has enough bits for the machine's addresses, and that each hit is counted.
+- They don't say that a harmless move is accepted. Code that refused every move would pass them.
+- It's only tested that a move leaves the page sizes of the guest's other addresses alone.
 
 ### Checked at run time
 
 If one of these failed, the program would stop instead of printing a wrong answer.
 - With `--each`, every walk's result is still compared with the translation.
 - The report has to have counted as many accesses as its cores read.
-- A plan's total has to be the total with shortcuts that the report's stages found in the same pass.
-- A batch has at most 65,535 accesses, which the proofs about its counters rely on.
+- A plan's total has to be the report's total with shortcuts, which is counted alongside it.
+- At most 65,535 accesses are counted at a time, which the proof that no count wraps relies on.
 
 ### Only tested
 
 - How many reads the report counts, with and without shortcuts, and under which level and page size.
-  That includes its quick way past stores that have settled. On generated mappings and traces, it
-  has to find just what the walker of `--each` does in each of its combinations. The walker is
-  compared with a slow model that builds no tables. `test/machines.py` compares the built program's
-  report with its `--each` on 24 made-up machines.
+  On generated mappings and traces, each of its combinations has to agree with `--each`, which in
+  turn is compared with a slow model that builds no tables. `test/machines.py` compares the built
+  program's report with its `--each` on 24 made-up machines.
 - How many tables there are, which page each of the guest's goes in, and that resizing uses the
   largest pages that fit.
-- That the cores don't change the counts. Races are run in many orders, on fixed and generated
+- That the cores don't change the counts. Their work is run in many orders, on fixed and generated
   traces.
 - That every region which can be moved is accepted, which reason the others get, just where the
   fresh pages lie, and which row of a plan each access and its reads go in. These are compared with
   the slow model.
-- That a TARGET is only refused if it would change a fate or be shared, which is compared with the
-  slow model page by page. Which reason it gets is tested on examples.
+- That no harmless TARGET is refused, which is compared with the slow model page by page. Which
+  reason a harmful one gets is tested on examples.
 - That a plan keeps its promise. The figure comes from appending its moves to the mappings and
   running the report. Tests append whole plans as printed, one after another, also to mappings that
   have moves with `to` or no last line feed. `test/plans.py` does so with a million mappings, and
