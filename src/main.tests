@@ -217,6 +217,36 @@ test "how the inputs were saved changes nothing that's printed" with scenarios {
   })
 }
 
+const two_regions = "guest 400000 400000 4M 4K rw\nhost 0 0 16M 4K rwx\n"
+
+fn mistake(message: Str) -> CommandResult {
+  CommandResult { exit_code: 1, stderr: "nestwalk: {message}\n" }
+}
+
+const stray_return = "a carriage return doesn't end a line: use LF or CR LF"
+
+test "a trace's text after a carriage return is a mistake, even in a comment" with scenarios {
+  listed = "r 0x400000 -> 0x400000 (13 reads)\nw 0x401008 -> 0x401008 (2 reads)\n"
+  accesses =
+    "r 400000\r\n# two of them\r\r\nw 401008 # fine\r \t\r\nr 402000 # lost\rw 403000\nr 404000\n"
+  with_tool(() => {
+    write_file("vm.map", two_regions)
+    expect run_command("vm.map", input: "# trace\rr 400000\rw 400010\r")
+      == mistake("-:1: {stray_return}")
+
+    write_file("vm.map", two_regions.replace("\n", "\r\n") + "# the end\r")
+    expect run_command("--each vm.map", input: accesses)
+      == CommandResult { ..mistake("-:4: {stray_return}"), stdout: listed }
+  })
+}
+
+test "a move after a comment and a carriage return is a mistake" with scenarios {
+  with_tool(() => {
+    write_file("vm.map", "{two_regions.trim_end()} # the host\rmove 400000\r")
+    expect run_command("--each vm.map", input: "r 400000\n") == mistake("vm.map:2: {stray_return}")
+  })
+}
+
 // The first region is in two pieces, and the second is a 2M page that the host maps with small
 // ones.
 const movable_mappings = """
