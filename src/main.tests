@@ -1,4 +1,5 @@
 // These tests run the real main on a simulated machine.
+import sim
 import server/scenarios { CommandResult, run_command, write_file }
 import ./benches { Slots }
 import ./model { Model }
@@ -244,6 +245,66 @@ test "a move after a comment and a carriage return is a mistake" with scenarios 
   with_tool(() => {
     write_file("vm.map", "{two_regions.trim_end()} # the host\rmove 400000\r")
     expect run_command("--each vm.map", input: "r 400000\n") == mistake("vm.map:2: {stray_return}")
+  })
+}
+
+// Puts a carriage return and a few more bytes into a line, often at its end. Returns the new text,
+// and the line's number if anything but blanks now follows the carriage return.
+fn with_return(text: Str) -> (Text, Int?) {
+  var lines = text.lines().map(line => "{line}")
+  at = Sim.below(lines.size)
+  cut = sim.one_of([lines[at].size, Sim.below(lines[at].size + 1)])
+  added = List.filled_by(Sim.below(4), _ => sim.one_of([" ", "\t", "\r", "\u{c}", "#", "r 0"]))
+  rest = added.join("") + lines[at][cut..]
+  lines[at] = "{lines[at][..cut]}\r{rest}"
+  is_blank = rest.bytes.all(byte => byte is ' ' | '\t' | '\r')
+  (lines.join("\n"), if is_blank { none } else { at + 1 })
+}
+
+// A file that starts with this is read in pieces.
+const long_comment = "#{"-".repeat(140_000)}\n"
+
+test "wherever a carriage return is in a trace, only blanks may follow it" (is_large: Bool)
+    with scenarios {
+  // There are enough lines for the vector code to take most of them.
+  accesses = "{sample_trace}\n# a comment\n\n".repeat(40)
+  (changed, bad_line) = with_return(accesses)
+  padding = if is_large { long_comment } else { "\n" }
+  (option, name) =
+    sim.one_of([("", "-"), ("", "t"), ("--each", "-"), ("--each", "t"), ("--plan 1", "t")])
+  with_tool(() => {
+    write_file("t", padding + changed)
+    result = run_command("{option} map {name}", input: padding + changed)
+
+    // It's as if there were no carriage return, or as if the trace ended before a bad line.
+    write_file("t", accesses.lines().first_items((bad_line else Int.max_value()) - 1).join("\n"))
+    clean = run_command("{option} map t")
+    if bad_line is some(number) {
+      stdout = if option == "--each" { clean.stdout } else { "" }
+      expect result == CommandResult { ..mistake("{name}:{number + 1}: {stray_return}"), stdout }
+    } else {
+      expect result == clean
+    }
+  })
+}
+
+test "wherever a carriage return is in the mappings, only blanks may follow it" (is_large: Bool)
+    with scenarios {
+  // The quick reader only takes a file with no moves, and leaves its last lines to the plain one.
+  last_line = sim.one_of(["tables 0x1000", "move 0x600000"])
+  mappings = "{movable_mappings}\n# a comment that's long enough to keep the others from the end\n{last_line}"
+  (changed, bad_line) = with_return(mappings)
+  padding = if is_large { long_comment } else { "\n" }
+  command = "{sim.one_of(["", "", "--each", "--plan 1"])} vm.map trace"
+  with_tool(() => {
+    write_file("vm.map", padding + changed)
+    result = run_command(command)
+    if bad_line is some(number) {
+      expect result == mistake("vm.map:{number + 1}: {stray_return}")
+    } else {
+      write_file("vm.map", mappings)
+      expect result == run_command(command) and result.exit_code == 0
+    }
   })
 }
 

@@ -99,6 +99,7 @@ pub fn parse(contents: [u8]) -> MappingFile fails BadLine {
 // Returns none for a line that's blank, or is only a comment.
 pub fn parse_line(line: [u8], has_tables: Bool = false) -> Line? fails Problem {
   claim if succeeds and result is some(:mapping(side, mapping)) { suits(side, mapping) }
+  claim if syntax.has_text_after_return(line) { fails }
 
   words = syntax.without_comment(line).words().list()
   keyword = try words.first()

@@ -5,6 +5,13 @@ pub data BadLine { number: Int, problem: Text }
 // Some editors put one at the start of a file.
 pub fn without_byte_order_mark(text: [u8]) -> [u8] { text.strip_prefix("\u{feff}") else text }
 
+// Someone who took a carriage return for a line's end would see another line here.
+pub spec fn has_text_after_return(line: [u8]) -> Bool {
+  any j in 0..line.size {
+    line[j] is not ' ' | '\t' | '\r' and any i in 0..j { line[i] == '\r' }
+  }
+}
+
 pub fn without_comment(line: [u8]) -> [u8] { line[..line.find_or_end('#')] }
 
 // An address is hexadecimal, with or without 0x.

@@ -4,6 +4,8 @@ import ./syntax { BadLine }
 
 // Returns none for a line that's blank, or is only a comment.
 pub fn parse_line(line: [u8], number: Int) -> Access? fails BadLine {
+  claim if syntax.has_text_after_return(line) { fails }
+
   var words = syntax.without_comment(line).words()
   kind_word = try words.next()
   if kind_word is [letter]
