@@ -20,6 +20,8 @@
 9. With a plan's bytes appended to the mappings just as printed, the report's total with shortcuts is
    exactly what the plan promised.
 10. A move with `to` adds no host mapping, and changes none.
+11. Text after a carriage return is never silently skipped, however large the input, from a file or
+    a pipe.
 
 ## Other rules
 - Both layers have x86-64's shape: four levels of 512 entries, with pages of 4K, 2M and 1G.

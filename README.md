@@ -63,7 +63,9 @@ quietly with 141.
 
 The command is `tmp/main [options] MAPPINGS [TRACE]`, and reads standard input if there's no TRACE.
 Addresses are hexadecimal, with or without `0x`, and `#` starts a comment. Either file may have
-CR LF line ends, and may start with a UTF-8 byte-order mark.
+CR LF line ends, and may start with a UTF-8 byte-order mark. A carriage return alone doesn't end a
+line. Anything after one on its line but spaces, tabs and more carriage returns is a mistake, even
+in a comment, and comes ahead of any other mistake on that line.
 
     #     from     to          length page permissions
     guest 0x400000 0x200000    64K    4K   r-x   # guest-virtual to guest-physical
@@ -216,10 +218,14 @@ Moves and plans (`moves.stet`, `regions.stet`, `sharing.stet`, `plan.stet`):
   costliest first, and a tie goes to the lower address. Finding those regions in the trace, and
   counting their reads, is only tested.
 
+The inputs (`trace.stet`, `mapping_file.stet`):
+- The plain readers refuse any line that has text after a carriage return. It's only tested that
+  the quick readers for large inputs do too, and which message and line number it gets.
+
 ### Where the proofs stop
 
-- They start from the mappings and accesses that were read, and end at the numbers that are to be
-  printed.
+- Carriage returns apart, they start from the mappings and accesses that were read, and end at the
+  numbers that are to be printed.
 - They're about calls that return. It isn't proved that the program never stops with an internal
   error, nor that it accepts every valid mapping file.
 - The report's rules for a whole trace are proved for one core (`Study.run_piece`). That several

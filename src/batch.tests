@@ -49,7 +49,7 @@ test "a wrong byte anywhere in a line has the same effect as in the plain reader
   around = "r 0x7f0000001000\n".repeat(125)
   for line in ["r 0x1", "w 0", "x 0xffffffff80000000", "r 123456789abcdef0", "w 0x123456789"] {
     for at in 0..=line.size {
-      for byte in "0fgxX/:@G` #\n".bytes + [0, 0x10, 0xb1, 0xe1] {
+      for byte in "0fgxX/:@G` #\r\n".bytes + [0, 0x10, 0xb1, 0xe1] {
         expect_plain_result(concat([around, line[..at], [byte], line[at..], "\n", around]))
         expect_plain_result(concat([
           around,

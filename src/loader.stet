@@ -140,10 +140,8 @@ inline fn shape_of(text: [u8], edit endings: List<Ending>) -> Shape? {
   from text
 
   if endings.first_where(ending => ending.text == text) is some(known) { return known.shape }
-  shape = mapping_file.parse_shape(syntax.without_comment(text).words().list()) catch _ {
-    return none
-  }
-
+  content = try syntax.without_comment(text)
+  shape = mapping_file.parse_shape(content.words().list()) catch _ { return none }
   if endings.size < most_endings { endings.push(Ending { text, shape }) }
   shape
 }

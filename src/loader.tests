@@ -66,7 +66,7 @@ test "a wrong byte anywhere in a line has the same effect as in the plain reader
   padding = "\n".repeat(reach)
   for line in usual_lines {
     for at in 0..line.size {
-      for byte in "0fgx# \t\n".bytes + [0xb0] {
+      for byte in "0fgx# \t\r\n".bytes + [0xb0] {
         for kept in [at, at + 1] {
           text = concat([usual_lines[0], "\n", line[..at], [byte], line[kept..], padding])
           expect (some(parse(text)) catch _ { none }) == (some(plain_lines(text)) catch _ { none })

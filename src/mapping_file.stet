@@ -38,6 +38,7 @@ pub fn MappingFile.after_moves(self, take guest: Layer, take host: Layer) -> Map
 }
 
 pub table Problem  | message: Str {
+  stray_return     | syntax.stray_return
   unknown_line     | "expected guest, host, tables or move"
   mapping_shape    | "a mapping needs FROM TO LENGTH PAGE PERMISSIONS"
   tables_shape     | "tables needs one guest-physical address, a multiple of 4K"
@@ -101,7 +102,8 @@ pub fn parse_line(line: [u8], has_tables: Bool = false) -> Line? fails Problem {
   claim if succeeds and result is some(:mapping(side, mapping)) { suits(side, mapping) }
   claim if syntax.has_text_after_return(line) { fails }
 
-  words = syntax.without_comment(line).words().list()
+  content = syntax.without_comment(line) else fail :stray_return
+  words = content.words().list()
   keyword = try words.first()
   if keyword == "guest" { return :mapping(:guest, parse_mapping(:guest, words[1..])) }
   if keyword == "host" { return :mapping(:host, parse_mapping(:host, words[1..])) }

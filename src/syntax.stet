@@ -12,7 +12,16 @@ pub spec fn has_text_after_return(line: [u8]) -> Bool {
   }
 }
 
-pub fn without_comment(line: [u8]) -> [u8] { line[..line.find_or_end('#')] }
+pub const stray_return = "a carriage return doesn't end a line: use LF or CR LF"
+
+// Returns none if there's text after a carriage return, even in the comment.
+pub inline fn without_comment(line: [u8]) -> [u8]? {
+  claim (result is none) == has_text_after_return(line)
+
+  end = line.find_or_end('\r')
+  if not line[end..].all(byte => byte is ' ' | '\t' | '\r') { return none }
+  line[..line[..end].find_or_end('#')]
+}
 
 // An address is hexadecimal, with or without 0x.
 pub fn parse_address(word: [u8]) -> u64? {

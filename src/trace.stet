@@ -6,7 +6,8 @@ import ./syntax { BadLine }
 pub fn parse_line(line: [u8], number: Int) -> Access? fails BadLine {
   claim if syntax.has_text_after_return(line) { fails }
 
-  var words = syntax.without_comment(line).words()
+  content = syntax.without_comment(line) else fail BadLine { number, problem: syntax.stray_return }
+  var words = content.words()
   kind_word = try words.next()
   if kind_word is [letter]
       and Kind.of_letter(letter) is some(kind)

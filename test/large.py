@@ -73,3 +73,25 @@ assert totals(run_on_file(trace))[3] == f"{reads:,}", reads
 # The shortest lines put the most accesses in a piece. Address 0 faults at the guest's root.
 densest = "r 0\n" * 1_000_000
 assert totals(run(densest))[1] == "5,000,000" and run_on_file(densest) == run(densest)
+
+
+def refusal(mappings, source, text):
+    with open("trace", "w") as file:
+        file.write(text)
+    command = [os.environ["PROGRAM"], mappings, source]
+    done = subprocess.run(command, input=text if source == "-" else "", capture_output=True, text=True)
+    assert (done.returncode, done.stdout) == (1, ""), done.returncode
+    return done.stderr
+
+
+# Text after a carriage return is found deep in a large input, or in a line of millions of accesses.
+stray = "a carriage return doesn't end a line: use LF or CR LF"
+for source in ["trace", "-"]:
+    one_line = "# trace\r" + trace.replace("\n", "\r") * REPEATS
+    assert refusal("map", source, one_line) == f"nestwalk: {source}:1: {stray}\n"
+    deep = f"{trace}r 0 # note\rw 0\n{trace}"
+    assert refusal("map", source, deep) == f"nestwalk: {source}:{len(accesses) + 1}: {stray}\n"
+
+with open("map") as file, open("stray", "w") as changed:
+    changed.write(f"{file.read()}guest 0 0 4K 4K r # note\rmove 0\n{'#' * 99}\n")
+assert refusal("stray", "trace", "") == f"nestwalk: stray:{2 * PAGES + 1}: {stray}\n"
