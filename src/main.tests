@@ -1,6 +1,7 @@
 // These tests run the real main on a simulated machine.
 import sim
-import server/scenarios { CommandResult, run_command, write_file }
+import system { Fs }
+import server/scenarios { CommandResult, main_host, run_command, write_file }
 import ./benches { Slots }
 import ./model { Model }
 import ./worlds { World }
@@ -304,6 +305,45 @@ test "wherever a carriage return is in the mappings, only blanks may follow it" 
     } else {
       write_file("vm.map", mappings)
       expect result == run_command(command) and result.exit_code == 0
+    }
+  })
+}
+
+fn rename(from: Path, to: Path) {
+  main_host().edit_disk(disk => {
+    with Fs = edit disk { expect Fs.rename(:path(from), :path(to)) is :done }
+  })
+}
+
+test "an input that's replaced by a rename during a run is read as all old or all new"
+    with scenarios {
+  command = "{each("", "--each", "--plan 1")} map trace"
+
+  // The added line is as long as the last, so the new file is still valid if cut to the old size.
+  (name, text, added): (Path, Str, Str) =
+    each(("map", two_regions, "guest 0 0 4K 4K rwx\n"), ("trace", sample_trace, "r 0400000\n"))
+  old_text = each("", long_comment) + text
+  with_tool(() => {
+    write_file("{name}", added + old_text)
+    with_new = run_command(command)
+    write_file("{name}", old_text)
+    with_old = run_command(command)
+    expect with_old != with_new
+
+    // The rename comes just before each of the run's file operations in turn.
+    var operation = 1
+    loop {
+      write_file("{name}", old_text)
+      write_file("new", added + old_text)
+      (result, renamed) = sim.pause_at_file_operation(
+        operation,
+        1m,
+        () => run_command(command),
+        _ => rename("new", name),
+      )
+      expect result == with_old or result == with_new
+      if renamed is none { break }
+      operation += 1
     }
   })
 }
