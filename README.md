@@ -52,8 +52,10 @@ just the reads after the moves. If the mappings don't end in a line feed, the pl
 empty line. A plan starts from any moves that the mappings have, and counts their regions as
 `already large`. It suggests only plain moves, and can't be used with `--each`.
 
-A plan reads the trace twice, so TRACE has to be an ordinary file. If that's overwritten meanwhile,
-the command may not notice, and the plan's figures may then come from different traces.
+A plan reads the trace twice, so TRACE has to be an ordinary file.
+
+Neither input may be overwritten during any run. The command may not notice, and its figures may
+then mix the old contents with the new. Replacing an input by a rename is safe.
 
 It exits with 1 for a mistake in an input, with 2 for a wrong option or a file that can't be read or
 written, and otherwise with 0. If the output of `--each` is closed early, as by `| head`, it ends
@@ -267,3 +269,5 @@ If one of these failed, the program would stop instead of printing a wrong answe
 - Reading the two inputs, cutting the trace into pieces, and printing, including that the printed
   columns add up and the rankings are in order. The quick readers for large inputs are compared
   with the plain ones.
+- That an input which is replaced by a rename is read as all old or all new. The rename is tried
+  before each file operation of a run.

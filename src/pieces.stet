@@ -22,7 +22,7 @@ pub type Pieces {
 pub fn Pieces.open(path: Path?) -> Pieces {
   reader = io.reader_or_stdin(path)
   if path is some(named) and reader.size() is some(size) and size > piece_bytes {
-    return Pieces { source: :file(io.open(named), size) }
+    return Pieces.open_file(named)
   }
 
   Pieces { source: :stream(reader) }
@@ -38,6 +38,11 @@ pub fn Pieces.open_large_file(path: Path) -> Pieces? {
 // wait.
 pub fn Pieces.open_to_reread(path: Path) -> Pieces? {
   if io.stat(path) is some(stat) and stat.kind is not :file { return none }
+  Pieces.open_file(path)
+}
+
+// The size has to come from the open file, since another may have been renamed to its path.
+fn Pieces.open_file(path: Path) -> Pieces {
   file = io.open(path)
   size = file.size()
   Pieces { source: :file(file, size) }
