@@ -594,6 +594,15 @@ test "a move to a target that can't be made is a mistake, with its line and its 
   })
 }
 
+test "a later bad move doesn't come ahead of an earlier one" with scenarios {
+  moves = "move 0\nmove 400000 to c01000\nmove 401000\nmove 600000 to 1000000000000\nmove 0\n"
+  with_tool(() => {
+    write_file("vm.map", two_regions + moves)
+    expect run_command("vm.map", input: "r 400000\n")
+      == mistake("vm.map:3: 0x0 can't be moved: not mapped")
+  })
+}
+
 const no_shortcuts = "--tlb 0 --guest-walk 0 --nested-tlb 0 --host-walk 0"
 
 fn run_plan(options: Str, mappings: Str, accesses: Str) -> CommandResult {
