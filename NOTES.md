@@ -22,6 +22,7 @@
 10. A move with `to` adds no host mapping, and changes none.
 11. Text after a carriage return is never silently skipped, however large the input, from a file or
     a pipe.
+12. Of several bad moves, the earliest is reported, in the sense that README.md gives.
 
 ## Other rules
 - Both layers have x86-64's shape: four levels of 512 entries, with pages of 4K, 2M and 1G.
@@ -50,8 +51,12 @@
 - An address that isn't canonical is in a region that's `not mapped`, for a move and in a plan.
 - Only guest-virtual addresses make a region `shared`. A host mapping that no guest line leads to
   doesn't, and nor does a guest table that lies in the region's memory.
-- Of several moves that can't be made, the one on the earliest line is reported. But whether a TARGET
-  is shared depends on all the moves, so that's only judged once nothing else is wrong with them.
+- A move's own line is checked in this order: its address's alignment, its TARGET's alignment and
+  limit, whether it repeats a region, and then README.md's reasons.
+- A malformed, unaligned or second `tables` line counts as a line that can't be read. So does a move
+  whose TARGET isn't a 64-bit number, though if its address is unaligned too, the message says that.
+- A lack of room for the guest's tables or for fresh pages, or too many tables without the moves,
+  comes after the moves that can't be made, but ahead of a shared TARGET.
 - A TARGET may hold the guest's tables.
 - A plan is printed even if its moves add reads. If they'd have no room, or would take the host over
   `--max-tables`, the command exits with 1 and doesn't try fewer.

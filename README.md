@@ -124,6 +124,10 @@ the first of these reasons that applies:
 
 A region may go to its own memory, or to memory that another moved region has left.
 
+Of several moves that can't be made, the earliest line is reported. A line that can't be read, or a
+bad `guest` or `host` line, comes ahead of them all, wherever it stands. A shared TARGET
+is judged last.
+
 ## What it tries
 
 Each shortcut is a direct-mapped store with N slots for each level. N is a power of two up to 65536,
@@ -262,6 +266,7 @@ If one of these failed, the program would stop instead of printing a wrong answe
   the slow model.
 - That no harmless TARGET is refused, which is compared with the slow model page by page. Which
   reason a harmful one gets is tested on examples.
+- Which of several mistakes is reported. Every order of three lines of 16 kinds is tried.
 - That a plan keeps its promise. The figure comes from appending its moves to the mappings and
   running the report. Tests append whole plans as printed, one after another, also to mappings that
   have moves with `to` or no last line feed. `test/plans.py` does so with a million mappings, and

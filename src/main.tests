@@ -864,7 +864,7 @@ test "plan after plan adds up to the report's total, and keeps its promise" (
       expect rows.pop() == total and rows.sum() == total
 
       mappings += printed
-      starts = mapping_file.parse(mappings).moves.keys().map(start => u64(start))
+      starts = mapping_file.parse(mappings).moves.map(move => move.start)
       moved = model.with_moves(world, starts.filter(start => not targets.has(start)))
       total = model_total(moved, shortcuts)
       expect promised == total

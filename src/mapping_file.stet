@@ -7,19 +7,19 @@
 //   move 0x800000 to 0xc00000            # one that's only to have a 2M guest page, which leads there
 import ./mappings { Layer, Mapping }
 import ./paging { Kind, PageSize, Permissions, guest_physical_end, host_physical_end, table_bytes }
-import ./regions { RegionStart, Target, region_bytes }
+import ./regions { RegionStart }
 import ./syntax { BadLine, address_text }
 import ./targets { all_suit, are_in_order, offset, suits_guest, suits_host }
 
-// A move with no target takes fresh pages.
-pub data Move { line_number: Int, target: Target? }
+// A move as it's written, which `moves.make` has yet to judge. With no target it takes fresh pages.
+pub data Move { line_number: Int, start: u64, target: u64? }
 
 pub type MappingFile {
   pub readonly guest: Layer,
   pub readonly host: Layer,
   pub readonly tables_start: u64?,
-  pub readonly moves: Map<RegionStart, Move>,  // those still to be made
-  pub readonly moved: Set<RegionStart>,        // those that have been
+  pub readonly moves: List<Move>,  // those still to be made, in the order of their lines
+  pub readonly moved: Set<u64>,    // the starts of those that have been
 }
   claim all_suit(@guest.mappings, @host.mappings)
   claim are_in_order(@guest.mappings) and are_in_order(@host.mappings)
@@ -32,8 +32,8 @@ pub fn MappingFile.after_moves(self, take guest: Layer, take host: Layer) -> Map
     guest,
     host,
     tables_start: @tables_start,
-    moves: Map(),
-    moved: Set.of(@moves.keys()),
+    moves: [],
+    moved: Set.of(@moves.map(move => move.start)),
   }
 }
 
@@ -58,7 +58,7 @@ pub table Problem  | message: Str {
 }
 
 pub type Side = guest | host
-pub type Line = mapping(Side, Mapping) | tables(start: u64) | move(RegionStart, Target?)
+pub type Line = mapping(Side, Mapping) | tables(start: u64) | move(start: u64, target: u64?)
 data Numbered { line_number: Int, mapping: Mapping }
 
 pub spec fn suits(side: Side, mapping: Mapping) -> Bool {
@@ -67,7 +67,7 @@ pub spec fn suits(side: Side, mapping: Mapping) -> Bool {
 
 pub fn parse(contents: [u8]) -> MappingFile fails BadLine {
   var guest = List<Numbered>(), host = List<Numbered>(), line_number = 0
-  var tables_start: u64? = none, moves = Map<RegionStart, Move>()
+  var tables_start: u64? = none, moves = List<Move>()
   for line in syntax.without_byte_order_mark(contents).split('\n') {
     invariant every item in guest { suits(:guest, item.mapping) }
     invariant every item in host { suits(:host, item.mapping) }
@@ -81,16 +81,7 @@ pub fn parse(contents: [u8]) -> MappingFile fails BadLine {
       :mapping(:guest, mapping) => guest.push(Numbered { line_number, mapping })
       :mapping(:host, mapping) => host.push(Numbered { line_number, mapping })
       :tables(start) => tables_start = start
-      :move(start, target) => {
-        if moves.get(start) is some(other) {
-          fail BadLine {
-            number: line_number,
-            problem: "repeated address: {address_text(start)} is also moved by line {other.line_number}",
-          }
-        }
-
-        moves[start] = Move { line_number, target }
-      }
+      :move(start, target) => moves.push(Move { line_number, start, target })
     }
   }
 
@@ -174,23 +165,19 @@ fn parse_tables_start(words: [[u8]]) -> u64 fails Problem {
 }
 
 fn parse_move(words: [[u8]]) -> Line fails Problem {
-  match words {
-    [start] => :move(parse_region(start), none)
-    [start, "to", target] => :move(parse_region(start), parse_target(target))
+  (start_word, target_word): ([u8], [u8]?) = match words {
+    [start] => (start, none)
+    [start, "to", target] => (start, target)
     [_, "to", ..] => fail :target_shape
     else => fail :move_shape
   }
-}
 
-fn parse_region(word: [u8]) -> RegionStart fails Problem {
-  address = syntax.parse_address(word) else fail :bad_address
-  RegionStart.of(address) else fail :unaligned_move
-}
+  start = syntax.parse_address(start_word) else fail :bad_address
+  word = target_word else return :move(start, none)
+  if syntax.parse_address(word) is some(target) { return :move(start, target) }
 
-fn parse_target(word: [u8]) -> Target fails Problem {
-  address = syntax.parse_address(word) else fail :bad_address
-  if address % region_bytes != 0 { fail :unaligned_target }
-  Target.of(address) else fail :past_guest_end
+  // A line that can't be read is named by its leftmost mistake.
+  fail if RegionStart.of(start) is none { :unaligned_move } else { :bad_address }
 }
 
 fn parse_length(word: [u8]) -> u64? {

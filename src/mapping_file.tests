@@ -17,9 +17,10 @@ test "every part of the format" {
     """)
 
   expect file.tables_start == 0x3000
-  expect file.moves.keys() == [0x60_0000, 0x20_0000]
-  expect file.moves.values()
-    == [Move { line_number: 5, target: none }, Move { line_number: 7, target: 0xc0_0000 }]
+  expect file.moves == [
+    Move { line_number: 5, start: 0x60_0000, target: none },
+    Move { line_number: 7, start: 0x20_0000, target: 0xc0_0000 },
+  ]
   expect file.guest.mappings == [
     Mapping { first: 0x1000, last: 0x2fff, target: 0x5000, page: :small, permissions: 0 },
     Mapping { first: 0x3000, last: 0x3fff, target: 0x5000, page: :small, permissions: 7 },
@@ -46,15 +47,10 @@ test "each mistake is named, with its line" {
     ("move", :move_shape),
     ("move 0 200000", :move_shape),
     ("move 2M", :bad_address),
-    ("move 0x100000", :unaligned_move),
     ("move 0 at 200000", :move_shape),
     ("move 0 to", :target_shape),
     ("move 0 to 200000 400000", :target_shape),
     ("move 0 to 2M", :bad_address),
-    ("move 1000 to 200000", :unaligned_move),
-    ("move 0 to 201000", :unaligned_target),
-    ("move 0 to 1000000000000", :past_guest_end),
-    ("move 0 to ffffffffffe00000", :past_guest_end),
     ("guest 0 z 4K 4K r", :bad_address),
     ("guest 0 0 0 4K r", :bad_length),
     ("guest 0 0 K 4K r", :bad_length),
@@ -86,8 +82,6 @@ test "the last page of each address space is allowed" {
 
 test "nothing may be said twice" {
   expect problem_in("tables 0\ntables 0") == "2: there's already a tables line"
-  expect problem_in("move 0x200000{each("", " to 0")}\nmove 0\nmove 200000{each("", " to 0")}")
-    == "3: repeated address: 0x200000 is also moved by line 1"
   expect problem_in("host 1ff000 0 4K 4K r\nguest 0 0 2M 2M r\nhost 0 0 2M 2M r")
     == "3: 0x1ff000 is also mapped by line 1"
 }

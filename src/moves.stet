@@ -1,7 +1,7 @@
 // Makes a mapping file's moves, which leaves the mappings as if they'd been written that way.
 part proofs/moves
 
-import ./mapping_file { MappingFile, Side, suits }
+import ./mapping_file { MappingFile, Move, Problem, Side, suits }
 import ./mappings { Layer, Mapping, share_memory, translate }
 import ./memory { BuildError, Space }
 import ./paging { Access, Outcome, Permissions }
@@ -36,9 +36,7 @@ spec fn is_at_target(guest: Layer, before: Layer, start: u64, target: u64) -> Bo
     and any page in guest.mappings { is_large_page(page, start, target, lead.permissions) }
 }
 
-spec fn plain_count(file: MappingFile) -> Int {
-  file.moves.values().count(move => move.target is none)
-}
+spec fn plain_count(file: MappingFile) -> Int { file.moves.count(move => move.target is none) }
 
 pub fn make(take file: MappingFile, max_tables: Int) -> MappingFile fails BadLine | BuildError {
   // An access succeeds just if it did before, and otherwise the same layer refuses it, for the same
@@ -63,15 +61,15 @@ pub fn make(take file: MappingFile, max_tables: Int) -> MappingFile fails BadLin
 
   // Each region of a plain move is now one 2M guest page, over one 2M host page.
   claim if succeeds {
-    every start, move in file.moves {
-      if move.target is none { is_large(result.guest, result.host, start) }
+    every move in file.moves {
+      if move.target is none { is_large(result.guest, result.host, move.start) }
     }
   }
 
   // Each of the others is one 2M guest page that leads to its target, with the permissions it had.
   claim if succeeds {
-    every start, move in file.moves {
-      if move.target is some(target) { is_at_target(result.guest, file.guest, start, target) }
+    every move in file.moves {
+      if move.target is some(target) { is_at_target(result.guest, file.guest, move.start, target) }
     }
   }
 
@@ -120,15 +118,18 @@ fn new_pages(chosen: [Judged], guest_physical: u64, host_physical: u64) -> (Laye
   (guest, host)
 }
 
-// Judges them on the mappings without their moves, and returns them with the lowest region first.
+// Judges them line by line, on the mappings without their moves. Returns them with the lowest
+// region first.
 fn judge_moves(file: MappingFile) -> List<Judged> fails BadLine {
   claim if succeeds {
     every move in result { move.is_true_of(file) }
   }
 
   claim if succeeds {
-    every start, asked in file.moves {
-      any move in result { move.region.start == start and move.target == asked.target }
+    every asked in file.moves {
+      any move in result {
+        move.region.start == asked.start and move.target == asked.target
+      }
     }
   }
 
@@ -137,41 +138,57 @@ fn judge_moves(file: MappingFile) -> List<Judged> fails BadLine {
   }
 
   survey = Survey(file)
-  var chosen = List<Judged>()
-  for start, move in file.moves {
-    region = survey.judge(start) catch obstacle {
+  var chosen = List<Judged>(), line_numbers = Map<RegionStart, Int>()
+  for move in file.moves {
+    number = move.line_number
+    (start, target) = checked_addresses(move) catch problem {
+      fail BadLine { number, problem: problem.message }
+    }
+
+    if line_numbers.get(start) is some(other) {
       fail BadLine {
-        number: move.line_number,
-        problem: "{address_text(start)} can't be moved: {obstacle.label}",
+        number,
+        problem: "repeated address: {address_text(start)} is also moved by line {other}",
       }
     }
 
-    if move.target is some(target) {
-      survey.judge_target(region, target) catch clash {
-        fail bad_target(move.line_number, start, target, clash)
-      }
+    region = survey.judge(start) catch obstacle {
+      fail BadLine { number, problem: "{address_text(start)} can't be moved: {obstacle.label}" }
     }
 
-    chosen.push(Judged { region, target: move.target })
+    if target is some(page) {
+      survey.judge_target(region, page) catch clash { fail bad_target(number, start, page, clash) }
+    }
+
+    line_numbers[start] = number
+    chosen.push(Judged { region, target })
   }
 
   chosen.sorted_by(move => move.region.start)
+}
+
+fn checked_addresses(move: Move) -> (RegionStart, Target?) fails Problem {
+  start = RegionStart.of(move.start) else fail :unaligned_move
+  address = move.target else return (start, none)
+  if address % region_bytes != 0 { fail :unaligned_target }
+  target = Target.of(address) else fail :past_guest_end
+  (start, target)
 }
 
 // This takes the layers with all the moves made, since a region may go where another has left.
 fn check_targets_unshared(file: MappingFile, guest: Layer, host: Layer) fails BadLine {
   claim if succeeds { are_targets_unshared(file, guest, host) }
 
-  if file.moves.all((_, move) => move.target is none) { return }
+  if file.moves.all(move => move.target is none) { return }
 
   shared_memory = sharing.find(guest, host)
-  for start, move in file.moves {
+  for move in file.moves {
     target = move.target else continue
     page = span_from(target)
 
     // Where the host maps nothing, there's no memory to share.
     if host.meeting(page).any(mapping => shared_memory.has_any(page.overlap(mapping.sources()))) {
-      fail bad_target(move.line_number, start, target, :shared_memory)
+      fail bad_target(move.line_number, move.start, target, :shared_memory)
     }
   }
 }

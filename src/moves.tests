@@ -124,6 +124,22 @@ fn problem_in(lines: Str) -> Text? {
   none
 }
 
+test "a move's addresses have to be aligned, and its target below 2^48" {
+  (line, problem) = each(
+    ("move 0x100000", Problem.unaligned_move),
+    ("move 1000 to 200000", :unaligned_move),
+    ("move 0 to 201000", :unaligned_target),
+    ("move 0 to 1000000000000", :past_guest_end),
+    ("move 0 to ffffffffffe00000", :past_guest_end),
+  )
+  expect problem_in("\n{line}") == "2: {problem.message}"
+}
+
+test "a region may not be moved twice" {
+  expect problem_in("move 0x200000{each("", " to 0")}\nmove 0\nmove 200000{each("", " to 0")}")
+    == "3: repeated address: 0x200000 is also moved by line 1"
+}
+
 test "a target is refused if one page of it would change an access's fate, or be shared" {
   (lines, reason) = each(
     ("", "not mapped by the host"),

@@ -103,7 +103,7 @@ fn Outline.of(layer: Layer) -> Outline {
 pub type Survey {
   pub readonly guest: read Layer,
   pub readonly host: read Layer,
-  moved: read Set<RegionStart>,
+  moved: read Set<u64>,
   guest_outline: Outline,
   host_outline: Outline,
   shared_memory: Spans,

@@ -10,7 +10,7 @@ spec fn is_large_page(mapping: Mapping, first: Int, target: Int, permissions: Pe
 }
 
 spec fn is_in_a_target(file: MappingFile, address: u64) -> Bool {
-  any _, move in file.moves {
+  any move in file.moves {
     move.target is some(target) and target <= address < target + region_bytes
   }
 }
@@ -19,8 +19,7 @@ spec fn Judged.is_true_of(self, file: MappingFile) -> Bool {
   @region.is_true_of(file.guest, file.host)
     and if @target is some(target) {
       @region.keeps_fates_at(target, file.host)
-        and file.moves.get(@region.start) is some(asked)
-        and asked.target == target
+        and any asked in file.moves { asked.target == target }
     }
 }
 
