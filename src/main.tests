@@ -603,6 +603,19 @@ test "a later bad move doesn't come ahead of an earlier one" with scenarios {
   })
 }
 
+test "a shared target is blamed on the first line that causes sharing" with scenarios {
+  with_tool(() => {
+    write_file("vm.map", "{two_regions}move 400000 to 400000\nmove 600000 to 400000\n")
+    expect run_command("vm.map", input: "r 400000\n")
+      == mistake("vm.map:4: 0x600000 can't be moved to 0x400000: shared with line 3")
+
+    moves = "move 400000 to e00000\nmove 600000 to a00000\nmove 800000 to e00000\n"
+    write_file("vm.map", two_regions.replace("4M", "8M") + moves)
+    expect run_command("vm.map", input: "r 400000\n")
+      == mistake("vm.map:4: 0x600000 can't be moved to 0xa00000: shared")
+  })
+}
+
 const no_shortcuts = "--tlb 0 --guest-walk 0 --nested-tlb 0 --host-walk 0"
 
 fn run_plan(options: Str, mappings: Str, accesses: Str) -> CommandResult {
