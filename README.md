@@ -126,7 +126,9 @@ A region may go to its own memory, or to memory that another moved region has le
 
 Of several moves that can't be made, the earliest line is reported. A line that can't be read, or a
 bad `guest` or `host` line, comes ahead of them all, wherever it stands. A shared TARGET
-is judged last.
+is judged last. It's blamed on the earliest `to` line whose region would share memory within
+itself, with an unmoved address, or with a region that an earlier line moves. Whenever the last
+applies, the message ends `shared with line N`, for the earliest such line.
 
 ## What it tries
 
@@ -266,7 +268,8 @@ If one of these failed, the program would stop instead of printing a wrong answe
   the slow model.
 - That no harmless TARGET is refused, which is compared with the slow model page by page. Which
   reason a harmful one gets is tested on examples.
-- Which of several mistakes is reported. Every order of three lines of 16 kinds is tried.
+- Which of several mistakes is reported. Every order of three lines of 16 kinds is tried. Which
+  lines a shared TARGET's message names is compared with the slow model.
 - That a plan keeps its promise. The figure comes from appending its moves to the mappings and
   running the report. Tests append whole plans as printed, one after another, also to mappings that
   have moves with `to` or no last line feed. `test/plans.py` does so with a million mappings, and

@@ -1,6 +1,7 @@
 // Makes a mapping file's moves, which leaves the mappings as if they'd been written that way.
 part proofs/moves
 
+import ./blame { Culprit }
 import ./mapping_file { MappingFile, Move, Problem, Side, suits }
 import ./mappings { Layer, Mapping, share_memory, translate }
 import ./memory { BuildError, Space }
@@ -188,9 +189,15 @@ fn check_targets_unshared(file: MappingFile, guest: Layer, host: Layer) fails Ba
 
     // Where the host maps nothing, there's no memory to share.
     if host.meeting(page).any(mapping => shared_memory.has_any(page.overlap(mapping.sources()))) {
-      fail bad_target(move.line_number, move.start, target, :shared_memory)
+      fail shared_target(blame.find(file.moves, guest, host) else panic("some move causes it"))
     }
   }
+}
+
+fn shared_target(culprit: Culprit) -> BadLine {
+  bad = bad_target(culprit.line_number, culprit.start, culprit.target, :shared_memory)
+  other = culprit.earlier_line else return bad
+  BadLine { ..bad, problem: "{bad.problem} with line {other}" }
 }
 
 fn bad_target(number: Int, start: RegionStart, target: Target, clash: Clash) -> BadLine {

@@ -148,11 +148,16 @@ test "a target is refused if one page of it would change an access's fate, or be
     ("host 7ff000 600000 4K 4K rx", "shared"),
     ("host 7ff000 3ff000 4K 4K rx", "shared"),
     ("host 7ff000 7ff000 4K 4K rx\nguest 400000 7ff000 4K 4K -", "shared"),
-    ("host 7ff000 7ff000 4K 4K rx\nmove 200000 to 600000", "shared"),
-    ("host 7ff000 400000 4K 4K rx\nmove 200000 to 400000", "shared"),
   )
   expect problem_in("host 600000 600000 2044K 4K rx\nmove 0 to 600000\n{lines}")
     == "2: 0x0 can't be moved to 0x600000: {reason}"
+}
+
+test "of two targets that share memory, if only one page, the later is refused" {
+  (frame, target) = each(("7ff000", "0x600000"), ("400000", "0x400000"))
+  host = "host 600000 600000 2044K 4K rx\nhost 7ff000 {frame} 4K 4K rx"
+  expect problem_in("{host}\nmove 0 to 600000\nmove 200000 to {target}")
+    == "4: 0x200000 can't be moved to {target}: shared with line 3"
 }
 
 test "a region may stay where it is, or go where another has left" {

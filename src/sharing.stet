@@ -54,6 +54,11 @@ pub fn find(guest: Layer, host: Layer) -> Spans {
   found
 }
 
+// The host-physical memory that these of the guest's mappings lead to.
+pub fn memory_of(guest: [Mapping], host: Layer) -> Spans {
+  targets_of(parts_within(host, targets_of(guest).once)).once
+}
+
 fn targets_of(mappings: [Mapping]) -> Coverage {
   claim every mapping in mappings {
     every address: u64 {
