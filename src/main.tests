@@ -618,6 +618,62 @@ test "a shared target is blamed on the first line that causes sharing" with scen
 
 const no_shortcuts = "--tlb 0 --guest-walk 0 --nested-tlb 0 --host-walk 0"
 
+test "a tiny increase in reads is 0.0% removed, with no sign" with scenarios {
+  expected = """
+    Accesses: 91 (91 translated, 0 refused by the guest, 0 by the host)
+
+    Reads by level                    no shortcuts  per access  with shortcuts  per access
+      L4 guest                                  91       1.000              91       1.000
+      L3 guest                                  91       1.000              91       1.000
+      L2 guest                                  91       1.000              91       1.000
+      L1 guest                                  91       1.000              91       1.000
+      L4 host, finding a guest table           364       4.000             364       4.000
+      L3 host, finding a guest table           364       4.000             364       4.000
+      L2 host, finding a guest table           364       4.000             364       4.000
+      L1 host, finding a guest table           364       4.000             364       4.000
+      L4 host, finding the data                 91       1.000              91       1.000
+      L3 host, finding the data                 91       1.000              91       1.000
+      L2 host, finding the data                 91       1.000              91       1.000
+      L1 host, finding the data                 90       0.989              90       0.989
+      total                                  2,183      23.989           2,183      23.989
+
+    Reads by page size   accesses  no shortcuts  per access  with shortcuts  per access
+      guest 4K, host 4K        90         2,160      24.000           2,160      24.000
+      guest 4K, host 2M         1            23      23.000              23      23.000
+      total                    91         2,183      23.989           2,183      23.989
+
+    Shortcuts, best first  reads  per access  removed
+      none                 2,183      23.989     0.0%
+
+    Reads per access, best pages first  tables  no shortcuts  removed  with shortcuts  removed
+      guest up to 2M, host up to 2M          6        15.000    37.5%          15.000    37.5%
+      guest up to 2M, host up to 1G          6        15.000    37.5%          15.000    37.5%
+      guest up to 1G, host up to 2M          6        15.000    37.5%          15.000    37.5%
+      guest up to 1G, host up to 1G          6        15.000    37.5%          15.000    37.5%
+      guest up to 4K, host up to 2M          8        19.000    20.8%          19.000    20.8%
+      guest up to 4K, host up to 1G          8        19.000    20.8%          19.000    20.8%
+      guest up to 2M, host up to 4K         10        19.000    20.8%          19.000    20.8%
+      guest up to 1G, host up to 4K         10        19.000    20.8%          19.000    20.8%
+      as given                              11        23.989     0.0%          23.989     0.0%
+      guest up to 4K, host up to 4K         12        24.000     0.0%          24.000     0.0%
+
+    """
+  with_tool(() => {
+    write_file("vm.map", "{two_regions.replace("16M", "6M")}host 600000 600000 2M 2M rwx\n")
+    expect run_command("{no_shortcuts} vm.map", input: "r 400000\n".repeat(90) + "r 600000\n")
+      == CommandResult { stdout: expected }
+  })
+}
+
+test "empty mappings need 1 page" with scenarios {
+  with_tool(() => {
+    write_file("vm.map", "")
+    expect run_command("vm.map", input: "r 400000\n") == mistake(
+      "vm.map: the guest's tables need 1 page that the host maps as readable, but have 0"
+    )
+  })
+}
+
 fn run_plan(options: Str, mappings: Str, accesses: Str) -> CommandResult {
   write_file("vm.map", mappings)
   write_file("vm.trace", accesses)
