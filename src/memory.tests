@@ -40,3 +40,10 @@ test "tables that have nowhere to go are refused" {
   expect guest_tables("host 0 0 1M 4K r", max_tables: 3) fails BuildError.too_many_tables(4)
   expect guest_tables("host 0 0 16K 4K r", max_tables: 4).count() == 4
 }
+
+test "a count in a message has a plural noun unless it's 1" {
+  count = each(1, 2, 11, 1001)
+  ending = if count == 1 { "" } else { "s" }
+  expect "{BuildError.no_room(count, 0)}".contains("need {count} page{ending} that")
+  expect "{BuildError.no_room_to_move(count, :host_physical)}".contains(" page{ending} above")
+}

@@ -45,3 +45,15 @@ expect removed_text(3, 1) == "66.7%" and removed_text(8, 24) == "-200.0%"
 expect removed_text(5, 5) == "0.0%" and removed_text(0, 0) == "-"
 expect shares([1, 0, 1, 1], 3) == [333, 0, 334, 333]
 expect text(per_access(2, 3)) == "0.667" and text(per_access(481, 20)) == "24.050"
+
+test "a percentage is within half a tenth of exact, and each value has one spelling" (
+  reads: u32,
+  change: i8,
+) {
+  (before, after) = (Int(reads) + 128, Int(reads) + 128 + Int(change))
+  shown = removed_text(before, after)
+  digits = shown.replace(".", "").trim_suffix("%")
+  tenths = digits.to_int() else panic("it's a number")
+  expect 2 * (tenths * before - 1000 * (before - after)).abs() <= before
+  expect shown.starts_with("-") == (tenths < 0)
+}
