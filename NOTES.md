@@ -44,6 +44,7 @@
 - The TLB keeps only accesses that succeeded, at the smaller of the two page sizes. An access that
   its entry doesn't allow is walked again. The other stores keep what a faulting walk found.
 - Page sizes are ranked by their reads without shortcuts, and then by those with them.
+- A percentage that rounds to zero is `0.0%`, with no sign.
 - Rankings keep ties in a fixed order: fewer shortcuts first, and the given or smaller pages first.
 - A trace file is read as far as the size that it had when it was opened. If it's cut short
   meanwhile, it counts as a file that can't be read.

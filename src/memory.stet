@@ -28,8 +28,10 @@ BuildError is Shown {
       :too_many_tables(needed) => "one layer needs {needed} tables, which is over --max-tables"
       :start_unreadable(start) =>
         "the host doesn't let the guest read its tables at {address_text(start)}"
-      :no_room(needed, found) =>
-        "the guest's tables need {needed} pages that the host maps as readable, but have {found}"
+      :no_room(needed, found) => {
+        pages = if needed == 1 { "page" } else { "pages" }
+        "the guest's tables need {needed} {pages} that the host maps as readable, but have {found}"
+      }
       :no_room_to_move(count, space) =>
         "no room for {count.with_noun("fresh 2M page")} above the {space.label} memory that's named"
     }

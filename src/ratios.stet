@@ -37,7 +37,7 @@ pub fn removed_text(before: Int, after: Int) -> Text {
   if before == 0 { return "-" }
   tenths = (before - after).abs().mul_div(1000, before, :half_even)
     else panic("a walk has at most 24 reads")
-  sign = if after > before { "-" } else { "" }
+  sign = if after > before and tenths > 0 { "-" } else { "" }
   "{sign}{tenths / 10}.{tenths % 10}%"
 }
 
