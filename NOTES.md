@@ -1,11 +1,7 @@
 # Notes
 
 ## Open questions about the spec
-- **Should a move with `to` be allowed to break rule 7?** Its ticket takes any aligned TARGET below
-  2^48, but doesn't lift that rule. So the rule is kept, and a TARGET is a mistake just where it
-  would change an access's fate or make addresses share memory.
-- **Do fresh pages start past every TARGET?** They do, as if its `guest` line had been written. It
-  only matters for a region with no guest permissions, since the host has to map any other's TARGET.
+None.
 
 ## Rules that must always hold
 1. Every result is the guest translation followed by the host translation.
