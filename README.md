@@ -227,8 +227,9 @@ Moves and plans (`moves.stet`, `regions.stet`, `sharing.stet`, `plan.stet`):
   counting their reads, is only tested.
 
 The inputs (`trace.stet`, `mapping_file.stet`):
-- The plain readers refuse any line that has text after a carriage return. It's only tested that
-  the quick readers for large inputs do too, and which message and line number it gets.
+- Given a line that has text after a carriage return, each input's plain reader refuses it. It's
+  only tested that every such line reaches that reader, in a small input or a large one, and which
+  message and line number it's given.
 
 ### Where the proofs stop
 
