@@ -53,6 +53,38 @@ test "each access is listed with its result and its reads" with scenarios {
   })
 }
 
+test "1G pages are walked in both halves of the guest's addresses" with scenarios {
+  mappings = """
+    guest 0 0 2G 1G rw
+    guest ffffffffc0000000 80000000 1G 1G rx
+    host 0 100000000 1G 1G rwx
+    host 80000000 200000000 1G 1G r
+
+    """
+  accesses = """
+    r 123
+    w 3fffffff
+    r 40000000
+    r ffffffffffffffff
+    x ffffffffc0000000
+    r 800000000000
+
+    """
+  expected = """
+    r 0x123 -> 0x100000123 (4 reads)
+    w 0x3fffffff -> 0x13fffffff (0 reads)
+    r 0x40000000 -> host fault: not mapped at 0x40000000 (2 reads)
+    r 0xffffffffffffffff -> 0x23fffffff (3 reads)
+    x 0xffffffffc0000000 -> host fault: not allowed at 0x80000000 (1 read)
+    r 0x800000000000 -> guest fault: not mapped (0 reads)
+
+    """
+  with_tool(() => {
+    write_file("vm.map", mappings)
+    expect run_command("--each vm.map", input: accesses) == CommandResult { stdout: expected }
+  })
+}
+
 test "a mistake is reported with its place and its exit code" with scenarios {
   with_tool(() => {
     expect run_command("bad trace")
@@ -153,6 +185,68 @@ test "the whole report" with scenarios {
   })
 }
 
+test "the report leaves out stores that are off, and sizes that need too many tables"
+    with scenarios {
+  expected = """
+    Accesses: 5 (2 translated, 1 refused by the guest, 2 by the host)
+
+    Reads by level                    no shortcuts  per access  with shortcuts  per access
+      L4 guest                                   5       1.000               5       1.000
+      L3 guest                                   5       1.000               5       1.000
+      L2 guest                                   5       1.000               5       1.000
+      L1 guest                                   0       0.000               0       0.000
+      L4 host, finding a guest table            15       3.000               1       0.200
+      L3 host, finding a guest table            15       3.000               1       0.200
+      L2 host, finding a guest table            15       3.000               1       0.200
+      L1 host, finding a guest table            15       3.000              15       3.000
+      L4 host, finding the data                  4       0.800               0       0.000
+      L3 host, finding the data                  4       0.800               0       0.000
+      L2 host, finding the data                  4       0.800               1       0.200
+      L1 host, finding the data                  3       0.600               3       0.600
+      total                                     90      18.000              37       7.400
+
+    Reads by page size   accesses  no shortcuts  per access  with shortcuts  per access
+      guest 2M, host 4K         2            38      19.000              17       8.500
+      guest faults              1            15      15.000               6       6.000
+      host faults               2            37      18.500              14       7.000
+      total                     5            90      18.000              37       7.400
+
+    Shortcuts, best first   reads  per access  removed
+      host-walk 16             37       7.400    58.9%
+      tlb 64, host-walk 16     37       7.400    58.9%
+      none                     90      18.000     0.0%
+      tlb 64                   90      18.000     0.0%
+
+    Reads per access, best pages first  tables  no shortcuts  removed  with shortcuts  removed
+      as given                               7        18.000     0.0%           7.400     0.0%
+      guest up to 2M, host up to 2M          8        18.000     0.0%           7.400     0.0%
+      guest up to 2M, host up to 1G          7        18.000     0.0%           7.400     0.0%
+      guest up to 1G, host up to 2M          8        18.000     0.0%           7.400     0.0%
+      guest up to 1G, host up to 1G          7        18.000     0.0%           7.400     0.0%
+      guest up to 4K, host up to 1G         15        22.600   -25.6%           9.400   -27.0%
+      guest up to 4K, host up to 2M         16        22.800   -26.7%           9.600   -29.7%
+    Not tried: host pages up to 4K: one layer needs 517 tables, which is over --max-tables
+
+    """
+  with_tool(() => {
+    write_file(
+      "vm.map",
+      "guest 0 0 16M 2M rw\nhost 0 0 16K 4K r\nhost 40000000 40000000 1G 1G rwx\n",
+    )
+    options = "--max-tables 100 --guest-walk 0 --nested-tlb 0"
+    expect run_command("{options} vm.map", input: "r 0\nr 3000\nw 1000\nr 200000\nx 0\n")
+      == CommandResult { stdout: expected }
+  })
+}
+
+test "a trace of comments and blank lines has no accesses" with scenarios {
+  with_tool(() => {
+    write_file("vm.map", two_regions)
+    expect run_command("vm.map", input: "# nothing yet\n\n")
+      == CommandResult { stdout: "The trace has no accesses.\n" }
+  })
+}
+
 test "a long trace is read in pieces, with no line lost, split or misnumbered" with scenarios {
   long = "\u{feff}" + "x 0x400123\n".repeat(13_000) + "#{"-".repeat(300_000)}\r\n\nw 400000"
   with_tool(() => {
@@ -189,6 +283,28 @@ test "a mapping file may start with a byte-order mark" with scenarios {
   with_tool(() => {
     write_file("marked", "\u{feff}# Saved by an editor that marks UTF-8.\n{sample_mappings}")
     expect run_command("marked trace") == run_command("map trace")
+  })
+}
+
+test "a tables line is followed in files with byte-order marks and CR LF" with scenarios {
+  mappings = """
+    guest 400000 5000 8K 4K rw
+    host 0 40000000 2M 4K rwx
+    host 200000 80000000 2M 2M r
+    tables 200000
+
+    """
+  expected = """
+    r 0x400010 -> 0x40005010 (20 reads)
+    w 0x401ff8 -> 0x40006ff8 (5 reads)
+    r 0x402000 -> guest fault: not mapped (1 read)
+
+    """
+  with_tool(() => {
+    write_file("vm.map", "\u{feff}" + mappings.replace("\n", "\r\n"))
+    write_file("vm.trace", "\u{feff}r 400010\r\nw 401FF8\r\nr 402000")
+    expect run_command("--each --nested-tlb 0 --host-walk 0 vm.map vm.trace")
+      == CommandResult { stdout: expected }
   })
 }
 
@@ -511,6 +627,21 @@ test "a move with a target changes the guest alone" with scenarios {
   })
 }
 
+test "two regions may swap their memory" with scenarios {
+  expected = """
+    r 0x400010 -> 0x600010 (11 reads)
+    w 0x7ffff8 -> 0x5ffff8 (3 reads)
+    r 0x400018 -> 0x600018 (0 reads)
+    x 0x600000 -> guest fault: not allowed (1 read)
+
+    """
+  with_tool(() => {
+    write_file("vm.map", "{two_regions}move 400000 to 600000\nmove 600000 to 400000\n")
+    expect run_command("--each vm.map", input: "r 400010\nw 7ffff8\nr 400018\nx 600000\n")
+      == CommandResult { stdout: expected }
+  })
+}
+
 test "both forms of move may be mixed, in a small file or a large one" with scenarios {
   listed = """
     r 0x400010 -> 0x40c00010 (11 reads)
@@ -600,6 +731,18 @@ test "a later bad move doesn't come ahead of an earlier one" with scenarios {
     write_file("vm.map", two_regions + moves)
     expect run_command("vm.map", input: "r 400000\n")
       == mistake("vm.map:3: 0x0 can't be moved: not mapped")
+  })
+}
+
+test "a bad mapping, or a line that can't be read, comes ahead of an earlier bad move"
+    with scenarios {
+  (line, problem) = each(
+    ("guest 7ff000 0 8K 4K r", "0x7ff000 is also mapped by line 1"),
+    ("move 1000 to zz", "unaligned address: a region starts at a multiple of 2M"),
+  )
+  with_tool(() => {
+    write_file("vm.map", "{two_regions}move 0\n{line}\n")
+    expect run_command("vm.map", input: "r 400000\n") == mistake("vm.map:4: {problem}")
   })
 }
 
@@ -831,6 +974,20 @@ test "a plan that adds reads says so" with scenarios {
     result =
       run_plan(options, "guest 0 0 4M 4K r\nhost 0 0 8M 2M r  # no line end", "r 0\nr 200000")
     expect result.stdout.ends_with("10 reads\n# after the moves: 11 reads, -10.0% removed\n")
+  })
+}
+
+test "a plan can add reads over 1G host pages" with scenarios {
+  expected = """
+    move 0x0  # 1 access, 6 reads
+    # not chosen: 1 access, 2 reads
+    # total: 2 accesses, 8 reads
+    # after the moves: 9 reads, -12.5% removed
+
+    """
+  with_tool(() => {
+    expect run_plan("--plan 1", "guest 0 0 2G 4K rw\nhost 0 0 2G 1G rwx\n", "r 0\nr 200000\n")
+      == CommandResult { stdout: expected }
   })
 }
 
