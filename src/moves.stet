@@ -2,9 +2,10 @@
 part proofs/moves
 
 import ./blame { Culprit }
-import ./mapping_file { MappingFile, Move, Problem, Side, suits }
+import ./mapping_file { MappingFile, Move, Problem }
 import ./mappings { Layer, Mapping, share_memory, translate }
 import ./memory { BuildError, Space }
+import ./overlay { appending_overlays, can_overlay, is_overlay, with_pages }
 import ./paging { Access, Outcome, Permissions }
 import ./regions {
   Clash, Movable, RegionStart, Survey, Target, region_bytes, span_from, treats_alike,
@@ -240,66 +241,4 @@ fn fresh_start(space: Space, used_end: u64, count: Size) -> u64 fails BuildError
 
 fn large_page(first: u64, target: u64, permissions: Permissions) -> Mapping {
   Mapping { first, last: first + (region_bytes - 1), target, page: :large, permissions }
-}
-
-// The pages take the place of what the layer had at their addresses.
-fn with_pages(layer: Layer, pages: Layer) -> Layer {
-  claim is_overlay(result, layer, pages)
-
-  var changed = Layer.new(), next: u64 = 0
-  for at, page in pages.mappings {
-    invariant next == if at == 0 { 0 } else { pages.mappings[at - 1].last + 1 }
-    invariant changed.ends_below(next)
-    invariant every address: u64 {
-      if address < next {
-        changed.lead(address) == (pages.lead(address) else layer.lead(address))
-      }
-    }
-
-    invariant every done in 0..at { changed.mappings.has(pages.mappings[done]) }
-    invariant every side: Side {
-      if can_overlay(side, layer, pages) {
-        every mapping in changed.mappings { suits(side, mapping) }
-      }
-    }
-
-    if next < page.first {
-      copy_part(layer, Span { first: next, last: page.first - 1 }, edit changed)
-    }
-
-    changed.push(page)
-    next = page.last.checked_add(1) else return changed
-  }
-
-  copy_part(layer, Span { first: next, last: u64.max_value() }, edit changed)
-  changed
-}
-
-fn copy_part(layer: Layer, span: Span, edit into: Layer) {
-  proved require into.ends_below(span.first)
-  claim (old into.mappings).is_prefix_of(into.mappings)
-  claim every mapping in into.mappings { mapping.last <= span.last }
-  claim every address: u64 {
-    into.lead(address)
-      == if span.has(address) { layer.lead(address) } else { (old into).lead(address) }
-  }
-
-  claim every side: Side {
-    if can_cut(side, layer, span) and every mapping in old into.mappings { suits(side, mapping) } {
-      every mapping in into.mappings { suits(side, mapping) }
-    }
-  }
-
-  for mapping in layer.meeting(span) { into.push(mapping.within(span)) }
-
-  // An address of the span is now mapped by a part of its old mapping, and by nothing else.
-  prove every address: u64 {
-    if span.has(address) and layer.lead(address) is not none {
-      into.lead(address) == layer.lead(address)
-    }
-  }
-
-  prove every address: u64 {
-    if span.has(address) and into.lead(address) is not none { layer.lead(address) is not none }
-  }
 }

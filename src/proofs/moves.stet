@@ -78,43 +78,6 @@ spec fn is_page_for(move: Judged, page: Mapping, host: Layer) -> Bool {
     }
 }
 
-// Cutting the layer at the span's ends leaves whole pages.
-spec fn can_cut(side: Side, layer: Layer, span: Span) -> Bool {
-  span.first % region_bytes == 0
-    and span.last % region_bytes == region_bytes - 1
-    and every mapping in layer.mappings {
-      suits(side, mapping)
-        and (mapping.page is not :huge
-          or not mapping.sources().meets(span)
-          or span.first <= mapping.first and mapping.last <= span.last)
-    }
-}
-
-spec fn can_overlay(side: Side, layer: Layer, pages: Layer) -> Bool {
-  (every mapping in layer.mappings { suits(side, mapping) }) and every page in pages.mappings {
-    suits(side, page) and page.page is :large and every mapping in layer.mappings {
-      mapping.page is not :huge or not mapping.sources().meets(page.sources())
-    }
-  }
-}
-
-spec fn is_overlay(changed: Layer, layer: Layer, pages: Layer) -> Bool {
-  (every address: u64 {
-    changed.lead(address) == (pages.lead(address) else layer.lead(address))
-  })
-    and (every page in pages.mappings { changed.mappings.has(page) })
-    and every side: Side {
-      if can_overlay(side, layer, pages) {
-        every mapping in changed.mappings { suits(side, mapping) }
-      }
-    }
-}
-
-proof fn appending_overlays(changed: Layer, layer: Layer, pages: Layer) {
-  require changed.mappings == layer.mappings + pages.mappings
-  claim is_overlay(changed, layer, pages)
-}
-
 // An address of a moved region keeps the guest's permissions, and shared no memory before. It now
 // has a fresh page to itself, with the host's old permissions, or is at a target that the host
 // treats alike.
