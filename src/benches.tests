@@ -5,7 +5,6 @@ import ./findings { Findings }
 import ./guest_stores { GuestStores, Marked }
 import ./lanes { Lane }
 import ./machine { Machine }
-import ./mapping_file
 import ./mappings { Layer }
 import ./marks { Marks }
 import ./model { Model }
@@ -50,7 +49,7 @@ pub fn Bench.new(seed: u32, shortcuts: Shortcuts) -> Bench {
 }
 
 pub fn Bench.of(take world: World, shortcuts: Shortcuts) -> Bench {
-  machine = Machine.of(mapping_file.parse(world.mapping_text()), 16_384)
+  machine = Machine.of(world.layers(), 16_384)
   all_lanes = lanes.all_lanes(shortcuts)
   classes = Classes(machine, all_lanes)
   var batch = Batch.new(), walks = Walks.new()
@@ -73,9 +72,9 @@ fn sized(layer: Layer, sizing: Sizing) -> List<Line> {
 }
 
 pub fn Bench.model(self, lane: Int, shortcuts: Shortcuts) -> Model {
-  file = mapping_file.parse(@world.mapping_text())
-  guest = sized(file.guest, @lanes[lane].guest)
-  Model(World { ..@world, guest, host: sized(file.host, @lanes[lane].host) }, shortcuts)
+  layers = @world.layers()
+  guest = sized(layers.guest, @lanes[lane].guest)
+  Model(World { ..@world, guest, host: sized(layers.host, @lanes[lane].host) }, shortcuts)
 }
 
 // Expects each access in a lane to be left with the reads that the model makes, at every level.
@@ -102,7 +101,7 @@ pub fn findings_of(
   max_tables: Int,
   batch_size: Int,
 ) -> Findings {
-  study = Study(Machine.of(mapping_file.parse(world.mapping_text()), max_tables), shortcuts)
+  study = Study(Machine.of(world.layers(), max_tables), shortcuts)
   var stages = study.new_stages(), work = Work.new()
   for accesses in world.accesses.chunks(batch_size) {
     study.run_piece(World { ..world, accesses }.trace_text(), edit stages, edit work)

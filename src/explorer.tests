@@ -2,7 +2,7 @@
 import ./experiment { Experiment }
 import ./findings { Breakdown, Findings, LayoutCost }
 import ./layouts { Layout, Layouts, as_given }
-import ./mapping_file { MappingFile }
+import ./layers { Layers }
 import ./mappings
 import ./model { Model }
 import ./paging { Access, Outcome }
@@ -18,15 +18,15 @@ pub data Setup { layout: Layout = as_given, shortcuts: Shortcuts }
 data Trial { setup: Setup, experiment: Experiment }
 
 pub type Explorer {
-  file: MappingFile,
+  layers: Layers,
   layouts: Layouts,
   trials: List<Trial>,
   batch: List<(Access, Outcome)> = [],
 }
 
 // Tries each mix of shortcuts on the pages as given, and each page size with none and with all.
-pub fn Explorer.new(take file: MappingFile, shortcuts: Shortcuts, max_tables: Int) -> Explorer {
-  built = Layouts.build(file, max_tables)
+pub fn Explorer.new(take layers: Layers, shortcuts: Shortcuts, max_tables: Int) -> Explorer {
+  built = Layouts.build(layers, max_tables)
   var setups = shortcuts.mixes().map(mix => Setup { shortcuts: mix })
   for (_, layout) in built.resized() {
     setups.push_unique(Setup { layout, shortcuts: Shortcuts {} })
@@ -34,11 +34,11 @@ pub fn Explorer.new(take file: MappingFile, shortcuts: Shortcuts, max_tables: In
   }
 
   trials = setups.map(setup => Trial { setup, experiment: Experiment(setup.shortcuts) })
-  Explorer { file, layouts: built, trials }
+  Explorer { layers, layouts: built, trials }
 }
 
 pub fn Explorer.add(edit self, access: Access) {
-  @batch.push((access, mappings.translate(@file.guest, @file.host, access)))
+  @batch.push((access, mappings.translate(@layers.guest, @layers.host, access)))
   if @batch.size == batch_size { @run_batch() }
 }
 
@@ -98,7 +98,7 @@ fn Results.table_count(self, layout: Layout) -> Int {
 const small_stores = Shortcuts { tlb: 8, guest_walk: 2, nested_tlb: 4, host_walk: 2 }
 
 fn explore(world: World) -> Results {
-  var explorer = Explorer(mapping_file.parse(world.mapping_text()), small_stores, 16_384)
+  var explorer = Explorer(world.layers(), small_stores, 16_384)
   for access in world.accesses { explorer.add(access) }
   explorer.finish()
 }
@@ -131,13 +131,13 @@ test "every mix of shortcuts costs what the model says" (seed: u32) {
 
 test "every pair of page sizes costs what the model says" (seed: u32) {
   world = World.new(seed, 40)
-  file = mapping_file.parse(world.mapping_text())
+  layers = world.layers()
   findings = explore(world)
   expect findings.layouts.resized().size == 9
   for (sizes, layout) in findings.layouts.resized() {
     resized = World {
-      guest: worlds.lines_of(resize.with_pages_up_to(file.guest, sizes.guest)),
-      host: worlds.lines_of(resize.with_pages_up_to(file.host, sizes.host)),
+      guest: worlds.lines_of(resize.with_pages_up_to(layers.guest, sizes.guest)),
+      host: worlds.lines_of(resize.with_pages_up_to(layers.host, sizes.host)),
       accesses: world.accesses,
     }
 

@@ -1,10 +1,11 @@
 // Each layer's tables, built with the page sizes that were given and again with each other size.
 import ./findings { Sizes }
-import ./mapping_file { MappingFile }
+import ./layers { Layers }
 import ./mappings { Layer }
 import ./memory { BuildError, GuestTables, HostTables, Memory }
 import ./paging { PageSize }
 import ./resize
+import ./worlds
 
 // Which version of each layer's tables to use. The first of each has the sizes that were given.
 pub data Layout { guest: Int, host: Int }
@@ -17,19 +18,19 @@ data Versions<T> { built: List<T>, position: Map<PageSize, Int>, left_out: List<
 pub type Layouts { guest: Versions<GuestTables>, host: Versions<HostTables> }
 
 // It's a failure if the tables can't be built as given. Other sizes that can't are just left out.
-pub fn Layouts.build(file: MappingFile, max_tables: Int) -> Layouts fails BuildError {
+pub fn Layouts.build(layers: Layers, max_tables: Int) -> Layouts fails BuildError {
   Layouts {
     guest: versions<GuestTables>(
       "guest",
-      file.guest,
+      layers.guest,
       (a, b) => a.tables.entries == b.tables.entries,
       layer => {
-        GuestTables.build(layer, file.host, file.tables_start, max_tables)
+        GuestTables.build(layer, layers.host, layers.tables_start, max_tables)
       },
     ),
     host: versions<HostTables>(
       "host",
-      file.host,
+      layers.host,
       (a, b) => a.tables.entries == b.tables.entries,
       layer => HostTables.build(layer, max_tables),
     ),
@@ -77,7 +78,7 @@ pub fn Layouts.memory(self, layout: Layout) -> Memory {
 }
 
 fn layouts_of(text: Str, max_tables: Int = 9999) -> Layouts {
-  Layouts.build(mapping_file.parse(text), max_tables)
+  Layouts.build(worlds.layers_of(text), max_tables)
 }
 
 test "sizes that come to the same tables share them" {

@@ -1,17 +1,16 @@
 import system { FakeStdin }
 import ./benches { Slots, shortcuts_of }
 import ./machine { Machine }
-import ./mapping_file
 import ./model { Model }
 import ./shortcuts { Shortcuts }
-import ./worlds { World }
+import ./worlds { World, layers_of }
 
 fn ledger_of(mapping_text: Str, trace_text: Str, shortcuts: Shortcuts) -> Ledger {
-  file = mapping_file.parse(mapping_text)
-  study = Study(Machine.of(file, 100), shortcuts)
+  layers = layers_of(mapping_text)
+  study = Study(Machine.of(layers, 100), shortcuts)
   with Stdin = FakeStdin.new(trace_text) {
     var input = Pieces.open(none)
-    Ledger.of(study, Survey(file), edit input)
+    Ledger.of(study, Survey(layers), edit input)
   }
 }
 

@@ -1,6 +1,6 @@
 import system { FakeStdin }
 import ./tree { Landing }
-import ./worlds { World }
+import ./worlds { World, layers_of }
 
 fn loaded(text: [u8], max_tables: Int = 9999) -> Loaded? {
   with Stdin = FakeStdin.new(text) { load(Pieces.open(none), max_tables) }
@@ -23,12 +23,12 @@ test "however the pieces arrive, the tables are those of the plain reader" (seed
   // The comments spread the lines over several pieces.
   lines = World.new(seed, 0).mapping_text().replace("\n", "\n{"#".repeat(2000)}\n")
   text = "{lines}tables 0x3000\n"
-  file = mapping_file.parse(text)
+  layers = layers_of(text)
   simulate(only: [], () => {
     found = loaded(text) else panic("the file has no mistake")
     expect found.tables_start == 0x3000
-    expect contents(found.guest) == contents(try Tree.of(file.guest, 9999))
-    expect contents(found.host) == contents(try Tree.of(file.host, 9999))
+    expect contents(found.guest) == contents(try Tree.of(layers.guest, 9999))
+    expect contents(found.host) == contents(try Tree.of(layers.host, 9999))
   })
 }
 

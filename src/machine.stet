@@ -3,7 +3,7 @@
 // Mappings never change, so all the addresses in one region of the guest pass through the same
 // tables, which the host finds in the same way. That's their route. An access then only has to walk
 // to its own entry in each layer.
-import ./mapping_file { MappingFile }
+import ./layers { Layers }
 import ./memory { BuildError, GuestTables }
 import ./paging { Level, PageSize, allows, entries_per_table, offset_bits, table_bytes }
 import ./tables
@@ -289,20 +289,19 @@ pub fn Machine.home(self, route: Route, sizing: Sizing, level: Level) -> Home? {
 }
 
 // The error is that of the first thing that's wrong, in the order that --each would find them.
-pub fn Machine.of(file: MappingFile, max_tables: Int) -> Machine fails BuildError {
-  require file.moves.is_empty()
+pub fn Machine.of(layers: Layers, max_tables: Int) -> Machine fails BuildError {
   claim if succeeds {
-    result.guest.mappings == file.guest.mappings and result.host.mappings == file.host.mappings
+    result.guest.mappings == layers.guest.mappings and result.host.mappings == layers.host.mappings
   }
 
-  guest_count = tables.count(file.guest)
-  host_count = tables.count(file.host)
+  guest_count = tables.count(layers.guest)
+  host_count = tables.count(layers.host)
   if max(guest_count, host_count) > max_tables {
-    _ = GuestTables.build(file.guest, file.host, file.tables_start, max_tables)
+    _ = GuestTables.build(layers.guest, layers.host, layers.tables_start, max_tables)
     fail :too_many_tables(host_count)
   }
 
-  guest = Tree.of(file.guest, max_tables) else panic("its tables were counted")
-  host = Tree.of(file.host, max_tables) else panic("its tables were counted")
-  Machine(guest, host, file.tables_start, max_tables)
+  guest = Tree.of(layers.guest, max_tables) else panic("its tables were counted")
+  host = Tree.of(layers.host, max_tables) else panic("its tables were counted")
+  Machine(guest, host, layers.tables_start, max_tables)
 }

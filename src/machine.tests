@@ -2,10 +2,10 @@ import ./layouts { Layouts }
 import ./model { Model }
 import ./resize
 import ./shortcuts { Shortcuts }
-import ./worlds { World }
+import ./worlds { World, layers_of }
 
 fn machine_of(text: Str, max_tables: Int = 99) -> Machine {
-  Machine.of(mapping_file.parse(text), max_tables)
+  Machine.of(layers_of(text), max_tables)
 }
 
 const one_page = "guest 5000 77000 4K 4K rw"
@@ -38,20 +38,20 @@ test "it refuses and leaves out what the plain tables do, for the same reasons" 
     "host 0 0 1G 4K r",
     "host 0 0 1G 4K w",
   )
-  file = mapping_file.parse("{guest}\n{host}")
-  expected = Layouts.build(file, 100) catch error {
-    expect (Machine.of(file, 100).left_out.join("") catch found { "{found}" }) == "{error}"
+  layers = layers_of("{guest}\n{host}")
+  expected = Layouts.build(layers, 100) catch error {
+    expect (Machine.of(layers, 100).left_out.join("") catch found { "{found}" }) == "{error}"
     return
   }
 
-  expect Machine.of(file, 100).left_out == expected.left_out()
+  expect Machine.of(layers, 100).left_out == expected.left_out()
 }
 
 test "a route's tables are where the model puts them" (seed: u32, size: PageSize) {
   world = World.new(seed)
-  file = mapping_file.parse(world.mapping_text())
-  machine = Machine.of(file, 16_384)
-  resized = World { ..world, guest: worlds.lines_of(resize.with_pages_up_to(file.guest, size)) }
+  layers = world.layers()
+  machine = Machine.of(layers, 16_384)
+  resized = World { ..world, guest: worlds.lines_of(resize.with_pages_up_to(layers.guest, size)) }
   for (sizing, sized_world) in [(Sizing.given, world), (Sizing.up_to(size), resized)] {
     slow = Model(sized_world, Shortcuts {})
     for access in world.accesses.filter(each_access => paging.is_canonical(each_access.address)) {

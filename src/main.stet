@@ -8,6 +8,7 @@ import cores
 import io
 import system
 import ./findings { Findings }
+import ./layers { Layers }
 import ./ledger { Ledger }
 import ./listing { Listing }
 import ./loader
@@ -56,12 +57,16 @@ fn bad_line_in(name: Str, bad: BadLine) -> BadInput {
   BadInput { message: "{name}:{bad.number}: {bad.problem}" }
 }
 
-fn read_mappings(options: Options) -> MappingFile {
-  mappings_in(io.read(options.mappings.path()), options)
+fn read_mappings(options: Options) -> Layers {
+  make_moves(parse_mappings(io.read(options.mappings.path()), options), options)
 }
 
-fn mappings_in(contents: [u8], options: Options) -> MappingFile {
-  moves.make(mapping_file.parse(contents), options.max_tables) catch BadLine(bad) {
+fn parse_mappings(contents: [u8], options: Options) -> MappingFile {
+  mapping_file.parse(contents) catch bad { fail bad_line_in(options.mappings.text(), bad) }
+}
+
+fn make_moves(take file: MappingFile, options: Options) -> Layers {
+  moves.make(file, options.max_tables) catch BadLine(bad) {
     fail bad_line_in(options.mappings.text(), bad)
   }
 }
@@ -121,15 +126,17 @@ fn print_plan(options: Options, most_moves: AtLeastOne) {
 
   // The moves are appended just as the user will do it, since they can shift the earlier ones.
   appended = concat([contents, line_end, report.move_lines(chosen)])
-  machine = Machine.of(mappings_in(appended, options), options.max_tables)
+  machine = Machine.of(make_moves(parse_mappings(appended, options), options), options.max_tables)
   after = run_trace(machine, input.rewound(), options)
   io.write_stdout(line_end + report.plan_text(chosen, after.helped.reads.total))
 }
 
 fn count_regions(mappings: [u8], edit input: Pieces, options: Options) -> Ledger {
-  file = mappings_in(mappings, options)
-  study = Study(Machine.of(file, options.max_tables), options.shortcuts())
-  Ledger.of(study, Survey(file), edit input) catch BadLine(bad) {
+  file = parse_mappings(mappings, options)
+  moved = file.moves.map(move => move.start)
+  layers = make_moves(file, options)
+  study = Study(Machine.of(layers, options.max_tables), options.shortcuts())
+  Ledger.of(study, Survey(layers, moved), edit input) catch BadLine(bad) {
     fail bad_line_in(options.trace?.text() else "-", bad)
   }
 }

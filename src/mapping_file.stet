@@ -5,36 +5,20 @@
 //   tables 0x100000                      # where the guest's tables start, in guest-physical memory
 //   move 0x600000                        # a region that's to have a fresh 2M page in each layer
 //   move 0x800000 to 0xc00000            # one that's only to have a 2M guest page, which leads there
+import ./layers { Layers }
 import ./mappings { Layer, Mapping }
 import ./paging { Kind, PageSize, Permissions, guest_physical_end, host_physical_end, table_bytes }
 import ./regions { RegionStart }
 import ./syntax { BadLine, address_text }
-import ./targets { all_suit, are_in_order, offset, suits_guest, suits_host }
+import ./targets { offset, suits_guest, suits_host }
 
 // A move as it's written, which `moves.make` has yet to judge. With no target it takes fresh pages.
 pub data Move { line_number: Int, start: u64, target: u64? }
 
-pub type MappingFile {
-  pub readonly guest: Layer,
-  pub readonly host: Layer,
-  pub readonly tables_start: u64?,
-  pub readonly moves: List<Move>,  // those still to be made, in the order of their lines
-  pub readonly moved: Set<u64>,    // the starts of those that have been
-}
-  claim all_suit(@guest.mappings, @host.mappings)
-  claim are_in_order(@guest.mappings) and are_in_order(@host.mappings)
-
-// The same file, given its layers once the moves have been made.
-pub fn MappingFile.after_moves(self, take guest: Layer, take host: Layer) -> MappingFile {
-  proved require all_suit(guest.mappings, host.mappings)
-
-  MappingFile {
-    guest,
-    host,
-    tables_start: @tables_start,
-    moves: [],
-    moved: Set.of(@moves.map(move => move.start)),
-  }
+// A file as it's written. `moves.make` gives the layers that it stands for.
+pub data MappingFile {
+  unmoved: Layers,
+  moves: List<Move>,  // in the order of their lines
 }
 
 pub table Problem  | message: Str {
@@ -85,7 +69,7 @@ pub fn parse(contents: [u8]) -> MappingFile fails BadLine {
     }
   }
 
-  MappingFile { guest: to_layer(guest), host: to_layer(host), tables_start, moves, moved: Set() }
+  MappingFile { unmoved: Layers(to_layer(guest), to_layer(host), tables_start), moves }
 }
 
 // Returns none for a line that's blank, or is only a comment.

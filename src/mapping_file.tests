@@ -16,12 +16,12 @@ test "every part of the format" {
     guest 0x3000 0x5000 4096 4K rwx
     """)
 
-  expect file.tables_start == 0x3000
+  expect file.unmoved.tables_start == 0x3000
   expect file.moves == [
     Move { line_number: 5, start: 0x60_0000, target: none },
     Move { line_number: 7, start: 0x20_0000, target: 0xc0_0000 },
   ]
-  expect file.guest.mappings == [
+  expect file.unmoved.guest.mappings == [
     Mapping { first: 0x1000, last: 0x2fff, target: 0x5000, page: :small, permissions: 0 },
     Mapping { first: 0x3000, last: 0x3fff, target: 0x5000, page: :small, permissions: 7 },
     Mapping {
@@ -32,7 +32,7 @@ test "every part of the format" {
       permissions: 5,
     },
   ]
-  expect file.host.mappings
+  expect file.unmoved.host.mappings
     == [Mapping { first: 0, last: (1 << 40) - 1, target: 1 << 32, page: :huge, permissions: 3 }]
 }
 

@@ -1,5 +1,6 @@
 // Simulated host-physical memory. Only the frames that hold tables have any contents.
 import ./entry { Entry }
+import ./layers { Layers }
 import ./mappings { Layer, Mapping }
 import ./paging {
   Level, allows, entries_per_table, guest_physical_end, host_physical_end, table_bytes,
@@ -111,11 +112,9 @@ pub fn GuestTables.build(guest: Layer, host: Layer, start: u64?, max_tables: Int
 }
 
 // Fails just as building the guest's tables and then the host's would.
-pub fn check_room(guest: Layer, host: Layer, start: u64?, max_tables: Int) fails BuildError {
-  proved require are_in_order(host.mappings)
-
-  _ = find_homes(host, start, count_tables(guest, max_tables))
-  _ = count_tables(host, max_tables)
+pub fn check_room(layers: Layers, max_tables: Int) fails BuildError {
+  _ = find_homes(layers.host, layers.tables_start, count_tables(layers.guest, max_tables))
+  _ = count_tables(layers.host, max_tables)
 }
 
 // The guest's tables take the lowest pages that the host maps as readable, from `start` up.

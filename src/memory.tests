@@ -1,9 +1,9 @@
-import ./mapping_file
+import ./worlds { layers_of }
 
 // The guest has one page, so it needs four tables.
 fn guest_tables(host_lines: Str, max_tables: Int = 99) -> GuestTables {
-  file = mapping_file.parse("guest 5000 77000 4K 4K rw\n{host_lines}")
-  GuestTables.build(file.guest, file.host, file.tables_start, max_tables)
+  layers = layers_of("guest 5000 77000 4K 4K rw\n{host_lines}")
+  GuestTables.build(layers.guest, layers.host, layers.tables_start, max_tables)
 }
 
 test "tables skip holes, unreadable pages and frames that are taken" {
@@ -24,7 +24,7 @@ test "tables skip holes, unreadable pages and frames that are taken" {
 
 test "the host's tables are out of every mapping's reach" {
   line = "host 40000000 fffffc0000000 1G 1G r"
-  host = HostTables.build(mapping_file.parse(line).host, 2)
+  host = HostTables.build(layers_of(line).host, 2)
 
   expect host.count() == 2
   expect host.read(host_root, 0) == Entry.to_table(host_root + 0x1000)

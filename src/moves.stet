@@ -2,6 +2,7 @@
 part proofs/moves
 
 import ./blame { Culprit }
+import ./layers { Layers }
 import ./mapping_file { MappingFile, Move, Problem }
 import ./mappings { Layer, Mapping, share_memory, translate }
 import ./memory { BuildError, Space }
@@ -40,14 +41,16 @@ spec fn is_at_target(guest: Layer, before: Layer, start: u64, target: u64) -> Bo
 
 spec fn plain_count(file: MappingFile) -> Int { file.moves.count(move => move.target is none) }
 
-pub fn make(take file: MappingFile, max_tables: Int) -> MappingFile fails BadLine | BuildError {
+pub fn make(take file: MappingFile, max_tables: Int) -> Layers fails BadLine | BuildError {
+  spec unmoved = (old file).unmoved
+
   // An access succeeds just if it did before, and otherwise the same layer refuses it, for the same
   // reason.
   claim if succeeds {
     every access: Access {
       are_alike(
         translate(result.guest, result.host, access),
-        translate(file.guest, file.host, access),
+        translate(unmoved.guest, unmoved.host, access),
       )
     }
   }
@@ -56,7 +59,7 @@ pub fn make(take file: MappingFile, max_tables: Int) -> MappingFile fails BadLin
     every address: u64 {
       every other: u64 {
         share_memory(result.guest, result.host, address, other)
-          == share_memory(file.guest, file.host, address, other)
+          == share_memory(unmoved.guest, unmoved.host, address, other)
       }
     }
   }
@@ -71,34 +74,38 @@ pub fn make(take file: MappingFile, max_tables: Int) -> MappingFile fails BadLin
   // Each of the others is one 2M guest page that leads to its target, with the permissions it had.
   claim if succeeds {
     every move in file.moves {
-      if move.target is some(target) { is_at_target(result.guest, file.guest, move.start, target) }
+      if move.target is some(target) {
+        is_at_target(result.guest, unmoved.guest, move.start, target)
+      }
     }
   }
 
   // The host's mappings all stay as they were, and it only gains one for each plain move.
   claim if succeeds {
-    file.host.mappings.is_prefix_of(result.host.mappings)
-      and result.host.mappings.size == file.host.mappings.size + plain_count(file)
+    unmoved.host.mappings.is_prefix_of(result.host.mappings)
+      and result.host.mappings.size == unmoved.host.mappings.size + plain_count(file)
   }
 
-  if file.moves.is_empty() { return file }
+  if file.moves.is_empty() { return file.unmoved }
 
   chosen = judge_moves(file)
 
   // Moves could otherwise make room for tables that have none, or be where the tables start.
-  memory.check_room(file.guest, file.host, file.tables_start, max_tables)
+  memory.check_room(file.unmoved, max_tables)
 
   fresh_count = chosen.count(move => move.target is none)
   guest_physical = fresh_start(:guest_physical, end_of_guest_physical(file, chosen), fresh_count)
-  host_physical = fresh_start(:host_physical, end_of(file.host, Mapping.targets), fresh_count)
+  host_physical =
+    fresh_start(:host_physical, end_of(file.unmoved.host, Mapping.targets), fresh_count)
 
   (guest_pages, host_pages) = new_pages(chosen, guest_physical, host_physical)
   proof pages_are_harmless(file, chosen, guest_physical, host_physical, guest_pages, host_pages)
-  (guest, host) = (with_pages(file.guest, guest_pages), file.host.followed_by(host_pages))
+  (guest, host) =
+    (with_pages(file.unmoved.guest, guest_pages), file.unmoved.host.followed_by(host_pages))
   check_targets_unshared(file, guest, host)
-  proof appending_overlays(host, file.host, host_pages)
+  proof appending_overlays(host, file.unmoved.host, host_pages)
   proof nothing_else_changes(file, guest_pages, host_pages, guest, host)
-  file.after_moves(guest, host)
+  Layers(guest, host, file.unmoved.tables_start)
 }
 
 // The regions with no target take consecutive pages of each layer, from these two addresses up.
@@ -139,7 +146,7 @@ fn judge_moves(file: MappingFile) -> List<Judged> fails BadLine {
     result.count(move => move.target is none) == plain_count(file)
   }
 
-  survey = Survey(file)
+  survey = Survey(file.unmoved)
   var chosen = List<Judged>(), line_numbers = Map<RegionStart, Int>()
   for move in file.moves {
     number = move.line_number
@@ -212,7 +219,8 @@ fn bad_target(number: Int, start: RegionStart, target: Target, clash: Clash) -> 
 fn end_of_guest_physical(file: MappingFile, chosen: [Judged]) -> u64 {
   claim is_past_guest_physical(result, file, chosen)
 
-  var end = max(end_of(file.guest, Mapping.targets), end_of(file.host, Mapping.sources))
+  var end =
+    max(end_of(file.unmoved.guest, Mapping.targets), end_of(file.unmoved.host, Mapping.sources))
   for move in chosen {
     if move.target is some(target) { end = max(end, target + region_bytes) }
   }

@@ -4,16 +4,17 @@ import ./model
 import ./paging { Access, Kind, Outcome }
 import ./worlds { Line, World }
 
-fn moved(text: Str, max_tables: Int = 9999) -> MappingFile {
-  make(mapping_file.parse(text), max_tables)
-}
+fn moved(text: Str, max_tables: Int = 9999) -> Layers { make(mapping_file.parse(text), max_tables) }
 
 // Most of the regions that can be moved, in any order, and the world with those moved.
 fn make_some(world: World, seed: u32) -> (List<u64>, World) {
   var rng = random.new(seed)
   starts = world.regions().filter(start => model.obstacle(world, start) is none and rng.chance(0.8))
-  file = moved(starts.map(start => "move {start.hex(1)}\n").join("") + world.mapping_text())
-  (starts, World { ..world, guest: worlds.lines_of(file.guest), host: worlds.lines_of(file.host) })
+  layers = moved(starts.map(start => "move {start.hex(1)}\n").join("") + world.mapping_text())
+  (
+    starts,
+    World { ..world, guest: worlds.lines_of(layers.guest), host: worlds.lines_of(layers.host) },
+  )
 }
 
 test "moves leave the mappings as the model writes them" (seed: u32) {
@@ -68,13 +69,14 @@ fn try_targets(seed: u32) -> Text? {
 
   written = model.with_moves(model.with_targets(world, targets), others)
   is_harmless = targets.all((start, _) => is_unchanged(world, written, start))
-  file = moved(lines + world.mapping_text()) catch BadLine(bad) {
+  layers = moved(lines + world.mapping_text()) catch BadLine(bad) {
     expect not is_harmless
     return bad.problem.cut_text(": ").1
   }
 
   expect is_harmless
-  expect worlds.lines_of(file.guest) == written.guest and worlds.lines_of(file.host) == written.host
+  expect worlds.lines_of(layers.guest) == written.guest
+    and worlds.lines_of(layers.host) == written.host
   none
 }
 
@@ -184,8 +186,8 @@ test "a target is never a fresh page" {
   expect problem_in("move 200000\nmove 0 to 600000")
     == "2: 0x0 can't be moved to 0x600000: not mapped by the host"
 
-  file = moved("{rented}guest 400000 400000 2M 4K -\nmove 400000 to 600000\nmove 0")
-  expect file.guest.mappings.map(mapping => mapping.target) == [0x80_0000, 0x20_0000, 0x60_0000]
+  layers = moved("{rented}guest 400000 400000 2M 4K -\nmove 400000 to 600000\nmove 0")
+  expect layers.guest.mappings.map(mapping => mapping.target) == [0x80_0000, 0x20_0000, 0x60_0000]
 }
 
 test "a move with a target needs no room for a fresh page" {

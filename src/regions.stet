@@ -1,6 +1,6 @@
 // Decides whether a region, which is an aligned 2M of guest-virtual addresses, can be moved into
 // one large page.
-import ./mapping_file { MappingFile }
+import ./layers { Layers }
 import ./mappings { Layer, share_memory }
 import ./paging { Kind, Permissions, allows, guest_physical_end }
 import ./sharing
@@ -103,7 +103,7 @@ fn Outline.of(layer: Layer) -> Outline {
 pub type Survey {
   pub readonly guest: read Layer,
   pub readonly host: read Layer,
-  moved: read Set<u64>,
+  moved: Set<u64>,
   guest_outline: Outline,
   host_outline: Outline,
   shared_memory: Spans,
@@ -111,14 +111,15 @@ pub type Survey {
   claim @guest_outline.is_of(@guest) and @host_outline.is_of(@host)
   claim sharing.are_all_in(@shared_memory, @guest, @host)
 
-pub fn Survey.new(file: MappingFile) -> Survey {
+// `moved` has the starts of the regions whose moves have already been made in these layers.
+pub fn Survey.new(layers: Layers, moved: [u64] = []) -> Survey {
   Survey {
-    guest: file.guest,
-    host: file.host,
-    moved: file.moved,
-    guest_outline: Outline.of(file.guest),
-    host_outline: Outline.of(file.host),
-    shared_memory: sharing.find(file.guest, file.host),
+    guest: layers.guest,
+    host: layers.host,
+    moved: Set.of(moved),
+    guest_outline: Outline.of(layers.guest),
+    host_outline: Outline.of(layers.host),
+    shared_memory: sharing.find(layers.guest, layers.host),
   }
 }
 

@@ -1,10 +1,9 @@
-import ./mapping_file
 import ./model
-import ./worlds { World }
+import ./worlds { World, layers_of }
 
 fn obstacles(mapping_text: Str, starts: [u64]) -> List<Text?> {
-  file = mapping_file.parse(mapping_text)
-  survey = Survey(file)
+  layers = layers_of(mapping_text)
+  survey = Survey(layers)
   starts.map(start => {
     _ = survey.judge(start) catch obstacle { return "{obstacle.label}" }
     none

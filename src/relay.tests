@@ -2,10 +2,9 @@
 // each piece is only a few lines, and a core soon goes to sleep.
 import ./benches { findings_of }
 import ./machine { Machine }
-import ./mapping_file
 import ./shortcuts { Shortcuts }
 import ./study { Work }
-import ./worlds { World }
+import ./worlds { World, layers_of }
 
 // Each read gets one part, which so becomes one piece.
 shared type Parts { left: List<Text> }
@@ -33,7 +32,7 @@ fn race(study: Study, parts: [Text], core_count: Int = 3, tries: Int = 2) -> Fin
 }
 
 fn study_of(mapping_text: Str, shortcuts: Shortcuts) -> Study {
-  Study(Machine.of(mapping_file.parse(mapping_text), 100), shortcuts)
+  Study(Machine.of(layers_of(mapping_text), 100), shortcuts)
 }
 
 const small_stores = Shortcuts { tlb: 4, guest_walk: 2, nested_tlb: 4, host_walk: 8 }

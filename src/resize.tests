@@ -1,9 +1,8 @@
 // Covers the same addresses with pages of another size, to ask what that size would cost.
-import ./mapping_file
 import ./mappings { Layer, Mapping }
 import ./model
 import ./paging { PageSize }
-import ./worlds { World }
+import ./worlds { World, layers_of }
 
 // Uses the largest pages, up to `largest`, that keep every address's target and permissions. A page
 // has to be aligned at both ends of its mapping, so some addresses may need smaller ones.
@@ -66,7 +65,7 @@ fn slice(run: Mapping, start: u64, end: u64) -> Mapping {
 }
 
 fn guest_of(lines: [Str]) -> Layer {
-  mapping_file.parse(lines.map(line => "guest {line}").join("\n")).guest
+  layers_of(lines.map(line => "guest {line}").join("\n")).guest
 }
 
 fn resized(lines: [Str], largest: PageSize) -> List<Mapping> {
@@ -114,14 +113,14 @@ test "every result is kept, with the largest pages that fit" (
   host_page: PageSize,
 ) {
   world = World.new(seed)
-  file = mapping_file.parse(world.mapping_text())
-  guest = with_pages_up_to(file.guest, guest_page)
-  host = with_pages_up_to(file.host, host_page)
+  layers = world.layers()
+  guest = with_pages_up_to(layers.guest, guest_page)
+  host = with_pages_up_to(layers.host, host_page)
   for mapping in guest.mappings + host.mappings {
     expect (mapping.first | mapping.target | (mapping.last +% 1)) % mapping.page.bytes == 0
   }
 
-  runs = with_pages_up_to(file.guest, :small).mappings
+  runs = with_pages_up_to(layers.guest, :small).mappings
   for access in world.accesses {
     expect mappings.translate(guest, host, access) == model.outcome(world, access)
     expect guest.find(access.address)?.page == PageSize.all.last_where(page => {

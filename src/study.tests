@@ -1,12 +1,11 @@
 import sim
 import ./benches { Slots, findings_of, shortcuts_of }
 import ./explorer { Explorer }
-import ./mapping_file
 import ./paging { Access }
 import ./worlds { Line, World }
 
 fn plain_findings(world: World, shortcuts: Shortcuts, max_tables: Int) -> Findings {
-  var explorer = Explorer(mapping_file.parse(world.mapping_text()), shortcuts, max_tables)
+  var explorer = Explorer(world.layers(), shortcuts, max_tables)
   for access in world.accesses { explorer.add(access) }
   explorer.finish().findings(shortcuts)
 }

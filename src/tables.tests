@@ -1,6 +1,6 @@
-import ./mapping_file
+import ./worlds { layers_of }
 
-fn guest_of(text: Str) -> Layer { mapping_file.parse(text).guest }
+fn guest_of(text: Str) -> Layer { layers_of(text).guest }
 
 test "a table is counted once, however many mappings share it" {
   expect count(guest_of("")) == 1

@@ -1,9 +1,8 @@
-import ./mapping_file
 import ./resize
 import ./tables
-import ./worlds { World }
+import ./worlds { World, layers_of }
 
-fn mapping_of(line: Str) -> Mapping { mapping_file.parse("guest {line}").guest.mappings[0] }
+fn mapping_of(line: Str) -> Mapping { layers_of("guest {line}").guest.mappings[0] }
 
 fn sized(layer: Layer, sizing: Sizing) -> Layer {
   if sizing.largest is some(size) { resize.with_pages_up_to(layer, size) } else { layer }
@@ -11,7 +10,7 @@ fn sized(layer: Layer, sizing: Sizing) -> Layer {
 
 test "a tree has the tables and pages that resizing its mappings gives" (seed: u32) {
   world = World.new(seed)
-  layer = mapping_file.parse(world.mapping_text()).guest
+  layer = world.layers().guest
   var tree = Tree(9999)
   for mapping in reverse layer.mappings { expect tree.add(mapping) }
 

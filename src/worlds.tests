@@ -1,6 +1,7 @@
 // Makes up mappings and traces for the tests. Addresses are crowded around the edges of mappings
 // and of tables, so that walks share tables, and every kind of fault comes up.
 import random { Rng }
+import ./layers { Layers }
 import ./mapping_file
 import ./mappings { Layer }
 import ./memory { GuestTables, HostTables, Memory }
@@ -174,9 +175,14 @@ pub fn World.trace_text(self) -> Text {
   @accesses.map(access => "{access.kind.letter} {access.address.hex(1)}\n").join("")
 }
 
+pub fn World.layers(self) -> Layers { layers_of(@mapping_text()) }
+
+// For mappings that have no moves.
+pub fn layers_of(mapping_text: Str) -> Layers { mapping_file.parse(mapping_text).unmoved }
+
 pub fn with_memory(mapping_text: Str, body: fn(Memory)) {
-  file = mapping_file.parse(mapping_text)
-  guest = GuestTables.build(file.guest, file.host, file.tables_start, 9999)
-  host = HostTables.build(file.host, 9999)
+  layers = layers_of(mapping_text)
+  guest = GuestTables.build(layers.guest, layers.host, layers.tables_start, 9999)
+  host = HostTables.build(layers.host, 9999)
   body(Memory { guest, host })
 }

@@ -16,16 +16,16 @@ spec fn is_in_a_target(file: MappingFile, address: u64) -> Bool {
 }
 
 spec fn Judged.is_true_of(self, file: MappingFile) -> Bool {
-  @region.is_true_of(file.guest, file.host)
+  @region.is_true_of(file.unmoved.guest, file.unmoved.host)
     and if @target is some(target) {
-      @region.keeps_fates_at(target, file.host)
+      @region.keeps_fates_at(target, file.unmoved.host)
         and any asked in file.moves { asked.target == target }
     }
 }
 
 spec fn is_past_guest_physical(end: u64, file: MappingFile, chosen: [Judged]) -> Bool {
-  (every mapping in file.guest.mappings { mapping.targets().last < end })
-    and (every mapping in file.host.mappings { mapping.last < end })
+  (every mapping in file.unmoved.guest.mappings { mapping.targets().last < end })
+    and (every mapping in file.unmoved.host.mappings { mapping.last < end })
     and every move in chosen {
       if move.target is some(target) { target + region_bytes <= end }
     }
@@ -88,25 +88,29 @@ spec fn is_harmless(
   address: u64,
 ) -> Bool {
   if guest_pages.lead(address) is some(middle) {
-    file.guest.lead(address) is some(old_middle)
-      and file.host.lead(old_middle.address) is some(old_end)
+    file.unmoved.guest.lead(address) is some(old_middle)
+      and file.unmoved.host.lead(old_middle.address) is some(old_end)
       and middle.permissions == old_middle.permissions
-      and (every other: u64 { not share_memory(file.guest, file.host, address, other) })
+      and (every other: u64 {
+        not share_memory(file.unmoved.guest, file.unmoved.host, address, other)
+      })
       and if host_pages.lead(middle.address) is some(end) {
         end.permissions == old_end.permissions and every other: u64 {
           not share_memory(guest_pages, host_pages, address, other)
-            and file.host.lead(other)?.address != end.address
+            and file.unmoved.host.lead(other)?.address != end.address
         }
       } else {
         is_in_a_target(file, middle.address)
-          and treats_alike(file.host, middle.address, middle.permissions, old_end.permissions)
+          and treats_alike(
+            file.unmoved.host, middle.address, middle.permissions, old_end.permissions,
+          )
       }
   }
 }
 
 spec fn are_harmless(file: MappingFile, guest_pages: Layer, host_pages: Layer) -> Bool {
   (every address: u64 {
-    if file.guest.lead(address) is some(middle) { host_pages.lead(middle.address) is none }
+    if file.unmoved.guest.lead(address) is some(middle) { host_pages.lead(middle.address) is none }
   }) and every address: u64 { is_harmless(file, guest_pages, host_pages, address) }
 }
 
@@ -124,13 +128,15 @@ proof fn pages_are_harmless(
     and guest_physical + host_pages.mappings.size * region_bytes <= Space.guest_physical.end
   require host_physical % region_bytes == 0
   require is_past_guest_physical(guest_physical, file, chosen)
-  require every mapping in file.host.mappings { mapping.targets().last < host_physical }
+  require every mapping in file.unmoved.host.mappings { mapping.targets().last < host_physical }
   claim are_harmless(file, guest_pages, host_pages)
-  claim can_overlay(:guest, file.guest, guest_pages) and can_overlay(:host, file.host, host_pages)
+  claim can_overlay(:guest, file.unmoved.guest, guest_pages)
+    and can_overlay(:host, file.unmoved.host, host_pages)
 
   // The guest mapped each region before, so its addresses are canonical.
   prove every move in chosen { paging.is_canonical(move.region.start) } by {
-    prove move.region.has(move.region.start) and file.guest.lead(move.region.start) is not none
+    prove move.region.has(move.region.start)
+      and file.unmoved.guest.lead(move.region.start) is not none
   }
 }
 
@@ -142,15 +148,19 @@ proof fn nothing_else_changes(
   host: Layer,
 ) {
   require are_harmless(file, guest_pages, host_pages) and are_targets_unshared(file, guest, host)
-  require is_overlay(guest, file.guest, guest_pages) and is_overlay(host, file.host, host_pages)
+  require is_overlay(guest, file.unmoved.guest, guest_pages)
+    and is_overlay(host, file.unmoved.host, host_pages)
   claim every access: Access {
-    are_alike(translate(guest, host, access), translate(file.guest, file.host, access))
+    are_alike(
+      translate(guest, host, access),
+      translate(file.unmoved.guest, file.unmoved.host, access),
+    )
   }
 
   claim every address: u64 {
     every other: u64 {
       share_memory(guest, host, address, other)
-        == share_memory(file.guest, file.host, address, other)
+        == share_memory(file.unmoved.guest, file.unmoved.host, address, other)
     }
   }
 }
