@@ -89,12 +89,13 @@ simd fn parse(text: [u8]) -> Lines fails Doubt {
 }
 
 fn parse_any(line: [u8], edit lines: Lines) fails Doubt {
-  found = mapping_file.parse_line(line) catch _ { fail Doubt {} }
+  // Only a move keeps its line's number, and `Loaded.add` is what finds a second tables line.
+  found = mapping_file.parse_line(line, line_number: 0, has_tables: false) catch _ { fail Doubt {} }
   match (found else return) {
     :mapping(:guest, mapping) => lines.guest.push(mapping)
     :mapping(:host, mapping) => lines.host.push(mapping)
     :tables(start) => lines.tables_starts.push(start)
-    :move(_, _) => fail Doubt {}
+    :move(_) | :misplaced_move(_) => fail Doubt {}
   }
 }
 

@@ -40,7 +40,7 @@ test "what's said twice, or needs too many tables, is left to the plain reader" 
 }
 
 test "a move is left to the plain reader" {
-  expect loaded("guest 0 0 2M 4K r\nhost 0 0 4M 4K r\nmove 0") is none
+  expect loaded("guest 0 0 2M 4K r\nhost 0 0 4M 4K r\nmove {each("0", "1000")}") is none
 }
 
 test "a byte-order mark is only skipped at the start of the file" {

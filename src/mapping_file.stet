@@ -8,17 +8,21 @@
 import ./layers { Layers }
 import ./mappings { Layer, Mapping }
 import ./paging { Kind, PageSize, Permissions, guest_physical_end, host_physical_end, table_bytes }
-import ./regions { RegionStart }
+import ./regions { RegionStart, Target, region_bytes }
 import ./syntax { BadLine, address_text }
 import ./targets { offset, suits_guest, suits_host }
 
-// A move as it's written, which `moves.make` has yet to judge. With no target it takes fresh pages.
-pub data Move { line_number: Int, start: u64, target: u64? }
+// With no target it takes fresh pages. Whether the mappings allow it is judged later.
+pub data Move { line_number: Int, start: RegionStart, target: Target? }
 
 // A file as it's written. `moves.make` gives the layers that it stands for.
 pub data MappingFile {
   unmoved: Layers,
-  moves: List<Move>,  // in the order of their lines
+  moves: List<Move>,  // in the order of their lines, as far as `misplaced_move`
+
+  // The first move with an address that no 2M page could have. It's only reported if the moves
+  // before it can be made.
+  misplaced_move: BadLine?,
 }
 
 pub table Problem  | message: Str {
@@ -42,7 +46,7 @@ pub table Problem  | message: Str {
 }
 
 pub type Side = guest | host
-pub type Line = mapping(Side, Mapping) | tables(start: u64) | move(start: u64, target: u64?)
+pub type Line = mapping(Side, Mapping) | tables(start: u64) | move(Move) | misplaced_move(Problem)
 data Numbered { line_number: Int, mapping: Mapping }
 
 pub spec fn suits(side: Side, mapping: Mapping) -> Bool {
@@ -51,29 +55,37 @@ pub spec fn suits(side: Side, mapping: Mapping) -> Bool {
 
 pub fn parse(contents: [u8]) -> MappingFile fails BadLine {
   var guest = List<Numbered>(), host = List<Numbered>(), line_number = 0
-  var tables_start: u64? = none, moves = List<Move>()
+  var tables_start: u64? = none, moves = List<Move>(), misplaced_move: BadLine? = none
   for line in syntax.without_byte_order_mark(contents).split('\n') {
     invariant every item in guest { suits(:guest, item.mapping) }
     invariant every item in host { suits(:host, item.mapping) }
 
     line_number += 1
-    found = parse_line(line, has_tables: tables_start is not none) catch problem {
-      fail BadLine { number: line_number, problem: problem.message }
+    found = parse_line(line, line_number, has_tables: tables_start is not none) catch problem {
+      fail bad_line(line_number, problem.message)
     }
 
     match (found else continue) {
       :mapping(:guest, mapping) => guest.push(Numbered { line_number, mapping })
       :mapping(:host, mapping) => host.push(Numbered { line_number, mapping })
       :tables(start) => tables_start = start
-      :move(start, target) => moves.push(Move { line_number, start, target })
+      :move(move) => if misplaced_move is none { moves.push(move) }
+      :misplaced_move(problem) =>
+        misplaced_move = misplaced_move else bad_line(line_number, problem.message)
     }
   }
 
-  MappingFile { unmoved: Layers(to_layer(guest), to_layer(host), tables_start), moves }
+  MappingFile {
+    unmoved: Layers(to_layer(guest), to_layer(host), tables_start),
+    moves,
+    misplaced_move,
+  }
 }
 
+pub fn bad_line(number: Int, problem: Str) -> BadLine { BadLine { number, problem } }
+
 // Returns none for a line that's blank, or is only a comment.
-pub fn parse_line(line: [u8], has_tables: Bool = false) -> Line? fails Problem {
+pub fn parse_line(line: [u8], line_number: Int, has_tables: Bool) -> Line? fails Problem {
   claim if succeeds and result is some(:mapping(side, mapping)) { suits(side, mapping) }
   claim if syntax.has_text_after_return(line) { fails }
 
@@ -82,7 +94,7 @@ pub fn parse_line(line: [u8], has_tables: Bool = false) -> Line? fails Problem {
   keyword = try words.first()
   if keyword == "guest" { return :mapping(:guest, parse_mapping(:guest, words[1..])) }
   if keyword == "host" { return :mapping(:host, parse_mapping(:host, words[1..])) }
-  if keyword == "move" { return parse_move(words[1..]) }
+  if keyword == "move" { return parse_move(line_number, words[1..]) }
   if keyword != "tables" { fail :unknown_line }
   if has_tables { fail :second_tables }
   :tables(parse_tables_start(words[1..]))
@@ -148,20 +160,31 @@ fn parse_tables_start(words: [[u8]]) -> u64 fails Problem {
   address
 }
 
-fn parse_move(words: [[u8]]) -> Line fails Problem {
-  (start_word, target_word): ([u8], [u8]?) = match words {
-    [start] => (start, none)
-    [start, "to", target] => (start, target)
+fn parse_move(line_number: Int, words: [[u8]]) -> Line fails Problem {
+  address_words: List<[u8]> = match words {
+    [start] => [start]
+    [start, "to", target] => [start, target]
     [_, "to", ..] => fail :target_shape
     else => fail :move_shape
   }
 
-  start = syntax.parse_address(start_word) else fail :bad_address
-  word = target_word else return :move(start, none)
-  if syntax.parse_address(word) is some(target) { return :move(start, target) }
+  addresses = address_words.map(word => syntax.parse_address(word))
+  move = checked_move(line_number, addresses) catch problem {
+    if addresses.has(none) { fail problem }  // The line can't even be read.
+    return :misplaced_move(problem)
+  }
 
-  // A line that can't be read is named by its leftmost mistake.
-  fail if RegionStart.of(start) is none { :unaligned_move } else { :bad_address }
+  :move(move)
+}
+
+// Names the leftmost mistake. An address is none if its word isn't a number.
+fn checked_move(line_number: Int, addresses: [u64?]) -> Move fails Problem {
+  start = RegionStart.of(addresses[0] else fail :bad_address) else fail :unaligned_move
+  [_, second] = addresses else return Move { line_number, start, target: none }
+  address = second else fail :bad_address
+  if address % region_bytes != 0 { fail :unaligned_target }
+  target = Target.of(address) else fail :past_guest_end
+  Move { line_number, start, target }
 }
 
 fn parse_length(word: [u8]) -> u64? {
@@ -202,10 +225,9 @@ fn to_layer(take numbered: List<Numbered>) -> Layer fails BadLine {
   for at, item in numbered {
     if not layer.ends_below(item.mapping.first) {
       other = numbered[at - 1].line_number
-      fail BadLine {
-        number: max(item.line_number, other),
-        problem: "{address_text(item.mapping.first)} is also mapped by line {min(item.line_number, other)}",
-      }
+      problem =
+        "{address_text(item.mapping.first)} is also mapped by line {min(item.line_number, other)}"
+      fail bad_line(max(item.line_number, other), problem)
     }
 
     layer.push(item.mapping)

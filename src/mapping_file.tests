@@ -80,6 +80,12 @@ test "the last page of each address space is allowed" {
   expect problem_in(line) == "none"
 }
 
+test "the moves are kept as far as the first that's misplaced" {
+  file = parse("move 0\nmove 200000 to 1000\nmove 400000\nmove 1000")
+  expect file.moves == [Move { line_number: 1, start: 0, target: none }]
+  expect file.misplaced_move == bad_line(2, Problem.unaligned_target.message)
+}
+
 test "nothing may be said twice" {
   expect problem_in("tables 0\ntables 0") == "2: there's already a tables line"
   expect problem_in("host 1ff000 0 4K 4K r\nguest 0 0 2M 2M r\nhost 0 0 2M 2M r")

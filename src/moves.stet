@@ -3,7 +3,7 @@ part proofs/moves
 
 import ./blame { Culprit }
 import ./layers { Layers }
-import ./mapping_file { MappingFile, Move, Problem }
+import ./mapping_file { MappingFile, Move }
 import ./mappings { Layer, Mapping, share_memory, translate }
 import ./memory { BuildError, Space }
 import ./overlay { appending_overlays, can_overlay, is_overlay, with_pages }
@@ -15,8 +15,8 @@ import ./sharing
 import ./spans { Span }
 import ./syntax { BadLine, address_text }
 
-// A move whose region can be moved.
-data Judged { region: Movable, target: Target? }
+// A move that can be made, and what was found out about its region.
+data Judged { move: Move, region: Movable }
 
 spec fn are_alike(outcome: Outcome, other: Outcome) -> Bool {
   match outcome {
@@ -86,15 +86,17 @@ pub fn make(take file: MappingFile, max_tables: Int) -> Layers fails BadLine | B
       and result.host.mappings.size == unmoved.host.mappings.size + plain_count(file)
   }
 
-  if file.moves.is_empty() { return file.unmoved }
+  claim if (old file).misplaced_move is not none { fails }
+
+  if file.moves.is_empty() and file.misplaced_move is none { return file.unmoved }
 
   chosen = judge_moves(file)
 
   // Moves could otherwise make room for tables that have none, or be where the tables start.
   memory.check_room(file.unmoved, max_tables)
 
-  fresh_count = chosen.count(move => move.target is none)
-  guest_physical = fresh_start(:guest_physical, end_of_guest_physical(file, chosen), fresh_count)
+  fresh_count = file.moves.count(move => move.target is none)
+  guest_physical = fresh_start(:guest_physical, end_of_guest_physical(file), fresh_count)
   host_physical =
     fresh_start(:host_physical, end_of(file.unmoved.host, Mapping.targets), fresh_count)
 
@@ -113,13 +115,13 @@ fn new_pages(chosen: [Judged], guest_physical: u64, host_physical: u64) -> (Laye
   claim are_pages_for(chosen, guest_physical, host_physical, result.0, result.1)
 
   var guest = Layer.new(), host = Layer.new()
-  for n, move in chosen {
+  for n, judged in chosen {
     invariant are_pages_for(chosen[..n], guest_physical, host_physical, guest, host)
 
-    Judged { region, target } = move
+    Judged { move, region } = judged
     offset = u64(host.mappings.size) * region_bytes
-    guest.push(large_page(region.start, target else (guest_physical + offset), region.guest))
-    if target is none {
+    guest.push(large_page(move.start, move.target else (guest_physical + offset), region.guest))
+    if move.target is none {
       host.push(large_page(guest_physical + offset, host_physical + offset, region.host))
     }
   }
@@ -131,29 +133,25 @@ fn new_pages(chosen: [Judged], guest_physical: u64, host_physical: u64) -> (Laye
 // region first.
 fn judge_moves(file: MappingFile) -> List<Judged> fails BadLine {
   claim if succeeds {
-    every move in result { move.is_true_of(file) }
+    every judged in result { judged.is_true_of(file) }
   }
 
   claim if succeeds {
-    every asked in file.moves {
-      any move in result {
-        move.region.start == asked.start and move.target == asked.target
-      }
+    every move in file.moves {
+      any judged in result { judged.move == move }
     }
   }
 
   claim if succeeds {
-    result.count(move => move.target is none) == plain_count(file)
+    result.count(judged => judged.move.target is none) == plain_count(file)
   }
+
+  claim if file.misplaced_move is not none { fails }
 
   survey = Survey(file.unmoved)
   var chosen = List<Judged>(), line_numbers = Map<RegionStart, Int>()
   for move in file.moves {
-    number = move.line_number
-    (start, target) = checked_addresses(move) catch problem {
-      fail BadLine { number, problem: problem.message }
-    }
-
+    Move { line_number: number, start, target } = move
     if line_numbers.get(start) is some(other) {
       fail BadLine {
         number,
@@ -170,18 +168,11 @@ fn judge_moves(file: MappingFile) -> List<Judged> fails BadLine {
     }
 
     line_numbers[start] = number
-    chosen.push(Judged { region, target })
+    chosen.push(Judged { move, region })
   }
 
-  chosen.sorted_by(move => move.region.start)
-}
-
-fn checked_addresses(move: Move) -> (RegionStart, Target?) fails Problem {
-  start = RegionStart.of(move.start) else fail :unaligned_move
-  address = move.target else return (start, none)
-  if address % region_bytes != 0 { fail :unaligned_target }
-  target = Target.of(address) else fail :past_guest_end
-  (start, target)
+  if file.misplaced_move is some(bad) { fail bad }
+  chosen.sorted_by(judged => judged.move.start)
 }
 
 // This takes the layers with all the moves made, since a region may go where another has left.
@@ -216,12 +207,12 @@ fn bad_target(number: Int, start: RegionStart, target: Target, clash: Clash) -> 
 }
 
 // A target counts like the guest line that it stands for, so no fresh page can land on one.
-fn end_of_guest_physical(file: MappingFile, chosen: [Judged]) -> u64 {
-  claim is_past_guest_physical(result, file, chosen)
+fn end_of_guest_physical(file: MappingFile) -> u64 {
+  claim is_past_guest_physical(result, file)
 
   var end =
     max(end_of(file.unmoved.guest, Mapping.targets), end_of(file.unmoved.host, Mapping.sources))
-  for move in chosen {
+  for move in file.moves {
     if move.target is some(target) { end = max(end, target + region_bytes) }
   }
 

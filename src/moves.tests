@@ -1,5 +1,5 @@
 import random { Rng }
-import ./mapping_file
+import ./mapping_file { Problem }
 import ./model
 import ./paging { Access, Kind, Outcome }
 import ./worlds { Line, World }

@@ -15,18 +15,18 @@ spec fn is_in_a_target(file: MappingFile, address: u64) -> Bool {
   }
 }
 
+// The move is one line of the file, so its target is the one that its own region's line gives.
 spec fn Judged.is_true_of(self, file: MappingFile) -> Bool {
-  @region.is_true_of(file.unmoved.guest, file.unmoved.host)
-    and if @target is some(target) {
-      @region.keeps_fates_at(target, file.unmoved.host)
-        and any asked in file.moves { asked.target == target }
-    }
+  file.moves.has(@move)
+    and @region.start == @move.start
+    and @region.is_true_of(file.unmoved.guest, file.unmoved.host)
+    and if @move.target is some(target) { @region.keeps_fates_at(target, file.unmoved.host) }
 }
 
-spec fn is_past_guest_physical(end: u64, file: MappingFile, chosen: [Judged]) -> Bool {
+spec fn is_past_guest_physical(end: u64, file: MappingFile) -> Bool {
   (every mapping in file.unmoved.guest.mappings { mapping.targets().last < end })
     and (every mapping in file.unmoved.host.mappings { mapping.last < end })
-    and every move in chosen {
+    and every move in file.moves {
       if move.target is some(target) { target + region_bytes <= end }
     }
 }
@@ -50,7 +50,7 @@ spec fn are_pages_for(
   host: Layer,
 ) -> Bool {
   guest.mappings.size == chosen.size
-    and host.mappings.size == chosen.count(move => move.target is none)
+    and host.mappings.size == chosen.count(judged => judged.move.target is none)
     and (every n, page in host.mappings {
       is_large_page(
         page,
@@ -59,21 +59,22 @@ spec fn are_pages_for(
         page.permissions,
       )
     })
-    and (every n, move in chosen { is_page_for(move, guest.mappings[n], host) })
-    and every n, move in chosen {
+    and (every n, judged in chosen { is_page_for(judged, guest.mappings[n], host) })
+    and every n, judged in chosen {
       every lower in 0..n {
-        if move.target is none and chosen[lower].target is none {
+        if judged.move.target is none and chosen[lower].move.target is none {
           guest.mappings[lower].target + region_bytes <= guest.mappings[n].target
         }
       }
     }
 }
 
-spec fn is_page_for(move: Judged, page: Mapping, host: Layer) -> Bool {
-  is_large_page(page, move.region.start, move.target else page.target, move.region.guest)
+spec fn is_page_for(judged: Judged, page: Mapping, host: Layer) -> Bool {
+  Judged { move, region } = judged
+  is_large_page(page, move.start, move.target else page.target, region.guest)
     and if move.target is none {
       any below in host.mappings {
-        below.first == page.target and below.permissions == move.region.host
+        below.first == page.target and below.permissions == region.host
       }
     }
 }
@@ -122,21 +123,21 @@ proof fn pages_are_harmless(
   guest_pages: Layer,
   host_pages: Layer,
 ) {
-  require every move in chosen { move.is_true_of(file) }
+  require every judged in chosen { judged.is_true_of(file) }
   require are_pages_for(chosen, guest_physical, host_physical, guest_pages, host_pages)
   require guest_physical % region_bytes == 0
     and guest_physical + host_pages.mappings.size * region_bytes <= Space.guest_physical.end
   require host_physical % region_bytes == 0
-  require is_past_guest_physical(guest_physical, file, chosen)
+  require is_past_guest_physical(guest_physical, file)
   require every mapping in file.unmoved.host.mappings { mapping.targets().last < host_physical }
   claim are_harmless(file, guest_pages, host_pages)
   claim can_overlay(:guest, file.unmoved.guest, guest_pages)
     and can_overlay(:host, file.unmoved.host, host_pages)
 
   // The guest mapped each region before, so its addresses are canonical.
-  prove every move in chosen { paging.is_canonical(move.region.start) } by {
-    prove move.region.has(move.region.start)
-      and file.unmoved.guest.lead(move.region.start) is not none
+  prove every judged in chosen { paging.is_canonical(judged.region.start) } by {
+    prove judged.region.has(judged.region.start)
+      and file.unmoved.guest.lead(judged.region.start) is not none
   }
 }
 
