@@ -2,19 +2,18 @@
 import sorted { SortedMap }
 import ./mapping_file { Move }
 import ./mappings { Layer }
+import ./refusals { refuse }
 import ./regions { span_from }
 import ./sharing
 import ./spans { Coverage, Span }
-
-// `earlier_line` is the first of the earlier moves that it shares with.
-pub data Culprit { line_number: Int, start: u64, target: u64, earlier_line: Int? }
+import ./syntax { BadLine }
 
 // Host-physical memory that a line's region has been moved to.
 data Taken { span: Span, line_number: Int }
 
-// Returns the earliest move to a target whose region shares memory within itself, with an unmoved
+// Refuses the earliest move to a target whose region shares memory within itself, with an unmoved
 // address or with an earlier move's region. The layers have all the moves made.
-pub fn find(moves: [Move], guest: Layer, host: Layer) -> Culprit? {
+pub fn find(moves: [Move], guest: Layer, host: Layer) -> BadLine? {
   starts = Set.of(moves.map(move => move.start))
   unmoved = sharing.memory_of(guest.mappings.filter(mapping => not starts.has(mapping.first)), host)
 
@@ -29,7 +28,7 @@ pub fn find(moves: [Move], guest: Layer, host: Layer) -> Culprit? {
     if earlier_line is not none
         or not memory.twice.items.is_empty()
         or memory.once.items.any(span => unmoved.has_any(span)) {
-      return Culprit { line_number: move.line_number, start: move.start, target, earlier_line }
+      return refuse(move, :shared_target(target, earlier_line))
     }
 
     for span in memory.once.items {

@@ -1,19 +1,18 @@
 // Makes a mapping file's moves, which leaves the mappings as if they'd been written that way.
 part proofs/moves
 
-import ./blame { Culprit }
+import ./blame
 import ./layers { Layers }
 import ./mapping_file { MappingFile, Move }
 import ./mappings { Layer, Mapping, share_memory, translate }
 import ./memory { BuildError, Space }
 import ./overlay { appending_overlays, can_overlay, is_overlay, with_pages }
 import ./paging { Access, Outcome, Permissions }
-import ./regions {
-  Clash, Movable, RegionStart, Survey, Target, region_bytes, span_from, treats_alike,
-}
+import ./refusals { refuse }
+import ./regions { Movable, RegionStart, Survey, region_bytes, span_from, treats_alike }
 import ./sharing
 import ./spans { Span }
-import ./syntax { BadLine, address_text }
+import ./syntax { BadLine }
 
 // A move that can be made, and what was found out about its region.
 data Judged { move: Move, region: Movable }
@@ -151,23 +150,15 @@ fn judge_moves(file: MappingFile) -> List<Judged> fails BadLine {
   survey = Survey(file.unmoved)
   var chosen = List<Judged>(), line_numbers = Map<RegionStart, Int>()
   for move in file.moves {
-    Move { line_number: number, start, target } = move
-    if line_numbers.get(start) is some(other) {
-      fail BadLine {
-        number,
-        problem: "repeated address: {address_text(start)} is also moved by line {other}",
+    if line_numbers.get(move.start) is some(other) { fail refuse(move, :repeated(other)) }
+    region = survey.judge(move.start) catch obstacle { fail refuse(move, :immovable(obstacle)) }
+    if move.target is some(target) {
+      survey.judge_target(region, target) catch clash {
+        fail refuse(move, :bad_target(target, clash))
       }
     }
 
-    region = survey.judge(start) catch obstacle {
-      fail BadLine { number, problem: "{address_text(start)} can't be moved: {obstacle.label}" }
-    }
-
-    if target is some(page) {
-      survey.judge_target(region, page) catch clash { fail bad_target(number, start, page, clash) }
-    }
-
-    line_numbers[start] = number
+    line_numbers[move.start] = move.line_number
     chosen.push(Judged { move, region })
   }
 
@@ -188,21 +179,8 @@ fn check_targets_unshared(file: MappingFile, guest: Layer, host: Layer) fails Ba
 
     // Where the host maps nothing, there's no memory to share.
     if host.meeting(page).any(mapping => shared_memory.has_any(page.overlap(mapping.sources()))) {
-      fail shared_target(blame.find(file.moves, guest, host) else panic("some move causes it"))
+      fail blame.find(file.moves, guest, host) else panic("some move causes it")
     }
-  }
-}
-
-fn shared_target(culprit: Culprit) -> BadLine {
-  bad = bad_target(culprit.line_number, culprit.start, culprit.target, :shared_memory)
-  other = culprit.earlier_line else return bad
-  BadLine { ..bad, problem: "{bad.problem} with line {other}" }
-}
-
-fn bad_target(number: Int, start: RegionStart, target: Target, clash: Clash) -> BadLine {
-  BadLine {
-    number,
-    problem: "{address_text(start)} can't be moved to {address_text(target)}: {clash.label}",
   }
 }
 

@@ -2,6 +2,7 @@ import random { Rng }
 import ./mapping_file { Problem }
 import ./model
 import ./paging { Access, Kind, Outcome }
+import ./regions { Clash }
 import ./worlds { Line, World }
 
 fn moved(text: Str, max_tables: Int = 9999) -> Layers { make(mapping_file.parse(text), max_tables) }
@@ -85,8 +86,8 @@ test "targets are refused just if they'd do harm, and else work as if written ou
 }
 
 test "the generated targets meet each clash, and none" {
-  expect Set.of(List.filled_by(60, seed => try_targets(u32(seed)) else "none")).size
-    == Clash.all.size + 1
+  expect Set.of(List.filled_by(60, seed => try_targets(u32(seed)) else "none"))
+    == Set.of(Clash.all.map(clash => "{clash.label}") + ["shared", "none"])
 }
 
 const plain = "guest 0 0 4M 4K r\nhost 0 0 8M 4K r\n"

@@ -153,11 +153,10 @@ pub fn Survey.judge(self, start: RegionStart) -> Movable fails Obstacle {
   Movable { start, guest: in_guest.permissions, host: in_host.permissions }
 }
 
-// How a target would change the fate of an access, or which addresses share memory.
+// How a target would change the fate of an access.
 pub table Clash     | label: Str {
   not_mapped        | "not mapped by the host"
   other_permissions | "different host permissions"
-  shared_memory     | "shared"
 }
 
 // The host has to treat each access at the target as it did before. It never sees those that the
