@@ -1,21 +1,16 @@
 // Makes a mapping file's moves, which leaves the mappings as if they'd been written that way.
 part proofs/moves
 
-import ./blame
+import ./judging { Judged, are_targets_unshared, is_in_a_target, plain_count }
 import ./layers { Layers }
-import ./mapping_file { MappingFile, Move }
+import ./mapping_file { MappingFile }
 import ./mappings { Layer, Mapping, share_memory, translate }
 import ./memory { BuildError, Space }
 import ./overlay { appending_overlays, can_overlay, is_overlay, with_pages }
 import ./paging { Access, Outcome, Permissions }
-import ./refusals { refuse }
-import ./regions { Movable, RegionStart, Survey, region_bytes, span_from, treats_alike }
-import ./sharing
+import ./regions { region_bytes, treats_alike }
 import ./spans { Span }
 import ./syntax { BadLine }
-
-// A move that can be made, and what was found out about its region.
-data Judged { move: Move, region: Movable }
 
 spec fn are_alike(outcome: Outcome, other: Outcome) -> Bool {
   match outcome {
@@ -37,8 +32,6 @@ spec fn is_at_target(guest: Layer, before: Layer, start: u64, target: u64) -> Bo
   before.lead(start) is some(lead)
     and any page in guest.mappings { is_large_page(page, start, target, lead.permissions) }
 }
-
-spec fn plain_count(file: MappingFile) -> Int { file.moves.count(move => move.target is none) }
 
 pub fn make(take file: MappingFile, max_tables: Int) -> Layers fails BadLine | BuildError {
   spec unmoved = (old file).unmoved
@@ -85,11 +78,12 @@ pub fn make(take file: MappingFile, max_tables: Int) -> Layers fails BadLine | B
       and result.host.mappings.size == unmoved.host.mappings.size + plain_count(file)
   }
 
+  // No move is skipped because the parser set it aside.
   claim if (old file).misplaced_move is not none { fails }
 
   if file.moves.is_empty() and file.misplaced_move is none { return file.unmoved }
 
-  chosen = judge_moves(file)
+  chosen = judging.judge_moves(file)
 
   // Moves could otherwise make room for tables that have none, or be where the tables start.
   memory.check_room(file.unmoved, max_tables)
@@ -103,7 +97,7 @@ pub fn make(take file: MappingFile, max_tables: Int) -> Layers fails BadLine | B
   proof pages_are_harmless(file, chosen, guest_physical, host_physical, guest_pages, host_pages)
   (guest, host) =
     (with_pages(file.unmoved.guest, guest_pages), file.unmoved.host.followed_by(host_pages))
-  check_targets_unshared(file, guest, host)
+  judging.check_targets_unshared(file, guest, host)
   proof appending_overlays(host, file.unmoved.host, host_pages)
   proof nothing_else_changes(file, guest_pages, host_pages, guest, host)
   Layers(guest, host, file.unmoved.tables_start)
@@ -126,62 +120,6 @@ fn new_pages(chosen: [Judged], guest_physical: u64, host_physical: u64) -> (Laye
   }
 
   (guest, host)
-}
-
-// Judges them line by line, on the mappings without their moves. Returns them with the lowest
-// region first.
-fn judge_moves(file: MappingFile) -> List<Judged> fails BadLine {
-  claim if succeeds {
-    every judged in result { judged.is_true_of(file) }
-  }
-
-  claim if succeeds {
-    every move in file.moves {
-      any judged in result { judged.move == move }
-    }
-  }
-
-  claim if succeeds {
-    result.count(judged => judged.move.target is none) == plain_count(file)
-  }
-
-  claim if file.misplaced_move is not none { fails }
-
-  survey = Survey(file.unmoved)
-  var chosen = List<Judged>(), line_numbers = Map<RegionStart, Int>()
-  for move in file.moves {
-    if line_numbers.get(move.start) is some(other) { fail refuse(move, :repeated(other)) }
-    region = survey.judge(move.start) catch obstacle { fail refuse(move, :immovable(obstacle)) }
-    if move.target is some(target) {
-      survey.judge_target(region, target) catch clash {
-        fail refuse(move, :bad_target(target, clash))
-      }
-    }
-
-    line_numbers[move.start] = move.line_number
-    chosen.push(Judged { move, region })
-  }
-
-  if file.misplaced_move is some(bad) { fail bad }
-  chosen.sorted_by(judged => judged.move.start)
-}
-
-// This takes the layers with all the moves made, since a region may go where another has left.
-fn check_targets_unshared(file: MappingFile, guest: Layer, host: Layer) fails BadLine {
-  claim if succeeds { are_targets_unshared(file, guest, host) }
-
-  if file.moves.all(move => move.target is none) { return }
-
-  shared_memory = sharing.find(guest, host)
-  for move in file.moves {
-    target = move.target else continue
-    page = span_from(target)
-
-    // Where the host maps nothing, there's no memory to share.
-    if host.meeting(page).any(mapping => shared_memory.has_any(page.overlap(mapping.sources()))) {
-      fail blame.find(file.moves, guest, host) else panic("some move causes it")
-    }
-  }
 }
 
 // A target counts like the guest line that it stands for, so no fresh page can land on one.

@@ -1,11 +1,13 @@
-import random { Rng }
+import random
 import ./mapping_file { Problem }
 import ./model
 import ./paging { Access, Kind, Outcome }
 import ./regions { Clash }
-import ./worlds { Line, World }
+import ./worlds { World }
 
-fn moved(text: Str, max_tables: Int = 9999) -> Layers { make(mapping_file.parse(text), max_tables) }
+pub fn moved(text: Str, max_tables: Int = 9999) -> Layers {
+  make(mapping_file.parse(text), max_tables)
+}
 
 // Most of the regions that can be moved, in any order, and the world with those moved.
 fn make_some(world: World, seed: u32) -> (List<u64>, World) {
@@ -200,147 +202,4 @@ test "a target's sharing is judged last, and otherwise the earliest line is name
   expect problem_in("move 200000 to 800000\nmove 0 to 800000\nmove 800000")
     == "1: 0x200000 can't be moved to 0x800000: not mapped by the host"
   expect problem_in("move 0 to 200000\nmove 800000") == "2: 0x800000 can't be moved: not mapped"
-}
-
-// The kinds of mistake, in the order that they're reported.
-type Rank = unreadable | overlap | bad_move | shared_target
-
-const aliased_target = "0x400000 can't be moved to 0xa00000: shared"
-const unmapped_region = "0x800000 can't be moved: not mapped"
-const unmapped_target = "0x0 can't be moved to 0x800000: not mapped by the host"
-const too_far = "guest-physical addresses lie below 2^48"
-const mapped_twice = "0x0 is also mapped by line 1"
-const target_missing = "to needs one guest-physical address"
-const unaligned_address = "unaligned address: a region starts at a multiple of 2M"
-const unaligned_target = "unaligned target: a 2M page starts at a multiple of 2M"
-
-// What's wrong with each line by itself, after `four_lines`. A line with a `region` is also wrong
-// if an earlier one has the same.
-table Sample   | line: Str                      | region: u64? | rank: Rank?    | problem: Str {
-  plain        | "move 0"                       | 0            | none           | ""
-  elsewhere    | "move 0 to 600000"             | 0            | none           | ""
-  in_place     | "move 200000 to 200000"        | 0x20_0000    | none           | ""
-  aliased      | "move 400000 to a00000"        | 0x40_0000    | :shared_target | aliased_target
-  unmapped     | "move 800000"                  | 0x80_0000    | :bad_move      | unmapped_region
-  no_host      | "move 0 to 800000"             | 0            | :bad_move      | unmapped_target
-  odd_start    | "move 1000"                    | none         | :bad_move      | unaligned_address
-  odd_both     | "move 1000 to 1000"            | none         | :bad_move      | unaligned_address
-  odd_target   | "move 0 to 1000"               | none         | :bad_move      | unaligned_target
-  odd_and_far  | "move 800000 to 1000000001000" | none         | :bad_move      | unaligned_target
-  far_target   | "move 0 to 1000000000000"      | none         | :bad_move      | too_far
-  twice        | "guest 0 0 4K 4K r"            | none         | :overlap       | mapped_twice
-  no_target    | "move 0 to"                    | none         | :unreadable    | target_missing
-  odd_and_junk | "move 1000 to 2M"              | none         | :unreadable    | unaligned_address
-  far_tables   | "tables 1000000000000"         | none         | :unreadable    | too_far
-  far_host     | "host 1000000000000 0 4K 4K r" | none         | :unreadable    | too_far
-}
-
-const four_lines = """
-  guest 0 0 6M 4K rw
-  host 0 0 8M 4K rx
-  host a00000 a00000 1M 4K rx
-  host b00000 a00000 1M 4K rx
-
-  """
-
-fn expect_first_mistake(samples: [Sample]) {
-  var mistakes = List<(Rank, Int, Text)>()
-  for at, sample in samples {
-    if sample.region is some(region)
-        and samples[..at].find_where(other => other.region == region) is some(first) {
-      problem = "repeated address: 0x{region.hex(1)} is also moved by line {first + 5}"
-      mistakes.push((:bad_move, at + 5, problem))
-    } else if sample.rank is some(rank) {
-      mistakes.push((rank, at + 5, sample.problem))
-    }
-  }
-
-  text = four_lines + samples.map(sample => sample.line).join("\n")
-  if mistakes.min_by(mistake => (Int(mistake.0), mistake.1)) is some((_, number, problem)) {
-    expect moved(text) fails BadLine { number, problem }
-  } else {
-    _ = moved(text)
-  }
-}
-
-test "of any three lines' mistakes, the earliest of the first rank is reported" {
-  for first in Sample.all {
-    for second in Sample.all {
-      for third in Sample.all { expect_first_mistake([first, second, third]) }
-    }
-  }
-}
-
-const half: u64 = 1 << 20
-
-// Five regions lie over the host's first 10M. Each 1M of its next 10M leads to any of a few frames,
-// or if the guest allows nothing, perhaps nowhere.
-fn crowded_world(edit rng: Rng) -> World {
-  permissions = if rng.chance(0.8) { "r" } else { "-" }
-  guest = Line { from: 0, to: 0, length: 10 * half, level: 1, permissions }
-  var host: List<Line> = [Line { ..guest, permissions: "r" }]
-  for n in 10..20 {
-    if permissions == "-" and rng.chance(0.3) { continue }
-    host.push(Line { ..host[0], from: u64(n) * half, to: u64(rng.below(18)) * half, length: half })
-  }
-
-  World { guest: [guest], host, accesses: [] }
-}
-
-// Who shares memory with a region: itself or an unmoved address, and the earlier lines that do.
-data Sharers { has_own_or_unmoved: Bool, earlier: List<Int> }
-
-// Moves some regions, in any order. Returns the sharers of the one that has to be blamed, if any.
-fn try_blame(seed: u32) -> Sharers? {
-  var rng = random.new(seed)
-  world = crowded_world(edit rng)
-  var starts = List.filled_by(5, n => u64(n) * region_bytes), targets = Map<u64, u64>(), lines = ""
-  rng.shuffle(edit starts)
-  starts.truncate(3 + rng.below(3))
-  for start in starts {
-    if rng.chance(0.8) { targets[start] = u64(rng.below(10)) * region_bytes }
-    to = if targets.get(start) is some(target) { " to {target.hex(1)}" } else { "" }
-    lines.add("move {start.hex(1)}{to}\n")
-  }
-
-  written = model.with_moves(
-    model.with_targets(world, targets),
-    starts.filter(start => not targets.has(start)),
-  )
-  for at, start in starts {
-    target = targets.get(start) else continue
-    movers = [start, start + half].flat_map(address => {
-      others = model.sharers(written, address).filter(other => other != address)
-      others.map(other => starts.find(other.round_down(region_bytes)))
-    })
-
-    sharers = Sharers {
-      has_own_or_unmoved: movers.any(mover => mover is none or mover == at),
-      earlier: List.filled_by(at, n => n + 1).filter(number => movers.has(number - 1)),
-    }
-
-    if not sharers.has_own_or_unmoved and sharers.earlier.is_empty() { continue }
-    ending = if sharers.earlier.first() is some(number) { " with line {number}" } else { "" }
-    expect moved(lines + world.mapping_text()) fails BadLine {
-      number: at + 1,
-      problem: "0x{start.hex(1)} can't be moved to 0x{target.hex(1)}: shared{ending}",
-    }
-
-    return sharers
-  }
-
-  _ = moved(lines + world.mapping_text())
-  none
-}
-
-test "the line that's blamed for sharing, and the one that it names, are the model's" (seed: u32) {
-  _ = try_blame(seed)
-}
-
-test "the generated moves share with no earlier line, one or two, and with more besides" {
-  found = List.filled_by(1500, seed => try_blame(u32(seed)))
-  kinds =
-    found.map(blamed => blamed.map(sharers => (sharers.has_own_or_unmoved, sharers.earlier.size)))
-  expect kinds.has(none) and kinds.has((true, 0)) and kinds.has((true, 1))
-  expect kinds.has((false, 1)) and kinds.has((false, 2))
 }

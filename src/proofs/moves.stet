@@ -9,36 +9,12 @@ spec fn is_large_page(mapping: Mapping, first: Int, target: Int, permissions: Pe
     and mapping.permissions == permissions
 }
 
-spec fn is_in_a_target(file: MappingFile, address: u64) -> Bool {
-  any move in file.moves {
-    move.target is some(target) and target <= address < target + region_bytes
-  }
-}
-
-// The move is one line of the file, so its target is the one that its own region's line gives.
-spec fn Judged.is_true_of(self, file: MappingFile) -> Bool {
-  file.moves.has(@move)
-    and @region.start == @move.start
-    and @region.is_true_of(file.unmoved.guest, file.unmoved.host)
-    and if @move.target is some(target) { @region.keeps_fates_at(target, file.unmoved.host) }
-}
-
 spec fn is_past_guest_physical(end: u64, file: MappingFile) -> Bool {
   (every mapping in file.unmoved.guest.mappings { mapping.targets().last < end })
     and (every mapping in file.unmoved.host.mappings { mapping.last < end })
     and every move in file.moves {
       if move.target is some(target) { target + region_bytes <= end }
     }
-}
-
-spec fn are_targets_unshared(file: MappingFile, guest: Layer, host: Layer) -> Bool {
-  every address: u64 {
-    every other: u64 {
-      if guest.lead(address) is some(middle) and is_in_a_target(file, middle.address) {
-        not share_memory(guest, host, address, other)
-      }
-    }
-  }
 }
 
 // Each move has a guest page. That leads to its target, or else to a host page of its own.
