@@ -71,15 +71,16 @@ fn sized(layer: Layer, sizing: Sizing) -> List<Line> {
   )
 }
 
-pub fn Bench.model(self, lane: Int, shortcuts: Shortcuts) -> Model {
+// The world with one lane's page sizes.
+pub fn Bench.world_in(self, lane: Int) -> World {
   layers = @world.layers()
   guest = sized(layers.guest, @lanes[lane].guest)
-  Model(World { ..@world, guest, host: sized(layers.host, @lanes[lane].host) }, shortcuts)
+  World { ..@world, guest, host: sized(layers.host, @lanes[lane].host) }
 }
 
 // Expects each access in a lane to be left with the reads that the model makes, at every level.
 pub fn Bench.expect_model_reads(self, found: [Marks], lane: Int, shortcuts: Shortcuts) {
-  var slow = @model(lane, shortcuts)
+  var slow = Model(@world_in(lane), shortcuts)
   var counted = List.filled(12, 0)
   for n, access in @world.accesses {
     slow.access(access)

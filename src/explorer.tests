@@ -4,7 +4,7 @@ import ./findings { Breakdown, Findings, LayoutCost }
 import ./layouts { Layout, Layouts, as_given }
 import ./layers { Layers }
 import ./mappings
-import ./model { Model }
+import ./model
 import ./paging { Access, Outcome }
 import ./resize
 import ./shortcuts { Shortcuts }
@@ -103,12 +103,6 @@ fn explore(world: World) -> Results {
   explorer.finish()
 }
 
-fn model_reads(world: World, shortcuts: Shortcuts) -> List<Int> {
-  var slow = Model(world, shortcuts)
-  for access in world.accesses { slow.access(access) }
-  slow.reads
-}
-
 test "no access is lost or repeated at the edge of a batch" {
   size = each(0, batch_size - 1, batch_size, batch_size + 1, 2 * batch_size + 5)
   world = World.new(7, size)
@@ -116,7 +110,7 @@ test "no access is lost or repeated at the edge of a batch" {
   for shortcuts in [Shortcuts {}, small_stores] {
     found = findings.of(Setup { shortcuts })
     expect found.accesses_by_group.sum() == size
-    expect found.walker.reads.by_level[..] == model_reads(world, shortcuts)
+    expect found.walker.reads.by_level[..] == model.trace_reads(world, shortcuts)
   }
 }
 
@@ -125,7 +119,7 @@ test "every mix of shortcuts costs what the model says" (seed: u32) {
   findings = explore(world)
   for shortcuts in small_stores.mixes() {
     expect findings.of(Setup { shortcuts }).walker.reads.by_level[..]
-      == model_reads(world, shortcuts)
+      == model.trace_reads(world, shortcuts)
   }
 }
 
@@ -143,7 +137,7 @@ test "every pair of page sizes costs what the model says" (seed: u32) {
 
     for shortcuts in [Shortcuts {}, small_stores] {
       found = findings.of(Setup { layout, shortcuts })
-      expect found.walker.reads.by_level[..] == model_reads(resized, shortcuts)
+      expect found.walker.reads.by_level[..] == model.trace_reads(resized, shortcuts)
     }
   }
 }

@@ -1,13 +1,12 @@
 import ./benches { Bench, Slots, shortcuts_of }
+import ./model
 
 test "each lane is left with the model's reads" (seed: u32, slots: [Slots; 4]) {
   bench = Bench(seed, shortcuts_of(slots))
   var stores = GuestStores(shortcuts_of(slots), bench.lanes, bench.classes), marked = Marked.new()
   stores.run(bench.classes, bench.batch.padded().0, bench.walks.classes(), edit marked)
   for at in first_resized..lane_count {
-    var slow = bench.model(at, shortcuts_of(slots))
-    for access in bench.world.accesses { slow.access(access) }
-    expect stores.reads[at] == slow.reads[..4].sum()
+    expect stores.reads[at] == model.trace_reads(bench.world_in(at), shortcuts_of(slots))[..4].sum()
   }
 
   for at, lane in bench.lanes[..first_resized] {

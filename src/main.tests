@@ -3,7 +3,7 @@ import sim
 import system { Fs }
 import server/scenarios { CommandResult, main_host, run_command, write_file }
 import ./benches { Slots }
-import ./model { Model }
+import ./model
 import ./worlds { World }
 
 const sample_mappings = """
@@ -1034,12 +1034,6 @@ fn reads_in(plan_text: Str) -> List<Int> {
   })
 }
 
-fn model_total(world: World, shortcuts: Shortcuts) -> Int {
-  var slow = Model(world, shortcuts)
-  for access in world.accesses { slow.access(access) }
-  slow.reads.sum()
-}
-
 // The first target that the program accepts for a region that can be moved, if there is one.
 fn first_target(world: World) -> Map<u64, u64> {
   start =
@@ -1076,7 +1070,7 @@ test "plan after plan adds up to the report's total, and keeps its promise" (
     + "--nested-tlb {shortcuts.nested_tlb} --host-walk {shortcuts.host_walk}"
   with_tool(() => {
     var mappings = target_lines(targets) + given.mapping_text()
-    var total = model_total(world, shortcuts)
+    var total = model.trace_reads(world, shortcuts).sum()
     if ends_in_comment { mappings += "# with no line end" }
     for count in [1, 2] {
       printed = run_plan("--plan {count} {options}", mappings, world.trace_text()).stdout
@@ -1092,7 +1086,7 @@ test "plan after plan adds up to the report's total, and keeps its promise" (
       mappings += printed
       starts = mapping_file.parse(mappings).moves.map(move => move.start)
       moved = model.with_moves(world, starts.filter(start => not targets.has(start)))
-      total = model_total(moved, shortcuts)
+      total = model.trace_reads(moved, shortcuts).sum()
       expect promised == total
       expect reported_total(options, mappings, world.trace_text()) == total.with_commas()
     }

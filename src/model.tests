@@ -141,6 +141,13 @@ pub fn Model.access(edit self, access: Access) {
   @host_walk(follow(guest, address), 8)
 }
 
+// The reads that the world's whole trace makes, in the order of `Model.reads`.
+pub fn trace_reads(world: World, shortcuts: Shortcuts) -> List<Int> {
+  var slow = Model(world, shortcuts)
+  for access in world.accesses { slow.access(access) }
+  slow.reads
+}
+
 fn Model.find_table(edit self, level: Int, number: u64) {
   @host_walk(@homes.get((level, number)) else panic("every table has a home"), 4)
 }

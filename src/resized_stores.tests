@@ -1,4 +1,5 @@
 import ./benches { Bench, Slots, shortcuts_of }
+import ./model
 import ./requests { Requests, Stops }
 import ./worlds { World }
 
@@ -14,9 +15,7 @@ test "each resized lane makes as many host reads as the model" (seed: u32, slots
   var stores = ResizedStores(shortcuts, bench.machine, bench.lanes)
   stores.run(bench.machine, bench.lanes, bench.walks.gigabytes, requests_of(bench))
   for lane in first_resized..lane_count {
-    var slow = bench.model(lane, shortcuts)
-    for access in bench.world.accesses { slow.access(access) }
-    expect stores.reads[lane] == slow.reads[4..].sum()
+    expect stores.reads[lane] == model.trace_reads(bench.world_in(lane), shortcuts)[4..].sum()
   }
 }
 

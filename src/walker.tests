@@ -1,3 +1,4 @@
+import ./benches { Slots, shortcuts_of }
 import ./model { Model }
 import ./worlds { World, with_memory }
 
@@ -63,23 +64,6 @@ test "the TLB stretches neither layer's page, and neither layer's permissions" {
       expect walker.translate(memory, Access { kind, address }).outcome == outcome
     }
   })
-}
-
-// Stores this small are always pushing entries out.
-table Slots | count: store.SlotCount {
-  off       | 0
-  one       | 1
-  two       | 2
-  many      | 16
-}
-
-fn shortcuts_of(slots: [Slots; 4]) -> Shortcuts {
-  Shortcuts {
-    tlb: slots[0].count,
-    guest_walk: slots[1].count,
-    nested_tlb: slots[2].count,
-    host_walk: slots[3].count,
-  }
 }
 
 test "results and reads match the model's, with any shortcuts" (seed: u32, slots: [Slots; 4]) {
