@@ -25,6 +25,15 @@ const sample_trace = """
   r 0x800010
   """
 
+const two_regions = "guest 400000 400000 4M 4K rw\nhost 0 0 16M 4K rwx\n"
+
+// A file that starts with this is read in pieces.
+const long_comment = "#{"-".repeat(140_000)}\n"
+
+const no_shortcuts = "--tlb 0 --guest-walk 0 --nested-tlb 0 --host-walk 0"
+
+const bad_access = "expected r, w or x, and a hexadecimal address of at most 64 bits"
+
 fn with_tool(scene: fn()) {
   files = [
     ("map", sample_mappings),
@@ -33,6 +42,16 @@ fn with_tool(scene: fn()) {
     ("cramped", "guest 0 0 4K 4K r\nhost 0 0 4K 4K r"),
   ]
   scenarios.run(main, autostart: false, files: files.map(x => (x.0, x.1.bytes)), scene)
+}
+
+fn run_on(options: Str, mappings: Str, accesses: Str) -> CommandResult {
+  write_file("vm.map", mappings)
+  write_file("vm.trace", accesses)
+  run_command("{options} vm.map vm.trace")
+}
+
+fn mistake(message: Str) -> CommandResult {
+  CommandResult { exit_code: 1, stderr: "nestwalk: {message}\n" }
 }
 
 test "each access is listed with its result and its reads" with scenarios {
@@ -87,12 +106,8 @@ test "1G pages are walked in both halves of the guest's addresses" with scenario
 
 test "a mistake is reported with its place and its exit code" with scenarios {
   with_tool(() => {
-    expect run_command("bad trace")
-      == CommandResult { exit_code: 1, stderr: "nestwalk: bad:2: a page size is 4K, 2M or 1G\n" }
-    expect run_command("map", input: "\n\nr\n") == CommandResult {
-      exit_code: 1,
-      stderr: "nestwalk: -:3: expected r, w or x, and a hexadecimal address of at most 64 bits\n",
-    }
+    expect run_command("bad trace") == mistake("bad:2: a page size is 4K, 2M or 1G")
+    expect run_command("map", input: "\n\nr\n") == mistake("-:3: {bad_access}")
 
     expect run_command("map x")
       == CommandResult { exit_code: 2, stderr: "nestwalk: \"x\": no such file or folder\n" }
@@ -115,15 +130,12 @@ test "each option sizes its own store" with scenarios {
 
 test "tables that can't be built are refused before any access" with scenarios {
   with_tool(() => {
-    expect run_command("map trace --max-tables 4") == CommandResult {
-      exit_code: 1,
-      stderr: "nestwalk: map: one layer needs 5 tables, which is over --max-tables\n",
-    }
+    expect run_command("map trace --max-tables 4")
+      == mistake("map: one layer needs 5 tables, which is over --max-tables")
 
-    expect run_command("cramped trace") == CommandResult {
-      exit_code: 1,
-      stderr: "nestwalk: cramped: the guest's tables need 4 pages that the host maps as readable, but have 1\n",
-    }
+    expect run_command("cramped trace") == mistake(
+      "cramped: the guest's tables need 4 pages that the host maps as readable, but have 1"
+    )
   })
 }
 
@@ -255,10 +267,7 @@ test "a long trace is read in pieces, with no line lost, split or misnumbered" w
     counted = "Accesses: 13,001 (13,000 translated, 1 refused by the guest, 0 by the host)\n"
     expect run_command("map long").stdout.starts_with(counted)
     expect run_command("map", input: long).stdout.starts_with(counted)
-    expect run_command("map wrong") == CommandResult {
-      exit_code: 1,
-      stderr: "nestwalk: wrong:13004: expected r, w or x, and a hexadecimal address of at most 64 bits\n",
-    }
+    expect run_command("map wrong") == mistake("wrong:13004: {bad_access}")
   })
 }
 
@@ -269,10 +278,7 @@ test "a large mapping file gives the same report, and its mistakes are still pla
     write_file("large", large)
     write_file("twice", "{large}guest 401000 0 4K 4K r\n")
     expect run_command("large trace") == run_command("map trace")
-    expect run_command("twice trace") == CommandResult {
-      exit_code: 1,
-      stderr: "nestwalk: twice:1406: 0x401000 is also mapped by line 1401\n",
-    }
+    expect run_command("twice trace") == mistake("twice:1406: 0x401000 is also mapped by line 1401")
 
     expect run_command("large trace --max-tables 4").stderr
       == "nestwalk: large: one layer needs 5 tables, which is over --max-tables\n"
@@ -312,7 +318,7 @@ test "a tables line is followed in files with byte-order marks and CR LF" with s
 data Saving { has_mark: Bool, line_end: Text, blank: Text, ends_last_line: Bool, is_large: Bool }
 
 fn Saving.of(self, text: Str) -> Text {
-  padding = if @is_large { "#{"-".repeat(140_000)}\n" } else { "" }
+  padding = if @is_large { long_comment } else { "" }
   lines = "{padding}{text}{if @ends_last_line { "\n" } else { "" }}"
   "{if @has_mark { "\u{feff}" } else { "" }}{lines.replace("\n", @line_end).replace(" ", @blank)}"
 }
@@ -333,12 +339,6 @@ test "how the inputs were saved changes nothing that's printed" with scenarios {
       expect run_command("saved.map saved.trace{option}") == run_command("map trace{option}")
     }
   })
-}
-
-const two_regions = "guest 400000 400000 4M 4K rw\nhost 0 0 16M 4K rwx\n"
-
-fn mistake(message: Str) -> CommandResult {
-  CommandResult { exit_code: 1, stderr: "nestwalk: {message}\n" }
 }
 
 const stray_return = "a carriage return doesn't end a line: use LF or CR LF"
@@ -377,9 +377,6 @@ fn with_return(text: Str) -> (Text, Int?) {
   is_blank = rest.bytes.all(byte => byte is ' ' | '\t' | '\r')
   (lines.join("\n"), if is_blank { none } else { at + 1 })
 }
-
-// A file that starts with this is read in pieces.
-const long_comment = "#{"-".repeat(140_000)}\n"
 
 test "wherever a carriage return is in a trace, only blanks may follow it" (is_large: Bool)
     with scenarios {
@@ -554,7 +551,7 @@ test "the report is that of the moved mappings, in a small file or a large one" 
       guest up to 4K, host up to 4K         15        23.167   -24.1%          23.167   -47.9%
 
     """
-  padding = each("", "#{"-".repeat(140_000)}\n")
+  padding = each("", long_comment)
   with_tool(() => {
     write_file("vm.map", "{padding}{movable_mappings}move 0x400000\n")
     options = "--tlb 4 --guest-walk 0 --nested-tlb 0 --host-walk 0"
@@ -573,10 +570,8 @@ test "a move that can't be made is a mistake, with its line and its reason" with
   )
   with_tool(() => {
     write_file("vm.map", "{varied_mappings}move {address}{each("", " to 0")}\n")
-    expect run_command(each("vm.map", "vm.map --each"), input: "r 200000\n") == CommandResult {
-      exit_code: 1,
-      stderr: "nestwalk: vm.map:13: {address} can't be moved: {reason}\n",
-    }
+    expect run_command(each("vm.map", "vm.map --each"), input: "r 200000\n")
+      == mistake("vm.map:13: {address} can't be moved: {reason}")
   })
 }
 
@@ -590,10 +585,9 @@ const nearly_full_mappings = """
 test "moves that would pass an address limit are refused" with scenarios {
   with_tool(() => {
     write_file("vm.map", "{nearly_full_mappings}move 0x200000\nmove 0x400000\n")
-    expect run_command("--each vm.map", input: "r 200000\n") == CommandResult {
-      exit_code: 1,
-      stderr: "nestwalk: vm.map: no room for 2 fresh 2M pages above the guest-physical memory that's named\n",
-    }
+    expect run_command("--each vm.map", input: "r 200000\n") == mistake(
+      "vm.map: no room for 2 fresh 2M pages above the guest-physical memory that's named"
+    )
   })
 }
 
@@ -696,7 +690,7 @@ test "both forms of move may be mixed, in a small file or a large one" with scen
       guest up to 4K, host up to 4K         21        23.000   -26.0%          23.000   -43.8%
 
     """
-  padding = each("", "#{"-".repeat(140_000)}\n")
+  padding = each("", long_comment)
   first_moves = "move 800000\nmove 600000 to 1200000  # the host has a 2M page there\n"
   with_tool(() => {
     write_file("vm.map", "{padding}{first_moves}{rented_mappings}move 0x400000 to 0xc00000\n")
@@ -720,8 +714,7 @@ test "a move to a target that can't be made is a mistake, with its line and its 
   )
   with_tool(() => {
     write_file("vm.map", "{rented_mappings}{lines}\n")
-    expect run_command("vm.map", input: "r 400000\n")
-      == CommandResult { exit_code: 1, stderr: "nestwalk: vm.map:{problem}\n" }
+    expect run_command("vm.map", input: "r 400000\n") == mistake("vm.map:{problem}")
   })
 }
 
@@ -758,8 +751,6 @@ test "a shared target is blamed on the first line that causes sharing" with scen
       == mistake("vm.map:4: 0x600000 can't be moved to 0xa00000: shared")
   })
 }
-
-const no_shortcuts = "--tlb 0 --guest-walk 0 --nested-tlb 0 --host-walk 0"
 
 test "a tiny increase in reads is 0.0% removed, with no sign" with scenarios {
   expected = """
@@ -817,15 +808,9 @@ test "empty mappings need 1 page" with scenarios {
   })
 }
 
-fn run_plan(options: Str, mappings: Str, accesses: Str) -> CommandResult {
-  write_file("vm.map", mappings)
-  write_file("vm.trace", accesses)
-  run_command("{options} vm.map vm.trace")
-}
-
 // The report's total with shortcuts, as it's printed.
 fn reported_total(options: Str, mappings: Str, accesses: Str) -> Text? {
-  reported = run_plan(options, mappings, accesses).stdout
+  reported = run_on(options, mappings, accesses).stdout
   total_row = try reported.lines().first_where(line => line.starts_with("  total"))
   total_row.words().get(3)
 }
@@ -843,7 +828,7 @@ test "a plan chooses the region with the most reads after shortcuts" with scenar
 
     """
   with_tool(() => {
-    expect run_plan("--plan 1", movable_mappings, accesses) == CommandResult { stdout: expected }
+    expect run_on("--plan 1", movable_mappings, accesses) == CommandResult { stdout: expected }
   })
 }
 
@@ -875,7 +860,7 @@ test "a plan gives a tie to the lower address, and lists each reason in order" w
 
     """
   with_tool(() => {
-    expect run_plan("--plan 2 {no_shortcuts}", varied_mappings, accesses)
+    expect run_on("--plan 2 {no_shortcuts}", varied_mappings, accesses)
       == CommandResult { stdout: expected }
   })
 }
@@ -890,9 +875,9 @@ test "a plan starts from the moves already made, and may have none to add" with 
 
     """
   with_tool(() => {
-    expect run_plan("--plan 8", mappings, "r 400000\nw 5fffff\nr 800000\n")
+    expect run_on("--plan 8", mappings, "r 400000\nw 5fffff\nr 800000\n")
       == CommandResult { stdout: expected }
-    expect run_plan("--plan 8", mappings, "")
+    expect run_on("--plan 8", mappings, "")
       == CommandResult { stdout: "# total: 0 accesses, 0 reads\n# nothing to move\n" }
   })
 }
@@ -909,7 +894,7 @@ test "a plan counts a region that was moved to a target as already large" with s
 
     """
   with_tool(() => {
-    expect run_plan("--plan 1", mappings, rented_trace) == CommandResult { stdout: expected }
+    expect run_on("--plan 1", mappings, rented_trace) == CommandResult { stdout: expected }
     expect reported_total("", mappings + expected, rented_trace) == "26"
 
     // Written out, the first would have mixed permissions and the second wouldn't be mapped.
@@ -922,7 +907,7 @@ test "a plan counts a region that was moved to a target as already large" with s
       move 200000 to 600000
 
       """
-    expect run_plan("--plan 1", odd_targets, "r 0\nr 200000").stdout
+    expect run_on("--plan 1", odd_targets, "r 0\nr 200000").stdout
       .starts_with("# already large: 2 accesses,")
   })
 }
@@ -947,9 +932,9 @@ test "a plan starts with an empty line just if the mappings don't end in a line 
 
     """
   with_tool(() => {
-    expect run_plan("--plan 1", mappings, rented_trace) == CommandResult { stdout: expected }
+    expect run_on("--plan 1", mappings, rented_trace) == CommandResult { stdout: expected }
     expect reported_total("", mappings + expected, rented_trace) == "28"
-    expect run_plan("--plan 1", mappings, "")
+    expect run_on("--plan 1", mappings, "")
       == CommandResult { stdout: "{start}# total: 0 accesses, 0 reads\n# nothing to move\n" }
   })
 }
@@ -971,8 +956,7 @@ test "a plan needs a count, an ordinary file and no --each" with scenarios {
 test "a plan that adds reads says so" with scenarios {
   with_tool(() => {
     options = "--plan 1 --guest-walk 1 --nested-tlb 1"
-    result =
-      run_plan(options, "guest 0 0 4M 4K r\nhost 0 0 8M 2M r  # no line end", "r 0\nr 200000")
+    result = run_on(options, "guest 0 0 4M 4K r\nhost 0 0 8M 2M r  # no line end", "r 0\nr 200000")
     expect result.stdout.ends_with("10 reads\n# after the moves: 11 reads, -10.0% removed\n")
   })
 }
@@ -986,24 +970,22 @@ test "a plan can add reads over 1G host pages" with scenarios {
 
     """
   with_tool(() => {
-    expect run_plan("--plan 1", "guest 0 0 2G 4K rw\nhost 0 0 2G 1G rwx\n", "r 0\nr 200000\n")
+    expect run_on("--plan 1", "guest 0 0 2G 4K rw\nhost 0 0 2G 1G rwx\n", "r 0\nr 200000\n")
       == CommandResult { stdout: expected }
   })
 }
 
 test "no plan is printed if its moves can't all be made" with scenarios {
   with_tool(() => {
-    expect run_plan("--plan 1", nearly_full_mappings, "r 200000\nr 400000").exit_code == 0
-    full = run_plan("--plan 2", nearly_full_mappings, "r 200000\nr 400000")
+    expect run_on("--plan 1", nearly_full_mappings, "r 200000\nr 400000").exit_code == 0
+    full = run_on("--plan 2", nearly_full_mappings, "r 200000\nr 400000")
     expect full is CommandResult { exit_code: 1, stdout: "", .. }
       and full.stderr.contains("no room")
 
     // The fresh page is the host's first beyond 512G, so it takes two more tables.
     mappings = "guest 0 0 2M 4K r\nhost 0 0 4M 2M r\nhost 7fffe00000 400000 2M 2M r\n"
-    expect run_plan("--plan 1 --max-tables 5", mappings, "r 0") == CommandResult {
-      exit_code: 1,
-      stderr: "nestwalk: vm.map: one layer needs 6 tables, which is over --max-tables\n",
-    }
+    expect run_on("--plan 1 --max-tables 5", mappings, "r 0")
+      == mistake("vm.map: one layer needs 6 tables, which is over --max-tables")
   })
 }
 
@@ -1017,11 +999,9 @@ test "a plan reads a long trace in pieces, both times, and places its mistakes" 
 
     """
   with_tool(() => {
-    expect run_plan("--plan 9", movable_mappings, long) == CommandResult { stdout: expected }
-    expect run_plan("--plan 9", movable_mappings, "{long}\nr\n") == CommandResult {
-      exit_code: 1,
-      stderr: "nestwalk: vm.trace:13002: expected r, w or x, and a hexadecimal address of at most 64 bits\n",
-    }
+    expect run_on("--plan 9", movable_mappings, long) == CommandResult { stdout: expected }
+    expect run_on("--plan 9", movable_mappings, "{long}\nr\n")
+      == mistake("vm.trace:13002: {bad_access}")
   })
 }
 
@@ -1073,7 +1053,7 @@ test "plan after plan adds up to the report's total, and keeps its promise" (
     var total = model.trace_reads(world, shortcuts).sum()
     if ends_in_comment { mappings += "# with no line end" }
     for count in [1, 2] {
-      printed = run_plan("--plan {count} {options}", mappings, world.trace_text()).stdout
+      printed = run_on("--plan {count} {options}", mappings, world.trace_text()).stdout
       var rows = reads_in(printed)
       promised = if printed.trim_prefix("\n").starts_with("move") {
         rows.pop()
