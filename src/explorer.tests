@@ -1,134 +1,115 @@
-// The plain way to make the report: a walker and a full set of tables for each experiment.
-import ./experiment { Experiment }
-import ./findings { Breakdown, Findings, LayoutCost }
-import ./layouts { Layout, Layouts, as_given }
+// The plain way to make the report: each figure comes from one walker, which takes the whole trace
+// through a full set of tables.
+import ./findings { Breakdown, Findings, Group, LayoutCost, group_count }
 import ./layers { Layers }
+import ./layouts { Layouts }
 import ./mappings
-import ./model
-import ./paging { Access, Outcome }
+import ./memory { Memory }
+import ./model { Model }
+import ./paging { Access }
 import ./resize
 import ./shortcuts { Shortcuts }
+import ./walker { Walker }
 import ./worlds { World }
 
-// Large enough to be worth handing to other cores, and small enough to stay in their caches.
-const batch_size = 16_384
-
-pub data Setup { layout: Layout = as_given, shortcuts: Shortcuts }
-
-data Trial { setup: Setup, experiment: Experiment }
-
-pub type Explorer {
-  layers: Layers,
-  layouts: Layouts,
-  trials: List<Trial>,
-  batch: List<(Access, Outcome)> = [],
-}
-
 // Tries each mix of shortcuts on the pages as given, and each page size with none and with all.
-pub fn Explorer.new(take layers: Layers, shortcuts: Shortcuts, max_tables: Int) -> Explorer {
-  built = Layouts.build(layers, max_tables)
-  var setups = shortcuts.mixes().map(mix => Setup { shortcuts: mix })
-  for (_, layout) in built.resized() {
-    setups.push_unique(Setup { layout, shortcuts: Shortcuts {} })
-    setups.push_unique(Setup { layout, shortcuts })
-  }
+pub fn plain_findings(world: World, shortcuts: Shortcuts, max_tables: Int) -> Findings {
+  layers = world.layers()
+  layouts = Layouts.build(layers, max_tables)
+  given = layouts.as_given()
+  var accesses_by_group = [0; group_count]
+  for access in world.accesses { accesses_by_group[group_of(layers, access).position()] += 1 }
 
-  trials = setups.map(setup => Trial { setup, experiment: Experiment(setup.shortcuts) })
-  Explorer { layers, layouts: built, trials }
-}
-
-pub fn Explorer.add(edit self, access: Access) {
-  @batch.push((access, mappings.translate(@layers.guest, @layers.host, access)))
-  if @batch.size == batch_size { @run_batch() }
-}
-
-fn Explorer.run_batch(edit self) {
-  @trials.parallel_each((_, edit trial) => {
-    memory = @layouts.memory(trial.setup.layout)
-    for (access, expected) in @batch { _ = trial.experiment.run(memory, access, expected) }
-  })
-
-  @batch.clear()
-}
-
-pub type Results { pub readonly layouts: Layouts, trials: List<Trial> }
-
-pub fn Explorer.finish(take self) -> Results {
-  @run_batch()
-  Results { layouts: @layouts, trials: @trials }
-}
-
-pub fn Results.of(self, setup: Setup) -> read Experiment {
-  trial = @trials.first_where(each_trial => each_trial.setup == setup)
-    else panic("only setups that were tried are asked for")
-  trial.experiment
-}
-
-pub fn Results.findings(self, shortcuts: Shortcuts) -> Findings {
   Findings {
     shortcuts,
-    accesses_by_group: @of(Setup { shortcuts }).accesses_by_group,
-    plain: breakdown_of(@of(Setup { shortcuts: Shortcuts {} })),
-    helped: breakdown_of(@of(Setup { shortcuts })),
-    mixes: shortcuts.mixes().map(mix => (mix, @of(Setup { shortcuts: mix }).walker.reads.total)),
-    given_tables: @table_count(as_given),
-    resized: @layouts.resized().map(
-      ((sizes, layout)) => (
-        sizes,
-        LayoutCost {
-          tables: @table_count(layout),
-          without: @of(Setup { layout, shortcuts: Shortcuts {} }).walker.reads.total,
-          using: @of(Setup { layout, shortcuts }).walker.reads.total,
-        },
-      )
-    ),
-    left_out: @layouts.left_out(),
+    accesses_by_group,
+    plain: walk_trace(world, given, Shortcuts {}),
+    helped: walk_trace(world, given, shortcuts),
+    mixes: shortcuts.mixes().map(mix => (mix, walk_trace(world, given, mix).reads.total)),
+    given_tables: table_count(given),
+    resized: layouts.sizes()
+      .map(sizes => (sizes, cost_of(world, layouts.resized(sizes), shortcuts))),
+    left_out: layouts.left_out(),
   }
 }
 
-fn breakdown_of(experiment: Experiment) -> Breakdown {
-  Breakdown(experiment.walker.reads, experiment.reads_by_group)
+fn cost_of(world: World, memory: Memory, shortcuts: Shortcuts) -> LayoutCost {
+  LayoutCost {
+    tables: table_count(memory),
+    without: walk_trace(world, memory, Shortcuts {}).reads.total,
+    using: walk_trace(world, memory, shortcuts).reads.total,
+  }
 }
 
-fn Results.table_count(self, layout: Layout) -> Int {
-  memory = @layouts.memory(layout)
-  memory.guest.count() + memory.host.count()
+fn table_count(memory: Memory) -> Int { memory.guest.count() + memory.host.count() }
+
+// Whatever the tables' page sizes, the results and the groups are those of the mappings as given.
+fn walk_trace(world: World, memory: Memory, shortcuts: Shortcuts) -> Breakdown {
+  layers = world.layers()
+  var walker = Walker(shortcuts), by_group = [0; group_count]
+  for access in world.accesses {
+    before = walker.reads.total
+    expect walker.translate(memory, access).outcome
+      == mappings.translate(layers.guest, layers.host, access)
+    by_group[group_of(layers, access).position()] += walker.reads.total - before
+  }
+
+  Breakdown(walker.reads, by_group)
+}
+
+fn group_of(layers: Layers, access: Access) -> Group {
+  match mappings.translate(layers.guest, layers.host, access) {
+    :guest_fault(_) => :guest_faults
+    :host_fault(_, _) => :host_faults
+    :reached(_) => {
+      guest = layers.guest.find(access.address) else panic("the guest maps it")
+      host = layers.host.find(guest.apply(access.address)) else panic("the host maps it")
+      :pages(guest.page, host.page)
+    }
+  }
 }
 
 const small_stores = Shortcuts { tlb: 8, guest_walk: 2, nested_tlb: 4, host_walk: 2 }
 
-fn explore(world: World) -> Results {
-  var explorer = Explorer(world.layers(), small_stores, 16_384)
-  for access in world.accesses { explorer.add(access) }
-  explorer.finish()
-}
+test "accesses and reads go to the groups that the model says" (seed: u32) {
+  world = World.new(seed)
+  var slow = Model(world, small_stores), accesses = [0; 11], reads = [0; 11]
+  for access in world.accesses {
+    position = match model.outcome(world, access) {
+      :reached(_) => {
+        (guest, host) = model.page_levels(world, access.address)
+        3 * (guest - 1) + (host - 1)
+      }
+      :guest_fault(_) => 9
+      :host_fault(_, _) => 10
+    }
 
-test "no access is lost or repeated at the edge of a batch" {
-  size = each(0, batch_size - 1, batch_size, batch_size + 1, 2 * batch_size + 5)
-  world = World.new(7, size)
-  findings = explore(world)
-  for shortcuts in [Shortcuts {}, small_stores] {
-    found = findings.of(Setup { shortcuts })
-    expect found.accesses_by_group.sum() == size
-    expect found.walker.reads.by_level[..] == model.trace_reads(world, shortcuts)
+    before = slow.reads.sum()
+    slow.access(access)
+    accesses[position] += 1
+    reads[position] += slow.reads.sum() - before
   }
+
+  found = plain_findings(world, small_stores, 100)
+  expect found.accesses_by_group == accesses and found.helped.by_group == reads
 }
 
 test "every mix of shortcuts costs what the model says" (seed: u32) {
   world = World.new(seed, 60)
-  findings = explore(world)
-  for shortcuts in small_stores.mixes() {
-    expect findings.of(Setup { shortcuts }).walker.reads.by_level[..]
-      == model.trace_reads(world, shortcuts)
-  }
+  worlds.with_memory(world.mapping_text(), memory => {
+    for shortcuts in small_stores.mixes() {
+      expect walk_trace(world, memory, shortcuts).reads.by_level[..]
+        == model.trace_reads(world, shortcuts)
+    }
+  })
 }
 
 test "every pair of page sizes costs what the model says" (seed: u32) {
   world = World.new(seed, 40)
   layers = world.layers()
-  findings = explore(world)
-  expect findings.layouts.resized().size == 9
-  for (sizes, layout) in findings.layouts.resized() {
+  layouts = Layouts.build(layers, 16_384)
+  expect layouts.sizes().size == 9
+  for sizes in layouts.sizes() {
     resized = World {
       guest: worlds.lines_of(resize.with_pages_up_to(layers.guest, sizes.guest)),
       host: worlds.lines_of(resize.with_pages_up_to(layers.host, sizes.host)),
@@ -136,8 +117,8 @@ test "every pair of page sizes costs what the model says" (seed: u32) {
     }
 
     for shortcuts in [Shortcuts {}, small_stores] {
-      found = findings.of(Setup { layout, shortcuts })
-      expect found.walker.reads.by_level[..] == model.trace_reads(resized, shortcuts)
+      expect walk_trace(world, layouts.resized(sizes), shortcuts).reads.by_level[..]
+        == model.trace_reads(resized, shortcuts)
     }
   }
 }

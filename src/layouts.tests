@@ -5,92 +5,64 @@ import ./mappings { Layer }
 import ./memory { BuildError, GuestTables, HostTables, Memory }
 import ./paging { PageSize }
 import ./resize
-import ./worlds
+import ./worlds { layers_of }
 
-// Which version of each layer's tables to use. The first of each has the sizes that were given.
-pub data Layout { guest: Int, host: Int }
+data Built<T> { given: T, resized: Map<PageSize, T>, left_out: List<Text> }
 
-pub const as_given = Layout { guest: 0, host: 0 }
-
-// Sizes that come to the same tables share one version, so it's only stored and walked once.
-data Versions<T> { built: List<T>, position: Map<PageSize, Int>, left_out: List<Text> }
-
-pub type Layouts { guest: Versions<GuestTables>, host: Versions<HostTables> }
+pub type Layouts { guest: Built<GuestTables>, host: Built<HostTables> }
 
 // It's a failure if the tables can't be built as given. Other sizes that can't are just left out.
 pub fn Layouts.build(layers: Layers, max_tables: Int) -> Layouts fails BuildError {
   Layouts {
-    guest: versions<GuestTables>(
-      "guest",
-      layers.guest,
-      (a, b) => a.tables.entries == b.tables.entries,
-      layer => {
-        GuestTables.build(layer, layers.host, layers.tables_start, max_tables)
-      },
-    ),
-    host: versions<HostTables>(
-      "host",
-      layers.host,
-      (a, b) => a.tables.entries == b.tables.entries,
-      layer => HostTables.build(layer, max_tables),
-    ),
+    guest: build_each("guest", layers.guest, layer => {
+      GuestTables.build(layer, layers.host, layers.tables_start, max_tables)
+    }),
+    host: build_each("host", layers.host, layer => HostTables.build(layer, max_tables)),
   }
 }
 
-fn versions<T: Owned>(
+fn build_each<T: Owned>(
   side: Str,
   given: Layer,
-  is_same: fn(T, T) -> Bool,
   build: fn(Layer) -> T fails BuildError,
-) -> Versions<T> {
-  var found = Versions<T> { built: [build(given)], position: Map(), left_out: [] }
+) -> Built<T> {
+  var built = Built<T> { given: build(given), resized: Map(), left_out: [] }
   for size in PageSize.all {
-    tables = build(resize.with_pages_up_to(given, size)) catch error {
-      found.left_out.push("{side} pages up to {size.label}: {error}")
+    built.resized[size] = build(resize.with_pages_up_to(given, size)) catch error {
+      built.left_out.push("{side} pages up to {size.label}: {error}")
       continue
     }
-
-    position = found.built.find_where(known => is_same(known, tables)) else found.built.size
-    if position == found.built.size { found.built.push(tables) }
-    found.position[size] = position
   }
 
-  found
+  built
 }
 
 // Each pair of largest page sizes whose tables could be built, from the smallest up.
-pub fn Layouts.resized(self) -> List<(Sizes, Layout)> {
-  var pairs = List<(Sizes, Layout)>()
-  for guest_size, guest in @guest.position {
-    for host_size, host in @host.position {
-      pairs.push((Sizes { guest: guest_size, host: host_size }, Layout { guest, host }))
-    }
-  }
-
-  pairs
+pub fn Layouts.sizes(self) -> List<Sizes> {
+  @guest.resized.keys().flat_map(guest => @host.resized.keys().map(host => Sizes { guest, host }))
 }
 
 // Each size that couldn't be tried, with the reason.
 pub fn Layouts.left_out(self) -> List<Text> { @guest.left_out + @host.left_out }
 
-pub fn Layouts.memory(self, layout: Layout) -> Memory {
-  Memory { guest: @guest.built[layout.guest], host: @host.built[layout.host] }
+pub fn Layouts.as_given(self) -> Memory { Memory { guest: @guest.given, host: @host.given } }
+
+pub fn Layouts.resized(self, sizes: Sizes) -> Memory {
+  Memory { guest: @guest.resized[sizes.guest], host: @host.resized[sizes.host] }
 }
 
 fn layouts_of(text: Str, max_tables: Int = 9999) -> Layouts {
-  Layouts.build(worlds.layers_of(text), max_tables)
+  Layouts.build(layers_of(text), max_tables)
 }
 
-test "sizes that come to the same tables share them" {
+test "no size is left out if all the tables fit" {
   layouts = layouts_of("guest 0 0 4M 2M r\nhost 0 1000 4M 4K r")
-  expect layouts.resized().map(((_, layout)) => layout.guest) == [1, 1, 1, 0, 0, 0, 0, 0, 0]
-  expect layouts.resized().all(((_, layout)) => layout.host == 0)
-  expect layouts.left_out().is_empty()
+  expect layouts.sizes().size == 9 and layouts.left_out().is_empty()
 }
 
 test "a size whose tables don't fit is left out, with the reason" {
   layouts = layouts_of("guest 0 0 16M 2M r\nhost 0 0 16K 4K r\nhost 40000000 0 1G 1G -", 100)
-  expect layouts.resized().size == 4
+  expect layouts.sizes().size == 4
   expect layouts.left_out() == [
     "guest pages up to 4K: the guest's tables need 11 pages that the host maps as readable, but have 4",
     "host pages up to 4K: one layer needs 517 tables, which is over --max-tables",

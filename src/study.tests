@@ -1,14 +1,8 @@
 import sim
 import ./benches { Slots, findings_of, shortcuts_of }
-import ./explorer { Explorer }
+import ./explorer { plain_findings }
 import ./paging { Access }
 import ./worlds { Line, World }
-
-fn plain_findings(world: World, shortcuts: Shortcuts, max_tables: Int) -> Findings {
-  var explorer = Explorer(world.layers(), shortcuts, max_tables)
-  for access in world.accesses { explorer.add(access) }
-  explorer.finish().findings(shortcuts)
-}
 
 test "the findings are the plain walker's, however the trace is cut" (
   seed: u32,
