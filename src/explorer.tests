@@ -49,8 +49,7 @@ fn walk_trace(world: World, memory: Memory, shortcuts: Shortcuts) -> Breakdown {
   var walker = Walker(shortcuts), by_group = [0; group_count]
   for access in world.accesses {
     before = walker.reads.total
-    expect walker.translate(memory, access).outcome
-      == mappings.translate(layers.guest, layers.host, access)
+    expect walker.translate(memory, access) == mappings.translate(layers.guest, layers.host, access)
     by_group[group_of(layers, access).position()] += walker.reads.total - before
   }
 

@@ -3,7 +3,6 @@
 part proofs/walker
 
 import ./entry { Entry }
-import ./findings { Sizes }
 import ./mappings { Mapping }
 import ./memory { Memory, host_root }
 import ./paging { Access, Level, Outcome, PageSize, Permissions, allows, entry_index, top_level }
@@ -16,7 +15,7 @@ import ./targets { entry_number, guest_target, offset, outcome_of, target_of }
 // Nothing flushes the stores, so a Walker has to be given the same Memory each time.
 pub type Walker {
   pub readonly reads: Reads,
-  tlb: Store<Translation>,
+  tlb: Store<Page>,
   guest_walk: Store<u64>,  // Both walk caches hold the host-physical addresses of tables.
   nested_tlb: Store<Page>,
   host_walk: Store<u64>,
@@ -97,20 +96,12 @@ pub fn Walker.new(shortcuts: Shortcuts) -> Walker {
   filler = Page { start: 0, size: :small, permissions: 0 }
   Walker {
     reads: Reads.new(),
-    tlb: Store(shortcuts.tlb, Translation {
-      page: filler,
-      sizes: Sizes { guest: :small, host: :small },
-    }),
+    tlb: Store(shortcuts.tlb, filler),
     guest_walk: Store(shortcuts.guest_walk, u64(0)),
     nested_tlb: Store(shortcuts.nested_tlb, filler),
     host_walk: Store(shortcuts.host_walk, u64(0)),
   }
 }
-
-// An access that faults has no sizes.
-pub data Walk { outcome: Outcome, sizes: Sizes? = none }
-
-data Translation { page: Page, sizes: Sizes }
 
 // Where a walk ended.
 data Page { start: u64, size: PageSize, permissions: Permissions }
@@ -141,13 +132,12 @@ fn overlap(guest: Page, host: Page, host_physical: u64) -> Page {
   }
 }
 
-pub fn Walker.translate(edit self, memory: Memory, access: Access) -> Walk {
+pub fn Walker.translate(edit self, memory: Memory, access: Access) -> Outcome {
   proved require @is_true_to(memory)
   claim @is_true_to(memory) and @has_no_shortcuts() == (old self).has_no_shortcuts()
 
   // With any shortcuts, the result is the guest translation followed by the host translation.
-  claim result.outcome
-    == outcome_of(memory.guest.tables.mappings, memory.host.tables.mappings, access)
+  claim result == outcome_of(memory.guest.tables.mappings, memory.host.tables.mappings, access)
 
   // With none, it counts the reads of a full walk, and no shortcut adds to any count.
   claim every purpose: Purpose {
@@ -157,28 +147,25 @@ pub fn Walker.translate(edit self, memory: Memory, access: Access) -> Walk {
   }
 
   // The TLB can't tell which layer forbids an access, so it leaves that to the walk.
-  if find_page(@tlb, access.address) is some(hit) and allows(hit.page.permissions, access.kind) {
-    proof hit_is_right(memory, hit.page, access)
-    return Walk { outcome: :reached(hit.page.apply(access.address)), sizes: hit.sizes }
+  if find_page(@tlb, access.address) is some(hit) and allows(hit.permissions, access.kind) {
+    proof hit_is_right(memory, hit, access)
+    return :reached(hit.apply(access.address))
   }
 
-  guest = @walk_guest(memory, access.address) else return Walk { outcome: :guest_fault(:unmapped) }
-  if not allows(guest.permissions, access.kind) { return Walk { outcome: :guest_fault(:denied) } }
+  guest = @walk_guest(memory, access.address) else return :guest_fault(:unmapped)
+  if not allows(guest.permissions, access.kind) { return :guest_fault(:denied) }
   guest_physical = guest.apply(access.address)
 
   host = @walk_host(memory, guest_physical, :find_data)
-    else return Walk { outcome: :host_fault(:unmapped, guest_physical) }
-  if not allows(host.permissions, access.kind) {
-    return Walk { outcome: :host_fault(:denied, guest_physical) }
-  }
+    else return :host_fault(:unmapped, guest_physical)
+  if not allows(host.permissions, access.kind) { return :host_fault(:denied, guest_physical) }
 
   host_physical = host.apply(guest_physical)
   page = overlap(guest, host, host_physical)
-  sizes = Sizes { guest: guest.size, host: host.size }
   proof overlap_is_true(memory, access.address, guest, host, page)
-  @tlb.put(access.address, page.size.level, Translation { page, sizes })
+  @tlb.put(access.address, page.size.level, page)
   prove has_true_translations(@tlb, memory)
-  Walk { outcome: :reached(host_physical), sizes }
+  :reached(host_physical)
 }
 
 // How far one layer's walk has got: the table to read next, at its host-physical address, or the
@@ -357,7 +344,7 @@ inline fn Walker.host_step(
 }
 
 // A page's size isn't known until it's found, so a TLB is asked about each size.
-inline fn find_page<T: Plain + Equal>(tlb: Store<T>, address: u64) -> T? {
+inline fn find_page(tlb: Store<Page>, address: u64) -> Page? {
   tlb.get(address, 1) else tlb.get(address, 2) else tlb.get(address, 3)
 }
 

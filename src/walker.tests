@@ -8,8 +8,7 @@ test "g guest levels and h host levels take (g + 1)(h + 1) - 1 reads" {
   text = "guest 0 0 {guest_page} {guest_page} r\nhost 0 40000000 1G {host_page} r"
   with_memory(text, memory => {
     var walker = Walker(Shortcuts {})
-    expect walker.translate(memory, Access { kind: :read, address: 0xabc }).outcome
-      == :reached(0x4000_0abc)
+    expect walker.translate(memory, Access { kind: :read, address: 0xabc }) == :reached(0x4000_0abc)
     expect walker.reads.total == (g + 1) * (h + 1) - 1
   })
 }
@@ -24,7 +23,7 @@ test "a fault costs the reads that it took to find it" {
   )
   with_memory("guest 0 40000000 4K 4K r\nguest 1000 0 4K 4K w\nhost 0 0 1M 4K r", memory => {
     var walker = Walker(Shortcuts {})
-    expect walker.translate(memory, Access { kind: :read, address }).outcome == outcome
+    expect walker.translate(memory, Access { kind: :read, address }) == outcome
     expect walker.reads.total == total
   })
 }
@@ -43,8 +42,7 @@ test "what each shortcut saves, worked by hand" {
     var walker = Walker(shortcuts)
     for at, address in [u64(0), 0x1000, 0] {
       before = walker.reads.total
-      expect walker.translate(memory, Access { kind: :read, address }).outcome
-        == :reached(address + 0x8000)
+      expect walker.translate(memory, Access { kind: :read, address }) == :reached(address + 0x8000)
       expect walker.reads.total - before == totals[at]
     }
   })
@@ -61,7 +59,7 @@ test "the TLB stretches neither layer's page, and neither layer's permissions" {
       (:read, 0x5000, :host_fault(:unmapped, 0x5000)),
       (:read, (1 << 48) + 0x4000, :guest_fault(:unmapped)),
     ] {
-      expect walker.translate(memory, Access { kind, address }).outcome == outcome
+      expect walker.translate(memory, Access { kind, address }) == outcome
     }
   })
 }
@@ -72,7 +70,7 @@ test "results and reads match the model's, with any shortcuts" (seed: u32, slots
     for shortcuts in [Shortcuts {}, shortcuts_of(slots)] {
       var walker = Walker(shortcuts), expected = Model(world, shortcuts)
       for access in world.accesses {
-        expect walker.translate(memory, access).outcome == model.outcome(world, access)
+        expect walker.translate(memory, access) == model.outcome(world, access)
         expected.access(access)
         expect walker.reads.by_level[..] == expected.reads
       }

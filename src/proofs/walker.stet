@@ -56,10 +56,10 @@ spec fn is_true_translation(page: Page, memory: Memory, address: u64) -> Bool {
     and page.permissions == in_guest.permissions & in_host.permissions
 }
 
-spec fn has_true_translations(tlb: Store<Translation>, memory: Memory) -> Bool {
+spec fn has_true_translations(tlb: Store<Page>, memory: Memory) -> Bool {
   every address: u64 {
     every level in 1..=top_level {
-      if tlb.get(address, level) is some(hit) { is_true_translation(hit.page, memory, address) }
+      if tlb.get(address, level) is some(hit) { is_true_translation(hit, memory, address) }
     }
   }
 }
