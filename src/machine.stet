@@ -4,7 +4,7 @@
 // tables, which the host finds in the same way. That's their route. An access then only has to walk
 // to its own entry in each layer.
 import ./layers { Layers }
-import ./memory { BuildError, GuestTables }
+import ./memory { BuildError }
 import ./paging { Level, PageSize, allows, entries_per_table, offset_bits, table_bytes }
 import ./tables
 import ./targets { all_suit, entry_number, low_bits, target_of }
@@ -294,11 +294,8 @@ pub fn Machine.of(layers: Layers, max_tables: Int) -> Machine fails BuildError {
     result.guest.mappings == layers.guest.mappings and result.host.mappings == layers.host.mappings
   }
 
-  guest_count = tables.count(layers.guest)
-  host_count = tables.count(layers.host)
-  if max(guest_count, host_count) > max_tables {
-    _ = GuestTables.build(layers.guest, layers.host, layers.tables_start, max_tables)
-    fail :too_many_tables(host_count)
+  if max(tables.count(layers.guest), tables.count(layers.host)) > max_tables {
+    memory.check_room(layers, max_tables)  // This fails, perhaps for lack of room.
   }
 
   guest = Tree.of(layers.guest, max_tables) else panic("its tables were counted")
