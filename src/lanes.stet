@@ -3,7 +3,7 @@
 // Sixteen lanes are enough. A lane's reads are also counted before the host's two stores are tried,
 // and before any store is, which gives the experiments that don't use those.
 import ./findings { Sizes }
-import ./marks { Marks }
+import ./marks { Marks, is_within }
 import ./paging { PageSize }
 import ./shortcuts { Shortcuts }
 import ./tree { Sizing }
@@ -17,6 +17,13 @@ pub type Row = [Marks; lane_count]
 pub const half_width = 8
 
 pub type Half = [Marks; half_width]
+
+// No row has a read that it didn't have before.
+pub spec fn are_within(rows: [Half], before: [Half]) -> Bool {
+  rows.size == before.size and every n, row in rows {
+    every k in 0..half_width { is_within(row[k], before[n][k]) }
+  }
+}
 
 // A bit for each lane.
 pub type LaneSet = u16
@@ -71,6 +78,14 @@ pub fn those_with(all: [Lane], is_chosen: fn(Lane) -> Bool) -> Row {
   }
 
   row
+}
+
+// The same, for just the given lanes.
+pub fn given_lanes_with(all: [Lane], is_chosen: fn(Lane) -> Bool) -> Half {
+  row = those_with(all[..first_resized], is_chosen)
+  var half = [Marks(0); half_width]
+  half.copy_from(row[..half_width])
+  half
 }
 
 // The page sizes of the lanes from `first_resized` on.

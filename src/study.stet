@@ -7,7 +7,8 @@ import ./batch { Batch, block_size }
 import ./breakdowns { Breakdowns, count_in_group, full_reads, total_made }
 import ./classes { Classes, Start, full_walk }
 import ./findings { Findings, Group, LayoutCost, Sizes, is_group_of }
-import ./given_stores { GivenWalkCache, NestedTlb }
+import ./given_nested_tlb { NestedTlb }
+import ./given_walk_cache { GivenWalkCache }
 import ./guest_stores {
   Asking, GuestStores, Marked, are_left_of, counted_in, is_left_of, most_counted,
 }

@@ -106,7 +106,7 @@ proof fn row_is_fair(
 
   prove every k in 0..first_resized { is_within(row[k], full) } by {
     within_within(middle[k], first[k], full)
-    given_stores.gives_back_within(
+    given_walk_cache.gives_back_within(
       cache,
       study.machine,
       study.lanes[k],
@@ -290,7 +290,7 @@ spec fn Study.has_run(
           @lanes[k].host,
         )
     })
-    and given_stores.are_within(middle, marked.given[..walks.size])
+    and lanes.are_within(middle, marked.given[..walks.size])
     and cache.is_for(@machine)
     and cache.has_left(walks.routes(), middle, rows)
     and has_added(tally0.seen, tally.seen, walks.classes()[..batch.size], rows[..batch.size])

@@ -1,7 +1,12 @@
 import ./benches { Bench, Slots, shortcuts_of }
+import ./given_nested_tlb { NestedTlb }
+import ./lanes { first_resized }
 import ./worlds { World }
 
-test "each given lane is left with the model's reads" (seed: u32, slots: [Slots; 4]) {
+test "each given lane is left with the model's reads, after both of the host's stores" (
+  seed: u32,
+  slots: [Slots; 4],
+) {
   shortcuts = shortcuts_of(slots)
   bench = Bench(seed, shortcuts)
   var rows = bench.after_guest_stores().given
