@@ -117,6 +117,14 @@ pub inline fn add_reads(count: u32, found: Marks) -> u32 {
   count +% u32(found.count_ones())
 }
 
+// The same, for each lane of a row.
+pub inline fn add_row<n>(edit counts: [u32; n], row: [Marks; n]) {
+  proved require every count in counts { count + 32 <= u32.max_value() }
+  claim every k in 0..n { counts[k] == (old counts)[k] + read_count(row[k]) }
+
+  for k in 0..n { counts[k] = add_reads(counts[k], row[k]) }
+}
+
 pub proof fn counts_ones(found: Marks) { claim found.count_ones() == read_count(found) }
 
 pub table purpose(part: Part) -> Purpose {

@@ -140,18 +140,11 @@ simd fn ResizedStores.run_all(edit self, all: [Request], is_settled: Bool) {
 
     if done == all.size { break }
     left = @reads_left(all[done])
-    add_row(edit reads, left)
+    marks.add_row(edit reads, left)
     done += 1
   }
 
   for k in first_resized..lane_count { @reads[k] += reads[k] }
-}
-
-inline fn add_row(edit reads: [u32; lane_count], row: Row) {
-  proved require every count in reads { count + 32 <= u32.max_value() }
-  claim every k in 0..lane_count { reads[k] == (old reads)[k] + read_count(row[k]) }
-
-  for k in 0..lane_count { reads[k] = marks.add_reads(reads[k], row[k]) }
 }
 
 // The mark of the last read of a walk that has this many.

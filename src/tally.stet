@@ -93,20 +93,13 @@ pub simd fn Tally.add(edit self, classes: [u32], rows: [Half]) {
       reads[k] <= 32 * n and @reads[k] + reads[k] == reads_left(@seen, k)
     }
 
-    add_row(edit reads, row)
+    marks.add_row(edit reads, row)
     add_marks(edit @recent[copies * Int(classes[n]) + n % copies], row[helped_lane])
     @seen = proof_only(@seen + [Seen { class: classes[n], row }])
   }
 
   @recent_accesses += rows.size
   for k in 0..half_width { @reads[k] += reads[k] }
-}
-
-inline fn add_row(edit reads: [u32; half_width], row: Half) {
-  proved require every count in reads { count <= 32 * most_accesses }
-  claim every k in 0..half_width { reads[k] == (old reads)[k] + read_count(row[k]) }
-
-  for k in 0..half_width { reads[k] = marks.add_reads(reads[k], row[k]) }
 }
 
 spec fn has_added(before: [u16; 32], after: [u16; 32], found: Marks) -> Bool {
