@@ -21,10 +21,17 @@ const implied_bits = 5
 // What's left of each access's marks. Only the first items of each list count.
 pub type Marked { pub given: List<Half> = [], pub readonly asking: List<Asking> = [] }
 
-// For a block of accesses, the lanes that still need the host to find the data, the guest's level-1
-// table, its level-2 table and its root. A lane needs the level-3 table just when it needs the
-// root, if there is one.
-pub type Asking = [[LaneSet; block_size]; 4]
+// Some lanes, for each access of a block.
+pub type LaneSets = [LaneSet; block_size]
+
+// The lanes that still need the host to find the data, and each of the guest's tables. A lane needs
+// the level-3 table just when it needs the root, if there is one.
+pub data Asking {
+  for_data: LaneSets = [0; block_size],
+  for_level1: LaneSets = [0; block_size],
+  for_level2: LaneSets = [0; block_size],
+  for_root: LaneSets = [0; block_size],
+}
 
 pub fn Marked.new() -> Marked { Marked {} }
 
@@ -57,16 +64,19 @@ pub spec fn is_left_of(starts: [Start], class: u32, given: Half, asking: Asking,
   (every k in 0..half_width { is_within(given[k], full_walk(starts, class, k)) })
     and every k in 0..lane_count {
       full = full_walk(starts, class, k)
-      (not asks(asking, 0, at, k) or marks.of_part(full, data_part) != 0)
-        and every walk in 1..4 { not asks(asking, walk, at, k) or full != 0 }
+      (not asks(asking.for_data, at, k) or marks.of_part(full, data_part) != 0)
+        and (not asks_for_a_table(asking, at, k) or full != 0)
     }
 }
 
-pub spec fn asks(asking: Asking, walk: Int, at: Int, lane: Int) -> Bool {
-  0 <= walk < 4
-    and 0 <= at < block_size
-    and 0 <= lane < lane_count
-    and has_lane(asking[walk][at], lane)
+pub spec fn asks(sets: LaneSets, at: Int, lane: Int) -> Bool {
+  0 <= at < block_size and 0 <= lane < lane_count and has_lane(sets[at], lane)
+}
+
+pub spec fn asks_for_a_table(asking: Asking, at: Int, lane: Int) -> Bool {
+  asks(asking.for_level1, at, lane)
+    or asks(asking.for_level2, at, lane)
+    or asks(asking.for_root, at, lane)
 }
 
 pub spec fn are_left_of(
@@ -116,7 +126,7 @@ pub fn GuestStores.run(
   }
 
   marked.given.grow_to(addresses.size, [0; half_width])
-  marked.asking.grow_to(addresses.size / block_size, [[0; block_size]; 4])
+  marked.asking.grow_to(addresses.size / block_size, Asking {})
   @run_all(
     all_classes.starts,
     addresses,
@@ -314,10 +324,10 @@ inline fn GuestStores.run_block(
 
     add_counted(edit reads, row, counted)
     for k in 0..half_width { given[at][k] = row[k] }
-    asking[0][at] = lanes_walking(row, data_part)
-    asking[1][at] = lanes_walking(row, 1)
-    asking[2][at] = lanes_walking(row, 2)
-    asking[3][at] = lanes_walking(row, top_level)
+    asking.for_data[at] = lanes_walking(row, data_part)
+    asking.for_level1[at] = lanes_walking(row, 1)
+    asking.for_level2[at] = lanes_walking(row, 2)
+    asking.for_root[at] = lanes_walking(row, top_level)
     proof row_is_left(starts, block.classes[at], row, given[at], asking, at)
     prove every n in 0..at { is_left_of(starts, block.classes[n], given[n], asking, n) }
   }

@@ -8,7 +8,7 @@ import masks
 import cpu/simd
 import cpu/simd512
 import ./batch { block_size, width }
-import ./guest_stores { Asking, asks }
+import ./guest_stores { Asking, asks, asks_for_a_table }
 import ./lanes { Lane, LaneSet, first_resized, has_lane, lane_count, resized_lanes }
 import ./machine { Home, Machine, Route }
 import ./paging { Level, PageSize, top_level }
@@ -159,15 +159,13 @@ pub spec fn most_cost(
 
   claim result >= 0
 
-  for_data = if asks(asking, 0, at, lane) {
+  for_data = if asks(asking.for_data, at, lane) {
     walk_cost(Landing.of_code(class % 16), host)
   } else {
     0
   }
 
-  if not (asks(asking, 1, at, lane) or asks(asking, 2, at, lane) or asks(asking, 3, at, lane)) {
-    return for_data
-  }
+  if not asks_for_a_table(asking, at, lane) { return for_data }
 
   for_data
     + stops.cost(route, 1, lane, host)
@@ -227,7 +225,10 @@ pub simd fn Requests.list(edit self, stops: Stops, walks: Walks, all_asking: [As
 
     // Most accesses need no other table than their route's first of level 1.
     unusual = masks.bitmask_x64(at => {
-      ((asking[1][at] & ~lanes_of(for_table[at])) | asking[2][at] | asking[3][at]) & resized_lanes
+      ((asking.for_level1[at] & ~lanes_of(for_table[at]))
+            | asking.for_level2[at]
+            | asking.for_root[at])
+          & resized_lanes
         != 0
     })
 
@@ -329,13 +330,13 @@ inline fn narrow_down(
 ) {
   require pages.size == found_classes.size == block_size
   claim every at in 0..block_size {
-    for_table[at] == only_for((old for_table)[at], asking[1][at])
-      and for_data[at] == data_request(pages[at], found_classes[at], asking[0][at])
+    for_table[at] == only_for((old for_table)[at], asking.for_level1[at])
+      and for_data[at] == data_request(pages[at], found_classes[at], asking.for_data[at])
   }
 
   for at in 0..block_size {
-    for_table[at] = only_for(for_table[at], asking[1][at])
-    for_data[at] = data_request(pages[at], found_classes[at], asking[0][at])
+    for_table[at] = only_for(for_table[at], asking.for_level1[at])
+    for_data[at] = data_request(pages[at], found_classes[at], asking.for_data[at])
   }
 }
 
@@ -359,13 +360,14 @@ inline fn add_tables(
     }
   }
 
-  if asking[3][at] & resized_lanes != 0 {
-    add(only_for(stops[3][0], asking[3][at]), edit room, edit added)  // The root has just one home.
-    add_each(stops[2], asking[3][at], edit room, edit added)
+  [level1, level2, level3, root] = stops
+  if asking.for_root[at] & resized_lanes != 0 {
+    add(only_for(root[0], asking.for_root[at]), edit room, edit added)  // It has just one home.
+    add_each(level3, asking.for_root[at], edit room, edit added)
   }
 
-  add_each(stops[1], asking[2][at], edit room, edit added)
-  add_each(stops[0], asking[1][at], edit room, edit added)
+  add_each(level2, asking.for_level2[at], edit room, edit added)
+  add_each(level1, asking.for_level1[at], edit room, edit added)
 }
 
 inline fn add_each(stops: [Request; 3], asking: LaneSet, edit room: [Request], edit added: Size) {

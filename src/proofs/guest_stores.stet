@@ -134,7 +134,9 @@ spec fn are_walking(set: LaneSet, row: Row, part: Part) -> Bool {
 proof fn row_is_left(starts: [Start], class: u32, row: Row, given: Half, asking: Asking, at: Int) {
   require 0 <= at < block_size, every k in 0..half_width { given[k] == row[k] }
   require every k in 0..lane_count { is_within(row[k], full_walk(starts, class, k)) }
-  require are_walking(asking[0][at], row, data_part), are_walking(asking[1][at], row, 1)
-  require are_walking(asking[2][at], row, 2), are_walking(asking[3][at], row, top_level)
+  require are_walking(asking.for_data[at], row, data_part),
+    are_walking(asking.for_level1[at], row, 1)
+  require are_walking(asking.for_level2[at], row, 2),
+    are_walking(asking.for_root[at], row, top_level)
   claim is_left_of(starts, class, given, asking, at)
 }

@@ -92,9 +92,7 @@ spec fn cost_of_tables(
   lane: Int,
   host: Sizing,
 ) -> Int {
-  if not (asks(asking, 1, at, lane) or asks(asking, 2, at, lane) or asks(asking, 3, at, lane)) {
-    return 0
-  }
+  if not asks_for_a_table(asking, at, lane) { return 0 }
 
   cost_of_three(stops[0], lane, host)
     + cost_of_three(stops[1], lane, host)
@@ -114,12 +112,12 @@ proof fn access_costs_no_more(
   host: Sizing,
 ) {
   spec for_tables = most_cost(stops, route, class, asking, at, lane, host)
-    - cost(data_request(page, class, asking[0][at]), lane, host)
+    - cost(data_request(page, class, asking.for_data[at]), lane, host)
 
   require route < stops.by_route.size, page < 1 << 36, 0 <= at < block_size, 0 <= lane < lane_count
 
   claim cost_of_tables(stops.by_route[route], asking, at, lane, host) <= for_tables
-  claim cost(only_for(stops.first_level1[route], asking[1][at]), lane, host) <= for_tables
+  claim cost(only_for(stops.first_level1[route], asking.for_level1[at]), lane, host) <= for_tables
 }
 
 proof fn more_accesses_may_cost_more(
