@@ -7,15 +7,22 @@ import ./lanes { Lane, LaneSet, Row, lane_count }
 import ./machine { Machine, Route }
 import ./marks { Marks, Part, data_part, guest_part }
 import ./paging { Level, PageSize, top_level }
-import ./tree { Landing, Sizing }
+import ./tree { Landing, Sizing, landing_codes }
 
 // An ending is the code of the host's Landing for the data, plus this if the access succeeds.
-pub const reached: u32 = 16
+pub const reached: u32 = landing_codes
 pub const guest_fault: u32 = 15  // This is no Landing's code.
-pub const ending_count = 32
+pub const ending_count = 2 * landing_codes
+
+// Each shape has a class for every ending, and those start at a multiple of their number.
+pub inline fn ending_of(class: u32) -> u32 { class % ending_count }
+
+// Leaves out whether the access succeeded. This is `guest_fault` if the host wasn't asked.
+pub inline fn landing_code(ending: u32) -> u32 { ending % reached }
 
 pub fn host_landing(ending: u32) -> Landing? {
-  if ending % reached == guest_fault { none } else { Landing.of_code(ending % reached) }
+  code = landing_code(ending)
+  if code == guest_fault { none } else { Landing.of_code(code) }
 }
 
 // The reads that each lane needs, and the lanes whose TLB keeps the result at each level from 1 up.

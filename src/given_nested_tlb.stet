@@ -6,7 +6,7 @@ part proofs/given_nested_tlb
 
 import cpu/simd512
 import ./bank { Bank, Key, is_size, no_tag }
-import ./classes { ending_count }
+import ./classes { ending_count, ending_of }
 import ./host_cache { prefix_of }
 import ./lanes { Half, Lane, are_within, given_lanes_with, half_width }
 import ./machine { Machine, Route }
@@ -122,7 +122,7 @@ inline fn NestedTlb.run_all(edit self, walks: Walks, is_wide: Bool, edit rows: [
     @look_for_table(route, 3, is_wide, row, edit skipped)
     @look_for_table(route, 2, is_wide, row, edit skipped)
     @look_for_table(route, 1, is_wide, row, edit skipped)
-    @look_for_data(found_classes[n] % ending_count, pages[n], is_wide, row, edit skipped)
+    @look_for_data(ending_of(found_classes[n]), pages[n], is_wide, row, edit skipped)
     for k in 0..half_width { row[k] &= ~(skipped[k] & enabled[k]) }
     rows[n] = row
   }

@@ -8,11 +8,12 @@ import masks
 import cpu/simd
 import cpu/simd512
 import ./batch { block_size, width }
+import ./classes { ending_of, landing_code }
 import ./guest_stores { Asking, asks, asks_for_a_table }
 import ./lanes { Lane, LaneSet, first_resized, has_lane, lane_count, resized_lanes }
 import ./machine { Home, Machine, Route }
 import ./paging { Level, PageSize, top_level }
-import ./tree { Landing, Sizing }
+import ./tree { Landing, Sizing, landing_codes }
 import ./walks { Walks }
 
 // A guest-physical page, the code of its Landing above that, and a LaneSet at the top.
@@ -22,7 +23,7 @@ const landing_shift = 40
 const lanes_shift = 48
 
 inline fn request(page: u64, landing: u32, asking: LaneSet) -> Request {
-  claim if page < 1 << landing_shift and landing < 16 {
+  claim if page < 1 << landing_shift and landing < landing_codes {
     page_of(result) == page and landing_of(result) == landing and lanes_of(result) == asking
   } by bits
 
@@ -30,7 +31,7 @@ inline fn request(page: u64, landing: u32, asking: LaneSet) -> Request {
 }
 
 pub inline fn page_of(found: Request) -> u64 { found & ((1 << landing_shift) - 1) }
-pub inline fn landing_of(found: Request) -> u32 { u32((found >> landing_shift) & 15) }
+pub inline fn landing_of(found: Request) -> u32 { u32((found >> landing_shift) % landing_codes) }
 pub inline fn lanes_of(found: Request) -> LaneSet { u16(found >> lanes_shift) }
 
 inline fn only_for(found: Request, asking: LaneSet) -> Request {
@@ -160,7 +161,7 @@ pub spec fn most_cost(
   claim result >= 0
 
   for_data = if asks(asking.for_data, at, lane) {
-    walk_cost(Landing.of_code(class % 16), host)
+    walk_cost(Landing.of_code(landing_code(ending_of(class))), host)
   } else {
     0
   }
@@ -341,7 +342,7 @@ inline fn narrow_down(
 }
 
 inline fn data_request(page: u64, class: u32, asking: LaneSet) -> Request {
-  request(page, class % 16, asking & resized_lanes)
+  request(page, landing_code(ending_of(class)), asking & resized_lanes)
 }
 
 inline fn add_tables(

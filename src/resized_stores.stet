@@ -10,7 +10,7 @@ import ./marks { Marks, data_part, is_within, read_count }
 import ./paging { Level }
 import ./requests { Request, cost, landing_of, lanes_of, page_of, total_cost }
 import ./shortcuts { Shortcuts }
-import ./tree { Landing }
+import ./tree { Landing, landing_codes }
 import ./walks { Gigabytes }
 
 pub type ResizedStores {
@@ -23,7 +23,7 @@ pub type ResizedStores {
   pub readonly reads: [Int; lane_count] = [0; lane_count],  // the host's, and 0 in the given lanes
   pub readonly lanes: ProofOnly<List<Lane>>,
 }
-  claim @lanes.size == lane_count and @last_reads.size == 16
+  claim @lanes.size == lane_count and @last_reads.size == landing_codes
   claim every code, row in @last_reads { are_last_reads(row, Landing.of_code(u32(code)), @lanes) }
 
 spec fn are_last_reads(row: Row, landing: Landing, all_lanes: [Lane]) -> Bool {
@@ -68,7 +68,10 @@ pub fn ResizedStores.new(
     huge: Bank(shortcuts.nested_tlb),
     cache: HostWalkCache(shortcuts.host_walk),
     shortcuts,
-    last_reads: List.filled_by(16, code => last_reads_at(Landing.of_code(u32(code)), all_lanes)),
+    last_reads: List.filled_by(
+      landing_codes,
+      code => last_reads_at(Landing.of_code(u32(code)), all_lanes),
+    ),
     lanes: proof_only(all_lanes),
   }
 }
@@ -161,7 +164,7 @@ spec fn last_of(reads: Int) -> Marks {
 inline fn ResizedStores.last_reads_of(self, request: Request) -> Row {
   claim every k, lane in @lanes { result[k] == last_of(cost(request, k, lane.host)) }
 
-  var last = @last_reads[..16][Int(landing_of(request))]
+  var last = @last_reads[..landing_codes][Int(landing_of(request))]
   for k in 0..lane_count {
     last[k] = if has_lane(lanes_of(request), k) { last[k] } else { 0 }
   }

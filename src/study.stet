@@ -5,7 +5,7 @@ part proofs/study
 
 import ./batch { Batch, block_size }
 import ./breakdowns { Breakdowns, count_in_group, full_reads, total_made }
-import ./classes { Classes, Start, full_walk }
+import ./classes { Classes, Start, ending_of, full_walk }
 import ./findings { Findings, Group, LayoutCost, Sizes, is_group_of }
 import ./given_nested_tlb { NestedTlb }
 import ./given_walk_cache { GivenWalkCache }

@@ -251,9 +251,11 @@ pub data Landing { given: Level, largest: Int } where 0 <= largest <= 3
 
 pub fn Landing.is_mapped(self) -> Bool { @largest > 0 and @given < top_level }
 
+pub const landing_codes = 16
+
 // In four bits, of which the low two are 0 for a hole.
 pub fn Landing.code(self) -> u32 {
-  claim result < 16 and Landing.of_code(result) == self
+  claim result < landing_codes and Landing.of_code(result) == self
 
   u32(4 * (@given - 1) + @largest)
 }
@@ -261,7 +263,7 @@ pub fn Landing.code(self) -> u32 {
 pub inline fn Landing.is_hole(code: u32) -> Bool { code % 4 == 0 }
 
 pub fn Landing.of_code(code: u32) -> Landing {
-  require code < 16
+  require code < landing_codes
 
   Landing { given: Int(code / 4) + 1, largest: Int(code % 4) }
 }

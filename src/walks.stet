@@ -6,7 +6,7 @@ part proofs/walks
 import cpu/simd
 import cpu/simd512
 import ./batch { Batch, width }
-import ./classes { Classes, full_walk }
+import ./classes { Classes, ending_of, full_walk }
 import ./entry { Entry }
 import ./findings { is_group_of }
 import ./lanes { Lane }
@@ -101,7 +101,7 @@ pub proof fn class_has_the_right_marks(
     machine,
     all_lanes[k],
     route,
-    class % 32,
+    ending_of(class),
   )
 
   ending = ending_for(machine, address, kind_bit)

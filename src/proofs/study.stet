@@ -52,7 +52,7 @@ spec fn Study.is_on_route(self, class: u32, route: u32) -> Bool {
       @machine,
       @lanes[k],
       @machine.routes[route],
-      class % 32,
+      ending_of(class),
     )
   }
 }
@@ -72,7 +72,7 @@ proof fn is_on_its_route(study: Study, walks: Walks, batch: Batch, n: Int) {
       study.machine,
       study.lanes[k],
       study.machine.routes[walks.routes()[n]],
-      class % 32,
+      ending_of(class),
     )
   } by {
     class_has_the_right_marks(study.machine, study.lanes, study.classes, addresses[n], kinds[n], k)
@@ -111,7 +111,7 @@ proof fn row_is_fair(
       study.machine,
       study.lanes[k],
       route,
-      class % 32,
+      ending_of(class),
       full,
       middle[k],
     )
@@ -168,7 +168,7 @@ proof fn access_is_shared_out(
       )
     }
 
-    walk_has_its_cost(full, marks.data_part, classes.host_landing(class % 32), lane.host)
+    walk_has_its_cost(full, marks.data_part, classes.host_landing(ending_of(class)), lane.host)
   }
 }
 
