@@ -50,7 +50,10 @@ pub fn Study.new(take machine: Machine, shortcuts: Shortcuts) -> Study {
   }
 }
 
-// Each stage has to see the batches in order, and each batch has to see the stages in order.
+// Each batch has to see the stages in this order, which is also their order in a list of them.
+type StageName = guest | resized | nested_tlb | host_walk | tally
+
+// Each stage has to see the batches in order.
 pub type Stage =
   | guest(GuestStores)
   | resized(ResizedStores)
@@ -61,14 +64,20 @@ pub type Stage =
 pub fn Study.new_stages(self) -> List<Stage> {
   claim @are_in_step(result) and @has_seen(result, [])
 
-  [
-    :guest(GuestStores(@shortcuts, @lanes, @classes)),
-    :resized(ResizedStores(@shortcuts, @machine, @lanes)),
-    :nested_tlb(NestedTlb(@shortcuts.nested_tlb, @machine, @lanes)),
-    :host_walk(GivenWalkCache(@shortcuts.host_walk, @machine, @lanes)),
-    :tally(Tally(@classes.starts.size)),
-  ]
+  List.filled_by(StageName.all.size, position => @new_stage(StageName.all[position]))
 }
+
+fn Study.new_stage(self, name: StageName) -> Stage {
+  match name {
+    :guest => :guest(GuestStores(@shortcuts, @lanes, @classes))
+    :resized => :resized(ResizedStores(@shortcuts, @machine, @lanes))
+    :nested_tlb => :nested_tlb(NestedTlb(@shortcuts.nested_tlb, @machine, @lanes))
+    :host_walk => :host_walk(GivenWalkCache(@shortcuts.host_walk, @machine, @lanes))
+    :tally => :tally(Tally(@classes.starts.size))
+  }
+}
+
+fn stage_in(stages: [Stage], name: StageName) -> read Stage? { stages.get(Int(name)) }
 
 // One batch on its way through the stages. It can be used again for another.
 pub type Work {
@@ -95,12 +104,9 @@ pub fn Study.begin(self, text: [u8], edit work: Work) fails BadLine {
   work.walks.run(@machine, @classes, work.batch)
 }
 
-// Where `new_stages` puts the resized stores.
-const resized_position = 1
-
 // Does what the stage at this position needs, but which can be done before its turn.
 pub fn Study.prepare(self, position: Int, edit work: Work) {
-  if position == resized_position {
+  if position == Int(StageName.resized) {
     work.requests.list(@stops, work.walks, work.marked.asking[..work.walks.size / block_size])
   }
 }
@@ -132,18 +138,25 @@ pub fn Study.run_piece(self, text: [u8], edit stages: [Stage], edit work: Work) 
 
   @begin(text, edit work)
   spec (batch, walks) = (work.batch, work.walks)
-  @take_turn(0, edit stages[0], edit work)
-  spec marked = work.marked
-  @take_turn(1, edit stages[1], edit work)
-  @take_turn(2, edit stages[2], edit work)
-  spec middle = work.marked.given[..walks.size]
-  @take_turn(3, edit stages[3], edit work)
-  spec rows = work.marked.given[..walks.size]
-  @take_turn(4, edit stages[4], edit work)
-  proof piece_keeps_step(self, batch, walks, marked, middle, rows, old stages, stages)
+  spec var history = [work.marked][..]
+  for position in 0..stages.size {
+    invariant identical(work.batch, batch) and identical(work.walks, walks)
+    invariant history.size == position + 1 and identical(history[position], work.marked)
+    invariant @have_run(batch, walks, history, old stages, stages)
+
+    @take_turn(position, edit stages[position], edit work)
+    spec history = history + [work.marked]
+  }
+
+  proof piece_keeps_step(self, batch, walks, history, old stages, stages)
 }
 
-inline fn Study.take_turn(self, position: Int, edit stage: Stage, edit work: Work) {
+fn Study.take_turn(self, position: Int, edit stage: Stage, edit work: Work) {
+  claim identical(work.batch, old work.batch) and identical(work.walks, old work.walks)
+  claim if (position == Int(StageName.resized)) == ((old stage) is :resized(_)) {
+    @has_run(work.batch, work.walks, old work.marked, work.marked, old stage, stage)
+  }
+
   @prepare(position, edit work)
   @run(edit stage, edit work)
 }
@@ -157,8 +170,9 @@ pub fn Study.findings(self, stages: [Stage]) -> Findings {
     }
   }
 
-  [:guest(guest), :resized(resized), _, _, :tally(tally)] =
-    stages else panic("the stages are this study's")
+  some(:guest(guest)) = stage_in(stages, :guest) else panic("they're this study's")
+  some(:resized(resized)) = stage_in(stages, :resized) else panic("they're this study's")
+  some(:tally(tally)) = stage_in(stages, :tally) else panic("they're this study's")
 
   Breakdowns { plain, helped } = Breakdowns(@classes, tally)
   proof if @are_in_step(stages) { given_lanes_add_up(@classes.starts, tally.seen) }

@@ -4,9 +4,13 @@ part of study
 // They're this study's stages, and each has seen the same accesses. None has counted more reads
 // than those accesses' full walks make.
 pub spec fn Study.are_in_step(self, stages: [Stage]) -> Bool {
-  [:guest(guest), :resized(resized), :nested_tlb(_), :host_walk(cache), :tally(tally)] =
-    stages else return false
-  resized.lanes == @lanes
+  stages.size == StageName.all.size
+    and stage_in(stages, :guest) is some(:guest(guest))
+    and stage_in(stages, :resized) is some(:resized(resized))
+    and stage_in(stages, :nested_tlb) is some(:nested_tlb(_))
+    and stage_in(stages, :host_walk) is some(:host_walk(cache))
+    and stage_in(stages, :tally) is some(:tally(tally))
+    and resized.lanes == @lanes
     and cache.is_for(@machine)
     and (every access in tally.seen { is_fair(@classes.starts, access) })
     and every k in 0..lane_count {
@@ -17,8 +21,7 @@ pub spec fn Study.are_in_step(self, stages: [Stage]) -> Bool {
 
 // The tally has had just these accesses, in order, each with a class of its own group.
 pub spec fn Study.has_seen(self, stages: [Stage], accesses: [Access]) -> Bool {
-  [_, _, _, _, :tally(tally)] = stages else return false
-  @are_seen_as(tally.seen, accesses)
+  stage_in(stages, :tally) is some(:tally(tally)) and @are_seen_as(tally.seen, accesses)
 }
 
 spec fn Study.are_seen_as(self, seen: [Seen], accesses: [Access]) -> Bool {
@@ -258,56 +261,85 @@ proof fn full_reads_grow(
   full_reads_grow(starts, before, after[..after.size - 1], found_classes[..n], rows[..n], k)
 }
 
-// Each stage has done what it claims. `marked`, `middle` and `rows` are the marks after the guest's
-// stores, the nested TLB and the host's walk cache.
+// One stage has done what it claims. It found the batch's marks as `had`, and they're now `left`.
 spec fn Study.has_run(
   self,
   batch: Batch,
   walks: Walks,
-  marked: Marked,
-  middle: [Half],
-  rows: [Half],
+  had: Marked,
+  left: Marked,
+  before: Stage,
+  after: Stage,
+) -> Bool {
+  match (before, after) {
+    (:guest(earlier), :guest(stores)) => are_left_of(
+      @classes.starts,
+      walks.classes(),
+      left.given,
+      left.asking,
+    )
+      and every k in 0..lane_count {
+        stores.reads[k] <= earlier.reads[k] + most_counted(@classes.starts, walks.classes(), k)
+      }
+    (:resized(earlier), :resized(stores)) => identical(left, had)
+      and stores.lanes == earlier.lanes
+      and walks.size / block_size <= had.asking.size
+      and every k in first_resized..lane_count {
+        stores.reads[k]
+          <= earlier.reads[k] + most_total(
+            @stops,
+            walks,
+            had.asking[..walks.size / block_size],
+            walks.size,
+            k,
+            stores.lanes[k].host,
+          )
+      }
+    (:nested_tlb(_), :nested_tlb(_)) => walks.size <= had.given.size == left.given.size
+      and lanes.are_within(left.given[..walks.size], had.given[..walks.size])
+    (:host_walk(earlier), :host_walk(cache)) => walks.size <= had.given.size == left.given.size
+      and cache.has_left(walks.routes(), had.given[..walks.size], left.given[..walks.size])
+      and if earlier.is_for(@machine) { cache.is_for(@machine) }
+    (:tally(earlier), :tally(tally)) => batch.size <= min(walks.size, had.given.size)
+      and has_added(
+        earlier.seen,
+        tally.seen,
+        walks.classes()[..batch.size],
+        had.given[..batch.size],
+      )
+    else => false
+  }
+}
+
+// The first stages have run, and the rest are as they were. `history` has the batch's marks as each
+// of the first found them, and then as they are now.
+spec fn Study.have_run(
+  self,
+  batch: Batch,
+  walks: Walks,
+  history: [Marked],
   before: [Stage],
   after: [Stage],
 ) -> Bool {
-  [:guest(guest0), :resized(resized0), _, _, :tally(tally0)] = before else return false
-  [:guest(guest), :resized(resized), :nested_tlb(_), :host_walk(cache), :tally(tally)] =
-    after else return false
-  @are_walks_of(walks, batch)
-    and are_left_of(@classes.starts, walks.classes(), marked.given, marked.asking)
-    and (every k in 0..lane_count {
-      guest.reads[k] <= guest0.reads[k] + most_counted(@classes.starts, walks.classes(), k)
-    })
-    and resized.lanes == @lanes
-    and (every k in first_resized..lane_count {
-      resized.reads[k]
-        <= resized0.reads[k] + most_total(
-          @stops,
-          walks,
-          marked.asking[..walks.size / block_size],
-          walks.size,
-          k,
-          @lanes[k].host,
-        )
-    })
-    and lanes.are_within(middle, marked.given[..walks.size])
-    and cache.is_for(@machine)
-    and cache.has_left(walks.routes(), middle, rows)
-    and has_added(tally0.seen, tally.seen, walks.classes()[..batch.size], rows[..batch.size])
+  after.size == before.size and every n in 0..after.size {
+    if n + 1 < history.size {
+      @has_run(batch, walks, history[n], history[n + 1], before[n], after[n])
+    } else {
+      identical(after[n], before[n])
+    }
+  }
 }
 
 proof fn piece_keeps_step(
   study: Study,
   batch: Batch,
   walks: Walks,
-  marked: Marked,
-  middle: [Half],
-  rows: [Half],
+  history: [Marked],
   before: [Stage],
   after: [Stage],
 ) {
-  require study.are_in_step(before),
-    study.has_run(batch, walks, marked, middle, rows, before, after)
+  require study.are_in_step(before), study.are_walks_of(walks, batch)
+  require history.size == before.size + 1, study.have_run(batch, walks, history, before, after)
   claim study.are_in_step(after)
   claim every earlier: List<Access> {
     every added: List<Access> {
@@ -317,8 +349,16 @@ proof fn piece_keeps_step(
     }
   }
 
-  [:guest(guest), :resized(resized), _, :host_walk(cache), :tally(tally)] = after else return
-  [_, _, _, _, :tally(tally0)] = before else return
+  some(:guest(guest)) = stage_in(after, :guest) else return
+  some(:resized(resized)) = stage_in(after, :resized) else return
+  some(:host_walk(cache)) = stage_in(after, :host_walk) else return
+  some(:tally(tally)) = stage_in(after, :tally) else return
+  some(:tally(tally0)) = stage_in(before, :tally) else return
+
+  // The marks after the guest's stores, the nested TLB and the host's walk cache.
+  marked = history[Int(StageName.guest) + 1]
+  middle = history[Int(StageName.nested_tlb) + 1].given
+  rows = history[Int(StageName.host_walk) + 1].given
   starts = study.classes.starts
   prove every n in 0..batch.size { is_fair(starts, tally.seen[tally0.seen.size + n]) } by {
     is_on_its_route(study, walks, batch, n)
