@@ -1,9 +1,9 @@
 // What a trace was found to cost, which is all that the report needs.
+import ./destinations { guest_destination, outcome_of, destination_of }
 import ./mappings { Mapping }
 import ./paging { Access, Level, PageSize }
 import ./reads { Purpose, Reads }
 import ./shortcuts { Shortcuts }
-import ./targets { guest_target, outcome_of, target_of }
 
 pub data Findings {
   shortcuts: Shortcuts,
@@ -60,9 +60,9 @@ pub spec fn is_group_of(group: Group, guest: [Mapping], host: [Mapping], access:
     :guest_fault(_) => group is :guest_faults
     :host_fault(_, _) => group is :host_faults
     :reached(_) => group is :pages(guest_page, host_page)
-      and guest_target(guest, access.address) is some(in_guest)
+      and guest_destination(guest, access.address) is some(in_guest)
       and in_guest.level == guest_page.level
-      and target_of(host, in_guest.address) is some(in_host)
+      and destination_of(host, in_guest.address) is some(in_host)
       and in_host.level == host_page.level
   }
 }

@@ -6,11 +6,11 @@ import cpu/simd512
 import ./bank { Bank, Key, is_size }
 import ./batch { block_size }
 import ./classes { Classes, Start, full_walk }
+import ./destinations { entry_number }
 import ./lanes { Half, Lane, LaneSet, Row, first_resized, half_width, has_lane, lane_count }
 import ./marks { Marks, Part, data_part, guest_part, is_within, read_count }
 import ./paging { Level, top_level }
 import ./shortcuts { Shortcuts }
-import ./targets { entry_number }
 
 // The bits above these only repeat the highest.
 const address_bits: u64 = (1 << 48) - 1

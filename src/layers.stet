@@ -1,6 +1,6 @@
 // All that either layer's tables are built from.
+import ./destinations { all_suit, are_in_order }
 import ./mappings { Layer }
-import ./targets { all_suit, are_in_order }
 
 pub type Layers {
   pub readonly guest: Layer,

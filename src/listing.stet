@@ -1,10 +1,10 @@
 // What `--each` works with: the mappings, the tables that were built from them, and one walker.
+import ./destinations { outcome_of }
 import ./layers { Layers }
 import ./mappings
 import ./memory { BuildError, GuestTables, HostTables, Memory }
 import ./paging { Access, Outcome }
 import ./shortcuts { Shortcuts }
-import ./targets { outcome_of }
 import ./walker { Walker }
 
 pub type Listing { layers: Layers, guest: GuestTables, host: HostTables, walker: Walker }
@@ -26,7 +26,7 @@ pub fn Listing.walk(edit self, access: Access) -> (Outcome, Int) {
   claim result.0 == mappings.translate(@layers.guest, @layers.host, access)
 
   outcome = mappings.translate(@layers.guest, @layers.host, access)
-  proof targets.outcome_is_translation(@layers.guest, @layers.host, access)
+  proof destinations.outcome_is_translation(@layers.guest, @layers.host, access)
   (outcome, checked_walk(edit @walker, Memory { guest: @guest, host: @host }, access, outcome))
 }
 

@@ -3,11 +3,11 @@
 // `mapping_file.parse`, which can say what's wrong and where.
 import cores
 import masks
+import ./destinations { all_suit }
 import ./mapping_file { Shape, Side }
 import ./mappings { Mapping }
 import ./pieces { Piece, Pieces }
 import ./syntax
-import ./targets { all_suit }
 import ./tree { Tree }
 
 pub type Loaded {

@@ -3,11 +3,11 @@
 // Mappings never change, so all the addresses in one region of the guest pass through the same
 // tables, which the host finds in the same way. That's their route. An access then only has to walk
 // to its own entry in each layer.
+import ./destinations { all_suit, entry_number, low_bits, destination_of }
 import ./layers { Layers }
 import ./memory { BuildError }
 import ./paging { Level, PageSize, allows, entries_per_table, offset_bits, table_bytes }
 import ./tables
-import ./targets { all_suit, entry_number, low_bits, target_of }
 import ./tree { Landing, Numbering, Region, Sizing, Tree, regions_end }
 
 // A guest table's guest-physical page, and how the host maps that.
@@ -48,8 +48,8 @@ pub type Machine {
 spec fn is_home(host: Tree, home: Home) -> Bool {
   address = home.page * table_bytes
   host.lands(address, home.landing)
-    and target_of(host.mappings, address) is some(target)
-    and allows(target.permissions, :read)
+    and destination_of(host.mappings, address) is some(destination)
+    and allows(destination.permissions, :read)
 }
 
 pub spec fn route_number(guest: Tree, route_at: [u32], is_split: Bool, address: u64) -> Int {
@@ -155,7 +155,7 @@ fn find_homes(host: Tree, start: u64, needed: Int) -> List<Home> {
     frame = entry.address() + address % page_bytes
     if not frames.has(frame) {
       frames.add(frame)
-      proof tree.target_is_held(host, address)
+      proof tree.destination_is_held(host, address)
       homes.push(Home { page: address / table_bytes, landing })
     }
 
@@ -177,15 +177,15 @@ pub fn Machine.can_try(self, guest: Sizing, host: Sizing) -> Bool {
 // Whether the host maps a page whose number may not fit in a 32-bit tag.
 pub fn Machine.has_wide_pages(self) -> Bool {
   claim every address: u64 {
-    result or target_of(@host.mappings, address) is none or low_bits(address) < 1 << 43
+    result or destination_of(@host.mappings, address) is none or low_bits(address) < 1 << 43
   }
 
   is_wide =
     @host.upper[paging.entry_index(1 << 43, 4)..entries_per_table].any(entry => entry.is_table())
   prove every address: u64 {
-    is_wide or target_of(@host.mappings, address) is none or low_bits(address) < 1 << 43
+    is_wide or destination_of(@host.mappings, address) is none or low_bits(address) < 1 << 43
   } by {
-    unfold @host.target(address)
+    unfold @host.destination(address)
   }
 
   is_wide

@@ -5,12 +5,12 @@
 //   tables 0x100000                      # where the guest's tables start, in guest-physical memory
 //   move 0x600000                        # a region that's to have a fresh 2M page in each layer
 //   move 0x800000 to 0xc00000            # one that's only to have a 2M guest page, which leads there
+import ./destinations { offset, suits_guest, suits_host }
 import ./layers { Layers }
 import ./mappings { Layer, Mapping }
 import ./paging { Kind, PageSize, Permissions, guest_physical_end, host_physical_end, table_bytes }
 import ./regions { RegionStart, Target, region_bytes }
 import ./syntax { BadLine, address_text }
-import ./targets { offset, suits_guest, suits_host }
 
 // With no target it takes fresh pages. Whether the mappings allow it is judged later.
 pub data Move { line_number: Int, start: RegionStart, target: Target? }

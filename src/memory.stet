@@ -1,4 +1,5 @@
 // Simulated host-physical memory. Only the frames that hold tables have any contents.
+import ./destinations { are_in_order, entry_number, destination_of }
 import ./entry { Entry }
 import ./layers { Layers }
 import ./mappings { Layer, Mapping }
@@ -7,7 +8,6 @@ import ./paging {
 }
 import ./syntax { address_text }
 import ./tables { Tables }
-import ./targets { are_in_order, entry_number, target_of }
 
 // The host's tables lie just above all that a mapping can reach, with the root first.
 pub const host_root = host_physical_end
@@ -82,9 +82,9 @@ pub type GuestTables {
 // Each table is in a page that the host lets the guest read, and has that page's frame to itself.
 spec fn are_stored(homes: [u64], frames: Map<u64, Int>, host: [Mapping]) -> Bool {
   every n, home in homes {
-    target_of(host, home) is some(target)
-      and allows(target.permissions, :read)
-      and frames.get(target.address / table_bytes) == n
+    destination_of(host, home) is some(destination)
+      and allows(destination.permissions, :read)
+      and frames.get(destination.address / table_bytes) == n
   }
 }
 
@@ -92,7 +92,7 @@ spec fn are_stored(homes: [u64], frames: Map<u64, Int>, host: [Mapping]) -> Bool
 pub spec fn GuestTables.place_for(self, address: u64, level: Level) -> u64? {
   claim (result is none) == (@tables.table_for(address, level) is none)
 
-  target_of(@host, try @tables.home_for(address, level))?.address
+  destination_of(@host, try @tables.home_for(address, level))?.address
 }
 
 pub fn GuestTables.build(guest: Layer, host: Layer, start: u64?, max_tables: Int) -> GuestTables
@@ -130,7 +130,7 @@ fn find_homes(host: Layer, start: u64?, needed: Int) -> (List<u64>, Map<u64, Int
     if not allows(mapping.permissions, :read) { continue }
     var page = max(mapping.first, start else 0)
     while page <= mapping.last and homes.size < needed {
-      proof targets.leads_by_its_own_mapping(host.mappings, at, page)
+      proof destinations.leads_by_its_own_mapping(host.mappings, at, page)
 
       // The host may map two pages to one frame, which can only hold one table.
       frame = mapping.apply(page) / table_bytes

@@ -1,6 +1,6 @@
 // What the two layers have in common: four levels of tables, three page sizes and three
 // permissions.
-import ./targets
+import ./destinations
 
 pub const table_bytes: u64 = 4096
 pub const entries_per_table = 512
@@ -63,7 +63,7 @@ pub fn offset_bits(level: Level) -> Int {
 pub fn prefix(address: u64, level: Level) -> u64 { address >> offset_bits(level) }
 
 pub fn entry_index(address: u64, level: Level) -> Int {
-  claim result == targets.entry_number(address, level) % 512
+  claim result == destinations.entry_number(address, level) % 512
 
   Int(prefix(address, level) % entries_per_table)
 }

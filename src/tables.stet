@@ -1,10 +1,10 @@
 // Turns one layer's mappings into a tree of tables.
 part proofs/tables
 
+import ./destinations { are_in_order, bytes_in, entry_number, low_bits, offset, destination_of }
 import ./entry { Entry }
 import ./mappings { Layer, Mapping }
 import ./paging { Level, entries_per_table, offset_bits, prefix, top_level }
-import ./targets { are_in_order, bytes_in, entry_number, low_bits, offset, target_of }
 
 // How many tables `build` makes. It takes no longer for a large mapping than for a small one.
 pub fn count(layer: Layer) -> Int {
@@ -97,11 +97,11 @@ pub spec fn ends_right(entry: Entry, level: Int, number: Int, mappings: [Mapping
   (not entry.is_page() or (level < top_level and offset(entry.address(), level) == 0))
     and every address: u64 {
       if entry_number(address, level) == number {
-        if target_of(mappings, address) is some(target) {
+        if destination_of(mappings, address) is some(destination) {
           entry.is_page()
-            and level == target.level
-            and entry.permissions() == target.permissions
-            and entry.address() + offset(address, level) == target.address
+            and level == destination.level
+            and entry.permissions() == destination.permissions
+            and entry.address() + offset(address, level) == destination.address
         } else {
           not entry.is_page()
         }

@@ -5,13 +5,13 @@
 // mapping fills is only kept as a run, in the entry above it.
 part proofs/tree, proofs/landings
 
+import ./destinations {
+  Destination, bytes_in, entry_number, is_whole, low_bits, offset, destination_in, destination_of,
+}
 import ./entry { Entry }
 import ./mappings { Layer, Mapping }
 import ./paging {
   Level, PageSize, entries_per_table, entry_index, offset_bits, prefix, table_bytes, top_level,
-}
-import ./targets {
-  Target, bytes_in, entry_number, is_whole, low_bits, offset, target_in, target_of,
 }
 
 // The root is the first of the upper tables. Proofs also note the number of the entry that leads to
@@ -34,13 +34,13 @@ pub type Tree {
   claim every entry in @leaves { is_last_entry(entry, 1) }
 
 // Where the tables lead an address.
-pub spec fn Tree.target(self, address: u64) -> Target? {
+pub spec fn Tree.destination(self, address: u64) -> Destination? {
   opaque
   at = @stop(address)
   if @upper[at].is_table() {
-    target_by(@leaves[below(@upper[at], address, 1)], 1, address)
+    destination_by(@leaves[below(@upper[at], address, 1)], 1, address)
   } else {
-    target_by(@upper[at], @level_at(at), address)
+    destination_by(@upper[at], @level_at(at), address)
   }
 }
 
@@ -49,9 +49,9 @@ pub spec fn Tree.target(self, address: u64) -> Target? {
 pub spec fn Tree.holds(self, mappings: [Mapping]) -> Bool {
   opaque
   every address: u64 {
-    @target(address) == target_of(mappings, address) and every j in 0..mappings.size {
-      target_in(mappings[j], address) is none
-        or every i in 0..j { target_in(mappings[i], address) is none }
+    @destination(address) == destination_of(mappings, address) and every j in 0..mappings.size {
+      destination_in(mappings[j], address) is none
+        or every i in 0..j { destination_in(mappings[i], address) is none }
     }
   }
 }
@@ -159,7 +159,7 @@ inline fn Tree.put(edit self, address: u64, level: Level, entry: Entry) -> Bool 
 }
 
 fn Tree.count_table(edit self) -> Bool {
-  claim has_same_targets(old self, self)
+  claim has_same_destinations(old self, self)
 
   @table_count += 1
   @table_count <= @max_tables
@@ -168,7 +168,7 @@ fn Tree.count_table(edit self) -> Bool {
 // Adds any tables that are missing above an address's entry of this level, and returns its
 // position.
 inline fn Tree.make_path(edit self, address: u64, level: Level) -> Int? {
-  claim has_same_targets(old self, self)
+  claim has_same_destinations(old self, self)
   claim if result is some(found) { @leads_to(address, level, found) }
 
   var at = entry_index(address, top_level)
@@ -184,7 +184,7 @@ inline fn Tree.make_path(edit self, address: u64, level: Level) -> Int? {
 fn Tree.add_table(edit self, parent: Int, level: Level, address: ProofOnly<u64>) -> Bool {
   proved require level < top_level and @leads_to(address, level + 1, parent)
   proved require not @upper[parent].is_table()
-  claim has_same_targets(old self, self)
+  claim has_same_destinations(old self, self)
   claim if result {
     @leads_to(address, level + 1, parent) and @upper[parent].is_table()
   }
@@ -219,7 +219,7 @@ inline fn position_below(parent: Entry, address: u64, level: Level) -> Int {
 // Returns the position of the last upper entry that a walk reads, and the entry that it ends at.
 pub fn Tree.walk(self, address: u64) -> (Int, Entry) {
   claim result.0 == @stop(address)
-  claim result.1.permissions() == (@target(address)?.permissions else 0)
+  claim result.1.permissions() == (@destination(address)?.permissions else 0)
 
   var at = entry_index(address, top_level)
   for level in reverse 2..top_level {
@@ -274,15 +274,15 @@ pub fn Landing.level(self, sizing: Sizing) -> Level {
 }
 
 // The mappings allow one aligned page of this level around an address: it would lead each address
-// in it to the target that it has now, with the same permissions.
+// in it to the place that it has now, with the same permissions.
 pub spec fn could_be_page(mappings: [Mapping], address: u64, level: Int) -> Bool {
   opaque
-  own = target_of(mappings, address) else return false
+  own = destination_of(mappings, address) else return false
   offset(own.address, level) == offset(address, level) and every other: u64 {
     if entry_number(other, level) == entry_number(address, level) {
-      target_of(mappings, other) is some(target)
-        and target.permissions == own.permissions
-        and target.address - offset(other, level) == own.address - offset(address, level)
+      destination_of(mappings, other) is some(destination)
+        and destination.permissions == own.permissions
+        and destination.address - offset(other, level) == own.address - offset(address, level)
     }
   }
 }
@@ -293,22 +293,22 @@ pub spec fn Tree.lands(self, address: u64, landing: Landing) -> Bool {
   entry = @upper[at]
   landing.given == (if entry.is_table() or entry.is_run() { 1 } else { @level_at(at) })
     and (landing.largest == 0) == (entry.word == 0)
-    and if @target(address) is some(target) {
-      target.level == landing.given <= landing.largest
+    and if @destination(address) is some(destination) {
+      destination.level == landing.given <= landing.largest
         and could_be_page(@mappings, address, landing.largest)
     } else {
       landing.largest <= 1
     }
 }
 
-// Whichever page size is tried, every address keeps its target and its permissions.
-pub proof fn sizing_keeps_targets(tree: Tree, address: u64, landing: Landing, sizing: Sizing) {
+// Whichever page size is tried, every address keeps its destination and its permissions.
+pub proof fn sizing_keeps_destinations(tree: Tree, address: u64, landing: Landing, sizing: Sizing) {
   require tree.is_right() and tree.lands(address, landing)
-  claim if target_of(tree.mappings, address) is not none {
+  claim if destination_of(tree.mappings, address) is not none {
     could_be_page(tree.mappings, address, landing.level(sizing))
   }
 
-  if target_of(tree.mappings, address) is not none {
+  if destination_of(tree.mappings, address) is not none {
     page_can_be_split(tree.mappings, address, landing.largest, landing.level(sizing))
   }
 }

@@ -2,6 +2,7 @@
 // the data, which makes 24 reads if both layers have 4K pages and no shortcut helps.
 part proofs/walker
 
+import ./destinations { entry_number, guest_destination, offset, outcome_of, destination_of }
 import ./entry { Entry }
 import ./mappings { Mapping }
 import ./memory { Memory, host_root }
@@ -10,7 +11,6 @@ import ./reads { Purpose, Reads }
 import ./shortcuts { Shortcuts }
 import ./store { Store }
 import ./tables { Tables, ends_right }
-import ./targets { entry_number, guest_target, offset, outcome_of, target_of }
 
 // Nothing flushes the stores, so a Walker has to be given the same Memory each time.
 pub type Walker {
@@ -42,7 +42,7 @@ pub spec fn full_reads(memory: Memory, access: Access, purpose: Purpose, level: 
     return reads_from(memory, access.address, top_level, purpose, level)
   }
 
-  in_guest = target_of(memory.guest.tables.mappings, access.address) else return 0
+  in_guest = destination_of(memory.guest.tables.mappings, access.address) else return 0
   if allows(in_guest.permissions, access.kind) {
     host_reads(memory, in_guest.address, level)
   } else {
@@ -275,7 +275,7 @@ inline fn Walker.guest_step(
 inline fn Walker.find_guest_table(edit self, memory: Memory, guest_physical: u64) -> u64 {
   proved require @is_true_to(memory)
   claim @is_true_to(memory) and @has_no_shortcuts() == (old self).has_no_shortcuts()
-  claim target_of(memory.guest.host, guest_physical)?.address == result
+  claim destination_of(memory.guest.host, guest_physical)?.address == result
   claim @has_walked_host(old self, memory, guest_physical, :find_table)
 
   page = @walk_host(memory, guest_physical, :find_table)

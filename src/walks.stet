@@ -7,13 +7,13 @@ import cpu/simd
 import cpu/simd512
 import ./batch { Batch, width }
 import ./classes { Classes, ending_of, full_walk }
+import ./destinations { Destination, entry_number, guest_destination, offset, destination_of }
 import ./entry { Entry }
 import ./findings { is_group_of }
 import ./lanes { Lane }
 import ./machine { Machine, no_route }
 import ./paging { Access, Kind, Level, allows, entries_per_table, offset_bits, table_bytes }
-import ./targets { Target, entry_number, guest_target, offset, target_of }
-import ./tree { Landing, Tree, below, has_code, same_stop, target_is_held }
+import ./tree { Landing, Tree, below, has_code, same_stop, destination_is_held }
 
 // A bit for each of the first 63 gigabytes of guest-physical memory, and one for all the rest.
 pub type Gigabytes = u64
@@ -75,8 +75,8 @@ pub proof fn class_has_the_right_group(
   ending_is_in_range(machine, access.address, access.kind.bit)
   classes.has_class(all_classes, machine, all_lanes, machine.route_for(access.address), ending)
   guest_walk_is_right(machine, access)
-  target_is_held(machine.guest, access.address)
-  if guest_target(machine.guest.mappings, access.address) is some(in_guest)
+  destination_is_held(machine.guest, access.address)
+  if guest_destination(machine.guest.mappings, access.address) is some(in_guest)
       and allows(in_guest.permissions, access.kind) {
     host_walk_is_right(machine, access, in_guest.address)
   }

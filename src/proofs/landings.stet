@@ -1,9 +1,9 @@
-// Why the pages that a Landing allows keep every address's target and permissions.
+// Why the pages that a Landing allows keep every address's destination and permissions.
 part of tree
 
-pub proof fn target_is_held(tree: Tree, address: u64) {
+pub proof fn destination_is_held(tree: Tree, address: u64) {
   require tree.is_right()
-  claim tree.target(address) == target_of(tree.mappings, address)
+  claim tree.destination(address) == destination_of(tree.mappings, address)
 }
 
 spec fn Tree.is_table_at(self, start: Int, level: Int) -> Bool {
@@ -27,9 +27,9 @@ pub proof fn has_code(tree: Tree, codes: [u32], at: Int) {
 
 // The tables lead an address where this page of this level would.
 spec fn Tree.leads_like(self, address: u64, page: Entry, level: Int) -> Bool {
-  @target(address) is some(target)
-    and target.address == page.address() + offset(address, level)
-    and target.permissions == page.permissions()
+  @destination(address) is some(destination)
+    and destination.address == page.address() + offset(address, level)
+    and destination.permissions == page.permissions()
 }
 
 // A level-2 entry could be replaced by this 2M page, if it is one. A real 2M page always could.
@@ -92,16 +92,16 @@ proof fn upper_entry_lands(tree: Tree, at: Int, landing: Landing) {
 }
 
 proof fn is_in_small_page(tree: Tree, address: u64) {
-  require tree.is_right() and tree.target(address) is not none
+  require tree.is_right() and tree.destination(address) is not none
   require tree.level_at(tree.stop(address)) == 2
   claim could_be_page(tree.mappings, address, 1)
 
   prove every other: u64 {
     if entry_number(other, 1) == entry_number(address, 1) {
-      tree.target(other) is some(target)
-        and tree.target(address) is some(own)
-        and target.permissions == own.permissions
-        and target.address - offset(other, 1) == own.address - offset(address, 1)
+      tree.destination(other) is some(destination)
+        and tree.destination(address) is some(own)
+        and destination.permissions == own.permissions
+        and destination.address - offset(other, 1) == own.address - offset(address, 1)
     }
   }
 }
@@ -158,7 +158,7 @@ proof fn level2_entry_lands(
       is_in_huge_page(tree, address, start, pages, whole)
     } else if pages[n].is_page() {
       is_in_large_page(tree, address, pages[n])
-    } else if tree.target(address) is not none {
+    } else if tree.destination(address) is not none {
       is_in_small_page(tree, address)
     }
   }

@@ -117,10 +117,10 @@ proof fn page_is_right(mappings: [Mapping], next: Int, level: Level, first: u64,
   prove first + bytes_in(1, level) <= low_bits(mapping.last) + 1
   prove every address: u64 {
     if entry_number(address, level) == number {
-      target_of(mappings, address) is some(target)
-        and level == target.level
-        and page.permissions() == target.permissions
-        and page.address() + offset(address, level) == target.address
+      destination_of(mappings, address) is some(destination)
+        and level == destination.level
+        and page.permissions() == destination.permissions
+        and page.address() + offset(address, level) == destination.address
     }
   } by {
     prove low_bits(address) == first + offset(address, level) < first + bytes_in(1, level)

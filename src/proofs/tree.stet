@@ -76,9 +76,9 @@ pub spec fn Tree.stop(self, address: u64) -> Int {
 }
 
 // Where the last entry of a walk leads an address.
-pub spec fn target_by(entry: Entry, level: Int, address: u64) -> Target? {
+pub spec fn destination_by(entry: Entry, level: Int, address: u64) -> Destination? {
   if not entry.is_page() { return none }
-  Target {
+  Destination {
     address: entry.address() +% offset(address, level),
     level: if entry.is_run() { 1 } else { level },
     permissions: entry.permissions(),
@@ -100,17 +100,18 @@ proof fn one_level_down(tree: Tree, address: u64, level: Level, at: Int) {
   claim tree.leads_to(address, level, below(tree.upper[at], address, level))
 }
 
-spec fn has_same_targets(before: Tree, after: Tree) -> Bool {
-  every address: u64 { after.target(address) == before.target(address) }
+spec fn has_same_destinations(before: Tree, after: Tree) -> Bool {
+  every address: u64 { after.destination(address) == before.destination(address) }
 }
 
 // One entry's addresses were holes, and now lead where it says. No other has changed.
 spec fn has_put(before: Tree, after: Tree, address: u64, level: Int, entry: Entry) -> Bool {
   every other: u64 {
     if entry_number(other, level) == entry_number(address, level) {
-      before.target(other) is none and after.target(other) == target_by(entry, level, other)
+      before.destination(other) is none
+        and after.destination(other) == destination_by(entry, level, other)
     } else {
-      after.target(other) == before.target(other)
+      after.destination(other) == before.destination(other)
     }
   }
 }
@@ -119,9 +120,10 @@ spec fn has_put(before: Tree, after: Tree, address: u64, level: Int, entry: Entr
 spec fn has_added(before: Tree, after: Tree, mapping: Mapping, bytes: Int) -> Bool {
   every address: u64 {
     if 0 <= low_bits(address) - low_bits(mapping.first) < bytes {
-      before.target(address) is none and after.target(address) == target_in(mapping, address)
+      before.destination(address) is none
+        and after.destination(address) == destination_in(mapping, address)
     } else {
-      after.target(address) == before.target(address)
+      after.destination(address) == before.destination(address)
     }
   }
 }
@@ -135,7 +137,7 @@ proof fn empty_table_changes_nothing(before: Tree, after: Tree, parent: Int) {
   require before.upper[parent].word == 0, after.upper[parent].is_table()
   require after.upper[parent].word / 4096 * 512
     == if before.level_at(parent) == 2 { before.leaves.size } else { before.upper.size }
-  claim has_same_targets(before, after)
+  claim has_same_destinations(before, after)
 }
 
 proof fn leaf_is_put(before: Tree, after: Tree, address: u64, entry: Entry) {
@@ -149,9 +151,10 @@ proof fn leaf_is_put(before: Tree, after: Tree, address: u64, entry: Entry) {
 
   prove every other: u64 {
     if entry_number(other, 1) == entry_number(address, 1) {
-      before.target(other) is none and after.target(other) == target_by(entry, 1, other)
+      before.destination(other) is none
+        and after.destination(other) == destination_by(entry, 1, other)
     } else {
-      after.target(other) == before.target(other)
+      after.destination(other) == before.destination(other)
     }
   } by {
     same_leaf(before, address, other)
@@ -182,9 +185,10 @@ proof fn large_page_is_put(before: Tree, after: Tree, address: u64, level: Level
 
   prove every other: u64 {
     if entry_number(other, level) == entry_number(address, level) {
-      before.target(other) is none and after.target(other) == target_by(entry, level, other)
+      before.destination(other) is none
+        and after.destination(other) == destination_by(entry, level, other)
     } else {
-      after.target(other) == before.target(other)
+      after.destination(other) == before.destination(other)
     }
   } by {
     prove after.at_level3(other) == before.at_level3(other)
@@ -201,7 +205,7 @@ proof fn next_page_is_added(
   level: Level,
   entry: Entry,
 ) {
-  require level < top_level, targets.is_piece_of(mapping, address, level)
+  require level < top_level, destinations.is_piece_of(mapping, address, level)
   require entry.is_page() and entry.address() == mapping.target + (address - mapping.first)
   require entry.permissions() == mapping.permissions
   require mapping.page.level == if entry.is_run() { 1 } else { level }

@@ -7,9 +7,9 @@ spec fn is_true_page(page: Page, mappings: [Mapping], number: Int) -> Bool {
   level = page.size.level
   offset(page.start, level) == 0 and every address: u64 {
     if entry_number(address, level) == number {
-      target_of(mappings, address) is some(target)
-        and target.address == page.start + offset(address, level)
-        and target.permissions == page.permissions
+      destination_of(mappings, address) is some(destination)
+        and destination.address == page.start + offset(address, level)
+        and destination.permissions == page.permissions
     }
   }
 }
@@ -17,12 +17,12 @@ spec fn is_true_page(page: Page, mappings: [Mapping], number: Int) -> Bool {
 spec fn is_page_for(found: Page?, mappings: [Mapping], address: u64) -> Bool {
   claim if result and found is some(page) {
     offset(page.start, page.size.level) == 0
-      and target_of(mappings, address) is some(target)
-      and target.address == page.start + offset(address, page.size.level)
-      and target.permissions == page.permissions
+      and destination_of(mappings, address) is some(destination)
+      and destination.address == page.start + offset(address, page.size.level)
+      and destination.permissions == page.permissions
   }
 
-  page = found else return target_of(mappings, address) is none
+  page = found else return destination_of(mappings, address) is none
   is_true_page(page, mappings, entry_number(address, page.size.level))
 }
 
@@ -50,8 +50,8 @@ proof fn last_entry_is_right(
 spec fn is_true_translation(page: Page, memory: Memory, address: u64) -> Bool {
   opaque
   offset(page.start, page.size.level) == 0
-    and guest_target(memory.guest.tables.mappings, address) is some(in_guest)
-    and target_of(memory.host.tables.mappings, in_guest.address) is some(in_host)
+    and guest_destination(memory.guest.tables.mappings, address) is some(in_guest)
+    and destination_of(memory.host.tables.mappings, in_guest.address) is some(in_host)
     and in_host.address == page.start + offset(address, page.size.level)
     and page.permissions == in_guest.permissions & in_host.permissions
 }

@@ -100,8 +100,8 @@ pub spec fn class_for(machine: Machine, first_classes: [u32], address: u64, kind
 }
 
 // The word has what the mappings say of the address's 4K.
-spec fn says(word: u64, target: Target?, address: u64) -> Bool {
-  found = target else return word == 0
+spec fn says(word: u64, destination: Destination?, address: u64) -> Bool {
+  found = destination else return word == 0
   entry = Entry { word }
   entry.is_page()
     and entry.permissions() == found.permissions
@@ -110,9 +110,9 @@ spec fn says(word: u64, target: Target?, address: u64) -> Bool {
 
 proof fn last_word_is_right(tree: Tree, address: u64) {
   require tree.is_right()
-  claim says(last_word(tree, address), target_of(tree.mappings, address), address)
+  claim says(last_word(tree, address), destination_of(tree.mappings, address), address)
 
-  target_is_held(tree, address)
+  destination_is_held(tree, address)
   at = tree.stop(address)
   if tree.upper[at].is_page() {
     within = offset_at(tree, at, address)
@@ -150,9 +150,9 @@ proof fn permissions_allow(word: u64, kind: Kind) {
 proof fn guest_walk_is_right(machine: Machine, access: Access) {
   spec page = data_address(machine, access.address, access.kind.bit)
   spec allowed = guest_word(machine.guest, access.address) & u64(access.kind.bit)
-  claim if guest_target(machine.guest.mappings, access.address) is some(target)
-      and allows(target.permissions, access.kind) {
-    allowed == access.kind.bit and page % 4096 == 0 and page / 4096 == target.address / 4096
+  claim if guest_destination(machine.guest.mappings, access.address) is some(destination)
+      and allows(destination.permissions, access.kind) {
+    allowed == access.kind.bit and page % 4096 == 0 and page / 4096 == destination.address / 4096
   } else {
     allowed == 0
   }
@@ -170,7 +170,7 @@ proof fn ending_is_in_range(machine: Machine, address: u64, kind_bit: u8) {
 // The ending of an access that the guest lets through says what the host's mappings make of it.
 proof fn host_walk_is_right(machine: Machine, access: Access, physical: u64) {
   spec ending = ending_for(machine, access.address, access.kind.bit)
-  spec in_host = target_of(machine.host.mappings, physical)
+  spec in_host = destination_of(machine.host.mappings, physical)
 
   require guest_word(machine.guest, access.address) & u64(access.kind.bit) == access.kind.bit
   require data_address(machine, access.address, access.kind.bit) / 4096 == physical / 4096
@@ -190,7 +190,7 @@ proof fn host_walk_is_right(machine: Machine, access: Access, physical: u64) {
   code = machine.landing_at.get(machine.host.stop(physical)) else 0
   same_page(machine.host, physical, data_address(machine, access.address, access.kind.bit))
   last_word_is_right(machine.host, physical)
-  target_is_held(machine.host, physical)
+  destination_is_held(machine.host, physical)
   has_code(machine.host, machine.landing_at, machine.host.stop(physical))
   permissions_allow(word, access.kind)
   prove machine.host.lands(physical, Landing.of_code(code))

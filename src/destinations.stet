@@ -62,12 +62,12 @@ pub spec fn all_suit(guest: [Mapping], host: [Mapping]) -> Bool {
 }
 
 // Where an address leads, the level of the page that it's in, and what's allowed there.
-pub spec data Target { address: u64, level: Int, permissions: Permissions }
+pub spec data Destination { address: u64, level: Int, permissions: Permissions }
 
-pub spec fn target_in(mapping: Mapping, address: u64) -> Target? {
+pub spec fn destination_in(mapping: Mapping, address: u64) -> Destination? {
   distance = low_bits(address) - low_bits(mapping.first)
   if distance < 0 or distance > mapping.last - mapping.first { return none }
-  Target {
+  Destination {
     address: u64(mapping.target + distance),
     level: mapping.page.level,
     permissions: mapping.permissions,
@@ -84,17 +84,17 @@ pub spec fn is_piece_of(mapping: Mapping, address: u64, level: Int) -> Bool {
 }
 
 // The mappings may be in any order.
-pub spec fn target_of(mappings: [Mapping], address: u64) -> Target? {
+pub spec fn destination_of(mappings: [Mapping], address: u64) -> Destination? {
   claim if result is not none {
-    any mapping in mappings { target_in(mapping, address) == result }
+    any mapping in mappings { destination_in(mapping, address) == result }
   }
 
   claim if result is none {
-    every mapping in mappings { target_in(mapping, address) is none }
+    every mapping in mappings { destination_in(mapping, address) is none }
   }
 
   last = mappings.last() else return none
-  target_in(last, address) else target_of(mappings[..mappings.size - 1], address)
+  destination_in(last, address) else destination_of(mappings[..mappings.size - 1], address)
 }
 
 // They're whole, and still in order when only their low bits count.
@@ -106,23 +106,24 @@ pub spec fn are_in_order(mappings: [Mapping]) -> Bool {
 
 pub proof fn leads_by_its_own_mapping(mappings: [Mapping], at: Int, address: u64) {
   require are_in_order(mappings), 0 <= at < mappings.size, mappings[at].covers(address)
-  claim target_of(mappings, address) is some(target)
-    and target.address == mappings[at].apply(address)
-    and target.permissions == mappings[at].permissions
+  claim destination_of(mappings, address) is some(destination)
+    and destination.address == mappings[at].apply(address)
+    and destination.permissions == mappings[at].permissions
 
   prove low_bits(address) - low_bits(mappings[at].first) == address - mappings[at].first
 }
 
-pub spec fn guest_target(guest: [Mapping], address: u64) -> Target? {
-  if is_canonical(address) { target_of(guest, address) } else { none }
+pub spec fn guest_destination(guest: [Mapping], address: u64) -> Destination? {
+  if is_canonical(address) { destination_of(guest, address) } else { none }
 }
 
 // The guest translation followed by the host translation.
 pub spec fn outcome_of(guest: [Mapping], host: [Mapping], access: Access) -> Outcome {
-  in_guest = guest_target(guest, access.address) else return :guest_fault(:unmapped)
+  in_guest = guest_destination(guest, access.address) else return :guest_fault(:unmapped)
   if not allows(in_guest.permissions, access.kind) { return :guest_fault(:denied) }
 
-  in_host = target_of(host, in_guest.address) else return :host_fault(:unmapped, in_guest.address)
+  in_host =
+    destination_of(host, in_guest.address) else return :host_fault(:unmapped, in_guest.address)
   if not allows(in_host.permissions, access.kind) { return :host_fault(:denied, in_guest.address) }
   :reached(in_host.address)
 }
@@ -133,27 +134,27 @@ pub proof fn outcome_is_translation(guest: Layer, host: Layer, access: Access) {
   claim outcome_of(guest.mappings, host.mappings, access) == mappings.translate(guest, host, access)
 
   guest_agrees(guest, access.address)
-  if guest_target(guest.mappings, access.address) is some(in_guest) {
+  if guest_destination(guest.mappings, access.address) is some(in_guest) {
     host_agrees(host, in_guest.address)
   }
 }
 
-spec fn is_found(layer: Layer, address: u64, target: Target?) -> Bool {
-  mapping = layer.find(address) else return target is none
-  target is some(found)
+spec fn is_found(layer: Layer, address: u64, destination: Destination?) -> Bool {
+  mapping = layer.find(address) else return destination is none
+  destination is some(found)
     and found.address == mapping.target + (address - mapping.first)
     and found.permissions == mapping.permissions
 }
 
 proof fn guest_agrees(guest: Layer, address: u64) {
   require every mapping in guest.mappings { suits_guest(mapping) }
-  claim is_found(guest, address, guest_target(guest.mappings, address))
-  claim if guest_target(guest.mappings, address) is some(found) {
+  claim is_found(guest, address, guest_destination(guest.mappings, address))
+  claim if guest_destination(guest.mappings, address) is some(found) {
     found.address < guest_physical_end
   }
 }
 
 proof fn host_agrees(host: Layer, address: u64) {
   require address < guest_physical_end, every mapping in host.mappings { suits_host(mapping) }
-  claim is_found(host, address, target_of(host.mappings, address))
+  claim is_found(host, address, destination_of(host.mappings, address))
 }
