@@ -15,7 +15,7 @@ pub type Batch {
   pub readonly line_count: Size = 0,
   addresses: List<u64> = [],
   kinds: List<u8> = [],  // each is the `bit` of a Kind
-  lines: Lines = Lines {},
+  line_ends: LineEnds = LineEnds {},
 }
 
 pub fn Batch.new() -> Batch { Batch {} }
@@ -88,23 +88,23 @@ const stretch_bytes = 2048
 const margin = 16
 const most_lines = stretch_bytes + 2 * width
 
-// Line n of a stretch lies between the line feeds at ends[n] and ends[n + 1]. The items after those
+// Line n of a stretch lies between the line feeds at positions n and n + 1. The items after those
 // mean nothing, but they lie within the stretch too.
-type Lines { ends: [u16; most_lines] = [margin; most_lines] }
+type LineEnds { positions: [u16; most_lines] = [margin; most_lines] }
 
 // Adds the lines that end within a stretch of text, which comes with its margins. Returns their
 // total size.
 fn Batch.add_stretch(edit self, text: [u8]) -> Int fails BadLine {
-  count = @lines.split(text)
+  count = @line_ends.split(text)
   @make_room(count + width)
   (first, end) = (@size, @size + count.round_up(width))
-  if @lines.decode(text, count, edit @addresses[first..end], edit @kinds[first..end]) {
+  if @line_ends.decode(text, count, edit @addresses[first..end], edit @kinds[first..end]) {
     @size += count
     @line_count += count
   } else {
     for n in 0..count {
       if @kinds[first + n] == 0 {
-        @add_line(text[@lines.ends[n] + 1..@lines.ends[n + 1]])
+        @add_line(text[@line_ends.positions[n] + 1..@line_ends.positions[n + 1]])
       } else {
         (@addresses[@size], @kinds[@size]) = (@addresses[first + n], @kinds[first + n])
         @size += 1
@@ -113,15 +113,15 @@ fn Batch.add_stretch(edit self, text: [u8]) -> Int fails BadLine {
     }
   }
 
-  Int(@lines.ends[count]) + 1 - margin
+  Int(@line_ends.positions[count]) + 1 - margin
 }
 
 // Returns the number of lines.
-simd fn Lines.split(edit self, text: [u8]) -> Size {
+simd fn LineEnds.split(edit self, text: [u8]) -> Size {
   require text.size == stretch_bytes + 2 * margin
 
   simd512.enable()
-  @ends[0] = margin - 1
+  @positions[0] = margin - 1
   var count: Size = 0
   for at in margin..margin + stretch_bytes by 64 {
     var feeds = masks.bitmask_x64(k => text[at + k] == '\n')
@@ -129,7 +129,7 @@ simd fn Lines.split(edit self, text: [u8]) -> Size {
 
     // Writing a few too many costs less than a branch that's hard to predict.
     for n in 0..found by 6 {
-      edit ends = @ends[count + n + 1..count + n + 7]
+      edit ends = @positions[count + n + 1..count + n + 7]
       for k in 0..6 {
         ends[k] = u16(at + masks.first_set_bit(feeds))
         feeds = masks.clear_first_set_bit(feeds)
@@ -143,7 +143,7 @@ simd fn Lines.split(edit self, text: [u8]) -> Size {
 }
 
 // Gives a line that isn't of the usual form a kind of 0. Returns whether there was no such line.
-simd fn Lines.decode(
+simd fn LineEnds.decode(
   self,
   text: [u8],
   count: Size,
@@ -156,8 +156,8 @@ simd fn Lines.decode(
   simd.enable_gathers()
   for at in 0..addresses.size - (width - 1) by width {
     var starts = [u64(0); width], ends = [u64(0); width]
-    for k in 0..width { starts[k] = u64(@ends[at + k]) +% 1 }
-    for k in 0..width { ends[k] = u64(@ends[at + k + 1]) }
+    for k in 0..width { starts[k] = u64(@positions[at + k]) +% 1 }
+    for k in 0..width { ends[k] = u64(@positions[at + k + 1]) }
     var heads = [u64(0); width]
     var counts = [u64(0); width]
     var firsts = [u64(0); width]

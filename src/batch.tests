@@ -72,7 +72,7 @@ test "a line that stops short is refused" {
 test "the vector code takes the usual lines itself" {
   usual = "r 0\nw 0xAb\nx ffffffff80000000\nr 0xffffffff80000000\n"
   text = "{" ".repeat(margin)}{usual}".pad_end(stretch_bytes + 2 * margin)
-  var lines = Lines {}, addresses = [u64(0); width], kinds = [u8(0); width]
-  expect lines.split(text) == 4
-  expect lines.decode(text, 4, edit addresses, edit kinds) and kinds[..4] == [1, 2, 4, 1]
+  var ends = LineEnds {}, addresses = [u64(0); width], kinds = [u8(0); width]
+  expect ends.split(text) == 4
+  expect ends.decode(text, 4, edit addresses, edit kinds) and kinds[..4] == [1, 2, 4, 1]
 }

@@ -24,7 +24,7 @@ fn Loaded.new(max_tables: Int) -> Loaded {
 data Doubt {}
 
 // What one piece of the file says.
-type Lines { guest: List<Mapping> = [], host: List<Mapping> = [], tables_starts: List<u64> = [] }
+type Parsed { guest: List<Mapping> = [], host: List<Mapping> = [], tables_starts: List<u64> = [] }
   claim all_suit(@guest, @host)
 
 // Returns none if the file has a mistake or a move, or a layer needs too many tables.
@@ -46,18 +46,18 @@ fn next_piece(edit input: Pieces) -> Piece? {
   if input.next(edit piece) { piece } else { none }
 }
 
-fn Loaded.add(edit self, take lines: Lines) fails Doubt {
+fn Loaded.add(edit self, take parsed: Parsed) fails Doubt {
   claim if succeeds {
-    @guest.mappings == old @guest.mappings + lines.guest
-      and @host.mappings == old @host.mappings + lines.host
+    @guest.mappings == old @guest.mappings + parsed.guest
+      and @host.mappings == old @host.mappings + parsed.host
   }
 
-  if not @guest.add_all(lines.guest) or not @host.add_all(lines.host) {
+  if not @guest.add_all(parsed.guest) or not @host.add_all(parsed.host) {
     self = Loaded(0)  // A tree that has refused a mapping may have part of it.
     fail Doubt {}
   }
 
-  for start in lines.tables_starts {
+  for start in parsed.tables_starts {
     if @tables_start is not none { fail Doubt {} }
     @tables_start = start
   }
@@ -71,36 +71,36 @@ data Ending { text: [u8], shape: Shape }
 
 const most_endings = 16
 
-simd fn parse(text: [u8]) -> Lines fails Doubt {
-  var lines = Lines {}, endings = List<Ending>(), at = 0
-  lines.guest.reserve(text.size / 40)
+simd fn parse(text: [u8]) -> Parsed fails Doubt {
+  var parsed = Parsed {}, endings = List<Ending>(), at = 0
+  parsed.guest.reserve(text.size / 40)
   while at < text.size {
     if at + reach <= text.size
-        and parse_usual(text[at..at + reach], edit endings, edit lines) is some(size) {
+        and parse_usual(text[at..at + reach], edit endings, edit parsed) is some(size) {
       at += size + 1
     } else {
       end = at + text[at..].find_or_end('\n')
-      parse_any(text[at..end], edit lines)
+      parse_any(text[at..end], edit parsed)
       at = end + 1
     }
   }
 
-  lines
+  parsed
 }
 
-fn parse_any(line: [u8], edit lines: Lines) fails Doubt {
+fn parse_any(line: [u8], edit parsed: Parsed) fails Doubt {
   // Only a move keeps its line's number, and `Loaded.add` is what finds a second tables line.
   found = mapping_file.parse_line(line, line_number: 0, has_tables: false) catch _ { fail Doubt {} }
   match (found else return) {
-    :mapping(:guest, mapping) => lines.guest.push(mapping)
-    :mapping(:host, mapping) => lines.host.push(mapping)
-    :tables(start) => lines.tables_starts.push(start)
+    :mapping(:guest, mapping) => parsed.guest.push(mapping)
+    :mapping(:host, mapping) => parsed.host.push(mapping)
+    :tables(start) => parsed.tables_starts.push(start)
     :move(_) | :misplaced_move(_) => fail Doubt {}
   }
 }
 
 // Reads a mapping whose first three words each have one space after them, and returns its length.
-inline fn parse_usual(text: [u8], edit endings: List<Ending>, edit lines: Lines) -> Int? {
+inline fn parse_usual(text: [u8], edit endings: List<Ending>, edit parsed: Parsed) -> Int? {
   from text
   require text.size == reach
 
@@ -124,7 +124,7 @@ inline fn parse_usual(text: [u8], edit endings: List<Ending>, edit lines: Lines)
   target = try address_in(text, gaps[1] + 1, gaps[2])
   shape = try shape_of(text[gaps[2] + 1..end], edit endings)
   mapping = mapping_file.checked_mapping(side, first, target, shape) catch _ { return none }
-  if side is :guest { lines.guest.push(mapping) } else { lines.host.push(mapping) }
+  if side is :guest { parsed.guest.push(mapping) } else { parsed.host.push(mapping) }
   end
 }
 

@@ -9,10 +9,10 @@ fn loaded(text: [u8], max_tables: Int = 9999) -> Loaded? {
 // The tables may lie in any order, so this lists what they say.
 fn contents(tree: Tree) -> List<(u64, Landing, u64)> {
   var found = List<(u64, Landing, u64)>()
-  tree.each_region(region => {
-    if region.landing.largest == 0 { return }
+  tree.each_extent(extent => {
+    if extent.landing.largest == 0 { return }
     for page in [u64(0), 1, 2, 3, 510, 511] {
-      found.push((region.first, region.landing, tree.walk(region.first + 4096 * page).1.word))
+      found.push((extent.first, extent.landing, tree.walk(extent.first + 4096 * page).1.word))
     }
   })
 
@@ -55,10 +55,10 @@ const usual_lines: List<Text> = [
 ]
 
 test "the usual lines are read by the quick code" {
-  var lines = Lines {}, endings = List<Ending>()
+  var parsed = Parsed {}, endings = List<Ending>()
   texts = usual_lines.map(line => "{line}\n".pad_end(reach))
   for at, text in texts {
-    expect parse_usual(text, edit endings, edit lines) == usual_lines[at].size
+    expect parse_usual(text, edit endings, edit parsed) == usual_lines[at].size
   }
 }
 
@@ -69,15 +69,15 @@ test "a wrong byte anywhere in a line has the same effect as in the plain reader
       for byte in "0fgx# \t\r\n".bytes + [0xb0] {
         for kept in [at, at + 1] {
           text = concat([usual_lines[0], "\n", line[..at], [byte], line[kept..], padding])
-          expect (some(parse(text)) catch _ { none }) == (some(plain_lines(text)) catch _ { none })
+          expect (some(parse(text)) catch _ { none }) == (some(plain_parse(text)) catch _ { none })
         }
       }
     }
   }
 }
 
-fn plain_lines(text: [u8]) -> Lines {
-  var lines = Lines {}
-  for line in text.split('\n') { parse_any(line, edit lines) }
-  lines
+fn plain_parse(text: [u8]) -> Parsed {
+  var parsed = Parsed {}
+  for line in text.split('\n') { parse_any(line, edit parsed) }
+  parsed
 }

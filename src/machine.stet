@@ -1,6 +1,6 @@
 // Both layers' tables, with the upper part of every two-dimensional walk made ahead of time.
 //
-// Mappings never change, so all the addresses in one region of the guest pass through the same
+// Mappings never change, so all the addresses in one extent of the guest pass through the same
 // tables, which the host finds in the same way. That's their route. An access then only has to walk
 // to its own entry in each layer.
 import ./destinations { all_suit, entry_number, low_bits, destination_of }
@@ -8,7 +8,7 @@ import ./layers { Layers }
 import ./memory { BuildError }
 import ./paging { Level, PageSize, allows, entries_per_table, offset_bits, table_bytes }
 import ./tables
-import ./tree { Landing, Numbering, Region, Sizing, Tree, regions_end }
+import ./tree { Extent, Landing, Numbering, Sizing, Tree, extents_end }
 
 // A guest table's guest-physical page, and how the host maps that.
 pub data Home { page: u64, landing: Landing } where page < 1 << 36
@@ -140,10 +140,10 @@ fn find_homes(host: Tree, start: u64, needed: Int) -> List<Home> {
 
   var homes = List<Home>(), frames = Set<u64>(), address = start.round_up(table_bytes)
   landings = host.landings()
-  while address < regions_end and homes.size < needed {
+  while address < extents_end and homes.size < needed {
     invariant address % table_bytes == 0 and every home in homes { is_home(host, home) }
 
-    landing = host.region(landings, address).landing
+    landing = host.extent(landings, address).landing
     page_bytes = u64(1) << offset_bits(landing.given)
     entry = host.walk(address).1
     if not allows(entry.permissions(), :read) {
@@ -212,41 +212,41 @@ fn find_routes(guest: Tree, counts: TableCounts) -> (List<Route>, List<u32>) {
   var route_at = List.filled(guest.upper.size, u32(0)), numberings = [Numbering.new(); 4]
   var next: u64 = 0
   landings = guest.landings()
-  while next < regions_end {
-    // The regions come in order of address, so all below this one have their routes.
+  while next < extents_end {
+    // The extents come in order of address, so all below this one have their routes.
     invariant every address: u64 {
       if low_bits(address) < next {
         has_route(guest, routes, route_at, splits_huge_pages(counts), address)
       }
     }
 
-    region = guest.region(landings, next)
-    is_split = region.landing == Landing { given: 3, largest: 3 } and splits_huge_pages(counts)
+    extent = guest.extent(landings, next)
+    is_split = extent.landing == Landing { given: 3, largest: 3 } and splits_huge_pages(counts)
     count = if is_split { entries_per_table } else { 1 }
-    route_at[region.position] = add_routes(region, count, counts, edit numberings, edit routes)
+    route_at[extent.position] = add_routes(extent, count, counts, edit numberings, edit routes)
     prove every address: u64 {
-      if low_bits(address) < region.end {
+      if low_bits(address) < extent.end {
         has_route(guest, routes, route_at, splits_huge_pages(counts), address)
       }
     } by {
-      if guest.stop(address) == region.position {
-        prove guest.lands(address, region.landing)
+      if guest.stop(address) == extent.position {
+        prove guest.lands(address, extent.landing)
         prove 0
           <= route_number(guest, route_at, splits_huge_pages(counts), address)
-            - route_at[region.position]
+            - route_at[extent.position]
           < count
       }
     }
 
-    next = region.end
+    next = extent.end
   }
 
   (routes, route_at)
 }
 
-// Returns the number of the region's first route, which it may share with the region before.
+// Returns the number of the extent's first route, which it may share with the extent before.
 fn add_routes(
-  region: Region,
+  extent: Extent,
   count: Int,
   counts: TableCounts,
   edit numberings: [Numbering; 4],
@@ -254,17 +254,17 @@ fn add_routes(
 ) -> u32 {
   require count > 0
   claim (old routes).is_prefix_of(routes) and result + count == routes.size <= u32.max_value()
-  claim every at in result..routes.size { routes[at].landing == region.landing }
+  claim every at in result..routes.size { routes[at].landing == extent.landing }
 
   for n in 0..count {
     invariant (old routes).is_prefix_of(routes) and n <= routes.size
-    invariant every at in routes.size - n..routes.size { routes[at].landing == region.landing }
+    invariant every at in routes.size - n..routes.size { routes[at].landing == extent.landing }
 
-    var route = Route { landing: region.landing, tables: [[0; 4]; 4] }
+    var route = Route { landing: extent.landing, tables: [[0; 4]; 4] }
     for sizing in Sizing.all {
       if counts[Int(sizing)] is none { continue }
       edit numbering = numberings[Int(sizing)]
-      numbering.enter(region.first + (u64(n) << offset_bits(2)), region.landing.level(sizing))
+      numbering.enter(extent.first + (u64(n) << offset_bits(2)), extent.landing.level(sizing))
       route.tables[Int(sizing)] = numbering.path
     }
 

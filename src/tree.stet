@@ -404,16 +404,17 @@ fn as_one_page(entries: [Entry], level: Level) -> Entry {
 }
 
 // The addresses whose walks have the same last upper entry, of which `first` has the low 48 bits.
-// If that leads to a level-1 table, the landing is that of the pages in it.
-pub data Region { position: Int, first: u64, end: u64, landing: Landing }
+// They span 2M, 1G or 512G. If the entry leads to a level-1 table, the landing is that of the pages
+// in it.
+pub data Extent { position: Int, first: u64, end: u64, landing: Landing }
 
-// The last region ends here.
-pub const regions_end: u64 = 1 << 48
+// The last extent ends here.
+pub const extents_end: u64 = 1 << 48
 
-// Returns the region that an address is in.
-pub fn Tree.region(self, landings: [u32], address: u64) -> Region {
-  proved require @has_landings(landings) and address < regions_end
-  claim result.position == @stop(address) and result.first <= address < result.end <= regions_end
+// Returns the extent that an address is in.
+pub fn Tree.extent(self, landings: [u32], address: u64) -> Extent {
+  proved require @has_landings(landings) and address < extents_end
+  claim result.position == @stop(address) and result.first <= address < result.end <= extents_end
   claim every other: u64 {
     if result.first <= low_bits(other) < result.end { @stop(other) == result.position }
   }
@@ -432,19 +433,19 @@ pub fn Tree.region(self, landings: [u32], address: u64) -> Region {
     same_stop(self, address, other)
   }
 
-  Region { position, first, end, landing: Landing.of_code(landings[position]) }
+  Extent { position, first, end, landing: Landing.of_code(landings[position]) }
 }
 
-// Visits the regions in order.
-pub fn Tree.each_region(self, visit: fn(Region)) {
+// Visits the extents in order.
+pub fn Tree.each_extent(self, visit: fn(Extent)) {
   proved require @is_right()
 
   landings = @landings()
   var next: u64 = 0
-  while next < regions_end {
-    region = @region(landings, next)
-    visit(region)
-    next = region.end
+  while next < extents_end {
+    extent = @extent(landings, next)
+    visit(extent)
+    next = extent.end
   }
 }
 
@@ -473,12 +474,12 @@ pub fn Tree.table_counts(self) -> [Int; 4] {
   proved require @is_right()
 
   var numberings = [Numbering {}; 4]
-  @each_region(region => {
+  @each_extent(extent => {
     for sizing in Sizing.all {
-      level = region.landing.level(sizing)
+      level = extent.landing.level(sizing)
       edit numbering = numberings[Int(sizing)]
-      numbering.enter(region.first, level)
-      if region.landing.given == 3 and level == 1 { numbering.count += entries_per_table - 1 }
+      numbering.enter(extent.first, level)
+      if extent.landing.given == 3 and level == 1 { numbering.count += entries_per_table - 1 }
     }
   })
 

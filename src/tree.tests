@@ -15,7 +15,7 @@ test "a tree has the tables and pages that resizing its mappings gives" (seed: u
   for mapping in reverse layer.mappings { expect tree.add(mapping) }
 
   var landings = Map<Int, Landing>()
-  tree.each_region(region => { landings[region.position] = region.landing })
+  tree.each_extent(extent => { landings[extent.position] = extent.landing })
   expect tree.table_count == tables.count(layer)
   for sizing in Sizing.all {
     expected = sized(layer, sizing)
