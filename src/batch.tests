@@ -28,7 +28,12 @@ fn expect_plain_result(text: [u8]) {
   for line in text.split('\n') {
     number += 1
     found = trace.parse_line(line, number) catch bad {
-      expect batch.parse(text) fails BadLine { number: bad.number, problem: bad.problem }
+      expect batch.parse(text) fails BadLine {
+        input: :trace,
+        number: bad.number,
+        problem: bad.problem,
+      }
+
       return
     }
 

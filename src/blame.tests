@@ -55,6 +55,7 @@ fn try_blame(seed: u32) -> Sharers? {
     if not sharers.has_own_or_unmoved and sharers.earlier.is_empty() { continue }
     ending = if sharers.earlier.first() is some(number) { " with line {number}" } else { "" }
     expect moved(lines + world.mapping_text()) fails BadLine {
+      input: :mappings,
       number: at + 1,
       problem: "0x{start.hex(1)} can't be moved to 0x{target.hex(1)}: shared{ending}",
     }

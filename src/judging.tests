@@ -55,7 +55,7 @@ fn expect_first_mistake(samples: [Sample]) {
 
   text = four_lines + samples.map(sample => sample.line).join("\n")
   if mistakes.min_by(mistake => (Int(mistake.0), mistake.1)) is some((_, number, problem)) {
-    expect moved(text) fails BadLine { number, problem }
+    expect moved(text) fails BadLine { input: :mappings, number, problem }
   } else {
     _ = moved(text)
   }

@@ -13,7 +13,7 @@ import ./ledger { Ledger }
 import ./listing { Listing }
 import ./loader
 import ./machine { Machine }
-import ./mapping_file { MappingFile }
+import ./mapping_file
 import ./memory { BuildError }
 import ./moves
 import ./paging { Access }
@@ -25,7 +25,7 @@ import ./report
 import ./shortcuts { Shortcuts }
 import ./store { SlotCount }
 import ./study { Study }
-import ./syntax { BadLine }
+import ./syntax { BadLine, Input }
 import ./trace
 
 // Walks a guest's and its host's page tables for each access in a trace, and counts the memory
@@ -50,36 +50,24 @@ fn Options.shortcuts(self) -> Shortcuts {
   Shortcuts { tlb: @tlb, guest_walk: @guest_walk, nested_tlb: @nested_tlb, host_walk: @host_walk }
 }
 
-data BadInput { message: Text }
+fn Options.name_of(self, input: Input) -> Text {
+  match input {
+    :mappings => @mappings.text()
+    :trace => @trace?.text() else "-"
+  }
+}
+
 data TraceIsNoFile {}
 
-fn bad_line_in(name: Str, bad: BadLine) -> BadInput {
-  BadInput { message: "{name}:{bad.number}: {bad.problem}" }
-}
-
 fn read_mappings(options: Options) -> Layers {
-  make_moves(parse_mappings(io.read(options.mappings.path()), options), options)
-}
-
-fn parse_mappings(contents: [u8], options: Options) -> MappingFile {
-  mapping_file.parse(contents) catch bad { fail bad_line_in(options.mappings.text(), bad) }
-}
-
-fn make_moves(take file: MappingFile, options: Options) -> Layers {
-  moves.make(file, options.max_tables) catch BadLine(bad) {
-    fail bad_line_in(options.mappings.text(), bad)
-  }
+  moves.make(mapping_file.parse(io.read(options.mappings.path())), options.max_tables)
 }
 
 fn each_access<E>(file: cli.FileOrDash?, visit: fn(Access) fails E) {
   var line_number = 0
   io.reader_or_stdin(file?.path()).each_line(line => {
     line_number += 1
-    found = trace.parse_line(line, line_number) catch bad {
-      fail bad_line_in(file?.text() else "-", bad)
-    }
-
-    if found is some(access) { visit(access) }
+    if trace.parse_line(line, line_number) is some(access) { visit(access) }
   })
 }
 
@@ -101,9 +89,7 @@ fn load_machine(options: Options) -> Machine {
 }
 
 fn run_trace(take machine: Machine, take input: Pieces, options: Options) -> Findings {
-  relay.run(Study(machine, options.shortcuts()), input, cores.count()) catch BadLine(bad) {
-    fail bad_line_in(options.trace?.text() else "-", bad)
-  }
+  relay.run(Study(machine, options.shortcuts()), input, cores.count())
 }
 
 fn explore(options: Options) {
@@ -126,19 +112,18 @@ fn print_plan(options: Options, most_moves: AtLeastOne) {
 
   // The moves are appended just as the user will do it, since they can shift the earlier ones.
   appended = concat([contents, line_end, report.move_lines(chosen)])
-  machine = Machine.of(make_moves(parse_mappings(appended, options), options), options.max_tables)
+  machine =
+    Machine.of(moves.make(mapping_file.parse(appended), options.max_tables), options.max_tables)
   after = run_trace(machine, input.rewound(), options)
   io.write_stdout(line_end + report.plan_text(chosen, after.helped.reads.total))
 }
 
 fn count_regions(mappings: [u8], edit input: Pieces, options: Options) -> Ledger {
-  file = parse_mappings(mappings, options)
+  file = mapping_file.parse(mappings)
   moved = file.moves.map(move => move.start)
-  layers = make_moves(file, options)
+  layers = moves.make(file, options.max_tables)
   study = Study(Machine.of(layers, options.max_tables), options.shortcuts())
-  Ledger.of(study, Survey(layers, moved), edit input) catch BadLine(bad) {
-    fail bad_line_in(options.trace?.text() else "-", bad)
-  }
+  Ledger.of(study, Survey(layers, moved), edit input)
 }
 
 fn run(options: Options) {
@@ -146,13 +131,14 @@ fn run(options: Options) {
   if options.each { list_accesses(options) } else { explore(options) }
 }
 
+fn report_mistake(message: Str) -> u8 { io.report(1, "nestwalk: {system.unquoted_line(message)}") }
+
 fn main() -> u8 {
   options = cli.read<Options>("nestwalk") catch e { return cli.report(e) }
   run(options) catch failure {
     return match failure {
-      BadInput(bad) => io.report(1, "nestwalk: {system.unquoted_line(bad.message)}")
-      BuildError(error) =>
-        io.report(1, "nestwalk: {system.unquoted_line("{options.mappings.text()}: {error}")}")
+      BadLine(bad) => report_mistake("{options.name_of(bad.input)}:{bad.number}: {bad.problem}")
+      BuildError(error) => report_mistake("{options.name_of(:mappings)}: {error}")
       TraceIsNoFile(_) => io.report(2, "nestwalk: --plan needs TRACE to be an ordinary file")
       io.Error(error) => io.report(2, "nestwalk: {error}")
     }

@@ -82,7 +82,9 @@ pub fn parse(contents: [u8]) -> MappingFile fails BadLine {
   }
 }
 
-pub fn bad_line(number: Int, problem: Str) -> BadLine { BadLine { number, problem } }
+pub fn bad_line(number: Int, problem: Str) -> BadLine {
+  BadLine { input: :mappings, number, problem }
+}
 
 // Returns none for a line that's blank, or is only a comment.
 pub fn parse_line(line: [u8], line_number: Int, has_tables: Bool) -> Line? fails Problem {

@@ -96,6 +96,7 @@ const plain = "guest 0 0 4M 4K r\nhost 0 0 8M 4K r\n"
 
 test "the earliest line whose move can't be made is named" {
   expect moved("move 0\nmove 800000000000\n{plain}move 400000") fails BadLine {
+    input: :mappings,
     number: 2,
     problem: "0x800000000000 can't be moved: not mapped",
   }

@@ -1,6 +1,8 @@
 // The pieces that the mapping file and the trace share.
 
-pub data BadLine { number: Int, problem: Text }
+pub type Input = mappings | trace
+
+pub data BadLine { input: Input, number: Int, problem: Text }
 
 // Some editors put one at the start of a file.
 pub fn without_byte_order_mark(text: [u8]) -> [u8] { text.strip_prefix("\u{feff}") else text }

@@ -6,7 +6,7 @@ import ./syntax { BadLine }
 pub fn parse_line(line: [u8], number: Int) -> Access? fails BadLine {
   claim if syntax.has_text_after_return(line) { fails }
 
-  content = syntax.without_comment(line) else fail BadLine { number, problem: syntax.stray_return }
+  content = syntax.without_comment(line) else fail bad_line(number, syntax.stray_return)
   var words = content.words()
   kind_word = try words.next()
   if kind_word is [letter]
@@ -17,11 +17,10 @@ pub fn parse_line(line: [u8], number: Int) -> Access? fails BadLine {
     return Access { kind, address }
   }
 
-  fail BadLine {
-    number,
-    problem: "expected r, w or x, and a hexadecimal address of at most 64 bits",
-  }
+  fail bad_line(number, "expected r, w or x, and a hexadecimal address of at most 64 bits")
 }
+
+fn bad_line(number: Int, problem: Str) -> BadLine { BadLine { input: :trace, number, problem } }
 
 test "an access is read however it's spaced" (kind: Kind, address: u64) {
   hex = address.hex(1)
