@@ -7,9 +7,7 @@ import cli
 import cores
 import io
 import system
-import ./findings { Findings }
 import ./layers { Layers }
-import ./ledger { Ledger }
 import ./listing { Listing }
 import ./loader
 import ./machine { Machine }
@@ -19,7 +17,6 @@ import ./moves
 import ./paging { Access }
 import ./pieces { Pieces }
 import ./plan
-import ./regions { Survey }
 import ./relay
 import ./report
 import ./shortcuts { Shortcuts }
@@ -88,42 +85,18 @@ fn load_machine(options: Options) -> Machine {
   Machine.of(read_mappings(options), options.max_tables)
 }
 
-fn run_trace(take machine: Machine, take input: Pieces, options: Options) -> Findings {
-  relay.run(Study(machine, options.shortcuts()), input, cores.count())
-}
-
 fn explore(options: Options) {
-  found = run_trace(load_machine(options), Pieces.open(options.trace?.path()), options)
+  machine = load_machine(options)
+  input = Pieces.open(options.trace?.path())
+  found = relay.run(Study(machine, options.shortcuts()), input, cores.count())
   io.write_stdout(report.summary(found))
 }
 
-// Reads the trace once to choose the moves, and again to try them.
 fn print_plan(options: Options, most_moves: AtLeastOne) {
   path = options.trace?.path() else fail TraceIsNoFile {}
-  var input = Pieces.open_to_reread(path) else fail TraceIsNoFile {}
+  input = Pieces.open_to_reread(path) else fail TraceIsNoFile {}
   contents = io.read(options.mappings.path())
-  chosen = plan.choose(count_regions(contents, edit input, options), most_moves)
-
-  // Without this, appending the plan would join its first line to the mappings' last.
-  line_end = if contents.ends_with("\n") { "" } else { "\n" }
-  if chosen.moves.is_empty() {
-    return io.write_stdout(line_end + report.plan_text(chosen, none))
-  }
-
-  // The moves are appended just as the user will do it, since they can shift the earlier ones.
-  appended = concat([contents, line_end, report.move_lines(chosen)])
-  machine =
-    Machine.of(moves.make(mapping_file.parse(appended), options.max_tables), options.max_tables)
-  after = run_trace(machine, input.rewound(), options)
-  io.write_stdout(line_end + report.plan_text(chosen, after.helped.reads.total))
-}
-
-fn count_regions(mappings: [u8], edit input: Pieces, options: Options) -> Ledger {
-  file = mapping_file.parse(mappings)
-  moved = file.moves.map(move => move.start)
-  layers = moves.make(file, options.max_tables)
-  study = Study(Machine.of(layers, options.max_tables), options.shortcuts())
-  Ledger.of(study, Survey(layers, moved), edit input)
+  io.write_stdout(plan.make(contents, input, most_moves, options.shortcuts(), options.max_tables))
 }
 
 fn run(options: Options) {

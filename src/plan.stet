@@ -1,17 +1,67 @@
-// Chooses the regions that are most worth moving.
+// Chooses the regions that are most worth moving, and finds out what moving them would save.
+import cores
 import ./ledger { Cost, Ledger }
-import ./regions { RegionStart }
+import ./machine { Machine }
+import ./mapping_file
+import ./moves
+import ./pieces { Pieces }
+import ./ratios
+import ./regions { Obstacle, RegionStart, Survey }
+import ./relay
+import ./shortcuts { Shortcuts }
+import ./study { Study }
+import ./syntax { address_text }
 
-pub data Row { start: RegionStart, cost: Cost }
+// Returns the plan's text, which can be appended to the mappings. It reads the trace once to choose
+// the moves, and again to try them.
+pub fn make(
+  mappings: [u8],
+  take trace: Pieces,
+  most_moves: Int,
+  shortcuts: Shortcuts,
+  max_tables: Int,
+) -> Text {
+  chosen = choose(count_regions(mappings, edit trace, shortcuts, max_tables), most_moves)
 
-pub data Plan {
+  // Without this, appending the plan would join its first line to the mappings' last.
+  line_end = if mappings.ends_with("\n") { "" } else { "\n" }
+  opening = line_end + move_lines(chosen)
+  if chosen.moves.is_empty() { return opening + closing_lines(chosen, none) }
+
+  // The moves are appended just as the user will do it, since they can shift the earlier ones.
+  after = total_reads(concat([mappings, opening]), trace.rewound(), shortcuts, max_tables)
+  opening + closing_lines(chosen, after)
+}
+
+fn count_regions(
+  mappings: [u8],
+  edit trace: Pieces,
+  shortcuts: Shortcuts,
+  max_tables: Int,
+) -> Ledger {
+  file = mapping_file.parse(mappings)
+  moved = file.moves.map(move => move.start)
+  layers = moves.make(file, max_tables)
+  study = Study(Machine.of(layers, max_tables), shortcuts)
+  Ledger.of(study, Survey(layers, moved), edit trace)
+}
+
+// The report's total with shortcuts.
+fn total_reads(mappings: [u8], take trace: Pieces, shortcuts: Shortcuts, max_tables: Int) -> Int {
+  machine = Machine.of(moves.make(mapping_file.parse(mappings), max_tables), max_tables)
+  relay.run(Study(machine, shortcuts), trace, cores.count()).helped.reads.total
+}
+
+data Row { start: RegionStart, cost: Cost }
+
+data Plan {
   moves: List<Row>,  // costliest first
   not_chosen: Cost,
   refused: [Cost; 5],  // by an obstacle's position
   total: Cost,
 }
 
-pub spec fn Plan.adds_up(self) -> Bool {
+spec fn Plan.adds_up(self) -> Bool {
   @total.accesses
       == @moves.sum(row => row.cost.accesses)
         + @not_chosen.accesses
@@ -25,7 +75,7 @@ spec fn Row.outranks(self, start: u64, cost: Cost) -> Bool {
   @cost.reads > cost.reads or (@cost.reads == cost.reads and @start < start)
 }
 
-pub fn choose(counted: Ledger, most_moves: Int) -> Plan {
+fn choose(counted: Ledger, most_moves: Int) -> Plan {
   require most_moves >= 1
   claim result.adds_up() and result.total == counted.total and result.refused == counted.refused
   claim result.moves.size == min(most_moves, counted.movable.size)
@@ -40,11 +90,11 @@ pub fn choose(counted: Ledger, most_moves: Int) -> Plan {
     result.moves.has(Row { start, cost }) or every row in result.moves { row.outranks(start, cost) }
   }
 
-  var moves = counted.movable.map((start, cost) => Row { start, cost })
-  moves.sort_by(row => (-row.cost.reads, row.start))
-  others = moves.split_off(min(most_moves, moves.size))
+  var rows = counted.movable.map((start, cost) => Row { start, cost })
+  rows.sort_by(row => (-row.cost.reads, row.start))
+  others = rows.split_off(min(most_moves, rows.size))
   Plan {
-    moves,
+    moves: rows,
     not_chosen: Cost {
       accesses: others.sum(row => row.cost.accesses),
       reads: others.sum(row => row.cost.reads),
@@ -52,4 +102,30 @@ pub fn choose(counted: Ledger, most_moves: Int) -> Plan {
     refused: counted.refused,
     total: counted.total,
   }
+}
+
+// Lines for the mapping file.
+fn move_lines(chosen: Plan) -> Text {
+  chosen.moves.map(row => "move {address_text(row.start)}  # {cost_text(row.cost)}\n").join("")
+}
+
+// The comments that follow the moves. There are no `reads_after` if nothing was chosen.
+fn closing_lines(chosen: Plan, reads_after: Int?) -> Text {
+  proved require chosen.adds_up()
+
+  var text = ""
+  if chosen.not_chosen.accesses > 0 { text.add("# not chosen: {cost_text(chosen.not_chosen)}\n") }
+  for obstacle in Obstacle.all {
+    cost = chosen.refused[Int(obstacle)]
+    if cost.accesses > 0 { text.add("# {obstacle.label}: {cost_text(cost)}\n") }
+  }
+
+  text.add("# total: {cost_text(chosen.total)}\n")
+  after = reads_after else return text + "# nothing to move\n"
+  removed = ratios.removed_text(chosen.total.reads, after)
+  text + "# after the moves: {after.with_noun("read")}, {removed} removed\n"
+}
+
+fn cost_text(cost: Cost) -> Text {
+  "{cost.accesses.with_noun("access", "accesses")}, {cost.reads.with_noun("read")}"
 }

@@ -1,12 +1,9 @@
-// The text that the command prints.
+// The text of the report, and of the list that `--each` prints.
 import unicode { Align }
 import ./findings { Findings, Group, LayoutCost, all_groups }
-import ./ledger { Cost }
 import ./paging { Access, Outcome, top_level }
-import ./plan { Plan }
 import ./ratios
 import ./reads { Purpose, Reads }
-import ./regions { Obstacle }
 import ./syntax { address_text }
 
 pub fn access_line(access: Access, outcome: Outcome, read_count: Int) -> Text {
@@ -20,32 +17,6 @@ fn outcome_text(outcome: Outcome) -> Text {
     :guest_fault(reason) => "guest fault: {reason.message}"
     :host_fault(reason, address) => "host fault: {reason.message} at {address_text(address)}"
   }
-}
-
-// Lines for the mapping file.
-pub fn move_lines(chosen: Plan) -> Text {
-  chosen.moves.map(row => "move {address_text(row.start)}  # {cost_text(row.cost)}\n").join("")
-}
-
-// There are no `reads_after` if nothing was chosen.
-pub fn plan_text(chosen: Plan, reads_after: Int?) -> Text {
-  proved require chosen.adds_up()
-
-  var text = move_lines(chosen)
-  if chosen.not_chosen.accesses > 0 { text.add("# not chosen: {cost_text(chosen.not_chosen)}\n") }
-  for obstacle in Obstacle.all {
-    cost = chosen.refused[Int(obstacle)]
-    if cost.accesses > 0 { text.add("# {obstacle.label}: {cost_text(cost)}\n") }
-  }
-
-  text.add("# total: {cost_text(chosen.total)}\n")
-  after = reads_after else return text + "# nothing to move\n"
-  removed = ratios.removed_text(chosen.total.reads, after)
-  text + "# after the moves: {after.with_noun("read")}, {removed} removed\n"
-}
-
-fn cost_text(cost: Cost) -> Text {
-  "{cost.accesses.with_noun("access", "accesses")}, {cost.reads.with_noun("read")}"
 }
 
 pub fn summary(found: Findings) -> Text {
