@@ -163,27 +163,30 @@ fn parse_tables_start(words: [[u8]]) -> u64 fails Problem {
 }
 
 fn parse_move(line_number: Int, words: [[u8]]) -> Line fails Problem {
-  address_words: List<[u8]> = match words {
-    [start] => [start]
-    [start, "to", target] => [start, target]
+  (start_word, target_word): ([u8], [u8]?) = match words {
+    [start] => (start, none)
+    [start, "to", target] => (start, target)
     [_, "to", ..] => fail :target_shape
     else => fail :move_shape
   }
 
-  addresses = address_words.map(word => syntax.parse_address(word))
-  move = checked_move(line_number, addresses) catch problem {
-    if addresses.has(none) { fail problem }  // The line can't even be read.
+  move = checked_move(line_number, start_word, target_word) catch problem {
+    can_be_read = is_address(start_word) and (target_word.map(is_address) else true)
+    if not can_be_read { fail problem }
     return :misplaced_move(problem)
   }
 
   :move(move)
 }
 
-// Names the leftmost mistake. An address is none if its word isn't a number.
-fn checked_move(line_number: Int, addresses: [u64?]) -> Move fails Problem {
-  start = RegionStart.of(addresses[0] else fail :bad_address) else fail :unaligned_move
-  [_, second] = addresses else return Move { line_number, start, target: none }
-  address = second else fail :bad_address
+fn is_address(word: [u8]) -> Bool { syntax.parse_address(word) is not none }
+
+// Names the leftmost mistake.
+fn checked_move(line_number: Int, start_word: [u8], target_word: [u8]?) -> Move fails Problem {
+  first = syntax.parse_address(start_word) else fail :bad_address
+  start = RegionStart.of(first) else fail :unaligned_move
+  word = target_word else return Move { line_number, start, target: none }
+  address = syntax.parse_address(word) else fail :bad_address
   if address % region_bytes != 0 { fail :unaligned_target }
   target = Target.of(address) else fail :past_guest_end
   Move { line_number, start, target }
