@@ -4,7 +4,7 @@ import ./findings { Breakdown, Findings, Group, LayoutCost, group_count }
 import ./layers { Layers }
 import ./layouts { Layouts }
 import ./mappings
-import ./memory { Memory }
+import ./memory { Memory, tables_in }
 import ./model { Model }
 import ./paging { Access }
 import ./resize
@@ -41,7 +41,9 @@ fn cost_of(world: World, memory: Memory, shortcuts: Shortcuts) -> LayoutCost {
   }
 }
 
-fn table_count(memory: Memory) -> Int { memory.guest.count() + memory.host.count() }
+fn table_count(memory: Memory) -> Int {
+  tables_in(memory.guest.tables) + tables_in(memory.host.tables)
+}
 
 // Whatever the tables' page sizes, the results and the groups are those of the mappings as given.
 fn walk_trace(world: World, memory: Memory, shortcuts: Shortcuts) -> Breakdown {

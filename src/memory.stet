@@ -54,8 +54,6 @@ pub fn HostTables.build(host: Layer, max_tables: Int) -> HostTables fails BuildE
   HostTables { tables: tables.build(host, homes) }
 }
 
-pub fn HostTables.count(self) -> Int { @tables.entries.size / entries_per_table }
-
 // Reads one entry of the table at a host-physical address.
 pub inline fn HostTables.read(self, table_address: u64, index: Int) -> Entry {
   claim every address: u64 {
@@ -146,8 +144,6 @@ fn find_homes(host: Layer, start: u64?, needed: Int) -> (List<u64>, Map<u64, Int
   if homes.size < needed { fail :no_room(needed, homes.size) }
   (homes, frames)
 }
-
-pub fn GuestTables.count(self) -> Int { @tables.entries.size / entries_per_table }
 
 // Reads one entry of the table at a host-physical address.
 pub inline fn GuestTables.read(self, table_address: u64, index: Int) -> Entry {

@@ -1,5 +1,7 @@
 import ./worlds { layers_of }
 
+pub fn tables_in(built: Tables) -> Int { built.entries.size / entries_per_table }
+
 // The guest has one page, so it needs four tables.
 fn guest_tables(host_lines: Str, max_tables: Int = 99) -> GuestTables {
   layers = layers_of("guest 5000 77000 4K 4K rw\n{host_lines}")
@@ -15,7 +17,7 @@ test "tables skip holes, unreadable pages and frames that are taken" {
     host 9000 10000 64K 4K r
     """)
 
-  expect guest.root == 0x2000 and guest.count() == 4
+  expect guest.root == 0x2000 and tables_in(guest.tables) == 4
   expect guest.read(0xa2000, 0) == Entry.to_table(0x6000)
   expect guest.read(0xa3000, 0) == Entry.to_table(0x9000)
   expect guest.read(0x10000, 0) == Entry.to_table(0xa000)
@@ -26,7 +28,7 @@ test "the host's tables are out of every mapping's reach" {
   line = "host 40000000 fffffc0000000 1G 1G r"
   host = HostTables.build(layers_of(line).host, 2)
 
-  expect host.count() == 2
+  expect tables_in(host.tables) == 2
   expect host.read(host_root, 0) == Entry.to_table(host_root + 0x1000)
   expect host.read(host_root + 0x1000, 1) == Entry.to_page(0xf_ffff_c000_0000, 1)
 }
@@ -38,7 +40,7 @@ test "tables that have nowhere to go are refused" {
   expect guest_tables("host 1000 0 1M 4K r\ntables 0") fails BuildError.start_unreadable(0)
   expect guest_tables("host 0 0 1M 4K w\ntables 0") fails BuildError.start_unreadable(0)
   expect guest_tables("host 0 0 1M 4K r", max_tables: 3) fails BuildError.too_many_tables(4)
-  expect guest_tables("host 0 0 16K 4K r", max_tables: 4).count() == 4
+  expect tables_in(guest_tables("host 0 0 16K 4K r", max_tables: 4).tables) == 4
 }
 
 test "a count in a message has a plural noun unless it's 1" {
