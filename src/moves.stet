@@ -98,6 +98,8 @@ pub fn make(take file: MappingFile, max_tables: Int) -> Layers fails BadLine | B
   (guest, host) =
     (with_pages(file.unmoved.guest, guest_pages), file.unmoved.host.followed_by(host_pages))
   judging.check_targets_unshared(file, guest, host)
+
+  // Both layers now have the new pages laid over them.
   proof appending_overlays(host, file.unmoved.host, host_pages)
   proof nothing_else_changes(file, guest_pages, host_pages, guest, host)
   Layers(guest, host, file.unmoved.tables_start)

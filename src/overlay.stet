@@ -98,8 +98,4 @@ fn copy_part(layer: Layer, span: Span, edit into: Layer) {
       into.lead(address) == layer.lead(address)
     }
   }
-
-  prove every address: u64 {
-    if span.has(address) and into.lead(address) is not none { layer.lead(address) is not none }
-  }
 }

@@ -140,9 +140,11 @@ pub fn Study.run_piece(self, text: [u8], edit stages: [Stage], edit work: Work) 
   spec (batch, walks) = (work.batch, work.walks)
   spec var history = [work.marked][..]
   for position in 0..stages.size {
-    invariant identical(work.batch, batch) and identical(work.walks, walks)
+    // The stages so far have each run once, on this batch, and have only changed its marks.
+    invariant identical(work.batch, batch)
+      and identical(work.walks, walks)
+      and @have_run(batch, walks, history, old stages, stages)
     invariant history.size == position + 1 and identical(history[position], work.marked)
-    invariant @have_run(batch, walks, history, old stages, stages)
 
     @take_turn(position, edit stages[position], edit work)
     spec history = history + [work.marked]

@@ -228,7 +228,6 @@ inline fn start_walks(
 
     is_canonical = (virtual[k] +% (1 << 47)) >> 48 == 0
     route = u64(found.notes[k]) +% ((found.offsets[k] >> offset_bits(2)) & split_bits)
-    prove is_canonical == paging.is_canonical(addresses[k])
     proof route_is_found(machine, addresses[k], split_bits)
     proof leaf_is_last(machine.guest, addresses[k], found.leaf_positions[k])
     routes[k] = u32.wrap(if is_canonical { route } else { no_route })

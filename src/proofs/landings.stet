@@ -78,6 +78,7 @@ proof fn upper_entry_lands(tree: Tree, at: Int, landing: Landing) {
     if tree.stop(address) == at { tree.lands(address, landing) }
   } by {
     if tree.upper[at].is_page() {
+      // Every address of a 1G page stops at its entry, so the mappings act like that page.
       prove every other: u64 {
         if entry_number(other, 3) == entry_number(address, 3) {
           tree.leads_like(other, tree.upper[at], 3)
