@@ -1,19 +1,32 @@
 # nestwalk
 
-Shows what address translation costs inside a virtual machine, and which page sizes and walk
-shortcuts remove the most memory reads.
+nestwalk shows what address translation costs inside a virtual machine, and what would make it
+cheaper. It's for engineers who choose page sizes, or the sizes of a processor's translation caches.
 
-Give it a guest's mappings, its host's, and a trace of accesses. It builds both layers' four-level
-tables in simulated memory, and walks them together, which takes up to 24 reads for one access.
+Every address in a virtual machine is translated twice. The guest's page tables lead from a
+guest-virtual address to a guest-physical one, and the host's lead from there to host-physical
+memory. Even the guest's own tables have to be found through the host's. So the *walk* through the
+tables for one access can take 24 memory reads.
 
-    stet build
-    python3 examples/make_trace.py 1000000 | tmp/main examples/database.map
+Two things cut that cost. Larger pages end a walk sooner. A *shortcut*, such as a TLB, is a small
+store that remembers part of an earlier walk, so that a later one can skip those reads. You give
+nestwalk both layers' mappings and a trace of accesses. It builds the tables in simulated memory,
+counts the reads, and ranks the page sizes and the shortcuts by how many they remove.
 
-The report has reads per access by level and by page size, with and without shortcuts, and then two
-rankings. Here are some of their rows:
+## Running it
 
+These commands build the program, make up a million accesses for a database in a 4 GB virtual
+machine, and print the end of the report on them:
+
+    $ stet build
+    $ python3 examples/make_trace.py 1000000 > tmp/trace
+    $ tmp/main examples/database.map tmp/trace | tail -n 23
     Shortcuts, best first                                      reads  per access  removed
       tlb 64, guest-walk 16, nested-tlb 16, host-walk 16   2,252,118       2.252    90.5%
+      tlb 64, guest-walk 16, host-walk 16                  2,286,664       2.287    90.3%
+      guest-walk 16, nested-tlb 16, host-walk 16           2,960,860       2.961    87.5%
+      tlb 64, nested-tlb 16, host-walk 16                  3,912,237       3.912    83.4%
+      tlb 64, guest-walk 16, nested-tlb 16                 4,688,166       4.688    80.1%
       guest-walk 16                                        7,132,848       7.133    69.8%
       host-walk 16                                         9,531,550       9.532    59.6%
       nested-tlb 16                                       11,582,120      11.582    50.9%
@@ -22,10 +35,32 @@ rankings. Here are some of their rows:
 
     Reads per access, best pages first  tables  no shortcuts  removed  with shortcuts  removed
       guest up to 1G, host up to 1G         12        10.101    57.2%           0.302    86.6%
+      guest up to 2M, host up to 1G         14        11.599    50.8%           0.531    76.4%
+      guest up to 1G, host up to 2M         15        13.602    42.4%           0.676    70.0%
       guest up to 4K, host up to 1G      1,048        14.149    40.0%           1.197    46.9%
+      guest up to 2M, host up to 2M         17        15.600    33.9%           0.731    67.5%
+      guest up to 1G, host up to 4K      2,063        17.252    26.9%           1.566    30.5%
+      guest up to 4K, host up to 2M      1,051        18.999    19.5%           1.549    31.2%
+      guest up to 2M, host up to 4K      2,065        19.750    16.3%           1.842    18.2%
       as given                           2,066        23.597     0.0%           2.252     0.0%
+      guest up to 4K, host up to 4K      3,099        23.999    -1.7%           2.570   -14.1%
 
-`--each` lists every access instead:
+As given, an access takes 23.597 reads, and all four shortcuts together bring that down to 2.252.
+Pages of up to 1G in both layers would remove 86.6% of what's left. The start of the report, which
+`tail` leaves out here, counts the faults, and sorts the reads by table level and by page size.
+
+Options set the sizes of the shortcuts. Each is a direct-mapped store with N slots for each level of
+table. N is a power of two up to 65536, or 0 to turn it off. The report tries none of them, each
+alone, all but each, and all.
+
+| Option | Default | It remembers | A hit skips |
+|-|-|-|-|
+| `--tlb N` | 64 | a guest-virtual page's host-physical page | the whole walk |
+| `--guest-walk N` | 16 | where a lower guest table is in host memory | the guest levels above it, and the host walks for them and for it |
+| `--nested-tlb N` | 16 | a guest-physical page's host-physical page | one host walk |
+| `--host-walk N` | 16 | where a lower host table is | the host levels above it |
+
+`--each` lists every access in place of the report:
 
     $ printf 'x 400123\nx 400456\nw 400000\nw 7f007fe00000\n' | tmp/main examples/database.map --each
     x 0x400123 -> 0x101000123 (13 reads)
@@ -33,12 +68,11 @@ rankings. Here are some of their rows:
     w 0x400000 -> guest fault: not allowed (1 read)
     w 0x7f007fe00000 -> host fault: not allowed at 0xbfe00000 (12 reads)
 
-`--plan N` says where to spend N large pages instead. Of the regions that the trace touches and that
-can be moved (see below), it chooses the N with the most reads, with the shortcuts as the options
-set them. Ties go to the lower address.
+`--plan N` says where to spend N large pages. It prints `move` lines that you can append to the
+mappings. Each moves one *region*, which is an aligned 2M of guest-virtual addresses, into a 2M page
+in both layers.
 
-    $ python3 examples/make_trace.py 1000000 > trace
-    $ tmp/main --plan 3 examples/database.map trace
+    $ tmp/main --plan 3 examples/database.map tmp/trace
     move 0x400000  # 267,377 accesses, 379,976 reads
     move 0x600000  # 32,564 accesses, 117,141 reads
     move 0xffffffff80200000  # 6,351 accesses, 18,783 reads
@@ -47,23 +81,27 @@ set them. Ties go to the lower address.
     # total: 1,000,000 accesses, 2,252,118 reads
     # after the moves: 1,647,025 reads, 26.9% removed
 
-Append those lines to the mappings just as they're printed, and the report's total with shortcuts is
-just the reads after the moves. If the mappings don't end in a line feed, the plan starts with an
-empty line. A plan starts from any moves that the mappings have, and counts their regions as
-`already large`. It suggests only plain moves, and can't be used with `--each`.
+## How far to trust it
 
-A plan reads the trace twice, so TRACE has to be an ordinary file.
+It's proved that each access gets the guest translation followed by the host's, with any shortcuts,
+and that a fault names the layer responsible. It's also proved that the reads add up to their total,
+that no shortcut adds a read, and that no move changes which accesses succeed or share memory.
+
+The exact numbers of reads in the report, and the total that a plan promises, are only tested. So is
+nearly all the code that reads the inputs and prints. The last section has the details.
+
+## The exact rules
+
+The command is `tmp/main [options] MAPPINGS [TRACE]`, and it reads standard input if there's no
+TRACE. It exits with 1 for a mistake in an input, with 2 for a wrong option or a file that can't be
+read or written, and otherwise with 0. If the output of `--each` is closed early, as by `| head`, it
+ends quietly with 141.
 
 Neither input may be overwritten during any run. The command may not notice, and its figures may
 then mix the old contents with the new. Replacing an input by a rename is safe.
 
-It exits with 1 for a mistake in an input, with 2 for a wrong option or a file that can't be read or
-written, and otherwise with 0. If the output of `--each` is closed early, as by `| head`, it ends
-quietly with 141.
+### Input
 
-## Input
-
-The command is `tmp/main [options] MAPPINGS [TRACE]`, and reads standard input if there's no TRACE.
 Addresses are hexadecimal, with or without `0x`, and `#` starts a comment. Either file may have
 CR LF line ends, and may start with a UTF-8 byte-order mark. A carriage return alone doesn't end a
 line. Anything after one on its line but spaces, tabs and more carriage returns is a mistake, even
@@ -76,6 +114,7 @@ in a comment, and comes ahead of any other mistake on that line.
     move  0x600000                               # any number of these
     move  0x800000 to 0xc00000                   # and of these
 
+- Both layers have x86-64's tables, with four levels of 512 entries.
 - A page is `4K`, `2M` or `1G`, and both addresses and the length are multiples of it. A length
   looks like `8192`, `0x2000`, `8K`, `2M`, `1G` or `1T`. One layer's lines may come in any order,
   but can't map an address twice.
@@ -86,10 +125,17 @@ in a comment, and comes ahead of any other mistake on that line.
 
 A trace has one access on each line: `r`, `w` or `x`, and a guest-virtual address.
 
+### Page sizes
+
+The report maps the same addresses to the same places with pages of up to 4K, 2M and 1G in each
+layer. Where alignment or permissions rule out a large page, smaller ones are used. A size is listed
+as not tried if the host has no room for the guest's tables, or if a layer would need more than
+`--max-tables` tables (262144 by default).
+
 ### Moves
 
-A region is an aligned 2M of guest-virtual addresses. A `move` line moves the one that starts at
-ADDRESS, before the trace runs. Its two forms may be mixed, in any order.
+A `move` line moves the region that starts at ADDRESS, before the trace runs. Its two forms may be
+mixed, in any order.
 - A plain `move ADDRESS` takes fresh memory. The region becomes one 2M guest page over one new 2M
   host page, each with the permissions that its layer gave before. The host's old mappings stay.
 - `move ADDRESS to TARGET` changes only the guest. The region becomes one 2M guest page that leads
@@ -130,58 +176,49 @@ is judged last. It's blamed on the earliest `to` line whose region would share m
 itself, with an unmoved address, or with a region that an earlier line moves. Whenever the last
 applies, the message ends `shared with line N`, for the earliest such line.
 
-## What it tries
+### Plans
 
-Each shortcut is a direct-mapped store with N slots for each level. N is a power of two up to 65536,
-or 0 to turn it off. The report tries none, each alone, all but each, and all.
+Of the regions that the trace touches and that can be moved, a plan chooses the N with the most
+reads, with the shortcuts as the options set them. Ties go to the lower address. It suggests only
+plain moves. It starts from any moves that the mappings have, and counts their regions as
+`already large`.
 
-| Option | Default | It remembers | A hit skips |
-|-|-|-|-|
-| `--tlb N` | 64 | a guest-virtual page's host-physical page | the whole walk |
-| `--guest-walk N` | 16 | where a lower guest table is in host memory | the guest levels above it, and the host walks for them and for it |
-| `--nested-tlb N` | 16 | a guest-physical page's host-physical page | one host walk |
-| `--host-walk N` | 16 | where a lower host table is | the host levels above it |
+If you append a plan to the mappings just as it's printed, the report's total with shortcuts is
+exactly the reads after the moves. If the mappings don't end in a line feed, the plan starts with an
+empty line. A plan reads the trace twice, so TRACE has to be an ordinary file. It can't be used with
+`--each`.
 
-For page sizes, it maps the same addresses to the same places with pages of up to 4K, 2M and 1G in
-each layer. Where alignment or permissions rule out a large page, smaller ones are used. A size is
-listed as not tried if the host has no room for the guest's tables, or if a layer would need more
-than `--max-tables` tables (262144 by default).
+**A plan can add reads,** as it does over 1G host pages. A moved region has a 2M host page of its
+own, so a shortcut that remembers the 1G page no longer helps it. Such a plan is still printed, and
+its last line shows a negative share removed.
+
+**If a guest maps all its memory a second time,** as Linux's direct map does, its regions are
+`shared`. A plan then has nothing to move until you leave that line out of the mappings.
 
 ## Speed
 
 Memory doesn't grow with the number of accesses, though each line is held whole. On four cores with
 AVX-512, the whole report for a file of 20 million accesses takes about 0.4 seconds, and about 0.6
 without AVX-512. It needs 10 MB for the database example, and 23 MB for the million mappings of
-`examples/make_scattered.py`. Layers that come near the default `--max-tables` can take 2.5 GB, and
-ten seconds to set up.
+`examples/make_scattered.py`.
+
+Layers that come near the default `--max-tables` cost far more. With `guest 0 0 127T 2M rw`,
+`guest ffff800000000000 0 127T 2M rw` and `host 0 0 255T 2M rwx`, setting up took 3.3 GB and 15
+seconds.
 
 A plan for a million scattered pages and 20 million accesses takes about 3 seconds and 120 MB, or
 some 15 seconds if the accesses are spread over hundreds of gigabytes. Its first pass is on one
 core. A report on a million mappings with a thousand moves, of either form, takes half a second
 longer than without, and that same memory.
 
-`--each` makes every walk in full, one read after another. The report counts the same reads, but
-shares the work among its 28 combinations:
-- Mappings never change, so the host's walks for the guest's tables are made once for each region of
-  guest addresses (`machine.stet`). Tables for other page sizes are numbered, but not built.
-- Each access is walked through the tables once (`walks.stet`). That gives a mark for each read that
-  each combination would make (`classes.stet`).
-- The combinations lie side by side in the lanes of a vector. Each store is tried in all lanes at
-  once, and a hit clears the marks of the reads that it skips (`study.stet`).
-- Pieces of the trace pass through those stages in order, on several cores (`relay.stet`).
-
 ## What's proved, checked and tested
-
-In short, it's proved that each access gets the right result, that no move changes which accesses
-succeed, and that the counts add up. The exact numbers of reads in the report, and the total that a
-plan promises, are only tested.
 
 ### Proved
 
 These hold for any mappings, any trace and any sizes of stores, within the limits that the next
 section gives.
 
-The translation (`mappings.stet`, `targets.stet`):
+The translation (`mappings.stet`, `destinations.stet`):
 - An access succeeds exactly when both layers allow it, and its result is the guest translation
   followed by the host's.
 - A fault names a layer that refuses the access, with the right reason. It names the host only if
@@ -212,11 +249,12 @@ In the report (`study.stet`):
 - On several cores, each stage of the work takes the pieces of the trace one at a time, in turn
   (`relay.stet`).
 
-Moves and plans (`moves.stet`, `regions.stet`, `sharing.stet`, `plan.stet`):
+Moves and plans (`moves.stet`, `judging.stet`, `regions.stet`, `sharing.stet`, `plan.stet`):
 - A move of either form never changes whether an access succeeds, which layer refuses it and why, or
   which guest-virtual addresses share memory.
 - A plain move's region ends up as a 2M guest page over a 2M host page, within the address limits.
-  One with `to` ends up as a 2M guest page that leads to TARGET, with the permissions that it had.
+  One with `to` ends up as a 2M guest page that leads to its own line's TARGET, with the
+  permissions that it had.
 - The host's mappings all stay as they were. It gains one for each plain move, and none for a move
   with `to`.
 - A region never counts as movable if it's `not mapped`, has `mixed permissions`, is `in a 1G page`

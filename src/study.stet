@@ -1,6 +1,15 @@
 // Runs one trace through all of the report's experiments, a batch at a time.
 //
-// Each access is walked once. Its marks then pass through a row of stages, which hold the stores.
+// `--each` makes every walk in full, one read after another. The report counts the same reads, but
+// shares the work among its 28 combinations of page sizes and shortcuts:
+// - Mappings never change, so the host's walks for the guest's tables are made once for each extent
+//   of guest addresses (machine.stet). Tables for other page sizes are numbered, but not built.
+// - Each access is walked through the tables once (walks.stet). That gives a mark for each read
+//   that each combination would make (classes.stet).
+// - The combinations lie side by side in the lanes of a vector. The marks pass through a row of
+//   stages, which hold the stores. Each store is tried in all lanes at once, and a hit clears the
+//   marks of the reads that it skips.
+// - Pieces of the trace pass through those stages in order, on several cores (relay.stet).
 part proofs/study
 
 import ./batch { Batch, block_size }

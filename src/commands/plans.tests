@@ -9,7 +9,7 @@ import ../syntax { BadLine }
 import ../worlds { World }
 import ./samples {
   bad_access, movable_mappings, nearly_full_mappings, no_shortcuts, rented_mappings, rented_trace,
-  varied_mappings,
+  two_regions, varied_mappings,
 }
 
 // The report's total with shortcuts, as it's printed.
@@ -176,6 +176,16 @@ test "a plan can add reads over 1G host pages" with scenarios {
   with_tool(() => {
     expect run_on("--plan 1", "guest 0 0 2G 4K rw\nhost 0 0 2G 1G rwx\n", "r 0\nr 200000\n")
       == CommandResult { stdout: expected }
+  })
+}
+
+test "a guest that maps all its memory a second time has nothing to move" with scenarios {
+  direct_map = "guest ffff888000000000 0 16M 2M rw\n"
+  expected = "# shared: 1 access, 13 reads\n# total: 1 access, 13 reads\n# nothing to move\n"
+  with_tool(() => {
+    expect run_on("--plan 1", two_regions + direct_map, "r 400000")
+      == CommandResult { stdout: expected }
+    expect run_on("--plan 1", two_regions, "r 400000").stdout.starts_with("move 0x400000 ")
   })
 }
 
