@@ -219,6 +219,62 @@ test "a plan reads a long trace in pieces, both times, and places its mistakes" 
   })
 }
 
+const three_regions = "guest 200000 200000 6M 4K rw\nhost 0 40000000 8M 4K rwx"
+const three_regions_trace = "r 200000\nw 400000\nr 401000\nw 402000\nr 600000\nx 600000\n"
+
+test "a plan is tried on mappings with a byte-order mark and CR LF line ends" with scenarios {
+  mappings = "\u{feff}" + "{three_regions}\n".replace("\n", "\r\n")
+  expected = """
+    move 0x200000  # 1 access, 13 reads
+    move 0x400000  # 3 accesses, 9 reads
+    # not chosen: 2 accesses, 6 reads
+    # total: 6 accesses, 28 reads
+    # after the moves: 18 reads, 35.7% removed
+
+    """
+  with_tool(() => {
+    expect run_on("--plan 2", mappings, three_regions_trace) == CommandResult { stdout: expected }
+  })
+}
+
+test "a plan is tried on mappings whose last line has no line feed" with scenarios {
+  after_return = """
+
+    move 0x200000  # 1 access, 13 reads
+    # not chosen: 5 accesses, 15 reads
+    # total: 6 accesses, 28 reads
+    # after the moves: 25 reads, 10.7% removed
+
+    """
+  after_move = """
+
+    move 0x200000  # 1 access, 13 reads
+    move 0x400000  # 3 accesses, 9 reads
+    # already large: 2 accesses, 3 reads
+    # total: 6 accesses, 25 reads
+    # after the moves: 15 reads, 40.0% removed
+
+    """
+  no_moves = "\n# not mapped: 1 access, 9 reads\n# total: 1 access, 9 reads\n# nothing to move\n"
+  with_tool(() => {
+    expect run_on("--plan 1", "{three_regions}\r", three_regions_trace)
+      == CommandResult { stdout: after_return }
+    expect run_on("--plan 3", "{three_regions}\nmove 600000  # moved before", three_regions_trace)
+      == CommandResult { stdout: after_move }
+    expect run_on("--plan 1", three_regions, "r 0\n") == CommandResult { stdout: no_moves }
+  })
+}
+
+test "a mistake in either pass of a plan names its own input" with scenarios {
+  full = "guest 200000 200000 2M 4K rw\nhost 0 0 4M 4K rwx\nhost fffffffff000 400000 4K 4K r\n"
+  with_tool(() => {
+    expect run_on("--plan 1", "{three_regions}\n", "r 200000\nr\n")
+      == mistake("vm.trace:2: {bad_access}")
+    expect run_on("--plan 1", full, "r 200000\n")
+      == mistake("vm.map: no room for 1 fresh 2M page above the guest-physical memory that's named")
+  })
+}
+
 // The number before " read" in each line of a plan that has one.
 fn reads_in(plan_text: Str) -> List<Int> {
   plan_text.lines().filter_map(line => {
