@@ -13,9 +13,10 @@ import ./study { Study }
 import ./syntax { address_text }
 
 // Returns the plan's text, which can be appended to the mappings. It reads the trace once to choose
-// the moves, and again to try them.
+// the moves, and again to try them. It takes the mappings, so that it can add to them without a
+// copy.
 pub fn make(
-  mappings: [u8],
+  take mappings: List<u8>,
   take trace: Pieces,
   most_moves: Int,
   shortcuts: Shortcuts,
@@ -29,7 +30,8 @@ pub fn make(
   if chosen.moves.is_empty() { return opening + closing_lines(chosen, none) }
 
   // The moves are appended just as the user will do it, since they can shift the earlier ones.
-  after = total_reads(concat([mappings, opening]), trace.rewound(), shortcuts, max_tables)
+  mappings.extend(opening)
+  after = total_reads(mappings, trace.rewound(), shortcuts, max_tables)
   opening + closing_lines(chosen, after)
 }
 
@@ -47,8 +49,15 @@ fn count_regions(
 }
 
 // The report's total with shortcuts.
-fn total_reads(mappings: [u8], take trace: Pieces, shortcuts: Shortcuts, max_tables: Int) -> Int {
-  machine = Machine.of(moves.make(mapping_file.parse(mappings), max_tables), max_tables)
+fn total_reads(
+  take mappings: List<u8>,
+  take trace: Pieces,
+  shortcuts: Shortcuts,
+  max_tables: Int,
+) -> Int {
+  file = mapping_file.parse(mappings)
+  _ = take mappings  // The text may be huge, so it's freed before the tables are built.
+  machine = Machine.of(moves.make(file, max_tables), max_tables)
   relay.run(Study(machine, shortcuts), trace, cores.count()).helped.reads.total
 }
 
