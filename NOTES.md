@@ -17,6 +17,7 @@ None.
 7. Text after a carriage return is never silently skipped, however large the input, from a file or
    a pipe.
 8. Of several bad moves, the earliest is reported, in the sense that README.md gives.
+9. A plan holds just one copy of the mappings' text, with or without moves already in it.
 
 ## Other rules
 Walks:

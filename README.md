@@ -318,3 +318,6 @@ If one of these failed, the program would stop instead of printing a wrong answe
   with the plain ones.
 - That an input which is replaced by a rename is read as all old or all new. The rename is tried
   before each file operation of a run.
+- How much memory a plan needs. `test/memory.py` holds a million scattered pages to 120 MB. On three
+  shapes of mappings, with and without moves, it also checks that no command holds their text twice,
+  and that a plan needs about as much as the larger of its two passes would alone.
